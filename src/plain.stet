@@ -1,0 +1,126 @@
+// The plain version, which says what the right answer is: one pixel at a time, in exact arithmetic.
+// Only tests use it. It shares no arithmetic with the vector code, so that one slip can't change
+// both.
+import ./signal { Chroma, Level, Limits, Method, Pixel }
+
+// BT.709 gives luma as 0.2126 R' + 0.7152 G' + 0.0722 B', with 219 levels of luma to 224 of chroma.
+// Counted in these parts of a level, R', G' and B' are whole numbers.
+const parts = 10_000 * 224 * 7152
+
+// Whether a number of parts rounds to a level that R', G' and B' may have.
+spec fn rounds_within(value: Int, limits: Limits) -> Bool {
+  Int(limits.rgb.low) * parts - parts / 2 <= value < Int(limits.rgb.high) * parts + parts / 2
+}
+
+// What it means to be within the limits.
+spec fn meets(limits: Limits, luma: Int, blue: Int, red: Int) -> Bool {
+  r = luma * parts + 2 * (10_000 - 2126) * 219 * 7152 * red
+  b = luma * parts + 2 * (10_000 - 722) * 219 * 7152 * blue
+  g = (10_000 * luma * parts - 2126 * r - 722 * b) / 7152
+  limits.luma.low <= luma <= limits.luma.high
+    and rounds_within(r, limits)
+    and rounds_within(g, limits)
+    and rounds_within(b, limits)
+}
+
+// Returns R', G' and B', each rounded to a whole level. They can be outside the range of a sample.
+pub fn to_rgb(pixel: Pixel) -> (Int, Int, Int) {
+  red = Int(pixel.red) * 15_748 * 219
+  blue = Int(pixel.blue) * 18_556 * 219
+  level = Int(pixel.luma)
+  (
+    level + to_levels(7152 * red),
+    level + to_levels(-2126 * red - 722 * blue),
+    level + to_levels(7152 * blue),
+  )
+}
+
+fn to_levels(value: Int) -> Int { (value + parts / 2).floor_div(parts) }
+
+pub fn is_within(pixel: Pixel, limits: Limits) -> Bool {
+  claim result == meets(limits, pixel.luma, pixel.blue, pixel.red)
+
+  (r, g, b) = to_rgb(pixel)
+  limits.luma.low <= pixel.luma <= limits.luma.high
+    and limits.rgb.low <= min(r, min(g, b))
+    and max(r, max(g, b)) <= limits.rgb.high
+}
+
+// Returns the luma nearest to the pixel's at which its chroma is within the limits, if there is
+// one.
+fn nearest_luma(pixel: Pixel, limits: Limits) -> Level? {
+  claim if result is some(luma) { meets(limits, luma, pixel.blue, pixel.red) }
+  claim every other: Int {
+    if meets(limits, other, pixel.blue, pixel.red) {
+      result is some(luma) and (luma - pixel.luma).abs() <= (other - pixel.luma).abs()
+    }
+  }
+
+  (r, g, b) = to_rgb(Pixel { ..pixel, luma: 0 })
+  low = max(Int(limits.luma.low), limits.rgb.low - min(r, min(g, b)))
+  high = min(Int(limits.luma.high), limits.rgb.high - max(r, max(g, b)))
+  if low > high { return none }
+  Level(Int(pixel.luma).clamp(low, high))
+}
+
+// Returns `step / steps` of a chroma. Halves round away from gray.
+fn scale(chroma: Chroma, step: Int, steps: Int) -> Chroma {
+  require 0 < step <= steps <= 512
+  claim if step == steps { result == chroma }
+  claim if chroma.abs() == steps { result.abs() == step }
+  claim 2 * (result * steps - chroma * step).abs() <= steps
+  claim min(chroma, 0) <= result <= max(chroma, 0)
+
+  size = (2 * Int(chroma).abs() * step + steps) / (2 * steps)
+  Chroma(if chroma < 0 { -size } else { size })
+}
+
+// Walks straight toward gray, one level of the larger chroma at a time, and stops at the first
+// color that fits. `toward_gray` holds the luma meanwhile, and `brightness` takes the nearest that
+// works.
+pub fn fit(pixel: Pixel, limits: Limits, method: Method) -> Pixel {
+  claim meets(limits, result.luma, result.blue, result.red)
+  claim if meets(limits, pixel.luma, pixel.blue, pixel.red) { result == pixel }
+
+  // The hue stays: the chroma is on the line to gray, to within half a level, and doesn't pass it.
+  claim 2 * (result.blue * pixel.red - result.red * pixel.blue).abs()
+    <= max(pixel.blue.abs(), pixel.red.abs())
+  claim min(pixel.blue, 0) <= result.blue <= max(pixel.blue, 0)
+  claim min(pixel.red, 0) <= result.red <= max(pixel.red, 0)
+
+  // Each method leaves the other's part of the pixel alone whenever it can.
+  claim if method is :toward_gray and meets(limits, pixel.luma, 0, 0) { result.luma == pixel.luma }
+  claim every luma: Int {
+    if method is :brightness and meets(limits, luma, pixel.blue, pixel.red) {
+      result.blue == pixel.blue
+        and result.red == pixel.red
+        and (result.luma - pixel.luma).abs() <= (luma - pixel.luma).abs()
+    }
+  }
+
+  darkest_gray = max(limits.luma.low, limits.rgb.low)
+  lightest_gray = min(limits.luma.high, limits.rgb.high)
+  gray = Pixel { luma: pixel.luma.clamp(darkest_gray, lightest_gray), blue: 0, red: 0 }
+  steps = Int(max(pixel.blue.abs(), pixel.red.abs()))
+  for step in reverse 1..steps + 1 {
+    // The first step tries the pixel's own chroma, so it ends the walk if that can fit.
+    invariant step == steps + 1 or not meets(limits, pixel.luma, pixel.blue, pixel.red)
+    invariant every luma: Int {
+      step == steps + 1 or method is :toward_gray or not meets(limits, luma, pixel.blue, pixel.red)
+    }
+
+    blue = scale(pixel.blue, step, steps)
+    red = scale(pixel.red, step, steps)
+    match method {
+      :toward_gray => {
+        paler = Pixel { luma: gray.luma, blue, red }
+        if is_within(paler, limits) { return paler }
+      }
+      :brightness => if nearest_luma(Pixel { ..pixel, blue, red }, limits) is some(luma) {
+        return Pixel { luma, blue, red }
+      }
+    }
+  }
+
+  gray
+}

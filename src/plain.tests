@@ -1,0 +1,35 @@
+import ./samples { red_coat, strict }
+
+test "BT.709's 75% color bars decode to 75% primaries" {
+  expect to_rgb(Pixel { luma: 204, blue: 435 - 512, red: 848 - 512 }) == (721, 64, 64)
+  expect to_rgb(Pixel { luma: 534, blue: 253 - 512, red: 207 - 512 }) == (64, 721, 64)
+  expect to_rgb(Pixel { luma: 111, blue: 848 - 512, red: 481 - 512 }) == (63, 64, 721)
+}
+
+test "the red coat fits by getting paler, or by getting darker" {
+  expect to_rgb(red_coat) == (1031, 234, 182)
+  expect fit(red_coat, strict, :toward_gray) == Pixel { luma: 400, blue: -103, red: 351 }
+  expect fit(red_coat, strict, :brightness) == Pixel { luma: 309, blue: -120, red: 410 }
+}
+
+test "a highlight that no gray can match is darkened by either method" {
+  glare = Pixel { luma: 1000, blue: 0, red: 0 }
+  expect fit(glare, strict, each(Method.all)) == Pixel { luma: 940, blue: 0, red: 0 }
+}
+
+test "a color too vivid for any brightness gives up just enough chroma" {
+  fitted = fit(Pixel { luma: 300, blue: 0, red: 500 }, strict, :brightness)
+  expect to_rgb(fitted) == (940, 66, 266)
+
+  // One more level of Cr would put R' and G' 877 levels apart, where the limits allow 876.
+  expect to_rgb(Pixel { ..fitted, red: fitted.red + 1 }) == (942, 65, 266)
+}
+
+test "limits that allow a single level turn everything to that gray" (
+  pixel: Pixel,
+  method: Method,
+) {
+  only = signal.Range { low: 500, high: 500 }
+  limits = Limits { depth: :ten, luma: only, rgb: only }
+  expect fit(pixel, limits, method) == Pixel { luma: 500, blue: 0, red: 0 }
+}

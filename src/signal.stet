@@ -1,0 +1,27 @@
+// The words that the rest of the program uses: BT.709 Y'CbCr pixels, and a station's limits.
+
+// A whole level of luma, R', G' or B'. It's 32 bits wide because the vector code's lanes are.
+pub type Level = i32 where 0 <= it <= 1023
+
+// A level of Cb or Cr, counted from neutral, so that gray is 0.
+pub type Chroma = i32 where -512 <= it <= 511
+
+pub data Pixel { luma: Level, blue: Chroma, red: Chroma }
+
+pub table Depth | bits: Int | sample_bytes: Size | neutral: Level | max_level: Level {
+  eight         | 8         | 1                  | 128            | 255
+  ten           | 10        | 2                  | 512            | 1023
+}
+
+// Both ends are allowed.
+pub data Range { low: Level, high: Level } where low <= high
+
+// `rgb` limits each of R', G' and B'. Correction ends at gray, so the limits have to allow one.
+pub data Limits { depth: Depth, luma: Range, rgb: Range }
+  where luma.low <= rgb.high, rgb.low <= luma.high, max(luma.high, rgb.high) <= depth.max_level
+
+// The two ways to bring a pixel inside the limits. Each uses the other only as far as it must.
+pub table Method | title: Str {
+  toward_gray    | "toward gray"
+  brightness     | "brightness"
+}
