@@ -1,0 +1,151 @@
+// The vector code that fits pixels to the limits, 16 at a time. Each `for` over the lanes becomes
+// vector instructions, so these functions are meant to be inlined into a `simd fn`.
+//
+// The answers have to be exactly those of plain.stet. The wrapping operators never wrap: they only
+// keep overflow guards out of the vector loops.
+import ./signal { Limits, Method }
+
+pub const lanes = 16
+
+pub type Row = [i32; lanes]
+
+// One pixel in each lane, with its chroma counted from neutral.
+pub data Block { luma: Row, blue: Row, red: Row }
+
+const zeros: Row = [0; lanes]
+
+// How many levels R', G' and B' move for each level of Cb (blue) or Cr (red), in BT.709.
+const r_per_red = 1.5748 * 219.0 / 224.0
+const b_per_blue = 1.8556 * 219.0 / 224.0
+const g_per_red = -0.2126 / 0.7152 * r_per_red
+const g_per_blue = -0.0722 / 0.7152 * b_per_blue
+
+// A factor in fixed point. `coarse` counts in 2^-20, and `fine` is what's left over, in 2^-40.
+data Factor { coarse: i32, fine: i32 }
+
+const fraction_bits = 20
+
+fn Factor.new(value: F64) -> Factor {
+  scaled = value.ldexp(2 * fraction_bits).round().to_int() else panic("a factor is small")
+  Factor { coarse: i32(scaled >> fraction_bits), fine: i32(scaled.floor_mod(1 << fraction_bits)) }
+}
+
+const r_red = Factor(r_per_red)
+const b_blue = Factor(b_per_blue)
+const g_red = Factor(g_per_red)
+const g_blue = Factor(g_per_blue)
+
+inline fn to_levels(fixed: i32) -> i32 { (fixed +% (1 << (fraction_bits - 1))) >> fraction_bits }
+
+// Returns how far R', G' and B' are above the luma, rounded to whole levels. G' needs the fine part
+// of its factors to round as exact arithmetic does, since some chromas bring it very near a half.
+pub inline fn rgb_offsets(blue: i32, red: i32) -> (i32, i32, i32) {
+  g_fine = (blue *% g_blue.fine +% red *% g_red.fine) >> fraction_bits
+  (
+    to_levels(red *% r_red.coarse),
+    to_levels(blue *% g_blue.coarse +% red *% g_red.coarse +% g_fine),
+    to_levels(blue *% b_blue.coarse),
+  )
+}
+
+// Returns the lowest and highest luma at which a chroma's R', G' and B' are within the limits.
+inline fn luma_range(blue: i32, red: i32, limits: Limits) -> (i32, i32) {
+  (r, g, b) = rgb_offsets(blue, red)
+  (limits.rgb.low -% min(r, min(g, b)), limits.rgb.high -% max(r, max(g, b)))
+}
+
+pub inline fn Block.is_within(self, limits: Limits) -> Bool {
+  var margins = i32(0)  // This turns negative if any margin is.
+  for k in 0..lanes {
+    (low, high) = luma_range(@blue[k], @red[k], limits)
+    margins |= @luma[k] -% max(low, limits.luma.low)
+    margins |= min(high, limits.luma.high) -% @luma[k]
+  }
+
+  margins >= 0
+}
+
+// Returns the chroma at a step of the walk from gray, with halves rounded away from gray. An exact
+// value is a half or at least 1/1024 from one, so the extra 1/2048 absorbs the error of the floats.
+inline fn chroma_at(per_step: F32, step: i32) -> i32 {
+  half: F32 = 0.5 + 1.0 / 2048.0
+  i32((per_step * F32(step) + half.copysign(per_step)).to_int_clamped(-512, 512))
+}
+
+// Returns a step beyond which nothing fits, given the room above and below the luma for R', G' and
+// B'. It solves for the unrounded color, and allows for the most that rounding could help by.
+inline fn furthest_step(
+  blue_per_step: F32,
+  red_per_step: F32,
+  room_above: i32,
+  room_below: i32,
+  limits: Limits,
+) -> F32 {
+  r = red_per_step * F32(r_per_red)
+  b = blue_per_step * F32(b_per_blue)
+  g = blue_per_step * F32(g_per_blue) + red_per_step * F32(g_per_red)
+  rise = max(r, max(g, b))
+  fall = min(r, min(g, b))
+
+  // Rounding the smaller chroma moves G' by under 0.23, and R' or B' by under 0.91. Rounding those
+  // to whole levels adds 0.5.
+  slack_above: F32 = if rise == g { 0.75 } else { 1.42 }
+  slack_below: F32 = if fall == g { 0.75 } else { 1.42 }
+
+  // For a gray these divide by zero, and rightly give infinity.
+  by_top = (F32(room_above) + slack_above) / rise.abs()
+  by_bottom = (F32(room_below) + slack_below) / fall.abs()
+  by_spread =
+    (F32(limits.rgb.high -% limits.rgb.low) + slack_above + slack_below) / (rise - fall).abs()
+  min(by_top, min(by_bottom, by_spread))
+}
+
+// Returns each pixel as `plain.fit` would. That tries every step toward gray. This skips to the
+// first that could fit, and so usually tries one or two.
+pub inline fn Block.fitted(self, limits: Limits, method: Method) -> Block {
+  darkest_gray = max(limits.luma.low, limits.rgb.low)
+  lightest_gray = min(limits.luma.high, limits.rgb.high)
+
+  // The methods differ only in the lumas that they may choose from: one, or any that a gray may
+  // have.
+  var lowest = zeros, highest = zeros
+  for k in 0..lanes {
+    held = min(max(@luma[k], darkest_gray), lightest_gray)
+    lowest[k] = if method is :toward_gray { held } else { darkest_gray }
+    highest[k] = if method is :toward_gray { held } else { lightest_gray }
+  }
+
+  var blue_per_step = [F32(0); lanes], red_per_step = [F32(0); lanes], step = zeros
+  for k in 0..lanes {
+    steps = max(max(F32(@blue[k]).abs(), F32(@red[k]).abs()), 1.0)
+    blue_per_step[k] = F32(@blue[k]) / steps
+    red_per_step[k] = F32(@red[k]) / steps
+    furthest = furthest_step(
+      blue_per_step[k],
+      red_per_step[k],
+      limits.rgb.high -% lowest[k],
+      highest[k] -% limits.rgb.low,
+      limits,
+    )
+    step[k] = i32(min(furthest, steps).to_int_clamped(0, 512))
+  }
+
+  // This ends, because step 0 is gray, which fits.
+  var luma = zeros, blue = zeros, red = zeros
+  loop {
+    var unfinished = i32(0)
+    for k in 0..lanes {
+      blue[k] = chroma_at(blue_per_step[k], step[k])
+      red[k] = chroma_at(red_per_step[k], step[k])
+      (rgb_low, rgb_high) = luma_range(blue[k], red[k], limits)
+      low = max(rgb_low, lowest[k])
+      high = min(rgb_high, highest[k])
+      luma[k] = min(max(@luma[k], low), high)
+      misses: i32 = if low > high { 1 } else { 0 }
+      step[k] = step[k] -% misses
+      unfinished |= misses
+    }
+
+    if unfinished == 0 { return Block { luma, blue, red } }
+  }
+}
