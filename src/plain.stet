@@ -1,7 +1,8 @@
 // The plain version, which says what the right answer is: one pixel at a time, in exact arithmetic.
 // Only tests use it. It shares no arithmetic with the vector code, so that one slip can't change
 // both.
-import ./signal { Chroma, Level, Limits, Method, Pixel }
+import ./frames { Frame }
+import ./signal { Chroma, Depth, Level, Limits, Method, Pixel }
 
 // BT.709 gives luma as 0.2126 R' + 0.7152 G' + 0.0722 B', with 219 levels of luma to 224 of chroma.
 // Counted in these parts of a level, R', G' and B' are whole numbers.
@@ -123,4 +124,24 @@ pub fn fit(pixel: Pixel, limits: Limits, method: Method) -> Pixel {
   }
 
   gray
+}
+
+pub fn to_frame(pixels: [Pixel], depth: Depth) -> Frame {
+  Frame {
+    luma: to_plane(pixels.map(pixel => pixel.luma), depth),
+    blue: to_plane(pixels.map(pixel => pixel.blue + depth.neutral), depth),
+    red: to_plane(pixels.map(pixel => pixel.red + depth.neutral), depth),
+  }
+}
+
+fn to_plane(samples: [i32], depth: Depth) -> List<u8> {
+  var plane = List<u8>()
+  for sample in samples {
+    match depth {
+      :eight => plane.push(u8(sample))
+      :ten => plane.put_le16(u16(sample))
+    }
+  }
+
+  plane
 }
