@@ -2,4 +2,6 @@
 // takes some minutes.
 import /test/sweep { compare, limits_of }
 
-fn main() { compare(limits_of(:ten, luma: (64, 940), rgb: (20, 984)), luma_step: 1) }
+fn main() {
+  compare(limits_of(:ten, luma: (64, 940), rgb: (20, 984)), luma_step: 1)
+}
