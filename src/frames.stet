@@ -1,10 +1,19 @@
 // Raw planar frames, and correcting one on all cores.
 import parallel
 import ./blocks { Block, Row, lanes }
+import ./numbers { parse_pair }
 import ./signal { Depth, Limits, Method }
 
 // Far beyond any picture, and small enough that a frame's size in bytes can't overflow.
 pub type Side = Int where 1 <= it <= 1 << 24
+
+pub data Extent { width: Side, height: Side }
+
+// Reads a size such as 1920x1080.
+pub fn Extent.parse(text: Str) -> Extent? {
+  (width, height) = try parse_pair(text, 'x')
+  Extent { width: try Side.of(width), height: try Side.of(height) }
+}
 
 // The planes of Y', Cb and Cr, as they are in the file. A 10-bit sample is two bytes, low first.
 pub data Frame { luma: List<u8>, blue: List<u8>, red: List<u8> }

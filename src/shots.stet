@@ -1,0 +1,143 @@
+// The shot list, which says where the cuts are and where the merchandise is:
+//
+//   shot 0-249 Coat on the rail
+//     product Red wool coat
+//       box 600,200 700x800
+//       box 1300,400 200x100 120-249
+import ./frames { Extent }
+import ./numbers { parse_pair }
+
+// Frames are counted from 0, and both ends are included.
+pub data FrameRange { first: Size, last: Size } where first <= last
+
+pub data Area { left: Size, top: Size, extent: Extent, frames: FrameRange }
+pub data Product { name: Text, boxes: List<Area> = [] }
+pub data Shot { name: Text, frames: FrameRange, products: List<Product> = [] }
+
+pub table Problem   | message: Str {
+  unknown_line      | "expected a line that begins with shot, product or box"
+  bad_shot          | "expected shot FIRST-LAST NAME"
+  bad_product       | "expected product NAME"
+  bad_box           | "expected box LEFT,TOP WIDTHxHEIGHT, and then FIRST-LAST if it's not the whole shot"
+  shot_out_of_order | "the first shot has to begin at frame 0, and each other just after the one before"
+  shot_past_end     | "the shot goes past the last frame"
+  no_shot           | "a product needs a shot above it"
+  no_product        | "a box needs a product above it"
+  repeated_product  | "the shot already has this product"
+  box_outside_frame | "the box goes outside the frame"
+  box_outside_shot  | "the box's frames go outside its shot"
+}
+
+pub type BadList =
+  | bad_line(line_number: Int, Problem)
+  | no_box(shot: Text, product: Text)
+  | frames_left_over(first: Int)
+
+BadList is Shown {
+  fn text(self) -> Text {
+    match self {
+      :bad_line(line_number, problem) => "line {line_number}: {problem.message}"
+      :no_box(shot, product) => "the product \"{product}\" has no box in the shot \"{shot}\""
+      :frames_left_over(first) => "the frames from {first} on aren't in any shot"
+    }
+  }
+}
+
+// Whether the shots follow one another with no gap or overlap, from frame 0 up to `end`.
+spec fn covers(shots: [Shot], end: Int) -> Bool {
+  if shots.size == 0 { return end == 0 }
+  shots[0].frames.first == 0
+    and shots[shots.size - 1].frames.last + 1 == end
+    and every i in 1..shots.size { shots[i].frames.first == shots[i - 1].frames.last + 1 }
+}
+
+fn end_of(shots: [Shot]) -> Int {
+  if shots.last() is some(shot) { shot.frames.last + 1 } else { 0 }
+}
+
+// Reads the list for a file of `frame_count` frames of that extent.
+pub fn parse(text: Str, extent: Extent, frame_count: Size) -> List<Shot> fails BadList {
+  // Every frame is in exactly one shot.
+  claim if succeeds { covers(result, frame_count) }
+
+  var shots = List<Shot>()
+  for index, line in text.trim_prefix("\u{feff}").lines() {
+    invariant covers(shots, end_of(shots))
+
+    add_line(edit shots, line.words().list(), extent, frame_count) catch problem {
+      fail BadList.bad_line(index + 1, problem)
+    }
+  }
+
+  if end_of(shots) != frame_count { fail BadList.frames_left_over(end_of(shots)) }
+  for shot in shots {
+    if shot.products.first_where(product => product.boxes.is_empty()) is some(product) {
+      fail BadList.no_box(shot.name, product.name)
+    }
+  }
+
+  shots
+}
+
+fn add_line(edit shots: List<Shot>, words: [Str], extent: Extent, frame_count: Size) {
+  claim if covers(old shots, end_of(old shots)) { covers(shots, end_of(shots)) }
+
+  keyword = words.first() else return
+  match keyword {
+    "shot" => {
+      shot = parse_shot(words[1..]) else fail Problem.bad_shot
+      if shot.frames.first != end_of(shots) { fail Problem.shot_out_of_order }
+      if shot.frames.last >= frame_count { fail Problem.shot_past_end }
+      shots.push(shot)
+    }
+    "product" => {
+      edit shot = shots.last() else fail Problem.no_shot
+      add_product(edit shot.products, words[1..].join(" "))
+    }
+    "box" => {
+      edit shot = shots.last() else fail Problem.no_product
+      box = parse_box(words[1..], shot.frames) else fail Problem.bad_box
+      check_box(box, extent, shot.frames)
+      edit product = shot.products.last() else fail Problem.no_product
+      product.boxes.push(box)
+    }
+    else => if not keyword.starts_with("#") { fail Problem.unknown_line }
+  }
+}
+
+fn add_product(edit products: List<Product>, take name: Text) {
+  if name.is_empty() { fail Problem.bad_product }
+  if products.any(product => product.name == name) { fail Problem.repeated_product }
+  products.push(Product { name })
+}
+
+fn check_box(box: Area, extent: Extent, shot_frames: FrameRange) {
+  if box.left + box.extent.width > extent.width or box.top + box.extent.height > extent.height {
+    fail Problem.box_outside_frame
+  }
+
+  if box.frames.first < shot_frames.first or box.frames.last > shot_frames.last {
+    fail Problem.box_outside_shot
+  }
+}
+
+fn parse_shot(words: [Str]) -> Shot? {
+  if words.size < 2 { return none }
+  Shot { name: words[1..].join(" "), frames: try parse_frames(words[0]) }
+}
+
+fn parse_box(words: [Str], shot_frames: FrameRange) -> Area? {
+  frames = match words {
+    [_, _] => shot_frames
+    [_, _, range] => try parse_frames(range)
+    else => return none
+  }
+
+  (left, top) = try parse_pair(words[0], ',')
+  Area { left, top, extent: try Extent.parse(words[1]), frames }
+}
+
+fn parse_frames(text: Str) -> FrameRange? {
+  (first, last) = try parse_pair(text, '-')
+  if first <= last { FrameRange { first, last } } else { none }
+}
