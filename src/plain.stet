@@ -1,7 +1,8 @@
 // The plain version, which says what the right answer is: one pixel at a time, in exact arithmetic.
 // Only tests use it. It shares no arithmetic with the vector code, so that one slip can't change
 // both.
-import ./frames { Frame }
+import ./frames { Extent, Frame }
+import ./shots { Product }
 import ./signal { Chroma, Depth, Level, Limits, Method, Pixel }
 
 // BT.709 gives luma as 0.2126 R' + 0.7152 G' + 0.0722 B', with 219 levels of luma to 224 of chroma.
@@ -144,4 +145,22 @@ fn to_plane(samples: [i32], depth: Depth) -> List<u8> {
   }
 
   plane
+}
+
+// Returns the positions in a plane of the pixels that are in any of the product's boxes.
+pub fn pixels_of(product: Product, frame_number: Int, extent: Extent) -> List<Int> {
+  var positions = List<Int>()
+  for y in 0..extent.height {
+    for x in 0..extent.width {
+      is_inside = product.boxes.any(box => {
+        box.frames.first <= frame_number <= box.frames.last
+          and box.left <= x < box.left + box.extent.width
+          and box.top <= y < box.top + box.extent.height
+      })
+
+      if is_inside { positions.push(y * extent.width + x) }
+    }
+  }
+
+  positions
 }

@@ -1,5 +1,7 @@
 // Limits and pixels that several modules' tests use.
 import sim
+import ./frames { Extent }
+import ./shots { Area, FrameRange }
 import ./signal { Depth, Level, Limits, Pixel, Range }
 
 // Nothing may go below black or above white.
@@ -35,4 +37,24 @@ pub fn any_limits(depth: Depth) -> Limits {
 fn any_range_with(level: Level, depth: Depth) -> Range {
   (a, b) = (any_level(depth), any_level(depth))
   Range { low: min(level, min(a, b)), high: max(level, max(a, b)) }
+}
+
+// Returns one to three boxes, each for some of the shot's frames.
+pub fn any_boxes(extent: Extent, shot: FrameRange) -> List<Area> {
+  List.filled_by(1 + Sim.below(3), _ => {
+    (left, right) = any_part_of(0, extent.width - 1)
+    (top, bottom) = any_part_of(0, extent.height - 1)
+    (first, last) = any_part_of(shot.first, shot.last)
+    Area {
+      left,
+      top,
+      extent: Extent { width: right - left + 1, height: bottom - top + 1 },
+      frames: FrameRange { first, last },
+    }
+  })
+}
+
+fn any_part_of(first: Int, last: Int) -> (Int, Int) {
+  (a, b) = (first + Sim.below(last - first + 1), first + Sim.below(last - first + 1))
+  (sim.one_of([first, min(a, b), min(a, b)]), sim.one_of([last, max(a, b), max(a, b)]))
 }

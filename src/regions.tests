@@ -1,0 +1,37 @@
+import ./frames { Extent }
+import ./plain
+import ./samples { any_boxes }
+import ./shots { Area, FrameRange }
+
+fn row_box(left: Size, width: frames.Side) -> Area {
+  Area {
+    left,
+    top: 1,
+    extent: Extent { width, height: 1 },
+    frames: FrameRange { first: 3, last: 4 },
+  }
+}
+
+test "boxes that overlap are merged, and only count in their own frames" {
+  coat = Product {
+    name: "Coat",
+    boxes: [row_box(4, 2), row_box(0, 5), row_box(1, 1), row_box(8, 2)],
+  }
+
+  expect spans_of(coat, each(3, 4), 10)
+    == [Span { start: 10, end: 16 }, Span { start: 18, end: 20 }]
+  expect spans_of(coat, each(2, 5), 10) == []
+}
+
+test "the spans hold just the pixels that the plain version finds" (width: u8, height: u8) {
+  extent = Extent { width: 1 + Int(width) % 20, height: 1 + Int(height) % 8 }
+  coat = Product { name: "Coat", boxes: any_boxes(extent, FrameRange { first: 0, last: 2 }) }
+  for frame_number in 0..3 {
+    var positions = List<Int>()
+    for span in spans_of(coat, frame_number, extent.width) {
+      for position in span.start..span.end { positions.push(position) }
+    }
+
+    expect positions == plain.pixels_of(coat, frame_number, extent)
+  }
+}
