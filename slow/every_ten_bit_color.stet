@@ -1,5 +1,5 @@
-// Every one of the 2^30 10-bit colors is corrected as the plain version does, by both methods. This
-// takes some minutes.
+// Every one of the 2^30 10-bit colors is corrected and measured as the plain version does it, by
+// both methods. This takes some minutes.
 import /test/sweep { compare, limits_of }
 
 fn main() {

@@ -29,7 +29,7 @@ pub data SampleTooLarge {}
 // How much of each plane one core takes at a time. It's a whole number of blocks at either depth.
 const band_bytes = 64 * 1024
 
-const max_block_bytes = 2 * lanes
+pub const max_block_bytes = 2 * lanes
 
 inline fn load_row(plane: [u8], at: Size, depth: Depth) -> Row {
   var row = [i32(0); lanes]

@@ -1,9 +1,11 @@
 // The plain version, which says what the right answer is: one pixel at a time, in exact arithmetic.
-// Only tests use it. It shares no arithmetic with the vector code, so that one slip can't change
-// both.
+// Only tests use it. Apart from appearance.stet, it shares no arithmetic with the vector code, so
+// that one slip can't change both.
+import ./appearance
 import ./frames { Extent, Frame }
 import ./shots { Product }
 import ./signal { Chroma, Depth, Level, Limits, Method, Pixel }
+import ./tallies { Tally }
 
 // BT.709 gives luma as 0.2126 R' + 0.7152 G' + 0.0722 B', with 219 levels of luma to 224 of chroma.
 // Counted in these parts of a level, R', G' and B' are whole numbers.
@@ -163,4 +165,31 @@ pub fn pixels_of(product: Product, frame_number: Int, extent: Extent) -> List<In
   }
 
   positions
+}
+
+pub fn tally(pixels: [Pixel], limits: Limits, method: Method) -> Tally {
+  var total = Tally {}
+  for before in pixels {
+    after = fit(before, limits, method)
+    change = appearance.difference(look_of(before, limits.depth), look_of(after, limits.depth))
+    total.change += change
+    if change < appearance.visible_difference { continue }
+
+    total.visible_change += change
+    chroma_moved = max((after.blue - before.blue).abs(), (after.red - before.red).abs())
+    if (after.luma - before.luma).abs() < chroma_moved {
+      total.paler += 1
+    } else if after.luma < before.luma {
+      total.darker += 1
+    } else {
+      total.lighter += 1
+    }
+  }
+
+  total
+}
+
+fn look_of(pixel: Pixel, depth: Depth) -> appearance.Look {
+  (r, g, b) = to_rgb(pixel)
+  appearance.look_of(i32(r), i32(g), i32(b), depth)
 }

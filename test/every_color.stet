@@ -1,4 +1,5 @@
-// Every 8-bit color, and every 10-bit chroma at some lumas, is corrected as the plain version does.
+// Every 8-bit color, and every 10-bit chroma at some lumas, is corrected and measured as the plain
+// version does it.
 import ./sweep { compare, limits_of }
 
 fn main() {

@@ -1,6 +1,8 @@
 // Compares the optimized vector code with the plain version, on whole slices of the color space.
 import parallel
+import /src/measure
 import /src/plain
+import /src/regions { Span }
 import /src/signal { Depth, Level, Limits, Method, Pixel, Range }
 
 pub fn limits_of(depth: Depth, luma: (Level, Level), rgb: (Level, Level)) -> Limits {
@@ -24,14 +26,33 @@ pub fn compare(limits: Limits, luma_step: Level) {
       red: i32(i % levels) - depth.neutral,
     })
 
-    for method in Method.all {
-      var frame = plain.to_frame(pixels, depth)
-      frame.correct(limits, method) catch _ { panic("a valid sample was refused") }
-      expected = parallel.map(pixels, pixel => plain.fit(pixel, limits, method))
-      if frame != plain.to_frame(expected, depth) {
-        Log.line("they differ at luma {luma} by {method}, with {limits}")
-        panic("the vector code and the plain version differ")
-      }
+    if not is_corrected_plainly(pixels, limits) or not is_measured_plainly(pixels, levels, limits) {
+      Log.line("they differ at luma {luma}, with {limits}")
+      panic("the vector code and the plain version differ")
     }
   }
+}
+
+fn is_corrected_plainly(pixels: [Pixel], limits: Limits) -> Bool {
+  Method.all.all(method => {
+    var frame = plain.to_frame(pixels, limits.depth)
+    frame.correct(limits, method)
+    frame == plain.to_frame(
+      parallel.map(pixels, pixel => plain.fit(pixel, limits, method)),
+      limits.depth,
+    )
+  })
+}
+
+fn is_measured_plainly(pixels: [Pixel], width: Size, limits: Limits) -> Bool {
+  frame = plain.to_frame(pixels, limits.depth)
+  parallel
+    .filled_by(pixels.size / width, row => {
+      span = Span { start: row * width, end: (row + 1) * width }
+      found = measure.compare(frame, [span], limits)
+      Method.all.all(
+        method => found.by(method) == plain.tally(pixels[span.start..span.end], limits, method)
+      )
+    })
+    .all(is_same => is_same)
 }

@@ -1,0 +1,30 @@
+import sim
+import ./plain
+import ./samples { any_limits, any_pixel, red_coat, strict }
+import ./signal { Method, Pixel }
+
+test "both methods are tallied as the plain version does it" (size: u8, depth: Depth) {
+  limits = any_limits(depth)
+  pixels = List.filled_by(size, _ => any_pixel(depth))
+  cuts = List.filled_by(4, _ => Sim.below(pixels.size + 1)).sorted()
+  spans = [Span { start: cuts[0], end: cuts[1] }, Span { start: cuts[2], end: cuts[3] }]
+  chosen = copy pixels[cuts[0]..cuts[1]] + copy pixels[cuts[2]..cuts[3]]
+
+  found = compare(plain.to_frame(pixels, depth), spans, limits)
+  for method in Method.all {
+    expect found.by(method) == plain.tally(chosen, limits, method)
+  }
+}
+
+test "only the span's own pixels count, even in a frame's last block" {
+  frame = plain.to_frame(List.filled(100, red_coat), :ten)
+  start = each(0, 70, 97)
+  found = compare(frame, [Span { start, end: start + 3 }], strict)
+  expect (found.toward_gray.paler, found.toward_gray.visible_pixels()) == (3, 3)
+  expect (found.brightness.darker, found.brightness.visible_pixels()) == (3, 3)
+}
+
+test "pixels within the limits add nothing" {
+  frame = plain.to_frame(List.filled(20, Pixel { luma: 500, blue: 30, red: -40 }), :ten)
+  expect compare(frame, [Span { start: 0, end: 20 }], strict) == Comparison {}
+}
