@@ -1,0 +1,35 @@
+fn trial_of(toward_gray: Int, brightness: Int) -> Trial {
+  var trial = Trial { product: "Coat" }
+  trial.add_frame(0, 100, Comparison {
+    toward_gray: Tally { change: toward_gray },
+    brightness: Tally { change: brightness },
+  })
+
+  trial
+}
+
+test "the method is the one that changes all the products least, taken together" {
+  expect choose([trial_of(toward_gray: 5, brightness: 4)]) == :brightness
+  expect choose([trial_of(5, 4), trial_of(5, 4), trial_of(1, 4)]) == :toward_gray
+}
+
+test "a tie, or a shot with no products, goes toward gray" {
+  expect choose([trial_of(5, 5)]) == :toward_gray
+  expect choose([]) == :toward_gray
+}
+
+test "a change is noticed in the frames where 1% of the product visibly changes" {
+  var effect = Effect {}
+  effect.add_frame(3, 1000, Tally { paler: 9 })
+  expect effect.noticed is none
+
+  effect.add_frame(4, 1000, Tally { paler: 5, darker: 5 })
+  effect.add_frame(5, 1000, Tally {})
+  effect.add_frame(6, 10, Tally { lighter: 4 })
+  effect.add_frame(7, 1000, Tally {})
+  expect effect == Effect {
+    total: Tally { paler: 14, darker: 5, lighter: 4 },
+    noticed: FrameRange { first: 4, last: 6 },
+    peak_percent: 40,
+  }
+}
