@@ -9,10 +9,17 @@ pub type Side = Int where 1 <= it <= 1 << 24
 
 pub data Extent { width: Side, height: Side }
 
-// Reads a size such as 1920x1080.
-pub fn Extent.parse(text: Str) -> Extent? {
-  (width, height) = try parse_pair(text, 'x')
-  Extent { width: try Side.of(width), height: try Side.of(height) }
+pub Extent is Shown {
+  fn text(self) -> Text { "{@width}x{@height}" }
+}
+
+pub Extent is FromText {
+  misfit = "has to be a size such as 1920x1080"
+
+  fn read(text: Str) -> Extent? {
+    (width, height) = try parse_pair(text, 'x')
+    Extent { width: try Side.of(width), height: try Side.of(height) }
+  }
 }
 
 // The planes of Y', Cb and Cr, as they are in the file. A 10-bit sample is two bytes, low first.

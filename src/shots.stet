@@ -134,7 +134,7 @@ fn parse_box(words: [Str], shot_frames: FrameRange) -> Area? {
   }
 
   (left, top) = try parse_pair(words[0], ',')
-  Area { left, top, extent: try Extent.parse(words[1]), frames }
+  Area { left, top, extent: try Extent.read(words[1]), frames }
 }
 
 fn parse_frames(text: Str) -> FrameRange? {

@@ -1,4 +1,5 @@
 // The words that the rest of the program uses: BT.709 Y'CbCr pixels, and a station's limits.
+import ./numbers { parse_pair }
 
 // A whole level of luma, R', G' or B'. It's 32 bits wide because the vector code's lanes are.
 pub type Level = i32 where 0 <= it <= 1023
@@ -8,13 +9,26 @@ pub type Chroma = i32 where -512 <= it <= 511
 
 pub data Pixel { luma: Level, blue: Chroma, red: Chroma }
 
-pub table Depth | bits: Int | sample_bytes: Size | neutral: Level | max_level: Level {
-  eight         | 8         | 1                  | 128            | 255
-  ten           | 10        | 2                  | 512            | 1023
+pub table Depth | sample_bytes: Size | neutral: Level | max_level: Level {
+  eight         | 1                  | 128            | 255
+  ten           | 2                  | 512            | 1023
 }
 
 // Both ends are allowed.
 pub data Range { low: Level, high: Level } where low <= high
+
+pub Range is Shown {
+  fn text(self) -> Text { "{@low}-{@high}" }
+}
+
+pub Range is FromText {
+  misfit = "has to be a range of levels such as 64-940"
+
+  fn read(text: Str) -> Range? {
+    (low, high) = try parse_pair(text, '-')
+    if low <= high { Range { low: try Level.of(low), high: try Level.of(high) } } else { none }
+  }
+}
 
 // `rgb` limits each of R', G' and B'. Correction ends at gray, so the limits have to allow one.
 pub data Limits { depth: Depth, luma: Range, rgb: Range }
