@@ -1,7 +1,12 @@
 // These tests run the real main on a simulated machine.
-import server/scenarios { CommandResult, read_file, read_file_bytes, run_command, write_file }
+import sim
+import server/scenarios {
+  CommandResult, check_all_or_nothing, read_file, read_file_bytes, run_command, write_file,
+}
 import ./plain
-import ./samples { red_coat, strict }
+import ./samples { any_boxes, any_limits, any_pixel, red_coat, strict }
+import ./shots { FrameRange, Product, Shot }
+import ./tallies { Tally }
 import ./signal { Method, Pixel }
 
 const files = "in --shots shots --out out --warnings warnings"
@@ -125,5 +130,113 @@ test "a file with no frames gives empty outputs, whatever size they're said to b
   scenarios.run(main, autostart: false, files: [("in", ""), ("shots", "")], () => {
     expect run_command(command.replace("2x1", "16777216x16777216")) == CommandResult {}
     expect (read_file("out"), read_file("warnings")) == ("", "")
+  })
+}
+
+fn any_shots(extent: Extent) -> List<Shot> {
+  var list = List<Shot>(), first: Size = 0
+  for number in 0..1 + Sim.below(3) {
+    range = FrameRange { first, last: first + Sim.below(3) }
+    products =
+      List.filled_by(Sim.below(3), i => Product { name: "P{i}", boxes: any_boxes(extent, range) })
+    list.push(Shot { name: "S{number}", frames: range, products })
+    first = range.last + 1
+  }
+
+  list
+}
+
+fn list_text(list: [Shot]) -> Text {
+  var text = ""
+  for shot in list {
+    text.add("shot {shot.frames.first}-{shot.frames.last} {shot.name}\n")
+    for product in shot.products {
+      text.add("product {product.name}\n")
+      for box in product.boxes {
+        text.add("box {box.left},{box.top} {box.extent} {box.frames.first}-{box.frames.last}\n")
+      }
+    }
+  }
+
+  text
+}
+
+// The whole job, done by the plain version.
+data Model { pictures: List<List<Pixel>>, extent: Extent, limits: Limits }
+
+// Returns how many pixels the product has in that frame, and what the method does to them.
+fn Model.tally(self, product: Product, number: Int, method: Method) -> (Int, Tally) {
+  pixels = plain.pixels_of(product, number, @extent).map(at => @pictures[number][at])
+  (pixels.size, plain.tally(pixels, @limits, method))
+}
+
+fn Model.change(self, shot: Shot, method: Method) -> Int {
+  var total = 0
+  for number in shot.frames.first..=shot.frames.last {
+    for product in shot.products { total += @tally(product, number, method).1.change }
+  }
+
+  total
+}
+
+// Returns how the product's warning begins, if it should have one.
+fn Model.warning(self, shot: Shot, product: Product, method: Method) -> Text? {
+  var noticed = List<Int>()
+  for number in shot.frames.first..=shot.frames.last {
+    (pixels, tally) = @tally(product, number, method)
+    if pixels > 0 and 100 * tally.visible_pixels() >= pixels { noticed.push(number) }
+  }
+
+  (first, last) = (try noticed.first(), try noticed.last())
+  frames_text = if first == last { "frame {first}" } else { "frames {first}-{last}" }
+  "{shot.name}, {frames_text}: {product.name}"
+}
+
+test "the command's frames and warnings are the plain version's" (depth: Depth) with scenarios {
+  extent = Extent { width: 1 + Sim.below(20), height: 1 + Sim.below(4) }
+  limits = any_limits(depth)
+  list = any_shots(extent)
+  pictures = List.filled_by(
+    list[list.size - 1].frames.last + 1,
+    _ => List.filled_by(extent.width * extent.height, _ => any_pixel(depth)),
+  )
+
+  model = Model { pictures, extent, limits }
+  var corrected = List<List<Pixel>>(), warnings = List<Text>()
+  for shot in list {
+    is_gentler = model.change(shot, :brightness) < model.change(shot, :toward_gray)
+    method: Method = if is_gentler { :brightness } else { :toward_gray }
+    for picture in pictures[shot.frames.first..shot.frames.last + 1] {
+      corrected.push(picture.map(pixel => plain.fit(pixel, limits, method)))
+    }
+
+    warnings.extend(shot.products.filter_map(product => model.warning(shot, product, method)))
+  }
+
+  scenarios.run(main, autostart: false, () => {
+    write_file("in", to_bytes(pictures, depth))
+    write_file("shots", list_text(list))
+    bits = if depth is :eight { 8 } else { 10 }
+    options = "--size {extent} --bits {bits} --luma {limits.luma} --rgb {limits.rgb}"
+    expect run_command("{files} {options}").exit_code == 0
+    expect read_file_bytes("out") == to_bytes(corrected, depth)
+
+    written = read_file("warnings") else panic("there's no warning list")
+    expect written.lines().map(line => Text(line.cut_text(" looks ").0)) == warnings
+  })
+}
+
+// The next two try a kill, a power loss and a failing disk at each file operation.
+test "whatever fails, the corrected frames are the old ones or all the new ones" with scenarios {
+  with_studio(() => {
+    write_file("out", "yesterday's frames")
+    check_all_or_nothing(command, ignored_files: ["warnings"])
+  })
+}
+
+test "whatever fails, the warnings are the old ones or all the new ones" with scenarios {
+  with_studio(() => {
+    write_file("warnings", "yesterday's warnings")
+    check_all_or_nothing(command, ignored_files: ["out"])
   })
 }
