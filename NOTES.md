@@ -3,7 +3,8 @@
 ## Open questions
 - **Which limits?** SPEC.md doesn't say. They are a range for luma and a range for each of R', G' and B', as in EBU R 103, for BT.709 video. There is no limit on an analog composite signal.
 - **Are 4:2:2 frames needed?** Only 4:4:4 is taken. In 4:2:2 two pixels share their chroma, so one that is outside the limits can't move toward gray while its neighbor is left exactly as it was. Subsampling the corrected frames later can put pixels at sharp edges outside the limits again.
-- **What if a method can't make a pixel fit by itself?** The limits come first, so it borrows as little as it can from the other method. No gray fits a pixel that is brighter than the limits, and no brightness fits a color whose R', G' and B' are further apart than the limits are. The shot still has one method, which is the same rule for all its pixels.
+- **What is a change of brightness?** It dims the whole color toward black, as less light would, or lifts it toward white if part of it is below the limits. Moving the luma alone was tried, and made a fabric's highlights darker than its folds.
+- **What if a pixel's luma is outside the limits in a shot that moves toward gray?** No gray of that luma fits, and the limits come first, so its luma moves to the nearest level that a gray may have. The shot still has one method, which is the same rule for all its pixels.
 
 ## Rules that must always hold
 1. Every pixel that goes out meets the station's limits, after rounding to whole levels.

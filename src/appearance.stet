@@ -60,3 +60,11 @@ pub inline fn difference(first: Look, second: Look) -> Difference {
   distance = (lightness * lightness + a * a + b * b).sqrt()
   Difference((distance * F32(100 * hundredths) + 0.5).to_int_clamped(0, 1000 * hundredths))
 }
+
+// Returns whether the lightness, and whether the color, makes up at least a third of the squared
+// difference. One of them always does.
+pub inline fn main_changes(first: Look, second: Look) -> (Bool, Bool) {
+  (lightness, a, b) = (first.lightness - second.lightness, first.a - second.a, first.b - second.b)
+  (in_lightness, in_color) = (lightness * lightness, a * a + b * b)
+  (2.0 * in_lightness >= in_color, 2.0 * in_color >= in_lightness)
+}

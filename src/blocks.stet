@@ -65,39 +65,49 @@ pub inline fn Block.is_within(self, limits: Limits) -> Bool {
   margins >= 0
 }
 
-// Returns the chroma at a step of the walk from gray, with halves rounded away from gray. An exact
-// value is a half or at least 1/1024 from one, so the extra 1/2048 absorbs the error of the floats.
-inline fn chroma_at(per_step: F32, step: i32) -> i32 {
+// Returns how far something has gone at a step, with halves rounded away from zero. An exact value
+// is a half or at least 1/1024 from one, so the extra 1/2048 absorbs the error of the floats.
+inline fn distance_at(per_step: F32, step: i32) -> i32 {
   half: F32 = 0.5 + 1.0 / 2048.0
-  i32((per_step * F32(step) + half.copysign(per_step)).to_int_clamped(-512, 512))
+  i32((per_step * F32(step) + half.copysign(per_step)).to_int_clamped(-1024, 1024))
 }
 
-// Returns a step beyond which nothing fits, given the room above and below the luma for R', G' and
-// B'. It solves for the unrounded color, and allows for the most that rounding could help by.
-inline fn furthest_step(
+// The way from gray, at step 0, out to a pixel. At step 0 the luma may be anything from `darkest`
+// to `lightest`, and each step narrows that range from both ends as it adds chroma.
+data Walk {
+  darkest: i32,
+  lightest: i32,
+  floor_per_step: F32,
+  ceiling_per_step: F32,
   blue_per_step: F32,
   red_per_step: F32,
-  room_above: i32,
-  room_below: i32,
-  limits: Limits,
-) -> F32 {
-  r = red_per_step * F32(r_per_red)
-  b = blue_per_step * F32(b_per_blue)
-  g = blue_per_step * F32(g_per_blue) + red_per_step * F32(g_per_red)
+}
+
+// Returns a step beyond which nothing fits. It solves for the unrounded color, and allows for the
+// most that rounding could help by.
+inline fn furthest_step(walk: Walk, limits: Limits, method: Method) -> F32 {
+  r = walk.red_per_step * F32(r_per_red)
+  b = walk.blue_per_step * F32(b_per_blue)
+  g = walk.blue_per_step * F32(g_per_blue) + walk.red_per_step * F32(g_per_red)
   rise = max(r, max(g, b))
   fall = min(r, min(g, b))
 
   // Rounding the smaller chroma moves G' by under 0.23, and R' or B' by under 0.91. Rounding those
-  // to whole levels adds 0.5.
+  // to whole levels adds 0.5, and so does rounding a luma that moves.
   slack_above: F32 = if rise == g { 0.75 } else { 1.42 }
   slack_below: F32 = if fall == g { 0.75 } else { 1.42 }
+  luma_slack: F32 = if method is :brightness { 0.51 } else { 0.01 }
 
-  // For a gray these divide by zero, and rightly give infinity.
-  by_top = (F32(room_above) + slack_above) / rise.abs()
-  by_bottom = (F32(room_below) + slack_below) / fall.abs()
+  // Each is some room, over how much of it a step uses. If a step uses none, that's infinity.
+  by_top = (F32(limits.rgb.high -% walk.darkest) + slack_above + luma_slack)
+    / (rise.abs() + walk.floor_per_step)
+  by_bottom = (F32(walk.lightest -% limits.rgb.low) + slack_below + luma_slack)
+    / (fall.abs() + walk.ceiling_per_step)
   by_spread =
     (F32(limits.rgb.high -% limits.rgb.low) + slack_above + slack_below) / (rise - fall).abs()
-  min(by_top, min(by_bottom, by_spread))
+  by_luma = (F32(walk.lightest -% walk.darkest) + luma_slack)
+    / max(walk.floor_per_step, walk.ceiling_per_step)
+  min(min(by_top, by_bottom), min(by_spread, by_luma))
 }
 
 // Returns each pixel as `plain.fit` would. That tries every step toward gray. This skips to the
@@ -106,28 +116,34 @@ pub inline fn Block.fitted(self, limits: Limits, method: Method) -> Block {
   darkest_gray = max(limits.luma.low, limits.rgb.low)
   lightest_gray = min(limits.luma.high, limits.rgb.high)
 
-  // The methods differ only in the lumas that they may choose from: one, or any that a gray may
-  // have.
-  var lowest = zeros, highest = zeros
+  // These hold each lane's Walk, and how far along it the search has come.
+  var darkest = zeros, lightest = zeros, step = zeros
+  var floor_per_step = [F32(0); lanes], ceiling_per_step = [F32(0); lanes]
+  var blue_per_step = [F32(0); lanes], red_per_step = [F32(0); lanes]
   for k in 0..lanes {
+    // The methods differ only here: `toward_gray` allows one luma all the way.
     held = min(max(@luma[k], darkest_gray), lightest_gray)
-    lowest[k] = if method is :toward_gray { held } else { darkest_gray }
-    highest[k] = if method is :toward_gray { held } else { lightest_gray }
-  }
+    aim = if method is :toward_gray { held } else { @luma[k] }
+    darkest[k] = if method is :toward_gray { held } else { darkest_gray }
+    lightest[k] = if method is :toward_gray { held } else { lightest_gray }
 
-  var blue_per_step = [F32(0); lanes], red_per_step = [F32(0); lanes], step = zeros
-  for k in 0..lanes {
     steps = max(max(F32(@blue[k]).abs(), F32(@red[k]).abs()), 1.0)
-    blue_per_step[k] = F32(@blue[k]) / steps
-    red_per_step[k] = F32(@red[k]) / steps
-    furthest = furthest_step(
-      blue_per_step[k],
-      red_per_step[k],
-      limits.rgb.high -% lowest[k],
-      highest[k] -% limits.rgb.low,
-      limits,
-    )
-    step[k] = i32(min(furthest, steps).to_int_clamped(0, 512))
+    per_step = 1.0 / steps
+    floor_per_step[k] = F32(max(aim -% darkest[k], 0)) * per_step
+    ceiling_per_step[k] = F32(max(lightest[k] -% aim, 0)) * per_step
+    blue_per_step[k] = F32(@blue[k]) * per_step
+    red_per_step[k] = F32(@red[k]) * per_step
+
+    walk = Walk {
+      darkest: darkest[k],
+      lightest: lightest[k],
+      floor_per_step: floor_per_step[k],
+      ceiling_per_step: ceiling_per_step[k],
+      blue_per_step: blue_per_step[k],
+      red_per_step: red_per_step[k],
+    }
+
+    step[k] = i32(min(furthest_step(walk, limits, method), steps).to_int_clamped(0, 512))
   }
 
   // This ends, because step 0 is gray, which fits.
@@ -135,11 +151,11 @@ pub inline fn Block.fitted(self, limits: Limits, method: Method) -> Block {
   loop {
     var unfinished = i32(0)
     for k in 0..lanes {
-      blue[k] = chroma_at(blue_per_step[k], step[k])
-      red[k] = chroma_at(red_per_step[k], step[k])
+      blue[k] = distance_at(blue_per_step[k], step[k])
+      red[k] = distance_at(red_per_step[k], step[k])
       (rgb_low, rgb_high) = luma_range(blue[k], red[k], limits)
-      low = max(rgb_low, lowest[k])
-      high = min(rgb_high, highest[k])
+      low = max(rgb_low, darkest[k] +% distance_at(floor_per_step[k], step[k]))
+      high = min(rgb_high, lightest[k] -% distance_at(ceiling_per_step[k], step[k]))
       luma[k] = min(max(@luma[k], low), high)
       misses: i32 = if low > high { 1 } else { 0 }
       step[k] = step[k] -% misses

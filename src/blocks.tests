@@ -27,10 +27,10 @@ type Steps = Int where 1 <= it <= 512
 
 test "each step toward gray rounds as exact arithmetic does" (steps: Steps) {
   for _ in 0..200 {
-    (size, step) = (Sim.below(steps + 1), Sim.below(steps + 1))
+    (size, step) = (Sim.below(1024), Sim.below(steps + 1))
     exact = (2 * size * step + steps) / (2 * steps)
-    expect chroma_at(F32(size) / F32(steps), i32(step)) == exact
-    expect chroma_at(F32(-size) / F32(steps), i32(step)) == -exact
+    expect distance_at(F32(size) * (1.0 / F32(steps)), i32(step)) == exact
+    expect distance_at(F32(-size) * (1.0 / F32(steps)), i32(step)) == -exact
   }
 }
 

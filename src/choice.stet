@@ -18,7 +18,7 @@ fn Effect.add_frame(edit self, number: Size, pixels: Int, tally: Tally) {
   require pixels > 0
 
   @total = @total.plus(tally)
-  percent = 100 * tally.visible_pixels() / pixels
+  percent = 100 * tally.visible / pixels
   @peak_percent = max(@peak_percent, percent)
   if percent >= noticed_percent {
     @noticed = FrameRange { first: @noticed?.first else number, last: number }

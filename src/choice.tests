@@ -20,15 +20,15 @@ test "a tie, or a shot with no products, goes toward gray" {
 
 test "a change is noticed in the frames where 1% of the product visibly changes" {
   var effect = Effect {}
-  effect.add_frame(3, 1000, Tally { paler: 9 })
+  effect.add_frame(3, 1000, Tally { visible: 9 })
   expect effect.noticed is none
 
-  effect.add_frame(4, 1000, Tally { paler: 5, darker: 5 })
+  effect.add_frame(4, 1000, Tally { visible: 10 })
   effect.add_frame(5, 1000, Tally {})
-  effect.add_frame(6, 10, Tally { lighter: 4 })
+  effect.add_frame(6, 10, Tally { visible: 4 })
   effect.add_frame(7, 1000, Tally {})
   expect effect == Effect {
-    total: Tally { paler: 14, darker: 5, lighter: 4 },
+    total: Tally { visible: 23 },
     noticed: FrameRange { first: 4, last: 6 },
     peak_percent: 40,
   }

@@ -51,17 +51,17 @@ test "each shot is corrected by the method that suits its own product" with scen
     result = run_command(command)
     expect (result.exit_code, result.stdout) == (0, "")
     expect result.stderr.lines() == [
-      "Coat, frames 0-1: toward gray (5.30 ΔE toward gray, 6.13 ΔE brightness)",
-      "Scarf, frame 2: brightness (10.92 ΔE toward gray, 7.39 ΔE brightness)",
+      "Coat, frames 0-1: toward gray (5.30 ΔE toward gray, 5.62 ΔE brightness)",
+      "Scarf, frame 2: brightness (10.92 ΔE toward gray, 7.28 ΔE brightness)",
     ]
 
     expect read_file_bytes("out")
       == to_bytes([fitted_by(:toward_gray), fitted_by(:toward_gray), fitted_by(:brightness)], :ten)
     expect read_file("warnings")
-      == "Coat, frames 0-1: Red coat looks less vivid on air than it really is "
+      == "Coat, frames 0-1: Red coat looks darker on air than it really is "
         + "(up to 100% of its box, by 5.30 ΔE).\n"
         + "Scarf, frame 2: Green scarf looks darker on air than it really is "
-        + "(up to 100% of its box, by 7.39 ΔE).\n"
+        + "(up to 100% of its box, by 7.28 ΔE).\n"
   })
 }
 
@@ -184,7 +184,7 @@ fn Model.warning(self, shot: Shot, product: Product, method: Method) -> Text? {
   var noticed = List<Int>()
   for number in shot.frames.first..=shot.frames.last {
     (pixels, tally) = @tally(product, number, method)
-    if pixels > 0 and 100 * tally.visible_pixels() >= pixels { noticed.push(number) }
+    if pixels > 0 and 100 * tally.visible >= pixels { noticed.push(number) }
   }
 
   (first, last) = (try noticed.first(), try noticed.last())

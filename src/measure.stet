@@ -25,27 +25,27 @@ inline fn looks_of(block: Block, depth: Depth) -> Looks {
 
 inline fn Looks.lane(self, k: Int) -> Look { Look { lightness: @lightness[k], a: @a[k], b: @b[k] } }
 
-inline fn distance(a: i32, b: i32) -> i32 { max(a -% b, b -% a) }
-
 // Tallies the first `count` lanes. The sum of 16 differences is far too small to wrap.
-inline fn tally(before: Block, looked: Looks, after: Block, count: i32, depth: Depth) -> Tally {
-  looks = looks_of(after, depth)
-  var change = i32(0), visible_change = i32(0), darker = i32(0), lighter = i32(0), paler = i32(0)
+inline fn tally(before: Looks, fitted: Block, count: i32, depth: Depth) -> Tally {
+  after = looks_of(fitted, depth)
+  var change = i32(0), visible_change = i32(0), visible = i32(0)
+  var darker = i32(0), lighter = i32(0), paler = i32(0)
   for k in 0..lanes {
-    measured = appearance.difference(looked.lane(k), looks.lane(k))
+    (was, now) = (before.lane(k), after.lane(k))
+    measured = appearance.difference(was, now)
     difference: i32 = if i32(k) < count { measured } else { 0 }
-    visible: i32 = if difference >= visible_difference { 1 } else { 0 }
-    chroma_moved =
-      max(distance(before.blue[k], after.blue[k]), distance(before.red[k], after.red[k]))
+    is_visible: i32 = if difference >= visible_difference { 1 } else { 0 }
+    (in_lightness, in_color) = appearance.main_changes(was, now)
+    by_lightness = if in_lightness { is_visible } else { 0 }
     change = change +% difference
-    visible_change = visible_change +% if difference >= visible_difference { difference } else { 0 }
-    darker = darker +% if before.luma[k] -% after.luma[k] >= chroma_moved { visible } else { 0 }
-    lighter = lighter +% if after.luma[k] -% before.luma[k] >= chroma_moved { visible } else { 0 }
-    paler = paler
-      +% if distance(before.luma[k], after.luma[k]) < chroma_moved { visible } else { 0 }
+    visible_change = visible_change +% difference *% is_visible
+    visible = visible +% is_visible
+    darker = darker +% if now.lightness < was.lightness { by_lightness } else { 0 }
+    lighter = lighter +% if now.lightness > was.lightness { by_lightness } else { 0 }
+    paler = paler +% if in_color { is_visible } else { 0 }
   }
 
-  Tally { change, visible_change, darker, lighter, paler }
+  Tally { change, visible_change, visible, darker, lighter, paler }
 }
 
 // Compares the methods on the first `pixels` pixels of planes that hold a whole number of blocks.
@@ -65,10 +65,10 @@ simd fn compare_blocks(
     if block.is_within(limits) { continue }
 
     count = i32(min(pixels - first, lanes))
-    looked = looks_of(block, depth)
+    before = looks_of(block, depth)
     total = total.plus(Comparison {
-      toward_gray: tally(block, looked, block.fitted(limits, :toward_gray), count, depth),
-      brightness: tally(block, looked, block.fitted(limits, :brightness), count, depth),
+      toward_gray: tally(before, block.fitted(limits, :toward_gray), count, depth),
+      brightness: tally(before, block.fitted(limits, :brightness), count, depth),
     })
   }
 

@@ -20,8 +20,17 @@ test "only the span's own pixels count, even in a frame's last block" {
   frame = plain.to_frame(List.filled(100, red_coat), :ten)
   start = each(0, 70, 97)
   found = compare(frame, [Span { start, end: start + 3 }], strict)
-  expect (found.toward_gray.paler, found.toward_gray.visible_pixels()) == (3, 3)
-  expect (found.brightness.darker, found.brightness.visible_pixels()) == (3, 3)
+  expect (found.toward_gray.visible, found.brightness.visible) == (3, 3)
+}
+
+test "a visible change is counted by its kind" {
+  sky = Pixel { luma: 860, blue: 160, red: -60 }
+  shadow = Pixel { luma: 80, blue: -40, red: 0 }
+  frame = plain.to_frame([red_coat, sky, shadow], :ten)
+  found = List.filled_by(3, at => compare(frame, [Span { start: at, end: at + 1 }], strict))
+  expect found[0].brightness is Tally { darker: 1, lighter: 0, paler: 0, .. }
+  expect found[1].toward_gray is Tally { darker: 0, lighter: 0, paler: 1, .. }
+  expect found[2].brightness is Tally { darker: 0, lighter: 1, .. }
 }
 
 test "pixels within the limits add nothing" {

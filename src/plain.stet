@@ -50,38 +50,44 @@ pub fn is_within(pixel: Pixel, limits: Limits) -> Bool {
     and max(r, max(g, b)) <= limits.rgb.high
 }
 
-// Returns the luma nearest to the pixel's at which its chroma is within the limits, if there is
-// one.
-fn nearest_luma(pixel: Pixel, limits: Limits) -> Level? {
-  claim if result is some(luma) { meets(limits, luma, pixel.blue, pixel.red) }
+// Returns the luma nearest to the pixel's, from `lowest` to `highest`, at which its chroma is
+// within the limits, if there is one.
+fn nearest_luma(pixel: Pixel, lowest: Int, highest: Int, limits: Limits) -> Level? {
+  claim if result is some(luma) {
+    lowest <= luma <= highest and meets(limits, luma, pixel.blue, pixel.red)
+  }
+
   claim every other: Int {
-    if meets(limits, other, pixel.blue, pixel.red) {
+    if lowest <= other <= highest and meets(limits, other, pixel.blue, pixel.red) {
       result is some(luma) and (luma - pixel.luma).abs() <= (other - pixel.luma).abs()
     }
   }
 
   (r, g, b) = to_rgb(Pixel { ..pixel, luma: 0 })
-  low = max(Int(limits.luma.low), limits.rgb.low - min(r, min(g, b)))
-  high = min(Int(limits.luma.high), limits.rgb.high - max(r, max(g, b)))
+  low = max(max(lowest, limits.luma.low), limits.rgb.low - min(r, min(g, b)))
+  high = min(min(highest, limits.luma.high), limits.rgb.high - max(r, max(g, b)))
   if low > high { return none }
   Level(Int(pixel.luma).clamp(low, high))
 }
 
-// Returns `step / steps` of a chroma. Halves round away from gray.
-fn scale(chroma: Chroma, step: Int, steps: Int) -> Chroma {
-  require 0 < step <= steps <= 512
-  claim if step == steps { result == chroma }
-  claim if chroma.abs() == steps { result.abs() == step }
-  claim 2 * (result * steps - chroma * step).abs() <= steps
-  claim min(chroma, 0) <= result <= max(chroma, 0)
+type Distance = Int where -1023 <= it <= 1023
 
-  size = (2 * Int(chroma).abs() * step + steps) / (2 * steps)
-  Chroma(if chroma < 0 { -size } else { size })
+// Returns `step / steps` of a distance. Halves round away from zero.
+fn scale(distance: Distance, step: Int, steps: Int) -> Distance {
+  require 0 < step <= steps <= 512
+  claim if step == steps { result == distance }
+  claim if distance.abs() == steps { result.abs() == step }
+  claim 2 * (result * steps - distance * step).abs() <= steps
+  claim min(distance, 0) <= result <= max(distance, 0)
+
+  size = (2 * distance.abs() * step + steps) / (2 * steps)
+  if distance < 0 { -size } else { size }
 }
 
-// Walks straight toward gray, one level of the larger chroma at a time, and stops at the first
-// color that fits. `toward_gray` holds the luma meanwhile, and `brightness` takes the nearest that
-// works.
+// Takes away one level of the larger chroma at a time, and stops at the first color that fits.
+// `toward_gray` holds the luma meanwhile. `brightness` lets it go as large a share of the way to
+// the darkest or lightest gray as the chroma has gone to neutral, which dims or lifts the whole
+// color. Moving the luma any faster would make a fabric's highlights darker than its folds.
 pub fn fit(pixel: Pixel, limits: Limits, method: Method) -> Pixel {
   claim meets(limits, result.luma, result.blue, result.red)
   claim if meets(limits, pixel.luma, pixel.blue, pixel.red) { result == pixel }
@@ -92,36 +98,29 @@ pub fn fit(pixel: Pixel, limits: Limits, method: Method) -> Pixel {
   claim min(pixel.blue, 0) <= result.blue <= max(pixel.blue, 0)
   claim min(pixel.red, 0) <= result.red <= max(pixel.red, 0)
 
-  // Each method leaves the other's part of the pixel alone whenever it can.
   claim if method is :toward_gray and meets(limits, pixel.luma, 0, 0) { result.luma == pixel.luma }
-  claim every luma: Int {
-    if method is :brightness and meets(limits, luma, pixel.blue, pixel.red) {
-      result.blue == pixel.blue
-        and result.red == pixel.red
-        and (result.luma - pixel.luma).abs() <= (luma - pixel.luma).abs()
-    }
-  }
 
-  darkest_gray = max(limits.luma.low, limits.rgb.low)
-  lightest_gray = min(limits.luma.high, limits.rgb.high)
-  gray = Pixel { luma: pixel.luma.clamp(darkest_gray, lightest_gray), blue: 0, red: 0 }
+  darkest = max(limits.luma.low, limits.rgb.low)
+  lightest = min(limits.luma.high, limits.rgb.high)
+  gray = Pixel { luma: pixel.luma.clamp(darkest, lightest), blue: 0, red: 0 }
   steps = Int(max(pixel.blue.abs(), pixel.red.abs()))
   for step in reverse 1..steps + 1 {
-    // The first step tries the pixel's own chroma, so it ends the walk if that can fit.
+    // The first step tries the pixel itself, so it ends the walk if that fits.
     invariant step == steps + 1 or not meets(limits, pixel.luma, pixel.blue, pixel.red)
-    invariant every luma: Int {
-      step == steps + 1 or method is :toward_gray or not meets(limits, luma, pixel.blue, pixel.red)
-    }
 
-    blue = scale(pixel.blue, step, steps)
-    red = scale(pixel.red, step, steps)
+    blue = Chroma(scale(pixel.blue, step, steps))
+    red = Chroma(scale(pixel.red, step, steps))
     match method {
       :toward_gray => {
         paler = Pixel { luma: gray.luma, blue, red }
         if is_within(paler, limits) { return paler }
       }
-      :brightness => if nearest_luma(Pixel { ..pixel, blue, red }, limits) is some(luma) {
-        return Pixel { luma, blue, red }
+      :brightness => {
+        dimmed = darkest + scale(pixel.luma - darkest, step, steps)
+        lifted = lightest - scale(lightest - pixel.luma, step, steps)
+        if nearest_luma(Pixel { ..pixel, blue, red }, dimmed, lifted, limits) is some(luma) {
+          return Pixel { luma, blue, red }
+        }
       }
     }
   }
@@ -170,20 +169,18 @@ pub fn pixels_of(product: Product, frame_number: Int, extent: Extent) -> List<In
 pub fn tally(pixels: [Pixel], limits: Limits, method: Method) -> Tally {
   var total = Tally {}
   for before in pixels {
-    after = fit(before, limits, method)
-    change = appearance.difference(look_of(before, limits.depth), look_of(after, limits.depth))
+    was = look_of(before, limits.depth)
+    now = look_of(fit(before, limits, method), limits.depth)
+    change = appearance.difference(was, now)
     total.change += change
     if change < appearance.visible_difference { continue }
 
     total.visible_change += change
-    chroma_moved = max((after.blue - before.blue).abs(), (after.red - before.red).abs())
-    if (after.luma - before.luma).abs() < chroma_moved {
-      total.paler += 1
-    } else if after.luma < before.luma {
-      total.darker += 1
-    } else {
-      total.lighter += 1
-    }
+    total.visible += 1
+    (in_lightness, in_color) = appearance.main_changes(was, now)
+    if in_lightness and now.lightness < was.lightness { total.darker += 1 }
+    if in_lightness and now.lightness > was.lightness { total.lighter += 1 }
+    if in_color { total.paler += 1 }
   }
 
   total

@@ -9,7 +9,31 @@ test "BT.709's 75% color bars decode to 75% primaries" {
 test "the red coat fits by getting paler, or by getting darker" {
   expect to_rgb(red_coat) == (1031, 234, 182)
   expect fit(red_coat, strict, :toward_gray) == Pixel { luma: 400, blue: -103, red: 351 }
-  expect fit(red_coat, strict, :brightness) == Pixel { luma: 309, blue: -120, red: 410 }
+
+  // Above black, R', G' and B' all go down by about a tenth.
+  expect to_rgb(fit(red_coat, strict, :brightness)) == (940, 219, 171)
+}
+
+test "more light on a fabric never makes it darker, beyond rounding" {
+  (method, hue) = (each(Method.all), each((-120, 410), (-300, -200), (280, -90)))
+  var brightest = 0
+  for percent in 60..=120 {
+    lit = Pixel {
+      luma: i32(64 + 450 * percent / 100),
+      blue: i32(hue.0 * percent / 100),
+      red: i32(hue.1 * percent / 100),
+    }
+
+    luma = Int(fit(lit, strict, method).luma)
+    expect luma >= brightest - 3
+    brightest = max(brightest, luma)
+  }
+}
+
+test "brightness lifts a color that goes below black" {
+  deep_red = Pixel { luma: 188, blue: -20, red: 375 }
+  expect to_rgb(deep_red) == (765, 20, 152)
+  expect to_rgb(fit(deep_red, strict, :brightness)) == (774, 64, 190)
 }
 
 test "a highlight that no gray can match is darkened by either method" {
@@ -17,12 +41,12 @@ test "a highlight that no gray can match is darkened by either method" {
   expect fit(glare, strict, each(Method.all)) == Pixel { luma: 940, blue: 0, red: 0 }
 }
 
-test "a color too vivid for any brightness gives up just enough chroma" {
-  fitted = fit(Pixel { luma: 300, blue: 0, red: 500 }, strict, :brightness)
-  expect to_rgb(fitted) == (940, 66, 266)
+test "a color that's both too high and too low gives up just enough chroma" {
+  fitted = fit(Pixel { luma: 250, blue: 0, red: 500 }, strict, :brightness)
+  expect to_rgb(fitted) == (938, 64, 264)
 
   // One more level of Cr would put R' and G' 877 levels apart, where the limits allow 876.
-  expect to_rgb(Pixel { ..fitted, red: fitted.red + 1 }) == (942, 65, 266)
+  expect to_rgb(Pixel { ..fitted, red: fitted.red + 1 }) == (940, 63, 264)
 }
 
 test "limits that allow a single level turn everything to that gray" (

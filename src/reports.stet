@@ -11,7 +11,7 @@ pub fn warnings(shot: Shot, trials: [Trial], method: Method) -> Text {
   for trial in trials {
     effect = trial.by(method)
     noticed = effect.noticed else continue
-    change = mean(effect.total.visible_change, effect.total.visible_pixels())
+    change = mean(effect.total.visible_change, effect.total.visible)
     text.add("{shot.name}, {frames_text(noticed)}: ")
     text.add("{trial.product} looks {how_it_looks(effect.total)} on air than it really is ")
     text.add("(up to {effect.peak_percent}% of its box, by {change} ΔE).\n")
@@ -20,13 +20,13 @@ pub fn warnings(shot: Shot, trials: [Trial], method: Method) -> Text {
   text
 }
 
-// Names each kind of change that at least a third of the visibly changed pixels have. There are
-// three kinds, so one always does.
+// Names each kind of change that at least a third of the visibly changed pixels have. Every
+// such pixel has one of the three kinds, so there's always a word.
 fn how_it_looks(tally: Tally) -> Text {
   kinds = [("darker", tally.darker), ("lighter", tally.lighter), ("less vivid", tally.paler)]
   var words = List<Str>()
   for (word, pixels) in kinds {
-    if 3 * pixels >= tally.visible_pixels() { words.push(word) }
+    if 3 * pixels >= tally.visible { words.push(word) }
   }
 
   words.join(" and ")

@@ -8,8 +8,8 @@ fn coat() -> Trial {
   var trial = Trial { product: "Red coat" }
   for number in 12..14 {
     trial.add_frame(number, 200, Comparison {
-      toward_gray: Tally { change: 9000, visible_change: 300, paler: 1 },
-      brightness: Tally { change: 50_000, visible_change: 45_000, darker: 100 },
+      toward_gray: Tally { change: 9000, visible_change: 300, visible: 1, paler: 1 },
+      brightness: Tally { change: 50_000, visible_change: 45_000, visible: 100, darker: 100 },
     })
   }
 
@@ -25,9 +25,9 @@ test "presenters are only warned of what the chosen method visibly changes" {
 }
 
 test "a warning names the main kinds of change" {
-  expect how_it_looks(Tally { darker: 1, paler: 3 }) == "less vivid"
-  expect how_it_looks(Tally { darker: 1, paler: 2 }) == "darker and less vivid"
-  expect how_it_looks(Tally { lighter: 9 }) == "lighter"
+  expect how_it_looks(Tally { visible: 4, darker: 1, paler: 3 }) == "less vivid"
+  expect how_it_looks(Tally { visible: 3, darker: 1, paler: 2 }) == "darker and less vivid"
+  expect how_it_looks(Tally { visible: 9, lighter: 9 }) == "lighter"
 }
 
 test "the summary gives each method's mean change" {

@@ -34,7 +34,8 @@ pub Range is FromText {
 pub data Limits { depth: Depth, luma: Range, rgb: Range }
   where luma.low <= rgb.high, rgb.low <= luma.high, max(luma.high, rgb.high) <= depth.max_level
 
-// The two ways to bring a pixel inside the limits. Each uses the other only as far as it must.
+// The two ways to bring a pixel inside the limits. `toward_gray` takes away chroma and holds the
+// luma. `brightness` dims the whole color toward black, or lifts it toward white.
 pub table Method | title: Str {
   toward_gray    | "toward gray"
   brightness     | "brightness"

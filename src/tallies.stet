@@ -1,22 +1,22 @@
 // What correction does to a set of pixels. Changes are in hundredths of a ΔE.
 import ./signal { Method }
 
-// A pixel that changes visibly is counted as darker, lighter or paler, by whether its luma or its
-// chroma moved by more levels.
+// `visible` counts the pixels that change visibly. Each of those also counts as darker or lighter,
+// as paler, or as both.
 pub data Tally {
   change: Int = 0,
   visible_change: Int = 0,
+  visible: Int = 0,
   darker: Int = 0,
   lighter: Int = 0,
   paler: Int = 0,
 }
 
-pub fn Tally.visible_pixels(self) -> Int { @darker + @lighter + @paler }
-
 pub inline fn Tally.plus(self, other: Tally) -> Tally {
   Tally {
     change: @change + other.change,
     visible_change: @visible_change + other.visible_change,
+    visible: @visible + other.visible,
     darker: @darker + other.darker,
     lighter: @lighter + other.lighter,
     paler: @paler + other.paler,

@@ -83,7 +83,7 @@ frames, warnings = legalize()
 assert (frames, warnings) == legalize(STET_CORES="1")
 assert len(frames) == 5 and frames[0] == frames[1] == frames[2] != frames[3] == frames[4]
 assert [line.split(" on air")[0] for line in warnings] == [
-    "Coat, frames 0-2: Red coat looks less vivid",
+    "Coat, frames 0-2: Red coat looks darker and less vivid",
     "Scarf, frames 3-4: Yellow scarf looks darker",
 ], warnings
 

@@ -28,7 +28,7 @@ legalize() { "$PROGRAM" --size 2x1 --bits 8 --luma 16-235 --rgb 16-235 --shots s
 expect_exit 0 legalize frames.yuv -o legal.yuv --warnings warnings.txt
 cmp expected.yuv legal.yuv
 expect_text err 'Close-up, frame 0: toward gray'
-expect_text warnings.txt 'Red coat looks less vivid on air'
+expect_text warnings.txt 'Red coat looks darker on air'
 
 # Either output can go down a pipe.
 legalize frames.yuv --out /dev/stdout --warnings warnings.txt 2> err | cmp expected.yuv -
