@@ -1,5 +1,6 @@
 // Raw planar frames, and correcting one on all cores.
 import parallel
+import cpu/simd512
 import ./blocks { Block, Row, lanes }
 import ./numbers { parse_pair }
 import ./signal { Depth, Limits, Method }
@@ -88,12 +89,19 @@ simd fn correct_blocks(
   limits: Limits,
   method: Method,
 ) {
+  simd512.enable()
+
   depth = limits.depth
   var at: Size = 0
   while at < luma.size {
     block = load_block(luma, blue, red, at, depth)
     if not block.is_within(limits) {
-      fitted = block.fitted(limits, method)
+      // Each arm gets its own copy of the code. With a variable method, part of it stays scalar.
+      fitted = match method {
+        :toward_gray => block.fitted(limits, :toward_gray)
+        :brightness => block.fitted(limits, :brightness)
+      }
+
       store_row(edit luma, at, depth, fitted.luma, 0)
       store_row(edit blue, at, depth, fitted.blue, depth.neutral)
       store_row(edit red, at, depth, fitted.red, depth.neutral)
