@@ -240,3 +240,18 @@ test "whatever fails, the warnings are the old ones or all the new ones" with sc
     check_all_or_nothing(command, ignored_files: ["out"])
   })
 }
+
+// The first pass reads frame 0's bad sample without looking at it, and it's just past frame 1's
+// box.
+test "a bad sample is blamed on its own frame" with scenarios {
+  with_studio(() => {
+    var bytes = to_bytes(List.filled(2, List.filled(80, red_coat)), :ten)
+    bytes.store_le16(2 * 25, 1024)
+    write_file("in", bytes)
+    write_file(
+      "shots",
+      "shot 0-1 A\nproduct B\nbox 0,0 1x1 0-0\nbox 79,0 1x1 0-0\nbox 20,0 1x1 1-1",
+    )
+    expect_refusal(command.replace("2x1", "80x1"), 1, "frame 0 has a sample")
+  })
+}
