@@ -29,7 +29,7 @@ fn how_it_looks(tally: Tally) -> Text {
     if 3 * pixels >= tally.visible { words.push(word) }
   }
 
-  words.join(" and ")
+  words.join(" and ").replace("darker and lighter", "partly darker, partly lighter")
 }
 
 // Says which method a shot got, and the mean change that each would make to its products' pixels.

@@ -28,6 +28,8 @@ test "a warning names the main kinds of change" {
   expect how_it_looks(Tally { visible: 4, darker: 1, paler: 3 }) == "less vivid"
   expect how_it_looks(Tally { visible: 3, darker: 1, paler: 2 }) == "darker and less vivid"
   expect how_it_looks(Tally { visible: 9, lighter: 9 }) == "lighter"
+  expect how_it_looks(Tally { visible: 2, darker: 1, lighter: 1 })
+    == "partly darker, partly lighter"
 }
 
 test "the summary gives each method's mean change" {
