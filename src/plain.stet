@@ -84,6 +84,25 @@ fn scale(distance: Distance, step: Int, steps: Int) -> Distance {
   if distance < 0 { -size } else { size }
 }
 
+// Whether the pixel is within the limits at that step toward gray, at any luma that the method
+// allows.
+spec fn could_stop_at(step: Int, pixel: Pixel, limits: Limits, method: Method) -> Bool {
+  steps = Int(max(pixel.blue.abs(), pixel.red.abs()))
+  if not 0 < step <= steps { return false }
+  darkest = max(limits.luma.low, limits.rgb.low)
+  lightest = min(limits.luma.high, limits.rgb.high)
+  (blue, red) = (scale(pixel.blue, step, steps), scale(pixel.red, step, steps))
+  if method is :toward_gray {
+    return meets(limits, pixel.luma.clamp(darkest, lightest), blue, red)
+  }
+
+  any luma: Int {
+    darkest + scale(pixel.luma - darkest, step, steps) <= luma
+      and luma <= lightest - scale(lightest - pixel.luma, step, steps)
+      and meets(limits, luma, blue, red)
+  }
+}
+
 // Takes away one level of the larger chroma at a time, and stops at the first color that fits.
 // `toward_gray` holds the luma meanwhile. `brightness` lets it go as large a share of the way to
 // the darkest or lightest gray as the chroma has gone to neutral, which dims or lifts the whole
@@ -100,6 +119,13 @@ pub fn fit(pixel: Pixel, limits: Limits, method: Method) -> Pixel {
 
   claim if method is :toward_gray and meets(limits, pixel.luma, 0, 0) { result.luma == pixel.luma }
 
+  // It gives up no more chroma than it has to.
+  claim every step: Int {
+    if step > max(result.blue.abs(), result.red.abs()) {
+      not could_stop_at(step, pixel, limits, method)
+    }
+  }
+
   darkest = max(limits.luma.low, limits.rgb.low)
   lightest = min(limits.luma.high, limits.rgb.high)
   gray = Pixel { luma: pixel.luma.clamp(darkest, lightest), blue: 0, red: 0 }
@@ -107,6 +133,9 @@ pub fn fit(pixel: Pixel, limits: Limits, method: Method) -> Pixel {
   for step in reverse 1..steps + 1 {
     // The first step tries the pixel itself, so it ends the walk if that fits.
     invariant step == steps + 1 or not meets(limits, pixel.luma, pixel.blue, pixel.red)
+    invariant every tried: Int {
+      if tried >= step { not could_stop_at(tried, pixel, limits, method) }
+    }
 
     blue = Chroma(scale(pixel.blue, step, steps))
     red = Chroma(scale(pixel.red, step, steps))
