@@ -14,3 +14,15 @@
 5. The result is identical to the plain version's, on any processor and any number of cores.
 6. Presenters are warned of each product that visibly changes.
 7. A run that fails leaves no half-corrected file, and never damages its input.
+
+## Other rules
+- A change is measured as distance in Oklab, in ΔE of 100 from black to white, on a monitor with a gamma of 2.4 that shows nothing below black but goes on above white.
+- A shot's change is the sum over all its products' pixels in all its frames, so a larger product counts for more. A pixel in two boxes of one product counts once, and one in two products' boxes counts for each.
+- If the methods tie, as in a shot with no products, the shot moves toward gray.
+- Brightness dims toward the darkest gray that the limits allow, and lifts toward the lightest.
+- A pixel changes visibly at 2 ΔE. A product gets a warning if 1% of its pixels do so in any one frame. The warning gives the first and last such frame, the largest share in one frame, and the mean change of those pixels.
+- A warning says darker, lighter or less vivid if at least a third of the visibly changed pixels are.
+- With nothing to warn of, the warning list is an empty file.
+- The warning list is saved just before the corrected frames get their name. So a failure at the very end can leave new warnings beside old frames, but never new frames beside old warnings. What has gone down a pipe can't be taken back.
+- These are refused: limits that no pixel can meet, a 10-bit sample over 1023, a file that ends partway through a frame or changes during the run, an output that's also an input or the other output, a product with no box or named twice in a shot, and a box outside its frame or its shot.
+- A frame's width and height can each be up to 2^24.
