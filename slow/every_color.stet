@@ -1,5 +1,5 @@
 // Every 8-bit color, and every 10-bit chroma at every 11th luma, is corrected and measured as the
-// plain version does it. This takes about ten minutes.
+// plain version does it. This takes about five minutes.
 import /test/sweep { compare, limits_of }
 
 fn main() {

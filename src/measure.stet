@@ -48,7 +48,8 @@ inline fn tally(before: Looks, fitted: Block, count: i32, depth: Depth) -> Tally
   Tally { change, visible_change, visible, darker, lighter, paler }
 }
 
-// Compares the methods on the first `pixels` pixels of planes that hold a whole number of blocks.
+// Compares the methods on the first `pixels` pixels. The planes have to go on to the end of a
+// block.
 simd fn compare_blocks(
   luma: [u8],
   blue: [u8],
