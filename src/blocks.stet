@@ -3,7 +3,7 @@
 //
 // The answers have to be exactly those of plain.stet. The wrapping operators never wrap: they only
 // keep overflow guards out of the vector loops.
-import ./signal { Limits, Method }
+import ./signal { Depth, Level, Limits, Method }
 
 pub const lanes = 16
 
@@ -14,11 +14,31 @@ pub data Block { luma: Row, blue: Row, red: Row }
 
 const zeros: Row = [0; lanes]
 
+// A pixel's three samples, in 10 bits each, with the luma lowest.
+pub type Packed = u32
+
+pub inline fn pack(luma: Level, blue: Level, red: Level) -> Packed {
+  u32(luma) | u32(blue) << 10 | u32(red) << 20
+}
+
+pub inline fn Block.unpacked(pixels: [Packed], depth: Depth) -> Block {
+  require pixels.size == lanes
+
+  var luma = zeros, blue = zeros, red = zeros
+  for k in 0..lanes {
+    luma[k] = i32(pixels[k] & 1023)
+    blue[k] = i32(pixels[k] >> 10 & 1023) - depth.neutral
+    red[k] = i32(pixels[k] >> 20 & 1023) - depth.neutral
+  }
+
+  Block { luma, blue, red }
+}
+
 // How many levels R', G' and B' move for each level of Cb (blue) or Cr (red), in BT.709.
-const r_per_red = 1.5748 * 219.0 / 224.0
-const b_per_blue = 1.8556 * 219.0 / 224.0
-const g_per_red = -0.2126 / 0.7152 * r_per_red
-const g_per_blue = -0.0722 / 0.7152 * b_per_blue
+pub const r_per_red = 1.5748 * 219.0 / 224.0
+pub const b_per_blue = 1.8556 * 219.0 / 224.0
+pub const g_per_red = -0.2126 / 0.7152 * r_per_red
+pub const g_per_blue = -0.0722 / 0.7152 * b_per_blue
 
 // A factor in fixed point. `coarse` counts in 2^-20, and `fine` is what's left over, in 2^-40.
 data Factor { coarse: i32, fine: i32 }

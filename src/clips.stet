@@ -1,6 +1,5 @@
 // A file of raw frames, and the two passes that are made over each of its shots.
 import io
-import ./blocks
 import ./choice { Trial }
 import ./frames { Extent, Frame }
 import ./measure
@@ -70,8 +69,7 @@ pub fn Clip.try_methods(edit self, shot: Shot) -> List<Trial> {
     start = regions.filter_map(spans => spans.first()?.start).min() else continue
     end = regions.filter_map(spans => spans.last()?.end).max() else continue
 
-    // A span's last block runs past its end, where an earlier frame's samples mustn't be left.
-    @load(number, start, min(end + blocks.lanes, @extent.width * @extent.height))
+    @load(number, start, end)
 
     for i, spans in regions {
       if spans.is_empty() { continue }

@@ -1,0 +1,71 @@
+import sim
+import ./plain
+import ./samples { any_limits, any_pixel, red_coat, strict }
+import ./signal { Level, Pixel, Range }
+
+fn suspects_under(low: Int, high: Int, pixel: Pixel) -> Bool {
+  limits = Limits {
+    depth: :ten,
+    luma: Range { low: 0, high: 1023 },
+    rgb: Range { low: Level(low), high: Level(high) },
+  }
+
+  is_suspect(i16(pixel.luma), i16(pixel.blue + 512), i16(pixel.red + 512), limits, :ten)
+}
+
+// The luma is only added on, so one luma at each end stands for all.
+test "a pixel that's one level outside is suspected, for every chroma" {
+  set_time_limit(120s)
+  for blue in -512..512 {
+    for red in -512..512 {
+      (r, g, b) = plain.to_rgb(Pixel { luma: 0, blue: i32(blue), red: i32(red) })
+      (lowest, highest) = (min(r, min(g, b)), max(r, max(g, b)))
+      if highest - lowest > 1021 { continue }  // No limits let it through.
+
+      pixel = Pixel { luma: Level(1 - lowest), blue: i32(blue), red: i32(red) }
+      expect suspects_under(2, 1023, pixel)
+      expect suspects_under(0, highest - lowest, pixel)
+      expect not suspects_under(0, 1023, pixel)
+    }
+  }
+}
+
+test "the suspects include every pixel of a span that's outside the limits, in order" (
+  size: u8,
+  depth: Depth,
+) {
+  limits = any_limits(depth)
+  pixels = List.filled_by(size, _ => any_pixel(depth))
+  cuts = List.filled_by(2, _ => Sim.below(pixels.size + 1)).sorted()
+  var suspects = Suspects()
+  suspects.add(plain.to_frame(pixels, depth), Span { start: cuts[0], end: cuts[1] }, limits)
+
+  var positions = List<Int>()
+  for group in suspects.groups {
+    for k in 0..group_pixels {
+      if group.mask >> k & 1 == 1 { positions.push(Int(group.start) + k) }
+    }
+  }
+
+  expect positions.all(at => cuts[0] <= at < cuts[1])
+  for at in cuts[0]..cuts[1] {
+    expect positions.has(at) or plain.is_within(pixels[at], limits)
+  }
+
+  expect suspects.room[..suspects.count] == positions.map(at => {
+    pack(pixels[at].luma, pixels[at].blue + depth.neutral, pixels[at].red + depth.neutral)
+  })
+}
+
+test "a sample over 1023 is refused only if it's in the span" {
+  var frame = plain.to_frame(List.filled(70, red_coat), :ten), suspects = Suspects()
+  frame.blue.store_le16(2 * 40, each(1024, 65_535))
+  suspects.add(frame, Span { start: 1, end: 40 }, strict)
+  suspects.add(frame, Span { start: 41, end: 70 }, strict)
+  expect suspects.count == 68
+  expect suspects.add(
+    frame,
+    Span { start: each(0, 9, 40), end: 41 },
+    strict,
+  ) fails SampleTooLarge {}
+}
