@@ -34,6 +34,16 @@ pub inline fn Block.unpacked(pixels: [Packed], depth: Depth) -> Block {
   Block { luma, blue, red }
 }
 
+pub inline fn Block.packed(self, depth: Depth) -> [Packed; lanes] {
+  var pixels = [Packed(0); lanes]
+  for k in 0..lanes {
+    (blue, red) = (@blue[k] +% depth.neutral, @red[k] +% depth.neutral)
+    pixels[k] = pack(@luma[k] & 1023, blue & 1023, red & 1023)
+  }
+
+  pixels
+}
+
 // How many levels R', G' and B' move for each level of Cb (blue) or Cr (red), in BT.709.
 pub const r_per_red = 1.5748 * 219.0 / 224.0
 pub const b_per_blue = 1.8556 * 219.0 / 224.0

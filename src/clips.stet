@@ -1,11 +1,15 @@
-// A file of raw frames, and the two passes that are made over each of its shots.
+// A file of raw frames, and the three passes that are made over it.
+import cores
 import io
 import ./choice { Trial }
-import ./frames { Extent, Frame }
+import ./frames { Extent, Plane, Planes }
 import ./measure
-import ./regions { spans_of }
-import ./shots { Shot }
+import ./patches { Patch }
+import ./regions { Span, boxes_in, spans_of }
+import ./shots { Product, Shot }
 import ./signal { Limits, Method }
+import ./suspects { Suspects, group_pixels }
+import ./tallies { Comparison }
 
 pub type BadClip = partial_frame(file_bytes: Size, frame_bytes: Int) | sample_too_large(frame: Int)
 
@@ -19,13 +23,19 @@ BadClip is Shown {
   }
 }
 
-// Only one frame is in memory at a time, however long a shot is.
+// A piece is as many of a frame's pixels as are read and worked on at a time, which is few enough
+// to stay in a core's cache. A band is as many as one core takes on, and as are written at a time.
+pub const piece_pixels = 32 * 1024
+const band_pieces = 4
+pub const band_pixels = band_pieces * piece_pixels
+
+pub data Band { frame: Size, index: Size }
+
 pub type Clip {
   file: io.File,
   opened_as: io.Stat,
   extent: Extent,
   limits: Limits,
-  frame: Frame,
   pub readonly frame_count: Size,
 }
 
@@ -36,66 +46,166 @@ pub fn Clip.open(path: Path, extent: Extent, limits: Limits) -> Clip {
     fail file.error(if opened_as.kind is :folder { :is_folder } else { :not_file })
   }
 
-  plane_bytes = extent.width * extent.height * limits.depth.sample_bytes
-  if opened_as.size % (3 * plane_bytes) != 0 {
-    fail BadClip.partial_frame(opened_as.size, 3 * plane_bytes)
+  frame_bytes = 3 * extent.width * extent.height * limits.depth.sample_bytes
+  if opened_as.size % frame_bytes != 0 { fail BadClip.partial_frame(opened_as.size, frame_bytes) }
+  Clip { file, opened_as, extent, limits, frame_count: opened_as.size / frame_bytes }
+}
+
+pub fn Clip.frame_pixels(self) -> Size { @extent.width * @extent.height }
+
+pub fn Clip.frame_bands(self) -> Size { @frame_pixels().ceil_div(band_pixels) }
+
+fn Clip.span_of(self, band: Band) -> Span {
+  start = band.index * band_pixels
+  Span { start, end: min(start + band_pixels, @frame_pixels()) }
+}
+
+fn Clip.pieces_of(self, band: Band) -> List<Span> {
+  whole = @span_of(band)
+  List.filled_by((whole.end - whole.start).ceil_div(piece_pixels), i => {
+    start = whole.start + i * piece_pixels
+    Span { start, end: min(start + piece_pixels, whole.end) }
+  })
+}
+
+// Returns the size of a buffer for one plane of up to that many of a frame's pixels.
+fn Clip.buffer_bytes(self, pixels: Size) -> Size {
+  min(pixels, @frame_pixels()).round_up(group_pixels) * @limits.depth.sample_bytes
+}
+
+// Fills `into` with the samples of one plane, from that pixel on.
+fn Clip.read(self, frame: Size, plane: Plane, pixel: Int, edit into: [u8]) {
+  at = ((3 * frame + Int(plane)) * @frame_pixels() + pixel) * @limits.depth.sample_bytes
+  if @file.read_at(at, edit into) < into.size { fail @file.error(:changed) }
+}
+
+// Reads the pixels of a piece that are `wanted`, which is counted from its start, into their
+// places.
+fn Clip.load(self, frame: Size, piece: Span, wanted: Span, edit planes: Planes) {
+  size = @limits.depth.sample_bytes
+  (first, from, to) = (piece.start + wanted.start, wanted.start * size, wanted.end * size)
+  for plane in Plane.all {
+    @read(frame, plane, first, edit planes.samples(plane)[from..to])
   }
-
-  // An empty file has no frame to vouch for the size, so it gets no memory.
-  frame_count = opened_as.size / (3 * plane_bytes)
-  frame = Frame(if frame_count == 0 { 0 } else { plane_bytes })
-  Clip { file, opened_as, extent, limits, frame, frame_count }
 }
 
-// Reads the pixels from `start` up to `end` of a frame into their places in `@frame`.
-fn Clip.load(edit self, number: Size, start: Int, end: Int) {
-  plane_bytes = @frame.luma.size
-  (from, to) = (start * @limits.depth.sample_bytes, end * @limits.depth.sample_bytes)
-  at = 3 * plane_bytes * number + from
-  read_fully(@file, at, edit @frame.luma[from..to])
-  read_fully(@file, at + plane_bytes, edit @frame.blue[from..to])
-  read_fully(@file, at + 2 * plane_bytes, edit @frame.red[from..to])
+// The room that one core needs to work in.
+pub type Scratch { planes: Planes, suspects: Suspects }
+
+pub fn Clip.new_scratch(self) -> Scratch {
+  Scratch { planes: Planes(@buffer_bytes(piece_pixels)), suspects: Suspects() }
 }
 
-fn read_fully(file: io.File, at: Int, edit into: [u8]) {
-  if file.read_at(at, edit into) < into.size { fail file.error(:changed) }
+// How many pixels a product has in a part of a frame, and what each method would do to them.
+pub data Finding { pixels: Int = 0, comparison: Comparison = Comparison {} }
+
+pub fn Finding.add(edit self, pixels: Int, comparison: Comparison) {
+  @pixels += pixels
+  @comparison = @comparison.plus(comparison)
 }
 
-// The first pass tries both methods on the shot's products. It reads only the rows that they're in.
-pub fn Clip.try_methods(edit self, shot: Shot) -> List<Trial> {
-  var trials = shot.products.map(product => Trial { product: product.name })
-  for number in shot.frames.first..=shot.frames.last {
-    regions = shot.products.map(product => spans_of(product, number, @extent.width))
+// The first pass tries both methods on each product. It reads only the rows that they're in.
+pub fn Clip.try_methods(
+  self,
+  band: Band,
+  products: [Product],
+  edit scratch: Scratch,
+) -> List<Finding> {
+  boxes = products.map(product => boxes_in(product, band.frame))
+  var findings = products.map(_ => Finding {})
+  for piece in @pieces_of(band) {
+    regions = boxes.map(own => spans_of(own, @extent.width, piece))
     start = regions.filter_map(spans => spans.first()?.start).min() else continue
     end = regions.filter_map(spans => spans.last()?.end).max() else continue
-
-    @load(number, start, end)
+    @load(band.frame, piece, Span { start, end }, edit scratch.planes)
 
     for i, spans in regions {
       if spans.is_empty() { continue }
-      found = measure.compare(@frame, spans, @limits) catch _ {
-        fail BadClip.sample_too_large(number)
+      found = measure.compare(scratch.planes, spans, @limits, edit scratch.suspects) catch _ {
+        fail BadClip.sample_too_large(band.frame)
       }
 
-      trials[i].add_frame(number, spans.sum(span => span.end - span.start), found)
+      findings[i].add(spans.sum(span => span.end - span.start), found)
     }
   }
 
-  trials
+  findings
 }
 
-// The second pass corrects all of the shot by one method.
-pub fn Clip.correct(edit self, shot: Shot, method: Method, write: fn([u8]) fails io.Error) {
-  for number in shot.frames.first..=shot.frames.last {
-    @load(number, 0, @extent.width * @extent.height)
-    @frame.correct(@limits, method) catch _ { fail BadClip.sample_too_large(number) }
-    write(@frame.luma)
-    write(@frame.blue)
-    write(@frame.red)
+// The second pass makes a patch for each piece, by the shot's method.
+pub fn Clip.make_patches(self, band: Band, method: Method, edit scratch: Scratch) -> List<Patch> {
+  @pieces_of(band).map(piece => {
+    size = piece.end - piece.start
+    @load(band.frame, piece, Span { start: 0, end: size }, edit scratch.planes)
+    Patch(scratch.planes, size, @limits, method, edit scratch.suspects) catch _ {
+      fail BadClip.sample_too_large(band.frame)
+    }
+  })
+}
+
+pub fn Clip.new_write_buffer(self) -> List<u8> { List.filled(@buffer_bytes(band_pixels), u8(0)) }
+
+// The third pass writes a frame, given each band's patches.
+pub fn Clip.write_frame(
+  self,
+  frame: Size,
+  patches: [List<Patch>],
+  edit buffer: [u8],
+  write: fn([u8]) fails io.Error,
+) {
+  depth = @limits.depth
+  for plane in Plane.all {
+    for index, own in patches {
+      span = @span_of(Band { frame, index })
+      end = (span.end - span.start) * depth.sample_bytes
+      @read(frame, plane, span.start, edit buffer[..end])
+
+      // A patch is only right for the pixels that it was made from.
+      @fail_if_changed()
+      for i, patch in own {
+        patch.apply(plane, depth, edit buffer[i * piece_pixels * depth.sample_bytes..])
+      }
+
+      write(buffer[..end])
+    }
   }
 }
 
 // A file that's still being recorded may have been measured as one thing and corrected as another.
 pub fn Clip.fail_if_changed(self) {
   if @file.stat() != @opened_as { fail @file.error(:changed) }
+}
+
+fn Clip.bands_of(self, frame: Size) -> List<Band> {
+  List.filled_by(@frame_bands(), index => Band { frame, index })
+}
+
+pub fn Clip.measure_shot(self, shot: Shot) -> List<Trial> {
+  var trials = shot.products.map(product => Trial { product: product.name })
+  for frame in shot.frames.first..=shot.frames.last {
+    bands = cores.map(@bands_of(frame), band => {
+      var scratch = @new_scratch()
+      @try_methods(band, shot.products, edit scratch)
+    })
+
+    for i, edit trial in trials {
+      var total = Finding {}
+      for findings in bands { total.add(findings[i].pixels, findings[i].comparison) }
+      if total.pixels > 0 { trial.add_frame(frame, total.pixels, total.comparison) }
+    }
+  }
+
+  trials
+}
+
+pub fn Clip.correct_shot(self, shot: Shot, method: Method, write: fn([u8]) fails io.Error) {
+  var buffer = @new_write_buffer()
+  for frame in shot.frames.first..=shot.frames.last {
+    patches = cores.map(@bands_of(frame), band => {
+      var scratch = @new_scratch()
+      @make_patches(band, method, edit scratch)
+    })
+
+    @write_frame(frame, patches, edit buffer, write)
+  }
 }

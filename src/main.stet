@@ -63,16 +63,16 @@ fn check_outputs(options: Options) {
 fn run(options: Options) {
   limits = limits_of(options)
   check_outputs(options)
-  var clip = Clip.open(options.frames.path(), options.size, limits)
+  clip = Clip.open(options.frames.path(), options.size, limits)
   list = shots.parse(io.read_text(options.shots.path()), options.size, clip.frame_count)
 
   warnings_path = options.warnings.path()
   io.save_or_print(options.out.path(), write => {
     var warnings = ""
     for shot in list {
-      trials = clip.try_methods(shot)
+      trials = clip.measure_shot(shot)
       method = choice.choose(trials)
-      clip.correct(shot, method, write)
+      clip.correct_shot(shot, method, write)
       warnings.add(reports.warnings(shot, trials, method))
       io.print_error(reports.summary(shot, trials, method))
     }

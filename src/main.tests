@@ -3,6 +3,7 @@ import sim
 import server/scenarios {
   CommandResult, check_all_or_nothing, read_file, read_file_bytes, run_command, write_file,
 }
+import ./clips
 import ./plain
 import ./samples { any_boxes, any_limits, any_pixel, red_coat, strict }
 import ./shots { FrameRange, Product, Shot }
@@ -223,6 +224,22 @@ test "the command's frames and warnings are the plain version's" (depth: Depth) 
 
     written = read_file("warnings") else panic("there's no warning list")
     expect written.lines().map(line => Text(line.cut_text(" looks ").0)) == warnings
+  })
+}
+
+test "no pixel is missed where one piece or band of a frame meets the next" with scenarios {
+  set_time_limit(120s)
+  size = clips.band_pixels + 5
+  var pixels = List.filled(size, Pixel { luma: 500, blue: 3, red: -4 })
+  for edge in [clips.piece_pixels, clips.band_pixels] { pixels[edge - 1..edge + 1].fill(red_coat) }
+  pixels[size - 1] = red_coat
+  pixels[size - 2] = green_scarf
+  with_studio(() => {
+    write_file("in", to_bytes([pixels], :ten))
+    write_file("shots", "shot 0-0 A\nproduct Scarf\nbox {size - 2},0 1x1")
+    expect run_command(command.replace("2x1", "{size}x1")).exit_code == 0
+    expect read_file_bytes("out")
+      == to_bytes([pixels.map(pixel => plain.fit(pixel, strict, :brightness))], :ten)
   })
 }
 

@@ -1,9 +1,8 @@
-// Tries both methods on a product's pixels, in vector code and on all cores, without changing them.
-import parallel
+// Tries both methods on a product's pixels, in vector code, without changing them.
 import cpu/simd
 import ./appearance { Look, visible_difference }
 import ./blocks { Block, Packed, lanes }
-import ./frames { Frame }
+import ./frames { Planes }
 import ./regions { Span }
 import ./signal { Depth, Limits }
 import ./suspects { Suspects }
@@ -66,17 +65,14 @@ simd fn compare_blocks(pixels: [Packed], limits: Limits) -> Comparison {
   total
 }
 
-fn compare_spans(frame: Frame, spans: [Span], limits: Limits) -> Comparison {
-  var suspects = Suspects()
-  for span in spans { suspects.add(frame, span, limits) }
+// `suspects` is only room to work in.
+pub fn compare(
+  planes: Planes,
+  spans: [Span],
+  limits: Limits,
+  edit suspects: Suspects,
+) -> Comparison {
+  suspects.clear()
+  for span in spans { suspects.add(planes, span, limits) }
   compare_blocks(suspects.in_blocks(limits), limits)
-}
-
-pub fn compare(frame: Frame, spans: [Span], limits: Limits) -> Comparison {
-  var total = Comparison {}
-  for part in parallel.map(spans.chunks(32).list(), rows => compare_spans(frame, rows, limits)) {
-    total = total.plus(part)
-  }
-
-  total
 }

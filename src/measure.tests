@@ -3,6 +3,11 @@ import ./plain
 import ./samples { any_limits, any_pixel, red_coat, strict }
 import ./signal { Method, Pixel }
 
+fn compared(planes: Planes, spans: [Span], limits: Limits) -> Comparison {
+  var suspects = Suspects()
+  compare(planes, spans, limits, edit suspects)
+}
+
 test "both methods are tallied as the plain version does it" (size: u8, depth: Depth) {
   limits = any_limits(depth)
   pixels = List.filled_by(size, _ => any_pixel(depth))
@@ -10,7 +15,7 @@ test "both methods are tallied as the plain version does it" (size: u8, depth: D
   spans = [Span { start: cuts[0], end: cuts[1] }, Span { start: cuts[2], end: cuts[3] }]
   chosen = copy pixels[cuts[0]..cuts[1]] + copy pixels[cuts[2]..cuts[3]]
 
-  found = compare(plain.to_frame(pixels, depth), spans, limits)
+  found = compared(plain.to_frame(pixels, depth), spans, limits)
   for method in Method.all {
     expect found.by(method) == plain.tally(chosen, limits, method)
   }
@@ -19,7 +24,7 @@ test "both methods are tallied as the plain version does it" (size: u8, depth: D
 test "only the span's own pixels count, even in a frame's last block" {
   frame = plain.to_frame(List.filled(100, red_coat), :ten)
   start = each(0, 70, 97)
-  found = compare(frame, [Span { start, end: start + 3 }], strict)
+  found = compared(frame, [Span { start, end: start + 3 }], strict)
   expect (found.toward_gray.visible, found.brightness.visible) == (3, 3)
 }
 
@@ -27,7 +32,7 @@ test "a visible change is counted by its kind" {
   sky = Pixel { luma: 860, blue: 160, red: -60 }
   shadow = Pixel { luma: 80, blue: -40, red: 0 }
   frame = plain.to_frame([red_coat, sky, shadow], :ten)
-  found = List.filled_by(3, at => compare(frame, [Span { start: at, end: at + 1 }], strict))
+  found = List.filled_by(3, at => compared(frame, [Span { start: at, end: at + 1 }], strict))
   expect found[0].brightness is Tally { darker: 1, lighter: 0, paler: 0, .. }
   expect found[1].toward_gray is Tally { darker: 0, lighter: 0, paler: 1, .. }
   expect found[2].brightness is Tally { darker: 0, lighter: 1, .. }
@@ -35,5 +40,5 @@ test "a visible change is counted by its kind" {
 
 test "pixels within the limits add nothing" {
   frame = plain.to_frame(List.filled(20, Pixel { luma: 500, blue: 30, red: -40 }), :ten)
-  expect compare(frame, [Span { start: 0, end: 20 }], strict) == Comparison {}
+  expect compared(frame, [Span { start: 0, end: 20 }], strict) == Comparison {}
 }

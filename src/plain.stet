@@ -2,7 +2,7 @@
 // Only tests use it. Apart from appearance.stet, it shares no arithmetic with the vector code, so
 // that one slip can't change both.
 import ./appearance
-import ./frames { Extent, Frame }
+import ./frames { Extent, Planes }
 import ./shots { Product }
 import ./signal { Chroma, Depth, Level, Limits, Method, Pixel }
 import ./tallies { Tally }
@@ -157,8 +157,8 @@ pub fn fit(pixel: Pixel, limits: Limits, method: Method) -> Pixel {
   gray
 }
 
-pub fn to_frame(pixels: [Pixel], depth: Depth) -> Frame {
-  Frame {
+pub fn to_frame(pixels: [Pixel], depth: Depth) -> Planes {
+  Planes {
     luma: to_plane(pixels.map(pixel => pixel.luma), depth),
     blue: to_plane(pixels.map(pixel => pixel.blue + depth.neutral), depth),
     red: to_plane(pixels.map(pixel => pixel.red + depth.neutral), depth),

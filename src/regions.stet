@@ -1,30 +1,38 @@
 // The pixels that a product covers in one frame.
-import ./shots { Product }
+import ./shots { Area, Product }
 
-// Pixels that follow one another in a plane, counted from its top left corner. `end` isn't
-// included.
+// Pixels that follow one another in a plane. `end` isn't included.
 pub data Span { start: Int, end: Int }
 
-// Returns the product's pixels in order, and once each however its boxes overlap. A span stays
-// within one row, which keeps it a suitable amount of work for one core.
-pub fn spans_of(product: Product, frame_number: Int, frame_width: Int) -> List<Span> {
-  var pieces = List<Span>()
-  for box in product.boxes {
-    if not box.frames.first <= frame_number <= box.frames.last { continue }
-    for row in box.top..box.top + box.extent.height {
-      start = row * frame_width + box.left
-      pieces.push(Span { start, end: start + box.extent.width })
+pub fn boxes_in(product: Product, frame_number: Int) -> List<Area> {
+  product.boxes.filter(box => box.frames.first <= frame_number <= box.frames.last)
+}
+
+// Returns the boxes' pixels in one part of a frame, counted from the start of that part. They're in
+// order, and come once each however the boxes overlap.
+pub fn spans_of(boxes: [Area], frame_width: Int, part: Span) -> List<Span> {
+  require frame_width > 0
+
+  (top, bottom) = (part.start / frame_width, part.end.ceil_div(frame_width))
+  var rows = List<Span>()
+  for box in boxes {
+    for row in max(box.top, top)..min(box.top + box.extent.height, bottom) {
+      left = row * frame_width + box.left
+      (start, end) = (max(left, part.start), min(left + box.extent.width, part.end))
+      if start < end {
+        rows.push(Span { start: start - part.start, end: end - part.start })
+      }
     }
   }
 
-  pieces.sort_by_int(piece => piece.start)
+  if boxes.size > 1 { rows.sort_by_int(row => row.start) }
 
   var spans = List<Span>()
-  for piece in pieces {
-    if edit spans.last() is some(previous) and piece.start < previous.end {
-      previous.end = max(previous.end, piece.end)
+  for row in rows {
+    if edit spans.last() is some(previous) and row.start <= previous.end {
+      previous.end = max(previous.end, row.end)
     } else {
-      spans.push(piece)
+      spans.push(row)
     }
   }
 

@@ -1,3 +1,4 @@
+import sim
 import ./frames { Extent }
 import ./plain
 import ./samples { any_boxes }
@@ -18,18 +19,27 @@ test "boxes that overlap are merged, and only count in their own frames" {
     boxes: [row_box(4, 2), row_box(0, 5), row_box(1, 1), row_box(8, 2)],
   }
 
-  expect spans_of(coat, each(3, 4), 10)
+  frame = Span { start: 0, end: 30 }
+  expect spans_of(boxes_in(coat, each(3, 4)), 10, frame)
     == [Span { start: 10, end: 16 }, Span { start: 18, end: 20 }]
-  expect spans_of(coat, each(2, 5), 10) == []
+  expect spans_of(boxes_in(coat, each(2, 5)), 10, frame) == []
 }
 
-test "the spans hold just the pixels that the plain version finds" (width: u8, height: u8) {
+test "the spans hold just the pixels that the plain version finds, however the frame is cut" (
+  width: u8,
+  height: u8,
+) {
   extent = Extent { width: 1 + Int(width) % 20, height: 1 + Int(height) % 8 }
+  size = extent.width * extent.height
   coat = Product { name: "Coat", boxes: any_boxes(extent, FrameRange { first: 0, last: 2 }) }
   for frame_number in 0..3 {
+    cuts = [0, Sim.below(size + 1), Sim.below(size + 1), size].sorted()
     var positions = List<Int>()
-    for span in spans_of(coat, frame_number, extent.width) {
-      for position in span.start..span.end { positions.push(position) }
+    for i in 0..3 {
+      part = Span { start: cuts[i], end: cuts[i + 1] }
+      for span in spans_of(boxes_in(coat, frame_number), extent.width, part) {
+        for position in span.start..span.end { positions.push(part.start + position) }
+      }
     }
 
     expect positions == plain.pixels_of(coat, frame_number, extent)

@@ -6,7 +6,7 @@
 import masks
 import cpu/simd512
 import ./blocks { Packed, b_per_blue, g_per_blue, g_per_red, lanes, pack, r_per_red }
-import ./frames { Frame, SampleTooLarge }
+import ./frames { Planes, SampleTooLarge, load_samples }
 import ./regions { Span }
 import ./signal { Depth, Limits }
 
@@ -78,20 +78,7 @@ inline fn is_suspect(
     | (luma > i16(limits.luma.high))
 }
 
-inline fn load_group(bytes: [u8], depth: Depth) -> [u16; group_pixels] {
-  require bytes.size == group_pixels * depth.sample_bytes
-
-  var row = [u16(0); group_pixels]
-  if depth is :eight {
-    for k in 0..group_pixels { row[k] = u16(bytes[k]) }
-  } else {
-    for k in 0..group_pixels { row[k] = bytes.load_le16(2 * k) }
-  }
-
-  row
-}
-
-type Lane8 = u32 where it < 8
+pub type Lane8 = u32 where it < 8
 
 // For each mask of 8 lanes, the lanes that are set, in order.
 const set_lanes: List<[Lane8; 8]> = List.filled_by(256, mask => {
@@ -113,7 +100,7 @@ inline fn squeeze(pixels: [Packed; group_pixels], mask: u32, edit out: [Packed])
   for part in 0..4 {
     var eight = [Packed(0); 8], kept = [Packed(0); 8]
     for k in 0..8 { eight[k] = pixels[8 * part + k] }
-    bits = (mask >> (8 * part)) & 255
+    bits = u8((mask >> (8 * part)) & 255)
     order = set_lanes[Int(bits)]
     for k in 0..8 { kept[k] = eight[Int(order[k])] }
     out[count..count + 8].copy_from(kept)
@@ -141,9 +128,9 @@ inline fn sift_at(
   group_bytes = group_pixels * depth.sample_bytes
   var count: Size = 0, bits = [u16(0); group_pixels]
   for index in 0..luma.size / group_bytes {
-    ys = load_group(luma.chunk(index, group_bytes), depth)
-    cbs = load_group(blue.chunk(index, group_bytes), depth)
-    crs = load_group(red.chunk(index, group_bytes), depth)
+    ys = load_samples<group_pixels>(luma.chunk(index, group_bytes), depth)
+    cbs = load_samples<group_pixels>(blue.chunk(index, group_bytes), depth)
+    crs = load_samples<group_pixels>(red.chunk(index, group_bytes), depth)
     for k in 0..group_pixels { bits[k] |= ys[k] | cbs[k] | crs[k] }
 
     mask = wanted & masks.bitmask_x32(k => {
@@ -193,16 +180,16 @@ fn padded(tail: [u8]) -> [u8; 2 * group_pixels] {
 }
 
 // Adds the suspects among the span's pixels. If it fails, it may have added some.
-pub fn Suspects.add(edit self, frame: Frame, span: Span, limits: Limits) {
+pub fn Suspects.add(edit self, planes: Planes, span: Span, limits: Limits) {
   @room.grow_to(@count + (span.end - span.start).round_up(group_pixels), 0)
 
   left_over = (span.end - span.start) % group_pixels
   size = limits.depth.sample_bytes
   (from, last, to) = (span.start * size, (span.end - left_over) * size, span.end * size)
   @sift(
-    frame.luma[from..last],
-    frame.blue[from..last],
-    frame.red[from..last],
+    planes.luma[from..last],
+    planes.blue[from..last],
+    planes.red[from..last],
     span.start,
     u32.max_value(),
     limits,
@@ -210,7 +197,7 @@ pub fn Suspects.add(edit self, frame: Frame, span: Span, limits: Limits) {
   if left_over == 0 { return }
 
   (luma, blue, red) =
-    (padded(frame.luma[last..to]), padded(frame.blue[last..to]), padded(frame.red[last..to]))
+    (padded(planes.luma[last..to]), padded(planes.blue[last..to]), padded(planes.red[last..to]))
   end = group_pixels * size
   @sift(
     luma[..end],

@@ -1,9 +1,12 @@
 // Compares the optimized vector code with the plain version, on whole slices of the color space.
 import parallel
+import /src/frames { Plane }
 import /src/measure
+import /src/patches { Patch }
 import /src/plain
 import /src/regions { Span }
 import /src/signal { Depth, Level, Limits, Method, Pixel, Range }
+import /src/suspects { Suspects }
 
 pub fn limits_of(depth: Depth, luma: (Level, Level), rgb: (Level, Level)) -> Limits {
   Limits {
@@ -35,8 +38,9 @@ pub fn compare(limits: Limits, luma_step: Level) {
 
 fn is_corrected_plainly(pixels: [Pixel], limits: Limits) -> Bool {
   Method.all.all(method => {
-    var frame = plain.to_frame(pixels, limits.depth)
-    frame.correct(limits, method)
+    var frame = plain.to_frame(pixels, limits.depth), suspects = Suspects()
+    patch = Patch(frame, pixels.size, limits, method, edit suspects)
+    for plane in Plane.all { patch.apply(plane, limits.depth, edit frame.samples(plane)) }
     frame == plain.to_frame(
       parallel.map(pixels, pixel => plain.fit(pixel, limits, method)),
       limits.depth,
@@ -49,7 +53,8 @@ fn is_measured_plainly(pixels: [Pixel], width: Size, limits: Limits) -> Bool {
   parallel
     .filled_by(pixels.size / width, row => {
       span = Span { start: row * width, end: (row + 1) * width }
-      found = measure.compare(frame, [span], limits)
+      var suspects = Suspects()
+      found = measure.compare(frame, [span], limits, edit suspects)
       Method.all.all(
         method => found.by(method) == plain.tally(pixels[span.start..span.end], limits, method)
       )

@@ -1,0 +1,52 @@
+import ./frames { SampleTooLarge }
+import ./plain
+import ./samples { any_limits, any_pixel, red_coat, strict }
+import ./signal { Pixel }
+
+fn patch_of(planes: Planes, limits: Limits, method: Method) -> Patch {
+  var suspects = Suspects()
+  Patch(planes, planes.luma.size / limits.depth.sample_bytes, limits, method, edit suspects)
+}
+
+// What follows the samples has to be left as it is.
+const spare = List.filled(2 * group_pixels, u8(0xa5))
+
+fn expect_plain_result(pixels: [Pixel], limits: Limits, method: Method) {
+  before = plain.to_frame(pixels, limits.depth)
+  after = plain.to_frame(pixels.map(pixel => plain.fit(pixel, limits, method)), limits.depth)
+  patch = patch_of(before, limits, method)
+  for plane in Plane.all {
+    var samples = before.samples(plane) + spare
+    patch.apply(plane, limits.depth, edit samples)
+    expect samples == after.samples(plane) + spare
+  }
+}
+
+test "any number of pixels is corrected as the plain version does it" (
+  size: u8,
+  depth: Depth,
+  method: Method,
+) {
+  expect_plain_result(List.filled_by(size, _ => any_pixel(depth)), any_limits(depth), method)
+}
+
+test "each pixel gets its own correction, whichever of its neighbors need one" {
+  pixels = List.filled_by(8 * 256, at => {
+    is_outside = (at / 8) >> (at % 8) & 1 == 1
+    Pixel { luma: i32(400 + at % 61), blue: i32(-(at % 53)), red: if is_outside { 410 } else { 9 } }
+  })
+
+  expect_plain_result(pixels, strict, each(Method.all))
+}
+
+test "a 10-bit sample over 1023 is refused, in any plane and in a short last group" {
+  var frame = plain.to_frame(List.filled(35, red_coat), :ten)
+  at = 2 * each(0, 15, 31, 34)
+  match each(0..3) {
+    0 => frame.luma.store_le16(at, 1024)
+    1 => frame.blue.store_le16(at, 1024)
+    else => frame.red.store_le16(at, 65_535)
+  }
+
+  expect patch_of(frame, strict, :brightness) fails SampleTooLarge {}
+}
