@@ -1,12 +1,10 @@
 // A file of raw frames, and the three passes that are made over it.
-import cores
 import io
-import ./choice { Trial }
 import ./frames { Extent, Plane, Planes }
 import ./measure
 import ./patches { Patch }
 import ./regions { Span, boxes_in, spans_of }
-import ./shots { Product, Shot }
+import ./shots { Product }
 import ./signal { Limits, Method }
 import ./suspects { Suspects, group_pixels }
 import ./tallies { Comparison }
@@ -24,10 +22,12 @@ BadClip is Shown {
 }
 
 // A piece is as many of a frame's pixels as are read and worked on at a time, which is few enough
-// to stay in a core's cache. A band is as many as one core takes on, and as are written at a time.
-pub const piece_pixels = 32 * 1024
-const band_pieces = 4
-pub const band_pixels = band_pieces * piece_pixels
+// to stay in a core's cache. Tests use smaller ones.
+pub type PieceSize = Int where 0 < it <= 1 << 20, it % group_pixels == 0
+pub const usual_piece_pixels = 32 * 1024
+
+// A band is as many pieces as one core takes on, and as are written at a time.
+pub const band_pieces = 4
 
 pub data Band { frame: Size, index: Size }
 
@@ -36,10 +36,11 @@ pub type Clip {
   opened_as: io.Stat,
   extent: Extent,
   limits: Limits,
+  piece_pixels: PieceSize,
   pub readonly frame_count: Size,
 }
 
-pub fn Clip.open(path: Path, extent: Extent, limits: Limits) -> Clip {
+pub fn Clip.open(path: Path, extent: Extent, limits: Limits, piece_pixels: PieceSize) -> Clip {
   file = io.open(path)
   opened_as = file.stat()
   if opened_as.kind is not :file {
@@ -48,23 +49,30 @@ pub fn Clip.open(path: Path, extent: Extent, limits: Limits) -> Clip {
 
   frame_bytes = 3 * extent.width * extent.height * limits.depth.sample_bytes
   if opened_as.size % frame_bytes != 0 { fail BadClip.partial_frame(opened_as.size, frame_bytes) }
-  Clip { file, opened_as, extent, limits, frame_count: opened_as.size / frame_bytes }
+  Clip { file, opened_as, extent, limits, piece_pixels, frame_count: opened_as.size / frame_bytes }
 }
 
 pub fn Clip.frame_pixels(self) -> Size { @extent.width * @extent.height }
 
-pub fn Clip.frame_bands(self) -> Size { @frame_pixels().ceil_div(band_pixels) }
+pub fn Clip.frame_bytes(self) -> Size { 3 * @frame_pixels() * @limits.depth.sample_bytes }
+
+pub fn Clip.frame_bands(self) -> Size { @frame_pixels().ceil_div(@band_pixels()) }
+
+fn Clip.band_pixels(self) -> Size { band_pieces * @piece_pixels }
+
+// Tiny frames are done sooner than they could be handed to another core.
+pub fn Clip.is_worth_sharing(self) -> Bool { 8 * @frame_pixels() >= @piece_pixels }
 
 fn Clip.span_of(self, band: Band) -> Span {
-  start = band.index * band_pixels
-  Span { start, end: min(start + band_pixels, @frame_pixels()) }
+  start = band.index * @band_pixels()
+  Span { start, end: min(start + @band_pixels(), @frame_pixels()) }
 }
 
 fn Clip.pieces_of(self, band: Band) -> List<Span> {
   whole = @span_of(band)
-  List.filled_by((whole.end - whole.start).ceil_div(piece_pixels), i => {
-    start = whole.start + i * piece_pixels
-    Span { start, end: min(start + piece_pixels, whole.end) }
+  List.filled_by((whole.end - whole.start).ceil_div(@piece_pixels), i => {
+    start = whole.start + i * @piece_pixels
+    Span { start, end: min(start + @piece_pixels, whole.end) }
   })
 }
 
@@ -93,7 +101,7 @@ fn Clip.load(self, frame: Size, piece: Span, wanted: Span, edit planes: Planes) 
 pub type Scratch { planes: Planes, suspects: Suspects }
 
 pub fn Clip.new_scratch(self) -> Scratch {
-  Scratch { planes: Planes(@buffer_bytes(piece_pixels)), suspects: Suspects() }
+  Scratch { planes: Planes(@buffer_bytes(@piece_pixels)), suspects: Suspects() }
 }
 
 // How many pixels a product has in a part of a frame, and what each method would do to them.
@@ -143,7 +151,7 @@ pub fn Clip.make_patches(self, band: Band, method: Method, edit scratch: Scratch
   })
 }
 
-pub fn Clip.new_write_buffer(self) -> List<u8> { List.filled(@buffer_bytes(band_pixels), u8(0)) }
+pub fn Clip.new_write_buffer(self) -> List<u8> { List.filled(@buffer_bytes(@band_pixels()), u8(0)) }
 
 // The third pass writes a frame, given each band's patches.
 pub fn Clip.write_frame(
@@ -163,7 +171,7 @@ pub fn Clip.write_frame(
       // A patch is only right for the pixels that it was made from.
       @fail_if_changed()
       for i, patch in own {
-        patch.apply(plane, depth, edit buffer[i * piece_pixels * depth.sample_bytes..])
+        patch.apply(plane, depth, edit buffer[i * @piece_pixels * depth.sample_bytes..])
       }
 
       write(buffer[..end])
@@ -174,38 +182,4 @@ pub fn Clip.write_frame(
 // A file that's still being recorded may have been measured as one thing and corrected as another.
 pub fn Clip.fail_if_changed(self) {
   if @file.stat() != @opened_as { fail @file.error(:changed) }
-}
-
-fn Clip.bands_of(self, frame: Size) -> List<Band> {
-  List.filled_by(@frame_bands(), index => Band { frame, index })
-}
-
-pub fn Clip.measure_shot(self, shot: Shot) -> List<Trial> {
-  var trials = shot.products.map(product => Trial { product: product.name })
-  for frame in shot.frames.first..=shot.frames.last {
-    bands = cores.map(@bands_of(frame), band => {
-      var scratch = @new_scratch()
-      @try_methods(band, shot.products, edit scratch)
-    })
-
-    for i, edit trial in trials {
-      var total = Finding {}
-      for findings in bands { total.add(findings[i].pixels, findings[i].comparison) }
-      if total.pixels > 0 { trial.add_frame(frame, total.pixels, total.comparison) }
-    }
-  }
-
-  trials
-}
-
-pub fn Clip.correct_shot(self, shot: Shot, method: Method, write: fn([u8]) fails io.Error) {
-  var buffer = @new_write_buffer()
-  for frame in shot.frames.first..=shot.frames.last {
-    patches = cores.map(@bands_of(frame), band => {
-      var scratch = @new_scratch()
-      @make_patches(band, method, edit scratch)
-    })
-
-    @write_frame(frame, patches, edit buffer, write)
-  }
 }

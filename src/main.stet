@@ -1,11 +1,11 @@
 // The command: its options, its files and its exit codes.
 import cli
+import cores
 import io
 import system
-import ./choice
-import ./clips { BadClip, Clip }
+import ./clips { BadClip, Clip, PieceSize }
 import ./frames { Extent }
-import ./reports
+import ./pipeline
 import ./shots { BadList }
 import ./signal { Depth, Limits, Range }
 
@@ -60,37 +60,22 @@ fn check_outputs(options: Options) {
   }
 }
 
-fn run(options: Options) {
+fn run(options: Options, piece_pixels: PieceSize, core_count: Int) {
   limits = limits_of(options)
   check_outputs(options)
-  clip = Clip.open(options.frames.path(), options.size, limits)
+  clip = Clip.open(options.frames.path(), options.size, limits, piece_pixels)
   list = shots.parse(io.read_text(options.shots.path()), options.size, clip.frame_count)
-
-  warnings_path = options.warnings.path()
-  io.save_or_print(options.out.path(), write => {
-    var warnings = ""
-    for shot in list {
-      trials = clip.measure_shot(shot)
-      method = choice.choose(trials)
-      clip.correct_shot(shot, method, write)
-      warnings.add(reports.warnings(shot, trials, method))
-      io.print_error(reports.summary(shot, trials, method))
-    }
-
-    clip.fail_if_changed()
-
-    // These are saved before the frames get their name, so new frames never have old warnings.
-    io.save_or_print(warnings_path, add => add(warnings))
-  })
+  helpers = if clip.is_worth_sharing() { core_count - 1 } else { 0 }
+  pipeline.run(clip, list, options.out.path(), options.warnings.path(), helpers)
 }
 
 fn report_invalid(file: cli.File, message: Str) -> u8 {
   io.report(1, "legalize: {file.text()}: {system.unquoted_line(message)}")
 }
 
-fn main() -> u8 {
+fn legalize(piece_pixels: PieceSize, core_count: Int) -> u8 {
   options = cli.read<Options>("legalize") catch e { return cli.report(e) }
-  run(options) catch failure {
+  run(options, piece_pixels, core_count) catch failure {
     return match failure {
       BadList(e) => report_invalid(options.shots, "{e}")
       BadClip(e) => report_invalid(options.frames, "{e}")
@@ -101,3 +86,5 @@ fn main() -> u8 {
 
   0
 }
+
+fn main() -> u8 { legalize(clips.usual_piece_pixels, cores.count()) }

@@ -3,7 +3,6 @@ import sim
 import server/scenarios {
   CommandResult, check_all_or_nothing, read_file, read_file_bytes, run_command, write_file,
 }
-import ./clips
 import ./plain
 import ./samples { any_boxes, any_limits, any_pixel, red_coat, strict }
 import ./shots { FrameRange, Product, Shot }
@@ -193,8 +192,10 @@ fn Model.warning(self, shot: Shot, product: Product, method: Method) -> Text? {
   "{shot.name}, {frames_text}: {product.name}"
 }
 
-test "the command's frames and warnings are the plain version's" (depth: Depth) with scenarios {
-  extent = Extent { width: 1 + Sim.below(20), height: 1 + Sim.below(4) }
+// With pieces this small, a frame of a few hundred pixels has several bands.
+fn main_on_four_cores() -> u8 { legalize(piece_pixels: 32, core_count: 4) }
+
+fn expect_plain_run(program: concurrent fn() -> u8, extent: Extent, depth: Depth) {
   limits = any_limits(depth)
   list = any_shots(extent)
   pictures = List.filled_by(
@@ -214,12 +215,12 @@ test "the command's frames and warnings are the plain version's" (depth: Depth) 
     warnings.extend(shot.products.filter_map(product => model.warning(shot, product, method)))
   }
 
-  scenarios.run(main, autostart: false, () => {
+  scenarios.run(program, autostart: false, () => {
     write_file("in", to_bytes(pictures, depth))
     write_file("shots", list_text(list))
     bits = if depth is :eight { 8 } else { 10 }
     options = "--size {extent} --bits {bits} --luma {limits.luma} --rgb {limits.rgb}"
-    expect run_command("{files} {options}").exit_code == 0
+    expect simulate(only: [], () => run_command("{files} {options}")).exit_code == 0
     expect read_file_bytes("out") == to_bytes(corrected, depth)
 
     written = read_file("warnings") else panic("there's no warning list")
@@ -227,11 +228,55 @@ test "the command's frames and warnings are the plain version's" (depth: Depth) 
   })
 }
 
+test "the command's frames and warnings are the plain version's" (depth: Depth) with scenarios {
+  expect_plain_run(main, Extent { width: 1 + Sim.below(20), height: 1 + Sim.below(4) }, depth)
+}
+
+test "they're the plain version's in whatever order four cores do the bands" (depth: Depth)
+    with scenarios {
+  set_time_limit(120s)
+  extent = Extent { width: 20 + Sim.below(30), height: 1 + Sim.below(8) }
+  expect_plain_run(main_on_four_cores, extent, depth)
+}
+
+// The cores measure frame 3, and patch frame 1, while the frames before are still being written.
+test "a bad sample stops a run at the same place, whichever core finds one first" with scenarios {
+  picture = List.filled(160, red_coat)
+  var bytes = to_bytes(List.filled(4, picture), :ten)
+  bytes.store_le16(3 * 960, 1024)
+  (other_frame, blamed) = each((1, 1), (2, 3))
+  bytes.store_le16(other_frame * 960 + 300, 1024)
+  list = "shot 0-1 A\nshot 2-3 B\nproduct C\nbox 0,0 1x1"
+  scenarios.run(
+    main_on_four_cores,
+    autostart: false,
+    files: [("in", bytes), ("shots", list)],
+    () => {
+      result = simulate(only: [], () => run_command(command.replace("2x1", "160x1")))
+      summaries = if blamed == 3 { "A, frames 0-1: toward gray (no products)\n" } else { "" }
+      expect (result.exit_code, read_file("out")) == (1, none)
+      expect result.stderr
+        == "{summaries}legalize: in: frame {blamed} has a sample of more than 10 bits\n"
+    },
+  )
+}
+
+test "whatever fails on four cores, the corrected frames are the old ones or all the new ones"
+    with scenarios {
+  set_time_limit(120s)
+  frames = to_bytes(List.filled(3, [red_coat, green_scarf, red_coat, red_coat]), :ten)
+  start = [("in", frames[..]), ("shots", shot_list.bytes), ("out", "yesterday's frames".bytes)]
+  scenarios.run(main_on_four_cores, autostart: false, files: start, () => {
+    check_all_or_nothing(command.replace("2x1", "4x1"), ignored_files: ["warnings"])
+  })
+}
+
 test "no pixel is missed where one piece or band of a frame meets the next" with scenarios {
   set_time_limit(120s)
-  size = clips.band_pixels + 5
+  edges = [clips.usual_piece_pixels, clips.band_pieces * clips.usual_piece_pixels]
+  size = edges[1] + 5
   var pixels = List.filled(size, Pixel { luma: 500, blue: 3, red: -4 })
-  for edge in [clips.piece_pixels, clips.band_pixels] { pixels[edge - 1..edge + 1].fill(red_coat) }
+  for edge in edges { pixels[edge - 1..edge + 1].fill(red_coat) }
   pixels[size - 1] = red_coat
   pixels[size - 2] = green_scarf
   with_studio(() => {

@@ -38,6 +38,23 @@ legalize frames.yuv --out /dev/null --warnings /dev/stdout 2> err | cmp warnings
 cat frames.yuv | expect_exit 3 legalize /dev/stdin -o piped.yuv --warnings warnings.txt
 test ! -e piped.yuv
 
+# A change to the frames stops the run before any pixel goes out unchecked. The pipe holds the run
+# back meanwhile, so the last frame has already been patched or else is yet to be read.
+head -c 9000000 /dev/zero | tr '\0' '\200' > gray.yuv
+echo 'shot 0-2 Wall' > gray.txt
+{
+  "$PROGRAM" gray.yuv --size 1000x1000 --bits 8 --luma 16-235 --rgb 16-235 --shots gray.txt \
+    --out /dev/stdout --warnings warnings.txt 2> err || echo $? > code
+} | {
+  head -c 4000000 > /dev/null
+  sleep 0.3
+  printf '\377' | dd of=gray.yuv bs=1 seek=6900000 conv=notrunc 2> /dev/null
+  tr -d '\200' > not_gray
+}
+expect_text code 3
+expect_text err changed
+test ! -s not_gray
+
 ln -s frames.yuv link.yuv
 expect_exit 2 legalize frames.yuv -o link.yuv --warnings warnings.txt
 expect_text err 'an output would overwrite an input'

@@ -1,0 +1,131 @@
+// Runs the passes side by side. One core writes, since a file or a pipe takes one write at a time,
+// and the others help by measuring and patching. The writer does that too when it has to wait.
+import cores
+import io
+import tasks
+import ./clips { BadClip, Clip, Scratch }
+import ./reports
+import ./schedule { Failure, Job, Outcome, Schedule }
+import ./shots { Shot }
+
+locked port Jobs = Schedule {
+  next_job,
+  is_given_out,
+  add_findings,
+  add_patches,
+  verdict,
+  take_frame,
+}
+
+locked port Helpers = cores.Crew<Int>
+
+const job_added = tasks.Notify.new()
+const writer_can_go_on = tasks.Notify.new()
+
+// Measuring runs about this far ahead, so that a long shot after a short one isn't waited for. Much
+// further, and the system might not have those frames in its cache any more when they're written.
+const lead_bytes = 2 << 30
+
+fn attempt<T>(pass: fn() -> T fails BadClip | io.Error) -> Outcome<T> {
+  result = pass() catch failure {
+    return match failure {
+      BadClip(e) => :failed(:bad_clip(e))
+      io.Error(e) => :failed(:unreadable(e))
+    }
+  }
+
+  :ok(result)
+}
+
+fn do_job(job: Job, clip: Clip, shots: [Shot], edit scratch: Scratch) {
+  match job {
+    :measure(band, shot) => {
+      findings = attempt(() => clip.try_methods(band, shots[shot].products, edit scratch))
+      if Jobs.add_findings(band, findings) {
+        writer_can_go_on.wake_all()
+        job_added.wake_all()
+      }
+    }
+    :patch(band, method) => {
+      patches = attempt(() => clip.make_patches(band, method, edit scratch))
+      if Jobs.add_patches(band, patches) { writer_can_go_on.wake_all() }
+    }
+  }
+}
+
+// It also stops if the writer fails, which cancels it.
+fn help(clip: Clip, shots: [Shot]) {
+  var scratch = clip.new_scratch()
+  loop {
+    next = job_added.wait_for_item<Job?>(() => {
+      if Jobs.next_job() is some(job) { return some(some(job)) }
+      if Jobs.is_given_out() { some(none) } else { none }
+    })
+
+    :ok(some(job)) = next else return
+    do_job(job, clip, shots, edit scratch)
+  }
+}
+
+type Step<T> = ready(Outcome<T>) | job(Job)
+
+// Does jobs until `ask` has an answer.
+fn work_until<T: Owned>(
+  clip: Clip,
+  shots: [Shot],
+  edit scratch: Scratch,
+  ask: nonblocking fn() -> Outcome<T>?,
+) -> T {
+  loop {
+    step = writer_can_go_on.wait_for_item<Step<T>>(() => {
+      if take ask() is some(outcome) { :ready(outcome) } else { :job(try Jobs.next_job()) }
+    })
+
+    match take step {
+      :ok(:job(job)) => do_job(job, clip, shots, edit scratch)
+      :ok(:ready(:ok(answer))) => return answer
+      :ok(:ready(:failed(:bad_clip(e)))) => fail e
+      :ok(:ready(:failed(:unreadable(e)))) => fail e
+      else => panic("nothing cancels the writer")
+    }
+  }
+}
+
+fn write_all(clip: Clip, shots: [Shot], out: Path, warnings_path: Path) {
+  var scratch = clip.new_scratch(), buffer = clip.new_write_buffer()
+  io.save_or_print(out, write => {
+    var warnings = ""
+    for number, shot in shots {
+      verdict = work_until(clip, shots, edit scratch, () => Jobs.verdict(number))
+      for frame in shot.frames.first..=shot.frames.last {
+        patches = work_until(clip, shots, edit scratch, () => Jobs.take_frame())
+        job_added.wake_all()
+        clip.write_frame(frame, patches, edit buffer, write)
+      }
+
+      warnings.add(reports.warnings(shot, verdict.trials, verdict.method))
+      io.print_error(reports.summary(shot, verdict.trials, verdict.method))
+    }
+
+    clip.fail_if_changed()
+
+    // These are saved before the frames get their name, so new frames never have old warnings.
+    io.save_or_print(warnings_path, add => add(warnings))
+  })
+}
+
+// Corrects the clip, and saves its frames and its warnings.
+pub fn run(clip: Clip, shots: [Shot], out: Path, warnings: Path, helpers: Int) {
+  plan = Schedule(shots, clip.frame_bands(), lead_frames: lead_bytes / clip.frame_bytes())
+  with Jobs = take plan, Helpers = cores.Crew<Int>.new() {
+    cores.with_threads(
+      Helpers,
+      () => {
+        // If the system has no thread to spare, the writer does that share itself.
+        for number in 0..helpers { _ = Helpers.start(number) }
+        write_all(clip, shots, out, warnings)
+      },
+      _ => help(clip, shots),
+    )
+  }
+}

@@ -1,0 +1,43 @@
+fn shots_of(ranges: [(Size, Size)]) -> List<Shot> {
+  ranges.map(((first, last)) => Shot { name: "A", frames: FrameRange { first, last } })
+}
+
+// Gives out all the jobs that it can, and returns the bands to measure and the bands to patch.
+fn Schedule.give_out(edit self) -> (List<Band>, List<Band>) {
+  var to_measure = List<Band>(), to_patch = List<Band>()
+  while @next_job() is some(job) {
+    match job {
+      :measure(band, _) => to_measure.push(band)
+      :patch(band, _) => to_patch.push(band)
+    }
+  }
+
+  (to_measure, to_patch)
+}
+
+test "the work stays near the writer" {
+  shots = shots_of([(0, 2), (3, 4), (5, 9), (10, 10)])
+  var schedule = Schedule(shots, frame_bands: 10, lead_frames: 2)
+  (to_measure, too_soon) = schedule.give_out()
+  expect (to_measure.size, too_soon) == (100, [])
+  for band in reverse to_measure { _ = schedule.add_findings(band, :ok([])) }
+
+  for frame in 0..3 {
+    (too_far, to_patch) = schedule.give_out()
+    expect (too_far, to_patch) == ([], List.filled_by(10, index => Band { frame, index }))
+    for band in to_patch {
+      expect schedule.add_patches(band, :ok([])) == (band.index == 9)
+    }
+
+    expect schedule.take_frame() is some(:ok(_))
+  }
+}
+
+test "cores that stopped for a slow one are told when they can go on" {
+  var schedule = Schedule(shots_of([(0, 999)]), frame_bands: 1, lead_frames: 0)
+  bands = schedule.give_out().0
+  expect bands.size == 1 + most_measure_lead
+  for band in bands[1..] { expect not schedule.add_findings(band, :ok([])) }
+  expect schedule.add_findings(bands[0], :ok([]))
+  expect schedule.give_out().0.size == bands.size
+}
