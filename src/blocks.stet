@@ -1,18 +1,20 @@
-// The vector code that fits pixels to the limits, 16 at a time. Each `for` over the lanes becomes
-// vector instructions, so these functions are meant to be inlined into a `simd fn`.
+// The vector code that fits pixels to the limits, a block at a time. Each `for` over the lanes
+// becomes vector instructions, so these functions are meant to be inlined into a `simd fn`.
 //
-// The answers have to be exactly those of plain.stet. The wrapping operators never wrap: they only
-// keep overflow guards out of the vector loops.
+// The answers have to be exactly those of plain.stet. Levels are whole numbers held in floats, and
+// the tests try each way of rounding on all that it can be given.
+import masks
 import ./signal { Depth, Level, Limits, Method }
 
-pub const lanes = 16
+// That's several vectors, so that the processor has other work while it waits for a result.
+pub const lanes = 32
 
-pub type Row = [i32; lanes]
+pub type Row = [F32; lanes]
 
 // One pixel in each lane, with its chroma counted from neutral.
 pub data Block { luma: Row, blue: Row, red: Row }
 
-const zeros: Row = [0; lanes]
+pub const zeros: Row = [0.0; lanes]
 
 // A pixel's three samples, in 10 bits each, with the luma lowest.
 pub type Packed = u32
@@ -26,23 +28,39 @@ pub inline fn Block.unpacked(pixels: [Packed], depth: Depth) -> Block {
 
   var luma = zeros, blue = zeros, red = zeros
   for k in 0..lanes {
-    luma[k] = i32(pixels[k] & 1023)
-    blue[k] = i32(pixels[k] >> 10 & 1023) - depth.neutral
-    red[k] = i32(pixels[k] >> 20 & 1023) - depth.neutral
+    luma[k] = F32(i32(pixels[k] & 1023))
+    blue[k] = F32(i32(pixels[k] >> 10 & 1023) - depth.neutral)
+    red[k] = F32(i32(pixels[k] >> 20 & 1023) - depth.neutral)
   }
 
   Block { luma, blue, red }
 }
 
+inline fn to_level(whole: F32) -> Level { Level(whole.to_int_clamped(0, 1023)) }
+
 pub inline fn Block.packed(self, depth: Depth) -> [Packed; lanes] {
+  neutral = F32(depth.neutral)
   var pixels = [Packed(0); lanes]
   for k in 0..lanes {
-    (blue, red) = (@blue[k] +% depth.neutral, @red[k] +% depth.neutral)
-    pixels[k] = pack(@luma[k] & 1023, blue & 1023, red & 1023)
+    pixels[k] = pack(to_level(@luma[k]), to_level(@blue[k] + neutral), to_level(@red[k] + neutral))
   }
 
   pixels
 }
+
+// Unlike `min` and `max`, these don't look out for NaN, and so are one instruction.
+inline fn least(a: F32, b: F32) -> F32 {
+  if a < b { a } else { b }
+}
+
+inline fn most(a: F32, b: F32) -> F32 {
+  if a > b { a } else { b }
+}
+
+// Floats near this have no fraction, so adding it to a number rounds that to a whole one.
+const rounder: F32 = 12_582_912.0
+
+inline fn rounded_product(a: F32, b: F32) -> F32 { a.mul_add(b, rounder) - rounder }
 
 // How many levels R', G' and B' move for each level of Cb (blue) or Cr (red), in BT.709.
 pub const r_per_red = 1.5748 * 219.0 / 224.0
@@ -50,148 +68,170 @@ pub const b_per_blue = 1.8556 * 219.0 / 224.0
 pub const g_per_red = -0.2126 / 0.7152 * r_per_red
 pub const g_per_blue = -0.0722 / 0.7152 * b_per_blue
 
-// A factor in fixed point. `coarse` counts in 2^-20, and `fine` is what's left over, in 2^-40.
-data Factor { coarse: i32, fine: i32 }
-
-const fraction_bits = 20
+// Some chromas bring G' too near a half for one float to tell. So its factors have a coarse part,
+// whose products and their sum are exact, and a fine part, which is the rest.
+data Factor { coarse: F32, fine: F32 }
 
 fn Factor.new(value: F64) -> Factor {
-  scaled = value.ldexp(2 * fraction_bits).round().to_int() else panic("a factor is small")
-  Factor { coarse: i32(scaled >> fraction_bits), fine: i32(scaled.floor_mod(1 << fraction_bits)) }
+  coarse = value.ldexp(13).round().ldexp(-13)
+  Factor { coarse: F32(coarse), fine: F32(value - coarse) }
 }
 
-const r_red = Factor(r_per_red)
-const b_blue = Factor(b_per_blue)
 const g_red = Factor(g_per_red)
 const g_blue = Factor(g_per_blue)
 
-inline fn to_levels(fixed: i32) -> i32 { (fixed +% (1 << (fraction_bits - 1))) >> fraction_bits }
+// Returns how far G' is above the luma plus `offset`, which is a whole number of half levels. When
+// that's small, it's very precise.
+inline fn g_beyond(offset: F32, blue: F32, red: F32) -> F32 {
+  coarse = blue.mul_add(g_blue.coarse, red.mul_add(g_red.coarse, -offset))
+  blue.mul_add(g_blue.fine, red.mul_add(g_red.fine, coarse))
+}
 
-// Returns how far R', G' and B' are above the luma, rounded to whole levels. G' needs the fine part
-// of its factors to round as exact arithmetic does, since some chromas bring it very near a half.
-pub inline fn rgb_offsets(blue: i32, red: i32) -> (i32, i32, i32) {
-  g_fine = (blue *% g_blue.fine +% red *% g_red.fine) >> fraction_bits
+// Returns how far R', G' and B' are above the luma, rounded to whole levels.
+pub inline fn rgb_offsets(blue: F32, red: F32) -> (F32, F32, F32) {
+  near_g = blue.mul_add(F32(g_per_blue), red.mul_add(F32(g_per_red), rounder))
   (
-    to_levels(red *% r_red.coarse),
-    to_levels(blue *% g_blue.coarse +% red *% g_red.coarse +% g_fine),
-    to_levels(blue *% b_blue.coarse),
+    rounded_product(red, F32(r_per_red)),
+    (near_g + g_beyond(near_g - rounder, blue, red)) - rounder,
+    rounded_product(blue, F32(b_per_blue)),
   )
 }
 
-// Returns the lowest and highest luma at which a chroma's R', G' and B' are within the limits.
-inline fn luma_range(blue: i32, red: i32, limits: Limits) -> (i32, i32) {
-  (r, g, b) = rgb_offsets(blue, red)
-  (limits.rgb.low -% min(r, min(g, b)), limits.rgb.high -% max(r, max(g, b)))
+// Returns how many steps a chroma is from gray, which is one for each level of its larger part, and
+// the share of the way that one step is.
+//
+// A distance times a step's share is a half or at least 1/1024 from one. The share is too large by
+// more than the error of the floats and less than that, so halves round away from zero.
+inline fn steps_of(blue: F32, red: F32) -> (F32, F32) {
+  steps = most(most(blue.abs(), red.abs()), 1.0)
+  (steps, (1.0 + 1.0 / 2_097_152.0) / steps)
 }
 
-pub inline fn Block.is_within(self, limits: Limits) -> Bool {
-  var margins = i32(0)  // This turns negative if any margin is.
+// Returns the most by which rounding can move R', G' and B' at a step. Only the smaller part of the
+// chroma is rounded, by half a level. These allow a little for the error of the floats.
+inline fn rounding_slack(blue: F32, red: F32) -> (F32, F32, F32) {
+  is_blue_larger = blue.abs() > red.abs()
+  (
+    if is_blue_larger { 0.78 } else { 0.01 },
+    if is_blue_larger { 0.24 } else { 0.1 },
+    if is_blue_larger { 0.01 } else { 0.92 },
+  )
+}
+
+// Returns a number whose whole part is the last step at which R' or B' has moved by less than
+// `room`, given its chroma's part in each step. If it never moves, that's infinity.
+inline fn last_step_within(room: F32, per_chroma: F64, chroma_per_step: F32) -> F32 {
+  ((room * F32(1.0 / per_chroma)).floor() + 0.5) / chroma_per_step.abs()
+}
+
+// R' and B' each follow one part of the chroma, so their last step is solved for. G' follows both,
+// and so wavers as they're rounded. Its last few steps are tried.
+inline fn Block.moved_toward_gray(self, limits: Limits) -> Block {
+  darkest = F32(max(limits.luma.low, limits.rgb.low))
+  lightest = F32(min(limits.luma.high, limits.rgb.high))
+  (bottom, top) = (F32(limits.rgb.low) - 0.5, F32(limits.rgb.high) + 0.5)
+
+  // Where G' falls, the chroma is turned over for the search, so that it always rises.
+  var luma = zeros, step = zeros, sign = zeros, g_room = zeros
+  var blue_per_step = zeros, red_per_step = zeros
   for k in 0..lanes {
-    (low, high) = luma_range(@blue[k], @red[k], limits)
-    margins |= @luma[k] -% max(low, limits.luma.low)
-    margins |= min(high, limits.luma.high) -% @luma[k]
+    luma[k] = least(most(@luma[k], darkest), lightest)
+    (below, above) = (luma[k] - bottom, top - luma[k])
+    (steps, share) = steps_of(@blue[k], @red[k])
+    g = @blue[k].mul_add(F32(g_per_blue), @red[k] * F32(g_per_red))
+    sign[k] = if g < 0.0 { -1.0 } else { 1.0 }
+    g_room[k] = if g < 0.0 { below } else { above }
+    blue_per_step[k] = @blue[k] * share * sign[k]
+    red_per_step[k] = @red[k] * share * sign[k]
+
+    by_r = last_step_within(if @red[k] < 0.0 { below } else { above }, r_per_red, red_per_step[k])
+    by_b =
+      last_step_within(if @blue[k] < 0.0 { below } else { above }, b_per_blue, blue_per_step[k])
+    by_g = (g_room[k] + rounding_slack(@blue[k], @red[k]).1) / (g.abs() * share)
+    step[k] = least(least(by_r, by_b), least(by_g, steps)).floor()
   }
 
-  margins >= 0
+  // This ends, because step 0 is gray, which fits.
+  var blue = zeros, red = zeros, excess = zeros
+  loop {
+    for k in 0..lanes {
+      blue[k] = rounded_product(blue_per_step[k], step[k])
+      red[k] = rounded_product(red_per_step[k], step[k])
+      excess[k] = g_beyond(g_room[k], blue[k], red[k])
+    }
+
+    if masks.bitmask_x32(k => excess[k] > 0.0) == 0 { break }
+    for k in 0..lanes {
+      step[k] = if excess[k] > 0.0 { step[k] - 1.0 } else { step[k] }
+    }
+  }
+
+  for k in 0..lanes { (blue[k], red[k]) = (blue[k] * sign[k], red[k] * sign[k]) }
+  Block { luma, blue, red }
 }
 
-// Returns how far something has gone at a step, with halves rounded away from zero. An exact value
-// is a half or at least 1/1024 from one, so the extra 1/2048 absorbs the error of the floats.
-inline fn distance_at(per_step: F32, step: i32) -> i32 {
-  half: F32 = 0.5 + 1.0 / 2048.0
-  i32((per_step * F32(step) + half.copysign(per_step)).to_int_clamped(-1024, 1024))
-}
+// At step 0 the luma may be anything from the darkest gray to the lightest, and each step narrows
+// that range from both ends as it adds chroma. The search starts at a step beyond which nothing
+// fits, which is solved for the unrounded color, allowing for the most that rounding could help by.
+inline fn Block.dimmed_or_lifted(self, limits: Limits) -> Block {
+  darkest = F32(max(limits.luma.low, limits.rgb.low))
+  lightest = F32(min(limits.luma.high, limits.rgb.high))
+  (bottom, top) = (F32(limits.rgb.low), F32(limits.rgb.high))
 
-// The way from gray, at step 0, out to a pixel. At step 0 the luma may be anything from `darkest`
-// to `lightest`, and each step narrows that range from both ends as it adds chroma.
-data Walk {
-  darkest: i32,
-  lightest: i32,
-  floor_per_step: F32,
-  ceiling_per_step: F32,
-  blue_per_step: F32,
-  red_per_step: F32,
-}
+  var step = zeros, floor_per_step = zeros, ceiling_per_step = zeros
+  var blue_per_step = zeros, red_per_step = zeros
+  for k in 0..lanes {
+    (steps, share) = steps_of(@blue[k], @red[k])
+    floor_per_step[k] = most(@luma[k] - darkest, 0.0) * share
+    ceiling_per_step[k] = most(lightest - @luma[k], 0.0) * share
+    blue_per_step[k] = @blue[k] * share
+    red_per_step[k] = @red[k] * share
 
-// Returns a step beyond which nothing fits. It solves for the unrounded color, and allows for the
-// most that rounding could help by.
-inline fn furthest_step(walk: Walk, limits: Limits, method: Method) -> F32 {
-  r = walk.red_per_step * F32(r_per_red)
-  b = walk.blue_per_step * F32(b_per_blue)
-  g = walk.blue_per_step * F32(g_per_blue) + walk.red_per_step * F32(g_per_red)
-  rise = max(r, max(g, b))
-  fall = min(r, min(g, b))
+    (r, b) = (red_per_step[k] * F32(r_per_red), blue_per_step[k] * F32(b_per_blue))
+    g = blue_per_step[k].mul_add(F32(g_per_blue), red_per_step[k] * F32(g_per_red))
+    (rise, fall) = (most(r, most(g, b)), least(r, least(g, b)))
+    (r_slack, g_slack, b_slack) = rounding_slack(@blue[k], @red[k])
+    slack_above = if rise == g { g_slack } else if rise == r { r_slack } else { b_slack }
+    slack_below = if fall == g { g_slack } else if fall == r { r_slack } else { b_slack }
 
-  // Rounding the smaller chroma moves G' by under 0.23, and R' or B' by under 0.91. Rounding those
-  // to whole levels adds 0.5, and so does rounding a luma that moves.
-  slack_above: F32 = if rise == g { 0.75 } else { 1.42 }
-  slack_below: F32 = if fall == g { 0.75 } else { 1.42 }
-  luma_slack: F32 = if method is :brightness { 0.51 } else { 0.01 }
+    // Each is some room, over how much of it a step uses. If a step uses none, that's infinity.
+    // Rounding the luma, R', G' or B' to a whole level can help by half a level each.
+    by_top = (top - darkest + 1.0 + slack_above) / (rise.abs() + floor_per_step[k])
+    by_bottom = (lightest - bottom + 1.0 + slack_below) / (fall.abs() + ceiling_per_step[k])
+    by_spread = (top - bottom + 1.0 + slack_above + slack_below) / (rise - fall).abs()
+    by_luma = (lightest - darkest + 0.51) / most(floor_per_step[k], ceiling_per_step[k])
+    step[k] = least(least(least(by_top, by_bottom), least(by_spread, by_luma)), steps).floor()
+  }
 
-  // Each is some room, over how much of it a step uses. If a step uses none, that's infinity.
-  by_top = (F32(limits.rgb.high -% walk.darkest) + slack_above + luma_slack)
-    / (rise.abs() + walk.floor_per_step)
-  by_bottom = (F32(walk.lightest -% limits.rgb.low) + slack_below + luma_slack)
-    / (fall.abs() + walk.ceiling_per_step)
-  by_spread =
-    (F32(limits.rgb.high -% limits.rgb.low) + slack_above + slack_below) / (rise - fall).abs()
-  by_luma = (F32(walk.lightest -% walk.darkest) + luma_slack)
-    / max(walk.floor_per_step, walk.ceiling_per_step)
-  min(min(by_top, by_bottom), min(by_spread, by_luma))
+  // This ends, because step 0 is gray, which fits.
+  var blue = zeros, red = zeros, low = zeros, high = zeros
+  loop {
+    for k in 0..lanes {
+      blue[k] = rounded_product(blue_per_step[k], step[k])
+      red[k] = rounded_product(red_per_step[k], step[k])
+      (r, g, b) = rgb_offsets(blue[k], red[k])
+      floor = floor_per_step[k].mul_add(step[k], rounder) - (rounder - darkest)
+      ceiling = (rounder + lightest) - ceiling_per_step[k].mul_add(step[k], rounder)
+      low[k] = most(floor, bottom - least(r, least(g, b)))
+      high[k] = least(ceiling, top - most(r, most(g, b)))
+    }
+
+    if masks.bitmask_x32(k => low[k] > high[k]) == 0 { break }
+    for k in 0..lanes {
+      step[k] = if low[k] > high[k] { step[k] - 1.0 } else { step[k] }
+    }
+  }
+
+  var luma = zeros
+  for k in 0..lanes { luma[k] = least(most(@luma[k], low[k]), high[k]) }
+  Block { luma, blue, red }
 }
 
 // Returns each pixel as `plain.fit` would. That tries every step toward gray. This skips to the
 // first that could fit, and so usually tries one or two.
 pub inline fn Block.fitted(self, limits: Limits, method: Method) -> Block {
-  darkest_gray = max(limits.luma.low, limits.rgb.low)
-  lightest_gray = min(limits.luma.high, limits.rgb.high)
-
-  // These hold each lane's Walk, and how far along it the search has come.
-  var darkest = zeros, lightest = zeros, step = zeros
-  var floor_per_step = [F32(0); lanes], ceiling_per_step = [F32(0); lanes]
-  var blue_per_step = [F32(0); lanes], red_per_step = [F32(0); lanes]
-  for k in 0..lanes {
-    // The methods differ only here: `toward_gray` allows one luma all the way.
-    held = min(max(@luma[k], darkest_gray), lightest_gray)
-    aim = if method is :toward_gray { held } else { @luma[k] }
-    darkest[k] = if method is :toward_gray { held } else { darkest_gray }
-    lightest[k] = if method is :toward_gray { held } else { lightest_gray }
-
-    steps = max(max(F32(@blue[k]).abs(), F32(@red[k]).abs()), 1.0)
-    per_step = 1.0 / steps
-    floor_per_step[k] = F32(max(aim -% darkest[k], 0)) * per_step
-    ceiling_per_step[k] = F32(max(lightest[k] -% aim, 0)) * per_step
-    blue_per_step[k] = F32(@blue[k]) * per_step
-    red_per_step[k] = F32(@red[k]) * per_step
-
-    walk = Walk {
-      darkest: darkest[k],
-      lightest: lightest[k],
-      floor_per_step: floor_per_step[k],
-      ceiling_per_step: ceiling_per_step[k],
-      blue_per_step: blue_per_step[k],
-      red_per_step: red_per_step[k],
-    }
-
-    step[k] = i32(min(furthest_step(walk, limits, method), steps).to_int_clamped(0, 512))
-  }
-
-  // This ends, because step 0 is gray, which fits.
-  var luma = zeros, blue = zeros, red = zeros
-  loop {
-    var unfinished = i32(0)
-    for k in 0..lanes {
-      blue[k] = distance_at(blue_per_step[k], step[k])
-      red[k] = distance_at(red_per_step[k], step[k])
-      (rgb_low, rgb_high) = luma_range(blue[k], red[k], limits)
-      low = max(rgb_low, darkest[k] +% distance_at(floor_per_step[k], step[k]))
-      high = min(rgb_high, lightest[k] -% distance_at(ceiling_per_step[k], step[k]))
-      luma[k] = min(max(@luma[k], low), high)
-      misses: i32 = if low > high { 1 } else { 0 }
-      step[k] = step[k] -% misses
-      unfinished |= misses
-    }
-
-    if unfinished == 0 { return Block { luma, blue, red } }
+  match method {
+    :toward_gray => @moved_toward_gray(limits)
+    :brightness => @dimmed_or_lifted(limits)
   }
 }

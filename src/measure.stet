@@ -11,12 +11,15 @@ import ./tallies { Comparison, Tally }
 // One Look in each lane.
 data Looks { lightness: [F32; lanes], a: [F32; lanes], b: [F32; lanes] }
 
+inline fn to_level(whole: F32) -> i32 { i32(whole.to_int_clamped(0, 2047)) }
+
 inline fn looks_of(block: Block, depth: Depth) -> Looks {
   var lightness = [F32(0); lanes], a = [F32(0); lanes], b = [F32(0); lanes]
   for k in 0..lanes {
     (red, green, blue) = blocks.rgb_offsets(block.blue[k], block.red[k])
     luma = block.luma[k]
-    look = appearance.look_of(luma +% red, luma +% green, luma +% blue, depth)
+    look =
+      appearance.look_of(to_level(luma + red), to_level(luma + green), to_level(luma + blue), depth)
     (lightness[k], a[k], b[k]) = (look.lightness, look.a, look.b)
   }
 
@@ -25,7 +28,7 @@ inline fn looks_of(block: Block, depth: Depth) -> Looks {
 
 inline fn Looks.lane(self, k: Int) -> Look { Look { lightness: @lightness[k], a: @a[k], b: @b[k] } }
 
-// The sum of 16 differences is far too small to wrap.
+// The sum of a block's differences is far too small to wrap.
 inline fn tally(before: Looks, fitted: Block, depth: Depth) -> Tally {
   after = looks_of(fitted, depth)
   var change = i32(0), visible_change = i32(0), visible = i32(0)

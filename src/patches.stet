@@ -35,13 +35,7 @@ simd fn fit_blocks(pixels: [Packed], limits: Limits, method: Method, edit out: [
 
   for index in 0..pixels.size / lanes {
     block = Block.unpacked(pixels.chunk(index, lanes), limits.depth)
-
-    // Each arm gets its own copy of the code. With a variable method, part of it stays scalar.
-    fitted = match method {
-      :toward_gray => block.fitted(limits, :toward_gray)
-      :brightness => block.fitted(limits, :brightness)
-    }
-
+    fitted = block.fitted(limits, method)
     out.chunk(index, lanes).copy_from(fitted.packed(limits.depth))
   }
 }

@@ -57,6 +57,21 @@ test "the suspects include every pixel of a span that's outside the limits, in o
   })
 }
 
+test "one pixel outside the limits is noticed in any lane" {
+  var pixels = List.filled(group_pixels, Pixel { luma: 500, blue: 0, red: 0 })
+  lane = each(0..group_pixels)
+  pixels[lane] = each(
+    red_coat,
+    Pixel { luma: 63, blue: 0, red: 0 },
+    Pixel { luma: 941, blue: 0, red: 0 },
+    Pixel { luma: 100, blue: -21, red: 0 },
+  )
+
+  var suspects = Suspects()
+  suspects.add(plain.to_frame(pixels, :ten), Span { start: 0, end: group_pixels }, strict)
+  expect suspects.groups == [Group { start: 0, mask: u32(1) << lane }]
+}
+
 test "a sample over 1023 is refused only if it's in the span" {
   var frame = plain.to_frame(List.filled(70, red_coat), :ten), suspects = Suspects()
   frame.blue.store_le16(2 * 40, each(1024, 65_535))
