@@ -32,5 +32,5 @@ test "a gray's lightness is the cube root of its light, at every level" {
 
 test "the quick cube root agrees with the library's" (scale: u8) {
   x = F32(Sim.below(1 << 20)).ldexp(-16 - Int(scale % 40))
-  expect (cube_root(x) - x.cbrt()).abs() <= x.cbrt() * 0.000_001
+  expect (cube_roots([x])[0] - x.cbrt()).abs() <= x.cbrt() * 0.000_001
 }

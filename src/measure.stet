@@ -1,7 +1,8 @@
 // Tries both methods on a product's pixels, in vector code, without changing them.
+import masks
 import cpu/simd
-import ./appearance { Look, visible_difference }
-import ./blocks { Block, Packed, lanes }
+import ./appearance { Look, level_count, light_at, visible_difference }
+import ./blocks { Block, Packed, Row, lanes, zeros }
 import ./frames { Planes }
 import ./regions { Span }
 import ./signal { Depth, Limits }
@@ -9,45 +10,68 @@ import ./suspects { Suspects }
 import ./tallies { Comparison, Tally }
 
 // One Look in each lane.
-data Looks { lightness: [F32; lanes], a: [F32; lanes], b: [F32; lanes] }
+data Looks { lightness: Row, a: Row, b: Row }
 
-inline fn to_level(whole: F32) -> i32 { i32(whole.to_int_clamped(0, 2047)) }
+inline fn Looks.lane(self, k: Int) -> Look { Look { lightness: @lightness[k], a: @a[k], b: @b[k] } }
+
+// A row for R', one for G' and one for B', or for the three kinds of cone.
+const triple = 3 * lanes
+
+type Index = i32 where 0 <= it < level_count
 
 inline fn looks_of(block: Block, depth: Depth) -> Looks {
-  var lightness = [F32(0); lanes], a = [F32(0); lanes], b = [F32(0); lanes]
+  scale = F32(appearance.ten_bit_levels_per_level(depth))
+  var levels = [Index(0); triple]
   for k in 0..lanes {
-    (red, green, blue) = blocks.rgb_offsets(block.blue[k], block.red[k])
-    luma = block.luma[k]
-    look =
-      appearance.look_of(to_level(luma + red), to_level(luma + green), to_level(luma + blue), depth)
+    (r, g, b) = blocks.rgb_offsets(block.blue[k], block.red[k])
+    levels[k] = Index(((block.luma[k] + r) * scale).to_int_clamped(0, level_count - 1))
+    levels[lanes + k] = Index(((block.luma[k] + g) * scale).to_int_clamped(0, level_count - 1))
+    levels[2 * lanes + k] = Index(((block.luma[k] + b) * scale).to_int_clamped(0, level_count - 1))
+  }
+
+  var light = [F32(0); triple], cones = [F32(0); triple]
+  for k in 0..triple { light[k] = light_at[levels[k]] }
+  for k in 0..lanes {
+    (cones[k], cones[lanes + k], cones[2 * lanes + k]) =
+      appearance.cones_of(light[k], light[lanes + k], light[2 * lanes + k])
+  }
+
+  roots = appearance.cube_roots(cones)
+  var lightness = zeros, a = zeros, b = zeros
+  for k in 0..lanes {
+    look = appearance.look_of_roots(roots[k], roots[lanes + k], roots[2 * lanes + k])
     (lightness[k], a[k], b[k]) = (look.lightness, look.a, look.b)
   }
 
   Looks { lightness, a, b }
 }
 
-inline fn Looks.lane(self, k: Int) -> Look { Look { lightness: @lightness[k], a: @a[k], b: @b[k] } }
-
 // The sum of a block's differences is far too small to wrap.
-inline fn tally(before: Looks, fitted: Block, depth: Depth) -> Tally {
-  after = looks_of(fitted, depth)
-  var change = i32(0), visible_change = i32(0), visible = i32(0)
-  var darker = i32(0), lighter = i32(0), paler = i32(0)
+inline fn tally(before: Looks, after: Looks) -> Tally {
+  var differences = [i32(0); lanes], change = i32(0), visible_change = i32(0)
   for k in 0..lanes {
-    (was, now) = (before.lane(k), after.lane(k))
-    difference = appearance.difference(was, now)
-    is_visible: i32 = if difference >= visible_difference { 1 } else { 0 }
-    (in_lightness, in_color) = appearance.main_changes(was, now)
-    by_lightness = if in_lightness { is_visible } else { 0 }
-    change = change +% difference
-    visible_change = visible_change +% difference *% is_visible
-    visible = visible +% is_visible
-    darker = darker +% if now.lightness < was.lightness { by_lightness } else { 0 }
-    lighter = lighter +% if now.lightness > was.lightness { by_lightness } else { 0 }
-    paler = paler +% if in_color { is_visible } else { 0 }
+    differences[k] = appearance.difference(before.lane(k), after.lane(k))
   }
 
-  Tally { change, visible_change, visible, darker, lighter, paler }
+  for k in 0..lanes {
+    change = change +% differences[k]
+    visible_change = visible_change
+      +% if differences[k] >= visible_difference { differences[k] } else { 0 }
+  }
+
+  visible = masks.bitmask_x32(k => differences[k] >= visible_difference)
+  in_lightness = masks.bitmask_x32(k => appearance.main_changes(before.lane(k), after.lane(k)).0)
+  in_color = masks.bitmask_x32(k => appearance.main_changes(before.lane(k), after.lane(k)).1)
+  darker = masks.bitmask_x32(k => after.lightness[k] < before.lightness[k])
+  lighter = masks.bitmask_x32(k => after.lightness[k] > before.lightness[k])
+  Tally {
+    change,
+    visible_change,
+    visible: visible.count_ones(),
+    darker: (visible & in_lightness & darker).count_ones(),
+    lighter: (visible & in_lightness & lighter).count_ones(),
+    paler: (visible & in_color).count_ones(),
+  }
 }
 
 // Compares the methods on a whole number of blocks.
@@ -58,10 +82,11 @@ simd fn compare_blocks(pixels: [Packed], limits: Limits) -> Comparison {
   var total = Comparison {}
   for index in 0..pixels.size / lanes {
     block = Block.unpacked(pixels.chunk(index, lanes), depth)
+    (paler, dimmer) = (block.fitted(limits, :toward_gray), block.fitted(limits, :brightness))
     before = looks_of(block, depth)
     total = total.plus(Comparison {
-      toward_gray: tally(before, block.fitted(limits, :toward_gray), depth),
-      brightness: tally(before, block.fitted(limits, :brightness), depth),
+      toward_gray: tally(before, looks_of(paler, depth)),
+      brightness: tally(before, looks_of(dimmer, depth)),
     })
   }
 
