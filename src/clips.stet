@@ -140,15 +140,27 @@ pub fn Clip.try_methods(
   findings
 }
 
-// The second pass makes a patch for each piece, by the shot's method.
-pub fn Clip.make_patches(self, band: Band, method: Method, edit scratch: Scratch) -> List<Patch> {
-  @pieces_of(band).map(piece => {
+// The second pass makes a patch for each piece, by the shot's method. It reuses the memory of any
+// patches that it's given.
+pub fn Clip.make_patches(
+  self,
+  band: Band,
+  method: Method,
+  take patches: List<Patch>,
+  edit scratch: Scratch,
+) -> List<Patch> {
+  pieces = @pieces_of(band)
+  patches.truncate(pieces.size)
+  patches.grow_to(pieces.size, Patch())
+  for i, piece in pieces {
     size = piece.end - piece.start
     @load(band.frame, piece, Span { start: 0, end: size }, edit scratch.planes)
-    Patch(scratch.planes, size, @limits, method, edit scratch.suspects) catch _ {
+    patches[i].remake(scratch.planes, size, @limits, method, edit scratch.suspects) catch _ {
       fail BadClip.sample_too_large(band.frame)
     }
-  })
+  }
+
+  patches
 }
 
 pub fn Clip.new_write_buffer(self) -> List<u8> { List.filled(@buffer_bytes(@band_pixels()), u8(0)) }

@@ -10,33 +10,75 @@ import ./regions { Span }
 import ./signal { Depth, Limits, Method }
 import ./suspects { Group, Lane8, Suspects, group_pixels }
 
-// `pixels` has a fitted pixel for each bit of the groups' masks, and then a group's worth to spare.
-pub type Patch { groups: List<Group>, pixels: List<Packed> }
+// A patch is kept on sheets of one size, so that it can grow and shrink without leaving gaps in
+// memory.
+const sheet_words = 1024
 
-// Fits the first `size` pixels to the limits. `suspects` is only room to work in.
-pub fn Patch.new(
+// `words` has the start and the mask of each group, then a fitted pixel for each bit of those
+// masks, and then a group's worth to spare.
+data Sheet { group_count: Size, words: List<u32> }
+
+fn Sheet.new() -> Sheet {
+  var words = List<u32>()
+  words.reserve(sheet_words)
+  Sheet { group_count: 0, words }
+}
+
+// Holds as many of the groups as there's space for, and returns how many pixels they have.
+fn Sheet.fill(edit self, groups: [Group], pixels: [Packed]) -> Size {
+  @words.clear()
+  var count: Size = 0
+  for group in groups {
+    if @words.size + 2 + count + 2 * group_pixels > sheet_words { break }
+    @words.push(group.start)
+    @words.push(group.mask)
+    count += group.mask.count_ones()
+  }
+
+  @group_count = @words.size / 2
+  @words.extend(pixels[..count])
+  @words.grow_by(group_pixels, 0)
+  count
+}
+
+pub type Patch { sheets: List<Sheet> }
+
+// Returns a patch that changes nothing.
+pub fn Patch.new() -> Patch { Patch { sheets: [] } }
+
+// Makes this the patch that fits the first `size` pixels to the limits, in the memory that it has
+// already. `suspects` is only room to work in.
+pub fn Patch.remake(
+  edit self,
   planes: Planes,
   size: Size,
   limits: Limits,
   method: Method,
   edit suspects: Suspects,
-) -> Patch {
+) {
   suspects.clear()
   suspects.add(planes, Span { start: 0, end: size }, limits)
-  var pixels = List<Packed>.filled(suspects.count + group_pixels, 0)
-  fit_blocks(suspects.in_blocks(limits), limits, method, edit pixels)
-  Patch { groups: suspects.groups, pixels }
+  fit_blocks(edit suspects.in_blocks(limits), limits, method)
+
+  var sheets_done = 0, groups_done = 0, pixels_done = 0
+  while groups_done < suspects.groups.size {
+    if sheets_done == @sheets.size { @sheets.push(Sheet()) }
+    edit sheet = @sheets[sheets_done]
+    pixels_done += sheet.fill(suspects.groups[groups_done..], suspects.pixels()[pixels_done..])
+    groups_done += sheet.group_count
+    sheets_done += 1
+  }
+
+  @sheets.truncate(sheets_done)
 }
 
-simd fn fit_blocks(pixels: [Packed], limits: Limits, method: Method, edit out: [Packed]) {
-  require pixels.size <= out.size
-
+simd fn fit_blocks(edit pixels: [Packed], limits: Limits, method: Method) {
   simd512.enable()
 
   for index in 0..pixels.size / lanes {
-    block = Block.unpacked(pixels.chunk(index, lanes), limits.depth)
-    fitted = block.fitted(limits, method)
-    out.chunk(index, lanes).copy_from(fitted.packed(limits.depth))
+    edit own = pixels.chunk(index, lanes)
+    fitted = Block.unpacked(own, limits.depth).fitted(limits, method)
+    own.copy_from(fitted.packed(limits.depth))
   }
 }
 
@@ -53,17 +95,18 @@ const spreads: List<Spread> = List.filled_by(256, mask => {
   spread
 })
 
-inline fn Patch.apply_at(self, shift: Int, depth: Depth, edit samples: [u8]) {
+inline fn Sheet.apply(self, shift: Int, depth: Depth, edit samples: [u8]) {
   require 0 <= shift <= 20
 
   size = depth.sample_bytes
-  var used: Size = 0
-  for group in @groups {
-    edit out = samples[Int(group.start) * size..(Int(group.start) + group_pixels) * size]
-    pixels = @pixels[used..used + group_pixels]
+  var used = 2 * @group_count
+  for i in 0..@group_count {
+    (start, mask) = (Int(@words[2 * i]), @words[2 * i + 1])
+    edit out = samples[start * size..(start + group_pixels) * size]
+    pixels = @words[used..used + group_pixels]
     var before: Size = 0
     for part in 0..4 {
-      bits = u8((group.mask >> (8 * part)) & 255)
+      bits = u8((mask >> (8 * part)) & 255)
       spread = spreads[Int(bits)]
       var eight = [Packed(0); 8]
       eight[..].copy_from(pixels[before..before + 8])
@@ -87,8 +130,15 @@ pub simd fn Patch.apply(self, plane: Plane, depth: Depth, edit samples: [u8]) {
   simd512.enable()
 
   shift = 10 * Int(plane)
-  match depth {
-    :eight => @apply_at(shift, :eight, edit samples)
-    :ten => @apply_at(shift, :ten, edit samples)
+  for i, sheet in @sheets {
+    // Another core wrote them, so they're slow to arrive.
+    if @sheets.get(i + 1) is some(next) {
+      for at in 0..next.words.size by 16 { next.words.prefetch(at) }
+    }
+
+    match depth {
+      :eight => sheet.apply(shift, :eight, edit samples)
+      :ten => sheet.apply(shift, :ten, edit samples)
+    }
   }
 }

@@ -3,9 +3,14 @@ import ./plain
 import ./samples { any_limits, any_pixel, red_coat, strict }
 import ./signal { Pixel }
 
+const old_picture = plain.to_frame(List.filled(1000, red_coat), :ten)
+
 fn patch_of(planes: Planes, limits: Limits, method: Method) -> Patch {
-  var suspects = Suspects()
-  Patch(planes, planes.luma.size / limits.depth.sample_bytes, limits, method, edit suspects)
+  // Nothing may be left of the patch that it was before.
+  var patch = Patch(), suspects = Suspects()
+  patch.remake(old_picture, 1000, strict, :brightness, edit suspects)
+  patch.remake(planes, planes.luma.size / limits.depth.sample_bytes, limits, method, edit suspects)
+  patch
 }
 
 // What follows the samples has to be left as it is.

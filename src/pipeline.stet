@@ -15,6 +15,7 @@ locked port Jobs = Schedule {
   add_patches,
   verdict,
   take_frame,
+  give_back,
 }
 
 locked port Helpers = cores.Crew<Int>
@@ -37,8 +38,8 @@ fn attempt<T>(pass: fn() -> T fails BadClip | io.Error) -> Outcome<T> {
   :ok(result)
 }
 
-fn do_job(job: Job, clip: Clip, shots: [Shot], edit scratch: Scratch) {
-  match job {
+fn do_job(take job: Job, clip: Clip, shots: [Shot], edit scratch: Scratch) {
+  match take job {
     :measure(band, shot) => {
       findings = attempt(() => clip.try_methods(band, shots[shot].products, edit scratch))
       if Jobs.add_findings(band, findings) {
@@ -46,8 +47,10 @@ fn do_job(job: Job, clip: Clip, shots: [Shot], edit scratch: Scratch) {
         job_added.wake_all()
       }
     }
-    :patch(band, method) => {
-      patches = attempt(() => clip.make_patches(band, method, edit scratch))
+    :patch(band, method, spent) => {
+      var reused = spent
+      patches =
+        attempt(() => clip.make_patches(band, method, replace(edit reused, []), edit scratch))
       if Jobs.add_patches(band, patches) { writer_can_go_on.wake_all() }
     }
   }
@@ -58,11 +61,11 @@ fn help(clip: Clip, shots: [Shot]) {
   var scratch = clip.new_scratch()
   loop {
     next = job_added.wait_for_item<Job?>(() => {
-      if Jobs.next_job() is some(job) { return some(some(job)) }
+      if take Jobs.next_job() is some(job) { return some(some(job)) }
       if Jobs.is_given_out() { some(none) } else { none }
     })
 
-    :ok(some(job)) = next else return
+    :ok(some(job)) = take next else return
     do_job(job, clip, shots, edit scratch)
   }
 }
@@ -101,6 +104,7 @@ fn write_all(clip: Clip, shots: [Shot], out: Path, warnings_path: Path) {
         patches = work_until(clip, shots, edit scratch, () => Jobs.take_frame())
         job_added.wake_all()
         clip.write_frame(frame, patches, edit buffer, write)
+        Jobs.give_back(patches)
       }
 
       warnings.add(reports.warnings(shot, verdict.trials, verdict.method))

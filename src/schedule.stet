@@ -9,7 +9,7 @@ import ./patches { Patch }
 import ./shots { FrameRange, Shot }
 import ./signal { Method }
 
-pub type Job = measure(Band, shot: Size) | patch(Band, Method)
+pub type Job = measure(Band, shot: Size) | patch(Band, Method, spent: List<Patch>)
 
 pub type Failure = bad_clip(BadClip) | unreadable(io.Error)
 
@@ -57,6 +57,7 @@ pub type Schedule {
   lead_frames: Size,
   measuring: Line<List<Finding>> = Line {},
   patching: Line<List<Patch>> = Line {},
+  spent: Deque<List<Patch>> = Deque(),
   methods: List<Method> = [],  // There's one for each shot that has been measured.
   failure: Failure? = none,    // This is why the shot after those can't be.
 }
@@ -109,7 +110,7 @@ pub fn Schedule.next_job(edit self) -> Job? {
   if @patching.outcomes.size < max(@frame_bands, least_patch_lead)
       and @methods.get(@shot_of(to_patch.frame)) is some(method) {
     @patching.outcomes.push_back(none)
-    return :patch(to_patch, method)
+    return :patch(to_patch, method, @spent.pop_front() else [])
   }
 
   to_measure = @band_at(@measuring.next_number())
@@ -174,4 +175,10 @@ pub fn Schedule.verdict(self, shot: Size) -> Outcome<Verdict>? {
 // Returns the patches for each band of the next frame, once they're all there.
 pub fn Schedule.take_frame(edit self) -> Outcome<List<List<Patch>>>? {
   @patching.take_first(@frame_bands)
+}
+
+// Takes back a frame's patches once it's written. Each band's memory goes to the same band of a
+// later frame, which is likely to need about as much.
+pub fn Schedule.give_back(edit self, take patches: List<List<Patch>>) {
+  for band in take patches { @spent.push_back(band) }
 }

@@ -8,7 +8,7 @@ fn Schedule.give_out(edit self) -> (List<Band>, List<Band>) {
   while @next_job() is some(job) {
     match job {
       :measure(band, _) => to_measure.push(band)
-      :patch(band, _) => to_patch.push(band)
+      :patch(band, _, _) => to_patch.push(band)
     }
   }
 

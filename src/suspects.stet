@@ -25,6 +25,8 @@ pub type Suspects {
 
 pub fn Suspects.new() -> Suspects { Suspects {} }
 
+pub fn Suspects.pixels(self) -> [Packed] { @room[..@count] }
+
 // Returns the suspects, and then enough of a gray that's within the limits to fill the last block.
 pub fn Suspects.in_blocks(edit self, limits: Limits) -> edit [Packed] {
   end = @count.round_up(lanes)

@@ -39,7 +39,8 @@ pub fn compare(limits: Limits, luma_step: Level) {
 fn is_corrected_plainly(pixels: [Pixel], limits: Limits) -> Bool {
   Method.all.all(method => {
     var frame = plain.to_frame(pixels, limits.depth), suspects = Suspects()
-    patch = Patch(frame, pixels.size, limits, method, edit suspects)
+    var patch = Patch()
+    patch.remake(frame, pixels.size, limits, method, edit suspects)
     for plane in Plane.all { patch.apply(plane, limits.depth, edit frame.samples(plane)) }
     frame == plain.to_frame(
       parallel.map(pixels, pixel => plain.fit(pixel, limits, method)),
