@@ -60,8 +60,8 @@ pub fn Clip.frame_bands(self) -> Size { @frame_pixels().ceil_div(@band_pixels())
 
 fn Clip.band_pixels(self) -> Size { band_pieces * @piece_pixels }
 
-// Tiny frames are done sooner than they could be handed to another core.
-pub fn Clip.is_worth_sharing(self) -> Bool { 8 * @frame_pixels() >= @piece_pixels }
+// Tiny frames are read many at a time, and done sooner than they could be handed to another core.
+pub fn Clip.has_tiny_frames(self) -> Bool { 8 * @frame_pixels() < @piece_pixels }
 
 fn Clip.span_of(self, band: Band) -> Span {
   start = band.index * @band_pixels()
@@ -81,27 +81,52 @@ fn Clip.buffer_bytes(self, pixels: Size) -> Size {
   min(pixels, @frame_pixels()).round_up(group_pixels) * @limits.depth.sample_bytes
 }
 
-// Fills `into` with the samples of one plane, from that pixel on.
-fn Clip.read(self, frame: Size, plane: Plane, pixel: Int, edit into: [u8]) {
-  at = ((3 * frame + Int(plane)) * @frame_pixels() + pixel) * @limits.depth.sample_bytes
+// The bytes of the file from `start` on.
+data ReadAhead { start: Int = 0, bytes: List<u8> = [] }
+
+// The room that one core needs to work in.
+pub type Scratch { planes: Planes, suspects: Suspects, ahead: ReadAhead }
+
+pub fn Clip.new_scratch(self) -> Scratch {
+  Scratch {
+    planes: Planes(@buffer_bytes(@piece_pixels)),
+    suspects: Suspects(),
+    ahead: ReadAhead {},
+  }
+}
+
+fn Clip.read_fully(self, at: Int, edit into: [u8]) {
   if @file.read_at(at, edit into) < into.size { fail @file.error(:changed) }
+}
+
+// Fills `into` with the samples of one plane, from that pixel on.
+fn Clip.read(self, frame: Size, plane: Plane, pixel: Int, edit into: [u8], edit ahead: ReadAhead) {
+  at = ((3 * frame + Int(plane)) * @frame_pixels() + pixel) * @limits.depth.sample_bytes
+  if not @has_tiny_frames() { return @read_fully(at, edit into) }
+
+  if at < ahead.start or at + into.size > ahead.start + ahead.bytes.size {
+    // It's taken out first, so that a read that fails leaves nothing behind.
+    var bytes = replace(edit ahead.bytes, [])
+    start = frame * @frame_bytes()
+    size = min(@opened_as.size - start, 2 * @piece_pixels)
+    bytes.truncate(size)
+    bytes.grow_to(size, 0)
+    @read_fully(start, edit bytes)
+    @fail_if_changed()
+    ahead = ReadAhead { start, bytes }
+  }
+
+  into.copy_from(ahead.bytes[at - ahead.start..at - ahead.start + into.size])
 }
 
 // Reads the pixels of a piece that are `wanted`, which is counted from its start, into their
 // places.
-fn Clip.load(self, frame: Size, piece: Span, wanted: Span, edit planes: Planes) {
+fn Clip.load(self, frame: Size, piece: Span, wanted: Span, edit scratch: Scratch) {
   size = @limits.depth.sample_bytes
   (first, from, to) = (piece.start + wanted.start, wanted.start * size, wanted.end * size)
   for plane in Plane.all {
-    @read(frame, plane, first, edit planes.samples(plane)[from..to])
+    @read(frame, plane, first, edit scratch.planes.samples(plane)[from..to], edit scratch.ahead)
   }
-}
-
-// The room that one core needs to work in.
-pub type Scratch { planes: Planes, suspects: Suspects }
-
-pub fn Clip.new_scratch(self) -> Scratch {
-  Scratch { planes: Planes(@buffer_bytes(@piece_pixels)), suspects: Suspects() }
 }
 
 // How many pixels a product has in a part of a frame, and what each method would do to them.
@@ -125,7 +150,7 @@ pub fn Clip.try_methods(
     regions = boxes.map(own => spans_of(own, @extent.width, piece))
     start = regions.filter_map(spans => spans.first()?.start).min() else continue
     end = regions.filter_map(spans => spans.last()?.end).max() else continue
-    @load(band.frame, piece, Span { start, end }, edit scratch.planes)
+    @load(band.frame, piece, Span { start, end }, edit scratch)
 
     for i, spans in regions {
       if spans.is_empty() { continue }
@@ -154,7 +179,7 @@ pub fn Clip.make_patches(
   patches.grow_to(pieces.size, Patch())
   for i, piece in pieces {
     size = piece.end - piece.start
-    @load(band.frame, piece, Span { start: 0, end: size }, edit scratch.planes)
+    @load(band.frame, piece, Span { start: 0, end: size }, edit scratch)
     patches[i].remake(scratch.planes, size, @limits, method, edit scratch.suspects) catch _ {
       fail BadClip.sample_too_large(band.frame)
     }
@@ -171,6 +196,7 @@ pub fn Clip.write_frame(
   frame: Size,
   patches: [List<Patch>],
   edit buffer: [u8],
+  edit scratch: Scratch,
   write: fn([u8]) fails io.Error,
 ) {
   depth = @limits.depth
@@ -178,10 +204,10 @@ pub fn Clip.write_frame(
     for index, own in patches {
       span = @span_of(Band { frame, index })
       end = (span.end - span.start) * depth.sample_bytes
-      @read(frame, plane, span.start, edit buffer[..end])
+      @read(frame, plane, span.start, edit buffer[..end], edit scratch.ahead)
 
-      // A patch is only right for the pixels that it was made from.
-      @fail_if_changed()
+      // A patch is only right for the pixels that it was made from. Reading ahead checks this too.
+      if not @has_tiny_frames() { @fail_if_changed() }
       for i, patch in own {
         patch.apply(plane, depth, edit buffer[i * @piece_pixels * depth.sample_bytes..])
       }

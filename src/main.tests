@@ -239,6 +239,11 @@ test "they're the plain version's in whatever order four cores do the bands" (de
   expect_plain_run(main_on_four_cores, extent, depth)
 }
 
+// With pieces this small, only a few tiny frames are read at a time.
+test "they're the plain version's when tiny frames are read ahead" (depth: Depth) with scenarios {
+  expect_plain_run(main_on_four_cores, Extent { width: 1 + Sim.below(3), height: 1 }, depth)
+}
+
 // The cores measure frame 3, and patch frame 1, while the frames before are still being written.
 test "a bad sample stops a run at the same place, whichever core finds one first" with scenarios {
   picture = List.filled(160, red_coat)

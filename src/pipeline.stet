@@ -103,7 +103,7 @@ fn write_all(clip: Clip, shots: [Shot], out: Path, warnings_path: Path) {
       for frame in shot.frames.first..=shot.frames.last {
         patches = work_until(clip, shots, edit scratch, () => Jobs.take_frame())
         job_added.wake_all()
-        clip.write_frame(frame, patches, edit buffer, write)
+        clip.write_frame(frame, patches, edit buffer, edit scratch, write)
         Jobs.give_back(patches)
       }
 
