@@ -30,21 +30,21 @@ fn Line.have_ended(self, count: Size) -> Bool {
   true
 }
 
-// Returns the outcomes of the first `count` jobs, or their first failure, once they've all ended.
+// Takes the results of the first `count` jobs, once they've all ended. If any failed, it returns
+// the first failure and takes nothing, since other cores may still be handing in later jobs.
 fn Line.take_first(edit self, count: Size) -> Outcome<List<T>>? {
   if not @have_ended(count) { return none }
+  for i in 0..count {
+    if @outcomes[i] is some(:failed(failure)) { return :failed(failure) }
+  }
 
   var results = List<T>()
   for _ in 0..count {
-    match take @outcomes.pop_front() {
-      some(some(:ok(result))) => results.push(result)
-      some(some(:failed(failure))) => return :failed(failure)
-      else => panic("these jobs have ended")
-    }
-
-    @first += 1
+    some(some(:ok(result))) = take @outcomes.pop_front() else panic("these jobs have succeeded")
+    results.push(result)
   }
 
+  @first += count
   :ok(results)
 }
 

@@ -41,3 +41,16 @@ test "cores that stopped for a slow one are told when they can go on" {
   expect schedule.add_findings(bands[0], :ok([]))
   expect schedule.give_out().0.size == bands.size
 }
+
+test "a core can still hand in a later frame's patches after the writer has met a failure" {
+  var schedule = Schedule(shots_of([(0, 3)]), frame_bands: 2, lead_frames: 0)
+  for band in schedule.give_out().0 { _ = schedule.add_findings(band, :ok([])) }
+  bands = schedule.give_out().1
+  _ = schedule.add_patches(bands[0], :ok([]))
+  _ = schedule.add_patches(bands[1], :failed(:bad_clip(:sample_too_large(0))))
+  expect schedule.take_frame() is some(:failed(_))
+
+  for band in bands[2..] { _ = schedule.add_patches(band, :ok([])) }
+  expect schedule.next_job() is none
+  expect schedule.take_frame() is some(:failed(_))
+}
