@@ -1,7 +1,7 @@
 // How different two colors look, by their distance in Oklab, on a BT.1886 studio monitor.
 //
-// This is the definition that both the vector code and the plain version use. It's written so that
-// it vectorizes, and floats round the same way in a lane as alone, so they get identical answers.
+// These are the stages that both the vector code and the plain version use. They're written so that
+// they vectorize, and floats round the same way in a lane as alone, so they get identical answers.
 import ./signal { Depth }
 
 // Differences are whole hundredths of a ΔE, so that they add up the same in any order. Black and

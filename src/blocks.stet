@@ -1,8 +1,8 @@
 // The vector code that fits pixels to the limits, a block at a time. Each `for` over the lanes
 // becomes vector instructions, so these functions are meant to be inlined into a `simd fn`.
 //
-// The answers have to be exactly those of plain.stet. Levels are whole numbers held in floats, and
-// the tests try each way of rounding on all that it can be given.
+// The answers have to be exactly those of plain.stet. Levels are whole numbers held in floats, so
+// each way of rounding them has a test against exact arithmetic.
 import masks
 import ./signal { Depth, Level, Limits, Method }
 
@@ -80,8 +80,8 @@ fn Factor.new(value: F64) -> Factor {
 const g_red = Factor(g_per_red)
 const g_blue = Factor(g_per_blue)
 
-// Returns how far G' is above the luma plus `offset`, which is a whole number of half levels. When
-// that's small, it's very precise.
+// Returns how far G' is above the level that's `offset` from the luma, where `offset` is a whole
+// number of half levels. The nearer the result is to 0, the more precise it is.
 inline fn g_beyond(offset: F32, blue: F32, red: F32) -> F32 {
   coarse = blue.mul_add(g_blue.coarse, red.mul_add(g_red.coarse, -offset))
   blue.mul_add(g_blue.fine, red.mul_add(g_red.fine, coarse))

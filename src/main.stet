@@ -65,8 +65,7 @@ fn run(options: Options, piece_pixels: PieceSize, core_count: Int) {
   check_outputs(options)
   clip = Clip.open(options.frames.path(), options.size, limits, piece_pixels)
   list = shots.parse(io.read_text(options.shots.path()), options.size, clip.frame_count)
-  helpers = if clip.has_tiny_frames() { 0 } else { core_count - 1 }
-  pipeline.run(clip, list, options.out.path(), options.warnings.path(), helpers)
+  pipeline.run(clip, list, options.out.path(), options.warnings.path(), core_count)
 }
 
 fn report_invalid(file: cli.File, message: Str) -> u8 {

@@ -27,6 +27,10 @@ const writer_can_go_on = tasks.Notify.new()
 // further, and the system might not have those frames in its cache any more when they're written.
 const lead_bytes = 2 << 30
 
+// This many keep up with the writer even if every pixel is in a box and outside the limits. More
+// would only take memory, and the writer's time to wake them.
+const most_helpers = 7
+
 fn attempt<T>(pass: fn() -> T fails BadClip | io.Error) -> Outcome<T> {
   result = pass() catch failure {
     return match failure {
@@ -119,7 +123,8 @@ fn write_all(clip: Clip, shots: [Shot], out: Path, warnings_path: Path) {
 }
 
 // Corrects the clip, and saves its frames and its warnings.
-pub fn run(clip: Clip, shots: [Shot], out: Path, warnings: Path, helpers: Int) {
+pub fn run(clip: Clip, shots: [Shot], out: Path, warnings: Path, core_count: Int) {
+  helpers = if clip.has_tiny_frames() { 0 } else { min(core_count - 1, most_helpers) }
   plan = Schedule(shots, clip.frame_bands(), lead_frames: lead_bytes / clip.frame_bytes())
   with Jobs = take plan, Helpers = cores.Crew<Int>.new() {
     cores.with_threads(

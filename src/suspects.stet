@@ -112,9 +112,10 @@ inline fn squeeze(pixels: [Packed; group_pixels], mask: u32, edit out: [Packed])
   count
 }
 
-// Looks at planes that hold a whole number of groups, but only at the pixels in `wanted`. It
-// returns the new count. `room` has to have space for every pixel.
-inline fn sift_at(
+// Looks at planes that hold a whole number of groups, but only at the lanes in `wanted`, and
+// returns how many suspects it put in `room`. That has to have space for every pixel. Only a
+// sample's low 10 bits are used, as it fails at the end if any had more.
+inline fn sift_groups(
   luma: [u8],
   blue: [u8],
   red: [u8],
@@ -167,10 +168,11 @@ simd fn Suspects.sift(
 ) {
   simd512.enable()
 
+  // Each arm gets its own copy of the code.
   edit room = @room[@count..]
   @count += match limits.depth {
-    :eight => sift_at(luma, blue, red, start, wanted, limits, :eight, edit @groups, edit room)
-    :ten => sift_at(luma, blue, red, start, wanted, limits, :ten, edit @groups, edit room)
+    :eight => sift_groups(luma, blue, red, start, wanted, limits, :eight, edit @groups, edit room)
+    :ten => sift_groups(luma, blue, red, start, wanted, limits, :ten, edit @groups, edit room)
   }
 }
 
