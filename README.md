@@ -19,7 +19,7 @@ Each shot's method goes to standard error, with the mean change that each method
     Close-up, frame 0: toward gray (5.15 ΔE toward gray, 5.41 ΔE brightness)
     Close-up, frame 0: Red coat looks darker on air than it really is (up to 100% of its box, by 5.15 ΔE).
 
-- **Frames** are BT.709 Y'CbCr, as three full planes each with no header: `yuv444p10le`, or `yuv444p` with `--bits 8`. They're read twice, so they have to be in a file. Either output may be a pipe, such as /dev/stdout.
+- **Frames** are BT.709 Y'CbCr, as three full planes each with no header: `yuv444p10le`, or `yuv444p` with `--bits 8`. They're read more than once, so they have to be in a file. Either output may be a pipe, such as /dev/stdout.
 - **Limits** are whole levels at the frames' depth, and both ends are allowed. Black and white are 64 and 940, or 16 and 235 at 8 bits. `--rgb` applies to each of R', G' and B', rounded to a whole level. `--luma 20-984 --rgb 20-984` is EBU R 103's preferred range.
 - **The exit code** is 1 if the frames or the shot list don't make sense, 2 for a wrong command line, and 3 if a file can't be read or written.
 
@@ -34,13 +34,23 @@ The shot list has to put every frame in one shot, in order. Frames and pixels ar
 
 ## Speed
 
-It works on 16 pixels at a time, on all cores, and keeps one frame in memory. On four cores of a Xeon, with 10-bit 1080p:
+A quick test sifts out the pixels that may be outside the limits, and only those are fitted and measured, 32 at a time. One core writes while the others correct the next frame and measure the coming shots. Only the corrected pixels of two frames are kept in memory, and each plane is read again as it's written.
 
-| Frames | Frames a second |
-|-|-:|
-| A coat and a scarf, partly outside the limits, saved to a disk that alone allows 65 | 60 |
-| The same, with the output thrown away | 100 |
-| Random noise, all of it in a box, with the output thrown away | 33 |
+bench/studio.stet makes a segment of 1,000 noisy 10-bit 1080p frames, which is 12.4 GB. On four cores of an EPYC, with the input in the system's cache:
+
+| Output | Limits of 64-940 | Limits of 20-984 |
+|-|-:|-:|
+| Thrown away | 1.2 s | 1.0 s |
+| Down a pipe to `cat`, where just copying the file takes 2.2 to 3.2 s | 2.8 s | 3.1 s |
+| Saved to a disk, where just copying the file takes 11 to 27 s | 11 to 15 s | 15 to 27 s |
+| Memory | 10 MB | 9 MB |
+
+The worst case is random noise, all of it in a box. That goes down a pipe at 100 frames a second, in up to 24 MB.
+
+    stet build bench/studio.stet -o tmp/studio
+    tmp/studio > tmp/studio.yuv && tmp/studio shots > tmp/studio.txt
+    time tmp/legalize tmp/studio.yuv --size 1920x1080 --luma 64-940 --rgb 64-940 \
+      --shots tmp/studio.txt --out /dev/stdout --warnings tmp/warnings.txt | cat > /dev/null
 
 ## What's proved, and what's tested
 
@@ -49,11 +59,12 @@ src/plain.stet is a slow, exact version of the pixel work. For every pixel and a
 - keep the hue, to within half a level of chroma, and give up no more chroma than its method has to
 - hold the luma when it moves toward gray, if a gray of that luma is within the limits
 
-It's also proved that an accepted shot list has every frame in exactly one shot, and that the method chosen is the one with the smaller measured change. Measuring that change is only tested.
+It's also proved that an accepted shot list has every frame in exactly one shot, and that the method chosen is the one with the smaller measured change. Measuring that change, and giving each frame its shot's method, are only tested.
 
 **That the command gives the plain version's result is only tested.** The tests compare:
 - the vector code's R', G' and B' with the exact ones, for every chroma
+- the quick test with the exact one, for every chroma at one level outside the limits
 - corrected pixels and measured changes, for generated limits and, in slow/, for every 8-bit color under three sets of limits and every 10-bit chroma at every 11th luma
-- whole runs on generated shots, which covers one method for each shot and which products get a warning
+- whole runs on generated shots, which covers one method for each shot and which products get a warning, and with four cores taking turns in many orders
 
-Both versions share the formula for how different two colors look, which is tested against Oklab's published values. Tests also check 1080p output against BT.709's formulas, and that a crash or a failing disk leaves each output file whole, either old or new.
+Both versions share the formula for how different two colors look, which is tested against Oklab's published values. Tests also check 1080p output against BT.709's formulas, and that a crash or a failing disk leaves each output file whole, either old or new. Another changes the input during a run, and checks that no pixel outside the limits goes down the pipe.

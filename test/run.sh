@@ -34,7 +34,7 @@ expect_text warnings.txt 'Red coat looks darker on air'
 legalize frames.yuv --out /dev/stdout --warnings warnings.txt 2> err | cmp expected.yuv -
 legalize frames.yuv --out /dev/null --warnings /dev/stdout 2> err | cmp warnings.txt -
 
-# The frames are read twice, so they can't come from one. It mustn't look like an empty file.
+# The frames are read more than once, so they can't come from one. It mustn't look like an empty file.
 cat frames.yuv | expect_exit 3 legalize /dev/stdin -o piped.yuv --warnings warnings.txt
 test ! -e piped.yuv
 
