@@ -25,6 +25,6 @@
 - With nothing to warn of, the warning list is an empty file.
 - The warning list is saved just before the corrected frames get their name. So a failure at the very end can leave new warnings beside old frames, but never new frames beside old warnings. What has gone down a pipe can't be taken back.
 - These are refused: limits that no pixel can meet, a 10-bit sample over 1023, a file that ends partway through a frame or changes during the run, an output that's also an input or the other output, a product with no box or named twice in a shot, and a box outside its frame or its shot.
-- A change to the frames during a run is noticed by the file's size and times, before each part is written, so no pixel goes out unchecked.
+- A change to the frames during a run is noticed by the file's size and modification time, and stops the run before the changed pixels go out. A change that leaves both as they were isn't noticed.
 - A sample over 1023 stops the run before its frame, or before its whole shot if it's in a box. The run stops at the same place on any number of cores.
 - A frame's width and height can each be up to 2^24.
