@@ -7,7 +7,7 @@
 - **What if a pixel's luma is outside the limits in a shot that moves toward gray?** No gray of that luma fits, and the limits come first, so its luma moves to the nearest level that a gray may have. The shot still has one method, which is the same rule for all its pixels.
 
 ## Rules that must always hold
-1. Every pixel that goes out meets the station's limits, after rounding to whole levels.
+1. Every pixel that goes out meets the station's limits, after rounding to whole levels, whatever happens to the input during the run.
 2. A pixel that was already within the limits goes out exactly as it came in.
 3. A red coat stays red: a pixel keeps its hue, and moves no further than it has to.
 4. One method is used throughout a shot, and it's the one that alters the merchandise least.
@@ -25,6 +25,6 @@
 - With nothing to warn of, the warning list is an empty file.
 - The warning list is saved just before the corrected frames get their name. So a failure at the very end can leave new warnings beside old frames, but never new frames beside old warnings. What has gone down a pipe can't be taken back.
 - These are refused: limits that no pixel can meet, a 10-bit sample over 1023, a file that ends partway through a frame or changes during the run, an output that's also an input or the other output, a product with no box or named twice in a shot, and a box outside its frame or its shot.
-- A change to the frames during a run is noticed by the file's size and modification time, and stops the run before the changed pixels go out. A change that leaves both as they were isn't noticed.
+- A change to the frames during a run stops it if it shows in the file's size or modification time, or if it's to pixels that have been corrected and haven't gone out yet. Any other change, as through a memory map to a frame that's still to come, is corrected like the rest. That shot's method and warnings may then be for the pixels as they were.
 - A sample over 1023 stops the run before its frame, or before its whole shot if it's in a box. The run stops at the same place on any number of cores.
 - A frame's width and height can each be up to 2^24.

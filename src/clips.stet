@@ -1,5 +1,6 @@
 // A file of raw frames, and the three passes that are made over it.
 import io
+import ./fingerprints { Fingerprint, Key }
 import ./frames { Extent, Plane, Planes }
 import ./measure
 import ./patches { Patch }
@@ -23,7 +24,7 @@ BadClip is Shown {
 
 // A piece is as many of a frame's pixels as are read and worked on at a time, which is few enough
 // to stay in a core's cache. Tests use smaller ones.
-pub type PieceSize = Int where 0 < it <= 1 << 20, it % group_pixels == 0
+pub type PieceSize = Int where 0 < it <= 1 << 18, it % group_pixels == 0
 pub const usual_piece_pixels = 32 * 1024
 
 // A band is as many pieces as one core takes on, and as are written at a time.
@@ -37,6 +38,7 @@ pub type Clip {
   extent: Extent,
   limits: Limits,
   piece_pixels: PieceSize,
+  key: Key,
   pub readonly frame_count: Size,
 }
 
@@ -49,7 +51,9 @@ pub fn Clip.open(path: Path, extent: Extent, limits: Limits, piece_pixels: Piece
 
   frame_bytes = 3 * extent.width * extent.height * limits.depth.sample_bytes
   if opened_as.size % frame_bytes != 0 { fail BadClip.partial_frame(opened_as.size, frame_bytes) }
-  Clip { file, opened_as, extent, limits, piece_pixels, frame_count: opened_as.size / frame_bytes }
+  key = Key.random(min(piece_pixels, extent.width * extent.height) * limits.depth.sample_bytes)
+  frame_count = opened_as.size / frame_bytes
+  Clip { file, opened_as, extent, limits, piece_pixels, key, frame_count }
 }
 
 pub fn Clip.frame_pixels(self) -> Size { @extent.width * @extent.height }
@@ -165,23 +169,37 @@ pub fn Clip.try_methods(
   findings
 }
 
+// A patch is only right for the pixels that it was made from, so it's kept with a fingerprint of
+// each of their planes.
+pub type PiecePatch { patch: Patch, made_from: [Fingerprint; 3] }
+
+fn PiecePatch.new() -> PiecePatch {
+  PiecePatch { patch: Patch(), made_from: [Fingerprint {}; 3] }
+}
+
 // The second pass makes a patch for each piece, by the shot's method. It reuses the memory of any
 // patches that it's given.
 pub fn Clip.make_patches(
   self,
   band: Band,
   method: Method,
-  take patches: List<Patch>,
+  take patches: List<PiecePatch>,
   edit scratch: Scratch,
-) -> List<Patch> {
+) -> List<PiecePatch> {
   pieces = @pieces_of(band)
   patches.truncate(pieces.size)
-  patches.grow_to(pieces.size, Patch())
+  patches.grow_to(pieces.size, PiecePatch())
   for i, piece in pieces {
     size = piece.end - piece.start
     @load(band.frame, piece, Span { start: 0, end: size }, edit scratch)
-    patches[i].remake(scratch.planes, size, @limits, method, edit scratch.suspects) catch _ {
+    edit own = patches[i]
+    own.patch.remake(scratch.planes, size, @limits, method, edit scratch.suspects) catch _ {
       fail BadClip.sample_too_large(band.frame)
+    }
+
+    for plane in Plane.all {
+      samples = scratch.planes.samples(plane)[..size * @limits.depth.sample_bytes]
+      own.made_from[Int(plane)] = @key.fingerprint(samples)
     }
   }
 
@@ -194,22 +212,26 @@ pub fn Clip.new_write_buffer(self) -> List<u8> { List.filled(@buffer_bytes(@band
 pub fn Clip.write_frame(
   self,
   frame: Size,
-  patches: [List<Patch>],
+  patches: [List<PiecePatch>],
   edit buffer: [u8],
   edit scratch: Scratch,
   write: fn([u8]) fails io.Error,
 ) {
   depth = @limits.depth
+  piece_bytes = @piece_pixels * depth.sample_bytes
   for plane in Plane.all {
     for index, own in patches {
       span = @span_of(Band { frame, index })
       end = (span.end - span.start) * depth.sample_bytes
       @read(frame, plane, span.start, edit buffer[..end], edit scratch.ahead)
 
-      // A patch is only right for the pixels that it was made from. Reading ahead checks this too.
+      // Reading ahead checks this too.
       if not @has_tiny_frames() { @fail_if_changed() }
-      for i, patch in own {
-        patch.apply(plane, depth, edit buffer[i * @piece_pixels * depth.sample_bytes..])
+      for i, piece in own {
+        // A change needn't show in the file's size or time, as when it's made through a memory map.
+        samples = buffer[i * piece_bytes..min((i + 1) * piece_bytes, end)]
+        if @key.fingerprint(samples) != piece.made_from[Int(plane)] { fail @file.error(:changed) }
+        piece.patch.apply(plane, depth, edit buffer[i * piece_bytes..])
       }
 
       write(buffer[..end])

@@ -4,12 +4,11 @@
 // failure is held until the writer gets to it, so a run ends the same way on any number of cores.
 import io
 import ./choice { Trial }
-import ./clips { BadClip, Band, Finding }
-import ./patches { Patch }
+import ./clips { BadClip, Band, Finding, PiecePatch }
 import ./shots { FrameRange, Shot }
 import ./signal { Method }
 
-pub type Job = measure(Band, shot: Size) | patch(Band, Method, spent: List<Patch>)
+pub type Job = measure(Band, shot: Size) | patch(Band, Method, spent: List<PiecePatch>)
 
 pub type Failure = bad_clip(BadClip) | unreadable(io.Error)
 
@@ -56,8 +55,8 @@ pub type Schedule {
   frame_bands: Size,
   lead_frames: Size,
   measuring: Line<List<Finding>> = Line {},
-  patching: Line<List<Patch>> = Line {},
-  spent: Deque<List<Patch>> = Deque(),
+  patching: Line<List<PiecePatch>> = Line {},
+  spent: Deque<List<PiecePatch>> = Deque(),
   methods: List<Method> = [],  // There's one for each shot that has been measured.
   failure: Failure? = none,    // This is why the shot after those can't be.
 }
@@ -156,7 +155,11 @@ pub fn Schedule.is_given_out(self) -> Bool {
 }
 
 // Returns whether the writer's next frame is ready.
-pub fn Schedule.add_patches(edit self, band: Band, take outcome: Outcome<List<Patch>>) -> Bool {
+pub fn Schedule.add_patches(
+  edit self,
+  band: Band,
+  take outcome: Outcome<List<PiecePatch>>,
+) -> Bool {
   @patching.outcomes[@number_of(band) - @patching.first] = outcome
   @patching.have_ended(@frame_bands)
 }
@@ -173,12 +176,12 @@ pub fn Schedule.verdict(self, shot: Size) -> Outcome<Verdict>? {
 }
 
 // Returns the patches for each band of the next frame, once they're all there.
-pub fn Schedule.take_frame(edit self) -> Outcome<List<List<Patch>>>? {
+pub fn Schedule.take_frame(edit self) -> Outcome<List<List<PiecePatch>>>? {
   @patching.take_first(@frame_bands)
 }
 
 // Takes back a frame's patches once it's written. Each band's memory goes to the same band of a
 // later frame, which is likely to need about as much.
-pub fn Schedule.give_back(edit self, take patches: List<List<Patch>>) {
+pub fn Schedule.give_back(edit self, take patches: List<List<PiecePatch>>) {
   for band in take patches { @spent.push_back(band) }
 }

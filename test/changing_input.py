@@ -1,0 +1,80 @@
+#!/usr/bin/env python3
+"""Changes the frames through a memory map while the built program, $PROGRAM, sends them down a pipe.
+
+That changes neither the file's size nor its time. The run may stop, but every pixel that does go out
+has to be within the limits.
+"""
+import mmap
+import os
+import subprocess
+import time
+
+GRAY = (128, 128, 128)
+COAT, PALER_COAT = (100, 98, 230), (100, 102, 216)
+
+
+def frame_of(pixel, pixels):
+    return b"".join(bytes([sample]) * pixels for sample in pixel)
+
+
+def run(width, height, frames, pixel, sent_first, change, cores):
+    """Calls `change` on the file once `sent_first` bytes have gone out. Returns all that did."""
+    with open("shots.txt", "w") as file:
+        file.write(f"shot 0-{frames - 1} Wall\n")
+    with open("frames.yuv", "w+b") as file:
+        file.truncate(3 * width * height * frames)
+        mapped = mmap.mmap(file.fileno(), 0)
+
+    # Only the first write to each page of a map sets the file's time.
+    mapped[:] = frame_of(pixel, width * height) * frames
+    options = f"frames.yuv --size {width}x{height} --bits 8 --luma 16-235 --rgb 16-235"
+    files = "--shots shots.txt --out /dev/stdout --warnings warnings.txt"
+    with subprocess.Popen(
+        [os.environ["PROGRAM"], *options.split(), *files.split()],
+        stdout=subprocess.PIPE,
+        stderr=subprocess.PIPE,
+        env=os.environ | {"STET_CORES": str(cores)},
+    ) as command:
+        sent = command.stdout.read(sent_first)
+        time.sleep(0.3)  # The pipe holds the writer back, and the other cores get ahead of it.
+        change(mapped)
+        sent += command.stdout.read()
+        errors = command.stderr.read()
+
+    mapped.close()
+    return command.returncode, errors, sent
+
+
+def setting(start, end, sample):
+    def change(mapped):
+        mapped[start:end] = bytes([sample]) * (end - start)
+
+    return change
+
+
+def expect_stop(outcome, correct):
+    code, errors, sent = outcome
+    assert correct.startswith(sent), "a changed pixel went out"
+    assert code == 3 and b"changed" in errors, (code, errors)
+    assert not os.path.exists("warnings.txt")
+
+
+# The last frame's luma goes to 255 while the second is going out. If that frame was patched before
+# the change then the run stops, and if not then it's corrected as it now is.
+gray = frame_of(GRAY, 1_000_000)
+for cores in (4, 1):
+    outcome = run(1000, 1000, 3, GRAY, 4_000_000, setting(6_000_000, 7_000_000, 255), cores)
+    if outcome[0] == 0:
+        assert outcome[2] == gray * 2 + frame_of((235, 128, 128), 1_000_000), "a pixel is outside"
+        os.remove("warnings.txt")
+    else:
+        expect_stop(outcome, gray * 2)
+
+# One sample changes after its frame has begun to go out, so it has surely been patched. It's the
+# last of each plane in turn, in a pixel that had no correction and in one that had.
+PIXELS = 2001 * 2001
+for plane in range(3):
+    end = (plane + 1) * PIXELS
+    for pixel, corrected in ((GRAY, GRAY), (COAT, PALER_COAT)):
+        outcome = run(2001, 2001, 1, pixel, 1, setting(end - 1, end, 255), 4)
+        expect_stop(outcome, frame_of(corrected, PIXELS))
