@@ -1,6 +1,6 @@
 // Raw planar frames, and how their samples are laid out.
 import ./numbers { parse_pair }
-import ./signal { Depth }
+import ./signal { Depth, Pixel }
 
 // Far beyond any picture, and small enough that a frame's size in bytes can't overflow.
 pub type Side = Int where 1 <= it <= 1 << 24
@@ -42,6 +42,22 @@ pub fn Planes.samples(self, plane: Plane) -> edit List<u8> {
 
 // A sample has more bits than its depth allows, so the frames aren't what they were said to be.
 pub data SampleTooLarge {}
+
+// Any bits beyond the depth are ignored.
+pub inline fn pixel_of(luma: u16, blue: u16, red: u16, depth: Depth) -> Pixel {
+  match depth {
+    :eight => Pixel {
+      luma: i32(luma & 255),
+      blue: i32(blue & 255) - 128,
+      red: i32(red & 255) - 128,
+    }
+    :ten => Pixel {
+      luma: i32(luma & 1023),
+      blue: i32(blue & 1023) - 512,
+      red: i32(red & 1023) - 512,
+    }
+  }
+}
 
 pub inline fn load_samples<n>(bytes: [u8], depth: Depth) -> [u16; n] {
   require bytes.size == n * depth.sample_bytes

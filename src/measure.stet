@@ -2,12 +2,17 @@
 import masks
 import cpu/simd
 import ./appearance { Look, level_count, light_at, visible_difference }
-import ./blocks { Block, Packed, Row, lanes, zeros }
+import ./blocks { Block, Packed, lanes }
 import ./frames { Planes }
+import ./primaries { rgb_offsets }
 import ./regions { Span }
 import ./signal { Depth, Limits }
 import ./suspects { Suspects }
 import ./tallies { Comparison, Tally }
+
+type Row = [F32; lanes]
+
+const zeros: Row = [0.0; lanes]
 
 // One Look in each lane.
 data Looks { lightness: Row, a: Row, b: Row }
@@ -20,13 +25,13 @@ const triple = 3 * lanes
 type Index = i32 where 0 <= it < level_count
 
 inline fn looks_of(block: Block, depth: Depth) -> Looks {
-  scale = F32(appearance.ten_bit_levels_per_level(depth))
+  scale = i32(appearance.ten_bit_levels_per_level(depth))
   var levels = [Index(0); triple]
   for k in 0..lanes {
-    (r, g, b) = blocks.rgb_offsets(block.blue[k], block.red[k])
-    levels[k] = Index(((block.luma[k] + r) * scale).to_int_clamped(0, level_count - 1))
-    levels[lanes + k] = Index(((block.luma[k] + g) * scale).to_int_clamped(0, level_count - 1))
-    levels[2 * lanes + k] = Index(((block.luma[k] + b) * scale).to_int_clamped(0, level_count - 1))
+    (r, g, b) = rgb_offsets(block.blue[k], block.red[k])
+    levels[k] = Index(((block.luma[k] + r) * scale).clamp(0, level_count - 1))
+    levels[lanes + k] = Index(((block.luma[k] + g) * scale).clamp(0, level_count - 1))
+    levels[2 * lanes + k] = Index(((block.luma[k] + b) * scale).clamp(0, level_count - 1))
   }
 
   var light = [F32(0); triple], cones = [F32(0); triple]
@@ -81,7 +86,7 @@ simd fn compare_blocks(pixels: [Packed], limits: Limits) -> Comparison {
   depth = limits.depth
   var total = Comparison {}
   for index in 0..pixels.size / lanes {
-    block = Block.unpacked(pixels.chunk(index, lanes), depth)
+    block = Block.unpacked(pixels.chunk(index, lanes))
     (paler, dimmer) = (block.fitted(limits, :toward_gray), block.fitted(limits, :brightness))
     before = looks_of(block, depth)
     total = total.plus(Comparison {

@@ -77,8 +77,8 @@ simd fn fit_blocks(edit pixels: [Packed], limits: Limits, method: Method) {
 
   for index in 0..pixels.size / lanes {
     edit own = pixels.chunk(index, lanes)
-    fitted = Block.unpacked(own, limits.depth).fitted(limits, method)
-    own.copy_from(fitted.packed(limits.depth))
+    fitted = Block.unpacked(own).fitted(limits, method)
+    own.copy_from(fitted.packed())
   }
 }
 
@@ -95,9 +95,12 @@ const spreads: List<Spread> = List.filled_by(256, mask => {
   spread
 })
 
-inline fn Sheet.apply(self, shift: Int, depth: Depth, edit samples: [u8]) {
-  require 0 <= shift <= 20
+inline fn sample_of(pixel: Packed, plane: Plane, depth: Depth) -> u16 {
+  offset = if plane is :luma or depth is :ten { u16(0) } else { 512 - 128 }
+  u16(pixel >> (10 * Int(plane)) & 1023) -% offset
+}
 
+inline fn Sheet.apply(self, plane: Plane, depth: Depth, edit samples: [u8]) {
   size = depth.sample_bytes
   var used = 2 * @group_count
   for i in 0..@group_count {
@@ -112,7 +115,7 @@ inline fn Sheet.apply(self, shift: Int, depth: Depth, edit samples: [u8]) {
       eight[..].copy_from(pixels[before..before + 8])
       var row = load_samples<8>(out.chunk(part, 8 * size), depth)
       for k in 0..8 {
-        fitted = u16(eight[Int(spread.from[k])] >> shift & 1023)
+        fitted = sample_of(eight[Int(spread.from[k])], plane, depth)
         row[k] = (fitted & spread.taken[k]) | (row[k] & ~spread.taken[k])
       }
 
@@ -129,7 +132,6 @@ inline fn Sheet.apply(self, shift: Int, depth: Depth, edit samples: [u8]) {
 pub simd fn Patch.apply(self, plane: Plane, depth: Depth, edit samples: [u8]) {
   simd512.enable()
 
-  shift = 10 * Int(plane)
   for i, sheet in @sheets {
     // Another core wrote them, so they're slow to arrive.
     if @sheets.get(i + 1) is some(next) {
@@ -137,8 +139,8 @@ pub simd fn Patch.apply(self, plane: Plane, depth: Depth, edit samples: [u8]) {
     }
 
     match depth {
-      :eight => sheet.apply(shift, :eight, edit samples)
-      :ten => sheet.apply(shift, :ten, edit samples)
+      :eight => sheet.apply(plane, :eight, edit samples)
+      :ten => sheet.apply(plane, :ten, edit samples)
     }
   }
 }

@@ -5,10 +5,11 @@
 // suspects wrongly does no harm, since fitting leaves that as it is.
 import masks
 import cpu/simd512
-import ./blocks { Packed, b_per_blue, g_per_blue, g_per_red, lanes, pack, r_per_red }
-import ./frames { Planes, SampleTooLarge, load_samples }
+import ./blocks { Packed, lanes, pack }
+import ./frames { Planes, SampleTooLarge, load_samples, pixel_of }
+import ./primaries { b_per_blue, g_per_blue, g_per_red, r_per_red }
 import ./regions { Span }
-import ./signal { Depth, Limits }
+import ./signal { Depth, Limits, Pixel }
 
 // How many pixels are tested at a time.
 pub const group_pixels = 32
@@ -31,8 +32,12 @@ pub fn Suspects.pixels(self) -> [Packed] { @room[..@count] }
 pub fn Suspects.in_blocks(edit self, limits: Limits) -> edit [Packed] {
   end = @count.round_up(lanes)
   @room.grow_to(end, 0)
-  neutral = limits.depth.neutral
-  @room[@count..end].fill(pack(max(limits.luma.low, limits.rgb.low), neutral, neutral))
+  @room[@count..end].fill(pack(Pixel {
+    luma: max(limits.luma.low, limits.rgb.low),
+    blue: 0,
+    red: 0,
+  }))
+
   @room[..end]
 }
 
@@ -144,9 +149,7 @@ inline fn sift_groups(
     groups.push(Group { start: u32(start + index * group_pixels), mask })
 
     var packed = [Packed(0); group_pixels]
-    for k in 0..group_pixels {
-      packed[k] = pack(i32(ys[k] & 1023), i32(cbs[k] & 1023), i32(crs[k] & 1023))
-    }
+    for k in 0..group_pixels { packed[k] = pack(pixel_of(ys[k], cbs[k], crs[k], depth)) }
 
     count += squeeze(packed, mask, edit room[count..count + group_pixels])
   }

@@ -1,7 +1,7 @@
 import sim
 import ./plain
 import ./samples { any_limits, any_pixel, red_coat, strict }
-import ./signal { Level, Pixel, Range }
+import ./signal { Level, Range }
 
 fn suspects_under(low: Int, high: Int, pixel: Pixel) -> Bool {
   limits = Limits {
@@ -52,9 +52,7 @@ test "the suspects include every pixel of a span that's outside the limits, in o
     expect positions.has(at) or plain.is_within(pixels[at], limits)
   }
 
-  expect suspects.room[..suspects.count] == positions.map(at => {
-    pack(pixels[at].luma, pixels[at].blue + depth.neutral, pixels[at].red + depth.neutral)
-  })
+  expect suspects.room[..suspects.count] == positions.map(at => pack(pixels[at]))
 }
 
 test "one pixel outside the limits is noticed in any lane" {
