@@ -1,8 +1,15 @@
 // The plain version, which says what the right answer is: one pixel at a time, in exact arithmetic.
-// Only tests use it. Apart from appearance.stet, it shares no arithmetic with the vector code, so
-// that one slip can't change both.
+// Only tests and proofs use it. Apart from appearance.stet, it shares no arithmetic with the vector
+// code, so that one slip can't change both.
+part proofs/plain
+
 import ./appearance
 import ./frames { Extent, Planes }
+import ./model {
+  blue_at, darkest_gray, lightest_gray, nearest_gray, luma_at, step_count, fits_at, gray_fits,
+  high_at, is_last_fit, is_pixel_at, least_offset, low_at, most_offset, none_fits_after,
+  offsets_straddle_luma, red_at, scaled, scaled_is_between,
+}
 import ./shots { Product }
 import ./signal { Chroma, Depth, Level, Limits, Method, Pixel }
 import ./tallies { Tally }
@@ -17,7 +24,7 @@ spec fn rounds_within(value: Int, limits: Limits) -> Bool {
 }
 
 // What it means to be within the limits.
-spec fn meets(limits: Limits, luma: Int, blue: Int, red: Int) -> Bool {
+pub spec fn meets(limits: Limits, luma: Int, blue: Int, red: Int) -> Bool {
   r = luma * parts + 2 * (10_000 - 2126) * 219 * 7152 * red
   b = luma * parts + 2 * (10_000 - 722) * 219 * 7152 * blue
   g = (10_000 * luma * parts - 2126 * r - 722 * b) / 7152
@@ -75,6 +82,7 @@ type Distance = Int where -1023 <= it <= 1023
 // Returns `step / steps` of a distance. Halves round away from zero.
 fn scale(distance: Distance, step: Int, steps: Int) -> Distance {
   require 0 < step <= steps <= 512
+  claim result == scaled(distance, step, steps)
   claim if step == steps { result == distance }
   claim if distance.abs() == steps { result.abs() == step }
   claim 2 * (result * steps - distance * step).abs() <= steps
@@ -126,6 +134,11 @@ pub fn fit(pixel: Pixel, limits: Limits, method: Method) -> Pixel {
     }
   }
 
+  // This settles the whole answer, and so is what ties the vector code to it.
+  claim every step: Int {
+    if is_last_fit(step, pixel, limits, method) { is_pixel_at(result, step, pixel, limits, method) }
+  }
+
   darkest = max(limits.luma.low, limits.rgb.low)
   lightest = min(limits.luma.high, limits.rgb.high)
   gray = Pixel { luma: pixel.luma.clamp(darkest, lightest), blue: 0, red: 0 }
@@ -137,23 +150,33 @@ pub fn fit(pixel: Pixel, limits: Limits, method: Method) -> Pixel {
       if tried >= step { not could_stop_at(tried, pixel, limits, method) }
     }
 
+    invariant every tried in step..steps + 1 { not fits_at(tried, pixel, limits, method) }
+
     blue = Chroma(scale(pixel.blue, step, steps))
     red = Chroma(scale(pixel.red, step, steps))
     match method {
       :toward_gray => {
         paler = Pixel { luma: gray.luma, blue, red }
+        proof try_step(
+          step,
+          if is_within(paler, limits) { paler.luma } else { none },
+          pixel,
+          limits,
+          method,
+        )
         if is_within(paler, limits) { return paler }
       }
       :brightness => {
         dimmed = darkest + scale(pixel.luma - darkest, step, steps)
         lifted = lightest - scale(lightest - pixel.luma, step, steps)
-        if nearest_luma(Pixel { ..pixel, blue, red }, dimmed, lifted, limits) is some(luma) {
-          return Pixel { luma, blue, red }
-        }
+        found = nearest_luma(Pixel { ..pixel, blue, red }, dimmed, lifted, limits)
+        proof try_step(step, found, pixel, limits, method)
+        if found is some(luma) { return Pixel { luma, blue, red } }
       }
     }
   }
 
+  proof gray_fits(pixel, limits, method)
   gray
 }
 
