@@ -1,10 +1,10 @@
 // The vector code that fits pixels to the limits, a block at a time. Each `for` over the lanes
 // becomes vector instructions, so these functions are meant to be inlined into a `simd fn`.
 import masks { Lane32 }
-import ./bounds { first_step, grays_of, steps_of }
+import ./bounds { Steps, first_step, grays_of, steps_of }
 import ./primaries { rgb_offsets }
 import ./signal { Chroma, Level, Limits, Method, Pixel }
-import ./tracks { Track, Tracks, share_of }
+import ./tracks { Track, Tracks }
 
 // That's several vectors, so that the processor has other work while it waits for a result.
 pub const lanes = 32
@@ -53,17 +53,17 @@ pub inline fn Block.packed(self) -> [Packed; lanes] {
 // Each lane steps toward gray until there's a luma, from `low` to `high`, at which its chroma fits.
 inline fn Block.searched(self, limits: Limits, method: Method) -> Block {
   (darkest, lightest) = grays_of(limits)
-  var start = [Level(0); lanes], share = [F32(0); lanes], gray = [Level(0); lanes]
+  var start = [Level(0); lanes], steps = [Steps(1); lanes], gray = [Level(0); lanes]
   for k in 0..lanes { start[k] = first_step(@pixel(k), limits, method) }
   for k in 0..lanes {
-    share[k] = share_of(steps_of(@pixel(k)))
+    steps[k] = steps_of(@pixel(k))
     gray[k] = min(max(@luma[k], darkest), lightest)
   }
 
-  var blue = Tracks(k => Track(@blue[k], share[k], start[k]))
-  var red = Tracks(k => Track(@red[k], share[k], start[k]))
-  var floor = Tracks(k => Track(max(@luma[k] - darkest, 0), share[k], start[k]))
-  var ceiling = Tracks(k => Track(max(lightest - @luma[k], 0), share[k], start[k]))
+  var blue = Tracks(k => Track(@blue[k], start[k], steps[k]))
+  var red = Tracks(k => Track(@red[k], start[k], steps[k]))
+  var floor = Tracks(k => Track(max(@luma[k] - darkest, 0), start[k], steps[k]))
+  var ceiling = Tracks(k => Track(max(lightest - @luma[k], 0), start[k], steps[k]))
   var low = [i32(0); lanes], high = [i32(0); lanes]
   loop {
     for k in 0..lanes {

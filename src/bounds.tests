@@ -19,14 +19,12 @@ test "a search starts near its answer" {
   expect kept <= first_step(pixel, strict, method) <= kept + 8
 }
 
-test "the most chroma that fits R' or B' into some room is allowed for, for every room" {
+test "the most chroma that fits R' or B' into some room is exact, for every room" {
   for room in 0..1024 {
-    most_red = chroma_bound(i32(room), r_per_red, 0).room
-    most_blue = chroma_bound(i32(room), b_per_blue, 0).room
     for size in 1..=512 {
       (r, _, b) = plain.to_rgb(Pixel { luma: 0, blue: i32(-size), red: i32(-size) })
-      expect -r > room or F32(size) + 0.5 < most_red
-      expect -b > room or F32(size) + 0.5 < most_blue
+      expect (size <= most_chroma(i32(room), red_per_r)) == (-r <= room)
+      expect (size <= most_chroma(i32(room), blue_per_b)) == (-b <= room)
     }
   }
 }
