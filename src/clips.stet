@@ -2,12 +2,13 @@
 import io
 import ./fingerprints { Fingerprint, Key }
 import ./frames { Extent, Plane, Planes }
+import ./groups { group_pixels }
 import ./measure
 import ./patches { Patch }
 import ./regions { Span, boxes_in, spans_of }
 import ./shots { Product }
 import ./signal { Limits, Method }
-import ./suspects { Suspects, group_pixels }
+import ./suspects { Suspects }
 import ./tallies { Comparison }
 
 pub type BadClip = partial_frame(file_bytes: Size, frame_bytes: Int) | sample_too_large(frame: Int)

@@ -40,6 +40,49 @@ pub fn Planes.samples(self, plane: Plane) -> edit List<u8> {
   }
 }
 
+// These say what a plane's bytes mean, for claims.
+pub spec fn sample_at(bytes: [u8], at: Int, depth: Depth) -> Int {
+  match depth {
+    :eight => Int(bytes.get(at) else 0)
+    :ten => Int(bytes.get(2 * at) else 0) + 256 * Int(bytes.get(2 * at + 1) else 0)
+  }
+}
+
+pub spec fn sample_of(pixel: Pixel, plane: Plane, depth: Depth) -> Int {
+  match plane {
+    :luma => pixel.luma
+    :blue => pixel.blue + depth.neutral
+    :red => pixel.red + depth.neutral
+  }
+}
+
+// Whether the bytes begin with that plane of the pixels.
+pub spec fn is_plane_of(bytes: [u8], pixels: [Pixel], plane: Plane, depth: Depth) -> Bool {
+  pixels.size * depth.sample_bytes <= bytes.size and every at in 0..pixels.size {
+    sample_at(bytes, at, depth) == sample_of(pixels[at], plane, depth)
+  }
+}
+
+pub spec fn pixel_at(luma: [u8], blue: [u8], red: [u8], at: Int, depth: Depth) -> Pixel {
+  pixel_of(
+    u16(sample_at(luma, at, depth)),
+    u16(sample_at(blue, at, depth)),
+    u16(sample_at(red, at, depth)),
+    depth,
+  )
+}
+
+pub spec fn Planes.pixels(self, depth: Depth) -> [Pixel] {
+  range_list(0, @luma.size / depth.sample_bytes).map(at => pixel_at(@luma, @blue, @red, at, depth))
+}
+
+// Whether none of a pixel's samples is over 1023.
+pub spec fn is_in_range(luma: [u8], blue: [u8], red: [u8], at: Int, depth: Depth) -> Bool {
+  sample_at(luma, at, depth) <= 1023
+    and sample_at(blue, at, depth) <= 1023
+    and sample_at(red, at, depth) <= 1023
+}
+
 // A sample has more bits than its depth allows, so the frames aren't what they were said to be.
 pub data SampleTooLarge {}
 
@@ -61,6 +104,7 @@ pub inline fn pixel_of(luma: u16, blue: u16, red: u16, depth: Depth) -> Pixel {
 
 pub inline fn load_samples<n>(bytes: [u8], depth: Depth) -> [u16; n] {
   require bytes.size == n * depth.sample_bytes
+  claim every k in 0..n { result[k] == sample_at(bytes, k, depth) }
 
   var row = [u16(0); n]
   if depth is :eight {

@@ -106,6 +106,11 @@ pub fn compare(
   edit suspects: Suspects,
 ) -> Comparison {
   suspects.clear()
-  for span in spans { suspects.add(planes, span, limits) }
+  for span in spans {
+    invariant suspects.are_from(planes.pixels(limits.depth))
+
+    suspects.add(planes, span, limits)
+  }
+
   compare_blocks(suspects.in_blocks(limits), limits)
 }

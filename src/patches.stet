@@ -6,9 +6,10 @@
 import cpu/simd512
 import ./blocks { Block, Packed, lanes }
 import ./frames { Plane, Planes, load_samples, store_samples }
+import ./groups { Group, Lane8, group_pixels }
 import ./regions { Span }
 import ./signal { Depth, Limits, Method }
-import ./suspects { Group, Lane8, Suspects, group_pixels }
+import ./suspects { Suspects }
 
 // A patch is kept on sheets of one size, so that it can grow and shrink without leaving gaps in
 // memory.

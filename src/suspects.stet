@@ -3,19 +3,19 @@
 //
 // The test is in 16-bit lanes, and so isn't exact. It never misses a pixel, and one that it
 // suspects wrongly does no harm, since fitting leaves that as it is.
+part proofs/suspects
+
 import masks
 import cpu/simd512
-import ./blocks { Packed, lanes, pack }
-import ./frames { Planes, SampleTooLarge, load_samples, pixel_of }
+import ./blocks { Packed, lanes, pack, unpack }
+import ./frames { Planes, SampleTooLarge, is_in_range, load_samples, pixel_at, pixel_of, sample_at }
+import ./groups {
+  Group, are_picked, group_pixels, picked_join, places_are_bits, places_of, squeeze,
+}
+import ./plain
 import ./primaries { b_per_blue, g_per_blue, g_per_red, r_per_red }
 import ./regions { Span }
 import ./signal { Depth, Limits, Pixel }
-
-// How many pixels are tested at a time.
-pub const group_pixels = 32
-
-// `mask` has a bit for each suspect among the 32 pixels from `start` on.
-pub data Group { start: u32, mask: u32 }
 
 // The suspects that have been found so far, in order.
 pub type Suspects {
@@ -25,6 +25,11 @@ pub type Suspects {
 }
 
 pub fn Suspects.new() -> Suspects { Suspects {} }
+
+// Whether the suspects are pixels of the picture, from the places that their groups say.
+pub spec fn Suspects.are_from(self, picture: [Pixel]) -> Bool {
+  @count <= @room.size and are_picked(@room[..@count], places_of(@groups), picture)
+}
 
 pub fn Suspects.pixels(self) -> [Packed] { @room[..@count] }
 
@@ -45,8 +50,6 @@ pub fn Suspects.clear(edit self) {
   @groups.clear()
   @count = 0
 }
-
-type Sample = i16 where 0 <= it <= 1023
 
 // Returns about `chroma * factor`, in sixteenths of a level. It's low by under 1.25, and high by
 // under 0.25.
@@ -69,14 +72,10 @@ const g_blue = to_factor(g_per_blue)
 const sure_below = 7
 const sure_above = 5
 
-inline fn is_suspect(
-  luma: Sample,
-  blue: Sample,
-  red: Sample,
-  limits: Limits,
-  depth: Depth,
-) -> Bool {
-  (cb, cr) = (blue - i16(depth.neutral), red - i16(depth.neutral))
+inline fn is_suspect(pixel: Pixel, limits: Limits) -> Bool {
+  claim result or plain.is_within(pixel, limits)
+
+  (luma, cb, cr) = (i16(pixel.luma), i16(pixel.blue), i16(pixel.red))
   (r, b) = (sixteenths(cr, r_red), sixteenths(cb, b_blue))
   g = sixteenths(cr, g_red) + sixteenths(cb, g_blue)
   (luma * 16 + min(r, min(g, b)) < i16(limits.rgb.low) * 16 - sure_below)
@@ -85,79 +84,190 @@ inline fn is_suspect(
     | (luma > i16(limits.luma.high))
 }
 
-pub type Lane8 = u32 where it < 8
+type Row = [u16; group_pixels]
 
-// For each mask of 8 lanes, the lanes that are set, in order.
-const set_lanes: List<[Lane8; 8]> = List.filled_by(256, mask => {
-  var found = [Lane8(0); 8], count = 0
-  for lane in 0..8 {
-    if mask >> lane & 1 == 0 { continue }
-    found[count] = Lane8(lane)
-    count += 1
-  }
-
-  found
-})
-
-// Moves the pixels in the mask to the start of `out`, and returns how many they are.
-inline fn squeeze(pixels: [Packed; group_pixels], mask: u32, edit out: [Packed]) -> Size {
-  require out.size == group_pixels
-
-  var count: Size = 0
-  for part in 0..4 {
-    var eight = [Packed(0); 8], kept = [Packed(0); 8]
-    for k in 0..8 { eight[k] = pixels[8 * part + k] }
-    bits = u8((mask >> (8 * part)) & 255)
-    order = set_lanes[Int(bits)]
-    for k in 0..8 { kept[k] = eight[Int(order[k])] }
-    out[count..count + 8].copy_from(kept)
-    count += bits.count_ones()
-  }
-
-  count
+// Whether the places that have been added since `before` are all in the span, and include each of
+// its pixels that's outside the limits.
+pub spec fn is_sifted(
+  now: [Group],
+  before: [Group],
+  start: Int,
+  end: Int,
+  picture: [Pixel],
+  limits: Limits,
+) -> Bool {
+  opaque
+  (every at in places_of(before) { places_of(now).has(at) })
+    and (every at in places_of(now) { places_of(before).has(at) or start <= at < end })
+    and every at in start..end {
+      0 <= at < picture.size and (places_of(now).has(at) or plain.is_within(picture[at], limits))
+    }
 }
 
-// Looks at planes that hold a whole number of groups, but only at the lanes in `wanted`, and
-// returns how many suspects it put in `room`. That has to have space for every pixel. Only a
-// sample's low 10 bits are used, as it fails at the end if any had more.
-inline fn sift_groups(
-  luma: [u8],
-  blue: [u8],
-  red: [u8],
-  start: Size,
-  wanted: u32,
+// The lanes of a group that count.
+type Width = Int where 0 <= it <= group_pixels
+
+inline fn low_bits(width: Width) -> u32 {
+  claim every k in 0..32 { has_bit(result, k) == (k < width) } by bits
+
+  u32((1 << width) - 1)
+}
+
+inline fn suspects_in(ys: Row, cbs: Row, crs: Row, limits: Limits, depth: Depth) -> u32 {
+  claim every k in 0..group_pixels {
+    if not has_bit(result, k) {
+      plain.is_within(pixel_of(ys[k], cbs[k], crs[k], depth), limits)
+    }
+  }
+
+  masks.bitmask_x32(k => is_suspect(pixel_of(ys[k], cbs[k], crs[k], depth), limits))
+}
+
+inline fn packed_row(ys: Row, cbs: Row, crs: Row, depth: Depth) -> [Packed; group_pixels] {
+  claim every k in 0..group_pixels { unpack(result[k]) == pixel_of(ys[k], cbs[k], crs[k], depth) }
+
+  var packed = [Packed(0); group_pixels]
+  for k in 0..group_pixels { packed[k] = pack(pixel_of(ys[k], cbs[k], crs[k], depth)) }
+  packed
+}
+
+// Adds a group's suspects, whose pixels go in `room` after the first `count`, and returns the new
+// count.
+inline fn sift_group(
+  ys: Row,
+  cbs: Row,
+  crs: Row,
+  start: Int,
+  width: Width,
   limits: Limits,
   depth: Depth,
   edit groups: List<Group>,
   edit room: [Packed],
+  count: Size,
+  picture: ProofOnly<List<Pixel>>,
 ) -> Size {
-  require blue.size == luma.size, red.size == luma.size
-
-  group_bytes = group_pixels * depth.sample_bytes
-  var count: Size = 0, bits = [u16(0); group_pixels]
-  for index in 0..luma.size / group_bytes {
-    ys = load_samples<group_pixels>(luma.chunk(index, group_bytes), depth)
-    cbs = load_samples<group_pixels>(blue.chunk(index, group_bytes), depth)
-    crs = load_samples<group_pixels>(red.chunk(index, group_bytes), depth)
-    for k in 0..group_pixels { bits[k] |= ys[k] | cbs[k] | crs[k] }
-
-    mask = wanted & masks.bitmask_x32(k => {
-      is_suspect(i16(ys[k] & 1023), i16(cbs[k] & 1023), i16(crs[k] & 1023), limits, depth)
-    })
-
-    if mask == 0 { continue }
-    groups.push(Group { start: u32(start + index * group_pixels), mask })
-
-    var packed = [Packed(0); group_pixels]
-    for k in 0..group_pixels { packed[k] = pack(pixel_of(ys[k], cbs[k], crs[k], depth)) }
-
-    count += squeeze(packed, mask, edit room[count..count + group_pixels])
+  proved require count <= room.size and are_picked(room[..count], places_of(groups), picture)
+  proved require 0 <= start and start + width <= picture.size
+  proved require every k in 0..width {
+    picture[start + k] == pixel_of(ys[k], cbs[k], crs[k], depth)
   }
 
-  var all_bits = u16(0)
-  for k in 0..group_pixels { all_bits |= bits[k] }
-  if all_bits > 1023 { fail SampleTooLarge {} }
+  claim result <= room.size and are_picked(room[..result], places_of(groups), picture)
+  claim is_sifted(groups, old groups, start, start + width, picture, limits)
+
+  found = suspects_in(ys, cbs, crs, limits, depth)
+  wanted = low_bits(width)
+  mask = wanted & found
+  prove every k in 0..32 {
+    has_bit(mask, k) == (has_bit(wanted, k) and has_bit(found, k))
+  } by bits
+
+  prove every at in start..start + width {
+    has_bit(mask, at - start) or plain.is_within(picture[at], limits)
+  }
+
+  if mask == 0 { return count }
+
+  group = Group { start: u32(start), mask }
+  groups.push(group)
+  end = count
+    + squeeze(packed_row(ys, cbs, crs, depth), mask, edit room[count..count + group_pixels])
+  prove places_of(groups) == places_of(old groups) + group.places()
+  prove are_picked(room[count..end], group.places(), picture)
+  proof picked_join(
+    (old room)[..count],
+    places_of(old groups),
+    room[count..end],
+    group.places(),
+    picture,
+  )
+  prove room[..end] == (old room)[..count] + room[count..end]
+  proof places_are_bits(group)
+  end
+}
+
+// Looks at planes that hold the span, and returns the new count. `room` has to have space for every
+// pixel. Only a sample's low 10 bits are used, as it fails at the end if any had more.
+inline fn sift_groups(
+  luma: [u8],
+  blue: [u8],
+  red: [u8],
+  span: Span,
+  limits: Limits,
+  depth: Depth,
+  edit groups: List<Group>,
+  edit room: [Packed],
+  old_count: Size,
+  picture: ProofOnly<List<Pixel>>,
+) -> Size {
+  require blue.size == luma.size, red.size == luma.size
+  proved require old_count <= room.size
+    and are_picked(room[..old_count], places_of(groups), picture)
+  proved require hold_span(luma, blue, red, span, picture, depth)
+    and is_in_groups(span, luma.size, depth)
+  claim if succeeds {
+    result <= room.size and are_picked(room[..result], places_of(groups), picture)
+  }
+
+  claim is_sifted(groups, old groups, span.start, span.end, picture, limits)
+  claim if succeeds {
+    every at in 0..span.end - span.start { is_in_range(luma, blue, red, at, depth) }
+  }
+
+  width = Width(min(span.end - span.start, group_pixels))
+  var count = old_count, bits = [u16(0); group_pixels]
+  for index in 0..luma.size / (group_pixels * depth.sample_bytes) {
+    invariant count <= room.size and are_picked(room[..count], places_of(groups), picture)
+    invariant is_sifted(
+      groups,
+      old groups,
+      span.start,
+      min(span.start + index * group_pixels, span.end),
+      picture,
+      limits,
+    )
+    invariant every at in 0..index * group_pixels {
+      bits[at % group_pixels] > 1023 or is_in_range(luma, blue, red, at, depth)
+    }
+
+    (ys, cbs, crs) = (
+      load_group(luma, index, depth),
+      load_group(blue, index, depth),
+      load_group(red, index, depth),
+    )
+    gather_bits(edit bits, ys, cbs, crs)
+    start = span.start + index * group_pixels
+    spec before = groups
+    prove start + width == min(start + group_pixels, span.end)
+    count =
+      sift_group(ys, cbs, crs, start, width, limits, depth, edit groups, edit room, count, picture)
+    proof sifted_join(groups, before, old groups, span.start, start, start + width, picture, limits)
+  }
+
+  if has_too_many_bits(bits) { fail SampleTooLarge {} }
   count
+}
+
+inline fn load_group(bytes: [u8], index: Size, depth: Depth) -> Row {
+  claim every k in 0..group_pixels {
+    result[k] == sample_at(bytes, index * group_pixels + k, depth)
+  }
+
+  load_samples<group_pixels>(bytes.chunk(index, group_pixels * depth.sample_bytes), depth)
+}
+
+inline fn gather_bits(edit bits: Row, ys: Row, cbs: Row, crs: Row) {
+  claim every k in 0..group_pixels {
+    bits[k] >= max(max((old bits)[k], ys[k]), max(cbs[k], crs[k]))
+  }
+
+  for k in 0..group_pixels { bits[k] |= ys[k] | cbs[k] | crs[k] }
+}
+
+inline fn has_too_many_bits(bits: Row) -> Bool {
+  claim result == any k in 0..group_pixels { bits[k] > 1023 }
+
+  masks.bitmask_x32(k => bits[k] > 1023) != 0
 }
 
 simd fn Suspects.sift(
@@ -165,22 +275,34 @@ simd fn Suspects.sift(
   luma: [u8],
   blue: [u8],
   red: [u8],
-  start: Size,
-  wanted: u32,
+  span: Span,
   limits: Limits,
+  picture: ProofOnly<List<Pixel>>,
 ) {
+  proved require @are_from(picture)
+  proved require hold_span(luma, blue, red, span, picture, limits.depth)
+    and is_in_groups(span, luma.size, limits.depth)
+  claim if succeeds { @are_from(picture) }
+  claim is_sifted(@groups, old @groups, span.start, span.end, picture, limits)
+  claim if succeeds {
+    every at in 0..span.end - span.start { is_in_range(luma, blue, red, at, limits.depth) }
+  }
+
   simd512.enable()
 
   // Each arm gets its own copy of the code.
-  edit room = @room[@count..]
-  @count += match limits.depth {
-    :eight => sift_groups(luma, blue, red, start, wanted, limits, :eight, edit @groups, edit room)
-    :ten => sift_groups(luma, blue, red, start, wanted, limits, :ten, edit @groups, edit room)
+  @count = match limits.depth {
+    :eight =>
+      sift_groups(luma, blue, red, span, limits, :eight, edit @groups, edit @room, @count, picture)
+    :ten =>
+      sift_groups(luma, blue, red, span, limits, :ten, edit @groups, edit @room, @count, picture)
   }
 }
 
 // Returns less than a group's worth of a plane, followed by zeros.
 fn padded(tail: [u8]) -> [u8; 2 * group_pixels] {
+  claim tail.size <= 2 * group_pixels and every i in 0..tail.size { result[i] == tail[i] }
+
   var bytes = [u8(0); 2 * group_pixels]
   bytes[..tail.size].copy_from(tail)
   bytes
@@ -188,30 +310,51 @@ fn padded(tail: [u8]) -> [u8; 2 * group_pixels] {
 
 // Adds the suspects among the span's pixels. If it fails, it may have added some.
 pub fn Suspects.add(edit self, planes: Planes, span: Span, limits: Limits) {
+  require 0 <= span.start <= span.end, span.end * limits.depth.sample_bytes <= planes.luma.size
+  require planes.blue.size == planes.luma.size, planes.red.size == planes.luma.size
+  spec picture = planes.pixels(limits.depth)
+  proved require @are_from(picture)
+  claim if succeeds { @are_from(picture) }
+
+  // No pixel that's outside the limits is missed.
+  claim if succeeds {
+    is_sifted(@groups, old @groups, span.start, span.end, picture, limits)
+  }
+
+  claim if succeeds {
+    every at in span.start..span.end {
+      is_in_range(planes.luma, planes.blue, planes.red, at, limits.depth)
+    }
+  }
+
   @room.grow_to(@count + (span.end - span.start).round_up(group_pixels), 0)
 
-  left_over = (span.end - span.start) % group_pixels
+  whole = Span { start: span.start, end: span.end - (span.end - span.start) % group_pixels }
   size = limits.depth.sample_bytes
-  (from, last, to) = (span.start * size, (span.end - left_over) * size, span.end * size)
+  (from, last, to) = (span.start * size, whole.end * size, span.end * size)
+  proof samples_move(
+    planes,
+    planes.luma[from..last],
+    planes.blue[from..last],
+    planes.red[from..last],
+    whole,
+    limits.depth,
+  )
   @sift(
     planes.luma[from..last],
     planes.blue[from..last],
     planes.red[from..last],
-    span.start,
-    u32.max_value(),
+    whole,
     limits,
+    proof_only(picture),
   )
-  if left_over == 0 { return }
+  if whole.end == span.end { return }
 
   (luma, blue, red) =
     (padded(planes.luma[last..to]), padded(planes.blue[last..to]), padded(planes.red[last..to]))
-  end = group_pixels * size
-  @sift(
-    luma[..end],
-    blue[..end],
-    red[..end],
-    span.end - left_over,
-    (u32(1) << left_over) - 1,
-    limits,
-  )
+  (rest, end) = (Span { start: whole.end, end: span.end }, group_pixels * size)
+  spec between = @groups
+  proof samples_move(planes, luma[..end], blue[..end], red[..end], rest, limits.depth)
+  @sift(luma[..end], blue[..end], red[..end], rest, limits, proof_only(picture))
+  proof sifted_join(@groups, between, old @groups, span.start, whole.end, span.end, picture, limits)
 }

@@ -1,5 +1,4 @@
 import sim
-import ./plain
 import ./samples { any_limits, any_pixel, red_coat, strict }
 import ./signal { Level, Range }
 
@@ -10,7 +9,7 @@ fn suspects_under(low: Int, high: Int, pixel: Pixel) -> Bool {
     rgb: Range { low: Level(low), high: Level(high) },
   }
 
-  is_suspect(i16(pixel.luma), i16(pixel.blue + 512), i16(pixel.red + 512), limits, :ten)
+  is_suspect(pixel, limits)
 }
 
 // The luma is only added on, so one luma at each end stands for all.

@@ -1,0 +1,65 @@
+// Why counting a mask's bits, eight at a time, finds each picked pixel.
+part of groups
+
+proof fn one_more_bit(bits: u8, lane: Lane8) {
+  claim ones_below(bits, Int(lane) + 1)
+    == ones_below(bits, lane) + if is_set(bits, lane) { 1 } else { 0 } by bits
+}
+
+proof fn bit_of_part(mask: u32, part: Part, lane: Lane8) {
+  claim is_set(part_of(mask, part), lane) == has_bit(mask, 8 * part + lane) by bits
+}
+
+proof fn rank_in_part(mask: u32, part: Part, lane: Int) {
+  require 0 <= lane <= 8
+  decreases lane
+  claim rank(mask, 8 * part + lane) == rank(mask, 8 * part) + ones_below(part_of(mask, part), lane)
+
+  if lane > 0 {
+    rank_in_part(mask, part, lane - 1)
+    one_more_bit(part_of(mask, part), Lane8(lane - 1))
+    bit_of_part(mask, part, Lane8(lane - 1))
+  }
+}
+
+proof fn ones_of_part(mask: u32, part: Part) {
+  claim rank(mask, 8 * part + 8) == rank(mask, 8 * part) + part_of(mask, part).count_ones()
+
+  rank_in_part(mask, part, 8)
+}
+
+pub proof fn ranks_rise(mask: u32, end: Int) {
+  claim every k in 0..end {
+    rank(mask, k) + (if has_bit(mask, k) { 1 } else { 0 }) <= rank(mask, end)
+  }
+}
+
+proof fn set_lane_is_listed(mask: u32, part: Part, lane: Int) {
+  require 0 <= lane < 8, has_bit(mask, 8 * part + lane)
+
+  spec place = rank(mask, 8 * part + lane) - rank(mask, 8 * part)
+  claim 0 <= place < 8 and set_lanes[Int(part_of(mask, part))][place] == lane
+
+  rank_in_part(mask, part, lane)
+  bit_of_part(mask, part, Lane8(lane))
+  prove are_set_lanes(set_lanes[Int(part_of(mask, part))], part_of(mask, part))
+}
+
+pub proof fn places_are_bits(group: Group) {
+  claim every k in 0..group_pixels {
+    group.places().has(group.start + k) == has_bit(group.mask, k)
+  }
+
+  claim every at in group.places() { group.start <= at < group.start + group_pixels }
+}
+
+pub proof fn picked_join(
+  packed: [Packed],
+  places: [Int],
+  more: [Packed],
+  more_places: [Int],
+  picture: [Pixel],
+) {
+  require are_picked(packed, places, picture), are_picked(more, more_places, picture)
+  claim are_picked(packed + more, places + more_places, picture)
+}
