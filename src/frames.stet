@@ -56,6 +56,12 @@ pub spec fn sample_of(pixel: Pixel, plane: Plane, depth: Depth) -> Int {
   }
 }
 
+pub spec fn is_of_depth(pixel: Pixel, depth: Depth) -> Bool {
+  pixel.luma <= depth.max_level
+    and -depth.neutral <= pixel.blue < depth.neutral
+    and -depth.neutral <= pixel.red < depth.neutral
+}
+
 // Whether the bytes begin with that plane of the pixels.
 pub spec fn is_plane_of(bytes: [u8], pixels: [Pixel], plane: Plane, depth: Depth) -> Bool {
   pixels.size * depth.sample_bytes <= bytes.size and every at in 0..pixels.size {
@@ -119,10 +125,33 @@ pub inline fn load_samples<n>(bytes: [u8], depth: Depth) -> [u16; n] {
 // A fitted luma is within the limits, and a chroma has only moved toward gray, so no bit is lost.
 pub inline fn store_samples<n>(edit bytes: [u8], depth: Depth, row: [u16; n]) {
   require bytes.size == n * depth.sample_bytes
+  claim every k in 0..n {
+    sample_at(bytes, k, depth) == Int(row[k]) % (1 << (8 * depth.sample_bytes))
+  }
 
   if depth is :eight {
     for k in 0..n { bytes[k] = u8.wrap(row[k]) }
   } else {
     for k in 0..n { bytes.store_le16(2 * k, row[k]) }
+  }
+}
+
+// Says what it does to a plane's samples to change just the bytes of those from `start` to `end`.
+pub proof fn samples_change_within(now: [u8], before: [u8], start: Int, end: Int, depth: Depth) {
+  spec (from, to) = (start * depth.sample_bytes, end * depth.sample_bytes)
+
+  require 0 <= start <= end, to <= now.size, now.size == before.size
+  require every i in 0..now.size { from <= i < to or now[i] == before[i] }
+
+  claim every at: Int {
+    start <= at < end or sample_at(now, at, depth) == sample_at(before, at, depth)
+  }
+
+  claim every at in start..end {
+    sample_at(now, at, depth) == sample_at(now[from..to], at - start, depth)
+  }
+
+  claim every at in start..end {
+    sample_at(before, at, depth) == sample_at(before[from..to], at - start, depth)
   }
 }

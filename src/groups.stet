@@ -2,7 +2,8 @@
 part proofs/groups
 
 import ./blocks { Packed, unpack }
-import ./signal { Pixel }
+import ./frames { Plane, load_samples, sample_at, sample_of, samples_change_within, store_samples }
+import ./signal { Depth, Pixel }
 
 pub const group_pixels = 32
 
@@ -53,10 +54,10 @@ pub spec fn are_picked(packed: [Packed], places: [Int], picture: [Pixel]) -> Boo
   }
 }
 
-pub type Lane8 = u32 where it < 8
+type Lane8 = u32 where it < 8
 
 // A mask is handled in four parts of 8 lanes, by tables.
-pub type Part = Int where 0 <= it < 4
+type Part = Int where 0 <= it < 4
 
 inline fn part_of(mask: u32, part: Part) -> u8 { u8((mask >> (8 * part)) & 255) }
 
@@ -132,6 +133,124 @@ pub inline fn squeeze(pixels: [Packed; group_pixels], mask: u32, edit out: [Pack
     count += part_of(mask, part).count_ones()
     proof ones_of_part(mask, part)
     proof ranks_rise(mask, 8 * part + 8)
+  }
+
+  count
+}
+
+// How to spread pixels over 8 lanes. Each lane takes the pixel `from`, if it's `taken` at all.
+data Spread { from: [Lane8; 8], taken: [u16; 8] }
+
+fn is_spread_of(spread: Spread, bits: u8) -> Bool {
+  every lane in 0..8 {
+    spread.from[lane] == ones_below(bits, lane)
+      and spread.taken[lane] == if is_set(bits, u32(lane)) { 0xffff } else { 0 }
+  }
+}
+
+type Spreads = List<Spread>
+  where it.size == 256, every bits in 0..256 { is_spread_of(it[bits], u8(bits)) }
+
+const spreads = Spreads(List.filled_by(256, mask => {
+  var spread = Spread { from: [0; 8], taken: [0; 8] }
+  for lane in 0..8 {
+    spread.from[lane] = Lane8((mask & ((1 << lane) - 1)).count_ones())
+    spread.taken[lane] = if mask >> lane & 1 == 1 { 0xffff } else { 0 }
+  }
+
+  spread
+}))
+
+// What a sample of that depth keeps of one plane of a pixel. That's all of it, if it's of that
+// depth.
+pub spec fn kept_of(pixel: Pixel, plane: Plane, depth: Depth) -> Int {
+  sample_of(pixel, plane, depth).floor_mod(depth.max_level + 1)
+}
+
+inline fn to_sample(packed: Packed, plane: Plane, depth: Depth) -> u16 {
+  claim Int(result) % (1 << (8 * depth.sample_bytes)) == kept_of(unpack(packed), plane, depth)
+
+  offset = if plane is :luma or depth is :ten { u16(0) } else { 512 - 128 }
+  u16(packed >> (10 * Int(plane)) & 1023) -% offset
+}
+
+inline fn blend(taken: u16, new: u16, kept: u16) -> u16 {
+  claim if taken == 0xffff { result == new } by bits
+  claim if taken == 0 { result == kept } by bits
+
+  (new & taken) | (kept & ~taken)
+}
+
+// `eight` begins with the part's first picked pixel, and `out` is the part's samples.
+inline fn spread_part(eight: [Packed; 8], bits: u8, plane: Plane, depth: Depth, edit out: [u8]) {
+  require out.size == 8 * depth.sample_bytes
+  claim every k in 0..8 {
+    sample_at(out, k, depth)
+      == if is_set(bits, u32(k)) {
+        kept_of(unpack(eight[ones_below(bits, k)]), plane, depth)
+      } else {
+        sample_at(old out, k, depth)
+      }
+  }
+
+  how = spreads[Int(bits)]
+  prove is_spread_of(how, bits)
+  var row = load_samples<8>(out, depth)
+  for k in 0..8 {
+    row[k] = blend(how.taken[k], to_sample(eight[Int(how.from[k])], plane, depth), row[k])
+  }
+
+  store_samples(edit out, depth, row)
+}
+
+// Undoes `squeeze` for one plane. The lanes in the mask take the first of the pixels in turn, and
+// the others are left alone. Returns how many it used.
+pub inline fn spread(
+  pixels: [Packed],
+  mask: u32,
+  plane: Plane,
+  depth: Depth,
+  edit out: [u8],
+) -> Size {
+  require pixels.size == group_pixels, out.size == group_pixels * depth.sample_bytes
+  claim result == rank(mask, group_pixels)
+  claim every k in 0..group_pixels {
+    sample_at(out, k, depth)
+      == if has_bit(mask, k) {
+        kept_of(unpack(pixels[rank(mask, k)]), plane, depth)
+      } else {
+        sample_at(old out, k, depth)
+      }
+  }
+
+  var count: Size = 0
+  for part in 0..4 {
+    invariant count == rank(mask, 8 * part) and count <= 8 * part
+    invariant every k in 0..group_pixels {
+      sample_at(out, k, depth)
+        == if k < 8 * part and has_bit(mask, k) {
+          kept_of(unpack(pixels[rank(mask, k)]), plane, depth)
+        } else {
+          sample_at(old out, k, depth)
+        }
+    }
+
+    bits = part_of(mask, part)
+    var eight = [Packed(0); 8]
+    eight[..].copy_from(pixels[count..count + 8])
+    spec before = out
+    spread_part(eight, bits, plane, depth, edit out.chunk(part, 8 * depth.sample_bytes))
+    proof samples_change_within(out, before, 8 * part, 8 * part + 8, depth)
+    prove every k in 8 * part..8 * part + 8 {
+      has_bit(mask, k) == is_set(bits, u32(k - 8 * part))
+        and rank(mask, k) == count + ones_below(bits, k - 8 * part)
+    } by {
+      rank_in_part(mask, part, k - 8 * part)
+      bit_of_part(mask, part, Lane8(k - 8 * part))
+    }
+
+    count += bits.count_ones()
+    proof ones_of_part(mask, part)
   }
 
   count

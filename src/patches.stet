@@ -3,12 +3,17 @@
 // A frame's planes go out one after another, but each pixel's correction needs all three. A patch
 // is much smaller than its pixels, so it's what gets kept, and each plane is read again as it goes
 // out. That also leaves the plane in the cache of the core that writes it.
+part proofs/patches
+
 import cpu/simd512
-import ./blocks { Block, Packed, lanes }
-import ./frames { Plane, Planes, load_samples, store_samples }
-import ./groups { Group, Lane8, group_pixels }
+import ./blocks { Block, Packed, lanes, unpack }
+import ./frames { Plane, Planes, is_of_depth, is_plane_of, sample_at, samples_change_within }
+import ./groups {
+  Group, are_picked, group_pixels, kept_of, ones_of_mask, places_are_bits, places_of, rank, spread,
+}
+import ./plain
 import ./regions { Span }
-import ./signal { Depth, Limits, Method }
+import ./signal { Depth, Limits, Method, Pixel }
 import ./suspects { Suspects }
 
 // A patch is kept on sheets of one size, so that it can grow and shrink without leaving gaps in
@@ -19,6 +24,21 @@ const sheet_words = 1024
 // masks, and then a group's worth to spare.
 data Sheet { group_count: Size, words: List<u32> }
 
+spec fn Sheet.groups(self) -> [Group] {
+  range_list(0, @group_count)
+    .map(i => Group { start: @words.get(2 * i) else 0, mask: @words.get(2 * i + 1) else 0 })
+}
+
+spec fn Sheet.places(self) -> [Int] { places_of(@groups()) }
+
+// Whether the sheet has the picture's pixel for each of its places.
+spec fn Sheet.is_from(self, picture: [Pixel]) -> Bool {
+  2 * @group_count + group_pixels <= @words.size
+    and are_picked(@words[2 * @group_count..@words.size - group_pixels], @places(), picture)
+}
+
+spec fn places_on(sheets: [Sheet]) -> [Int] { sheets.flat_map(sheet => sheet.places()) }
+
 fn Sheet.new() -> Sheet {
   var words = List<u32>()
   words.reserve(sheet_words)
@@ -27,25 +47,55 @@ fn Sheet.new() -> Sheet {
 
 // Holds as many of the groups as there's space for, and returns how many pixels they have.
 fn Sheet.fill(edit self, groups: [Group], pixels: [Packed]) -> Size {
+  claim min(groups.size, 1) <= @group_count <= groups.size and @groups() == groups[..@group_count]
+  claim result == @places().size and result <= pixels.size
+  claim @words.size == 2 * @group_count + result + group_pixels
+  claim @words[2 * @group_count..@words.size - group_pixels] == pixels[..result]
+
   @words.clear()
   var count: Size = 0
-  for group in groups {
+  for at, group in groups {
+    invariant @words.size == 2 * at and count == places_of(groups[..at]).size
+    invariant every i in 0..at {
+      @words[2 * i] == groups[i].start and @words[2 * i + 1] == groups[i].mask
+    }
+
     if @words.size + 2 + count + 2 * group_pixels > sheet_words { break }
     @words.push(group.start)
     @words.push(group.mask)
     count += group.mask.count_ones()
+    proof ones_of_mask(group.mask)
+    proof one_more_group(groups, at)
   }
 
   @group_count = @words.size / 2
   @words.extend(pixels[..count])
   @words.grow_by(group_pixels, 0)
+  prove @groups() == groups[..@group_count]
   count
 }
 
-pub type Patch { sheets: List<Sheet> }
+// It turns the pixels `before` into those `after`.
+pub type Patch {
+  sheets: List<Sheet>,
+  pub readonly before: ProofOnly<List<Pixel>>,
+  pub readonly after: ProofOnly<List<Pixel>>,
+}
+  claim @before.size == @after.size
+  claim every sheet in @sheets { sheet.is_from(@after) }
+  claim every at in 0..@before.size { @after[at] == @before[at] or places_on(@sheets).has(at) }
 
 // Returns a patch that changes nothing.
-pub fn Patch.new() -> Patch { Patch { sheets: [] } }
+pub fn Patch.new() -> Patch {
+  Patch { sheets: [], before: proof_only([]), after: proof_only([]) }
+}
+
+// Whether the patch turns each of its pixels into the plain version's correction of it.
+pub spec fn Patch.fits(self, limits: Limits, method: Method) -> Bool {
+  every at in 0..@before.size {
+    @after[at] == plain.fit(@before[at], limits, method) and is_of_depth(@after[at], limits.depth)
+  }
+}
 
 // Makes this the patch that fits the first `size` pixels to the limits, in the memory that it has
 // already. `suspects` is only room to work in.
@@ -57,91 +107,183 @@ pub fn Patch.remake(
   method: Method,
   edit suspects: Suspects,
 ) {
-  suspects.clear()
-  suspects.add(planes, Span { start: 0, end: size }, limits)
-  fit_blocks(edit suspects.in_blocks(limits), limits, method)
-
-  var sheets_done = 0, groups_done = 0, pixels_done = 0
-  while groups_done < suspects.groups.size {
-    if sheets_done == @sheets.size { @sheets.push(Sheet()) }
-    edit sheet = @sheets[sheets_done]
-    pixels_done += sheet.fill(suspects.groups[groups_done..], suspects.pixels()[pixels_done..])
-    groups_done += sheet.group_count
-    sheets_done += 1
+  claim terminates
+  claim if succeeds { @before.size == size and @fits(limits, method) }
+  claim if succeeds {
+    every plane: Plane {
+      is_plane_of(planes.samples(plane), @before, plane, limits.depth)
+    }
   }
 
-  @sheets.truncate(sheets_done)
+  claim if fails { identical(self, old self) }
+
+  suspects.clear()
+  suspects.add(planes, Span { start: 0, end: size }, limits)
+  spec before = planes.pixels(limits.depth)[..size]
+  spec after = before.map(pixel => plain.fit(pixel, limits, method))
+  spec found = suspects.pixels()
+  prove are_picked(found, places_of(suspects.groups), before)
+  prove every at in 0..size {
+    after[at] == before[at] or places_of(suspects.groups).has(at)
+  }
+
+  prove every plane: Plane {
+    is_plane_of(planes.samples(plane), before, plane, limits.depth)
+  }
+
+  fit_blocks(edit suspects.in_blocks(limits), limits, method)
+  prove are_picked(suspects.pixels(), places_of(suspects.groups), after)
+  fill_sheets(edit @sheets, suspects.groups, suspects.pixels(), proof_only(after))
+  (@before, @after) = (proof_only(before), proof_only(after))
+}
+
+fn fill_sheets(
+  edit sheets: List<Sheet>,
+  groups: [Group],
+  pixels: [Packed],
+  picture: ProofOnly<List<Pixel>>,
+) {
+  proved require are_picked(pixels, places_of(groups), picture)
+  claim places_on(sheets) == places_of(groups)
+  claim every sheet in sheets { sheet.is_from(picture) }
+
+  var sheets_done: Size = 0, groups_done: Size = 0, pixels_done: Size = 0
+  while groups_done < groups.size {
+    invariant sheets_done <= sheets.size and groups_done <= groups.size
+    invariant places_on(sheets[..sheets_done]) == places_of(groups[..groups_done])
+    invariant pixels_done <= pixels.size
+      and are_picked(pixels[pixels_done..], places_of(groups[groups_done..]), picture)
+    invariant every i in 0..sheets_done { sheets[i].is_from(picture) }
+    decreases groups.size - groups_done
+
+    spec done = sheets[..sheets_done]
+    if sheets_done == sheets.size { sheets.push(Sheet()) }
+    edit sheet = sheets[sheets_done]
+    count = sheet.fill(groups[groups_done..], pixels[pixels_done..])
+    spec filled = sheet
+    spec end = groups_done + sheet.group_count
+    proof places_split(groups[groups_done..], sheet.group_count)
+    proof places_split(groups[..end], groups_done)
+    prove groups[groups_done..][sheet.group_count..] == groups[end..]
+      and groups[..end][groups_done..] == sheet.groups()
+    proof picked_split(pixels[pixels_done..], sheet.places(), places_of(groups[end..]), picture)
+    prove filled.is_from(picture)
+    pixels_done += count
+    groups_done += sheet.group_count
+    sheets_done += 1
+    prove sheets[..sheets_done] == done + [filled]
+  }
+
+  sheets.truncate(sheets_done)
 }
 
 simd fn fit_blocks(edit pixels: [Packed], limits: Limits, method: Method) {
+  claim every i in 0..pixels.size / lanes * lanes {
+    unpack(pixels[i]) == plain.fit(unpack((old pixels)[i]), limits, method)
+  }
+
   simd512.enable()
 
   for index in 0..pixels.size / lanes {
+    invariant every i in 0..index * lanes {
+      unpack(pixels[i]) == plain.fit(unpack((old pixels)[i]), limits, method)
+    }
+
+    invariant every i in index * lanes..pixels.size { pixels[i] == (old pixels)[i] }
+
     edit own = pixels.chunk(index, lanes)
-    fitted = Block.unpacked(own).fitted(limits, method)
-    own.copy_from(fitted.packed())
+    own.copy_from(Block.unpacked(own).fitted(limits, method).packed())
   }
 }
 
-// How to spread pixels over 8 lanes. Each lane takes the pixel `from`, if it's `taken` at all.
-data Spread { from: [Lane8; 8], taken: [u16; 8] }
+inline fn Sheet.apply(
+  self,
+  plane: Plane,
+  depth: Depth,
+  edit samples: [u8],
+  picture: ProofOnly<List<Pixel>>,
+) {
+  proved require @is_from(picture)
+  claim is_applied(samples, old samples, @places(), picture, plane, depth)
 
-const spreads: List<Spread> = List.filled_by(256, mask => {
-  var spread = Spread { from: [0; 8], taken: [0; 8] }
-  for lane in 0..8 {
-    spread.from[lane] = Lane8((mask & ((1 << lane) - 1)).count_ones())
-    spread.taken[lane] = if mask >> lane & 1 == 1 { 0xffff } else { 0 }
-  }
-
-  spread
-})
-
-inline fn sample_of(pixel: Packed, plane: Plane, depth: Depth) -> u16 {
-  offset = if plane is :luma or depth is :ten { u16(0) } else { 512 - 128 }
-  u16(pixel >> (10 * Int(plane)) & 1023) -% offset
-}
-
-inline fn Sheet.apply(self, plane: Plane, depth: Depth, edit samples: [u8]) {
   size = depth.sample_bytes
   var used = 2 * @group_count
   for i in 0..@group_count {
-    (start, mask) = (Int(@words[2 * i]), @words[2 * i + 1])
-    edit out = samples[start * size..(start + group_pixels) * size]
-    pixels = @words[used..used + group_pixels]
-    var before: Size = 0
-    for part in 0..4 {
-      bits = u8((mask >> (8 * part)) & 255)
-      spread = spreads[Int(bits)]
-      var eight = [Packed(0); 8]
-      eight[..].copy_from(pixels[before..before + 8])
-      var row = load_samples<8>(out.chunk(part, 8 * size), depth)
-      for k in 0..8 {
-        fitted = sample_of(eight[Int(spread.from[k])], plane, depth)
-        row[k] = (fitted & spread.taken[k]) | (row[k] & ~spread.taken[k])
-      }
+    invariant used == 2 * @group_count + places_of(@groups()[..i]).size
+    invariant is_applied(samples, old samples, places_of(@groups()[..i]), picture, plane, depth)
 
-      store_samples(edit out.chunk(part, 8 * size), depth, row)
-      before += bits.count_ones()
+    (start, mask) = (Int(@words[2 * i]), @words[2 * i + 1])
+    spec (group, before) = (@groups()[i], samples)
+    proof group_is_picked(
+      @words[2 * @group_count..@words.size - group_pixels],
+      @groups(),
+      i,
+      picture,
+    )
+    used += spread(
+      @words[used..used + group_pixels],
+      mask,
+      plane,
+      depth,
+      edit samples[start * size..(start + group_pixels) * size],
+    )
+    proof samples_change_within(samples, before, start, start + group_pixels, depth)
+    proof places_are_bits(group)
+    prove every at in start..start + group_pixels {
+      group.places().has(at) == has_bit(mask, at - start)
     }
 
-    used += before
+    prove is_applied(samples, before, group.places(), picture, plane, depth)
+    proof applied_join(
+      samples,
+      before,
+      old samples,
+      places_of(@groups()[..i]),
+      group.places(),
+      picture,
+      plane,
+      depth,
+    )
   }
 }
 
 // Corrects one plane of the pixels that the patch was made from. `samples` has to go on to the end
 // of a group.
 pub simd fn Patch.apply(self, plane: Plane, depth: Depth, edit samples: [u8]) {
+  claim if is_plane_of(old samples, @before, plane, depth)
+      and every pixel in @after { is_of_depth(pixel, depth) } {
+    is_plane_of(samples, @after, plane, depth)
+  }
+
+  claim every at in @after.size..samples.size {
+    sample_at(samples, at, depth) == sample_at(old samples, at, depth)
+  }
+
   simd512.enable()
 
   for i, sheet in @sheets {
+    invariant is_applied(samples, old samples, places_on(@sheets[..i]), @after, plane, depth)
+
     // Another core wrote them, so they're slow to arrive.
     if @sheets.get(i + 1) is some(next) {
       for at in 0..next.words.size by 16 { next.words.prefetch(at) }
     }
 
+    spec before = samples
     match depth {
-      :eight => sheet.apply(plane, :eight, edit samples)
-      :ten => sheet.apply(plane, :ten, edit samples)
+      :eight => sheet.apply(plane, :eight, edit samples, @after)
+      :ten => sheet.apply(plane, :ten, edit samples, @after)
     }
+
+    proof applied_join(
+      samples,
+      before,
+      old samples,
+      places_on(@sheets[..i]),
+      sheet.places(),
+      @after,
+      plane,
+      depth,
+    )
   }
 }

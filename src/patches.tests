@@ -1,7 +1,5 @@
 import ./frames { SampleTooLarge }
-import ./plain
 import ./samples { any_limits, any_pixel, red_coat, strict }
-import ./signal { Pixel }
 
 const old_picture = plain.to_frame(List.filled(1000, red_coat), :ten)
 

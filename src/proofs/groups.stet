@@ -63,3 +63,17 @@ pub proof fn picked_join(
   require are_picked(packed, places, picture), are_picked(more, more_places, picture)
   claim are_picked(packed + more, places + more_places, picture)
 }
+
+pub proof fn ones_of_mask(mask: u32) {
+  claim mask.count_ones() == rank(mask, group_pixels)
+
+  ones_of_part(mask, 0)
+  ones_of_part(mask, 1)
+  ones_of_part(mask, 2)
+  ones_of_part(mask, 3)
+  prove mask.count_ones()
+    == part_of(mask, 0).count_ones()
+      + part_of(mask, 1).count_ones()
+      + part_of(mask, 2).count_ones()
+      + part_of(mask, 3).count_ones() by bits
+}
