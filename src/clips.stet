@@ -1,10 +1,10 @@
 // A file of raw frames, and the three passes that are made over it.
 import io
-import ./fingerprints { Fingerprint, Key }
+import ./fingerprints { Key }
 import ./frames { Extent, Plane, Planes }
 import ./groups { group_pixels }
 import ./measure
-import ./patches { Patch }
+import ./pieces { PiecePatch }
 import ./regions { Span, boxes_in, spans_of }
 import ./shots { Product }
 import ./signal { Limits, Method }
@@ -37,7 +37,7 @@ pub type Clip {
   file: io.File,
   opened_as: io.Stat,
   extent: Extent,
-  limits: Limits,
+  pub readonly limits: Limits,
   piece_pixels: PieceSize,
   key: Key,
   pub readonly frame_count: Size,
@@ -73,12 +73,12 @@ fn Clip.span_of(self, band: Band) -> Span {
   Span { start, end: min(start + @band_pixels(), @frame_pixels()) }
 }
 
-fn Clip.pieces_of(self, band: Band) -> List<Span> {
+fn Clip.piece_count(self, band: Band) -> Size { @span_of(band).size().ceil_div(@piece_pixels) }
+
+fn Clip.piece_of(self, band: Band, index: Size) -> Span {
   whole = @span_of(band)
-  List.filled_by((whole.end - whole.start).ceil_div(@piece_pixels), i => {
-    start = whole.start + i * @piece_pixels
-    Span { start, end: min(start + @piece_pixels, whole.end) }
-  })
+  start = whole.start + index * @piece_pixels
+  Span { start, end: min(start + @piece_pixels, whole.end) }
 }
 
 // Returns the size of a buffer for one plane of up to that many of a frame's pixels.
@@ -151,7 +151,8 @@ pub fn Clip.try_methods(
 ) -> List<Finding> {
   boxes = products.map(product => boxes_in(product, band.frame))
   var findings = products.map(_ => Finding {})
-  for piece in @pieces_of(band) {
+  for index in 0..@piece_count(band) {
+    piece = @piece_of(band, index)
     regions = boxes.map(own => spans_of(own, @extent.width, piece))
     start = regions.filter_map(spans => spans.first()?.start).min() else continue
     end = regions.filter_map(spans => spans.last()?.end).max() else continue
@@ -170,74 +171,141 @@ pub fn Clip.try_methods(
   findings
 }
 
-// A patch is only right for the pixels that it was made from, so it's kept with a fingerprint of
-// each of their planes.
-pub type PiecePatch { patch: Patch, made_from: [Fingerprint; 3] }
-
-fn PiecePatch.new() -> PiecePatch {
-  PiecePatch { patch: Patch(), made_from: [Fingerprint {}; 3] }
+// The corrections to a band, which say where they belong and what they do.
+pub type BandPatch {
+  pub readonly band: Band,
+  pub readonly limits: Limits,
+  pub readonly method: Method,
+  pieces: List<PiecePatch>,
 }
+  claim every piece in @pieces { piece.patch.fits(@limits, @method) }
 
 // The second pass makes a patch for each piece, by the shot's method. It reuses the memory of any
-// patches that it's given.
-pub fn Clip.make_patches(
+// patch that it's given.
+pub fn Clip.make_patch(
   self,
   band: Band,
   method: Method,
-  take patches: List<PiecePatch>,
+  take spent: BandPatch?,
   edit scratch: Scratch,
-) -> List<PiecePatch> {
-  pieces = @pieces_of(band)
-  patches.truncate(pieces.size)
-  patches.grow_to(pieces.size, PiecePatch())
-  for i, piece in pieces {
-    size = piece.end - piece.start
-    @load(band.frame, piece, Span { start: 0, end: size }, edit scratch)
-    edit own = patches[i]
-    own.patch.remake(scratch.planes, size, @limits, method, edit scratch.suspects) catch _ {
-      fail BadClip.sample_too_large(band.frame)
+) -> BandPatch {
+  claim if succeeds {
+    result.band == band and result.method == method and result.limits == @limits
+  }
+
+  // Every piece of the band is patched, from its own place in its own frame.
+  claim before Clip.load(_, frame, piece, wanted, _) {
+    frame == band.frame
+      and piece == @piece_of(band, Clip.load.calls.size)
+      and wanted == Span { start: 0, end: piece.end - piece.start }
+  }
+
+  claim if succeeds { @is_covered_by(result) }
+
+  var pieces: List<PiecePatch> = if take spent is some(patch) { take patch.pieces } else { [] }
+  count = @piece_count(band)
+  pieces.truncate(count)
+  pieces.grow_to(count, PiecePatch())
+  for i in 0..count {
+    invariant pieces.size == count and Clip.load.calls.size == i
+    invariant every done in 0..i {
+      pieces[done].patch.fits(@limits, method) and pieces[done].size == @piece_of(band, done).size()
     }
 
-    for plane in Plane.all {
-      samples = scratch.planes.samples(plane)[..size * @limits.depth.sample_bytes]
-      own.made_from[Int(plane)] = @key.fingerprint(samples)
+    piece = @piece_of(band, i)
+    @load(band.frame, piece, Span { start: 0, end: piece.size() }, edit scratch)
+    pieces[i].remake(
+      scratch.planes,
+      piece.size(),
+      @limits,
+      method,
+      @key,
+      edit scratch.suspects,
+    ) catch _ {
+      fail BadClip.sample_too_large(band.frame)
     }
   }
 
-  patches
+  BandPatch { band, limits: @limits, method, pieces }
+}
+
+// Whether a patch has all the pixels of its band.
+fn Clip.is_covered_by(self, patch: BandPatch) -> Bool {
+  patch.pieces.size == @piece_count(patch.band)
+    and every i, piece in patch.pieces { piece.size == @piece_of(patch.band, i).size() }
 }
 
 pub fn Clip.new_write_buffer(self) -> List<u8> { List.filled(@buffer_bytes(@band_pixels()), u8(0)) }
 
-// The third pass writes a frame, given each band's patches.
+// The third pass writes a frame, given each band's patch.
 pub fn Clip.write_frame(
   self,
   frame: Size,
-  patches: [List<PiecePatch>],
+  method: Method,
+  patches: [BandPatch],
   edit buffer: [u8],
   edit scratch: Scratch,
   write: fn([u8]) fails io.Error,
 ) {
-  depth = @limits.depth
-  piece_bytes = @piece_pixels * depth.sample_bytes
+  require patches.size == @frame_bands()
+  require every index, patch in patches {
+    patch.band == Band { frame, index }
+      and patch.method == method
+      and patch.limits == @limits
+      and @is_covered_by(patch)
+  }
+
   for plane in Plane.all {
-    for index, own in patches {
-      span = @span_of(Band { frame, index })
-      end = (span.end - span.start) * depth.sample_bytes
+    for patch in patches {
+      span = @span_of(patch.band)
+      end = span.size() * @limits.depth.sample_bytes
       @read(frame, plane, span.start, edit buffer[..end], edit scratch.ahead)
 
       // Reading ahead checks this too.
       if not @has_tiny_frames() { @fail_if_changed() }
-      for i, piece in own {
-        // A change needn't show in the file's size or time, as when it's made through a memory map.
-        samples = buffer[i * piece_bytes..min((i + 1) * piece_bytes, end)]
-        if @key.fingerprint(samples) != piece.made_from[Int(plane)] { fail @file.error(:changed) }
-        piece.patch.apply(plane, depth, edit buffer[i * piece_bytes..])
-      }
-
+      @correct(patch, plane, edit buffer) catch _ { fail @file.error(:changed) }
       write(buffer[..end])
     }
   }
+}
+
+// Where a piece is in a buffer for one plane of a band.
+fn Clip.slot_of(self, piece: Size, buffer_bytes: Size) -> Span {
+  piece_bytes = @piece_pixels * @limits.depth.sample_bytes
+  Span { start: piece * piece_bytes, end: min((piece + 1) * piece_bytes, buffer_bytes) }
+}
+
+fn Clip.correct(self, patch: BandPatch, plane: Plane, edit buffer: [u8]) {
+  // Each piece's samples are checked and corrected by its own patch.
+  claim if succeeds {
+    every i in 0..patch.pieces.size { @has_corrected(patch, i, plane, buffer, old buffer) }
+  }
+
+  for i, piece in patch.pieces {
+    invariant every done in 0..i { @has_corrected(patch, done, plane, buffer, old buffer) }
+    invariant every at in i * @piece_pixels * @limits.depth.sample_bytes..buffer.size {
+      buffer[at] == (old buffer)[at]
+    }
+
+    slot = @slot_of(i, buffer.size)
+    piece.apply(plane, @limits.depth, @key, edit buffer[slot.start..slot.end])
+  }
+}
+
+spec fn Clip.has_corrected(
+  self,
+  patch: BandPatch,
+  i: Int,
+  plane: Plane,
+  now: [u8],
+  was: [u8],
+) -> Bool {
+  piece_bytes = @piece_pixels * @limits.depth.sample_bytes
+  (start, end) = (i * piece_bytes, min((i + 1) * piece_bytes, now.size))
+  0 <= i < patch.pieces.size
+    and 0 <= start <= end
+    and now.size == was.size
+    and patch.pieces[i].has_corrected(now[start..end], was[start..end], plane, @limits.depth, @key)
 }
 
 // A file that's still being recorded may have been measured as one thing and corrected as another.

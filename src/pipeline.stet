@@ -12,7 +12,7 @@ locked port Jobs = Schedule {
   next_job,
   is_given_out,
   add_findings,
-  add_patches,
+  add_patch,
   verdict,
   take_frame,
   give_back,
@@ -53,9 +53,8 @@ fn do_job(take job: Job, clip: Clip, shots: [Shot], edit scratch: Scratch) {
     }
     :patch(band, method, spent) => {
       var reused = spent
-      patches =
-        attempt(() => clip.make_patches(band, method, replace(edit reused, []), edit scratch))
-      if Jobs.add_patches(band, patches) { writer_can_go_on.wake_all() }
+      patch = attempt(() => clip.make_patch(band, method, reused.take(), edit scratch))
+      if Jobs.add_patch(band, patch) { writer_can_go_on.wake_all() }
     }
   }
 }
@@ -107,7 +106,7 @@ fn write_all(clip: Clip, shots: [Shot], out: Path, warnings_path: Path) {
       for frame in shot.frames.first..=shot.frames.last {
         patches = work_until(clip, shots, edit scratch, () => Jobs.take_frame())
         job_added.wake_all()
-        clip.write_frame(frame, patches, edit buffer, edit scratch, write)
+        clip.write_frame(frame, verdict.method, patches, edit buffer, edit scratch, write)
         Jobs.give_back(patches)
       }
 

@@ -4,6 +4,8 @@ import ./shots { Area, Product }
 // Pixels that follow one another in a plane. `end` isn't included.
 pub data Span { start: Int, end: Int }
 
+pub fn Span.size(self) -> Size { @end - @start }
+
 pub fn boxes_in(product: Product, frame_number: Int) -> List<Area> {
   product.boxes.filter(box => box.frames.first <= frame_number <= box.frames.last)
 }

@@ -4,11 +4,11 @@
 // failure is held until the writer gets to it, so a run ends the same way on any number of cores.
 import io
 import ./choice { Trial }
-import ./clips { BadClip, Band, Finding, PiecePatch }
+import ./clips { BadClip, Band, BandPatch, Finding }
 import ./shots { FrameRange, Shot }
 import ./signal { Method }
 
-pub type Job = measure(Band, shot: Size) | patch(Band, Method, spent: List<PiecePatch>)
+pub type Job = measure(Band, shot: Size) | patch(Band, Method, spent: BandPatch?)
 
 pub type Failure = bad_clip(BadClip) | unreadable(io.Error)
 
@@ -55,8 +55,8 @@ pub type Schedule {
   frame_bands: Size,
   lead_frames: Size,
   measuring: Line<List<Finding>> = Line {},
-  patching: Line<List<PiecePatch>> = Line {},
-  spent: Deque<List<PiecePatch>> = Deque(),
+  patching: Line<BandPatch> = Line {},
+  spent: Deque<BandPatch> = Deque(),
   methods: List<Method> = [],  // There's one for each shot that has been measured.
   failure: Failure? = none,    // This is why the shot after those can't be.
 }
@@ -109,7 +109,7 @@ pub fn Schedule.next_job(edit self) -> Job? {
   if @patching.outcomes.size < max(@frame_bands, least_patch_lead)
       and @methods.get(@shot_of(to_patch.frame)) is some(method) {
     @patching.outcomes.push_back(none)
-    return :patch(to_patch, method, @spent.pop_front() else [])
+    return :patch(to_patch, method, @spent.pop_front())
   }
 
   to_measure = @band_at(@measuring.next_number())
@@ -155,11 +155,7 @@ pub fn Schedule.is_given_out(self) -> Bool {
 }
 
 // Returns whether the writer's next frame is ready.
-pub fn Schedule.add_patches(
-  edit self,
-  band: Band,
-  take outcome: Outcome<List<PiecePatch>>,
-) -> Bool {
+pub fn Schedule.add_patch(edit self, band: Band, take outcome: Outcome<BandPatch>) -> Bool {
   @patching.outcomes[@number_of(band) - @patching.first] = outcome
   @patching.have_ended(@frame_bands)
 }
@@ -175,13 +171,13 @@ pub fn Schedule.verdict(self, shot: Size) -> Outcome<Verdict>? {
   :failed(try @failure)
 }
 
-// Returns the patches for each band of the next frame, once they're all there.
-pub fn Schedule.take_frame(edit self) -> Outcome<List<List<PiecePatch>>>? {
+// Returns the patch for each band of the next frame, once they're all there.
+pub fn Schedule.take_frame(edit self) -> Outcome<List<BandPatch>>? {
   @patching.take_first(@frame_bands)
 }
 
 // Takes back a frame's patches once it's written. Each band's memory goes to the same band of a
 // later frame, which is likely to need about as much.
-pub fn Schedule.give_back(edit self, take patches: List<List<PiecePatch>>) {
+pub fn Schedule.give_back(edit self, take patches: List<BandPatch>) {
   for band in take patches { @spent.push_back(band) }
 }

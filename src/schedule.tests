@@ -1,3 +1,5 @@
+import ./clips { patch_for }
+
 fn shots_of(ranges: [(Size, Size)]) -> List<Shot> {
   ranges.map(((first, last)) => Shot { name: "A", frames: FrameRange { first, last } })
 }
@@ -26,7 +28,7 @@ test "the work stays near the writer" {
     (too_far, to_patch) = schedule.give_out()
     expect (too_far, to_patch) == ([], List.filled_by(10, index => Band { frame, index }))
     for band in to_patch {
-      expect schedule.add_patches(band, :ok([])) == (band.index == 9)
+      expect schedule.add_patch(band, :ok(patch_for(band, :toward_gray))) == (band.index == 9)
     }
 
     expect schedule.take_frame() is some(:ok(_))
@@ -46,11 +48,14 @@ test "a core can still hand in a later frame's patches after the writer has met 
   var schedule = Schedule(shots_of([(0, 3)]), frame_bands: 2, lead_frames: 0)
   for band in schedule.give_out().0 { _ = schedule.add_findings(band, :ok([])) }
   bands = schedule.give_out().1
-  _ = schedule.add_patches(bands[0], :ok([]))
-  _ = schedule.add_patches(bands[1], :failed(:bad_clip(:sample_too_large(0))))
+  _ = schedule.add_patch(bands[0], :ok(patch_for(bands[0], :toward_gray)))
+  _ = schedule.add_patch(bands[1], :failed(:bad_clip(:sample_too_large(0))))
   expect schedule.take_frame() is some(:failed(_))
 
-  for band in bands[2..] { _ = schedule.add_patches(band, :ok([])) }
+  for band in bands[2..] {
+    _ = schedule.add_patch(band, :ok(patch_for(band, :toward_gray)))
+  }
+
   expect schedule.next_job() is none
   expect schedule.take_frame() is some(:failed(_))
 }
