@@ -54,10 +54,14 @@ pub fn total_change(trials: [Trial], method: Method) -> Int {
 }
 
 // A tie goes toward gray, which keeps the picture's shading.
-pub fn choose(trials: [Trial]) -> Method {
-  claim (result is :brightness)
+pub spec fn is_gentlest(method: Method, trials: [Trial]) -> Bool {
+  (method is :brightness)
     == (trials.sum(trial => trial.brightness.total.change)
       < trials.sum(trial => trial.toward_gray.total.change))
+}
+
+pub fn choose(trials: [Trial]) -> Method {
+  claim is_gentlest(result, trials)
 
   is_gentler = total_change(trials, :brightness) < total_change(trials, :toward_gray)
   if is_gentler { :brightness } else { :toward_gray }

@@ -5,8 +5,8 @@ import io
 import tasks
 import ./clips { BadClip, Clip, Scratch }
 import ./reports
-import ./schedule { Failure, Job, Outcome, Schedule }
-import ./shots { Shot }
+import ./schedule { Failure, Job, Outcome, Schedule, Verdict }
+import ./shots { Shot, covers, end_of }
 
 locked port Jobs = Schedule {
   next_job,
@@ -43,6 +43,21 @@ fn attempt<T>(pass: fn() -> T fails BadClip | io.Error) -> Outcome<T> {
 }
 
 fn do_job(take job: Job, clip: Clip, shots: [Shot], edit scratch: Scratch) {
+  // What's handed in is what the job asked for.
+  claim before Clip.try_methods(_, tried, products, _) {
+    old job is :measure(asked, number)
+      and tried == asked
+      and number < shots.size
+      and products == shots[number].products
+  }
+
+  claim before Jobs.add_findings(done, _) { old job is :measure(asked, _) and done == asked }
+  claim before Jobs.add_patch(done, outcome) {
+    old job is :patch(asked, by, _)
+      and done == asked
+      and if outcome is :ok(made) { made.band == asked and made.method == by }
+  }
+
   match take job {
     :measure(band, shot) => {
       findings = attempt(() => clip.try_methods(band, shots[shot].products, edit scratch))
@@ -97,23 +112,51 @@ fn work_until<T: Owned>(
   }
 }
 
-fn write_all(clip: Clip, shots: [Shot], out: Path, warnings_path: Path) {
-  var scratch = clip.new_scratch(), buffer = clip.new_write_buffer()
-  io.save_or_print(out, write => {
-    var warnings = ""
-    for number, shot in shots {
-      verdict = work_until(clip, shots, edit scratch, () => Jobs.verdict(number))
-      for frame in shot.frames.first..=shot.frames.last {
-        patches = work_until(clip, shots, edit scratch, () => Jobs.take_frame())
-        job_added.wake_all()
-        clip.write_frame(frame, verdict.method, patches, edit buffer, edit scratch, write)
-        Jobs.give_back(patches)
-      }
+fn verdict_of(clip: Clip, shots: [Shot], edit scratch: Scratch, shot: Size) -> Verdict {
+  work_until(clip, shots, edit scratch, () => Jobs.verdict(shot))
+}
 
-      warnings.add(reports.warnings(shot, verdict.trials, verdict.method))
-      io.print_error(reports.summary(shot, verdict.trials, verdict.method))
+// Writes the corrected frames, and returns the warnings.
+fn write_frames(clip: Clip, shots: [Shot], write: fn([u8]) fails io.Error) -> Text {
+  proved require covers(shots, clip.frame_count)
+
+  // Each frame is written once and in order, by the method that its own shot was given.
+  claim before Clip.write_frame(_, frame, method, _, _, _, _) {
+    frame == Clip.write_frame.calls.size
+      and last verdict_of(_, _, _, number) returned verdict
+      and number < shots.size
+      and shots[number].frames.has(frame)
+      and method == verdict.method
+  } except [write]
+
+  claim if succeeds { Clip.write_frame.calls.size == clip.frame_count } except [write]
+
+  var scratch = clip.new_scratch(), buffer = clip.new_write_buffer(), warnings = ""
+  for number, shot in shots {
+    invariant Clip.write_frame.calls.size == end_of(shots[..number])
+
+    verdict = verdict_of(clip, shots, edit scratch, number)
+    for frame in shot.frames.first..shot.frames.last + 1 {
+      invariant Clip.write_frame.calls.size == frame
+
+      patches = work_until(clip, shots, edit scratch, () => Jobs.take_frame())
+      job_added.wake_all()
+      clip.write_frame(frame, verdict.method, patches, edit buffer, edit scratch, write)
+      Jobs.give_back(patches)
     }
 
+    warnings.add(reports.warnings(shot, verdict.trials, verdict.method))
+    io.print_error(reports.summary(shot, verdict.trials, verdict.method))
+  }
+
+  warnings
+}
+
+fn write_all(clip: Clip, shots: [Shot], out: Path, warnings_path: Path) {
+  proved require covers(shots, clip.frame_count)
+
+  io.save_or_print(out, write => {
+    warnings = write_frames(clip, shots, write)
     clip.fail_if_changed()
 
     // These are saved before the frames get their name, so new frames never have old warnings.
@@ -123,6 +166,8 @@ fn write_all(clip: Clip, shots: [Shot], out: Path, warnings_path: Path) {
 
 // Corrects the clip, and saves its frames and its warnings.
 pub fn run(clip: Clip, shots: [Shot], out: Path, warnings: Path, core_count: Int) {
+  proved require covers(shots, clip.frame_count)
+
   helpers = if clip.has_tiny_frames() { 0 } else { min(core_count - 1, most_helpers) }
   plan = Schedule(shots, clip.frame_bands(), lead_frames: lead_bytes / clip.frame_bytes())
   with Jobs = take plan, Helpers = cores.Crew<Int>.new() {

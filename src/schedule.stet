@@ -2,10 +2,12 @@
 //
 // While one frame is being written, the next is patched and the coming shots are measured. A
 // failure is held until the writer gets to it, so a run ends the same way on any number of cores.
+part proofs/schedule
+
 import io
-import ./choice { Trial }
+import ./choice { Trial, is_gentlest }
 import ./clips { BadClip, Band, BandPatch, Finding }
-import ./shots { FrameRange, Shot }
+import ./shots { FrameRange, Shot, covers, end_of }
 import ./signal { Method }
 
 pub type Job = measure(Band, shot: Size) | patch(Band, Method, spent: BandPatch?)
@@ -32,13 +34,30 @@ fn Line.have_ended(self, count: Size) -> Bool {
 // Takes the results of the first `count` jobs, once they've all ended. If any failed, it returns
 // the first failure and takes nothing, since other cores may still be handing in later jobs.
 fn Line.take_first(edit self, count: Size) -> Outcome<List<T>>? {
+  claim if result is some(:ok(results)) {
+    results.size == count
+      and @first == old @first + count
+      and count <= (old @outcomes).size
+      and identical(@outcomes.items(), (old @outcomes).items()[count..])
+      and every i in 0..count {
+        (old @outcomes)[i] is some(:ok(was)) and identical(was, results[i])
+      }
+  } else {
+    identical(self, old self)
+  }
+
   if not @have_ended(count) { return none }
   for i in 0..count {
     if @outcomes[i] is some(:failed(failure)) { return :failed(failure) }
   }
 
   var results = List<T>()
-  for _ in 0..count {
+  for done in 0..count {
+    invariant results.size == done and identical(@outcomes.items(), (old @outcomes).items()[done..])
+    invariant every i in 0..done {
+      (old @outcomes)[i] is some(:ok(was)) and identical(was, results[i])
+    }
+
     some(some(:ok(result))) = take @outcomes.pop_front() else panic("these jobs have succeeded")
     results.push(result)
   }
@@ -60,11 +79,60 @@ pub type Schedule {
   methods: List<Method> = [],  // There's one for each shot that has been measured.
   failure: Failure? = none,    // This is why the shot after those can't be.
 }
+  claim @frame_bands > 0 and @methods.size <= @plans.size and are_in_order(@plans)
+
+  // A shot's method is the gentlest by its trials, and never changes once it has one.
+  claim every shot, method in @methods { is_gentlest(method, @plans[shot].trials) }
+  claim every method {
+    (old @methods).is_prefix_of(@methods)
+      and @frame_bands == old @frame_bands
+      and @plans.size == (old @plans).size
+      and every shot in 0..@plans.size { @plans[shot].frames == (old @plans)[shot].frames }
+  }
+
+  // The next frame to be added up is in the first shot that has no method yet.
+  claim @measuring.first % @frame_bands == 0
+  claim @methods.size == @plans.size
+    or @plans[@methods.size].frames.has(@measuring.first / @frame_bands)
+
+  // Each patch that's waiting is in its own band's place in the line, and is by its shot's method.
+  claim @patching.first % @frame_bands == 0
+  claim every i, outcome in @patching.outcomes.items() {
+    if outcome is some(:ok(patch)) {
+      patch.band.frame * @frame_bands + patch.band.index == @patching.first + i
+        and patch.band.index < @frame_bands
+        and is_method_of(patch.band.frame, patch.method, @plans, @methods)
+    }
+  }
+
+spec fn are_in_order(plans: [Plan]) -> Bool {
+  (plans.size == 0 or plans[0].frames.first == 0)
+    and (every i in 1..plans.size { plans[i].frames.first == plans[i - 1].frames.last + 1 })
+    and every later in 0..plans.size {
+      every i in 0..later { plans[i].frames.last < plans[later].frames.first }
+    }
+}
+
+// Whether that's the method of the shot that the frame is in.
+spec fn is_method_of(frame: Int, method: Method, plans: [Plan], methods: [Method]) -> Bool {
+  any shot in 0..min(plans.size, methods.size) {
+    plans[shot].frames.has(frame) and methods[shot] == method
+  }
+}
 
 // Measuring goes on to the shots that begin within `lead_frames` of the end of the one that's being
 // written.
 pub fn Schedule.new(shots: [Shot], frame_bands: Size, lead_frames: Size) -> Schedule {
   require frame_bands > 0
+  proved require covers(shots, end_of(shots))
+  claim result.plans.size == shots.size
+    and every i, shot in shots { result.plans[i].frames == shot.frames }
+
+  prove every later in 0..shots.size {
+    every i in 0..later { shots[i].frames.last < shots[later].frames.first }
+  } by {
+    shots_are_in_order(shots, end_of(shots), later)
+  }
 
   plans = shots.map(shot => Plan {
     frames: shot.frames,
@@ -88,6 +156,8 @@ fn Schedule.number_of(self, band: Band) -> Size { band.frame * @frame_bands + ba
 
 // Past the last frame, this returns the number of shots.
 fn Schedule.shot_of(self, frame: Size) -> Size {
+  claim result <= @plans.size and (result == @plans.size or @plans[result].frames.has(frame))
+
   @plans.partition_point(plan => plan.frames.last < frame)
 }
 
@@ -105,6 +175,15 @@ fn Schedule.may_measure(self, shot: Size) -> Bool {
 // Returns none if there's nothing to do for now. Patches come first, as the writer needs them
 // sooner.
 pub fn Schedule.next_job(edit self) -> Job? {
+  // A band is patched by its own shot's method, and measured for its own shot's products.
+  claim if result is some(:patch(band, method, _)) {
+    is_method_of(band.frame, method, @plans, @methods)
+  }
+
+  claim if result is some(:measure(band, shot)) {
+    shot < @plans.size and @plans[shot].frames.has(band.frame)
+  }
+
   to_patch = @band_at(@patching.next_number())
   if @patching.outcomes.size < max(@frame_bands, least_patch_lead)
       and @methods.get(@shot_of(to_patch.frame)) is some(method) {
@@ -129,7 +208,7 @@ pub fn Schedule.add_findings(edit self, band: Band, take outcome: Outcome<List<F
     frame = @band_at(@measuring.first).frame
     match @measuring.take_first(@frame_bands) {
       none => return (@methods.size, @is_held_up()) != before
-      some(:ok(bands)) => @add_frame(frame, bands)
+      some(:ok(bands)) => add_frame(edit @plans, edit @methods, frame, bands)
       some(:failed(failure)) => {
         @failure = failure
         return true
@@ -138,15 +217,32 @@ pub fn Schedule.add_findings(edit self, band: Band, take outcome: Outcome<List<F
   }
 }
 
-fn Schedule.add_frame(edit self, frame: Size, bands: [List<Finding>]) {
-  edit plan = @plans[@methods.size]
+fn add_frame(edit plans: [Plan], edit methods: List<Method>, frame: Size, bands: [List<Finding>]) {
+  // What's found in a frame counts toward its own shot.
+  proved require methods.size >= plans.size or plans[methods.size].frames.has(frame)
+  spec shot = (old methods).size
+  claim shot < plans.size and every i in 0..plans.size {
+    plans[i].frames == (old plans)[i].frames
+      and (i == shot or plans[i].trials == (old plans)[i].trials)
+  }
+
+  // The shot gets its method once its last frame is in, and no sooner.
+  claim if frame == plans[shot].frames.last {
+    methods.size == shot + 1
+      and methods[..shot] == old methods
+      and is_gentlest(methods[shot], plans[shot].trials)
+  } else {
+    methods == old methods
+  }
+
+  edit plan = plans[methods.size]
   for i, edit trial in plan.trials {
     var total = Finding {}
     for findings in bands { total.add(findings[i].pixels, findings[i].comparison) }
     if total.pixels > 0 { trial.add_frame(frame, total.pixels, total.comparison) }
   }
 
-  if frame == plan.frames.last { @methods.push(choice.choose(plan.trials)) }
+  if frame == plan.frames.last { methods.push(choice.choose(plan.trials)) }
 }
 
 // Whether there will never be another job.
@@ -156,6 +252,11 @@ pub fn Schedule.is_given_out(self) -> Bool {
 
 // Returns whether the writer's next frame is ready.
 pub fn Schedule.add_patch(edit self, band: Band, take outcome: Outcome<BandPatch>) -> Bool {
+  require band.index < @frame_bands
+  require if outcome is :ok(patch) {
+    patch.band == band and @methods.get(@shot_of(band.frame)) == patch.method
+  }
+
   @patching.outcomes[@number_of(band) - @patching.first] = outcome
   @patching.have_ended(@frame_bands)
 }
@@ -164,6 +265,10 @@ pub data Verdict { trials: List<Trial>, method: Method }
 
 // Returns none until the shot has been measured. The writer asks for the shots in order.
 pub fn Schedule.verdict(self, shot: Size) -> Outcome<Verdict>? {
+  claim if result is some(:ok(verdict)) {
+    @methods.get(shot) == verdict.method and is_gentlest(verdict.method, verdict.trials)
+  }
+
   if @methods.get(shot) is some(method) {
     return :ok(Verdict { trials: @plans[shot].trials, method })
   }
@@ -173,6 +278,20 @@ pub fn Schedule.verdict(self, shot: Size) -> Outcome<Verdict>? {
 
 // Returns the patch for each band of the next frame, once they're all there.
 pub fn Schedule.take_frame(edit self) -> Outcome<List<BandPatch>>? {
+  // Frames come out in order, each with its own patches in their order, all by its shot's method.
+  spec frame = (old @patching.first) / (old @frame_bands)
+  claim if result is some(:ok(patches)) {
+    patches.size == @frame_bands
+      and @patching.first / @frame_bands == frame + 1
+      and every index, patch in patches {
+        patch.band.frame == frame
+          and patch.band.index == index
+          and is_method_of(frame, patch.method, @plans, @methods)
+      }
+  } else {
+    @patching.first == old @patching.first
+  }
+
   @patching.take_first(@frame_bands)
 }
 

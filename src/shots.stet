@@ -10,6 +10,8 @@ import ./numbers { parse_pair }
 // Frames are counted from 0, and both ends are included.
 pub data FrameRange { first: Size, last: Size } where first <= last
 
+pub spec fn FrameRange.has(self, frame: Int) -> Bool { @first <= frame <= @last }
+
 pub data Area { left: Size, top: Size, extent: Extent, frames: FrameRange }
 pub data Product { name: Text, boxes: List<Area> = [] }
 pub data Shot { name: Text, frames: FrameRange, products: List<Product> = [] }
@@ -44,14 +46,14 @@ BadList is Shown {
 }
 
 // Whether the shots follow one another with no gap or overlap, from frame 0 up to `end`.
-spec fn covers(shots: [Shot], end: Int) -> Bool {
+pub spec fn covers(shots: [Shot], end: Int) -> Bool {
   if shots.size == 0 { return end == 0 }
   shots[0].frames.first == 0
     and shots[shots.size - 1].frames.last + 1 == end
     and every i in 1..shots.size { shots[i].frames.first == shots[i - 1].frames.last + 1 }
 }
 
-fn end_of(shots: [Shot]) -> Int {
+pub fn end_of(shots: [Shot]) -> Int {
   if shots.last() is some(shot) { shot.frames.last + 1 } else { 0 }
 }
 
