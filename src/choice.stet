@@ -17,6 +17,15 @@ const noticed_percent = 1
 fn Effect.add_frame(edit self, number: Size, pixels: Int, tally: Tally) {
   require pixels > 0
 
+  // A frame is noticed just when 1% of the product visibly changes in it, and is never forgotten.
+  claim if 100 * tally.visible >= pixels {
+    @noticed is some(frames)
+      and frames.last == number
+      and frames.first == ((old @noticed)?.first else number)
+  } else {
+    @noticed == old @noticed
+  }
+
   @total = @total.plus(tally)
   percent = 100 * tally.visible / pixels
   @peak_percent = max(@peak_percent, percent)

@@ -179,17 +179,68 @@ fn Model.change(self, shot: Shot, method: Method) -> Int {
   total
 }
 
-// Returns how the product's warning begins, if it should have one.
+fn frames_text(first: Int, last: Int) -> Text {
+  if first == last { "frame {first}" } else { "frames {first}-{last}" }
+}
+
+fn mean_text(hundredths: Int, pixels: Int) -> Text {
+  (F64(hundredths) / F64(pixels) / 100.0).to_fixed(2)
+}
+
+// Each column says whether at least a third of the visibly changed pixels are like that.
+table words_for(are_darker: Bool, are_lighter: Bool, are_paler: Bool) -> Str {
+  true  | false | false => "darker"
+  false | true  | false => "lighter"
+  false | false | true  => "less vivid"
+  true  | false | true  => "darker and less vivid"
+  false | true  | true  => "lighter and less vivid"
+  true  | true  | false => "partly darker, partly lighter"
+  true  | true  | true  => "partly darker, partly lighter and less vivid"
+  false | false | false => panic("a visible change is of some kind")
+}
+
+// Returns the product's warning, if it should have one.
 fn Model.warning(self, shot: Shot, product: Product, method: Method) -> Text? {
-  var noticed = List<Int>()
+  var noticed = List<Int>(), tallies = List<Tally>(), share = 0
   for number in shot.frames.first..=shot.frames.last {
     (pixels, tally) = @tally(product, number, method)
-    if pixels > 0 and 100 * tally.visible >= pixels { noticed.push(number) }
+    if pixels == 0 { continue }
+    if 100 * tally.visible >= pixels { noticed.push(number) }
+    share = max(share, 100 * tally.visible / pixels)
+    tallies.push(tally)
   }
 
-  (first, last) = (try noticed.first(), try noticed.last())
-  frames_text = if first == last { "frame {first}" } else { "frames {first}-{last}" }
-  "{shot.name}, {frames_text}: {product.name}"
+  when = frames_text(try noticed.first(), try noticed.last())
+  visible = tallies.sum(tally => tally.visible)
+  words = words_for(
+    3 * tallies.sum(tally => tally.darker) >= visible,
+    3 * tallies.sum(tally => tally.lighter) >= visible,
+    3 * tallies.sum(tally => tally.paler) >= visible,
+  )
+
+  size = mean_text(tallies.sum(tally => tally.visible_change), visible)
+  "{shot.name}, {when}: {product.name} looks {words} on air than it really is "
+    + "(up to {share}% of its box, by {size} ΔE).\n"
+}
+
+fn Model.summary(self, shot: Shot, method: Method) -> Text {
+  var pixels = 0
+  for number in shot.frames.first..=shot.frames.last {
+    for product in shot.products { pixels += plain.pixels_of(product, number, @extent).size }
+  }
+
+  start = "{shot.name}, {frames_text(shot.frames.first, shot.frames.last)}: {method.title}"
+  if pixels == 0 { return "{start} (no products)\n" }
+  "{start} ({mean_text(@change(shot, :toward_gray), pixels)} ΔE toward gray, "
+    + "{mean_text(@change(shot, :brightness), pixels)} ΔE brightness)\n"
+}
+
+// Some pictures are all noise. Others are mostly a gray that's within the limits, so that a
+// product's share of changed pixels can be anything down to none.
+fn any_picture(size: Size, limits: Limits) -> List<Pixel> {
+  gray = Pixel { luma: max(limits.luma.low, limits.rgb.low), blue: 0, red: 0 }
+  one_in = sim.one_of([1, 1, 1, 3, 100])
+  List.filled_by(size, _ => if Sim.below(one_in) == 0 { any_pixel(limits.depth) } else { gray })
 }
 
 // With pieces this small, a frame of a few hundred pixels has several bands.
@@ -200,11 +251,11 @@ fn expect_plain_run(program: concurrent fn() -> u8, extent: Extent, depth: Depth
   list = any_shots(extent)
   pictures = List.filled_by(
     list[list.size - 1].frames.last + 1,
-    _ => List.filled_by(extent.width * extent.height, _ => any_pixel(depth)),
+    _ => any_picture(extent.width * extent.height, limits),
   )
 
   model = Model { pictures, extent, limits }
-  var corrected = List<List<Pixel>>(), warnings = List<Text>()
+  var corrected = List<List<Pixel>>(), warnings = "", summaries = ""
   for shot in list {
     is_gentler = model.change(shot, :brightness) < model.change(shot, :toward_gray)
     method: Method = if is_gentler { :brightness } else { :toward_gray }
@@ -212,7 +263,8 @@ fn expect_plain_run(program: concurrent fn() -> u8, extent: Extent, depth: Depth
       corrected.push(picture.map(pixel => plain.fit(pixel, limits, method)))
     }
 
-    warnings.extend(shot.products.filter_map(product => model.warning(shot, product, method)))
+    for product in shot.products { warnings.add(model.warning(shot, product, method) else "") }
+    summaries.add(model.summary(shot, method))
   }
 
   scenarios.run(program, autostart: false, () => {
@@ -220,11 +272,10 @@ fn expect_plain_run(program: concurrent fn() -> u8, extent: Extent, depth: Depth
     write_file("shots", list_text(list))
     bits = if depth is :eight { 8 } else { 10 }
     options = "--size {extent} --bits {bits} --luma {limits.luma} --rgb {limits.rgb}"
-    expect simulate(only: [], () => run_command("{files} {options}")).exit_code == 0
+    result = simulate(only: [], () => run_command("{files} {options}"))
+    expect result == CommandResult { stderr: summaries }
     expect read_file_bytes("out") == to_bytes(corrected, depth)
-
-    written = read_file("warnings") else panic("there's no warning list")
-    expect written.lines().map(line => Text(line.cut_text(" looks ").0)) == warnings
+    expect read_file("warnings") == warnings
   })
 }
 
@@ -237,6 +288,23 @@ test "they're the plain version's in whatever order four cores do the bands" (de
   set_time_limit(120s)
   extent = Extent { width: 20 + Sim.below(30), height: 1 + Sim.below(8) }
   expect_plain_run(main_on_four_cores, extent, depth)
+}
+
+// A box has to be this large for a pixel that visibly changes to be under 1% of it.
+test "a product is warned of from the frame where 1% of it changes, and not below" with scenarios {
+  wall = Pixel { luma: 500, blue: 0, red: 0 }
+  pictures =
+    [1, 2, 0, 5, 1].map(coats => List.filled(coats, red_coat) + List.filled(200 - coats, wall))
+  with_studio(() => {
+    write_file("in", to_bytes(pictures, :ten))
+    write_file(
+      "shots",
+      "shot 0-3 A\nproduct B\nbox 0,0 200x1\nshot 4-4 C\nproduct D\nbox 0,0 101x1",
+    )
+    expect run_command(command.replace("2x1", "200x1")).exit_code == 0
+    expect read_file("warnings")
+      == "A, frames 1-3: B looks darker on air than it really is (up to 2% of its box, by 5.30 ΔE).\n"
+  })
 }
 
 // With pieces this small, only a few tiny frames are read at a time.
