@@ -1,7 +1,8 @@
 // These tests run the real main on a simulated machine.
 import sim
 import server/scenarios {
-  CommandResult, check_all_or_nothing, read_file, read_file_bytes, run_command, write_file,
+  CommandResult, check_all_or_nothing, power_loss, read_file, read_file_bytes, run_command,
+  write_file,
 }
 import ./plain
 import ./samples { any_boxes, any_limits, any_pixel, red_coat, strict }
@@ -373,6 +374,34 @@ test "whatever fails, the warnings are the old ones or all the new ones" with sc
   with_studio(() => {
     write_file("warnings", "yesterday's warnings")
     check_all_or_nothing(command, ignored_files: ["out"])
+  })
+}
+
+// `simulate` kills the run, cuts its power or fails its disk at each file operation in turn.
+test "whatever fails, new frames are never left beside old warnings" with scenarios {
+  set_time_limit(120s)
+  with_studio(() => {
+    expect run_command(command).exit_code == 0
+    (input, new_frames, new_warnings) =
+      (read_file_bytes("in"), read_file_bytes("out"), read_file("warnings"))
+    write_file("out", "yesterday's frames")
+    write_file("warnings", "yesterday's warnings")
+
+    result = simulate(() => run_command(command))
+    if each(false, true) { power_loss() }
+    if result.exit_code == 0 or read_file("out") != "yesterday's frames" {
+      expect (read_file_bytes("out"), read_file("warnings")) == (new_frames, new_warnings)
+    }
+
+    expect (read_file_bytes("in"), read_file("shots")) == (input, shot_list)
+  })
+}
+
+test "if the warnings can't be saved, the old frames stay" with scenarios {
+  with_studio(() => {
+    write_file("out", "yesterday's frames")
+    expect run_command(command.replace("gs warnings", "gs gone/list")).exit_code == 3
+    expect read_file("out") == "yesterday's frames"
   })
 }
 
