@@ -1,0 +1,73 @@
+#!/usr/bin/env python3
+"""Runs the built program, $PROGRAM, on a processor without AVX-512, and expects the same answers.
+
+That processor is Valgrind's, which has AVX2 at most. The program has to notice, since an AVX-512
+instruction would kill it there.
+"""
+import os
+import platform
+import random
+import shutil
+import subprocess
+import sys
+
+if platform.machine() != "x86_64" or not shutil.which("valgrind"):
+    with open(os.environ["SKIP_FILE"], "w") as file:
+        file.write("it needs Valgrind on x86-64")
+    sys.exit(0)
+
+# A frame has two bands, and ends partway through a group.
+WIDTH, HEIGHT = 401, 333
+SHOTS = """
+shot 0-0 Coat
+  product Red coat
+    box 0,0 1x1
+shot 1-1 Scarf
+  product Green scarf
+    box 1,0 1x1
+shot 2-2 Noise
+  product All of it
+    box 0,0 401x333
+  product Some of it
+    box 7,300 45x33
+"""
+COAT, SCARF = (400, 392, 922), (828, 236, 186)
+
+
+def noise(bits):
+    """Three frames that begin with the coat and the scarf, which each suit another method."""
+    rng = random.Random(bits)
+    for plane in list(range(3)) * 3:
+        samples = [COAT[plane] >> (10 - bits), SCARF[plane] >> (10 - bits)]
+        samples += [rng.getrandbits(bits) for _ in range(WIDTH * HEIGHT - 2)]
+        yield b"".join(sample.to_bytes(1 if bits == 8 else 2, "little") for sample in samples)
+
+
+def legalize(processor, options):
+    files = "noise.yuv --shots shots.txt --out legal.yuv --warnings warnings.txt"
+    command = [os.environ["PROGRAM"], "--size", f"{WIDTH}x{HEIGHT}", *f"{options} {files}".split()]
+    run = subprocess.run(processor + command, capture_output=True, encoding="utf-8")
+    assert run.returncode == 0, (run.returncode, run.stderr)
+    with open("legal.yuv", "rb") as frames, open("warnings.txt", "rb") as warnings:
+        return run.stderr, warnings.read(), frames.read()
+
+
+with open("shots.txt", "w") as file:
+    file.write(SHOTS)
+
+for bits, all_limits in (
+    (10, [("64-940", "64-940"), ("64-940", "20-984"), ("500-500", "500-503")]),
+    (8, [("16-235", "16-235"), ("90-120", "0-255")]),
+):
+    with open("noise.yuv", "wb") as file:
+        file.writelines(noise(bits))
+
+    methods = ""
+    for luma, rgb in all_limits:
+        options = f"--bits {bits} --luma {luma} --rgb {rgb}"
+        usual = legalize([], options)
+        is_same = legalize(["valgrind", "--tool=none", "--log-file=valgrind.log"], options) == usual
+        assert is_same, f"the answers differ with {options}"
+        methods += usual[0]
+
+    assert ": toward gray" in methods and ": brightness" in methods, methods
