@@ -78,3 +78,13 @@ for plane in range(3):
     for pixel, corrected in ((GRAY, GRAY), (COAT, PALER_COAT)):
         outcome = run(2001, 2001, 1, pixel, 1, setting(end - 1, end, 255), 4)
         expect_stop(outcome, frame_of(corrected, PIXELS))
+
+# Tiny frames are read many at a time, and some are patched from one read and written from the next.
+# Every luma changes, and each frame has to go out as it was or corrected as it now is.
+def brighten(mapped):
+    mapped[::3] = b"\xff" * 200_000
+
+
+code, errors, sent = run(1, 1, 200_000, GRAY, 1, brighten, 4)
+assert code == 0 and len(sent) == 600_000 or code == 3 and b"changed" in errors, (code, errors)
+assert set(sent[::3]) <= {128, 235} and set(sent[1::3] + sent[2::3]) == {128}, "a pixel is outside"
