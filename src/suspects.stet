@@ -78,10 +78,9 @@ inline fn is_suspect(pixel: Pixel, limits: Limits) -> Bool {
   (luma, cb, cr) = (i16(pixel.luma), i16(pixel.blue), i16(pixel.red))
   (r, b) = (sixteenths(cr, r_red), sixteenths(cb, b_blue))
   g = sixteenths(cr, g_red) + sixteenths(cb, g_blue)
-  (luma * 16 + min(r, min(g, b)) < i16(limits.rgb.low) * 16 - sure_below)
-    | (luma * 16 + max(r, max(g, b)) > i16(limits.rgb.high) * 16 + sure_above)
-    | (luma < i16(limits.luma.low))
-    | (luma > i16(limits.luma.high))
+  under = i16(limits.rgb.low) * 16 - sure_below - luma * 16 - min(r, min(g, b))
+  over = luma * 16 - (i16(limits.rgb.high) * 16 + sure_above) + max(r, max(g, b))
+  max(max(under, over), max(i16(limits.luma.low) - luma, luma - i16(limits.luma.high))) > 0
 }
 
 type Row = [u16; group_pixels]
@@ -123,11 +122,19 @@ inline fn suspects_in(ys: Row, cbs: Row, crs: Row, limits: Limits, depth: Depth)
   masks.bitmask_x32(k => is_suspect(pixel_of(ys[k], cbs[k], crs[k], depth), limits))
 }
 
+// This is quicker than making the pixel and packing that.
+inline fn pack_samples(luma: u16, blue: u16, red: u16, depth: Depth) -> Packed {
+  claim unpack(result) == pixel_of(luma, blue, red, depth)
+
+  (bits, offset) = if depth is :eight { (u16(255), u16(512 - 128)) } else { (u16(1023), u16(0)) }
+  u32(luma & bits) | u32((blue & bits) + offset) << 10 | u32((red & bits) + offset) << 20
+}
+
 inline fn packed_row(ys: Row, cbs: Row, crs: Row, depth: Depth) -> [Packed; group_pixels] {
   claim every k in 0..group_pixels { unpack(result[k]) == pixel_of(ys[k], cbs[k], crs[k], depth) }
 
   var packed = [Packed(0); group_pixels]
-  for k in 0..group_pixels { packed[k] = pack(pixel_of(ys[k], cbs[k], crs[k], depth)) }
+  for k in 0..group_pixels { packed[k] = pack_samples(ys[k], cbs[k], crs[k], depth) }
   packed
 }
 
