@@ -105,6 +105,8 @@ pub fn compare(
   limits: Limits,
   edit suspects: Suspects,
 ) -> Comparison {
+  claim terminates
+
   suspects.clear()
   for span in spans {
     invariant suspects.are_from(planes.pixels(limits.depth))

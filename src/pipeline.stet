@@ -8,6 +8,7 @@ import ./reports
 import ./schedule { Failure, Job, Outcome, Schedule, Verdict }
 import ./shots { Shot, covers, end_of }
 
+// allow(slow-guard): `add_patch` finds its band's shot by a binary search, once for each band.
 locked port Jobs = Schedule {
   next_job,
   is_given_out,
