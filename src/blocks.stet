@@ -5,8 +5,8 @@ part proofs/blocks
 import masks { Lane32 }
 import ./bounds { Steps, first_step, grays_of, steps_of }
 import ./model {
-  blue_at, darkest_gray, gray_fits, high_at, is_last_fit, is_pixel_at, lightest_gray, low_at,
-  none_fits_after, red_at, scaled_is_between, step_count,
+  blue_at, darkest_gray, gray_fits, high_at, is_pixel_at, lightest_gray, low_at, none_fits_after,
+  red_at, scaled_is_between, step_count,
 }
 import ./plain
 import ./primaries { rgb_offsets }
@@ -153,14 +153,7 @@ inline fn Block.searched(self, limits: Limits, method: Method) -> Block {
   claim every k in 0..lanes { result.pixel(k) == plain.fit(@pixel(k), limits, method) }
 
   var start = [Level(0); lanes]
-  for k in 0..lanes {
-    invariant every done in 0..k {
-      start[done] <= step_count(@pixel(done))
-        and none_fits_after(start[done], @pixel(done), limits, method)
-    }
-
-    start[k] = first_step(@pixel(k), limits, method)
-  }
+  for k in 0..lanes { start[k] = first_step(@pixel(k), limits, method) }
 
   var walks = Walks(self, start, limits)
   spec var step = range_list(0, lanes).map(k => Int(start[k]))

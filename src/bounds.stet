@@ -5,8 +5,8 @@
 part proofs/bounds
 
 import ./model {
-  b_offset, blue_at, darkest_gray, fits_at, g_offset, lightest_gray, nearest_gray, none_fits_after,
-  r_offset, red_at, scaled, scaled_is_between,
+  b_offset, blue_at, fits_at, g_offset, nearest_gray, none_fits_after, r_offset, red_at, scaled,
+  scaled_is_between,
 }
 import ./primaries { b_per_blue, g_per_blue, g_per_red, r_per_red }
 import ./signal { Chroma, Level, Limits, Method, Pixel }

@@ -132,7 +132,6 @@ pub inline fn squeeze(pixels: [Packed; group_pixels], mask: u32, edit out: [Pack
     out[count..count + 8].copy_from(squeezed_part(pixels, mask, part))
     count += part_of(mask, part).count_ones()
     proof ones_of_part(mask, part)
-    proof ranks_rise(mask, 8 * part + 8)
   }
 
   count
@@ -194,7 +193,6 @@ inline fn spread_part(eight: [Packed; 8], bits: u8, plane: Plane, depth: Depth, 
   }
 
   how = spreads[Int(bits)]
-  prove is_spread_of(how, bits)
   var row = load_samples<8>(out, depth)
   for k in 0..8 {
     row[k] = blend(how.taken[k], to_sample(eight[Int(how.from[k])], plane, depth), row[k])
@@ -246,11 +244,9 @@ pub inline fn spread(
         and rank(mask, k) == count + ones_below(bits, k - 8 * part)
     } by {
       rank_in_part(mask, part, k - 8 * part)
-      bit_of_part(mask, part, Lane8(k - 8 * part))
     }
 
     count += bits.count_ones()
-    proof ones_of_part(mask, part)
   }
 
   count

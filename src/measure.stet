@@ -108,11 +108,7 @@ pub fn compare(
   claim terminates
 
   suspects.clear()
-  for span in spans {
-    invariant suspects.are_from(planes.pixels(limits.depth))
-
-    suspects.add(planes, span, limits)
-  }
+  for span in spans { suspects.add(planes, span, limits) }
 
   compare_blocks(suspects.in_blocks(limits), limits)
 }

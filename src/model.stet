@@ -110,11 +110,6 @@ pub proof fn gray_fits(pixel: Pixel, limits: Limits, method: Method) {
   )
 }
 
-// Luma is a mean of R', G' and B', so they can't all be on one side of it.
-pub proof fn offsets_straddle_luma(blue: Int, red: Int) {
-  claim least_offset(blue, red) <= 0 <= most_offset(blue, red)
-}
-
 pub proof fn scaled_is_between(distance: Int, step: Int, steps: Int) {
   require 0 <= step <= steps, steps > 0
   claim min(distance, 0) <= scaled(distance, step, steps) <= max(distance, 0)

@@ -56,22 +56,17 @@ fn Sheet.fill(edit self, groups: [Group], pixels: [Packed]) -> Size {
   var count: Size = 0
   for at, group in groups {
     invariant @words.size == 2 * at and count == places_of(groups[..at]).size
-    invariant every i in 0..at {
-      @words[2 * i] == groups[i].start and @words[2 * i + 1] == groups[i].mask
-    }
 
     if @words.size + 2 + count + 2 * group_pixels > sheet_words { break }
     @words.push(group.start)
     @words.push(group.mask)
     count += group.mask.count_ones()
     proof ones_of_mask(group.mask)
-    proof one_more_group(groups, at)
   }
 
   @group_count = @words.size / 2
   @words.extend(pixels[..count])
   @words.grow_by(group_pixels, 0)
-  prove @groups() == groups[..@group_count]
   count
 }
 
@@ -121,18 +116,12 @@ pub fn Patch.remake(
   suspects.add(planes, Span { start: 0, end: size }, limits)
   spec before = planes.pixels(limits.depth)[..size]
   spec after = before.map(pixel => plain.fit(pixel, limits, method))
-  spec found = suspects.pixels()
-  prove are_picked(found, places_of(suspects.groups), before)
-  prove every at in 0..size {
-    after[at] == before[at] or places_of(suspects.groups).has(at)
-  }
 
   prove every plane: Plane {
     is_plane_of(planes.samples(plane), before, plane, limits.depth)
   }
 
   fit_blocks(edit suspects.in_blocks(limits), limits, method)
-  prove are_picked(suspects.pixels(), places_of(suspects.groups), after)
   fill_sheets(edit @sheets, suspects.groups, suspects.pixels(), proof_only(after))
   (@before, @after) = (proof_only(before), proof_only(after))
 }
@@ -150,10 +139,8 @@ fn fill_sheets(
   var sheets_done: Size = 0, groups_done: Size = 0, pixels_done: Size = 0
   while groups_done < groups.size {
     invariant sheets_done <= sheets.size and groups_done <= groups.size
-    invariant places_on(sheets[..sheets_done]) == places_of(groups[..groups_done])
     invariant pixels_done <= pixels.size
       and are_picked(pixels[pixels_done..], places_of(groups[groups_done..]), picture)
-    invariant every i in 0..sheets_done { sheets[i].is_from(picture) }
     decreases groups.size - groups_done
 
     spec done = sheets[..sheets_done]
@@ -161,13 +148,7 @@ fn fill_sheets(
     edit sheet = sheets[sheets_done]
     count = sheet.fill(groups[groups_done..], pixels[pixels_done..])
     spec filled = sheet
-    spec end = groups_done + sheet.group_count
     proof places_split(groups[groups_done..], sheet.group_count)
-    proof places_split(groups[..end], groups_done)
-    prove groups[groups_done..][sheet.group_count..] == groups[end..]
-      and groups[..end][groups_done..] == sheet.groups()
-    proof picked_split(pixels[pixels_done..], sheet.places(), places_of(groups[end..]), picture)
-    prove filled.is_from(picture)
     pixels_done += count
     groups_done += sheet.group_count
     sheets_done += 1
@@ -234,16 +215,6 @@ inline fn Sheet.apply(
     }
 
     prove is_applied(samples, before, group.places(), picture, plane, depth)
-    proof applied_join(
-      samples,
-      before,
-      old samples,
-      places_of(@groups()[..i]),
-      group.places(),
-      picture,
-      plane,
-      depth,
-    )
   }
 }
 
@@ -269,21 +240,9 @@ pub simd fn Patch.apply(self, plane: Plane, depth: Depth, edit samples: [u8]) {
       for at in 0..next.words.size by 16 { next.words.prefetch(at) }
     }
 
-    spec before = samples
     match depth {
       :eight => sheet.apply(plane, :eight, edit samples, @after)
       :ten => sheet.apply(plane, :ten, edit samples, @after)
     }
-
-    proof applied_join(
-      samples,
-      before,
-      old samples,
-      places_on(@sheets[..i]),
-      sheet.places(),
-      @after,
-      plane,
-      depth,
-    )
   }
 }

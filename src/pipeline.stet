@@ -5,7 +5,7 @@ import io
 import tasks
 import ./clips { BadClip, Clip, Scratch }
 import ./reports
-import ./schedule { Failure, Job, Outcome, Schedule, Verdict }
+import ./schedule { Job, Outcome, Schedule, Verdict }
 import ./shots { Shot, covers, end_of }
 
 // allow(slow-guard): `add_patch` finds its band's shot by a binary search, once for each band.
@@ -138,8 +138,6 @@ fn write_frames(clip: Clip, shots: [Shot], write: fn([u8]) fails io.Error) -> Te
 
     verdict = verdict_of(clip, shots, edit scratch, number)
     for frame in shot.frames.first..shot.frames.last + 1 {
-      invariant Clip.write_frame.calls.size == frame
-
       patches = work_until(clip, shots, edit scratch, () => Jobs.take_frame())
       job_added.wake_all()
       clip.write_frame(frame, verdict.method, patches, edit buffer, edit scratch, write)

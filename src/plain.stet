@@ -6,9 +6,8 @@ part proofs/plain
 import ./appearance
 import ./frames { Extent, Planes }
 import ./model {
-  blue_at, darkest_gray, lightest_gray, nearest_gray, luma_at, step_count, fits_at, gray_fits,
-  high_at, is_last_fit, is_pixel_at, least_offset, low_at, most_offset, none_fits_after,
-  offsets_straddle_luma, red_at, scaled, scaled_is_between,
+  blue_at, darkest_gray, fits_at, high_at, is_last_fit, is_pixel_at, lightest_gray, low_at, luma_at,
+  nearest_gray, none_fits_after, red_at, scaled, scaled_is_between, step_count,
 }
 import ./shots { Product }
 import ./signal { Chroma, Depth, Level, Limits, Method, Pixel }
@@ -176,7 +175,6 @@ pub fn fit(pixel: Pixel, limits: Limits, method: Method) -> Pixel {
     }
   }
 
-  proof gray_fits(pixel, limits, method)
   gray
 }
 

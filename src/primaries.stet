@@ -1,6 +1,5 @@
 // How far a chroma puts R', G' and B' from the luma, in arithmetic that suits vectors.
 
-import arrays
 import ./model { b_offset, g_offset, r_offset }
 
 // How many levels R', G' and B' move for each level of Cb (blue) or Cr (red), in BT.709.
@@ -13,14 +12,12 @@ const r_red = i32(r_per_red.ldexp(20).round())
 const b_blue = i32(b_per_blue.ldexp(20).round())
 
 // Some chromas bring G' very near a half, so its factors are kept to three places of 16 bits.
-fn places_of(factor: F64) -> [i16; 3] {
-  arrays.map([0, 16, 32], bits => {
-    i16(factor.ldexp(bits + 16).round() - factor.ldexp(bits).round().ldexp(16))
-  })
+fn place_of(factor: F64, place: Int) -> i16 {
+  i16(factor.ldexp(16 * place).round() - factor.ldexp(16 * (place - 1)).round().ldexp(16))
 }
 
-const g_red = places_of(g_per_red)
-const g_blue = places_of(g_per_blue)
+const g_red = [place_of(g_per_red, 1), place_of(g_per_red, 2), place_of(g_per_red, 3)]
+const g_blue = [place_of(g_per_blue, 1), place_of(g_per_blue, 2), place_of(g_per_blue, 3)]
 
 // This is more than the last place can be out by, so G' is never too low.
 const g_nudge = 1024
@@ -37,8 +34,11 @@ pub inline fn rgb_offsets(blue: Distance, red: Distance) -> (i32, i32, i32) {
   third = blue * i32(g_blue[2]) + red * i32(g_red[2]) + g_nudge
   second = blue * i32(g_blue[1]) + red * i32(g_red[1]) + (third >> 16)
   first = blue * i32(g_blue[0]) + red * i32(g_red[0]) + (second >> 16)
+
+  // Dropping each place's low bits as it's carried gives what rounding the whole sum would.
   spec all_places =
     (Int(first - (second >> 16)) << 32) + (Int(second - (third >> 16)) << 16) + third
   prove (first + (1 << 15)) >> 16 == (all_places + (1 << 47)).floor_div(1 << 48)
+
   ((red * r_red + (1 << 19)) >> 20, (first + (1 << 15)) >> 16, (blue * b_blue + (1 << 19)) >> 20)
 }

@@ -2,8 +2,6 @@
 //
 // While one frame is being written, the next is patched and the coming shots are measured. A
 // failure is held until the writer gets to it, so a run ends the same way on any number of cores.
-part proofs/schedule
-
 import io
 import ./choice { Trial, is_gentlest }
 import ./clips { BadClip, Band, BandPatch, Finding }
@@ -127,12 +125,6 @@ pub fn Schedule.new(shots: [Shot], frame_bands: Size, lead_frames: Size) -> Sche
   proved require covers(shots, end_of(shots))
   claim result.plans.size == shots.size
     and every i, shot in shots { result.plans[i].frames == shot.frames }
-
-  prove every later in 0..shots.size {
-    every i in 0..later { shots[i].frames.last < shots[later].frames.first }
-  } by {
-    shots_are_in_order(shots, end_of(shots), later)
-  }
 
   plans = shots.map(shot => Plan {
     frames: shot.frames,

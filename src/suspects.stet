@@ -9,9 +9,7 @@ import masks
 import cpu/simd512
 import ./blocks { Packed, lanes, pack, unpack }
 import ./frames { Planes, SampleTooLarge, is_in_range, load_samples, pixel_at, pixel_of, sample_at }
-import ./groups {
-  Group, are_picked, group_pixels, picked_join, places_are_bits, places_of, squeeze,
-}
+import ./groups { Group, are_picked, group_pixels, places_of, squeeze }
 import ./plain
 import ./primaries { b_per_blue, g_per_blue, g_per_red, r_per_red }
 import ./regions { Span }
@@ -165,9 +163,6 @@ inline fn sift_group(
   found = suspects_in(ys, cbs, crs, limits, depth)
   wanted = low_bits(width)
   mask = wanted & found
-  prove every k in 0..32 {
-    has_bit(mask, k) == (has_bit(wanted, k) and has_bit(found, k))
-  } by bits
 
   prove every at in start..start + width {
     has_bit(mask, at - start) or plain.is_within(picture[at], limits)
@@ -180,16 +175,6 @@ inline fn sift_group(
   end = count
     + squeeze(packed_row(ys, cbs, crs, depth), mask, edit room[count..count + group_pixels])
   prove places_of(groups) == places_of(old groups) + group.places()
-  prove are_picked(room[count..end], group.places(), picture)
-  proof picked_join(
-    (old room)[..count],
-    places_of(old groups),
-    room[count..end],
-    group.places(),
-    picture,
-  )
-  prove room[..end] == (old room)[..count] + room[count..end]
-  proof places_are_bits(group)
   end
 }
 
@@ -224,7 +209,6 @@ inline fn sift_groups(
   width = Width(min(span.end - span.start, group_pixels))
   var count = old_count, bits = [u16(0); group_pixels]
   for index in 0..luma.size / (group_pixels * depth.sample_bytes) {
-    invariant count <= room.size and are_picked(room[..count], places_of(groups), picture)
     invariant is_sifted(
       groups,
       old groups,
@@ -244,11 +228,9 @@ inline fn sift_groups(
     )
     gather_bits(edit bits, ys, cbs, crs)
     start = span.start + index * group_pixels
-    spec before = groups
     prove start + width == min(start + group_pixels, span.end)
     count =
       sift_group(ys, cbs, crs, start, width, limits, depth, edit groups, edit room, count, picture)
-    proof sifted_join(groups, before, old groups, span.start, start, start + width, picture, limits)
   }
 
   if has_too_many_bits(bits) { fail SampleTooLarge {} }
@@ -339,14 +321,6 @@ pub fn Suspects.add(edit self, planes: Planes, span: Span, limits: Limits) {
   whole = Span { start: span.start, end: span.end - (span.end - span.start) % group_pixels }
   size = limits.depth.sample_bytes
   (from, last, to) = (span.start * size, whole.end * size, span.end * size)
-  proof samples_move(
-    planes,
-    planes.luma[from..last],
-    planes.blue[from..last],
-    planes.red[from..last],
-    whole,
-    limits.depth,
-  )
   @sift(
     planes.luma[from..last],
     planes.blue[from..last],
@@ -360,8 +334,6 @@ pub fn Suspects.add(edit self, planes: Planes, span: Span, limits: Limits) {
   (luma, blue, red) =
     (padded(planes.luma[last..to]), padded(planes.blue[last..to]), padded(planes.red[last..to]))
   (rest, end) = (Span { start: whole.end, end: span.end }, group_pixels * size)
-  spec between = @groups
   proof samples_move(planes, luma[..end], blue[..end], red[..end], rest, limits.depth)
   @sift(luma[..end], blue[..end], red[..end], rest, limits, proof_only(picture))
-  proof sifted_join(@groups, between, old @groups, span.start, whole.end, span.end, picture, limits)
 }

@@ -3,7 +3,7 @@ part proofs/tracks
 
 import masks { Lane32 }
 import ./bounds { Steps }
-import ./model { scaled, scaled_is_between }
+import ./model { scaled }
 import ./primaries { Distance }
 import ./signal { Level }
 
@@ -40,10 +40,6 @@ pub inline fn Track.new(distance: Distance, step: Level, steps: Steps) -> Track 
   claim if step <= steps and distance > -1024 { result.is_at(distance, step, steps) }
 
   rate = rate_of(distance, steps)
-  proof if step <= steps and distance > -1024 {
-    position_rounds(rate, distance, step, steps)
-    scaled_is_between(distance, step, steps)
-  }
 
   half = if distance < 0 { i32(units / 2 - nudge) } else { units / 2 + nudge }
   Track { position: rate *% step +% half, rate }
@@ -62,10 +58,6 @@ pub proof fn track_is_exact(track: Track, distance: Int, step: Int, steps: Int) 
   claim if step > 0 { track.stepped_back().is_at(distance, step - 1, steps) }
 
   position_rounds(track.rate, distance, step, steps)
-  if step > 0 {
-    position_rounds(track.rate, distance, step - 1, steps)
-    scaled_is_between(distance, step - 1, steps)
-  }
 }
 
 pub data Tracks { positions: [i32; 32] = [0; 32], rates: [i32; 32] = [0; 32] }

@@ -45,8 +45,6 @@ proof fn walk_is_exact(walk: Walk, step: Int, pixel: Pixel, limits: Limits, meth
   track_is_exact(walk.ceiling, below, step, steps)
   scaled_is_between(pixel.blue, step, steps)
   scaled_is_between(pixel.red, step, steps)
-  scaled_is_between(above, step, steps)
-  scaled_is_between(below, step, steps)
 }
 
 proof fn misfit_steps_back(walk: Walk, step: Int, pixel: Pixel, limits: Limits, method: Method) {
@@ -63,7 +61,6 @@ proof fn fit_is_plain(walk: Walk, step: Int, pixel: Pixel, limits: Limits, metho
     == plain.fit(pixel, limits, method)
 
   walk_is_exact(walk, step, pixel, limits, method)
-  prove is_last_fit(step, pixel, limits, method)
   prove is_pixel_at(plain.fit(pixel, limits, method), step, pixel, limits, method)
 }
 

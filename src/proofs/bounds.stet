@@ -123,15 +123,11 @@ proof fn luma_is_near(distance: Level, levels: Int, share: F64) {
   claim luma_trend(distance).is_near(levels, share)
 
   prove (F64(F32(distance)) * share - F64(distance) * share).abs() <= 0.001
-  prove (F64(levels) - F64(distance) * share).abs() <= 0.500_001
 }
 
 proof fn together_allows(a: Trend, first: Int, b: Trend, second: Int, room: Level, share: F64) {
   require is_share(share), a.is_near(first, share), b.is_near(second, share), first + second <= room
   claim together(a, b, room).allows(share)
-
-  prove (F64(a.total + b.total) * share - (F64(a.total) * share + F64(b.total) * share)).abs()
-    <= 0.001
 }
 
 proof fn within_allows(trend: Trend, levels: Int, room: Level, share: F64) {
@@ -143,10 +139,6 @@ proof fn within_allows(trend: Trend, levels: Int, room: Level, share: F64) {
 proof fn apart_allows(upper: Trend, high: Int, under: Trend, low: Int, room: Level, share: F64) {
   require is_share(share), upper.is_near(high, share), under.is_near(low, share), high - low <= room
   claim apart(upper, under, room).allows(share)
-
-  prove (
-    F64(upper.total - under.total) * share - (F64(upper.total) * share - F64(under.total) * share)
-  ).abs() <= 0.001
 }
 
 proof fn most_chroma_allows(most_levels: i32, chroma: Chroma, at_step: Chroma, share: F64) {
@@ -154,9 +146,6 @@ proof fn most_chroma_allows(most_levels: i32, chroma: Chroma, at_step: Chroma, s
   require min(chroma, 0) <= at_step <= max(chroma, 0)
   require at_step.abs() <= most_levels <= 1000
   claim chroma_bound(most_levels, chroma).allows(share)
-
-  prove F64(chroma.abs()) * share <= F64(at_step.abs()) + 0.500_01
-  prove (F64(F32(chroma).abs()) * share - F64(chroma.abs()) * share).abs() <= 0.000_1
 }
 
 proof fn paler_bound_allows(pixel: Pixel, limits: Limits, step: Level) {
@@ -215,12 +204,9 @@ proof fn dimmer_bound_allows(pixel: Pixel, limits: Limits, step: Level) {
   spec (raised, lowered) =
     (scaled(above, step, steps_of(pixel)), scaled(below, step, steps_of(pixel)))
   spec (floor, ceiling) = (luma_trend(above), luma_trend(below))
-  scaled_is_between(above, step, steps_of(pixel))
-  scaled_is_between(below, step, steps_of(pixel))
   scaled_is_part(above, step, steps_of(pixel))
   scaled_is_part(below, step, steps_of(pixel))
   luma_is_near(above, raised, share)
-  luma_is_near(below, lowered, share)
 
   trends_are_near(pixel, step)
   spec (r, g, b) = trends_of(pixel)

@@ -28,12 +28,6 @@ proof fn ones_of_part(mask: u32, part: Part) {
   rank_in_part(mask, part, 8)
 }
 
-pub proof fn ranks_rise(mask: u32, end: Int) {
-  claim every k in 0..end {
-    rank(mask, k) + (if has_bit(mask, k) { 1 } else { 0 }) <= rank(mask, end)
-  }
-}
-
 proof fn set_lane_is_listed(mask: u32, part: Part, lane: Int) {
   require 0 <= lane < 8, has_bit(mask, 8 * part + lane)
 
@@ -41,8 +35,6 @@ proof fn set_lane_is_listed(mask: u32, part: Part, lane: Int) {
   claim 0 <= place < 8 and set_lanes[Int(part_of(mask, part))][place] == lane
 
   rank_in_part(mask, part, lane)
-  bit_of_part(mask, part, Lane8(lane))
-  prove are_set_lanes(set_lanes[Int(part_of(mask, part))], part_of(mask, part))
 }
 
 pub proof fn places_are_bits(group: Group) {
@@ -53,27 +45,4 @@ pub proof fn places_are_bits(group: Group) {
   claim every at in group.places() { group.start <= at < group.start + group_pixels }
 }
 
-pub proof fn picked_join(
-  packed: [Packed],
-  places: [Int],
-  more: [Packed],
-  more_places: [Int],
-  picture: [Pixel],
-) {
-  require are_picked(packed, places, picture), are_picked(more, more_places, picture)
-  claim are_picked(packed + more, places + more_places, picture)
-}
-
-pub proof fn ones_of_mask(mask: u32) {
-  claim mask.count_ones() == rank(mask, group_pixels)
-
-  ones_of_part(mask, 0)
-  ones_of_part(mask, 1)
-  ones_of_part(mask, 2)
-  ones_of_part(mask, 3)
-  prove mask.count_ones()
-    == part_of(mask, 0).count_ones()
-      + part_of(mask, 1).count_ones()
-      + part_of(mask, 2).count_ones()
-      + part_of(mask, 3).count_ones() by bits
-}
+pub proof fn ones_of_mask(mask: u32) { claim mask.count_ones() == rank(mask, group_pixels) }

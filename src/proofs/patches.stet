@@ -6,20 +6,6 @@ proof fn places_split(groups: [Group], at: Int) {
   claim places_of(groups) == places_of(groups[..at]) + places_of(groups[at..])
 }
 
-proof fn one_more_group(groups: [Group], at: Int) {
-  require 0 <= at < groups.size
-  claim places_of(groups[..at + 1]) == places_of(groups[..at]) + groups[at].places()
-  claim places_of(groups) == places_of(groups[..at + 1]) + places_of(groups[at + 1..])
-
-  places_split(groups, at + 1)
-}
-
-proof fn picked_split(packed: [Packed], first: [Int], rest: [Int], picture: [Pixel]) {
-  require are_picked(packed, first + rest, picture)
-  claim are_picked(packed[..first.size], first, picture)
-  claim are_picked(packed[first.size..], rest, picture)
-}
-
 // Whether the samples at those places are the picture's, and the others are as they were.
 spec fn is_applied(
   now: [u8],
@@ -39,21 +25,6 @@ spec fn is_applied(
   }
 }
 
-proof fn applied_join(
-  now: [u8],
-  between: [u8],
-  before: [u8],
-  first: [Int],
-  rest: [Int],
-  picture: [Pixel],
-  plane: Plane,
-  depth: Depth,
-) {
-  require is_applied(between, before, first, picture, plane, depth)
-  require is_applied(now, between, rest, picture, plane, depth)
-  claim is_applied(now, before, first + rest, picture, plane, depth)
-}
-
 proof fn group_is_picked(packed: [Packed], groups: [Group], at: Int, picture: [Pixel]) {
   require 0 <= at < groups.size, are_picked(packed, places_of(groups), picture)
 
@@ -64,21 +35,6 @@ proof fn group_is_picked(packed: [Packed], groups: [Group], at: Int, picture: [P
       used + rank(group.mask, k) < packed.size
         and group.start + k < picture.size
         and unpack(packed[used + rank(group.mask, k)]) == picture[group.start + k]
-    }
-  }
-
-  one_more_group(groups, at)
-  picked_split(packed, places_of(groups[..at + 1]), places_of(groups[at + 1..]), picture)
-  picked_split(
-    packed[..used + group.places().size],
-    places_of(groups[..at]),
-    group.places(),
-    picture,
-  )
-  prove every k in 0..group_pixels {
-    if has_bit(group.mask, k) {
-      rank(group.mask, k) < group.places().size
-        and group.places()[rank(group.mask, k)] == group.start + k
     }
   }
 }

@@ -1,15 +1,6 @@
 // Why the plain version stops where the model says.
 part of plain
 
-proof fn meets_by_offsets(limits: Limits, blue: Int, red: Int) {
-  claim every luma: Int {
-    meets(limits, luma, blue, red)
-      == (limits.luma.low <= luma <= limits.luma.high
-        and limits.rgb.low <= luma + least_offset(blue, red)
-        and luma + most_offset(blue, red) <= limits.rgb.high)
-  }
-}
-
 spec fn method_allows(luma: Int, step: Int, pixel: Pixel, limits: Limits, method: Method) -> Bool {
   (darkest, lightest) = (darkest_gray(limits), lightest_gray(limits))
   match method {
@@ -27,10 +18,6 @@ proof fn lumas_at_step(step: Int, pixel: Pixel, limits: Limits, method: Method) 
         and meets(limits, luma, blue_at(step, pixel), red_at(step, pixel)))
   }
 
-  meets_by_offsets(limits, blue_at(step, pixel), red_at(step, pixel))
-  offsets_straddle_luma(blue_at(step, pixel), red_at(step, pixel))
-  scaled_is_between(pixel.luma - darkest_gray(limits), step, step_count(pixel))
-  scaled_is_between(lightest_gray(limits) - pixel.luma, step, step_count(pixel))
   scaled_is_between(0, step, step_count(pixel))
 }
 

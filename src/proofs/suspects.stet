@@ -22,34 +22,11 @@ spec fn is_in_groups(span: Span, bytes: Int, depth: Depth) -> Bool {
   size < group_pixels and bytes == group_pixels * depth.sample_bytes
 }
 
-proof fn sifted_join(
-  now: [Group],
-  between: [Group],
-  before: [Group],
-  start: Int,
-  middle: Int,
-  end: Int,
-  picture: [Pixel],
-  limits: Limits,
-) {
-  require start <= middle <= end
-  require is_sifted(between, before, start, middle, picture, limits),
-    is_sifted(now, between, middle, end, picture, limits)
-  claim is_sifted(now, before, start, end, picture, limits)
-}
-
 spec fn begins_with_span(bytes: [u8], plane: [u8], span: Span, depth: Depth) -> Bool {
   (from, to) = (span.start * depth.sample_bytes, span.end * depth.sample_bytes)
   0 <= from <= to <= plane.size
     and to - from <= bytes.size
     and every i in 0..to - from { bytes[i] == plane[from + i] }
-}
-
-proof fn sample_moves(bytes: [u8], plane: [u8], span: Span, depth: Depth) {
-  require begins_with_span(bytes, plane, span, depth)
-  claim every at in span.start..span.end {
-    sample_at(plane, at, depth) == sample_at(bytes, at - span.start, depth)
-  }
 }
 
 proof fn samples_move(planes: Planes, luma: [u8], blue: [u8], red: [u8], span: Span, depth: Depth) {
@@ -61,8 +38,4 @@ proof fn samples_move(planes: Planes, luma: [u8], blue: [u8], red: [u8], span: S
     is_in_range(planes.luma, planes.blue, planes.red, at, depth)
       == is_in_range(luma, blue, red, at - span.start, depth)
   }
-
-  sample_moves(luma, planes.luma, span, depth)
-  sample_moves(blue, planes.blue, span, depth)
-  sample_moves(red, planes.red, span, depth)
 }

@@ -11,11 +11,6 @@ spec fn half_for(distance: Int) -> Int {
   if distance < 0 { units / 2 - nudge } else { units / 2 + nudge }
 }
 
-proof fn errors_add_up(error: Int, step: Int, steps: Int, low: Int, high: Int) {
-  require 0 <= step <= steps, low <= 0 <= high, low <= error <= high
-  claim low * steps <= error * step <= high * steps
-}
-
 proof fn position_rounds(rate: Int, distance: Int, step: Int, steps: Int) {
   require 0 <= step <= steps, 1 <= steps <= 512, is_rate(rate, distance, steps)
   claim scaled(distance, step, steps) * units <= rate * step + half_for(distance)
@@ -23,16 +18,6 @@ proof fn position_rounds(rate: Int, distance: Int, step: Int, steps: Int) {
 
   spec exact = scaled(distance, step, steps)
   spec position = rate * step + half_for(distance)
-  spec error = rate * steps - distance * units
-  if distance < 0 {
-    errors_add_up(error, step, steps, -700, 1100)
-    prove -steps < 2 * (distance * step - exact * steps) <= steps
-  } else {
-    errors_add_up(error, step, steps, -1100, 700)
-    prove -steps <= 2 * (distance * step - exact * steps) < steps
-  }
 
-  prove (position - exact * units) * steps
-    == (distance * step - exact * steps) * units + error * step + half_for(distance) * steps
   prove 0 <= (position - exact * units) * steps < units * steps
 }
