@@ -5,6 +5,7 @@
 - **Are 4:2:2 frames needed?** Only 4:4:4 is taken. In 4:2:2 two pixels share their chroma, so one that is outside the limits can't move toward gray while its neighbor is left exactly as it was. Subsampling the corrected frames later can put pixels at sharp edges outside the limits again.
 - **What is a change of brightness?** It dims the whole color toward black, as less light would, or lifts it toward white if part of it is below the limits. Moving the luma alone was tried, and made a fabric's highlights darker than its folds.
 - **What if a pixel's luma is outside the limits in a shot that moves toward gray?** No gray of that luma fits, and the limits come first, so its luma moves to the nearest level that a gray may have. The shot still has one method, which is the same rule for all its pixels.
+- **Is a fingerprint enough for rule 1?** A changed piece of the input has at most 1 chance in 2^64 of going unnoticed, however it was chosen. No chance at all would mean keeping whole frames in memory, at 12 MB each for 1080p, in place of patches.
 
 ## Rules that must always hold
 1. Every pixel that goes out meets the station's limits, after rounding to whole levels, whatever happens to the input during the run.

@@ -34,18 +34,18 @@ The shot list has to put every frame in one shot, in order. Frames and pixels ar
 
 ## Speed
 
-A quick test sifts out the pixels that may be outside the limits, and only those are fitted and measured, 32 at a time. One core writes while the others correct the next frame and measure the coming shots. Only the corrected pixels of two frames are kept in memory, and each plane is read again as it's written.
+A quick test sifts out the pixels that may be outside the limits, and only those are fitted and measured, 32 at a time. One core writes while the others correct the next frame and measure the coming shots. Only the corrected pixels of two frames are kept in memory, and each plane is read again as it's written, and checked against a fingerprint of what was corrected.
 
-bench/studio.stet makes a segment of 1,000 noisy 10-bit 1080p frames, which is 12.4 GB. On four cores of an EPYC, with the input in the system's cache:
+bench/studio.stet makes a segment of 1,000 noisy 10-bit 1080p frames, which is 12.4 GB. On four cores of a Xeon with AVX-512, with the input in the system's cache:
 
 | Output | Limits of 64-940 | Limits of 20-984 |
 |-|-:|-:|
-| Thrown away | 1.2 s | 1.0 s |
-| Down a pipe to `cat`, where just copying the file takes 2.2 to 3.2 s | 2.8 s | 3.1 s |
-| Saved to a disk, where just copying the file takes 11 to 27 s | 11 to 15 s | 15 to 27 s |
+| Thrown away | 3.1 s | 2.9 s |
+| Down a pipe to `cat`, where `cat` itself takes 7 s to send the file | 5.8 s | 6.1 s |
+| Saved to a disk, which sets the pace | 12 to 13 s | |
 | Memory | 10 MB | 9 MB |
 
-The worst case is random noise, all of it in a box. That goes down a pipe at 100 frames a second, in up to 24 MB.
+The worst case is random noise, all of it in a box, which took up to 24 MB at 10 bits.
 
     stet build bench/studio.stet -o tmp/studio
     tmp/studio > tmp/studio.yuv && tmp/studio shots > tmp/studio.txt
@@ -54,17 +54,37 @@ The worst case is random noise, all of it in a box. That goes down a pipe at 100
 
 ## What's proved, and what's tested
 
-src/plain.stet is a slow, exact version of the pixel work. For every pixel and all limits, **the plain version is proved** to:
-- give a pixel that meets the limits after rounding, and leave one that already met them exactly as it was
-- keep the hue, to within half a level of chroma, and give up no more chroma than its method has to
-- hold the luma when it moves toward gray, if a gray of that luma is within the limits
+The proofs are about calls that return. They don't rule out a panic, which stops the run.
 
-It's also proved that an accepted shot list has every frame in exactly one shot, and that the method chosen is the one with the smaller measured change. Measuring that change, and giving each frame its shot's method, are only tested.
+### Proved
+src/plain.stet is a slow, exact version of the pixel work. For every pixel and all limits, **the plain version**:
+- gives a pixel that meets the limits after rounding, and leaves one that already met them exactly as it was
+- keeps the hue, to within half a level of chroma, and gives up no more chroma than its method has to
+- holds the luma when it moves toward gray, if a gray of that luma is within the limits
 
-**That the command gives the plain version's result is only tested.** The tests compare:
-- the vector code's R', G' and B' with the exact ones, for every chroma
-- the quick test with the exact one, for every chroma at one level outside the limits
-- corrected pixels and measured changes, for generated limits and, in slow/, for every 8-bit color under three sets of limits and every 10-bit chroma at every 11th luma
-- whole runs on generated shots, which covers one method for each shot and which products get a warning, and with four cores taking turns in many orders
+**The code that the command runs corrects each pixel exactly as the plain version does,** so all of that is true of it too. For any samples that it accepts, at either depth:
+- The quick test misses no pixel that's outside the limits.
+- The search by either method ends, and at the plain version's answer. That includes the slack in its floats.
+- A patch that's applied to the samples it was made from puts each corrected pixel in its own place, and changes no other.
 
-Both versions share the formula for how different two colors look, which is tested against Oklab's published values. Tests also check 1080p output against BT.709's formulas, and that a crash or a failing disk leaves each output file whole, either old or new. Another changes the input during a run, and checks that no pixel outside the limits goes down the pipe.
+**Each frame gets its own shot's method and its own patches:**
+- An accepted shot list has every frame in exactly one shot.
+- A shot gets one method, once its last frame has been added up, and it's the one with the smaller measured change.
+- Each band of a frame is given out to be patched by its own shot's method, and its patch covers every piece of it.
+- The schedule hands over the frames' patches in order, each with its own frame and band.
+- The writer takes each frame once and in order, and a run that succeeds has taken them all.
+
+A frame counts toward a product's warning just when at least 1% of its pixels were measured as visibly changing.
+
+### Checked on every run
+- **That the input is still what was corrected.** Each piece of a plane is compared with a fingerprint before it goes out, and the run stops if it differs. It's proved that no piece of a band is corrected without passing that check. The fingerprint has a new random key in each run, so a changed piece has at most 1 chance in 2^64 of passing. That figure follows the published analysis of the NH hash, of which this is a slight variant, and isn't proved here.
+- **That a patch is the right one when it comes from another core.** The schedule and the writer each check its frame, band and method.
+
+### Only tested
+- **Reading and writing:** where a piece is in the file, and that the corrected bytes are the ones sent. Whole runs on generated shots are compared with the plain version, with four cores taking turns in many orders. Another checks 1080p output against BT.709's formulas.
+- **Measuring:** which pixels are in a product's boxes, how much they change, and adding that up. This is compared with the plain version for generated limits and, in slow/, for every 8-bit color under three sets of limits and every 10-bit chroma at every 11th luma. Both versions share the formula for how different two colors look, which is tested against Oklab's published values.
+- **Warnings and summaries,** which are compared word for word with a model's on those whole runs.
+- **That valid frames are accepted,** and that the cores never wait for each other for good.
+- **Failures.** After a kill, a power loss or a failing disk at any file operation, each output is whole, new frames aren't beside old warnings, and the inputs are as they were.
+- **A changing input,** by ordinary writes and through a memory map, while the frames go down a pipe.
+- **Other processors.** The built command gives the same answers on Valgrind's processor, which has AVX2 and no AVX-512. That test is skipped where there's no Valgrind. The versions for processors without AVX2, and for ARM, come from the same proved source, but no test runs them.
