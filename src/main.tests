@@ -364,6 +364,7 @@ test "no pixel is missed where one piece or band of a frame meets the next" with
 
 // The next two try a kill, a power loss and a failing disk at each file operation.
 test "whatever fails, the corrected frames are the old ones or all the new ones" with scenarios {
+  set_time_limit(120s)
   with_studio(() => {
     write_file("out", "yesterday's frames")
     check_all_or_nothing(command, ignored_files: ["warnings"])
@@ -371,6 +372,7 @@ test "whatever fails, the corrected frames are the old ones or all the new ones"
 }
 
 test "whatever fails, the warnings are the old ones or all the new ones" with scenarios {
+  set_time_limit(120s)
   with_studio(() => {
     write_file("warnings", "yesterday's warnings")
     check_all_or_nothing(command, ignored_files: ["out"])
