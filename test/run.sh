@@ -59,5 +59,18 @@ ln -s frames.yuv link.yuv
 expect_exit 2 legalize frames.yuv -o link.yuv --warnings warnings.txt
 expect_text err 'an output would overwrite an input'
 
+# The summaries would land among the pixels. `nohup` joins the two streams like this by itself.
+summaries_in_frames() { legalize frames.yuv --out /dev/stdout --warnings warnings.txt 2>&1; }
+expect_exit 2 summaries_in_frames
+expect_text out '--out and standard error are the same file'
+
+# The frames would replace the warnings, through a link to a file that isn't there yet.
+ln -s today.txt latest
+expect_exit 2 legalize frames.yuv --out latest --warnings today.txt
+test ! -e today.txt
+
+# This is how a shell names the pipe for `>(command)`.
+legalize frames.yuv --out /dev/fd/3 --warnings warnings.txt 3>&1 2> err | cmp expected.yuv -
+
 expect_exit 0 "$PROGRAM" --help
 expect_text out usage
