@@ -1,6 +1,7 @@
 // The command: its options, its files and its exit codes.
 import cli
 import cores
+import file_details
 import io
 import system
 import ./clips { BadClip, Clip, PieceSize }
@@ -46,6 +47,18 @@ fn limits_of(options: Options) -> Limits {
   Limits { depth, luma, rgb }
 }
 
+// Whether what's written to one would be mixed with, or replace, what's written to the other.
+fn collide(first: Path, second: Path) -> Bool {
+  io.is_same_file(first, second) and not io.is_same_file(first, "/dev/null")
+}
+
+// Whether neither file is there yet, and saving either would create the same one.
+fn will_collide(first: Path, second: Path) -> Bool {
+  if io.stat(first) is not none or io.stat(second) is not none { return false }
+  (a, b) = (file_details.resolve_link(first), file_details.resolve_link(second))
+  io.is_within(a, b) and io.is_within(b, a)
+}
+
 fn check_outputs(options: Options) {
   (out, warnings) = (options.out.path(), options.warnings.path())
   for input in [options.frames.path(), options.shots.path()] {
@@ -54,9 +67,13 @@ fn check_outputs(options: Options) {
     }
   }
 
-  // Unlike `is_same_file`, this compares names that don't exist yet.
-  if io.is_within(out, warnings) and io.is_within(warnings, out) {
+  if collide(out, warnings) or will_collide(out, warnings) {
     fail cli.invalid("legalize", "--out and --warnings are the same file")
+  }
+
+  // The summaries go there.
+  if collide(out, "/dev/stderr") {
+    fail cli.invalid("legalize", "--out and standard error are the same file")
   }
 }
 
