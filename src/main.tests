@@ -308,6 +308,21 @@ test "a product is warned of from the frame where 1% of it changes, and not belo
   })
 }
 
+// A glint on one pixel is darkened in every frame but the last, where the whole product is paler.
+test "a warning describes the frames that it's for" with scenarios {
+  (wall, glint) = (Pixel { luma: 500, blue: 0, red: 0 }, Pixel { luma: 1000, blue: 0, red: 0 })
+  sky = Pixel { luma: 860, blue: 160, red: -60 }
+  pictures = List.filled(250, List.filled(1, glint) + List.filled(100, wall))
+  with_studio(() => {
+    write_file("in", to_bytes(pictures + [List.filled(101, sky)], :ten))
+    write_file("shots", "shot 0-250 A\nproduct B\nbox 0,0 101x1")
+    expect run_command(command.replace("2x1", "101x1")).exit_code == 0
+    expect read_file("warnings")
+      == "A, frame 250: B looks less vivid on air than it really is "
+        + "(up to 100% of its box, by 9.23 ΔE).\n"
+  })
+}
+
 // With pieces this small, only a few tiny frames are read at a time.
 test "they're the plain version's when tiny frames are read ahead" (depth: Depth) with scenarios {
   expect_plain_run(main_on_four_cores, Extent { width: 1 + Sim.below(3), height: 1 }, depth)
