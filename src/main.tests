@@ -205,8 +205,8 @@ fn Model.warning(self, shot: Shot, product: Product, method: Method) -> Text? {
   var noticed = List<Int>(), tallies = List<Tally>(), share = 0
   for number in shot.frames.first..=shot.frames.last {
     (pixels, tally) = @tally(product, number, method)
-    if pixels == 0 { continue }
-    if 100 * tally.visible >= pixels { noticed.push(number) }
+    if pixels == 0 or 100 * tally.visible < pixels { continue }
+    noticed.push(number)
     share = max(share, 100 * tally.visible / pixels)
     tallies.push(tally)
   }

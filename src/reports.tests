@@ -1,3 +1,4 @@
+import sim
 import ./tallies { Comparison }
 
 const shot = Shot { name: "Close-up", frames: FrameRange { first: 10, last: 19 } }
@@ -22,6 +23,29 @@ test "presenters are only warned of what the chosen method visibly changes" {
     == "Close-up, frames 12-13: Red coat looks darker on air than it really is "
       + "(up to 50% of its box, by 4.50 ΔE).\n"
   expect warnings(shot, [scarf, coat()], :toward_gray) == ""
+}
+
+// Returns a tally of that many visible changes, which are all of one kind and size.
+fn any_tally(visible: Int) -> Tally {
+  change = visible * (200 + Sim.below(2000))
+  tally = Tally { change, visible_change: change, visible }
+  sim.one_of([
+    Tally { ..tally, darker: visible },
+    Tally { ..tally, lighter: visible },
+    Tally { ..tally, paler: visible },
+  ])
+}
+
+test "frames that are too slight to warn of have no say in a warning" (method: Method) {
+  var whole = Trial { product: "Coat" }, without_slight = Trial { product: "Coat" }
+  for number in shot.frames.first..=shot.frames.last {
+    visible = sim.one_of([Sim.below(10), 9, 10, Sim.below(1001)])
+    found = Comparison { toward_gray: any_tally(visible), brightness: any_tally(visible) }
+    whole.add_frame(number, 1000, found)
+    if visible >= 10 { without_slight.add_frame(number, 1000, found) }
+  }
+
+  expect warnings(shot, [whole], method) == warnings(shot, [without_slight], method)
 }
 
 test "a warning names the main kinds of change" {
