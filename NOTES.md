@@ -21,7 +21,7 @@
 - A shot's change is the sum over all its products' pixels in all its frames, so a larger product counts for more. A pixel in two boxes of one product counts once, and one in two products' boxes counts for each.
 - If the methods tie, as in a shot with no products, the shot moves toward gray.
 - Brightness dims toward the darkest gray that the limits allow, and lifts toward the lightest.
-- A pixel changes visibly at 2 ΔE. A product gets a warning if 1% of its pixels do so in any one frame. The warning gives the first and last such frame, the largest share in one frame, and the mean change of those pixels.
+- A pixel changes visibly at 2 ΔE. A product gets a warning if 1% of its pixels do so in any one frame. The warning is about those frames alone. It gives the first and the last, the largest share in one frame, rounded down, and the mean change of the pixels that change visibly.
 - A warning says darker, lighter or less vivid if at least a third of the visibly changed pixels are.
 - With nothing to warn of, the warning list is an empty file.
 - The warning list is saved just before the corrected frames get their name. So a failure at the very end can leave new warnings beside old frames, but never new frames beside old warnings. What has gone down a pipe can't be taken back.

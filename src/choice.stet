@@ -3,12 +3,15 @@ import ./shots { FrameRange }
 import ./signal { Method }
 import ./tallies { Comparison, Tally }
 
-// What one method would do to one product, over the frames so far.
-pub data Effect {
-  total: Tally = Tally {},
-  noticed: FrameRange? = none,  // From the first to the last frame in which viewers would notice.
-  peak_percent: Int = 0,  // The largest share of its pixels that visibly changes in one frame.
+// All that a warning says, which is about the frames in which viewers would notice a change.
+pub data Notice {
+  frames: FrameRange,  // From the first such frame to the last.
+  tally: Tally,
+  peak_percent: Int,  // The largest share of the product that visibly changes in one frame.
 }
+
+// What one method would do to one product, over the frames so far. `change` counts every frame.
+pub data Effect { change: Int = 0, notice: Notice? = none }
 
 // A box holds some background too, so a small share of it can be a whole trim or pattern.
 const noticed_percent = 1
@@ -18,19 +21,30 @@ fn Effect.add_frame(edit self, number: Size, pixels: Int, tally: Tally) {
   require pixels > 0
 
   // A frame is noticed just when 1% of the product visibly changes in it, and is never forgotten.
+  // No other frame has a say in the warning.
   claim if 100 * tally.visible >= pixels {
-    @noticed is some(frames)
-      and frames.last == number
-      and frames.first == ((old @noticed)?.first else number)
+    @notice is some(notice)
+      and notice.frames.last == number
+      and notice.frames.first == ((old @notice)?.frames.first else number)
   } else {
-    @noticed == old @noticed
+    @notice == old @notice
   }
 
-  @total = @total.plus(tally)
+  @change += tally.change
   percent = 100 * tally.visible / pixels
-  @peak_percent = max(@peak_percent, percent)
-  if percent >= noticed_percent {
-    @noticed = FrameRange { first: @noticed?.first else number, last: number }
+  if percent < noticed_percent { return }
+
+  @notice = match @notice {
+    none => Notice {
+      frames: FrameRange { first: number, last: number },
+      tally,
+      peak_percent: percent,
+    }
+    some(before) => Notice {
+      frames: FrameRange { first: before.frames.first, last: number },
+      tally: before.tally.plus(tally),
+      peak_percent: max(before.peak_percent, percent),
+    }
   }
 }
 
@@ -59,14 +73,14 @@ pub fn Trial.add_frame(edit self, number: Size, pixels: Int, found: Comparison) 
 
 // How much a method changes all the products, in hundredths of a ΔE, added up over their pixels.
 pub fn total_change(trials: [Trial], method: Method) -> Int {
-  trials.sum(trial => trial.by(method).total.change)
+  trials.sum(trial => trial.by(method).change)
 }
 
 // A tie goes toward gray, which keeps the picture's shading.
 pub spec fn is_gentlest(method: Method, trials: [Trial]) -> Bool {
   (method is :brightness)
-    == (trials.sum(trial => trial.brightness.total.change)
-      < trials.sum(trial => trial.toward_gray.total.change))
+    == (trials.sum(trial => trial.brightness.change)
+      < trials.sum(trial => trial.toward_gray.change))
 }
 
 pub fn choose(trials: [Trial]) -> Method {

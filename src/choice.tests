@@ -20,16 +20,19 @@ test "a tie, or a shot with no products, goes toward gray" {
 
 test "a change is noticed in the frames where 1% of the product visibly changes" {
   var effect = Effect {}
-  effect.add_frame(3, 1000, Tally { visible: 9 })
-  expect effect.noticed is none
+  effect.add_frame(3, 1000, Tally { change: 5, visible: 9 })
+  expect effect.notice is none
 
-  effect.add_frame(4, 1000, Tally { visible: 10 })
+  effect.add_frame(4, 1000, Tally { change: 6, visible: 10 })
   effect.add_frame(5, 1000, Tally {})
   effect.add_frame(6, 10, Tally { visible: 4 })
   effect.add_frame(7, 1000, Tally {})
   expect effect == Effect {
-    total: Tally { visible: 23 },
-    noticed: FrameRange { first: 4, last: 6 },
-    peak_percent: 40,
+    change: 11,
+    notice: Notice {
+      frames: FrameRange { first: 4, last: 6 },
+      tally: Tally { change: 6, visible: 14 },
+      peak_percent: 40,
+    },
   }
 }

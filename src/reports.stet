@@ -9,12 +9,11 @@ import ./tallies { Tally }
 pub fn warnings(shot: Shot, trials: [Trial], method: Method) -> Text {
   var text = ""
   for trial in trials {
-    effect = trial.by(method)
-    noticed = effect.noticed else continue
-    change = mean(effect.total.visible_change, effect.total.visible)
-    text.add("{shot.name}, {frames_text(noticed)}: ")
-    text.add("{trial.product} looks {how_it_looks(effect.total)} on air than it really is ")
-    text.add("(up to {effect.peak_percent}% of its box, by {change} ΔE).\n")
+    notice = trial.by(method).notice else continue
+    change = mean(notice.tally.visible_change, notice.tally.visible)
+    text.add("{shot.name}, {frames_text(notice.frames)}: ")
+    text.add("{trial.product} looks {how_it_looks(notice.tally)} on air than it really is ")
+    text.add("(up to {notice.peak_percent}% of its box, by {change} ΔE).\n")
   }
 
   text
