@@ -323,6 +323,21 @@ test "a warning describes the frames that it's for" with scenarios {
   })
 }
 
+// Each has a G' below black. Lifting that makes the wine more vivid, and turns the blue purple.
+test "a color that mainly shifts isn't called less vivid" with scenarios {
+  (wine, blue) = (Pixel { luma: 64, blue: 128, red: 288 }, Pixel { luma: 68, blue: 504, red: 188 })
+  with_studio(() => {
+    write_file("in", to_bytes([[wine, blue]], :ten))
+    write_file("shots", "shot 0-0 A\nproduct Wine\nbox 0,0 1x1\nproduct Blue\nbox 1,0 1x1")
+    expect run_command(command).exit_code == 0
+    expect read_file("warnings")
+      == "A, frame 0: Wine looks lighter and a different shade on air than it really is "
+        + "(up to 100% of its box, by 6.20 ΔE).\n"
+        + "A, frame 0: Blue looks a different shade on air than it really is "
+        + "(up to 100% of its box, by 5.08 ΔE).\n"
+  })
+}
+
 // With pieces this small, only a few tiny frames are read at a time.
 test "they're the plain version's when tiny frames are read ahead" (depth: Depth) with scenarios {
   expect_plain_run(main_on_four_cores, Extent { width: 1 + Sim.below(3), height: 1 }, depth)
