@@ -38,6 +38,27 @@ test "a visible change is counted by its kind" {
   expect found[2].brightness is Tally { darker: 0, lighter: 1, .. }
 }
 
+fn seen(pixel: Pixel, depth: Depth) -> Look {
+  (r, g, b) = plain.to_rgb(pixel)
+  appearance.look_of(i32(r), i32(g), i32(b), depth)
+}
+
+test "a pixel only counts as darker, lighter or paler if much of its change is that way" (
+  depth: Depth,
+  method: Method,
+) {
+  limits = any_limits(depth)
+  for _ in 0..100 {
+    pixel = any_pixel(depth)
+    found = compared(plain.to_frame([pixel], depth), [Span { start: 0, end: 1 }], limits).by(method)
+    (was, now) = (seen(pixel, depth), seen(plain.fit(pixel, limits, method), depth))
+    much = 0.4 * F32(found.change) / F32(100 * appearance.hundredths)
+    if found.darker > 0 { expect was.lightness - now.lightness >= much }
+    if found.lighter > 0 { expect now.lightness - was.lightness >= much }
+    if found.paler > 0 { expect was.a.hypot(was.b) - now.a.hypot(now.b) >= much }
+  }
+}
+
 test "pixels within the limits add nothing" {
   frame = plain.to_frame(List.filled(20, Pixel { luma: 500, blue: 30, red: -40 }), :ten)
   expect compared(frame, [Span { start: 0, end: 20 }], strict) == Comparison {}
