@@ -22,7 +22,7 @@
 - If the methods tie, as in a shot with no products, the shot moves toward gray.
 - Brightness dims toward the darkest gray that the limits allow, and lifts toward the lightest.
 - A pixel changes visibly at 2 ΔE. A product gets a warning if 1% of its pixels do so in any one frame. The warning is about those frames alone. It gives the first and the last, the largest share in one frame, rounded down, and the mean change of the pixels that change visibly.
-- A warning says darker, lighter or less vivid if at least a third of the visibly changed pixels are.
+- A warning says darker, lighter, less vivid or a different shade if at least a third of those pixels are, and otherwise just different. A change of color is to a different shade unless it's mainly a loss of vividness.
 - With nothing to warn of, the warning list is an empty file.
 - The warning list is saved just before the corrected frames get their name. So a failure at the very end can leave new warnings beside old frames, but never new frames beside old warnings. What has gone down a pipe can't be taken back.
 - These are refused: limits that no pixel can meet, a 10-bit sample over 1023, a file that ends partway through a frame or changes during the run, an output that's also an input or the other output, frames that would go where standard error does, a product with no box or named twice in a shot, and a box outside its frame or its shot. Anything may share /dev/null.

@@ -95,3 +95,12 @@ pub inline fn main_changes(first: Look, second: Look) -> (Bool, Bool) {
   (in_lightness, in_color) = (lightness * lightness, a * a + b * b)
   (2.0 * in_lightness >= in_color, 2.0 * in_color >= in_lightness)
 }
+
+inline fn Look.vividness(self) -> F32 { (@a * @a + @b * @b).sqrt() }
+
+// Whether a loss of vividness makes up at least half of the squared difference in color. The rest
+// of that is a turn of the hue, as when a monitor couldn't show the part that was below black.
+pub inline fn is_paler(first: Look, second: Look) -> Bool {
+  (a, b, loss) = (first.a - second.a, first.b - second.b, first.vividness() - second.vividness())
+  2.0 * loss * loss.abs() >= a * a + b * b
+}

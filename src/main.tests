@@ -189,15 +189,37 @@ fn mean_text(hundredths: Int, pixels: Int) -> Text {
 }
 
 // Each column says whether at least a third of the visibly changed pixels are like that.
-table words_for(are_darker: Bool, are_lighter: Bool, are_paler: Bool) -> Str {
-  true  | false | false => "darker"
-  false | true  | false => "lighter"
-  false | false | true  => "less vivid"
-  true  | false | true  => "darker and less vivid"
-  false | true  | true  => "lighter and less vivid"
-  true  | true  | false => "partly darker, partly lighter"
-  true  | true  | true  => "partly darker, partly lighter and less vivid"
-  false | false | false => panic("a visible change is of some kind")
+table lightness_words(are_darker: Bool, are_lighter: Bool) -> Str {
+  true  | false => "darker"
+  false | true  => "lighter"
+  true  | true  => "partly darker, partly lighter"
+  false | false => ""
+}
+
+table color_words(are_paler: Bool, are_shifted: Bool) -> Str {
+  true  | false => "less vivid"
+  false | true  => "a different shade"
+  true  | true  => "less vivid and a different shade"
+  false | false => ""
+}
+
+fn words_for(tallies: [Tally]) -> Text {
+  visible = tallies.sum(tally => tally.visible)
+  lightness = lightness_words(
+    3 * tallies.sum(tally => tally.darker) >= visible,
+    3 * tallies.sum(tally => tally.lighter) >= visible,
+  )
+
+  color = color_words(
+    3 * tallies.sum(tally => tally.paler) >= visible,
+    3 * tallies.sum(tally => tally.shifted) >= visible,
+  )
+
+  match (lightness, color) {
+    ("", "") => "different"
+    ("", _) | (_, "") => "{lightness}{color}"
+    else => "{lightness} and {color}"
+  }
 }
 
 // Returns the product's warning, if it should have one.
@@ -213,14 +235,8 @@ fn Model.warning(self, shot: Shot, product: Product, method: Method) -> Text? {
 
   when = frames_text(try noticed.first(), try noticed.last())
   visible = tallies.sum(tally => tally.visible)
-  words = words_for(
-    3 * tallies.sum(tally => tally.darker) >= visible,
-    3 * tallies.sum(tally => tally.lighter) >= visible,
-    3 * tallies.sum(tally => tally.paler) >= visible,
-  )
-
   size = mean_text(tallies.sum(tally => tally.visible_change), visible)
-  "{shot.name}, {when}: {product.name} looks {words} on air than it really is "
+  "{shot.name}, {when}: {product.name} looks {words_for(tallies)} on air than it really is "
     + "(up to {share}% of its box, by {size} ΔE).\n"
 }
 

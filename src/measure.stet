@@ -69,13 +69,15 @@ inline fn tally(before: Looks, after: Looks) -> Tally {
   in_color = masks.bitmask_x32(k => appearance.main_changes(before.lane(k), after.lane(k)).1)
   darker = masks.bitmask_x32(k => after.lightness[k] < before.lightness[k])
   lighter = masks.bitmask_x32(k => after.lightness[k] > before.lightness[k])
+  paler = masks.bitmask_x32(k => appearance.is_paler(before.lane(k), after.lane(k)))
   Tally {
     change,
     visible_change,
     visible: visible.count_ones(),
     darker: (visible & in_lightness & darker).count_ones(),
     lighter: (visible & in_lightness & lighter).count_ones(),
-    paler: (visible & in_color).count_ones(),
+    paler: (visible & in_color & paler).count_ones(),
+    shifted: (visible & in_color & ~paler).count_ones(),
   }
 }
 

@@ -43,7 +43,7 @@ fn seen(pixel: Pixel, depth: Depth) -> Look {
   appearance.look_of(i32(r), i32(g), i32(b), depth)
 }
 
-test "a pixel only counts as darker, lighter or paler if much of its change is that way" (
+test "a visible change has a kind, and much of the change is that way" (
   depth: Depth,
   method: Method,
 ) {
@@ -56,6 +56,8 @@ test "a pixel only counts as darker, lighter or paler if much of its change is t
     if found.darker > 0 { expect was.lightness - now.lightness >= much }
     if found.lighter > 0 { expect now.lightness - was.lightness >= much }
     if found.paler > 0 { expect was.a.hypot(was.b) - now.a.hypot(now.b) >= much }
+    if found.shifted > 0 { expect (was.a - now.a).hypot(was.b - now.b) >= much }
+    expect found.darker + found.lighter + found.paler + found.shifted >= found.visible
   }
 }
 

@@ -230,7 +230,8 @@ pub fn tally(pixels: [Pixel], limits: Limits, method: Method) -> Tally {
     (in_lightness, in_color) = appearance.main_changes(was, now)
     if in_lightness and now.lightness < was.lightness { total.darker += 1 }
     if in_lightness and now.lightness > was.lightness { total.lighter += 1 }
-    if in_color { total.paler += 1 }
+    if in_color and appearance.is_paler(was, now) { total.paler += 1 }
+    if in_color and not appearance.is_paler(was, now) { total.shifted += 1 }
   }
 
   total

@@ -19,15 +19,20 @@ pub fn warnings(shot: Shot, trials: [Trial], method: Method) -> Text {
   text
 }
 
-// Names each kind of change that at least a third of the visibly changed pixels have. Every
-// such pixel has one of the three kinds, so there's always a word.
+// Names each kind of change that at least a third of the visibly changed pixels have.
 fn how_it_looks(tally: Tally) -> Text {
-  kinds = [("darker", tally.darker), ("lighter", tally.lighter), ("less vivid", tally.paler)]
+  kinds = [
+    ("darker", tally.darker),
+    ("lighter", tally.lighter),
+    ("less vivid", tally.paler),
+    ("a different shade", tally.shifted),
+  ]
   var words = List<Str>()
   for (word, pixels) in kinds {
     if 3 * pixels >= tally.visible { words.push(word) }
   }
 
+  if words.is_empty() { return "different" }
   words.join(" and ").replace("darker and lighter", "partly darker, partly lighter")
 }
 

@@ -33,6 +33,7 @@ fn any_tally(visible: Int) -> Tally {
     Tally { ..tally, darker: visible },
     Tally { ..tally, lighter: visible },
     Tally { ..tally, paler: visible },
+    Tally { ..tally, shifted: visible },
   ])
 }
 
@@ -54,6 +55,10 @@ test "a warning names the main kinds of change" {
   expect how_it_looks(Tally { visible: 9, lighter: 9 }) == "lighter"
   expect how_it_looks(Tally { visible: 2, darker: 1, lighter: 1 })
     == "partly darker, partly lighter"
+  expect how_it_looks(Tally { visible: 3, paler: 2, shifted: 1 })
+    == "less vivid and a different shade"
+  expect how_it_looks(Tally { visible: 4, darker: 1, lighter: 1, paler: 1, shifted: 1 })
+    == "different"
 }
 
 test "the summary gives each method's mean change" {

@@ -2,7 +2,7 @@
 import ./signal { Method }
 
 // `visible` counts the pixels that change visibly. Each of those also counts as darker or lighter,
-// as paler, or as both.
+// as paler or shifted to another shade, or as one of each.
 pub data Tally {
   change: Int = 0,
   visible_change: Int = 0,
@@ -10,6 +10,7 @@ pub data Tally {
   darker: Int = 0,
   lighter: Int = 0,
   paler: Int = 0,
+  shifted: Int = 0,
 }
 
 pub inline fn Tally.plus(self, other: Tally) -> Tally {
@@ -20,6 +21,7 @@ pub inline fn Tally.plus(self, other: Tally) -> Tally {
     darker: @darker + other.darker,
     lighter: @lighter + other.lighter,
     paler: @paler + other.paler,
+    shifted: @shifted + other.shifted,
   }
 }
 
