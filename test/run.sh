@@ -72,5 +72,16 @@ test ! -e today.txt
 # This is how a shell names the pipe for `>(command)`.
 legalize frames.yuv --out /dev/fd/3 --warnings warnings.txt 3>&1 2> err | cmp expected.yuv -
 
+# A run that's told to stop leaves none of its frames behind. These 6 GB take no room on the disk.
+dd of=long.yuv bs=1 seek=6000000000 count=0 2> /dev/null
+echo 'shot 0-1999 Wall' > long.txt
+mkdir stopped
+"$PROGRAM" long.yuv --size 1000x1000 --bits 8 --luma 16-235 --rgb 16-235 --shots long.txt \
+  --out stopped/legal.yuv --warnings stopped/warnings.txt &
+while [ -z "$(ls -A stopped)" ]; do sleep 0.05; done
+kill $!
+expect_exit 143 wait $!
+rmdir stopped
+
 expect_exit 0 "$PROGRAM" --help
 expect_text out usage
