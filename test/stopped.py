@@ -1,0 +1,84 @@
+#!/usr/bin/env python3
+"""Stops the built program, $PROGRAM, in each way that it can notice, at each stage of a run.
+
+It has to end by that signal, and leave the outputs' folder just as it was.
+"""
+import os
+import signal
+import subprocess
+import time
+from itertools import product
+from pathlib import Path
+from signal import SIGHUP, SIGINT, SIGPIPE, SIGTERM
+
+OUTPUTS = Path("outputs")
+BEFORE = {"legal.yuv": b"yesterday's frames", "warnings.txt": b"yesterday's warnings"}
+PRODUCT = "product Coat\nbox 0,0 1000x1000\n"
+
+
+def start(frames, products, cores=4, warnings="outputs/warnings.txt", ignored=None, **streams):
+    """The frames are all zeros, which are outside the limits and take no room on the disk."""
+    OUTPUTS.mkdir(exist_ok=True)
+    for name, data in BEFORE.items():
+        (OUTPUTS / name).write_bytes(data)
+    with open("frames.yuv", "wb") as file:
+        file.truncate(3_000_000 * frames)
+    Path("shots.txt").write_text(f"shot 0-{frames - 1} Wall\n{products}")
+
+    def set_signals():
+        for kind in SIGINT, SIGTERM, SIGHUP:
+            signal.signal(kind, signal.SIG_IGN if kind == ignored else signal.SIG_DFL)
+
+    options = "frames.yuv --size 1000x1000 --bits 8 --luma 16-235 --rgb 16-235 --shots shots.txt"
+    return subprocess.Popen(
+        [os.environ["PROGRAM"], *f"{options} --out outputs/legal.yuv --warnings {warnings}".split()],
+        env=os.environ | {"STET_CORES": str(cores)},
+        preexec_fn=set_signals,
+        **streams,
+    )
+
+
+def wait_for_new_file(command, size):
+    while not any(f.name not in BEFORE and f.stat().st_size >= size for f in OUTPUTS.iterdir()):
+        assert command.poll() is None, "it ended too soon"
+        time.sleep(0.005)
+
+
+def expect_end(command, code):
+    try:
+        assert command.wait(60) == code, (command.returncode, code)
+    finally:
+        command.kill()
+    assert sorted(os.listdir(OUTPUTS)) == sorted(BEFORE), os.listdir(OUTPUTS)
+
+
+def outputs():
+    return {name: (OUTPUTS / name).read_bytes() for name in BEFORE}
+
+
+def closed_pipe():
+    reader, writer = os.pipe()
+    os.close(reader)
+    return writer
+
+
+# With a product it's still measuring, which would take minutes, and with none it's soon writing.
+for kind, cores, (frames, products, written) in product(
+    (SIGINT, SIGTERM, SIGHUP), (1, 4), ((100_000, PRODUCT, 0), (2000, "", 1))
+):
+    command = start(frames, products, cores)
+    wait_for_new_file(command, written)
+    command.send_signal(kind)
+    expect_end(command, -kind)
+    assert outputs() == BEFORE
+
+# Whoever was to read the warnings has gone.
+expect_end(start(1, PRODUCT, warnings="/dev/stdout", stdout=closed_pipe()), -SIGPIPE)
+assert outputs() == BEFORE
+
+# These aren't reasons to stop: nobody reads the summaries, or it's under nohup.
+expect_end(start(1, PRODUCT, stderr=closed_pipe()), 0)
+command = start(50, PRODUCT, cores=1, ignored=SIGHUP)
+wait_for_new_file(command, 0)
+command.send_signal(SIGHUP)
+expect_end(command, 0)
