@@ -25,6 +25,7 @@
 - A warning says darker, lighter, less vivid or a different shade if at least a third of those pixels are, and otherwise just different. A change of color is to a different shade unless it's mainly a loss of vividness.
 - With nothing to warn of, the warning list is an empty file.
 - The warning list is saved just before the corrected frames get their name. So a failure at the very end can leave new warnings beside old frames, but never new frames beside old warnings. What has gone down a pipe can't be taken back.
+- Ctrl-C, SIGTERM or SIGHUP removes the unfinished frames. After SIGKILL or a power loss they stay in a hidden file beside the output, until the next run that saves to that name. So they do if the run is waiting for a reader of the warnings' pipe, when the signal takes 5 seconds to end it.
 - These are refused: limits that no pixel can meet, a 10-bit sample over 1023, a file that ends partway through a frame or changes during the run, an output that's also an input or the other output, frames that would go where standard error does, a product with no box or named twice in a shot, and a box outside its frame or its shot. Anything may share /dev/null.
 - A change to the frames during a run stops it if it shows in the file's size or modification time, or if it's to pixels that have been corrected and haven't gone out yet. Any other change, as through a memory map to a frame that's still to come, is corrected like the rest. That shot's method and warnings may then be for the pixels as they were.
 - A sample over 1023 stops the run before its frame, or before its whole shot if it's in a box. The run stops at the same place on any number of cores.

@@ -3,6 +3,7 @@ import cli
 import cores
 import file_details
 import io
+import sockets
 import system
 import ./clips { BadClip, Clip, PieceSize }
 import ./frames { Extent }
@@ -77,12 +78,27 @@ fn check_outputs(options: Options) {
   }
 }
 
+// Whether an output is a pipe or a device, which is written as it goes and not saved as a file.
+fn is_stream(output: Path) -> Bool {
+  io.stat(output)?.kind is some(:pipe | :socket | :char_device)
+}
+
 fn run(options: Options, piece_pixels: PieceSize, core_count: Int) {
   limits = limits_of(options)
   check_outputs(options)
   clip = Clip.open(options.frames.path(), options.size, limits, piece_pixels)
   list = shots.parse(io.read_text(options.shots.path()), options.size, clip.frame_count)
-  pipeline.run(clip, list, options.out.path(), options.warnings.path(), core_count)
+  (out, warnings) = (options.out.path(), options.warnings.path())
+
+  // A stream leaves nothing to remove, and a write that's waiting for its reader misses a signal.
+  if is_stream(out) { return pipeline.run(clip, list, out, warnings, core_count) }
+
+  // A signal makes the run fail, which removes its unfinished file.
+  _ = sockets.until_signal(
+    [:int, :term, :hup],
+    5s,
+    () => pipeline.run(clip, list, out, warnings, core_count),
+  )
 }
 
 fn report_invalid(file: cli.File, message: Str) -> u8 {
@@ -96,6 +112,7 @@ fn legalize(piece_pixels: PieceSize, core_count: Int) -> u8 {
       BadList(e) => report_invalid(options.shots, "{e}")
       BadClip(e) => report_invalid(options.frames, "{e}")
       cli.Error(e) => cli.report(e)
+      pipeline.Stopped(_) => 3  // The signal ends the program in place of this.
       io.Error(e) => io.report(3, "legalize: {e}")
     }
   }

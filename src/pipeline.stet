@@ -89,6 +89,9 @@ fn help(clip: Clip, shots: [Shot]) {
   }
 }
 
+// The run was canceled, as by Ctrl-C.
+pub data Stopped {}
+
 type Step<T> = ready(Outcome<T>) | job(Job)
 
 // Does jobs until `ask` has an answer.
@@ -108,7 +111,7 @@ fn work_until<T: Owned>(
       :ok(:ready(:ok(answer))) => return answer
       :ok(:ready(:failed(:bad_clip(e)))) => fail e
       :ok(:ready(:failed(:unreadable(e)))) => fail e
-      else => panic("nothing cancels the writer")
+      else => fail Stopped {}
     }
   }
 }

@@ -78,7 +78,7 @@ echo 'shot 0-1999 Wall' > long.txt
 mkdir stopped
 "$PROGRAM" long.yuv --size 1000x1000 --bits 8 --luma 16-235 --rgb 16-235 --shots long.txt \
   --out stopped/legal.yuv --warnings stopped/warnings.txt &
-while [ -z "$(ls -A stopped)" ]; do sleep 0.05; done
+while kill -0 $! && [ -z "$(ls -A stopped)" ]; do sleep 0.05; done
 kill $!
 expect_exit 143 wait $!
 rmdir stopped

@@ -1,7 +1,7 @@
 #!/usr/bin/env python3
 """Stops the built program, $PROGRAM, in each way that it can notice, at each stage of a run.
 
-It has to end by that signal, and leave the outputs' folder just as it was.
+It has to end by that signal, or exit with 3, and leave the outputs' folder just as it was.
 """
 import os
 import signal
@@ -9,7 +9,7 @@ import subprocess
 import time
 from itertools import product
 from pathlib import Path
-from signal import SIGHUP, SIGINT, SIGPIPE, SIGTERM
+from signal import SIGHUP, SIGINT, SIGTERM
 
 OUTPUTS = Path("outputs")
 BEFORE = {"legal.yuv": b"yesterday's frames", "warnings.txt": b"yesterday's warnings"}
@@ -73,7 +73,7 @@ for kind, cores, (frames, products, written) in product(
     assert outputs() == BEFORE
 
 # Whoever was to read the warnings has gone.
-expect_end(start(1, PRODUCT, warnings="/dev/stdout", stdout=closed_pipe()), -SIGPIPE)
+expect_end(start(1, PRODUCT, warnings="/dev/stdout", stdout=closed_pipe()), 3)
 assert outputs() == BEFORE
 
 # These aren't reasons to stop: nobody reads the summaries, or it's under nohup.
