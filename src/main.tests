@@ -453,6 +453,14 @@ test "if the warnings can't be saved, the old frames stay" with scenarios {
   })
 }
 
+test "no frame goes down a pipe if there's no folder for the warnings" with scenarios {
+  with_studio(() => {
+    result =
+      run_command(command.replace("out --warnings warnings", "/dev/stdout --warnings gone/list"))
+    expect (result.exit_code, result.stdout.size) == (3, 0)
+  })
+}
+
 // The first pass reads frame 0's bad sample without looking at it, and it's just past frame 1's
 // box.
 test "a bad sample is blamed on its own frame" with scenarios {
