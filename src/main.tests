@@ -1,8 +1,8 @@
 // These tests run the real main on a simulated machine.
 import sim
 import server/scenarios {
-  CommandResult, check_all_or_nothing, power_loss, read_file, read_file_bytes, run_command,
-  write_file,
+  CommandResult, check_all_or_nothing, main_host, power_loss, read_file, read_file_bytes,
+  run_command, write_file,
 }
 import ./plain
 import ./samples { any_boxes, any_limits, any_pixel, red_coat, strict }
@@ -458,6 +458,19 @@ test "no frame goes down a pipe if there's no folder for the warnings" with scen
     result =
       run_command(command.replace("out --warnings warnings", "/dev/stdout --warnings gone/list"))
     expect (result.exit_code, result.stdout.size) == (3, 0)
+  })
+}
+
+test "an output that can't be saved is found before any shot is corrected" with scenarios {
+  with_studio(() => {
+    write_file("folder/file", "")
+    write_file("locked/file", "")
+    main_host().edit_disk(disk => { disk.denied = ["locked", "locked/file"] })
+    bad = each("gone/file", "folder", "folder/file/below", "locked/file")
+    outputs = each("--out {bad} --warnings warnings", "--out out --warnings {bad}")
+    result = run_command(command.replace("--out out --warnings warnings", outputs))
+    expect (result.exit_code, result.stderr.lines().size) == (3, 1)
+    expect result.stderr.contains(bad)
   })
 }
 
