@@ -83,12 +83,21 @@ fn is_stream(output: Path) -> Bool {
   io.stat(output)?.kind is some(:pipe | :socket | :char_device)
 }
 
+data Abandoned {}
+
+// Begins a save and abandons it. A stream isn't tried, since its reader would take that as its end.
+fn check_can_save(output: Path) {
+  if is_stream(output) { return }
+  io.save_or_print(output, _ => fail Abandoned {}) catch Abandoned(_) {}
+}
+
 fn run(options: Options, piece_pixels: PieceSize, core_count: Int) {
   limits = limits_of(options)
   check_outputs(options)
   clip = Clip.open(options.frames.path(), options.size, limits, piece_pixels)
   list = shots.parse(io.read_text(options.shots.path()), options.size, clip.frame_count)
   (out, warnings) = (options.out.path(), options.warnings.path())
+  check_can_save(warnings)  // They aren't saved until the last frame has gone out.
 
   // A stream leaves nothing to remove, and a write that's waiting for its reader misses a signal.
   if is_stream(out) { return pipeline.run(clip, list, out, warnings, core_count) }
