@@ -28,6 +28,11 @@ test "a list is read with its shots, products and boxes" {
   ]
 }
 
+test "a product isn't lost in a list whose lines end in CR" {
+  list = parse("shot 0-9 A\rproduct Coat\rbox 0,0 1x1\r", extent, 10)
+  expect (list[0].name, list[0].products.size) == ("A", 1)
+}
+
 // Expects the last of the lines, which are separated by semicolons, to be refused.
 fn expect_problem(lines: Str, problem: Problem) {
   expect parse(lines.replace("; ", "\n"), extent, 10) fails BadList.bad_line(
