@@ -33,6 +33,16 @@ test "a product isn't lost in a list whose lines end in CR" {
   expect (list[0].name, list[0].products.size) == ("A", 1)
 }
 
+// These are all that Unicode counts as ending a line.
+const breaks: List<Text> = ["\n", "\r\n", "\r", "\u{b}", "\u{c}", "\u{85}", "\u{2028}", "\u{2029}"]
+
+test "a list means the same whatever ends its lines" {
+  end = each(breaks)
+  text = example.replace("\n", end)
+  expect parse(text, extent, 10) == parse(example, extent, 10)
+  expect parse("{text}{end}?", extent, 10) fails BadList.bad_line(8, :unknown_line)
+}
+
 // Expects the last of the lines, which are separated by semicolons, to be refused.
 fn expect_problem(lines: Str, problem: Problem) {
   expect parse(lines.replace("; ", "\n"), extent, 10) fails BadList.bad_line(
