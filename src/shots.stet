@@ -62,8 +62,9 @@ pub fn parse(text: Str, extent: Extent, frame_count: Size) -> List<Shot> fails B
   // Every frame is in exactly one shot.
   claim if succeeds { covers(result, frame_count) }
 
+  plain_text = with_plain_breaks(text.trim_prefix("\u{feff}"))
   var shots = List<Shot>()
-  for index, line in text.trim_prefix("\u{feff}").lines() {
+  for index, line in plain_text.lines() {
     invariant covers(shots, end_of(shots))
 
     add_line(edit shots, line.words().list(), extent, frame_count) catch problem {
@@ -79,6 +80,16 @@ pub fn parse(text: Str, extent: Extent, frame_count: Size) -> List<Shot> fails B
   }
 
   shots
+}
+
+// A name or a comment runs to the end of its line, so a missed break would hide the lines after it.
+fn with_plain_breaks(text: Str) -> Text {
+  var plain = text.replace("\r\n", "\n")
+  for other in ["\r", "\u{b}", "\u{c}", "\u{85}", "\u{2028}", "\u{2029}"] {
+    plain = plain.replace(other, "\n")
+  }
+
+  plain
 }
 
 fn add_line(edit shots: List<Shot>, words: [Str], extent: Extent, frame_count: Size) {
