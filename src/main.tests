@@ -119,6 +119,13 @@ test "frames or a shot list that don't make sense exit with 1" with scenarios {
   })
 }
 
+test "a shot list that isn't UTF-8 can be read, and so exits with 1" with scenarios {
+  with_studio(() => {
+    write_file("shots", concat(["shot 0-2 Cr", [0xe8], "me"]))
+    expect_refusal(command, 1, "legalize: shots: it isn't UTF-8 text\n")
+  })
+}
+
 test "a file that can't be read or written exits with 3" with scenarios {
   with_studio(() => {
     expect_refusal(command.replace("in --shots", "gone --shots"), 3, "no such file or folder")
