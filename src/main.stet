@@ -95,7 +95,8 @@ fn run(options: Options, piece_pixels: PieceSize, core_count: Int) {
   limits = limits_of(options)
   check_outputs(options)
   clip = Clip.open(options.frames.path(), options.size, limits, piece_pixels)
-  list = shots.parse(io.read_text(options.shots.path()), options.size, clip.frame_count)
+  text = io.read(options.shots.path()).into_text() else fail BadList.not_utf8
+  list = shots.parse(text, options.size, clip.frame_count)
   (out, warnings) = (options.out.path(), options.warnings.path())
   check_can_save(warnings)  // They aren't saved until the last frame has gone out.
 

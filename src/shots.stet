@@ -31,6 +31,7 @@ pub table Problem   | message: Str {
 }
 
 pub type BadList =
+  | not_utf8
   | bad_line(line_number: Int, Problem)
   | no_box(shot: Text, product: Text)
   | frames_left_over(first: Int)
@@ -38,6 +39,7 @@ pub type BadList =
 BadList is Shown {
   fn text(self) -> Text {
     match self {
+      :not_utf8 => "it isn't UTF-8 text"
       :bad_line(line_number, problem) => "line {line_number}: {problem.message}"
       :no_box(shot, product) => "the product \"{product}\" has no box in the shot \"{shot}\""
       :frames_left_over(first) => "the frames from {first} on aren't in any shot"
