@@ -1,0 +1,32 @@
+#!/usr/bin/env python3
+"""Runs the built program, $PROGRAM, on long shot lists, which each take it about a second.
+
+Work that grew with the square of a list's length would take minutes.
+"""
+import os
+import subprocess
+from pathlib import Path
+
+FRAMES = 400_000
+ONE_SHOT = [f"shot 0-{FRAMES - 1} A", "product B"]
+
+
+def box(first, last):
+    return f"box 0,0 1x1 {first}-{min(last, FRAMES - 1)}"
+
+
+LISTS = {
+    "a box for each frame": ONE_SHOT + [box(n, n) for n in range(FRAMES)],
+}
+
+Path("frames.yuv").write_bytes(bytes([100, 98, 230]) * FRAMES)
+options = "frames.yuv --size 1x1 --bits 8 --luma 16-235 --rgb 16-235 --shots shots.txt"
+command = [os.environ["PROGRAM"], *f"{options} --out legal.yuv --warnings warnings.txt".split()]
+for name, lines in LISTS.items():
+    Path("shots.txt").write_text("\n".join(lines))
+    before = os.times().children_user
+    subprocess.run(command, check=True, stderr=subprocess.DEVNULL)
+    seconds = os.times().children_user - before
+    assert seconds < 20, f"{name} took {seconds:.0f} s"
+    assert Path("legal.yuv").read_bytes() == bytes([100, 102, 216]) * FRAMES, name
+    assert f"{FRAMES - 1}: B looks darker" in Path("warnings.txt").read_text("utf-8"), name
