@@ -25,6 +25,25 @@ test "boxes that overlap are merged, and only count in their own frames" {
   expect spans_of(boxes_in(coat, each(2, 5)), 10, frame) == []
 }
 
+test "a frame gets each of its own boxes once, wherever they begin and end" (start: u32) {
+  first = sim.one_of([0, 250, (1 << 32) - 9, Int(start)])
+  shot = FrameRange { first, last: first + Sim.below(40) }
+  var boxes = List<Area>()
+  for _ in 0..5 {
+    boxes.append(any_boxes(Extent { width: 9, height: 9 }, shot))
+  }
+
+  coat = Product { name: "Coat", boxes }
+  for number in shot.first..=shot.last {
+    found = boxes_in(coat, number)
+    own = boxes.filter(box => box.frames.first <= number <= box.frames.last)
+    expect found.size == own.size
+    for box in own {
+      expect found.count(other => other == box) == own.count(other => other == box)
+    }
+  }
+}
+
 test "the spans hold just the pixels that the plain version finds, however the frame is cut" (
   width: u8,
   height: u8,

@@ -17,6 +17,10 @@ def box(first, last):
 
 LISTS = {
     "a box for each frame": ONE_SHOT + [box(n, n) for n in range(FRAMES)],
+    "those in reverse": ONE_SHOT + [box(n, n) for n in reversed(range(FRAMES))],
+    "those after a box that stays": ONE_SHOT + ["box 0,0 1x1"] + [box(n, n) for n in range(FRAMES)],
+    "boxes that overlap in time": ONE_SHOT + [box(n, n + n % 13) for n in range(FRAMES)],
+    "a shot for each frame": [f"shot {n}-{n} A\nproduct B\n{box(n, n)}" for n in range(FRAMES)],
 }
 
 Path("frames.yuv").write_bytes(bytes([100, 98, 230]) * FRAMES)
