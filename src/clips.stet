@@ -5,7 +5,7 @@ import ./frames { Extent, Plane, Planes }
 import ./groups { group_pixels }
 import ./measure
 import ./pieces { PiecePatch }
-import ./regions { Span, boxes_in, spans_of }
+import ./regions { Span, spans_of }
 import ./shots { Product }
 import ./signal { Limits, Method }
 import ./suspects { Suspects }
@@ -149,7 +149,7 @@ pub fn Clip.try_methods(
   products: [Product],
   edit scratch: Scratch,
 ) -> List<Finding> {
-  boxes = products.map(product => boxes_in(product, band.frame))
+  boxes = products.map(product => product.boxes_in(band.frame))
   var findings = products.map(_ => Finding {})
   for index in 0..@piece_count(band) {
     piece = @piece_of(band, index)

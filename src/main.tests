@@ -145,8 +145,7 @@ fn any_shots(extent: Extent) -> List<Shot> {
   var list = List<Shot>(), first: Size = 0
   for number in 0..1 + Sim.below(3) {
     range = FrameRange { first, last: first + Sim.below(3) }
-    products =
-      List.filled_by(Sim.below(3), i => Product { name: "P{i}", boxes: any_boxes(extent, range) })
+    products = List.filled_by(Sim.below(3), i => Product("P{i}", any_boxes(extent, range)))
     list.push(Shot { name: "S{number}", frames: range, products })
     first = range.last + 1
   }

@@ -1,14 +1,10 @@
 // The pixels that a product covers in one frame.
-import ./shots { Area, Product }
+import ./shots { Area }
 
 // Pixels that follow one another in a plane. `end` isn't included.
 pub data Span { start: Int, end: Int }
 
 pub fn Span.size(self) -> Size { @end - @start }
-
-pub fn boxes_in(product: Product, frame_number: Int) -> List<Area> {
-  product.boxes.filter(box => box.frames.first <= frame_number <= box.frames.last)
-}
 
 // Returns the boxes' pixels in one part of a frame, counted from the start of that part. They're in
 // order, and come once each however the boxes overlap.

@@ -13,8 +13,45 @@ pub data FrameRange { first: Size, last: Size } where first <= last
 pub spec fn FrameRange.has(self, frame: Int) -> Bool { @first <= frame <= @last }
 
 pub data Area { left: Size, top: Size, extent: Extent, frames: FrameRange }
-pub data Product { name: Text, boxes: List<Area> = [] }
 pub data Shot { name: Text, frames: FrameRange, products: List<Product> = [] }
+
+// The 2^bits frames whose numbers are `prefix`, once that many low bits are dropped.
+data Stretch { bits: Int, prefix: Int }
+
+// A tracked product has boxes by the thousand, so each is filed under the shortest stretch that
+// holds its frames. A stretch's boxes all cross its middle, so it has no more than one frame does.
+pub type Product {
+  pub readonly name: Text,
+  pub readonly boxes: List<Area> = [],
+  filed: Map<Stretch, List<Size>> = Map(),
+  bits_in_use: List<Int> = [],
+}
+
+pub fn Product.new(take name: Text, boxes: [Area] = []) -> Product {
+  var product = Product { name }
+  for box in boxes { product.add_box(box) }
+  product
+}
+
+fn Product.add_box(edit self, box: Area) {
+  bits = (u64(box.frames.first) ^ u64(box.frames.last)).bit_width()
+  @filed.get_or_insert(Stretch { bits, prefix: box.frames.first >> bits }, []).push(@boxes.size)
+  _ = @bits_in_use.push_unique(bits)
+  @boxes.push(box)
+}
+
+pub fn Product.boxes_in(self, frame: Size) -> List<Area> {
+  var found = List<Area>()
+  for bits in @bits_in_use {
+    positions = @filed.get(Stretch { bits, prefix: frame >> bits }) else continue
+    for at in positions {
+      box = @boxes[at]
+      if box.frames.first <= frame <= box.frames.last { found.push(box) }
+    }
+  }
+
+  found
+}
 
 pub table Problem   | message: Str {
   unknown_line      | "expected a line that begins with shot, product or box"
@@ -114,7 +151,7 @@ fn add_line(edit shots: List<Shot>, words: [Str], extent: Extent, frame_count: S
       box = parse_box(words[1..], shot.frames) else fail Problem.bad_box
       check_box(box, extent, shot.frames)
       edit product = shot.products.last() else fail Problem.no_product
-      product.boxes.push(box)
+      product.add_box(box)
     }
     else => if not keyword.starts_with("#") { fail Problem.unknown_line }
   }
@@ -123,7 +160,7 @@ fn add_line(edit shots: List<Shot>, words: [Str], extent: Extent, frame_count: S
 fn add_product(edit products: List<Product>, take name: Text) {
   if name.is_empty() { fail Problem.bad_product }
   if products.any(product => product.name == name) { fail Problem.repeated_product }
-  products.push(Product { name })
+  products.push(Product(name))
 }
 
 fn check_box(box: Area, extent: Extent, shot_frames: FrameRange) {

@@ -13,13 +13,10 @@ const example = """
 test "a list is read with its shots, products and boxes" {
   whole_shot = FrameRange { first: 0, last: 5 }
   briefly = FrameRange { first: 2, last: 3 }
-  coat = Product {
-    name: "Red wool coat",
-    boxes: [
-      Area { left: 10, top: 20, extent: Extent { width: 90, height: 30 }, frames: whole_shot },
-      Area { left: 0, top: 0, extent: Extent { width: 1, height: 1 }, frames: briefly },
-    ],
-  }
+  coat = Product("Red wool coat", [
+    Area { left: 10, top: 20, extent: Extent { width: 90, height: 30 }, frames: whole_shot },
+    Area { left: 0, top: 0, extent: Extent { width: 1, height: 1 }, frames: briefly },
+  ])
 
   from_windows = "\u{feff}" + example.replace("\n", "\r\n")
   expect parse(each(example, from_windows), extent, 10) == [
