@@ -70,7 +70,7 @@ src/plain.stet is a slow, exact version of the pixel work. For every pixel and a
 **Each frame gets its own shot's method and its own patches:**
 - An accepted shot list has every frame in exactly one shot.
 - A shot gets one method, once its last frame has been added up, and it's the one with the smaller measured change.
-- Each band of a frame is given out to be patched by its own shot's method, and its patch covers every piece of it.
+- Each band of a frame is given out to be patched by its own shot's method, and its patch covers every piece of it. Every pixel of the frame is in one of those pieces.
 - The schedule hands over the frames' patches in order, each with its own frame and band.
 - The writer takes each frame once and in order, and a run that succeeds has taken them all.
 

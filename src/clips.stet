@@ -81,6 +81,17 @@ fn Clip.piece_of(self, band: Band, index: Size) -> Span {
   Span { start, end: min(start + @piece_pixels, whole.end) }
 }
 
+// Every pixel of a frame is in a piece of one of its bands, so patching them all misses none.
+claim every clip: Clip, frame: Size, pixel: Size {
+  if pixel < clip.frame_pixels() {
+    band = Band { frame, index: pixel / clip.band_pixels() }
+    index = pixel % clip.band_pixels() / clip.piece_pixels
+    band.index < clip.frame_bands()
+      and index < clip.piece_count(band)
+      and clip.piece_of(band, index).start <= pixel < clip.piece_of(band, index).end
+  }
+}
+
 // Returns the size of a buffer for one plane of up to that many of a frame's pixels.
 fn Clip.buffer_bytes(self, pixels: Size) -> Size {
   min(pixels, @frame_pixels()).round_up(group_pixels) * @limits.depth.sample_bytes
