@@ -4,7 +4,9 @@
 - **Which limits?** SPEC.md doesn't say. They are a range for luma and a range for each of R', G' and B', as in EBU R 103, for BT.709 video. There is no limit on an analog composite signal.
 - **Are 4:2:2 frames needed?** Only 4:4:4 is taken. In 4:2:2 two pixels share their chroma, so one that is outside the limits can't move toward gray while its neighbor is left exactly as it was. Subsampling the corrected frames later can put pixels at sharp edges outside the limits again.
 - **What is a change of brightness?** It dims the whole color toward black, as less light would, or lifts it toward white if part of it is below the limits. Moving the luma alone was tried, and made a fabric's highlights darker than its folds.
-- **What if a pixel's luma is outside the limits in a shot that moves toward gray?** No gray of that luma fits, and the limits come first, so its luma moves to the nearest level that a gray may have. The shot still has one method, which is the same rule for all its pixels.
+- **What if a pixel's luma is outside the limits in a shot that moves toward gray?** No gray of that luma fits, and the limits come first, so its luma moves to the nearest level that a gray may have. The shot still has one method, which is the same rule for all its pixels. If that level is also the limit of R', G' and B', no color is left: at 8 bits and 16-235, a yellow with a luma of 240 comes out white, and a deep red with a luma of 16 black. Brightness would keep their color, but a shot with no products always goes toward gray.
+- **Is it the signal's hue that has to be kept, or the one on a monitor?** It's the signal's, the angle of Cb and Cr. A monitor shows nothing of R', G' or B' below black, so raising that part turns the hue that's seen: where it was up to 20% below, by as much as 10° of Oklab for a red and 15° for a rust. A product's warning calls that a different shade where it's a main part of the change. Keeping the seen hue would be a third method.
+- **Should a change through a memory map to a frame that's been measured stop the run?** It only does if the frame has been corrected too. Otherwise the pixels meet the limits, but a coat that's drawn in meanwhile gets no warning, and the run exits with 0. Stopping would mean fingerprinting the boxes twice more.
 - **Is a fingerprint enough for rule 1?** A changed piece of the input has at most 1 chance in 2^64 of going unnoticed, however it was chosen. No chance at all would mean keeping whole frames in memory, at 12 MB each for 1080p, in place of patches.
 
 ## Rules that must always hold

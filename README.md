@@ -19,11 +19,11 @@ Each shot's method goes to standard error, with the mean change that each method
     Close-up, frame 0: toward gray (5.15 ΔE toward gray, 5.41 ΔE brightness)
     Close-up, frame 0: Red coat looks darker on air than it really is (up to 100% of its box, by 5.15 ΔE).
 
-- **Frames** are BT.709 Y'CbCr, as three full planes each with no header: `yuv444p10le`, or `yuv444p` with `--bits 8`. They're read more than once, so they have to be in a file. Either output may be a pipe, such as /dev/stdout.
+- **Frames** are BT.709 Y'CbCr, as three full planes each with no header: `yuv444p10le`, or `yuv444p` with `--bits 8`. They're read more than once, so they have to be in a file. Either output may be a pipe, such as /dev/stdout or `>(command)`. If both are, read them at the same time, since the warnings are sent before the frames' pipe closes.
 - **Limits** are whole levels at the frames' depth, and both ends are allowed. Black and white are 64 and 940, or 16 and 235 at 8 bits. `--rgb` applies to each of R', G' and B', rounded to a whole level. `--luma 20-984 --rgb 20-984` is EBU R 103's preferred range.
 - **The exit code** is 1 if the frames or the shot list don't make sense, 2 for a wrong command line, and 3 if a file can't be read or written.
 
-The shot list has to put every frame in one shot, in order. Frames and pixels are counted from 0, from the top left. A product can have several boxes, and a box can be for just some frames, to follow a product that moves.
+The shot list is UTF-8 text, and has to put every frame in one shot, in order. Frames and pixels are counted from 0, from the top left. A product can have several boxes, and a box can be for just some frames, to follow a product that moves.
 
     # shot FIRST-LAST NAME, product NAME, box LEFT,TOP WIDTHxHEIGHT [FIRST-LAST]
     shot 0-199 Coat on the rail
@@ -59,7 +59,7 @@ The proofs are about calls that return. They don't rule out a panic, which stops
 ### Proved
 src/plain.stet is a slow, exact version of the pixel work. For every pixel and all limits, **the plain version**:
 - gives a pixel that meets the limits after rounding, and leaves one that already met them exactly as it was
-- keeps the hue, to within half a level of chroma, and gives up no more chroma than its method has to
+- keeps the signal's hue, to within half a level of chroma, and gives up no more chroma than its method has to
 - holds the luma when it moves toward gray, if a gray of that luma is within the limits
 
 **The code that the command runs corrects each pixel exactly as the plain version does,** so all of that is true of it too. For any samples that it accepts, at either depth:
@@ -74,7 +74,7 @@ src/plain.stet is a slow, exact version of the pixel work. For every pixel and a
 - The schedule hands over the frames' patches in order, each with its own frame and band.
 - The writer takes each frame once and in order, and a run that succeeds has taken them all.
 
-A frame counts toward a product's warning just when at least 1% of its pixels were measured as visibly changing.
+A frame counts toward a product's warning just when at least 1% of its pixels were measured as visibly changing. No other frame is added to the warning's figures.
 
 ### Checked on every run
 - **That the input is still what was corrected.** Each piece of a plane is compared with a fingerprint before it goes out, and the run stops if it differs. It's proved that no piece of a band is corrected without passing that check. The fingerprint has a new random key in each run, so a changed piece has at most 1 chance in 2^64 of passing. That figure follows the published analysis of the NH hash, of which this is a slight variant, and isn't proved here.
@@ -83,8 +83,9 @@ A frame counts toward a product's warning just when at least 1% of its pixels we
 ### Only tested
 - **Reading and writing:** where a piece is in the file, and that the corrected bytes are the ones sent. Whole runs on generated shots are compared with the plain version, with four cores taking turns in many orders. Another checks 1080p output against BT.709's formulas.
 - **Measuring:** which pixels are in a product's boxes, how much they change, and adding that up. This is compared with the plain version for generated limits and, in slow/, for every 8-bit color under three sets of limits and every 10-bit chroma at every 11th luma. Both versions share the formula for how different two colors look, which is tested against Oklab's published values.
-- **Warnings and summaries,** which are compared word for word with a model's on those whole runs.
+- **Warnings and summaries,** which are compared word for word with a model's on those whole runs. Each word for a pixel's change is also checked against its two colors.
 - **That valid frames are accepted,** and that the cores never wait for each other for good.
-- **Failures.** After a kill, a power loss or a failing disk at any file operation, each output is whole, new frames aren't beside old warnings, and the inputs are as they were.
+- **Failures.** After a kill, a power loss or a failing disk at any file operation, each output is whole, new frames aren't beside old warnings, and the inputs are as they were. Ctrl-C and the like leave no unfinished file.
+- **That nothing else gets into the frames' file or pipe,** however the outputs are named.
 - **A changing input,** by ordinary writes and through a memory map, while the frames go down a pipe.
 - **Other processors.** The built command gives the same answers on Valgrind's processor, which has AVX2 and no AVX-512. That test is skipped where there's no Valgrind. The versions for processors without AVX2, and for ARM, come from the same proved source, but no test runs them.
