@@ -10,7 +10,7 @@ import ./model {
   nearest_gray, none_fits_after, red_at, scaled, scaled_is_between, step_count,
 }
 import ./shots { Product }
-import ./signal { Chroma, Depth, Level, Limits, Method, Pixel }
+import ./signal { Chroma, Depth, Level, Limits, Method, Pair, Pixel }
 import ./tallies { Tally }
 
 // BT.709 gives luma as 0.2126 R' + 0.7152 G' + 0.0722 B', with 219 levels of luma to 224 of chroma.
@@ -110,6 +110,13 @@ spec fn could_stop_at(step: Int, pixel: Pixel, limits: Limits, method: Method) -
   }
 }
 
+// Whether `now` is within the limits, at as near that luma as its chroma allows.
+spec fn is_nearest(now: Pixel, luma: Int, limits: Limits) -> Bool {
+  meets(limits, now.luma, now.blue, now.red) and every other: Int {
+    if meets(limits, other, now.blue, now.red) { (now.luma - luma).abs() <= (other - luma).abs() }
+  }
+}
+
 // Takes away one level of the larger chroma at a time, and stops at the first color that fits.
 // `toward_gray` holds the luma meanwhile. `brightness` lets it go as large a share of the way to
 // the darkest or lightest gray as the chroma has gone to neutral, which dims or lifts the whole
@@ -125,6 +132,7 @@ pub fn fit(pixel: Pixel, limits: Limits, method: Method) -> Pixel {
   claim min(pixel.red, 0) <= result.red <= max(pixel.red, 0)
 
   claim if method is :toward_gray and meets(limits, pixel.luma, 0, 0) { result.luma == pixel.luma }
+  claim is_nearest(result, pixel.luma, limits)
 
   // It gives up no more chroma than it has to.
   claim every step: Int {
@@ -176,6 +184,58 @@ pub fn fit(pixel: Pixel, limits: Limits, method: Method) -> Pixel {
   }
 
   gray
+}
+
+// The square of how far a pixel's chroma is from gray.
+fn colorfulness(pixel: Pixel) -> Int { Int(pixel.blue) * pixel.blue + Int(pixel.red) * pixel.red }
+
+// The chroma stays if either pixel is within the limits. Otherwise it's the grayer of those that
+// they'd get alone. Then each luma moves as little as it can.
+pub fn fit_pair(pair: Pair, limits: Limits, method: Method) -> Pair {
+  claim meets(limits, result.left_luma, result.blue, result.red)
+  claim meets(limits, result.right_luma, result.blue, result.red)
+
+  // A pixel that's within the limits stays as it is, whatever its partner needs.
+  claim if meets(limits, pair.left_luma, pair.blue, pair.red) { result.left() == pair.left() }
+  claim if meets(limits, pair.right_luma, pair.blue, pair.red) { result.right() == pair.right() }
+
+  // The hue stays, just as a pixel's does.
+  claim 2 * (result.blue * pair.red - result.red * pair.blue).abs()
+    <= max(pair.blue.abs(), pair.red.abs())
+  claim min(pair.blue, 0) <= result.blue <= max(pair.blue, 0)
+  claim min(pair.red, 0) <= result.red <= max(pair.red, 0)
+
+  // It keeps as much chroma as one of its pixels would alone, and no luma moves without need.
+  claim [fit(pair.left(), limits, method), fit(pair.right(), limits, method)].any(
+    alone => (result.blue, result.red) == (alone.blue, alone.red)
+  )
+  claim is_nearest(result.left(), pair.left_luma, limits)
+  claim is_nearest(result.right(), pair.right_luma, limits)
+
+  // Equal lumas come out as they do in 4:4:4.
+  claim if pair.left_luma == pair.right_luma {
+    result.left() == fit(pair.left(), limits, method) and result.right() == result.left()
+  }
+
+  (left, right) = (fit(pair.left(), limits, method), fit(pair.right(), limits, method))
+  color = if is_within(pair.left(), limits) or is_within(pair.right(), limits) {
+    pair.left()
+  } else if colorfulness(right) < colorfulness(left) {
+    right
+  } else {
+    left
+  }
+
+  Pair {
+    left_luma: settled_luma(Pixel { ..color, luma: pair.left_luma }, limits),
+    right_luma: settled_luma(Pixel { ..color, luma: pair.right_luma }, limits),
+    blue: color.blue,
+    red: color.red,
+  }
+}
+
+fn settled_luma(pixel: Pixel, limits: Limits) -> Level {
+  nearest_luma(pixel, 0, 1023, limits) else panic("one of the pair's pixels fits with this chroma")
 }
 
 pub fn to_frame(pixels: [Pixel], depth: Depth) -> Planes {

@@ -1,4 +1,4 @@
-import ./samples { red_coat, strict }
+import ./samples { any_limits, any_pair, any_pixel, red_coat, strict }
 
 test "BT.709's 75% color bars decode to 75% primaries" {
   expect to_rgb(Pixel { luma: 204, blue: 435 - 512, red: 848 - 512 }) == (721, 64, 64)
@@ -56,4 +56,42 @@ test "limits that allow a single level turn everything to that gray" (
   only = signal.Range { low: 500, high: 500 }
   limits = Limits { depth: :ten, luma: only, rgb: only }
   expect fit(pixel, limits, method) == Pixel { luma: 500, blue: 0, red: 0 }
+}
+
+// The coat's chroma is within the limits at lumas from 282 to 309.
+fn coat_pair(left_luma: Level, right_luma: Level) -> Pair {
+  Pair { left_luma, right_luma, blue: red_coat.blue, red: red_coat.red }
+}
+
+test "a pair keeps its chroma if either pixel is within the limits" {
+  method = each(Method.all)
+  expect fit_pair(coat_pair(282, 309), strict, method) == coat_pair(282, 309)
+  expect fit_pair(coat_pair(300, 400), strict, method) == coat_pair(300, 309)
+  expect fit_pair(coat_pair(0, 300), strict, method) == coat_pair(282, 300)
+}
+
+test "a pair with neither pixel within the limits gets the grayer of their chromas" {
+  expect fit_pair(coat_pair(320, 400), strict, :toward_gray)
+    == Pair { left_luma: 320, right_luma: 400, blue: -103, red: 351 }
+  expect fit_pair(coat_pair(400, 320), strict, :toward_gray)
+    == Pair { left_luma: 400, right_luma: 320, blue: -103, red: 351 }
+
+  // The darker pixel would have been dimmed alone, but has no need to be with this chroma.
+  dimmed = fit_pair(coat_pair(320, 400), strict, :brightness)
+  expect dimmed.right() == fit(red_coat, strict, :brightness)
+  expect dimmed.left_luma == 320
+}
+
+test "a pair with equal lumas comes out as its pixels do alone" (depth: Depth, method: Method) {
+  (pixel, limits) = (any_pixel(depth), any_limits(depth))
+  pair = Pair { left_luma: pixel.luma, right_luma: pixel.luma, blue: pixel.blue, red: pixel.red }
+  (fitted, alone) = (fit_pair(pair, limits, method), fit(pixel, limits, method))
+  expect (fitted.left(), fitted.right()) == (alone, alone)
+}
+
+test "it doesn't matter which pixel of a pair is on the left" (depth: Depth, method: Method) {
+  (pair, limits) = (any_pair(depth), any_limits(depth))
+  mirrored = Pair { ..pair, left_luma: pair.right_luma, right_luma: pair.left_luma }
+  (fitted, other) = (fit_pair(pair, limits, method), fit_pair(mirrored, limits, method))
+  expect (fitted.left(), fitted.right()) == (other.right(), other.left())
 }

@@ -2,7 +2,7 @@
 import sim
 import ./frames { Extent }
 import ./shots { Area, FrameRange }
-import ./signal { Depth, Level, Limits, Pixel, Range }
+import ./signal { Depth, Level, Limits, Pair, Pixel, Range }
 
 // Nothing may go below black or above white.
 pub const strict = Limits {
@@ -26,6 +26,19 @@ pub fn any_pixel(depth: Depth) -> Pixel {
     luma: any_level(depth),
     blue: any_level(depth) - depth.neutral,
     red: any_level(depth) - depth.neutral,
+  }
+}
+
+// Its lumas are often close, as they are in a picture.
+pub fn any_pair(depth: Depth) -> Pair {
+  left = any_pixel(depth)
+  near = Level((left.luma + Sim.below(9) - 4).clamp(0, depth.max_level))
+  paleness = sim.one_of([i32(1), 1, 2, 8])
+  Pair {
+    left_luma: left.luma,
+    right_luma: sim.one_of([near, any_level(depth)]),
+    blue: left.blue / paleness,
+    red: left.red / paleness,
   }
 }
 

@@ -9,6 +9,13 @@ pub type Chroma = i32 where -512 <= it <= 511
 
 pub data Pixel { luma: Level, blue: Chroma, red: Chroma }
 
+// Two pixels side by side in a 4:2:2 frame, which share their chroma.
+pub data Pair { left_luma: Level, right_luma: Level, blue: Chroma, red: Chroma }
+
+pub fn Pair.left(self) -> Pixel { Pixel { luma: @left_luma, blue: @blue, red: @red } }
+
+pub fn Pair.right(self) -> Pixel { Pixel { luma: @right_luma, blue: @blue, red: @red } }
+
 pub table Depth | sample_bytes: Size | neutral: Level | max_level: Level {
   eight         | 1                  | 128            | 255
   ten           | 2                  | 512            | 1023
