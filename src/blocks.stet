@@ -10,7 +10,7 @@ import ./model {
 }
 import ./plain
 import ./primaries { rgb_offsets }
-import ./signal { Chroma, Level, Limits, Method, Pixel }
+import ./signal { Chroma, Level, Limits, Method, Pair, Pixel }
 import ./tracks { Track, Tracks, track_is_exact }
 
 // That's several vectors, so that the processor has other work while it waits for a result.
@@ -209,4 +209,51 @@ pub inline fn Block.fitted(self, limits: Limits, method: Method) -> Block {
     :toward_gray => @searched(limits, :toward_gray)
     :brightness => @searched(limits, :brightness)
   }
+}
+
+// In 4:2:2, each even lane and the next are a pair.
+inline fn left_of(k: Lane32) -> Lane32 { k / 2 * 2 }
+
+inline fn right_of(k: Lane32) -> Lane32 { k / 2 * 2 + 1 }
+
+pub spec fn Block.pair(self, k: Lane32) -> Pair { Pair.of(@pixel(left_of(k)), @pixel(right_of(k))) }
+
+// A pair takes its chroma from the pixel with the lower rank. One that was within the limits comes
+// first, and is known by being left as it was. Then comes the one that's nearer gray.
+inline fn rank_of(pixel: Pixel, alone: Pixel) -> i32 {
+  is_within = (alone.luma == pixel.luma) & (alone.blue == pixel.blue) & (alone.red == pixel.red)
+  if is_within { -1 } else { alone.blue * alone.blue + alone.red * alone.red }
+}
+
+// Moves the luma to the nearest level that's within the limits. The chroma has to allow one.
+inline fn settled(pixel: Pixel, limits: Limits) -> Pixel {
+  (r, g, b) = rgb_offsets(pixel.blue, pixel.red)
+  low = max(limits.luma.low, limits.rgb.low - min(r, min(g, b)))
+  high = min(limits.luma.high, limits.rgb.high - max(r, max(g, b)))
+  Pixel { ..pixel, luma: min(max(pixel.luma, low), high).clamp(0, 1023) }
+}
+
+// Returns each pair as `plain.fit_pair` would.
+pub inline fn Block.fitted_in_pairs(self, limits: Limits, method: Method) -> Block {
+  claim terminates
+  claim every k in 0..lanes {
+    if @pixel(right_of(k)) == @pair(k).right() {
+      result.pixel(k) == plain.fit_in_pair(@pair(k), k, limits, method)
+    }
+  }
+
+  alone = @fitted(limits, method)
+  var ranks = [i32(0); lanes]
+  for k in 0..lanes { ranks[k] = rank_of(@pixel(k), alone.pixel(k)) }
+  shared = Block.of(k => {
+    (left, right) = (left_of(k), right_of(k))
+    is_right = ranks[right] < ranks[left]
+    Pixel {
+      luma: @luma[k],
+      blue: if is_right { alone.blue[right] } else { alone.blue[left] },
+      red: if is_right { alone.red[right] } else { alone.red[left] },
+    }
+  })
+
+  Block.of(k => settled(shared.pixel(k), limits))
 }

@@ -238,6 +238,12 @@ fn settled_luma(pixel: Pixel, limits: Limits) -> Level {
   nearest_luma(pixel, 0, 1023, limits) else panic("one of the pair's pixels fits with this chroma")
 }
 
+// Returns what becomes of the pixel at that position, which says whether it's the pair's left one.
+pub fn fit_in_pair(pair: Pair, at: Int, limits: Limits, method: Method) -> Pixel {
+  fitted = fit_pair(pair, limits, method)
+  if at % 2 == 0 { fitted.left() } else { fitted.right() }
+}
+
 pub fn to_frame(pixels: [Pixel], depth: Depth) -> Planes {
   Planes {
     luma: to_plane(pixels.map(pixel => pixel.luma), depth),

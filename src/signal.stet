@@ -12,6 +12,11 @@ pub data Pixel { luma: Level, blue: Chroma, red: Chroma }
 // Two pixels side by side in a 4:2:2 frame, which share their chroma.
 pub data Pair { left_luma: Level, right_luma: Level, blue: Chroma, red: Chroma }
 
+// The pixels are taken to have the same chroma.
+pub fn Pair.of(left: Pixel, right: Pixel) -> Pair {
+  Pair { left_luma: left.luma, right_luma: right.luma, blue: left.blue, red: left.red }
+}
+
 pub fn Pair.left(self) -> Pixel { Pixel { luma: @left_luma, blue: @blue, red: @red } }
 
 pub fn Pair.right(self) -> Pixel { Pixel { luma: @right_luma, blue: @blue, red: @red } }
