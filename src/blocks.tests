@@ -12,9 +12,7 @@ test "a block is fitted as the plain version fits its pixels" (depth: Depth, met
   expect fitted.fitted(limits, method) == fitted
 }
 
-fn block_of_pairs(pairs: [Pair]) -> Block {
-  block_of(pairs.flat_map(pair => [pair.left(), pair.right()]))
-}
+fn block_of_pairs(pairs: [Pair]) -> Block { block_of(plain.pixels_in(pairs)) }
 
 test "a block of pairs is fitted as the plain version fits them" (depth: Depth, method: Method) {
   limits = any_limits(depth)

@@ -105,7 +105,7 @@ pub type Scratch { planes: Planes, suspects: Suspects, ahead: ReadAhead }
 
 pub fn Clip.new_scratch(self) -> Scratch {
   Scratch {
-    planes: Planes(@buffer_bytes(@piece_pixels)),
+    planes: Planes(@buffer_bytes(@piece_pixels), :full),
     suspects: Suspects(),
     ahead: ReadAhead {},
   }

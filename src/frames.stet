@@ -23,13 +23,33 @@ pub Extent is FromText {
 // A frame's planes, in the order that they have in the file.
 pub type Plane = luma | blue | red
 
+// Whether each pixel has its own chroma, as in 4:4:4, or each pair does, as in 4:2:2. A frame of
+// pairs has an even width, so each pixel at an even position in it is paired with the next.
+pub type Sampling = full | paired
+
+pub inline fn Sampling.halves(self, plane: Plane) -> Bool { self is :paired and plane is not :luma }
+
+// Turns a pixel's position into its sample's in that plane, or an amount of luma into one of that
+// plane.
+pub inline fn Sampling.in_plane(self, plane: Plane, at: Int) -> Int {
+  if @halves(plane) { at / 2 } else { at }
+}
+
+// How many bytes of that plane a number of pixels take.
+pub inline fn Sampling.bytes_for(self, plane: Plane, pixels: Int, depth: Depth) -> Int {
+  @in_plane(plane, pixels) * depth.sample_bytes
+}
+
+// Whether a run of pixels that began or ended there would split a pair.
+pub inline fn Sampling.splits(self, at: Int) -> Bool { self is :paired and at % 2 != 0 }
+
 // The Y', Cb and Cr of a frame, or of a run of its pixels, as they are in the file. A 10-bit sample
 // is two bytes, low first.
-pub data Planes { luma: List<u8>, blue: List<u8>, red: List<u8> }
+pub data Planes { luma: List<u8>, blue: List<u8>, red: List<u8>, sampling: Sampling }
 
-pub fn Planes.new(plane_bytes: Size) -> Planes {
-  plane = List.filled(plane_bytes, u8(0))
-  Planes { luma: plane, blue: plane, red: plane }
+pub fn Planes.new(luma_bytes: Size, sampling: Sampling) -> Planes {
+  chroma = List.filled(sampling.in_plane(:blue, luma_bytes), u8(0))
+  Planes { luma: List.filled(luma_bytes, u8(0)), blue: chroma, red: chroma, sampling }
 }
 
 pub fn Planes.samples(self, plane: Plane) -> edit List<u8> {
@@ -38,6 +58,11 @@ pub fn Planes.samples(self, plane: Plane) -> edit List<u8> {
     :blue => @blue
     :red => @red
   }
+}
+
+// Returns one plane of the pixels from `start` up to `end`.
+pub fn Planes.bytes_of(self, plane: Plane, start: Int, end: Int, depth: Depth) -> edit [u8] {
+  @samples(plane)[@sampling.bytes_for(plane, start, depth)..@sampling.bytes_for(plane, end, depth)]
 }
 
 // These say what a plane's bytes mean, for claims.
@@ -69,24 +94,39 @@ pub spec fn is_plane_of(bytes: [u8], pixels: [Pixel], plane: Plane, depth: Depth
   }
 }
 
-pub spec fn pixel_at(luma: [u8], blue: [u8], red: [u8], at: Int, depth: Depth) -> Pixel {
+pub spec fn pixel_at(
+  luma: [u8],
+  blue: [u8],
+  red: [u8],
+  at: Int,
+  depth: Depth,
+  sampling: Sampling,
+) -> Pixel {
   pixel_of(
     u16(sample_at(luma, at, depth)),
-    u16(sample_at(blue, at, depth)),
-    u16(sample_at(red, at, depth)),
+    u16(sample_at(blue, sampling.in_plane(:blue, at), depth)),
+    u16(sample_at(red, sampling.in_plane(:red, at), depth)),
     depth,
   )
 }
 
 pub spec fn Planes.pixels(self, depth: Depth) -> [Pixel] {
-  range_list(0, @luma.size / depth.sample_bytes).map(at => pixel_at(@luma, @blue, @red, at, depth))
+  range_list(0, @luma.size / depth.sample_bytes)
+    .map(at => pixel_at(@luma, @blue, @red, at, depth, @sampling))
 }
 
 // Whether none of a pixel's samples is over 1023.
-pub spec fn is_in_range(luma: [u8], blue: [u8], red: [u8], at: Int, depth: Depth) -> Bool {
+pub spec fn is_in_range(
+  luma: [u8],
+  blue: [u8],
+  red: [u8],
+  at: Int,
+  depth: Depth,
+  sampling: Sampling,
+) -> Bool {
   sample_at(luma, at, depth) <= 1023
-    and sample_at(blue, at, depth) <= 1023
-    and sample_at(red, at, depth) <= 1023
+    and sample_at(blue, sampling.in_plane(:blue, at), depth) <= 1023
+    and sample_at(red, sampling.in_plane(:red, at), depth) <= 1023
 }
 
 // A sample has more bits than its depth allows, so the frames aren't what they were said to be.
@@ -105,6 +145,20 @@ pub inline fn pixel_of(luma: u16, blue: u16, red: u16, depth: Depth) -> Pixel {
       blue: i32(blue & 1023) - 512,
       red: i32(red & 1023) - 512,
     }
+  }
+}
+
+// Calls `work` with constants, so that each form of frame gets its own copy of the code.
+pub inline fn specialize<T, E>(
+  depth: Depth,
+  sampling: Sampling,
+  work: fn(Depth, Sampling) -> T fails E,
+) -> T {
+  match (depth, sampling) {
+    (:eight, :full) => work(:eight, :full)
+    (:ten, :full) => work(:ten, :full)
+    (:eight, :paired) => work(:eight, :paired)
+    (:ten, :paired) => work(:ten, :paired)
   }
 }
 

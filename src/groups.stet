@@ -54,6 +54,23 @@ pub spec fn are_picked(packed: [Packed], places: [Int], picture: [Pixel]) -> Boo
   }
 }
 
+// Whether the places are whole pairs, each with its left pixel first.
+pub spec fn are_pairs(places: [Int]) -> Bool {
+  places.size % 2 == 0 and every i in 0..places.size {
+    if i % 2 == 0 { places[i] % 2 == 0 } else { places[i] == places[i - 1] + 1 }
+  }
+}
+
+// Picks both pixels of each pair that has either picked.
+pub inline fn with_partners(mask: u32) -> u32 {
+  claim every k in 0..group_pixels {
+    has_bit(result, k) == (has_bit(mask, k / 2 * 2) or has_bit(mask, k / 2 * 2 + 1))
+  } by bits
+
+  lefts = (mask | mask >> 1) & 0x5555_5555
+  lefts | lefts << 1
+}
+
 type Lane8 = u32 where it < 8
 
 // A mask is handled in four parts of 8 lanes, by tables.

@@ -249,6 +249,20 @@ pub fn to_frame(pixels: [Pixel], depth: Depth) -> Planes {
     luma: to_plane(pixels.map(pixel => pixel.luma), depth),
     blue: to_plane(pixels.map(pixel => pixel.blue + depth.neutral), depth),
     red: to_plane(pixels.map(pixel => pixel.red + depth.neutral), depth),
+    sampling: :full,
+  }
+}
+
+pub fn pixels_in(pairs: [Pair]) -> List<Pixel> {
+  pairs.flat_map(pair => [pair.left(), pair.right()])
+}
+
+pub fn to_paired_frame(pairs: [Pair], depth: Depth) -> Planes {
+  Planes {
+    luma: to_plane(pixels_in(pairs).map(pixel => pixel.luma), depth),
+    blue: to_plane(pairs.map(pair => pair.blue + depth.neutral), depth),
+    red: to_plane(pairs.map(pair => pair.red + depth.neutral), depth),
+    sampling: :paired,
   }
 }
 

@@ -2,14 +2,18 @@
 // vector code has work for every lane.
 //
 // The test is in 16-bit lanes, and so isn't exact. It never misses a pixel, and one that it
-// suspects wrongly does no harm, since fitting leaves that as it is.
+// suspects wrongly does no harm, since fitting leaves that as it is. In 4:2:2 a suspect's
+// partner is taken with it, since they're fitted together.
 part proofs/suspects
 
 import masks
 import cpu/simd512
 import ./blocks { Packed, lanes, pack, unpack }
-import ./frames { Planes, SampleTooLarge, is_in_range, load_samples, pixel_at, pixel_of, sample_at }
-import ./groups { Group, are_picked, group_pixels, places_of, squeeze }
+import ./frames {
+  Plane, Planes, SampleTooLarge, Sampling, is_in_range, load_samples, pixel_at, pixel_of, sample_at,
+  specialize,
+}
+import ./groups { Group, are_pairs, are_picked, group_pixels, places_of, squeeze, with_partners }
 import ./plain
 import ./primaries { b_per_blue, g_per_blue, g_per_red, r_per_red }
 import ./regions { Span }
@@ -25,8 +29,15 @@ pub type Suspects {
 pub fn Suspects.new() -> Suspects { Suspects {} }
 
 // Whether the suspects are pixels of the picture, from the places that their groups say.
-pub spec fn Suspects.are_from(self, picture: [Pixel]) -> Bool {
-  @count <= @room.size and are_picked(@room[..@count], places_of(@groups), picture)
+pub spec fn Suspects.are_from(self, picture: [Pixel], sampling: Sampling) -> Bool {
+  @count <= @room.size
+    and are_picked(@room[..@count], places_of(@groups), picture)
+    and are_whole(@groups, sampling)
+}
+
+// Whether no pixel has been picked without its partner.
+spec fn are_whole(groups: [Group], sampling: Sampling) -> Bool {
+  sampling is :full or are_pairs(places_of(groups))
 }
 
 pub fn Suspects.pixels(self) -> [Packed] { @room[..@count] }
@@ -146,6 +157,7 @@ inline fn sift_group(
   width: Width,
   limits: Limits,
   depth: Depth,
+  sampling: Sampling,
   edit groups: List<Group>,
   edit room: [Packed],
   count: Size,
@@ -153,16 +165,20 @@ inline fn sift_group(
 ) -> Size {
   proved require count <= room.size and are_picked(room[..count], places_of(groups), picture)
   proved require 0 <= start and start + width <= picture.size
+  proved require are_whole(groups, sampling)
+    and not sampling.splits(start)
+    and not sampling.splits(width)
   proved require every k in 0..width {
     picture[start + k] == pixel_of(ys[k], cbs[k], crs[k], depth)
   }
 
   claim result <= room.size and are_picked(room[..result], places_of(groups), picture)
   claim is_sifted(groups, old groups, start, start + width, picture, limits)
+  claim are_whole(groups, sampling)
 
   found = suspects_in(ys, cbs, crs, limits, depth)
   wanted = low_bits(width)
-  mask = wanted & found
+  mask = wanted & if sampling is :paired { with_partners(found) } else { found }
 
   prove every at in start..start + width {
     has_bit(mask, at - start) or plain.is_within(picture[at], limits)
@@ -187,23 +203,26 @@ inline fn sift_groups(
   span: Span,
   limits: Limits,
   depth: Depth,
+  sampling: Sampling,
   edit groups: List<Group>,
   edit room: [Packed],
   old_count: Size,
   picture: ProofOnly<List<Pixel>>,
 ) -> Size {
-  require blue.size == luma.size, red.size == luma.size
+  require blue.size == sampling.in_plane(:blue, luma.size), red.size == blue.size
   proved require old_count <= room.size
     and are_picked(room[..old_count], places_of(groups), picture)
-  proved require hold_span(luma, blue, red, span, picture, depth)
+    and are_whole(groups, sampling)
+  proved require hold_span(luma, blue, red, span, picture, depth, sampling)
     and is_in_groups(span, luma.size, depth)
+  claim are_whole(groups, sampling)
   claim if succeeds {
     result <= room.size and are_picked(room[..result], places_of(groups), picture)
   }
 
   claim is_sifted(groups, old groups, span.start, span.end, picture, limits)
   claim if succeeds {
-    every at in 0..span.end - span.start { is_in_range(luma, blue, red, at, depth) }
+    every at in 0..span.end - span.start { is_in_range(luma, blue, red, at, depth, sampling) }
   }
 
   width = Width(min(span.end - span.start, group_pixels))
@@ -218,31 +237,59 @@ inline fn sift_groups(
       limits,
     )
     invariant every at in 0..index * group_pixels {
-      bits[at % group_pixels] > 1023 or is_in_range(luma, blue, red, at, depth)
+      bits[at % group_pixels] > 1023 or is_in_range(luma, blue, red, at, depth, sampling)
     }
 
     (ys, cbs, crs) = (
-      load_group(luma, index, depth),
-      load_group(blue, index, depth),
-      load_group(red, index, depth),
+      load_group(luma, index, :luma, depth, sampling),
+      load_group(blue, index, :blue, depth, sampling),
+      load_group(red, index, :red, depth, sampling),
     )
     gather_bits(edit bits, ys, cbs, crs)
     start = span.start + index * group_pixels
     prove start + width == min(start + group_pixels, span.end)
-    count =
-      sift_group(ys, cbs, crs, start, width, limits, depth, edit groups, edit room, count, picture)
+    count = sift_group(
+      ys,
+      cbs,
+      crs,
+      start,
+      width,
+      limits,
+      depth,
+      sampling,
+      edit groups,
+      edit room,
+      count,
+      picture,
+    )
   }
 
   if has_too_many_bits(bits) { fail SampleTooLarge {} }
   count
 }
 
-inline fn load_group(bytes: [u8], index: Size, depth: Depth) -> Row {
+const group_pairs = group_pixels / 2
+
+// Returns a sample for each of a group's pixels.
+inline fn load_group(
+  bytes: [u8],
+  index: Size,
+  plane: Plane,
+  depth: Depth,
+  sampling: Sampling,
+) -> Row {
   claim every k in 0..group_pixels {
-    result[k] == sample_at(bytes, index * group_pixels + k, depth)
+    result[k] == sample_at(bytes, sampling.in_plane(plane, index * group_pixels + k), depth)
   }
 
-  load_samples<group_pixels>(bytes.chunk(index, group_pixels * depth.sample_bytes), depth)
+  if not sampling.halves(plane) {
+    return load_samples<group_pixels>(bytes.chunk(index, group_pixels * depth.sample_bytes), depth)
+  }
+
+  shared = load_samples<group_pairs>(bytes.chunk(index, group_pairs * depth.sample_bytes), depth)
+  var row = [u16(0); group_pixels]
+  for k in 0..group_pixels { row[k] = shared[k / 2] }
+  row
 }
 
 inline fn gather_bits(edit bits: Row, ys: Row, cbs: Row, crs: Row) {
@@ -266,26 +313,37 @@ simd fn Suspects.sift(
   red: [u8],
   span: Span,
   limits: Limits,
+  sampling: Sampling,
   picture: ProofOnly<List<Pixel>>,
 ) {
-  proved require @are_from(picture)
-  proved require hold_span(luma, blue, red, span, picture, limits.depth)
+  proved require @are_from(picture, sampling)
+  proved require hold_span(luma, blue, red, span, picture, limits.depth, sampling)
     and is_in_groups(span, luma.size, limits.depth)
-  claim if succeeds { @are_from(picture) }
+  claim if succeeds { @are_from(picture, sampling) }
   claim is_sifted(@groups, old @groups, span.start, span.end, picture, limits)
   claim if succeeds {
-    every at in 0..span.end - span.start { is_in_range(luma, blue, red, at, limits.depth) }
+    every at in 0..span.end - span.start {
+      is_in_range(luma, blue, red, at, limits.depth, sampling)
+    }
   }
 
   simd512.enable()
 
-  // Each arm gets its own copy of the code.
-  @count = match limits.depth {
-    :eight =>
-      sift_groups(luma, blue, red, span, limits, :eight, edit @groups, edit @room, @count, picture)
-    :ten =>
-      sift_groups(luma, blue, red, span, limits, :ten, edit @groups, edit @room, @count, picture)
-  }
+  @count = specialize(limits.depth, sampling, (depth, form) => {
+    sift_groups(
+      luma,
+      blue,
+      red,
+      span,
+      limits,
+      depth,
+      form,
+      edit @groups,
+      edit @room,
+      @count,
+      picture,
+    )
+  })
 }
 
 // Returns less than a group's worth of a plane, followed by zeros.
@@ -300,10 +358,12 @@ fn padded(tail: [u8]) -> [u8; 2 * group_pixels] {
 // Adds the suspects among the span's pixels. If it fails, it may have added some.
 pub fn Suspects.add(edit self, planes: Planes, span: Span, limits: Limits) {
   require 0 <= span.start <= span.end, span.end * limits.depth.sample_bytes <= planes.luma.size
-  require planes.blue.size == planes.luma.size, planes.red.size == planes.luma.size
+  require not planes.sampling.splits(span.start), not planes.sampling.splits(span.end)
+  require planes.blue.size == planes.sampling.in_plane(:blue, planes.luma.size),
+    planes.red.size == planes.blue.size
   spec picture = planes.pixels(limits.depth)
-  proved require @are_from(picture)
-  claim if succeeds { @are_from(picture) }
+  proved require @are_from(picture, planes.sampling)
+  claim if succeeds { @are_from(picture, planes.sampling) }
 
   // No pixel that's outside the limits is missed.
   claim if succeeds {
@@ -312,28 +372,39 @@ pub fn Suspects.add(edit self, planes: Planes, span: Span, limits: Limits) {
 
   claim if succeeds {
     every at in span.start..span.end {
-      is_in_range(planes.luma, planes.blue, planes.red, at, limits.depth)
+      is_in_range(planes.luma, planes.blue, planes.red, at, limits.depth, planes.sampling)
     }
   }
 
   @room.grow_to(@count + (span.end - span.start).round_up(group_pixels), 0)
 
   whole = Span { start: span.start, end: span.end - (span.end - span.start) % group_pixels }
-  size = limits.depth.sample_bytes
-  (from, last, to) = (span.start * size, whole.end * size, span.end * size)
+  (depth, sampling) = (limits.depth, planes.sampling)
   @sift(
-    planes.luma[from..last],
-    planes.blue[from..last],
-    planes.red[from..last],
+    planes.bytes_of(:luma, whole.start, whole.end, depth),
+    planes.bytes_of(:blue, whole.start, whole.end, depth),
+    planes.bytes_of(:red, whole.start, whole.end, depth),
     whole,
     limits,
+    sampling,
     proof_only(picture),
   )
   if whole.end == span.end { return }
 
-  (luma, blue, red) =
-    (padded(planes.luma[last..to]), padded(planes.blue[last..to]), padded(planes.red[last..to]))
-  (rest, end) = (Span { start: whole.end, end: span.end }, group_pixels * size)
-  proof samples_move(planes, luma[..end], blue[..end], red[..end], rest, limits.depth)
-  @sift(luma[..end], blue[..end], red[..end], rest, limits, proof_only(picture))
+  rest = Span { start: whole.end, end: span.end }
+  luma = padded(planes.bytes_of(:luma, rest.start, rest.end, depth))
+  blue = padded(planes.bytes_of(:blue, rest.start, rest.end, depth))
+  red = padded(planes.bytes_of(:red, rest.start, rest.end, depth))
+  (end, chroma_end) =
+    (sampling.bytes_for(:luma, group_pixels, depth), sampling.bytes_for(:blue, group_pixels, depth))
+  proof samples_move(planes, luma[..end], blue[..chroma_end], red[..chroma_end], rest, depth)
+  @sift(
+    luma[..end],
+    blue[..chroma_end],
+    red[..chroma_end],
+    rest,
+    limits,
+    sampling,
+    proof_only(picture),
+  )
 }

@@ -1,6 +1,6 @@
 import sim
-import ./samples { any_limits, any_pixel, red_coat, strict }
-import ./signal { Level, Range }
+import ./samples { any_limits, any_pair, any_pixel, red_coat, strict }
+import ./signal { Level, Pair, Range }
 
 fn suspects_under(low: Int, high: Int, pixel: Pixel) -> Bool {
   limits = Limits {
@@ -29,6 +29,17 @@ test "a pixel that's one level outside is suspected, for every chroma" {
   }
 }
 
+fn positions_of(suspects: Suspects) -> List<Int> {
+  var positions = List<Int>()
+  for group in suspects.groups {
+    for k in 0..group_pixels {
+      if group.mask >> k & 1 == 1 { positions.push(Int(group.start) + k) }
+    }
+  }
+
+  positions
+}
+
 test "the suspects include every pixel of a span that's outside the limits, in order" (
   size: u8,
   depth: Depth,
@@ -39,13 +50,7 @@ test "the suspects include every pixel of a span that's outside the limits, in o
   var suspects = Suspects()
   suspects.add(plain.to_frame(pixels, depth), Span { start: cuts[0], end: cuts[1] }, limits)
 
-  var positions = List<Int>()
-  for group in suspects.groups {
-    for k in 0..group_pixels {
-      if group.mask >> k & 1 == 1 { positions.push(Int(group.start) + k) }
-    }
-  }
-
+  positions = positions_of(suspects)
   expect positions.all(at => cuts[0] <= at < cuts[1])
   for at in cuts[0]..cuts[1] {
     expect positions.has(at) or plain.is_within(pixels[at], limits)
@@ -78,6 +83,51 @@ test "a sample over 1023 is refused only if it's in the span" {
   expect suspects.add(
     frame,
     Span { start: each(0, 9, 40), end: 41 },
+    strict,
+  ) fails SampleTooLarge {}
+}
+
+test "the suspects include both pixels of each pair that has one outside the limits" (
+  size: u8,
+  depth: Depth,
+) {
+  limits = any_limits(depth)
+  pairs = List.filled_by(size, _ => any_pair(depth))
+  pixels = plain.pixels_in(pairs)
+  cuts = List.filled_by(2, _ => 2 * Sim.below(pairs.size + 1)).sorted()
+  var suspects = Suspects()
+  suspects.add(plain.to_paired_frame(pairs, depth), Span { start: cuts[0], end: cuts[1] }, limits)
+
+  positions = positions_of(suspects)
+  expect positions.all(at => cuts[0] <= at < cuts[1] and positions.has(at ^ 1))
+  for at in cuts[0]..cuts[1] {
+    expect positions.has(at) or plain.is_within(pixels[at], limits)
+  }
+
+  expect suspects.room[..suspects.count] == positions.map(at => pack(pixels[at]))
+}
+
+test "one pixel outside the limits brings its partner, and no other" {
+  var frame = plain.to_paired_frame(
+    List.filled(20, Pair { left_luma: 500, right_luma: 500, blue: 0, red: 0 }),
+    :ten,
+  )
+  at = each(0..40)
+  frame.luma.store_le16(2 * at, 941)
+  var suspects = Suspects()
+  suspects.add(frame, Span { start: 0, end: 40 }, strict)
+  expect positions_of(suspects) == [at, at ^ 1].sorted()
+}
+
+test "a pair's sample over 1023 is refused only if the pair is in the span" {
+  var frame = plain.to_paired_frame(List.filled(40, Pair.of(red_coat, red_coat)), :ten)
+  frame.bytes_of(each(Plane.all), 40, 42, :ten).store_le16(0, 1024)
+  var suspects = Suspects()
+  suspects.add(frame, Span { start: 2, end: 40 }, strict)
+  suspects.add(frame, Span { start: 42, end: 80 }, strict)
+  expect suspects.add(
+    frame,
+    Span { start: each(0, 10, 40), end: 42 },
     strict,
   ) fails SampleTooLarge {}
 }
