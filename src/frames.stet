@@ -35,6 +35,11 @@ pub inline fn Sampling.in_plane(self, plane: Plane, at: Int) -> Int {
   if @halves(plane) { at / 2 } else { at }
 }
 
+// Returns the position of the first pixel that has that sample of the plane.
+pub inline fn Sampling.pixel_with(self, plane: Plane, sample: Int) -> Int {
+  if @halves(plane) { 2 * sample } else { sample }
+}
+
 // How many bytes of that plane a number of pixels take.
 pub inline fn Sampling.bytes_for(self, plane: Plane, pixels: Int, depth: Depth) -> Int {
   @in_plane(plane, pixels) * depth.sample_bytes
@@ -87,10 +92,24 @@ pub spec fn is_of_depth(pixel: Pixel, depth: Depth) -> Bool {
     and -depth.neutral <= pixel.red < depth.neutral
 }
 
+// Whether a frame could hold the pixels, so that in 4:2:2 they're whole pairs that share a chroma.
+pub spec fn Sampling.can_hold(self, pixels: [Pixel]) -> Bool {
+  if self is :full { return true }
+  pixels.size % 2 == 0 and every at in 0..pixels.size {
+    pixels[at].blue == pixels[at / 2 * 2].blue and pixels[at].red == pixels[at / 2 * 2].red
+  }
+}
+
 // Whether the bytes begin with that plane of the pixels.
-pub spec fn is_plane_of(bytes: [u8], pixels: [Pixel], plane: Plane, depth: Depth) -> Bool {
-  pixels.size * depth.sample_bytes <= bytes.size and every at in 0..pixels.size {
-    sample_at(bytes, at, depth) == sample_of(pixels[at], plane, depth)
+pub spec fn is_plane_of(
+  bytes: [u8],
+  pixels: [Pixel],
+  plane: Plane,
+  depth: Depth,
+  sampling: Sampling,
+) -> Bool {
+  sampling.bytes_for(plane, pixels.size, depth) <= bytes.size and every at in 0..pixels.size {
+    sample_at(bytes, sampling.in_plane(plane, at), depth) == sample_of(pixels[at], plane, depth)
   }
 }
 

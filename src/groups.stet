@@ -2,7 +2,9 @@
 part proofs/groups
 
 import ./blocks { Packed, unpack }
-import ./frames { Plane, load_samples, sample_at, sample_of, samples_change_within, store_samples }
+import ./frames {
+  Plane, Sampling, load_samples, sample_at, sample_of, samples_change_within, store_samples,
+}
 import ./signal { Depth, Pixel }
 
 pub const group_pixels = 32
@@ -218,6 +220,25 @@ inline fn spread_part(eight: [Packed; 8], bits: u8, plane: Plane, depth: Depth, 
   store_samples(edit out, depth, row)
 }
 
+// The same for a plane that has a sample for each pair, which is taken from its left pixel.
+inline fn spread_pairs(eight: [Packed; 8], bits: u8, plane: Plane, depth: Depth, edit out: [u8]) {
+  require out.size == 4 * depth.sample_bytes
+  claim every k in 0..4 {
+    sample_at(out, k, depth)
+      == if is_set(bits, u32(2 * k)) {
+        kept_of(unpack(eight[ones_below(bits, 2 * k)]), plane, depth)
+      } else {
+        sample_at(old out, k, depth)
+      }
+  }
+
+  how = spreads[Int(bits)]
+  var new = [u16(0); 8], row = load_samples<4>(out, depth)
+  for k in 0..8 { new[k] = to_sample(eight[Int(how.from[k])], plane, depth) }
+  for k in 0..4 { row[k] = blend(how.taken[2 * k], new[2 * k], row[k]) }
+  store_samples(edit out, depth, row)
+}
+
 // Undoes `squeeze` for one plane. The lanes in the mask take the first of the pixels in turn, and
 // the others are left alone. Returns how many it used.
 pub inline fn spread(
@@ -225,14 +246,16 @@ pub inline fn spread(
   mask: u32,
   plane: Plane,
   depth: Depth,
+  sampling: Sampling,
   edit out: [u8],
 ) -> Size {
-  require pixels.size == group_pixels, out.size == group_pixels * depth.sample_bytes
+  require pixels.size == group_pixels, out.size == sampling.bytes_for(plane, group_pixels, depth)
   claim result == rank(mask, group_pixels)
-  claim every k in 0..group_pixels {
+  claim every k in 0..sampling.in_plane(plane, group_pixels) {
+    lane = sampling.pixel_with(plane, k)
     sample_at(out, k, depth)
-      == if has_bit(mask, k) {
-        kept_of(unpack(pixels[rank(mask, k)]), plane, depth)
+      == if has_bit(mask, lane) {
+        kept_of(unpack(pixels[rank(mask, lane)]), plane, depth)
       } else {
         sample_at(old out, k, depth)
       }
@@ -241,10 +264,11 @@ pub inline fn spread(
   var count: Size = 0
   for part in 0..4 {
     invariant count == rank(mask, 8 * part) and count <= 8 * part
-    invariant every k in 0..group_pixels {
+    invariant every k in 0..sampling.in_plane(plane, group_pixels) {
+      lane = sampling.pixel_with(plane, k)
       sample_at(out, k, depth)
-        == if k < 8 * part and has_bit(mask, k) {
-          kept_of(unpack(pixels[rank(mask, k)]), plane, depth)
+        == if lane < 8 * part and has_bit(mask, lane) {
+          kept_of(unpack(pixels[rank(mask, lane)]), plane, depth)
         } else {
           sample_at(old out, k, depth)
         }
@@ -254,8 +278,14 @@ pub inline fn spread(
     var eight = [Packed(0); 8]
     eight[..].copy_from(pixels[count..count + 8])
     spec before = out
-    spread_part(eight, bits, plane, depth, edit out.chunk(part, 8 * depth.sample_bytes))
-    proof samples_change_within(out, before, 8 * part, 8 * part + 8, depth)
+    if sampling.halves(plane) {
+      spread_pairs(eight, bits, plane, depth, edit out.chunk(part, 4 * depth.sample_bytes))
+      proof samples_change_within(out, before, 4 * part, 4 * part + 4, depth)
+    } else {
+      spread_part(eight, bits, plane, depth, edit out.chunk(part, 8 * depth.sample_bytes))
+      proof samples_change_within(out, before, 8 * part, 8 * part + 8, depth)
+    }
+
     prove every k in 8 * part..8 * part + 8 {
       has_bit(mask, k) == is_set(bits, u32(k - 8 * part))
         and rank(mask, k) == count + ones_below(bits, k - 8 * part)

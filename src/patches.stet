@@ -7,13 +7,15 @@ part proofs/patches
 
 import cpu/simd512
 import ./blocks { Block, Packed, lanes, unpack }
-import ./frames { Plane, Planes, is_of_depth, is_plane_of, sample_at, samples_change_within }
+import ./frames {
+  Plane, Planes, Sampling, is_of_depth, is_plane_of, sample_at, samples_change_within, specialize,
+}
 import ./groups {
   Group, are_picked, group_pixels, kept_of, ones_of_mask, places_are_bits, places_of, rank, spread,
 }
 import ./plain
 import ./regions { Span }
-import ./signal { Depth, Limits, Method, Pixel }
+import ./signal { Depth, Limits, Method, Pair, Pixel }
 import ./suspects { Suspects }
 
 // A patch is kept on sheets of one size, so that it can grow and shrink without leaving gaps in
@@ -73,22 +75,24 @@ fn Sheet.fill(edit self, groups: [Group], pixels: [Packed]) -> Size {
 // It turns the pixels `before` into those `after`.
 pub type Patch {
   sheets: List<Sheet>,
+  pub readonly sampling: Sampling,
   pub readonly before: ProofOnly<List<Pixel>>,
   pub readonly after: ProofOnly<List<Pixel>>,
 }
-  claim @before.size == @after.size
+  claim @before.size == @after.size and @sampling.can_hold(@after)
   claim every sheet in @sheets { sheet.is_from(@after) }
   claim every at in 0..@before.size { @after[at] == @before[at] or places_on(@sheets).has(at) }
 
 // Returns a patch that changes nothing.
 pub fn Patch.new() -> Patch {
-  Patch { sheets: [], before: proof_only([]), after: proof_only([]) }
+  Patch { sheets: [], sampling: :full, before: proof_only([]), after: proof_only([]) }
 }
 
 // Whether the patch turns each of its pixels into the plain version's correction of it.
 pub spec fn Patch.fits(self, limits: Limits, method: Method) -> Bool {
   every at in 0..@before.size {
-    @after[at] == plain.fit(@before[at], limits, method) and is_of_depth(@after[at], limits.depth)
+    @after[at] == plain.fit_at(@before, at, @sampling, limits, method)
+      and is_of_depth(@after[at], limits.depth)
   }
 }
 
@@ -103,10 +107,13 @@ pub fn Patch.remake(
   edit suspects: Suspects,
 ) {
   claim terminates
-  claim if succeeds { @before.size == size and @fits(limits, method) }
+  claim if succeeds {
+    @before.size == size and @sampling == planes.sampling and @fits(limits, method)
+  }
+
   claim if succeeds {
     every plane: Plane {
-      is_plane_of(planes.samples(plane), @before, plane, limits.depth)
+      is_plane_of(planes.samples(plane), @before, plane, limits.depth, planes.sampling)
     }
   }
 
@@ -115,14 +122,20 @@ pub fn Patch.remake(
   suspects.clear()
   suspects.add(planes, Span { start: 0, end: size }, limits)
   spec before = planes.pixels(limits.depth)[..size]
-  spec after = before.map(pixel => plain.fit(pixel, limits, method))
+  spec after =
+    range_list(0, size).map(at => plain.fit_at(before, at, planes.sampling, limits, method))
 
   prove every plane: Plane {
-    is_plane_of(planes.samples(plane), before, plane, limits.depth)
+    is_plane_of(planes.samples(plane), before, plane, limits.depth, planes.sampling)
   }
 
-  fit_blocks(edit suspects.in_blocks(limits), limits, method)
+  match planes.sampling {
+    :full => fit_blocks(edit suspects.in_blocks(limits), limits, method)
+    :paired => fit_blocks_in_pairs(edit suspects.in_blocks(limits), limits, method)
+  }
+
   fill_sheets(edit @sheets, suspects.groups, suspects.pixels(), proof_only(after))
+  @sampling = planes.sampling
   (@before, @after) = (proof_only(before), proof_only(after))
 }
 
@@ -177,23 +190,66 @@ simd fn fit_blocks(edit pixels: [Packed], limits: Limits, method: Method) {
   }
 }
 
+simd fn fit_blocks_in_pairs(edit pixels: [Packed], limits: Limits, method: Method) {
+  claim every i in 0..pixels.size / lanes * lanes {
+    is_fitted_in_pair(pixels, old pixels, i, limits, method)
+  }
+
+  simd512.enable()
+
+  for index in 0..pixels.size / lanes {
+    invariant every i in 0..index * lanes {
+      is_fitted_in_pair(pixels, old pixels, i, limits, method)
+    }
+
+    invariant every i in index * lanes..pixels.size { pixels[i] == (old pixels)[i] }
+
+    edit own = pixels.chunk(index, lanes)
+    own.copy_from(Block.unpacked(own).fitted_in_pairs(limits, method).packed())
+  }
+}
+
+// Whether the pixel at `i` is what the plain version makes of it, given that it was in a pair.
+spec fn is_fitted_in_pair(
+  now: [Packed],
+  was: [Packed],
+  i: Int,
+  limits: Limits,
+  method: Method,
+) -> Bool {
+  if not 0 <= i < now.size or i / 2 * 2 + 1 >= was.size { return false }
+  (left, right) = (unpack(was[i / 2 * 2]), unpack(was[i / 2 * 2 + 1]))
+  pair = Pair.of(left, right)
+  right != pair.right() or unpack(now[i]) == plain.fit_in_pair(pair, i, limits, method)
+}
+
 inline fn Sheet.apply(
   self,
   plane: Plane,
   depth: Depth,
+  sampling: Sampling,
   edit samples: [u8],
   picture: ProofOnly<List<Pixel>>,
 ) {
   proved require @is_from(picture)
-  claim is_applied(samples, old samples, @places(), picture, plane, depth)
+  claim is_applied(samples, old samples, @places(), picture, plane, depth, sampling)
 
-  size = depth.sample_bytes
+  (size, width) = (depth.sample_bytes, sampling.in_plane(plane, group_pixels))
   var used = 2 * @group_count
   for i in 0..@group_count {
     invariant used == 2 * @group_count + places_of(@groups()[..i]).size
-    invariant is_applied(samples, old samples, places_of(@groups()[..i]), picture, plane, depth)
+    invariant is_applied(
+      samples,
+      old samples,
+      places_of(@groups()[..i]),
+      picture,
+      plane,
+      depth,
+      sampling,
+    )
 
     (start, mask) = (Int(@words[2 * i]), @words[2 * i + 1])
+    first = sampling.in_plane(plane, start)
     spec (group, before) = (@groups()[i], samples)
     proof group_is_picked(
       @words[2 * @group_count..@words.size - group_pixels],
@@ -206,43 +262,53 @@ inline fn Sheet.apply(
       mask,
       plane,
       depth,
-      edit samples[start * size..(start + group_pixels) * size],
+      sampling,
+      edit samples[first * size..(first + width) * size],
     )
-    proof samples_change_within(samples, before, start, start + group_pixels, depth)
+    proof samples_change_within(samples, before, first, first + width, depth)
     proof places_are_bits(group)
     prove every at in start..start + group_pixels {
       group.places().has(at) == has_bit(mask, at - start)
     }
 
-    prove is_applied(samples, before, group.places(), picture, plane, depth)
+    prove is_applied(samples, before, group.places(), picture, plane, depth, sampling)
   }
 }
 
 // Corrects one plane of the pixels that the patch was made from. `samples` has to go on to the end
 // of a group.
 pub simd fn Patch.apply(self, plane: Plane, depth: Depth, edit samples: [u8]) {
-  claim if is_plane_of(old samples, @before, plane, depth)
+  claim if is_plane_of(old samples, @before, plane, depth, @sampling)
       and every pixel in @after { is_of_depth(pixel, depth) } {
-    is_plane_of(samples, @after, plane, depth)
+    is_plane_of(samples, @after, plane, depth, @sampling)
   }
 
-  claim every at in @after.size..samples.size {
+  claim every at in @sampling.in_plane(plane, @after.size)..samples.size {
     sample_at(samples, at, depth) == sample_at(old samples, at, depth)
   }
 
   simd512.enable()
 
   for i, sheet in @sheets {
-    invariant is_applied(samples, old samples, places_on(@sheets[..i]), @after, plane, depth)
+    invariant is_applied(
+      samples,
+      old samples,
+      places_on(@sheets[..i]),
+      @after,
+      plane,
+      depth,
+      @sampling,
+    )
 
     // Another core wrote them, so they're slow to arrive.
     if @sheets.get(i + 1) is some(next) {
       for at in 0..next.words.size by 16 { next.words.prefetch(at) }
     }
 
-    match depth {
-      :eight => sheet.apply(plane, :eight, edit samples, @after)
-      :ten => sheet.apply(plane, :ten, edit samples, @after)
-    }
+    specialize(
+      depth,
+      @sampling,
+      (bits, sampling) => sheet.apply(plane, bits, sampling, edit samples, @after),
+    )
   }
 }

@@ -33,14 +33,15 @@ pub fn PiecePatch.remake(
   key: Key,
   edit suspects: Suspects,
 ) {
-  claim if succeeds { @size == size and @patch.fits(limits, method) }
+  claim if succeeds {
+    @size == size and @patch.sampling == planes.sampling and @patch.fits(limits, method)
+  }
 
   // It's made from these very samples, and its fingerprints are theirs.
   claim if succeeds {
     every plane: Plane {
-      is_plane_of(planes.samples(plane), @patch.before, plane, limits.depth)
-        and @made_from[Int(plane)]
-          == key.fingerprint(planes.samples(plane)[..size * limits.depth.sample_bytes])
+      is_plane_of(planes.samples(plane), @patch.before, plane, limits.depth, planes.sampling)
+        and @made_from[Int(plane)] == key.fingerprint(planes.bytes_of(plane, 0, size, limits.depth))
     }
   }
 
@@ -55,12 +56,15 @@ pub fn PiecePatch.remake(
 
   @patch.remake(planes, size, limits, method, edit suspects)
   @size = size
-  end = size * limits.depth.sample_bytes
   @made_from = [
-    key.fingerprint(planes.luma[..end]),
-    key.fingerprint(planes.blue[..end]),
-    key.fingerprint(planes.red[..end]),
+    key.fingerprint(planes.bytes_of(:luma, 0, size, limits.depth)),
+    key.fingerprint(planes.bytes_of(:blue, 0, size, limits.depth)),
+    key.fingerprint(planes.bytes_of(:red, 0, size, limits.depth)),
   ]
+}
+
+fn PiecePatch.bytes_in(self, plane: Plane, depth: Depth) -> Int {
+  @patch.sampling.bytes_for(plane, @size, depth)
 }
 
 // The samples aren't the ones that the patch was made from.
@@ -78,13 +82,13 @@ pub spec fn PiecePatch.has_corrected(
   key: Key,
 ) -> Bool {
   opaque
-  @size * depth.sample_bytes <= was.size
-    and (if key.fingerprint(was[..@size * depth.sample_bytes]) returns found {
+  @bytes_in(plane, depth) <= was.size
+    and (if key.fingerprint(was[..@bytes_in(plane, depth)]) returns found {
       found == @made_from[Int(plane)]
     })
-    and if is_plane_of(was, @patch.before, plane, depth)
+    and if is_plane_of(was, @patch.before, plane, depth, @patch.sampling)
         and every pixel in @patch.after { is_of_depth(pixel, depth) } {
-          is_plane_of(now, @patch.after, plane, depth)
+          is_plane_of(now, @patch.after, plane, depth, @patch.sampling)
         }
 }
 
@@ -92,9 +96,9 @@ pub spec fn PiecePatch.has_corrected(
 pub fn PiecePatch.apply(self, plane: Plane, depth: Depth, key: Key, edit samples: [u8]) {
   claim if succeeds { @has_corrected(samples, old samples, plane, depth, key) }
   claim fails
-    == (key.fingerprint((old samples)[..@size * depth.sample_bytes]) != @made_from[Int(plane)])
+    == (key.fingerprint((old samples)[..@bytes_in(plane, depth)]) != @made_from[Int(plane)])
 
-  found = key.fingerprint(samples[..@size * depth.sample_bytes])
+  found = key.fingerprint(samples[..@bytes_in(plane, depth)])
   if found != @made_from[Int(plane)] { fail Changed {} }
   @patch.apply(plane, depth, edit samples)
 }

@@ -4,7 +4,7 @@
 part proofs/plain
 
 import ./appearance
-import ./frames { Extent, Planes }
+import ./frames { Extent, Planes, Sampling }
 import ./model {
   blue_at, darkest_gray, fits_at, high_at, is_last_fit, is_pixel_at, lightest_gray, low_at, luma_at,
   nearest_gray, none_fits_after, red_at, scaled, scaled_is_between, step_count,
@@ -242,6 +242,23 @@ fn settled_luma(pixel: Pixel, limits: Limits) -> Level {
 pub fn fit_in_pair(pair: Pair, at: Int, limits: Limits, method: Method) -> Pixel {
   fitted = fit_pair(pair, limits, method)
   if at % 2 == 0 { fitted.left() } else { fitted.right() }
+}
+
+// What becomes of one of a picture's pixels.
+pub spec fn fit_at(
+  picture: [Pixel],
+  at: Int,
+  sampling: Sampling,
+  limits: Limits,
+  method: Method,
+) -> Pixel {
+  require 0 <= at < picture.size, not sampling.splits(picture.size)
+
+  match sampling {
+    :full => fit(picture[at], limits, method)
+    :paired =>
+      fit_in_pair(Pair.of(picture[at / 2 * 2], picture[at / 2 * 2 + 1]), at, limits, method)
+  }
 }
 
 pub fn to_frame(pixels: [Pixel], depth: Depth) -> Planes {

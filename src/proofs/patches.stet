@@ -14,11 +14,13 @@ spec fn is_applied(
   picture: [Pixel],
   plane: Plane,
   depth: Depth,
+  sampling: Sampling,
 ) -> Bool {
   opaque
   now.size == before.size and every at in 0..now.size {
-    if places.has(at) {
-      at < picture.size and sample_at(now, at, depth) == kept_of(picture[at], plane, depth)
+    place = sampling.pixel_with(plane, at)
+    if places.has(place) {
+      place < picture.size and sample_at(now, at, depth) == kept_of(picture[place], plane, depth)
     } else {
       sample_at(now, at, depth) == sample_at(before, at, depth)
     }
