@@ -12,6 +12,11 @@ pub const group_pixels = 32
 // `mask` has a bit for each picked pixel among the 32 from `start` on.
 pub data Group { start: u32, mask: u32 }
 
+// Where the first and the last of the picked pixels are.
+pub fn Group.first(self) -> Int { Int(@start) + @mask.trailing_zeros() }
+
+pub fn Group.last(self) -> Int { Int(@start) + @mask.bit_width() - 1 }
+
 // How many of the lanes below `lane` are picked. That's where its own pixel is, once they're
 // packed.
 pub spec fn rank(mask: u32, lane: Int) -> Int {

@@ -3,10 +3,10 @@ import masks
 import cpu/simd
 import ./appearance { Look, level_count, light_at, visible_difference }
 import ./blocks { Block, Packed, lanes }
-import ./frames { Planes }
+import ./frames { Planes, Sampling }
 import ./primaries { rgb_offsets }
 import ./regions { Span }
-import ./signal { Depth, Limits }
+import ./signal { Depth, Limits, Method }
 import ./suspects { Suspects }
 import ./tallies { Comparison, Tally }
 
@@ -51,11 +51,12 @@ inline fn looks_of(block: Block, depth: Depth) -> Looks {
   Looks { lightness, a, b }
 }
 
-// The sum of a block's differences is far too small to wrap.
-inline fn tally(before: Looks, after: Looks) -> Tally {
+// Leaves out the lanes in the mask. The sum of a block's differences is far too small to wrap.
+inline fn tally(before: Looks, after: Looks, left_out: u32) -> Tally {
   var differences = [i32(0); lanes], change = i32(0), visible_change = i32(0)
   for k in 0..lanes {
-    differences[k] = appearance.difference(before.lane(k), after.lane(k))
+    difference = appearance.difference(before.lane(k), after.lane(k))
+    differences[k] = if left_out & (u32(1) << k) == 0 { difference } else { 0 }
   }
 
   for k in 0..lanes {
@@ -81,25 +82,43 @@ inline fn tally(before: Looks, after: Looks) -> Tally {
   }
 }
 
-// Compares the methods on a whole number of blocks.
-simd fn compare_blocks(pixels: [Packed], limits: Limits) -> Comparison {
+inline fn fitted(block: Block, sampling: Sampling, limits: Limits, method: Method) -> Block {
+  match sampling {
+    :full => block.fitted(limits, method)
+    :paired => block.fitted_in_pairs(limits, method)
+  }
+}
+
+// Compares the methods on a whole number of blocks, apart from the pixels at the indexes in
+// `left_out`.
+simd fn compare_blocks(
+  pixels: [Packed],
+  left_out: [Size],
+  sampling: Sampling,
+  limits: Limits,
+) -> Comparison {
   simd.enable_gathers()
+
+  var block_masks = List.filled(pixels.size / lanes, u32(0))
+  for at in left_out { block_masks[at / lanes] |= u32(1) << (at % lanes) }
 
   depth = limits.depth
   var total = Comparison {}
-  for index in 0..pixels.size / lanes {
+  for index, mask in block_masks {
     block = Block.unpacked(pixels.chunk(index, lanes))
-    (paler, dimmer) = (block.fitted(limits, :toward_gray), block.fitted(limits, :brightness))
+    paler = fitted(block, sampling, limits, :toward_gray)
+    dimmer = fitted(block, sampling, limits, :brightness)
     before = looks_of(block, depth)
     total = total.plus(Comparison {
-      toward_gray: tally(before, looks_of(paler, depth)),
-      brightness: tally(before, looks_of(dimmer, depth)),
+      toward_gray: tally(before, looks_of(paler, depth), mask),
+      brightness: tally(before, looks_of(dimmer, depth), mask),
     })
   }
 
   total
 }
 
+// Where a span splits a pair, the pixel outside has a say in the correction, but isn't counted.
 // `suspects` is only room to work in.
 pub fn compare(
   planes: Planes,
@@ -110,7 +129,16 @@ pub fn compare(
   claim terminates
 
   suspects.clear()
-  for span in spans { suspects.add(planes, span, limits) }
+  var left_out = List<Size>()
+  for span in spans {
+    (old_groups, old_count) = (suspects.groups.size, suspects.count)
+    suspects.add(planes, span.with_partners(planes.sampling), limits)
+    added = suspects.groups[old_groups..]
+    if added.first() is some(group) and group.first() < span.start { left_out.push(old_count) }
+    if added.last() is some(group) and group.last() >= span.end {
+      left_out.push(suspects.count - 1)
+    }
+  }
 
-  compare_blocks(suspects.in_blocks(limits), limits)
+  compare_blocks(suspects.in_blocks(limits), left_out, planes.sampling, limits)
 }

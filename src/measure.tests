@@ -1,7 +1,7 @@
 import sim
 import ./plain
-import ./samples { any_limits, any_pixel, red_coat, strict }
-import ./signal { Method, Pixel }
+import ./samples { any_limits, any_pair, any_pixel, red_coat, strict }
+import ./signal { Method, Pair, Pixel }
 
 fn compared(planes: Planes, spans: [Span], limits: Limits) -> Comparison {
   var suspects = Suspects()
@@ -64,4 +64,39 @@ test "a visible change has a kind, and much of the change is that way" (
 test "pixels within the limits add nothing" {
   frame = plain.to_frame(List.filled(20, Pixel { luma: 500, blue: 30, red: -40 }), :ten)
   expect compared(frame, [Span { start: 0, end: 20 }], strict) == Comparison {}
+}
+
+test "pairs are tallied as the plain version does it, wherever spans split them" (
+  size: u8,
+  depth: Depth,
+) {
+  limits = any_limits(depth)
+  pairs = List.filled_by(size, _ => any_pair(depth))
+  cuts = List.filled_by(6, _ => Sim.below(2 * pairs.size + 1)).sorted()
+  spans = List.filled_by(3, i => Span { start: cuts[2 * i], end: cuts[2 * i + 1] })
+  positions = spans.flat_map(span => List.filled_by(span.size(), i => span.start + i))
+
+  found = compared(plain.to_paired_frame(pairs, depth), spans, limits)
+  for method in Method.all {
+    expect found.by(method) == plain.tally_in_pairs(pairs, positions, limits, method)
+  }
+}
+
+// The left pixel is within the limits, so the right one's luma has to fall a long way.
+test "only the pixel in the span counts, though its change depends on its partner" {
+  pair = Pair.of(Pixel { ..red_coat, luma: 300 }, red_coat)
+  (frame, at) = (plain.to_paired_frame(List.filled(40, pair), :ten), each(0, 30, 32, 78))
+  expect compared(frame, [Span { start: at, end: at + 1 }], strict) == Comparison {}
+
+  found = compared(frame, [Span { start: at + 1, end: at + 2 }], strict)
+  expect found.toward_gray is Tally { visible: 1, darker: 1, .. }
+  expect found.toward_gray.change > plain.tally([red_coat], strict, :toward_gray).change
+  expect found.brightness == found.toward_gray
+}
+
+test "a pixel at a span's end counts if the pair that the span splits needs nothing" {
+  wall = Pixel { luma: 500, blue: 0, red: 0 }
+  pairs = [wall, red_coat, wall].map(pixel => Pair.of(pixel, pixel))
+  found = compared(plain.to_paired_frame(pairs, :ten), [Span { start: 1, end: 5 }], strict)
+  expect (found.toward_gray.visible, found.brightness.visible) == (2, 2)
 }

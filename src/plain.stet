@@ -314,10 +314,20 @@ pub fn pixels_of(product: Product, frame_number: Int, extent: Extent) -> List<In
 }
 
 pub fn tally(pixels: [Pixel], limits: Limits, method: Method) -> Tally {
+  tally_changes(pixels.map(pixel => (pixel, fit(pixel, limits, method))), limits.depth)
+}
+
+// Tallies just the pixels at those positions, each as it goes out in its pair.
+pub fn tally_in_pairs(pairs: [Pair], positions: [Int], limits: Limits, method: Method) -> Tally {
+  pixels = pixels_in(pairs)
+  changes = positions.map(at => (pixels[at], fit_in_pair(pairs[at / 2], at, limits, method)))
+  tally_changes(changes, limits.depth)
+}
+
+fn tally_changes(changes: [(Pixel, Pixel)], depth: Depth) -> Tally {
   var total = Tally {}
-  for before in pixels {
-    was = look_of(before, limits.depth)
-    now = look_of(fit(before, limits, method), limits.depth)
+  for (before, after) in changes {
+    (was, now) = (look_of(before, depth), look_of(after, depth))
     change = appearance.difference(was, now)
     total.change += change
     if change < appearance.visible_difference { continue }

@@ -1,10 +1,16 @@
 // The pixels that a product covers in one frame.
+import ./frames { Sampling }
 import ./shots { Area }
 
 // Pixels that follow one another in a plane. `end` isn't included.
 pub data Span { start: Int, end: Int }
 
 pub fn Span.size(self) -> Size { @end - @start }
+
+// Returns the span, and the partner of a pixel at either end whose pair it splits.
+pub fn Span.with_partners(self, sampling: Sampling) -> Span {
+  Span { start: @start - Int(sampling.splits(@start)), end: @end + Int(sampling.splits(@end)) }
+}
 
 // Returns the boxes' pixels in one part of a frame, counted from the start of that part. They're in
 // order, and come once each however the boxes overlap.
