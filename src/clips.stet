@@ -1,13 +1,13 @@
 // A file of raw frames, and the three passes that are made over it.
 import io
 import ./fingerprints { Key }
-import ./frames { Extent, Plane, Planes }
+import ./frames { Extent, Plane, Planes, Sampling }
 import ./groups { group_pixels }
 import ./measure
 import ./pieces { PiecePatch }
 import ./regions { Span, spans_of }
 import ./shots { Product }
-import ./signal { Limits, Method }
+import ./signal { Depth, Limits, Method }
 import ./suspects { Suspects }
 import ./tallies { Comparison }
 
@@ -37,29 +37,57 @@ pub type Clip {
   file: io.File,
   opened_as: io.Stat,
   extent: Extent,
+  sampling: Sampling,
   pub readonly limits: Limits,
   piece_pixels: PieceSize,
   key: Key,
   pub readonly frame_count: Size,
 }
 
-pub fn Clip.open(path: Path, extent: Extent, limits: Limits, piece_pixels: PieceSize) -> Clip {
+pub fn Clip.open(
+  path: Path,
+  extent: Extent,
+  sampling: Sampling,
+  limits: Limits,
+  piece_pixels: PieceSize,
+) -> Clip {
+  require not sampling.splits(extent.width)
+
   file = io.open(path)
   opened_as = file.stat()
   if opened_as.kind is not :file {
     fail file.error(if opened_as.kind is :folder { :is_folder } else { :not_file })
   }
 
-  frame_bytes = 3 * extent.width * extent.height * limits.depth.sample_bytes
+  frame_bytes = frame_bytes_of(extent, sampling, limits.depth)
   if opened_as.size % frame_bytes != 0 { fail BadClip.partial_frame(opened_as.size, frame_bytes) }
   key = Key.random(min(piece_pixels, extent.width * extent.height) * limits.depth.sample_bytes)
   frame_count = opened_as.size / frame_bytes
-  Clip { file, opened_as, extent, limits, piece_pixels, key, frame_count }
+  Clip { file, opened_as, extent, sampling, limits, piece_pixels, key, frame_count }
+}
+
+fn frame_bytes_of(extent: Extent, sampling: Sampling, depth: Depth) -> Size {
+  pixels = extent.width * extent.height
+  sampling.bytes_for(:luma, pixels, depth) + 2 * sampling.bytes_for(:blue, pixels, depth)
 }
 
 pub fn Clip.frame_pixels(self) -> Size { @extent.width * @extent.height }
 
-pub fn Clip.frame_bytes(self) -> Size { 3 * @frame_pixels() * @limits.depth.sample_bytes }
+pub fn Clip.frame_bytes(self) -> Size { frame_bytes_of(@extent, @sampling, @limits.depth) }
+
+// How many bytes of that plane a number of pixels take.
+fn Clip.bytes_for(self, plane: Plane, pixels: Int) -> Int {
+  @sampling.bytes_for(plane, pixels, @limits.depth)
+}
+
+// Where a plane begins in a frame's bytes.
+fn Clip.start_of(self, plane: Plane) -> Int {
+  match plane {
+    :luma => 0
+    :blue => @bytes_for(:luma, @frame_pixels())
+    :red => @bytes_for(:luma, @frame_pixels()) + @bytes_for(:blue, @frame_pixels())
+  }
+}
 
 pub fn Clip.frame_bands(self) -> Size { @frame_pixels().ceil_div(@band_pixels()) }
 
@@ -105,7 +133,7 @@ pub type Scratch { planes: Planes, suspects: Suspects, ahead: ReadAhead }
 
 pub fn Clip.new_scratch(self) -> Scratch {
   Scratch {
-    planes: Planes(@buffer_bytes(@piece_pixels), :full),
+    planes: Planes(@buffer_bytes(@piece_pixels), @sampling),
     suspects: Suspects(),
     ahead: ReadAhead {},
   }
@@ -117,7 +145,7 @@ fn Clip.read_fully(self, at: Int, edit into: [u8]) {
 
 // Fills `into` with the samples of one plane, from that pixel on.
 fn Clip.read(self, frame: Size, plane: Plane, pixel: Int, edit into: [u8], edit ahead: ReadAhead) {
-  at = ((3 * frame + Int(plane)) * @frame_pixels() + pixel) * @limits.depth.sample_bytes
+  at = frame * @frame_bytes() + @start_of(plane) + @bytes_for(plane, pixel)
   if not @has_tiny_frames() { return @read_fully(at, edit into) }
 
   if at < ahead.start or at + into.size > ahead.start + ahead.bytes.size {
@@ -138,10 +166,9 @@ fn Clip.read(self, frame: Size, plane: Plane, pixel: Int, edit into: [u8], edit 
 // Reads the pixels of a piece that are `wanted`, which is counted from its start, into their
 // places.
 fn Clip.load(self, frame: Size, piece: Span, wanted: Span, edit scratch: Scratch) {
-  size = @limits.depth.sample_bytes
-  (first, from, to) = (piece.start + wanted.start, wanted.start * size, wanted.end * size)
   for plane in Plane.all {
-    @read(frame, plane, first, edit scratch.planes.samples(plane)[from..to], edit scratch.ahead)
+    edit into = scratch.planes.bytes_of(plane, wanted.start, wanted.end, @limits.depth)
+    @read(frame, plane, piece.start + wanted.start, edit into, edit scratch.ahead)
   }
 }
 
@@ -167,7 +194,7 @@ pub fn Clip.try_methods(
     regions = boxes.map(own => spans_of(own, @extent.width, piece))
     start = regions.filter_map(spans => spans.first()?.start).min() else continue
     end = regions.filter_map(spans => spans.last()?.end).max() else continue
-    @load(band.frame, piece, Span { start, end }, edit scratch)
+    @load(band.frame, piece, Span { start, end }.with_partners(@sampling), edit scratch)
 
     for i, spans in regions {
       if spans.is_empty() { continue }
@@ -200,6 +227,8 @@ pub fn Clip.make_patch(
   take spent: BandPatch?,
   edit scratch: Scratch,
 ) -> BandPatch {
+  require scratch.planes.sampling == @sampling
+
   claim if succeeds {
     result.band == band and result.method == method and result.limits == @limits
   }
@@ -219,8 +248,9 @@ pub fn Clip.make_patch(
   pieces.grow_to(count, PiecePatch())
   for i in 0..count {
     invariant pieces.size == count and Clip.load.calls.size == i
+    invariant scratch.planes.sampling == @sampling
     invariant every done in 0..i {
-      pieces[done].patch.fits(@limits, method) and pieces[done].size == @piece_of(band, done).size()
+      pieces[done].patch.fits(@limits, method) and @is_all_of(pieces[done], band, done)
     }
 
     piece = @piece_of(band, i)
@@ -243,7 +273,11 @@ pub fn Clip.make_patch(
 // Whether a patch has all the pixels of its band.
 fn Clip.is_covered_by(self, patch: BandPatch) -> Bool {
   patch.pieces.size == @piece_count(patch.band)
-    and every i, piece in patch.pieces { piece.size == @piece_of(patch.band, i).size() }
+    and every i, piece in patch.pieces { @is_all_of(piece, patch.band, i) }
+}
+
+fn Clip.is_all_of(self, piece: PiecePatch, band: Band, index: Size) -> Bool {
+  piece.size == @piece_of(band, index).size() and piece.patch.sampling == @sampling
 }
 
 pub fn Clip.new_write_buffer(self) -> List<u8> { List.filled(@buffer_bytes(@band_pixels()), u8(0)) }
@@ -269,7 +303,7 @@ pub fn Clip.write_frame(
   for plane in Plane.all {
     for patch in patches {
       span = @span_of(patch.band)
-      end = span.size() * @limits.depth.sample_bytes
+      end = @bytes_for(plane, span.size())
       @read(frame, plane, span.start, edit buffer[..end], edit scratch.ahead)
 
       // Reading ahead checks this too.
@@ -281,8 +315,8 @@ pub fn Clip.write_frame(
 }
 
 // Where a piece is in a buffer for one plane of a band.
-fn Clip.slot_of(self, piece: Size, buffer_bytes: Size) -> Span {
-  piece_bytes = @piece_pixels * @limits.depth.sample_bytes
+fn Clip.slot_of(self, piece: Size, plane: Plane, buffer_bytes: Size) -> Span {
+  piece_bytes = @bytes_for(plane, @piece_pixels)
   Span { start: piece * piece_bytes, end: min((piece + 1) * piece_bytes, buffer_bytes) }
 }
 
@@ -294,11 +328,11 @@ fn Clip.correct(self, patch: BandPatch, plane: Plane, edit buffer: [u8]) {
 
   for i, piece in patch.pieces {
     invariant every done in 0..i { @has_corrected(patch, done, plane, buffer, old buffer) }
-    invariant every at in i * @piece_pixels * @limits.depth.sample_bytes..buffer.size {
+    invariant every at in i * @bytes_for(plane, @piece_pixels)..buffer.size {
       buffer[at] == (old buffer)[at]
     }
 
-    slot = @slot_of(i, buffer.size)
+    slot = @slot_of(i, plane, buffer.size)
     piece.apply(plane, @limits.depth, @key, edit buffer[slot.start..slot.end])
   }
 }
@@ -311,7 +345,7 @@ spec fn Clip.has_corrected(
   now: [u8],
   was: [u8],
 ) -> Bool {
-  piece_bytes = @piece_pixels * @limits.depth.sample_bytes
+  piece_bytes = @bytes_for(plane, @piece_pixels)
   (start, end) = (i * piece_bytes, min((i + 1) * piece_bytes, now.size))
   0 <= i < patch.pieces.size
     and 0 <= start <= end

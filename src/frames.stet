@@ -25,7 +25,20 @@ pub type Plane = luma | blue | red
 
 // Whether each pixel has its own chroma, as in 4:4:4, or each pair does, as in 4:2:2. A frame of
 // pairs has an even width, so each pixel at an even position in it is paired with the next.
-pub type Sampling = full | paired
+pub table Sampling | title: Str {
+  full             | "444"
+  paired           | "422"
+}
+
+pub Sampling is Shown {
+  fn text(self) -> Text { @title }
+}
+
+pub Sampling is FromText {
+  misfit = "has to be 444 or 422"
+
+  fn read(text: Str) -> Sampling? { Sampling.all.first_where(sampling => sampling.title == text) }
+}
 
 pub inline fn Sampling.halves(self, plane: Plane) -> Bool { self is :paired and plane is not :luma }
 

@@ -6,22 +6,23 @@ import io
 import sockets
 import system
 import ./clips { BadClip, Clip, PieceSize }
-import ./frames { Extent }
+import ./frames { Extent, Sampling }
 import ./pipeline
 import ./shots { BadList }
 import ./signal { Depth, Limits, Range }
 
-// Brings raw BT.709 4:4:4 frames inside a station's signal limits, and changes the merchandise's
-// color as little as it can.
+// Brings raw BT.709 frames inside a station's signal limits, and changes the merchandise's color as
+// little as it can.
 data Options {
   frames: cli.File,
-  size: Extent,        // a frame's size in pixels, such as 1920x1080
-  bits: Bits = 10,     // 8 for yuv444p, or 10 for yuv444p10le
-  luma: Range,         // the levels allowed for luma, such as 64-940
-  rgb: Range,          // the levels allowed for each of R', G' and B', such as 20-984
-  shots: cli.File,     // the list of shots, with boxes around their products
-  out: cli.File,       // where to write the corrected frames
-  warnings: cli.File,  // where to write the warnings for presenters
+  size: Extent,              // a frame's size in pixels, such as 1920x1080
+  bits: Bits = 10,           // 8 for yuv444p or yuv422p, or 10 for yuv444p10le or yuv422p10le
+  chroma: Sampling = :full,  // 444, or 422 if each pair of pixels shares its chroma
+  luma: Range,               // the levels allowed for luma, such as 64-940
+  rgb: Range,                // the levels allowed for each of R', G' and B', such as 20-984
+  shots: cli.File,           // the list of shots, with boxes around their products
+  out: cli.File,             // where to write the corrected frames
+  warnings: cli.File,        // where to write the warnings for presenters
 }
 
 type Bits = Int where it == 8 or it == 10, "has to be 8 or 10"
@@ -29,6 +30,7 @@ type Bits = Int where it == 8 or it == 10, "has to be 8 or 10"
 Options is cli.Cli {
   frames as "FRAMES",
   size as "--size WIDTHxHEIGHT",
+  chroma as "--chroma FORMAT",
   luma as "--luma LOW-HIGH",
   rgb as "--rgb LOW-HIGH",
   out as "-o --out"
@@ -93,8 +95,12 @@ fn check_can_save(output: Path) {
 
 fn run(options: Options, piece_pixels: PieceSize, core_count: Int) {
   limits = limits_of(options)
+  if options.chroma.splits(options.size.width) {
+    fail cli.invalid("legalize", "with --chroma 422, the width has to be even")
+  }
+
   check_outputs(options)
-  clip = Clip.open(options.frames.path(), options.size, limits, piece_pixels)
+  clip = Clip.open(options.frames.path(), options.size, options.chroma, limits, piece_pixels)
   text = io.read(options.shots.path()).into_text() else fail BadList.not_utf8
   list = shots.parse(text, options.size, clip.frame_count)
   (out, warnings) = (options.out.path(), options.warnings.path())

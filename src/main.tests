@@ -5,10 +5,10 @@ import server/scenarios {
   run_command, write_file,
 }
 import ./plain
-import ./samples { any_boxes, any_limits, any_pixel, red_coat, strict }
+import ./samples { any_boxes, any_limits, any_pair, any_pixel, red_coat, strict }
 import ./shots { FrameRange, Product, Shot }
 import ./tallies { Tally }
-import ./signal { Method, Pixel }
+import ./signal { Method, Pair, Pixel }
 
 const files = "in --shots shots --out out --warnings warnings"
 const command = "{files} --size 2x1 --luma 64-940 --rgb 64-940"
@@ -24,6 +24,13 @@ fn to_bytes(frames: [List<Pixel>], depth: Depth) -> List<u8> {
   }
 
   bytes
+}
+
+fn to_paired_bytes(frames: [List<Pair>], depth: Depth) -> List<u8> {
+  frames.flat_map(pairs => {
+    frame = plain.to_paired_frame(pairs, depth)
+    concat([frame.luma, frame.blue, frame.red])
+  })
 }
 
 // The coat and the scarf are in every frame, but each shot sells just one.
@@ -492,5 +499,116 @@ test "a bad sample is blamed on its own frame" with scenarios {
       "shot 0-1 A\nproduct B\nbox 0,0 1x1 0-0\nbox 79,0 1x1 0-0\nbox 20,0 1x1 1-1",
     )
     expect_refusal(command.replace("2x1", "80x1"), 1, "frame 0 has a sample")
+  })
+}
+
+fn run_422(options: Str, input: [u8], list: Str) -> CommandResult {
+  write_file("in", input)
+  write_file("shots", list)
+  run_command("{files} --chroma 422 {options}")
+}
+
+const strict_options = "--luma 64-940 --rgb 64-940"
+
+fn ten_bit(samples: [u16]) -> List<u8> { samples.flat_map(sample => copy sample.le_bytes()[..]) }
+
+test "8-bit 4:2:2 frames are corrected in pairs" with scenarios {
+  (options, list, input, output) = each(
+    ("--size 8x1 --luma 16-235", "shot 0-0 Studio", "Fd(Zd}~Plllvlllb", "Fd4ZdurPlllvlllb"),
+    (
+      "--size 4x2 --luma 40-120",
+      "shot 0-1 Studio",
+      `<ZvpFF<nDXDNNDNN~sPU",Z<b{bDXwlN`,
+      `<ZvpFF<nhrbhlkghxsPU(,Z<s{showwl`,
+    ),
+  )
+
+  with_studio(() => {
+    result = run_422("{options} --bits 8 --rgb 16-130", input, list)
+    expect (result.exit_code, read_file("out")) == (0, output)
+    expect result.stderr.contains("toward gray (no products)")
+  })
+}
+
+test "a 4:2:2 shot's method is the one that suits its pairs" with scenarios {
+  with_studio(() => {
+    (size, input, output) = each(
+      (
+        "4x1",
+        ten_bit([381, 363, 338, 514, 582, 367, 890, 877]),
+        ten_bit([373, 363, 338, 378, 580, 367, 880, 877]),
+      ),
+      ("2x1", ten_bit([600, 561, 336, 800]), ten_bit([544, 544, 355, 769])),
+    )
+
+    list = "shot 0-0 Close-up\nproduct Pink coat\nbox 0,0 {size} 0-0"
+    result = run_422("--size {size} {strict_options}", input, list)
+    expect (result.exit_code, read_file_bytes("out")) == (0, output)
+    expect result.stderr.contains("frame 0: brightness")
+  })
+}
+
+test "a box that splits a pair is warned of for its own pixel alone" with scenarios {
+  list = """
+    shot 0-0 Rail
+      product Belt
+        box 0,0 1x1 0-0
+      product Pink coat
+        box 1,0 1x1 0-0
+      product Scarf
+        box 3,0 1x1 0-0
+    """
+
+  with_studio(() => {
+    input = ten_bit([325, 514, 638, 621, 635, 580, 887, 839])
+    result = run_422("--size 4x1 {strict_options}", input, list)
+    expect result.exit_code == 0
+    expect result.stderr.contains("frame 0: toward gray")
+    expect read_file("warnings")
+      == "Rail, frame 0: Pink coat looks darker on air than it really is "
+        + "(up to 100% of its box, by 11.50 ΔE).\n"
+        + "Rail, frame 0: Scarf looks darker and less vivid on air than it really is "
+        + "(up to 100% of its box, by 11.09 ΔE).\n"
+  })
+}
+
+test "--chroma 444 is the default" with scenarios {
+  with_studio(() => {
+    usual = (run_command(command), read_file_bytes("out"), read_file("warnings"))
+    expect (run_command("{command} --chroma 444"), read_file_bytes("out"), read_file("warnings"))
+      == usual
+  })
+}
+
+test "another --chroma, an odd width and a part of a 4:2:2 frame are refused" with scenarios {
+  eight_bit = "{files} --bits 8 --luma 16-235 --rgb 16-235"
+  with_studio(() => {
+    write_file("shots", "shot 0-0 Studio")
+    write_file("in", "xxxxxxxxxxxx")
+    expect_refusal("{eight_bit} --size 3x2 --chroma 422", 2, "the width has to be even")
+
+    write_file("in", "xxxxxx")
+    expect_refusal("{eight_bit} --size 2x1 --chroma 422", 1, "a whole number of 4-byte frames")
+    for other in ["420", "4:2:2", "0422", "paired"] {
+      expect_refusal("{eight_bit} --size 2x2 --chroma {other}", 2, "--chroma")
+    }
+  })
+}
+
+// Frame 0 of the shot goes out unless the first pass finds the sample in frame 1.
+test "a sample over 1023 stops its whole shot if either pixel of its pair is in a box"
+    with scenarios {
+  wall = Pixel { luma: 300, blue: 0, red: 0 }
+  (sample, left) = (each(0..12), each(2, 3))
+  var bytes = to_paired_bytes(List.filled(2, List.filled(3, Pair.of(wall, wall))), :ten)
+  bytes.store_le16(24 + 2 * sample, 1024)
+  with_studio(() => {
+    write_file("in", bytes)
+    write_file("shots", "shot 0-1 A\nproduct B\nbox {left},0 1x1")
+    result = run_command(
+      "in --shots shots --out /dev/stdout --warnings warnings --chroma 422 --size 6x1 {strict_options}"
+    )
+    expect result.stderr == "legalize: in: frame 1 has a sample of more than 10 bits\n"
+    expect (result.exit_code, result.stdout.is_empty()) == (1, sample is 2 | 3 | 7 | 10)
   })
 }
