@@ -176,12 +176,35 @@ fn list_text(list: [Shot]) -> Text {
 }
 
 // The whole job, done by the plain version.
-data Model { pictures: List<List<Pixel>>, extent: Extent, limits: Limits }
+data Model { pictures: List<List<Pixel>>, extent: Extent, sampling: Sampling, limits: Limits }
+
+fn pairs_in(picture: [Pixel]) -> List<Pair> {
+  List.filled_by(picture.size / 2, i => Pair.of(picture[2 * i], picture[2 * i + 1]))
+}
+
+fn Model.corrected(self, picture: [Pixel], method: Method) -> List<Pixel> {
+  match @sampling {
+    :full => picture.map(pixel => plain.fit(pixel, @limits, method))
+    :paired => plain.pixels_in(pairs_in(picture).map(pair => plain.fit_pair(pair, @limits, method)))
+  }
+}
+
+fn Model.file_of(self, pictures: [List<Pixel>]) -> List<u8> {
+  match @sampling {
+    :full => to_bytes(pictures, @limits.depth)
+    :paired => to_paired_bytes(pictures.map(picture => pairs_in(picture)), @limits.depth)
+  }
+}
 
 // Returns how many pixels the product has in that frame, and what the method does to them.
 fn Model.tally(self, product: Product, number: Int, method: Method) -> (Int, Tally) {
-  pixels = plain.pixels_of(product, number, @extent).map(at => @pictures[number][at])
-  (pixels.size, plain.tally(pixels, @limits, method))
+  (picture, positions) = (@pictures[number], plain.pixels_of(product, number, @extent))
+  tally = match @sampling {
+    :full => plain.tally(positions.map(at => picture[at]), @limits, method)
+    :paired => plain.tally_in_pairs(pairs_in(picture), positions, @limits, method)
+  }
+
+  (positions.size, tally)
 }
 
 fn Model.change(self, shot: Shot, method: Method) -> Int {
@@ -267,30 +290,41 @@ fn Model.summary(self, shot: Shot, method: Method) -> Text {
 
 // Some pictures are all noise. Others are mostly a gray that's within the limits, so that a
 // product's share of changed pixels can be anything down to none.
-fn any_picture(size: Size, limits: Limits) -> List<Pixel> {
+fn any_picture(size: Size, sampling: Sampling, limits: Limits) -> List<Pixel> {
   gray = Pixel { luma: max(limits.luma.low, limits.rgb.low), blue: 0, red: 0 }
   one_in = sim.one_of([1, 1, 1, 3, 100])
-  List.filled_by(size, _ => if Sim.below(one_in) == 0 { any_pixel(limits.depth) } else { gray })
+  match sampling {
+    :full =>
+      List.filled_by(size, _ => if Sim.below(one_in) == 0 { any_pixel(limits.depth) } else { gray })
+    :paired => plain.pixels_in(List.filled_by(size / 2, _ => {
+      if Sim.below(one_in) == 0 { any_pair(limits.depth) } else { Pair.of(gray, gray) }
+    }))
+  }
 }
 
 // With pieces this small, a frame of a few hundred pixels has several bands.
 fn main_on_four_cores() -> u8 { legalize(piece_pixels: 32, core_count: 4) }
 
-fn expect_plain_run(program: concurrent fn() -> u8, extent: Extent, depth: Depth) {
+fn expect_plain_run(
+  program: concurrent fn() -> u8,
+  extent: Extent,
+  depth: Depth,
+  sampling: Sampling = :full,
+) {
   limits = any_limits(depth)
   list = any_shots(extent)
   pictures = List.filled_by(
     list[list.size - 1].frames.last + 1,
-    _ => any_picture(extent.width * extent.height, limits),
+    _ => any_picture(extent.width * extent.height, sampling, limits),
   )
 
-  model = Model { pictures, extent, limits }
+  model = Model { pictures, extent, sampling, limits }
   var corrected = List<List<Pixel>>(), warnings = "", summaries = ""
   for shot in list {
     is_gentler = model.change(shot, :brightness) < model.change(shot, :toward_gray)
     method: Method = if is_gentler { :brightness } else { :toward_gray }
     for picture in pictures[shot.frames.first..shot.frames.last + 1] {
-      corrected.push(picture.map(pixel => plain.fit(pixel, limits, method)))
+      corrected.push(model.corrected(picture, method))
     }
 
     for product in shot.products { warnings.add(model.warning(shot, product, method) else "") }
@@ -298,13 +332,13 @@ fn expect_plain_run(program: concurrent fn() -> u8, extent: Extent, depth: Depth
   }
 
   scenarios.run(program, autostart: false, () => {
-    write_file("in", to_bytes(pictures, depth))
+    write_file("in", model.file_of(pictures))
     write_file("shots", list_text(list))
     bits = if depth is :eight { 8 } else { 10 }
     options = "--size {extent} --bits {bits} --luma {limits.luma} --rgb {limits.rgb}"
-    result = simulate(only: [], () => run_command("{files} {options}"))
+    result = simulate(only: [], () => run_command("{files} {options} --chroma {sampling}"))
     expect result == CommandResult { stderr: summaries }
-    expect read_file_bytes("out") == to_bytes(corrected, depth)
+    expect read_file_bytes("out") == model.file_of(corrected)
     expect read_file("warnings") == warnings
   })
 }
@@ -610,5 +644,32 @@ test "a sample over 1023 stops its whole shot if either pixel of its pair is in 
     )
     expect result.stderr == "legalize: in: frame 1 has a sample of more than 10 bits\n"
     expect (result.exit_code, result.stdout.is_empty()) == (1, sample is 2 | 3 | 7 | 10)
+  })
+}
+
+test "4:2:2 frames and their warnings are the plain version's" (depth: Depth) with scenarios {
+  extent = Extent { width: 2 + 2 * Sim.below(10), height: 1 + Sim.below(4) }
+  expect_plain_run(main, extent, depth, :paired)
+}
+
+test "they're the plain version's in whatever order four cores do the bands of pairs" (depth: Depth)
+    with scenarios {
+  set_time_limit(120s)
+  extent = Extent { width: 20 + 2 * Sim.below(15), height: 1 + Sim.below(8) }
+  expect_plain_run(main_on_four_cores, extent, depth, :paired)
+}
+
+test "they're the plain version's when frames of one pair are read ahead" (depth: Depth)
+    with scenarios {
+  expect_plain_run(main_on_four_cores, Extent { width: 2, height: 1 }, depth, :paired)
+}
+
+test "whatever fails, corrected 4:2:2 frames are the old ones or all the new ones" with scenarios {
+  set_time_limit(120s)
+  pairs = [Pair.of(red_coat, red_coat), Pair.of(green_scarf, red_coat)]
+  with_studio(() => {
+    write_file("in", to_paired_bytes(List.filled(3, pairs), :ten))
+    write_file("out", "yesterday's frames")
+    check_all_or_nothing(command.replace("2x1", "4x1 --chroma 422"), ignored_files: ["warnings"])
   })
 }
