@@ -1,5 +1,6 @@
 // Makes a shopping segment to time the command on: 1,000 frames of 10-bit 1080p with camera noise.
-// It prints the 12.4 GB of frames, or with the argument `shots`, their shot list.
+// It prints the 12.4 GB of frames, or with the argument `422` their 8.3 GB in 4:2:2, or with
+// `shots`, their shot list.
 import io
 import parallel
 import random
@@ -149,9 +150,20 @@ fn draw_row(
   }
 }
 
+// Averages a plane's samples in pairs.
+fn halved(plane: [u8]) -> List<u8> {
+  var half = List.filled(plane.size / 2, u8(0))
+  for pair in 0..plane.size / 4 {
+    half.store_le16(2 * pair, (plane.load_le16(4 * pair) + plane.load_le16(4 * pair + 2) + 1) / 2)
+  }
+
+  half
+}
+
 fn main() {
   if Env.args() is [argument] and argument == "shots" { return io.write_stdout(shot_list()) }
 
+  is_paired = Env.args() is [argument] and argument == "422"
   plane = List.filled(2 * pixels, u8(0))
   var luma = copy plane, blue = copy plane, red = copy plane, number = 0
   for scene in scenes() {
@@ -169,8 +181,8 @@ fn main() {
       })
 
       io.write_stdout(luma)
-      io.write_stdout(blue)
-      io.write_stdout(red)
+      io.write_stdout(if is_paired { halved(blue) } else { blue })
+      io.write_stdout(if is_paired { halved(red) } else { red })
       number += 1
     }
   }
