@@ -345,7 +345,7 @@ spec fn Clip.has_corrected(
   now: [u8],
   was: [u8],
 ) -> Bool {
-  piece_bytes = @bytes_for(plane, @piece_pixels)
+  piece_bytes = @sampling.size_of(plane, @piece_pixels, @limits.depth)
   (start, end) = (i * piece_bytes, min((i + 1) * piece_bytes, now.size))
   0 <= i < patch.pieces.size
     and 0 <= start <= end

@@ -48,11 +48,6 @@ pub inline fn Sampling.in_plane(self, plane: Plane, at: Int) -> Int {
   if @halves(plane) { at / 2 } else { at }
 }
 
-// Returns the position of the first pixel that has that sample of the plane.
-pub inline fn Sampling.pixel_with(self, plane: Plane, sample: Int) -> Int {
-  if @halves(plane) { 2 * sample } else { sample }
-}
-
 // How many bytes of that plane a number of pixels take.
 pub inline fn Sampling.bytes_for(self, plane: Plane, pixels: Int, depth: Depth) -> Int {
   @in_plane(plane, pixels) * depth.sample_bytes
@@ -91,6 +86,21 @@ pub spec fn sample_at(bytes: [u8], at: Int, depth: Depth) -> Int {
   }
 }
 
+// Which of a plane's samples the pixel at that position has.
+pub spec fn Sampling.sample_for(self, plane: Plane, at: Int) -> Int {
+  if self is :full or plane is :luma { at } else { at / 2 }
+}
+
+// How many bytes hold all of that plane's samples for a number of pixels.
+pub spec fn Sampling.size_of(self, plane: Plane, pixels: Int, depth: Depth) -> Int {
+  @sample_for(plane, pixels) * depth.sample_bytes
+}
+
+// The first pixel that has that sample.
+pub spec fn Sampling.pixel_with(self, plane: Plane, sample: Int) -> Int {
+  if self is :full or plane is :luma { sample } else { 2 * sample }
+}
+
 pub spec fn sample_of(pixel: Pixel, plane: Plane, depth: Depth) -> Int {
   match plane {
     :luma => pixel.luma
@@ -121,8 +131,8 @@ pub spec fn is_plane_of(
   depth: Depth,
   sampling: Sampling,
 ) -> Bool {
-  sampling.bytes_for(plane, pixels.size, depth) <= bytes.size and every at in 0..pixels.size {
-    sample_at(bytes, sampling.in_plane(plane, at), depth) == sample_of(pixels[at], plane, depth)
+  sampling.size_of(plane, pixels.size, depth) <= bytes.size and every at in 0..pixels.size {
+    sample_at(bytes, sampling.sample_for(plane, at), depth) == sample_of(pixels[at], plane, depth)
   }
 }
 
@@ -136,8 +146,8 @@ pub spec fn pixel_at(
 ) -> Pixel {
   pixel_of(
     u16(sample_at(luma, at, depth)),
-    u16(sample_at(blue, sampling.in_plane(:blue, at), depth)),
-    u16(sample_at(red, sampling.in_plane(:red, at), depth)),
+    u16(sample_at(blue, sampling.sample_for(:blue, at), depth)),
+    u16(sample_at(red, sampling.sample_for(:red, at), depth)),
     depth,
   )
 }
@@ -157,8 +167,8 @@ pub spec fn is_in_range(
   sampling: Sampling,
 ) -> Bool {
   sample_at(luma, at, depth) <= 1023
-    and sample_at(blue, sampling.in_plane(:blue, at), depth) <= 1023
-    and sample_at(red, sampling.in_plane(:red, at), depth) <= 1023
+    and sample_at(blue, sampling.sample_for(:blue, at), depth) <= 1023
+    and sample_at(red, sampling.sample_for(:red, at), depth) <= 1023
 }
 
 // A sample has more bits than its depth allows, so the frames aren't what they were said to be.

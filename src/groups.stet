@@ -68,6 +68,11 @@ pub spec fn are_pairs(places: [Int]) -> Bool {
   }
 }
 
+// Whether no group begins in the middle of a pair.
+pub spec fn are_aligned(groups: [Group], sampling: Sampling) -> Bool {
+  sampling is :full or every group in groups { group.start % 2 == 0 }
+}
+
 // Picks both pixels of each pair that has either picked.
 pub inline fn with_partners(mask: u32) -> u32 {
   claim every k in 0..group_pixels {

@@ -11,7 +11,8 @@ import ./frames {
   Plane, Planes, Sampling, is_of_depth, is_plane_of, sample_at, samples_change_within, specialize,
 }
 import ./groups {
-  Group, are_picked, group_pixels, kept_of, ones_of_mask, places_are_bits, places_of, rank, spread,
+  Group, are_aligned, are_picked, group_pixels, kept_of, ones_of_mask, places_are_bits, places_of,
+  rank, spread,
 }
 import ./plain
 import ./regions { Span }
@@ -34,9 +35,10 @@ spec fn Sheet.groups(self) -> [Group] {
 spec fn Sheet.places(self) -> [Int] { places_of(@groups()) }
 
 // Whether the sheet has the picture's pixel for each of its places.
-spec fn Sheet.is_from(self, picture: [Pixel]) -> Bool {
+spec fn Sheet.is_from(self, picture: [Pixel], sampling: Sampling) -> Bool {
   2 * @group_count + group_pixels <= @words.size
     and are_picked(@words[2 * @group_count..@words.size - group_pixels], @places(), picture)
+    and are_aligned(@groups(), sampling)
 }
 
 spec fn places_on(sheets: [Sheet]) -> [Int] { sheets.flat_map(sheet => sheet.places()) }
@@ -80,7 +82,7 @@ pub type Patch {
   pub readonly after: ProofOnly<List<Pixel>>,
 }
   claim @before.size == @after.size and @sampling.can_hold(@after)
-  claim every sheet in @sheets { sheet.is_from(@after) }
+  claim every sheet in @sheets { sheet.is_from(@after, @sampling) }
   claim every at in 0..@before.size { @after[at] == @before[at] or places_on(@sheets).has(at) }
 
 // Returns a patch that changes nothing.
@@ -134,7 +136,13 @@ pub fn Patch.remake(
     :paired => fit_blocks_in_pairs(edit suspects.in_blocks(limits), limits, method)
   }
 
-  fill_sheets(edit @sheets, suspects.groups, suspects.pixels(), proof_only(after))
+  fill_sheets(
+    edit @sheets,
+    suspects.groups,
+    suspects.pixels(),
+    proof_only(after),
+    proof_only(planes.sampling),
+  )
   @sampling = planes.sampling
   (@before, @after) = (proof_only(before), proof_only(after))
 }
@@ -144,10 +152,11 @@ fn fill_sheets(
   groups: [Group],
   pixels: [Packed],
   picture: ProofOnly<List<Pixel>>,
+  sampling: ProofOnly<Sampling>,
 ) {
-  proved require are_picked(pixels, places_of(groups), picture)
+  proved require are_picked(pixels, places_of(groups), picture) and are_aligned(groups, sampling)
   claim places_on(sheets) == places_of(groups)
-  claim every sheet in sheets { sheet.is_from(picture) }
+  claim every sheet in sheets { sheet.is_from(picture, sampling) }
 
   var sheets_done: Size = 0, groups_done: Size = 0, pixels_done: Size = 0
   while groups_done < groups.size {
@@ -231,7 +240,7 @@ inline fn Sheet.apply(
   edit samples: [u8],
   picture: ProofOnly<List<Pixel>>,
 ) {
-  proved require @is_from(picture)
+  proved require @is_from(picture, sampling)
   claim is_applied(samples, old samples, @places(), picture, plane, depth, sampling)
 
   (size, width) = (depth.sample_bytes, sampling.in_plane(plane, group_pixels))
@@ -283,7 +292,7 @@ pub simd fn Patch.apply(self, plane: Plane, depth: Depth, edit samples: [u8]) {
     is_plane_of(samples, @after, plane, depth, @sampling)
   }
 
-  claim every at in @sampling.in_plane(plane, @after.size)..samples.size {
+  claim every at in @sampling.sample_for(plane, @after.size)..samples.size {
     sample_at(samples, at, depth) == sample_at(old samples, at, depth)
   }
 

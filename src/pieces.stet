@@ -41,7 +41,9 @@ pub fn PiecePatch.remake(
   claim if succeeds {
     every plane: Plane {
       is_plane_of(planes.samples(plane), @patch.before, plane, limits.depth, planes.sampling)
-        and @made_from[Int(plane)] == key.fingerprint(planes.bytes_of(plane, 0, size, limits.depth))
+        and @made_from[Int(plane)] == key.fingerprint(
+          planes.samples(plane)[..planes.sampling.size_of(plane, size, limits.depth)]
+        )
     }
   }
 
@@ -63,10 +65,6 @@ pub fn PiecePatch.remake(
   ]
 }
 
-fn PiecePatch.bytes_in(self, plane: Plane, depth: Depth) -> Int {
-  @patch.sampling.bytes_for(plane, @size, depth)
-}
-
 // The samples aren't the ones that the patch was made from.
 pub data Changed {}
 
@@ -82,10 +80,9 @@ pub spec fn PiecePatch.has_corrected(
   key: Key,
 ) -> Bool {
   opaque
-  @bytes_in(plane, depth) <= was.size
-    and (if key.fingerprint(was[..@bytes_in(plane, depth)]) returns found {
-      found == @made_from[Int(plane)]
-    })
+  end = @patch.sampling.size_of(plane, @size, depth)
+  end <= was.size
+    and (if key.fingerprint(was[..end]) returns found { found == @made_from[Int(plane)] })
     and if is_plane_of(was, @patch.before, plane, depth, @patch.sampling)
         and every pixel in @patch.after { is_of_depth(pixel, depth) } {
           is_plane_of(now, @patch.after, plane, depth, @patch.sampling)
@@ -96,9 +93,10 @@ pub spec fn PiecePatch.has_corrected(
 pub fn PiecePatch.apply(self, plane: Plane, depth: Depth, key: Key, edit samples: [u8]) {
   claim if succeeds { @has_corrected(samples, old samples, plane, depth, key) }
   claim fails
-    == (key.fingerprint((old samples)[..@bytes_in(plane, depth)]) != @made_from[Int(plane)])
+    == (key.fingerprint((old samples)[..@patch.sampling.size_of(plane, @size, depth)])
+      != @made_from[Int(plane)])
 
-  found = key.fingerprint(samples[..@bytes_in(plane, depth)])
+  found = key.fingerprint(samples[..@patch.sampling.bytes_for(plane, @size, depth)])
   if found != @made_from[Int(plane)] { fail Changed {} }
   @patch.apply(plane, depth, edit samples)
 }

@@ -111,7 +111,7 @@ spec fn could_stop_at(step: Int, pixel: Pixel, limits: Limits, method: Method) -
 }
 
 // Whether `now` is within the limits, at as near that luma as its chroma allows.
-spec fn is_nearest(now: Pixel, luma: Int, limits: Limits) -> Bool {
+pub spec fn is_nearest(now: Pixel, luma: Int, limits: Limits) -> Bool {
   meets(limits, now.luma, now.blue, now.red) and every other: Int {
     if meets(limits, other, now.blue, now.red) { (now.luma - luma).abs() <= (other - luma).abs() }
   }
@@ -209,6 +209,12 @@ pub fn fit_pair(pair: Pair, limits: Limits, method: Method) -> Pair {
   claim [fit(pair.left(), limits, method), fit(pair.right(), limits, method)].any(
     alone => (result.blue, result.red) == (alone.blue, alone.red)
   )
+  claim if not is_within(pair.left(), limits) and not is_within(pair.right(), limits) {
+    every pixel in [pair.left(), pair.right()] {
+      colorfulness(result.left()) <= colorfulness(fit(pixel, limits, method))
+    }
+  }
+
   claim is_nearest(result.left(), pair.left_luma, limits)
   claim is_nearest(result.right(), pair.right_luma, limits)
 
@@ -252,12 +258,12 @@ pub spec fn fit_at(
   limits: Limits,
   method: Method,
 ) -> Pixel {
-  require 0 <= at < picture.size, not sampling.splits(picture.size)
+  require 0 <= at < picture.size, sampling is :full or picture.size % 2 == 0
 
   match sampling {
     :full => fit(picture[at], limits, method)
     :paired =>
-      fit_in_pair(Pair.of(picture[at / 2 * 2], picture[at / 2 * 2 + 1]), at, limits, method)
+      fit_in_pair(Pair.of(picture[at / 2 * 2], picture[at / 2 * 2 + 1]), at % 2, limits, method)
   }
 }
 

@@ -13,7 +13,10 @@ import ./frames {
   Plane, Planes, SampleTooLarge, Sampling, is_in_range, load_samples, pixel_at, pixel_of, sample_at,
   specialize,
 }
-import ./groups { Group, are_pairs, are_picked, group_pixels, places_of, squeeze, with_partners }
+import ./groups {
+  Group, are_aligned, are_pairs, pairs_are_added, are_picked, group_pixels, places_of, squeeze,
+  with_partners,
+}
 import ./plain
 import ./primaries { b_per_blue, g_per_blue, g_per_red, r_per_red }
 import ./regions { Span }
@@ -37,7 +40,7 @@ pub spec fn Suspects.are_from(self, picture: [Pixel], sampling: Sampling) -> Boo
 
 // Whether no pixel has been picked without its partner.
 spec fn are_whole(groups: [Group], sampling: Sampling) -> Bool {
-  sampling is :full or are_pairs(places_of(groups))
+  are_aligned(groups, sampling) and (sampling is :full or are_pairs(places_of(groups)))
 }
 
 pub fn Suspects.pixels(self) -> [Packed] { @room[..@count] }
@@ -191,6 +194,10 @@ inline fn sift_group(
   end = count
     + squeeze(packed_row(ys, cbs, crs, depth), mask, edit room[count..count + group_pixels])
   prove places_of(groups) == places_of(old groups) + group.places()
+  prove if sampling is :paired { are_pairs(places_of(groups)) } by {
+    pairs_are_added(places_of(old groups), group)
+  }
+
   end
 }
 

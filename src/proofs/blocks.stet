@@ -67,3 +67,29 @@ proof fn fit_is_plain(walk: Walk, step: Int, pixel: Pixel, limits: Limits, metho
 spec fn Walk.fits(self, pixel: Pixel, limits: Limits, method: Method) -> Bool {
   @lumas(pixel, limits, method).0 <= @lumas(pixel, limits, method).1
 }
+
+proof fn nearest_is_settled(now: Pixel, luma: Level, limits: Limits) {
+  require plain.is_nearest(now, luma, limits)
+  claim settled(Pixel { ..now, luma }, limits) == now
+
+  spec found = settled(Pixel { ..now, luma }, limits)
+  prove plain.is_within(now, limits)
+  prove plain.is_within(found, limits)
+}
+
+// The pixel of a pair whose chroma it takes, as that would be alone.
+spec fn lower_ranked(pair: Pair, limits: Limits, method: Method) -> Pixel {
+  (left, right) = (plain.fit(pair.left(), limits, method), plain.fit(pair.right(), limits, method))
+  if rank_of(pair.right(), right) < rank_of(pair.left(), left) { right } else { left }
+}
+
+proof fn pair_is_plain(pair: Pair, k: Lane32, limits: Limits, method: Method) {
+  spec luma = if k % 2 == 0 { pair.left_luma } else { pair.right_luma }
+  claim settled(Pixel { ..lower_ranked(pair, limits, method), luma }, limits)
+    == plain.fit_in_pair(pair, k, limits, method)
+
+  spec (fitted, color) = (plain.fit_pair(pair, limits, method), lower_ranked(pair, limits, method))
+  prove fitted.blue == color.blue and fitted.red == color.red
+  nearest_is_settled(fitted.left(), pair.left_luma, limits)
+  nearest_is_settled(fitted.right(), pair.right_luma, limits)
+}

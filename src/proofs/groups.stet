@@ -46,3 +46,29 @@ pub proof fn places_are_bits(group: Group) {
 }
 
 pub proof fn ones_of_mask(mask: u32) { claim mask.count_ones() == rank(mask, group_pixels) }
+
+pub spec fn picks_pairs(mask: u32) -> Bool {
+  every k in 0..group_pixels { has_bit(mask, k) == has_bit(mask, k / 2 * 2) }
+}
+
+proof fn lanes_are_pairs(mask: u32, pairs: Int) {
+  require picks_pairs(mask), 0 <= pairs <= group_pixels / 2
+  decreases pairs
+  claim are_pairs(lanes_below(mask, 2 * pairs))
+
+  if pairs > 0 {
+    lanes_are_pairs(mask, pairs - 1)
+    prove has_bit(mask, 2 * pairs - 1) == has_bit(mask, 2 * pairs - 2)
+    prove lanes_below(mask, 2 * pairs)
+      == lanes_below(mask, 2 * pairs - 2)
+        + if has_bit(mask, 2 * pairs - 1) { [2 * pairs - 2, 2 * pairs - 1] } else { [] }
+  }
+}
+
+pub proof fn pairs_are_added(places: [Int], group: Group) {
+  require are_pairs(places), picks_pairs(group.mask), group.start % 2 == 0
+  claim are_pairs(places + group.places())
+
+  lanes_are_pairs(group.mask, group_pixels / 2)
+  prove are_pairs(group.places())
+}
