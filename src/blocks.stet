@@ -260,13 +260,9 @@ pub inline fn Block.fitted_in_pairs(self, limits: Limits, method: Method) -> Blo
       settled(shared.pixel(k), limits) == plain.fit_in_pair(@pair(k), k, limits, method)
     }
   } by {
-    prove @pixel(left_of(k)) == @pair(k).left()
-    prove alone.pixel(left_of(k)) == plain.fit(@pair(k).left(), limits, method)
-    prove alone.pixel(right_of(k)) == plain.fit(@pair(k).right(), limits, method)
     prove ranks[left_of(k)] == rank_of(@pixel(left_of(k)), alone.pixel(left_of(k)))
     prove ranks[right_of(k)] == rank_of(@pixel(right_of(k)), alone.pixel(right_of(k)))
     prove shared.pixel(k) == Pixel { ..lower_ranked(@pair(k), limits, method), luma: @luma[k] }
-    prove @luma[k] == if k % 2 == 0 { @pair(k).left_luma } else { @pair(k).right_luma }
     pair_is_plain(@pair(k), k, limits, method)
   }
 

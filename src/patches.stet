@@ -81,7 +81,7 @@ pub type Patch {
   pub readonly before: ProofOnly<List<Pixel>>,
   pub readonly after: ProofOnly<List<Pixel>>,
 }
-  claim @before.size == @after.size and @sampling.can_hold(@after)
+  claim @before.size == @after.size and @sampling.can_hold(@before) and @sampling.can_hold(@after)
   claim every sheet in @sheets { sheet.is_from(@after, @sampling) }
   claim every at in 0..@before.size { @after[at] == @before[at] or places_on(@sheets).has(at) }
 

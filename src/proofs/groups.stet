@@ -56,13 +56,7 @@ proof fn lanes_are_pairs(mask: u32, pairs: Int) {
   decreases pairs
   claim are_pairs(lanes_below(mask, 2 * pairs))
 
-  if pairs > 0 {
-    lanes_are_pairs(mask, pairs - 1)
-    prove has_bit(mask, 2 * pairs - 1) == has_bit(mask, 2 * pairs - 2)
-    prove lanes_below(mask, 2 * pairs)
-      == lanes_below(mask, 2 * pairs - 2)
-        + if has_bit(mask, 2 * pairs - 1) { [2 * pairs - 2, 2 * pairs - 1] } else { [] }
-  }
+  if pairs > 0 { lanes_are_pairs(mask, pairs - 1) }
 }
 
 pub proof fn pairs_are_added(places: [Int], group: Group) {
@@ -70,5 +64,4 @@ pub proof fn pairs_are_added(places: [Int], group: Group) {
   claim are_pairs(places + group.places())
 
   lanes_are_pairs(group.mask, group_pixels / 2)
-  prove are_pairs(group.places())
 }
