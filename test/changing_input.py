@@ -13,22 +13,24 @@ GRAY = (128, 128, 128)
 COAT, PALER_COAT = (100, 98, 230), (100, 102, 216)
 
 
-def frame_of(pixel, pixels):
-    return b"".join(bytes([sample]) * pixels for sample in pixel)
+def frame_of(pixel, pixels, chroma="444"):
+    shared = pixels // 2 if chroma == "422" else pixels
+    return b"".join(bytes([sample]) * n for sample, n in zip(pixel, (pixels, shared, shared)))
 
 
-def run(width, height, frames, pixel, sent_first, change, cores):
+def run(width, height, frames, pixel, sent_first, change, cores, chroma="444"):
     """Calls `change` on the file once `sent_first` bytes have gone out. Returns all that did."""
     with open("shots.txt", "w") as file:
         file.write(f"shot 0-{frames - 1} Wall\n")
+    frame = frame_of(pixel, width * height, chroma)
     with open("frames.yuv", "w+b") as file:
-        file.truncate(3 * width * height * frames)
+        file.truncate(len(frame) * frames)
         mapped = mmap.mmap(file.fileno(), 0)
 
     # Only the first write to each page of a map sets the file's time.
-    mapped[:] = frame_of(pixel, width * height) * frames
+    mapped[:] = frame * frames
     options = f"frames.yuv --size {width}x{height} --bits 8 --luma 16-235 --rgb 16-235"
-    files = "--shots shots.txt --out /dev/stdout --warnings warnings.txt"
+    files = f"--chroma {chroma} --shots shots.txt --out /dev/stdout --warnings warnings.txt"
     with subprocess.Popen(
         [os.environ["PROGRAM"], *options.split(), *files.split()],
         stdout=subprocess.PIPE,
@@ -78,6 +80,14 @@ for plane in range(3):
     for pixel, corrected in ((GRAY, GRAY), (COAT, PALER_COAT)):
         outcome = run(2001, 2001, 1, pixel, 1, setting(end - 1, end, 255), 4)
         expect_stop(outcome, frame_of(corrected, PIXELS))
+
+# The same in 4:2:2, whose planes end in other places.
+PIXELS = 2002 * 2001
+for end in (PIXELS, PIXELS * 3 // 2, PIXELS * 2):
+    for pixel, corrected in ((GRAY, GRAY), (COAT, PALER_COAT)):
+        outcome = run(2002, 2001, 1, pixel, 1, setting(end - 1, end, 255), 4, "422")
+        expect_stop(outcome, frame_of(corrected, PIXELS, "422"))
+
 
 # Tiny frames are read many at a time, and some are patched from one read and written from the next.
 # Every luma changes, and each frame has to go out as it was or corrected as it now is.

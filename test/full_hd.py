@@ -1,11 +1,14 @@
 #!/usr/bin/env python3
-"""Runs the built program, $PROGRAM, on 1080p frames, and checks the result from BT.709's formulas."""
+"""Runs the built program, $PROGRAM, on 1080p frames, and checks the result from BT.709's formulas.
+
+The 4:2:2 result is then worked out by the rules for pairs, from what each pixel gets alone.
+"""
 import os
 import subprocess
 import sys
 from array import array
 from functools import cache
-from math import floor, sin
+from math import dist, floor, sin
 
 WIDTH, HEIGHT = 1920, 1080
 PIXELS = WIDTH * HEIGHT
@@ -50,8 +53,9 @@ def studio(x, y):
     return encode(0.5, 0.5, round(0.45 + y / 10_000, 3))
 
 
-def to_frame(pixels):
-    samples = array("H", (pixel[plane] for plane in range(3) for pixel in pixels))
+def to_frame(pixels, shared_by=1):
+    samples = array("H", (pixel[0] for pixel in pixels))
+    samples.extend(pixel[plane] for plane in (1, 2) for pixel in pixels[::shared_by])
     if sys.byteorder == "big":
         samples.byteswap()
     return samples.tobytes()
@@ -64,13 +68,14 @@ def to_pixels(frame):
     return zip(samples[:PIXELS], samples[PIXELS : 2 * PIXELS], samples[2 * PIXELS :])
 
 
-def legalize(**environment):
+def legalize(chroma="444", **environment):
     options = f"--size {WIDTH}x{HEIGHT} --luma {LUMA[0]}-{LUMA[1]} --rgb {RGB[0]}-{RGB[1]}"
-    files = "studio.yuv --shots shots.txt --out legal.yuv --warnings warnings.txt"
+    files = f"studio.yuv --chroma {chroma} --shots shots.txt --out legal.yuv --warnings warnings.txt"
     command = [os.environ["PROGRAM"], *options.split(), *files.split()]
     subprocess.run(command, check=True, env=os.environ | environment)
     with open("legal.yuv", "rb") as frames, open("warnings.txt", encoding="utf-8") as warnings:
-        return list(iter(lambda: frames.read(6 * PIXELS), b"")), warnings.read().splitlines()
+        size = {"444": 6, "422": 4}[chroma] * PIXELS
+        return list(iter(lambda: frames.read(size), b"")), warnings.read().splitlines()
 
 
 picture = [studio(x, y) for y in range(HEIGHT) for x in range(WIDTH)]
@@ -91,3 +96,37 @@ for frame in (frames[0], frames[3]):
     for before, after in set(zip(picture, to_pixels(frame), strict=True)):
         assert is_within(after), (before, after)
         assert (after == before) == is_within(before), (before, after)
+
+
+def nearest_within(luma, chroma):
+    levels = (level for step in range(1024) for level in (luma - step, luma + step))
+    return next((level, *chroma) for level in levels if is_within((level, *chroma)))
+
+
+@cache
+def fit_pair(left, right, left_alone, right_alone):
+    chroma = left[1:]
+    if not is_within(left) and not is_within(right):
+        chroma = min(left_alone[1:], right_alone[1:], key=lambda c: dist(c, (512, 512)))
+    return nearest_within(left[0], chroma), nearest_within(right[0], chroma)
+
+
+# Each right pixel takes its left one's chroma. The same picture is then sent in both forms.
+picture[1::2] = [(right[0], *left[1:]) for left, right in zip(picture[::2], picture[1::2])]
+with open("studio.yuv", "wb") as file:
+    file.write(to_frame(picture) * 5)
+alone, _ = legalize()
+with open("studio.yuv", "wb") as file:
+    file.write(to_frame(picture, shared_by=2) * 5)
+frames, paired_warnings = legalize("422")
+assert (frames, paired_warnings) == legalize("422", STET_CORES="1")
+assert len(frames) == 5 and frames[0] == frames[1] == frames[2] != frames[3] == frames[4]
+assert [line.split(" looks")[0] for line in paired_warnings] == [
+    "Coat, frames 0-2: Red coat",
+    "Scarf, frames 3-4: Yellow scarf",
+], paired_warnings
+
+for number in (0, 3):
+    each = list(to_pixels(alone[number]))
+    pairs = map(fit_pair, picture[::2], picture[1::2], each[::2], each[1::2])
+    assert frames[number] == to_frame([pixel for pair in pairs for pixel in pair], shared_by=2)

@@ -91,7 +91,8 @@ pub fn compare_pairs(limits: Limits, luma_step: Level) {
 fn are_corrected_plainly(pairs: [Pair], limits: Limits) -> Bool {
   Method.all.all(method => {
     fitted = parallel.map(pairs, pair => plain.fit_pair(pair, limits, method))
-    patched(plain.to_paired_frame(pairs, limits.depth), limits, method) == plain.to_paired_frame(fitted, limits.depth)
+    patched(plain.to_paired_frame(pairs, limits.depth), limits, method)
+      == plain.to_paired_frame(fitted, limits.depth)
   })
 }
 
@@ -103,8 +104,11 @@ fn are_measured_plainly(pairs: [Pair], row_pairs: Size, limits: Limits) -> Bool 
       span = Span { start: row % 2, end: 2 * row_pairs - row / 2 % 2 }
       positions = List.filled_by(span.size(), i => span.start + i)
       var suspects = Suspects()
-      found = measure.compare(plain.to_paired_frame(own, limits.depth), [span], limits, edit suspects)
-      Method.all.all(method => found.by(method) == plain.tally_in_pairs(own, positions, limits, method))
+      found =
+        measure.compare(plain.to_paired_frame(own, limits.depth), [span], limits, edit suspects)
+      Method.all.all(
+        method => found.by(method) == plain.tally_in_pairs(own, positions, limits, method)
+      )
     })
     .all(is_same => is_same)
 }

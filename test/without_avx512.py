@@ -17,14 +17,14 @@ if platform.machine() != "x86_64" or not shutil.which("valgrind"):
     sys.exit(0)
 
 # A frame has two bands, and ends partway through a group.
-WIDTH, HEIGHT = 401, 333
+WIDTHS, HEIGHT = {"444": 401, "422": 402}, 333
 SHOTS = """
 shot 0-0 Coat
   product Red coat
     box 0,0 1x1
 shot 1-1 Scarf
   product Green scarf
-    box 1,0 1x1
+    box 2,0 1x1
 shot 2-2 Noise
   product All of it
     box 0,0 401x333
@@ -34,18 +34,20 @@ shot 2-2 Noise
 COAT, SCARF = (400, 392, 922), (828, 236, 186)
 
 
-def noise(bits):
+def noise(bits, chroma):
     """Three frames that begin with the coat and the scarf, which each suit another method."""
     rng = random.Random(bits)
     for plane in list(range(3)) * 3:
-        samples = [COAT[plane] >> (10 - bits), SCARF[plane] >> (10 - bits)]
-        samples += [rng.getrandbits(bits) for _ in range(WIDTH * HEIGHT - 2)]
+        samples = [pixel[plane] >> (10 - bits) for pixel in (COAT, COAT, SCARF, SCARF)]
+        samples += [rng.getrandbits(bits) for _ in range(WIDTHS[chroma] * HEIGHT - 4)]
+        if chroma == "422" and plane > 0:
+            samples = samples[::2]
         yield b"".join(sample.to_bytes(1 if bits == 8 else 2, "little") for sample in samples)
 
 
 def legalize(processor, options):
     files = "noise.yuv --shots shots.txt --out legal.yuv --warnings warnings.txt"
-    command = [os.environ["PROGRAM"], "--size", f"{WIDTH}x{HEIGHT}", *f"{options} {files}".split()]
+    command = [os.environ["PROGRAM"], *f"{options} {files}".split()]
     run = subprocess.run(processor + command, capture_output=True, encoding="utf-8")
     assert run.returncode == 0, (run.returncode, run.stderr)
     with open("legal.yuv", "rb") as frames, open("warnings.txt", "rb") as warnings:
@@ -55,16 +57,19 @@ def legalize(processor, options):
 with open("shots.txt", "w") as file:
     file.write(SHOTS)
 
-for bits, all_limits in (
-    (10, [("64-940", "64-940"), ("64-940", "20-984"), ("500-500", "500-503")]),
-    (8, [("16-235", "16-235"), ("90-120", "0-255")]),
+for bits, chroma, all_limits in (
+    (10, "444", [("64-940", "64-940"), ("64-940", "20-984"), ("500-500", "500-503")]),
+    (8, "444", [("16-235", "16-235"), ("90-120", "0-255")]),
+    (10, "422", [("64-940", "64-940")]),
+    (8, "422", [("16-235", "16-235")]),
 ):
     with open("noise.yuv", "wb") as file:
-        file.writelines(noise(bits))
+        file.writelines(noise(bits, chroma))
 
     methods = ""
     for luma, rgb in all_limits:
-        options = f"--bits {bits} --luma {luma} --rgb {rgb}"
+        size = f"{WIDTHS[chroma]}x{HEIGHT}"
+        options = f"--size {size} --bits {bits} --chroma {chroma} --luma {luma} --rgb {rgb}"
         usual = legalize([], options)
         is_same = legalize(["valgrind", "--tool=none", "--log-file=valgrind.log"], options) == usual
         assert is_same, f"the answers differ with {options}"
