@@ -89,22 +89,40 @@ inline fn fitted(block: Block, sampling: Sampling, limits: Limits, method: Metho
   }
 }
 
-// Compares the methods on a whole number of blocks, apart from the pixels at the indexes in
-// `left_out`.
+// The suspects that don't count, as a mask for each block up to the last that has any.
+data LeftOut { masks: List<u32> = [] }
+
+fn LeftOut.add(edit self, suspect: Size) {
+  @masks.grow_to(suspect / lanes + 1, 0)
+  @masks[suspect / lanes] |= u32(1) << (suspect % lanes)
+}
+
+// Compares the methods on a whole number of blocks.
 simd fn compare_blocks(
   pixels: [Packed],
-  left_out: [Size],
+  left_out: LeftOut,
   sampling: Sampling,
   limits: Limits,
 ) -> Comparison {
   simd.enable_gathers()
 
-  var block_masks = List.filled(pixels.size / lanes, u32(0))
-  for at in left_out { block_masks[at / lanes] |= u32(1) << (at % lanes) }
+  // Each arm gets its own copy of the code.
+  match sampling {
+    :full => compare_as(pixels, [], :full, limits)
+    :paired => compare_as(pixels, left_out.masks, :paired, limits)
+  }
+}
 
+inline fn compare_as(
+  pixels: [Packed],
+  left_out: [u32],
+  sampling: Sampling,
+  limits: Limits,
+) -> Comparison {
   depth = limits.depth
   var total = Comparison {}
-  for index, mask in block_masks {
+  for index in 0..pixels.size / lanes {
+    mask = left_out.get(index) else 0
     block = Block.unpacked(pixels.chunk(index, lanes))
     paler = fitted(block, sampling, limits, :toward_gray)
     dimmer = fitted(block, sampling, limits, :brightness)
@@ -129,15 +147,13 @@ pub fn compare(
   claim terminates
 
   suspects.clear()
-  var left_out = List<Size>()
+  var left_out = LeftOut {}
   for span in spans {
     (old_groups, old_count) = (suspects.groups.size, suspects.count)
     suspects.add(planes, span.with_partners(planes.sampling), limits)
     added = suspects.groups[old_groups..]
-    if added.first() is some(group) and group.first() < span.start { left_out.push(old_count) }
-    if added.last() is some(group) and group.last() >= span.end {
-      left_out.push(suspects.count - 1)
-    }
+    if added.first() is some(group) and group.first() < span.start { left_out.add(old_count) }
+    if added.last() is some(group) and group.last() >= span.end { left_out.add(suspects.count - 1) }
   }
 
   compare_blocks(suspects.in_blocks(limits), left_out, planes.sampling, limits)
