@@ -1,0 +1,18 @@
+import ./shots { FrameRange }
+
+test "an excerpt's shots are just those with a frame in it" {
+  ranges: List<(Size, Size)> = [(0, 0), (1, 3), (4, 4), (5, 6)]
+  list = ranges.map(((first, last)) => Shot { name: "A", frames: FrameRange { first, last } })
+  start = each(0..8)
+  excerpt = Excerpt { start, end: each(start..8) }
+
+  var expected = List<Shot>()
+  for frame in excerpt.start..excerpt.end {
+    expected.append(list.filter(shot => shot.frames.first <= frame <= shot.frames.last))
+  }
+
+  expected.dedup()
+  expect excerpt.shots_in(list) == expected
+}
+
+expect Excerpt { start: 0, end: 0 }.shots_in([]).is_empty()
