@@ -1,4 +1,5 @@
 // Follows each product through a shot, and then picks the shot's method.
+import ./excerpts { Excerpt }
 import ./shots { FrameRange }
 import ./signal { Method }
 import ./tallies { Comparison, Tally }
@@ -10,19 +11,23 @@ pub data Notice {
   peak_percent: Int,  // The largest share of the product that visibly changes in one frame.
 }
 
-// What one method would do to one product, over the frames so far. `change` counts every frame.
+// What one method would do to one product, over the frames so far. `change` counts every frame,
+// whether it goes out or not.
 pub data Effect { change: Int = 0, notice: Notice? = none }
 
 // A box holds some background too, so a small share of it can be a whole trim or pattern.
 const noticed_percent = 1
 
 // Frames are added in order.
-fn Effect.add_frame(edit self, number: Size, pixels: Int, tally: Tally) {
+fn Effect.add_frame(edit self, number: Size, pixels: Int, tally: Tally, sent: Excerpt) {
   require pixels > 0
 
-  // A frame is noticed just when 1% of the product visibly changes in it, and is never forgotten.
-  // No other frame has a say in the warning.
-  claim if 100 * tally.visible >= pixels {
+  // Every frame has a say in the method.
+  claim @change == old @change + tally.change
+
+  // A frame is noticed just when it goes out and 1% of the product visibly changes in it, and is
+  // never forgotten. No other frame has a say in the warning.
+  claim if sent.start <= number < sent.end and 100 * tally.visible >= pixels {
     @notice is some(notice)
       and notice.frames.last == number
       and notice.frames.first == ((old @notice)?.frames.first else number)
@@ -32,7 +37,7 @@ fn Effect.add_frame(edit self, number: Size, pixels: Int, tally: Tally) {
 
   @change += tally.change
   percent = 100 * tally.visible / pixels
-  if percent < noticed_percent { return }
+  if percent < noticed_percent or not sent.has(number) { return }
 
   @notice = match @notice {
     none => Notice {
@@ -63,12 +68,12 @@ pub fn Trial.by(self, method: Method) -> Effect {
   }
 }
 
-pub fn Trial.add_frame(edit self, number: Size, pixels: Int, found: Comparison) {
+pub fn Trial.add_frame(edit self, number: Size, pixels: Int, found: Comparison, sent: Excerpt) {
   require pixels > 0
 
   @pixels += pixels
-  @toward_gray.add_frame(number, pixels, found.toward_gray)
-  @brightness.add_frame(number, pixels, found.brightness)
+  @toward_gray.add_frame(number, pixels, found.toward_gray, sent)
+  @brightness.add_frame(number, pixels, found.brightness, sent)
 }
 
 // How much a method changes all the products, in hundredths of a ΔE, added up over their pixels.

@@ -1,10 +1,13 @@
+const all_frames = Excerpt { start: 0, end: 8 }
+
 fn trial_of(toward_gray: Int, brightness: Int) -> Trial {
   var trial = Trial { product: "Coat" }
-  trial.add_frame(0, 100, Comparison {
+  found = Comparison {
     toward_gray: Tally { change: toward_gray },
     brightness: Tally { change: brightness },
-  })
+  }
 
+  trial.add_frame(0, 100, found, all_frames)
   trial
 }
 
@@ -20,19 +23,35 @@ test "a tie, or a shot with no products, goes toward gray" {
 
 test "a change is noticed in the frames where 1% of the product visibly changes" {
   var effect = Effect {}
-  effect.add_frame(3, 1000, Tally { change: 5, visible: 9 })
+  effect.add_frame(3, 1000, Tally { change: 5, visible: 9 }, all_frames)
   expect effect.notice is none
 
-  effect.add_frame(4, 1000, Tally { change: 6, visible: 10 })
-  effect.add_frame(5, 1000, Tally {})
-  effect.add_frame(6, 10, Tally { visible: 4 })
-  effect.add_frame(7, 1000, Tally {})
+  effect.add_frame(4, 1000, Tally { change: 6, visible: 10 }, all_frames)
+  effect.add_frame(5, 1000, Tally {}, all_frames)
+  effect.add_frame(6, 10, Tally { visible: 4 }, all_frames)
+  effect.add_frame(7, 1000, Tally {}, all_frames)
   expect effect == Effect {
     change: 11,
     notice: Notice {
       frames: FrameRange { first: 4, last: 6 },
       tally: Tally { change: 6, visible: 14 },
       peak_percent: 40,
+    },
+  }
+}
+
+test "a frame that doesn't go out counts toward the method, but isn't noticed" {
+  var effect = Effect {}
+  for number, visible in [9, 2, 3, 8] {
+    effect.add_frame(number, 10, Tally { change: 100, visible }, Excerpt { start: 1, end: 3 })
+  }
+
+  expect effect == Effect {
+    change: 400,
+    notice: Notice {
+      frames: FrameRange { first: 1, last: 2 },
+      tally: Tally { change: 200, visible: 5 },
+      peak_percent: 30,
     },
   }
 }

@@ -6,6 +6,7 @@ import io
 import sockets
 import system
 import ./clips { BadClip, Clip, PieceSize }
+import ./excerpts { Excerpt }
 import ./frames { Extent, Sampling }
 import ./pipeline
 import ./shots { BadList }
@@ -103,17 +104,20 @@ fn run(options: Options, piece_pixels: PieceSize, core_count: Int) {
   clip = Clip.open(options.frames.path(), options.size, options.chroma, limits, piece_pixels)
   text = io.read(options.shots.path()).into_text() else fail BadList.not_utf8
   list = shots.parse(text, options.size, clip.frame_count)
+  sent = Excerpt { start: 0, end: clip.frame_count }
   (out, warnings) = (options.out.path(), options.warnings.path())
   check_can_save(warnings)  // They aren't saved until the last frame has gone out.
 
   // A stream leaves nothing to remove, and a write that's waiting for its reader misses a signal.
-  if is_stream(out) { return pipeline.run(clip, list, out, warnings, core_count) }
+  if is_stream(out) {
+    return pipeline.run(clip, list, sent, out, warnings, core_count)
+  }
 
   // A signal makes the run fail, which removes its unfinished file.
   _ = sockets.until_signal(
     [:int, :term, :hup],
     5s,
-    () => pipeline.run(clip, list, out, warnings, core_count),
+    () => pipeline.run(clip, list, sent, out, warnings, core_count),
   )
 }
 

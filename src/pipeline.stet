@@ -4,9 +4,10 @@ import cores
 import io
 import tasks
 import ./clips { BadClip, Clip, Scratch }
+import ./excerpts { Excerpt }
 import ./reports
 import ./schedule { Job, Outcome, Schedule, Verdict }
-import ./shots { Shot, covers, end_of }
+import ./shots { Shot, covers }
 
 // allow(slow-guard): `add_patch` finds its band's shot by a binary search, once for each band.
 locked port Jobs = Schedule {
@@ -121,26 +122,29 @@ fn verdict_of(clip: Clip, shots: [Shot], edit scratch: Scratch, shot: Size) -> V
 }
 
 // Writes the corrected frames, and returns the warnings.
-fn write_frames(clip: Clip, shots: [Shot], write: fn([u8]) fails io.Error) -> Text {
-  proved require covers(shots, clip.frame_count)
+fn write_frames(clip: Clip, shots: [Shot], sent: Excerpt, write: fn([u8]) fails io.Error) -> Text {
+  proved require sent.spans(shots)
 
-  // Each frame is written once and in order, by the method that its own shot was given.
+  // Each frame of the excerpt is written once and in order, by the method that its own shot was
+  // given, and no other frame is.
   claim before Clip.write_frame(_, frame, method, _, _, _, _) {
-    frame == Clip.write_frame.calls.size
+    frame == sent.start + Clip.write_frame.calls.size
+      and frame < sent.end
       and last verdict_of(_, _, _, number) returned verdict
       and number < shots.size
       and shots[number].frames.has(frame)
       and method == verdict.method
   } except [write]
 
-  claim if succeeds { Clip.write_frame.calls.size == clip.frame_count } except [write]
+  claim if succeeds { Clip.write_frame.calls.size == sent.end - sent.start } except [write]
 
   var scratch = clip.new_scratch(), buffer = clip.new_write_buffer(), warnings = ""
   for number, shot in shots {
-    invariant Clip.write_frame.calls.size == end_of(shots[..number])
+    invariant sent.start + Clip.write_frame.calls.size
+      == if number == 0 { sent.start } else { min(shots[number - 1].frames.last + 1, sent.end) }
 
     verdict = verdict_of(clip, shots, edit scratch, number)
-    for frame in shot.frames.first..shot.frames.last + 1 {
+    for frame in max(shot.frames.first, sent.start)..min(shot.frames.last + 1, sent.end) {
       patches = work_until(clip, shots, edit scratch, () => Jobs.take_frame())
       job_added.wake_all()
       clip.write_frame(frame, verdict.method, patches, edit buffer, edit scratch, write)
@@ -154,11 +158,11 @@ fn write_frames(clip: Clip, shots: [Shot], write: fn([u8]) fails io.Error) -> Te
   warnings
 }
 
-fn write_all(clip: Clip, shots: [Shot], out: Path, warnings_path: Path) {
-  proved require covers(shots, clip.frame_count)
+fn write_all(clip: Clip, shots: [Shot], sent: Excerpt, out: Path, warnings_path: Path) {
+  proved require sent.spans(shots)
 
   io.save_or_print(out, write => {
-    warnings = write_frames(clip, shots, write)
+    warnings = write_frames(clip, shots, sent, write)
     clip.fail_if_changed()
 
     // These are saved before the frames get their name, so new frames never have old warnings.
@@ -166,19 +170,20 @@ fn write_all(clip: Clip, shots: [Shot], out: Path, warnings_path: Path) {
   })
 }
 
-// Corrects the clip, and saves its frames and its warnings.
-pub fn run(clip: Clip, shots: [Shot], out: Path, warnings: Path, core_count: Int) {
-  proved require covers(shots, clip.frame_count)
+// Corrects an excerpt of the clip, and saves its frames and its warnings.
+pub fn run(clip: Clip, list: [Shot], sent: Excerpt, out: Path, warnings: Path, core_count: Int) {
+  proved require covers(list, clip.frame_count) and sent.end <= clip.frame_count
 
+  shots = sent.shots_in(list)
   helpers = if clip.has_tiny_frames() { 0 } else { min(core_count - 1, most_helpers) }
-  plan = Schedule(shots, clip.frame_bands(), lead_frames: lead_bytes / clip.frame_bytes())
+  plan = Schedule(shots, sent, clip.frame_bands(), lead_frames: lead_bytes / clip.frame_bytes())
   with Jobs = take plan, Helpers = cores.Crew<Int>.new() {
     cores.with_threads(
       Helpers,
       () => {
         // If the system has no thread to spare, the writer does that share itself.
         for number in 0..helpers { _ = Helpers.start(number) }
-        write_all(clip, shots, out, warnings)
+        write_all(clip, shots, sent, out, warnings)
       },
       _ => help(clip, shots),
     )

@@ -1,19 +1,20 @@
 import sim
+import ./excerpts { Excerpt }
 import ./tallies { Comparison }
 
 const shot = Shot { name: "Close-up", frames: FrameRange { first: 10, last: 19 } }
+const all_frames = Excerpt { start: 0, end: 20 }
 
 // The coat has 200 pixels. Brightness darkens half of them in frames 12 and 13, and toward gray
 // makes just one paler.
 fn coat() -> Trial {
   var trial = Trial { product: "Red coat" }
-  for number in 12..14 {
-    trial.add_frame(number, 200, Comparison {
-      toward_gray: Tally { change: 9000, visible_change: 300, visible: 1, paler: 1 },
-      brightness: Tally { change: 50_000, visible_change: 45_000, visible: 100, darker: 100 },
-    })
+  found = Comparison {
+    toward_gray: Tally { change: 9000, visible_change: 300, visible: 1, paler: 1 },
+    brightness: Tally { change: 50_000, visible_change: 45_000, visible: 100, darker: 100 },
   }
 
+  for number in 12..14 { trial.add_frame(number, 200, found, all_frames) }
   trial
 }
 
@@ -42,8 +43,8 @@ test "frames that are too slight to warn of have no say in a warning" (method: M
   for number in shot.frames.first..=shot.frames.last {
     visible = sim.one_of([Sim.below(10), 9, 10, Sim.below(1001)])
     found = Comparison { toward_gray: any_tally(visible), brightness: any_tally(visible) }
-    whole.add_frame(number, 1000, found)
-    if visible >= 10 { without_slight.add_frame(number, 1000, found) }
+    whole.add_frame(number, 1000, found, all_frames)
+    if visible >= 10 { without_slight.add_frame(number, 1000, found, all_frames) }
   }
 
   expect warnings(shot, [whole], method) == warnings(shot, [without_slight], method)

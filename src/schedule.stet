@@ -2,10 +2,14 @@
 //
 // While one frame is being written, the next is patched and the coming shots are measured. A
 // failure is held until the writer gets to it, so a run ends the same way on any number of cores.
+//
+// Only the frames that go out are patched, but their shots are measured from end to end, so each
+// gets the method that it has when all of it goes out.
 import io
 import ./choice { Trial, is_gentlest }
 import ./clips { BadClip, Band, BandPatch, Finding }
-import ./shots { FrameRange, Shot, covers, end_of }
+import ./excerpts { Excerpt }
+import ./shots { FrameRange, Shot }
 import ./signal { Method }
 
 pub type Job = measure(Band, shot: Size) | patch(Band, Method, spent: BandPatch?)
@@ -16,7 +20,7 @@ pub type Outcome<T> = ok(T) | failed(Failure)
 
 // The jobs of one pass that have been given out, and whose outcomes haven't been used yet. A job's
 // number counts the bands before it, from the start of the clip.
-type Line<T> { first: Size = 0, outcomes: Deque<Outcome<T>?> = Deque() }
+type Line<T> { first: Size, outcomes: Deque<Outcome<T>?> = Deque() }
 
 fn Line.next_number(self) -> Size { @first + @outcomes.size }
 
@@ -69,10 +73,11 @@ data Plan { frames: FrameRange, trials: List<Trial> }
 
 pub type Schedule {
   plans: List<Plan>,
+  sent: Excerpt,
   frame_bands: Size,
   lead_frames: Size,
-  measuring: Line<List<Finding>> = Line {},
-  patching: Line<BandPatch> = Line {},
+  measuring: Line<List<Finding>>,
+  patching: Line<BandPatch>,
   spent: Deque<BandPatch> = Deque(),
   methods: List<Method> = [],  // There's one for each shot that has been measured.
   failure: Failure? = none,    // This is why the shot after those can't be.
@@ -83,6 +88,7 @@ pub type Schedule {
   claim every shot, method in @methods { is_gentlest(method, @plans[shot].trials) }
   claim every method {
     (old @methods).is_prefix_of(@methods)
+      and @sent == old @sent
       and @frame_bands == old @frame_bands
       and @plans.size == (old @plans).size
       and every shot in 0..@plans.size { @plans[shot].frames == (old @plans)[shot].frames }
@@ -104,8 +110,7 @@ pub type Schedule {
   }
 
 spec fn are_in_order(plans: [Plan]) -> Bool {
-  (plans.size == 0 or plans[0].frames.first == 0)
-    and (every i in 1..plans.size { plans[i].frames.first == plans[i - 1].frames.last + 1 })
+  (every i in 1..plans.size { plans[i].frames.first == plans[i - 1].frames.last + 1 })
     and every later in 0..plans.size {
       every i in 0..later { plans[i].frames.last < plans[later].frames.first }
     }
@@ -120,9 +125,14 @@ spec fn is_method_of(frame: Int, method: Method, plans: [Plan], methods: [Method
 
 // Measuring goes on to the shots that begin within `lead_frames` of the end of the one that's being
 // written.
-pub fn Schedule.new(shots: [Shot], frame_bands: Size, lead_frames: Size) -> Schedule {
+pub fn Schedule.new(
+  shots: [Shot],
+  sent: Excerpt,
+  frame_bands: Size,
+  lead_frames: Size,
+) -> Schedule {
   require frame_bands > 0
-  proved require covers(shots, end_of(shots))
+  proved require sent.spans(shots)
   claim result.plans.size == shots.size
     and every i, shot in shots { result.plans[i].frames == shot.frames }
 
@@ -131,7 +141,14 @@ pub fn Schedule.new(shots: [Shot], frame_bands: Size, lead_frames: Size) -> Sche
     trials: shot.products.map(product => Trial { product: product.name }),
   })
 
-  Schedule { plans, frame_bands, lead_frames }
+  Schedule {
+    plans,
+    sent,
+    frame_bands,
+    lead_frames,
+    measuring: Line { first: (shots.first()?.frames.first else sent.start) * frame_bands },
+    patching: Line { first: sent.start * frame_bands },
+  }
 }
 
 // Patches wait for the writer a frame at a time, or this many bands at a time if that's more.
@@ -177,7 +194,8 @@ pub fn Schedule.next_job(edit self) -> Job? {
   }
 
   to_patch = @band_at(@patching.next_number())
-  if @patching.outcomes.size < max(@frame_bands, least_patch_lead)
+  if to_patch.frame < @sent.end
+      and @patching.outcomes.size < max(@frame_bands, least_patch_lead)
       and @methods.get(@shot_of(to_patch.frame)) is some(method) {
     @patching.outcomes.push_back(none)
     return :patch(to_patch, method, @spent.pop_front())
@@ -200,7 +218,7 @@ pub fn Schedule.add_findings(edit self, band: Band, take outcome: Outcome<List<F
     frame = @band_at(@measuring.first).frame
     match @measuring.take_first(@frame_bands) {
       none => return (@methods.size, @is_held_up()) != before
-      some(:ok(bands)) => add_frame(edit @plans, edit @methods, frame, bands)
+      some(:ok(bands)) => add_frame(edit @plans, edit @methods, frame, bands, @sent)
       some(:failed(failure)) => {
         @failure = failure
         return true
@@ -209,7 +227,13 @@ pub fn Schedule.add_findings(edit self, band: Band, take outcome: Outcome<List<F
   }
 }
 
-fn add_frame(edit plans: [Plan], edit methods: List<Method>, frame: Size, bands: [List<Finding>]) {
+fn add_frame(
+  edit plans: [Plan],
+  edit methods: List<Method>,
+  frame: Size,
+  bands: [List<Finding>],
+  sent: Excerpt,
+) {
   // What's found in a frame counts toward its own shot.
   proved require methods.size >= plans.size or plans[methods.size].frames.has(frame)
   spec shot = (old methods).size
@@ -231,16 +255,14 @@ fn add_frame(edit plans: [Plan], edit methods: List<Method>, frame: Size, bands:
   for i, edit trial in plan.trials {
     var total = Finding {}
     for findings in bands { total.add(findings[i].pixels, findings[i].comparison) }
-    if total.pixels > 0 { trial.add_frame(frame, total.pixels, total.comparison) }
+    if total.pixels > 0 { trial.add_frame(frame, total.pixels, total.comparison, sent) }
   }
 
   if frame == plan.frames.last { methods.push(choice.choose(plan.trials)) }
 }
 
 // Whether there will never be another job.
-pub fn Schedule.is_given_out(self) -> Bool {
-  @shot_of(@band_at(@patching.next_number()).frame) == @plans.size
-}
+pub fn Schedule.is_given_out(self) -> Bool { @band_at(@patching.next_number()).frame == @sent.end }
 
 // Returns whether the writer's next frame is ready.
 pub fn Schedule.add_patch(edit self, band: Band, take outcome: Outcome<BandPatch>) -> Bool {
