@@ -16,3 +16,15 @@ test "an excerpt's shots are just those with a frame in it" {
 }
 
 expect Excerpt { start: 0, end: 0 }.shots_in([]).is_empty()
+
+test "a request is two numbers in order, and is refused if it goes past the last frame" {
+  (first, last, zeros) = (each(0..12), each(0..12), each("", "000"))
+  text = each("{zeros}{first}-{last}", "{first}-{zeros}{last}")
+  expect is_range(text) == (first <= last)
+  request = Request.of(text) else return
+  if last < 11 {
+    expect Excerpt.of(request, 11) == Excerpt { start: first, end: last + 1 }
+  } else {
+    expect Excerpt.of(request, 11) fails PastEnd { frame_count: 11 }
+  }
+}

@@ -6,7 +6,7 @@ import io
 import sockets
 import system
 import ./clips { BadClip, Clip, PieceSize }
-import ./excerpts { Excerpt }
+import ./excerpts { Excerpt, PastEnd, Request }
 import ./frames { Extent, Sampling }
 import ./pipeline
 import ./shots { BadList }
@@ -15,25 +15,28 @@ import ./signal { Depth, Limits, Range }
 // Brings raw BT.709 frames inside a station's signal limits, and changes the merchandise's color as
 // little as it can.
 data Options {
-  frames: cli.File,
+  input: cli.File,
   size: Extent,              // a frame's size in pixels, such as 1920x1080
   bits: Bits = 10,           // 8 for yuv444p or yuv422p, or 10 for yuv444p10le or yuv422p10le
   chroma: Sampling = :full,  // 444, or 422 if each pair of pixels shares its chroma
   luma: Range,               // the levels allowed for luma, such as 64-940
   rgb: Range,                // the levels allowed for each of R', G' and B', such as 20-984
   shots: cli.File,           // the list of shots, with boxes around their products
-  out: cli.File,             // where to write the corrected frames
-  warnings: cli.File,        // where to write the warnings for presenters
+  // send just these frames, counted from 0 with both ends included (all by default)
+  frames: Request?,
+  out: cli.File,       // where to write the corrected frames
+  warnings: cli.File,  // where to write the warnings for presenters
 }
 
 type Bits = Int where it == 8 or it == 10, "has to be 8 or 10"
 
 Options is cli.Cli {
-  frames as "FRAMES",
+  input as "FRAMES",
   size as "--size WIDTHxHEIGHT",
   chroma as "--chroma FORMAT",
   luma as "--luma LOW-HIGH",
   rgb as "--rgb LOW-HIGH",
+  frames as "--frames FIRST-LAST",
   out as "-o --out"
 }
 
@@ -65,7 +68,7 @@ fn will_collide(first: Path, second: Path) -> Bool {
 
 fn check_outputs(options: Options) {
   (out, warnings) = (options.out.path(), options.warnings.path())
-  for input in [options.frames.path(), options.shots.path()] {
+  for input in [options.input.path(), options.shots.path()] {
     if io.is_same_file(out, input) or io.is_same_file(warnings, input) {
       fail cli.invalid("legalize", "an output would overwrite an input")
     }
@@ -101,10 +104,10 @@ fn run(options: Options, piece_pixels: PieceSize, core_count: Int) {
   }
 
   check_outputs(options)
-  clip = Clip.open(options.frames.path(), options.size, options.chroma, limits, piece_pixels)
+  clip = Clip.open(options.input.path(), options.size, options.chroma, limits, piece_pixels)
   text = io.read(options.shots.path()).into_text() else fail BadList.not_utf8
   list = shots.parse(text, options.size, clip.frame_count)
-  sent = Excerpt { start: 0, end: clip.frame_count }
+  sent = Excerpt.of(options.frames, clip.frame_count)
   (out, warnings) = (options.out.path(), options.warnings.path())
   check_can_save(warnings)  // They aren't saved until the last frame has gone out.
 
@@ -130,7 +133,8 @@ fn legalize(piece_pixels: PieceSize, core_count: Int) -> u8 {
   run(options, piece_pixels, core_count) catch failure {
     return match failure {
       BadList(e) => report_invalid(options.shots, "{e}")
-      BadClip(e) => report_invalid(options.frames, "{e}")
+      BadClip(e) => report_invalid(options.input, "{e}")
+      PastEnd(e) => report_invalid(options.input, "{e}")
       cli.Error(e) => cli.report(e)
       pipeline.Stopped(_) => 3  // The signal ends the program in place of this.
       io.Error(e) => io.report(3, "legalize: {e}")

@@ -673,3 +673,116 @@ test "whatever fails, corrected 4:2:2 frames are the old ones or all the new one
     check_all_or_nothing(command.replace("2x1", "4x1 --chroma 422"), ignored_files: ["warnings"])
   })
 }
+
+const three_shots = """
+  shot 0-0 Opening
+    product Bag
+      box 0,0 1x1 0-0
+  shot 1-2 Rail
+    product Scarf
+      box 0,0 1x1 1-2
+  shot 3-3 Close-up
+    product Coat
+      box 0,0 1x1 3-3
+  """
+
+const recording: List<u8> = concat([
+  ten_bit([370, 844, 877, 564, 571, 558]),
+  ten_bit([845, 844, 301, 564, 306, 558]),
+  ten_bit([848, 370, 317, 877, 292, 571]),
+  ten_bit([866, 845, 595, 301, 607, 306]),
+])
+
+const corrected_1_to_3: List<u8> = concat([
+  ten_bit([813, 844, 310, 564, 315, 558]),
+  ten_bit([810, 341, 327, 842, 303, 565]),
+  ten_bit([866, 845, 553, 361, 559, 365]),
+])
+
+fn with_recording(input: [u8], list: Str, scene: fn()) {
+  scenarios.run(main, autostart: false, files: [("in", input), ("shots", list.bytes)], scene)
+}
+
+test "--frames sends just those frames, with their own shots' summaries" with scenarios {
+  with_recording(recording, three_shots, () => {
+    summaries = run_command(command).stderr
+    lines = summaries.lines()
+    expect run_command("{command} --frames 1-3")
+      == CommandResult { stderr: "{lines[1]}\n{lines[2]}\n" }
+    expect read_file_bytes("out") == corrected_1_to_3
+
+    expect run_command("{command} --frames 1-2") == CommandResult { stderr: "{lines[1]}\n" }
+    expect read_file("warnings")
+      == "Rail, frames 1-2: Scarf looks darker on air than it really is "
+        + "(up to 100% of its box, by 3.43 ΔE).\n"
+  })
+}
+
+test "--frames can send one frame of 8-bit 4:2:2" with scenarios {
+  with_studio(() => {
+    options = "--size 2x1 --bits 8 --luma 16-235 --rgb 16-130 --frames 2-2"
+    expect run_422(options, `FKvlnvlXvzh\Zxpb`, "shot 0-3 Studio")
+      == CommandResult { stderr: "Studio, frames 0-3: toward gray (no products)\n" }
+    expect read_file("out") == "vzwr"
+  })
+}
+
+test "presenters are warned only about the frames that go out" with scenarios {
+  input = concat([
+    ten_bit([293, 321, 876, 891, 302, 312]),
+    ten_bit([844, 844, 564, 564, 558, 558]),
+    ten_bit([321, 844, 891, 564, 312, 558]),
+    ten_bit([293, 848, 876, 317, 302, 292]),
+  ])
+
+  with_recording(input, "shot 0-3 Rail\nproduct Scarf\nbox 0,0 2x1 0-3", () => {
+    expect run_command("{command} --frames 1-2").exit_code == 0
+    expect read_file("warnings")
+      == "Rail, frame 2: Scarf looks less vivid on air than it really is "
+        + "(up to 50% of its box, by 3.23 ΔE).\n"
+
+    expect run_command("{command} --frames 1-1").exit_code == 0
+    expect read_file("warnings") == ""
+  })
+}
+
+test "a sample over 1023 in a shot that's passed over doesn't stop the run" with scenarios {
+  var input = recording
+  input.store_le16(0, 1089)
+  with_recording(input, three_shots, () => {
+    expect run_command("{command} --frames 3-3").exit_code == 0
+    expect read_file_bytes("out") == copy corrected_1_to_3[24..]
+  })
+}
+
+test "a --frames that isn't FIRST-LAST in order exits with 2" with scenarios {
+  with_recording(recording, three_shots, () => {
+    for range in ["2-1", "10-9", "1", "1-", "-1", "1-2-3", "+1-2", "a-b", "1..2", "", "{huge}-1"] {
+      expect_refusal("{command} --frames={range}", 2, "--frames")
+    }
+  })
+}
+
+// This is more than 64 bits hold.
+const huge = "99999999999999999999"
+
+test "a range that goes past the last frame exits with 1, and says how many there are"
+    with scenarios {
+  with_recording(List.filled(17, recording[..12]).join([]), "shot 0-16 Studio", () => {
+    for range in ["5-20", "0-17", "17-17", "0-{huge}", "{huge}-{huge}"] {
+      expect_refusal("{command} --frames {range}", 1, "the file has 17 frames")
+    }
+
+    write_file("in", "")
+    write_file("shots", "")
+    expect_refusal("{command} --frames 0-0", 1, "the file has 0 frames")
+  })
+}
+
+test "the shot list is checked beyond the range" with scenarios {
+  with_recording(recording, "shot 0-0 Opening\nshot 1-2 Rail", () => {
+    expect_refusal("{command} --frames 1-2", 1, "shots: the frames from 3 on aren't in any shot")
+    write_file("shots", three_shots.replace("0,0 1x1 0-0", "2,0 1x1 0-0"))
+    expect_refusal("{command} --frames 1-2", 1, "shots: line 3: the box goes outside the frame")
+  })
+}

@@ -189,7 +189,7 @@ fn parse_box(words: [Str], shot_frames: FrameRange) -> Area? {
   Area { left, top, extent: try Extent.read(words[1]), frames }
 }
 
-fn parse_frames(text: Str) -> FrameRange? {
+pub fn parse_frames(text: Str) -> FrameRange? {
   (first, last) = try parse_pair(text, '-')
   if first <= last { FrameRange { first, last } } else { none }
 }

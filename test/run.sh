@@ -85,3 +85,4 @@ rmdir stopped
 
 expect_exit 0 "$PROGRAM" --help
 expect_text out usage
+expect_text out '--frames FIRST-LAST'
