@@ -258,10 +258,10 @@ fn words_for(tallies: [Tally]) -> Text {
   }
 }
 
-// Returns the product's warning, if it should have one.
-fn Model.warning(self, shot: Shot, product: Product, method: Method) -> Text? {
+// Returns the product's warning for those frames of its shot, if it should have one.
+fn Model.warning(self, shot: Shot, sent: [Int], product: Product, method: Method) -> Text? {
   var noticed = List<Int>(), tallies = List<Tally>(), share = 0
-  for number in shot.frames.first..=shot.frames.last {
+  for number in sent {
     (pixels, tally) = @tally(product, number, method)
     if pixels == 0 or 100 * tally.visible < pixels { continue }
     noticed.push(number)
@@ -310,6 +310,7 @@ fn expect_plain_run(
   extent: Extent,
   depth: Depth,
   sampling: Sampling = :full,
+  has_range: Bool = false,
 ) {
   limits = any_limits(depth)
   list = any_shots(extent)
@@ -318,16 +319,24 @@ fn expect_plain_run(
     _ => any_picture(extent.width * extent.height, sampling, limits),
   )
 
+  first = if has_range { Sim.below(pictures.size) } else { 0 }
+  last = pictures.size - 1 - if has_range { Sim.below(pictures.size - first) } else { 0 }
+
   model = Model { pictures, extent, sampling, limits }
   var corrected = List<List<Pixel>>(), warnings = "", summaries = ""
   for shot in list {
+    sent = List
+      .filled_by(pictures.size, number => number)
+      .filter(number => first <= number <= last and shot.frames.first <= number <= shot.frames.last)
+    if sent.is_empty() { continue }
+
     is_gentler = model.change(shot, :brightness) < model.change(shot, :toward_gray)
     method: Method = if is_gentler { :brightness } else { :toward_gray }
-    for picture in pictures[shot.frames.first..shot.frames.last + 1] {
-      corrected.push(model.corrected(picture, method))
+    for number in sent { corrected.push(model.corrected(pictures[number], method)) }
+    for product in shot.products {
+      warnings.add(model.warning(shot, sent, product, method) else "")
     }
 
-    for product in shot.products { warnings.add(model.warning(shot, product, method) else "") }
     summaries.add(model.summary(shot, method))
   }
 
@@ -336,7 +345,8 @@ fn expect_plain_run(
     write_file("shots", list_text(list))
     bits = if depth is :eight { 8 } else { 10 }
     options = "--size {extent} --bits {bits} --luma {limits.luma} --rgb {limits.rgb}"
-    result = simulate(only: [], () => run_command("{files} {options} --chroma {sampling}"))
+    range = if has_range { " --frames {first}-{last}" } else { "" }
+    result = simulate(only: [], () => run_command("{files} {options} --chroma {sampling}{range}"))
     expect result == CommandResult { stderr: summaries }
     expect read_file_bytes("out") == model.file_of(corrected)
     expect read_file("warnings") == warnings
@@ -784,5 +794,76 @@ test "the shot list is checked beyond the range" with scenarios {
     expect_refusal("{command} --frames 1-2", 1, "shots: the frames from 3 on aren't in any shot")
     write_file("shots", three_shots.replace("0,0 1x1 0-0", "2,0 1x1 0-0"))
     expect_refusal("{command} --frames 1-2", 1, "shots: line 3: the box goes outside the frame")
+  })
+}
+
+test "a range's frames and warnings are the plain version's, in whatever order four cores do them" (
+  depth: Depth,
+  sampling: Sampling,
+) with scenarios {
+  set_time_limit(120s)
+  extent = Extent { width: 20 + 2 * Sim.below(15), height: 1 + Sim.below(8) }
+  expect_plain_run(main_on_four_cores, extent, depth, sampling, has_range: true)
+}
+
+test "they're the plain version's when a range of tiny frames is read ahead" (
+  depth: Depth,
+  sampling: Sampling,
+) with scenarios {
+  extent = Extent { width: 2, height: 1 }
+  expect_plain_run(main_on_four_cores, extent, depth, sampling, has_range: true)
+}
+
+// The coat's frames would go toward gray alone, but the scarf in the other one outweighs them.
+test "frames that are sent again match the rest of their shot" with scenarios {
+  (scarf_frame, range) = each((0, "1-2"), (2, "0-1"))
+  var pictures = List.filled(3, List.filled(2, red_coat))
+  pictures[scarf_frame] = [green_scarf, green_scarf]
+  with_recording(to_bytes(pictures, :ten), "shot 0-2 A\nproduct B\nbox 0,0 2x1", () => {
+    whole = run_command(command)
+    expect whole.stderr.starts_with("A, frames 0-2: brightness")
+    expect run_command("{command} --frames {range}") == whole
+
+    dimmed = plain.fit(red_coat, strict, :brightness)
+    expect read_file_bytes("out") == to_bytes(List.filled(2, [dimmed, dimmed]), :ten)
+    expect read_file("warnings")
+      == "A, frames {range}: B looks darker on air than it really is "
+        + "(up to 100% of its box, by 5.62 ΔE).\n"
+  })
+}
+
+test "a sample over 1023 stops a range just if it would go out, or is in a box of the range's shots"
+    with scenarios {
+  (frame, pixel) = (each(0..5), each(0, 1))
+  var input = to_bytes(List.filled(5, [red_coat, red_coat]), :ten)
+  input.store_le16(12 * frame + 2 * pixel, 1024)
+  list = ["0-0", "1-3", "4-4"].map(range => "shot {range} A\nproduct B\nbox 0,0 1x1").join("\n")
+  with_recording(input, list, () => {
+    if frame == 2 or (pixel == 0 and 1 <= frame <= 3) {
+      expect_refusal("{command} --frames 2-2", 1, "in: frame {frame} has a sample")
+    } else {
+      expect run_command("{command} --frames 2-2").exit_code == 0
+    }
+  })
+}
+
+test "a range that's refused replaces no output, and sends nothing down a pipe" with scenarios {
+  (range, exit_code) = each(("3-4", 1), ("3-2", 2))
+  with_recording(recording, three_shots, () => {
+    write_file("out", "yesterday's frames")
+    write_file("warnings", "yesterday's warnings")
+    to = each("--out out", "--out /dev/stdout")
+    result = run_command(command.replace("--out out", "{to} --frames {range}"))
+    expect (result.exit_code, result.stdout) == (exit_code, "")
+    expect (read_file("out"), read_file("warnings"))
+      == ("yesterday's frames", "yesterday's warnings")
+  })
+}
+
+test "whatever fails, a range's frames are the old ones or all the new ones" with scenarios {
+  set_time_limit(120s)
+  with_recording(recording, three_shots, () => {
+    write_file("out", "yesterday's frames")
+    check_all_or_nothing("{command} --frames 2-3", ignored_files: ["warnings"])
   })
 }
