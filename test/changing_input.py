@@ -18,7 +18,7 @@ def frame_of(pixel, pixels, chroma="444"):
     return b"".join(bytes([sample]) * n for sample, n in zip(pixel, (pixels, shared, shared)))
 
 
-def run(width, height, frames, pixel, sent_first, change, cores, chroma="444"):
+def run(width, height, frames, pixel, sent_first, change, cores, chroma="444", more=""):
     """Calls `change` on the file once `sent_first` bytes have gone out. Returns all that did."""
     with open("shots.txt", "w") as file:
         file.write(f"shot 0-{frames - 1} Wall\n")
@@ -32,7 +32,7 @@ def run(width, height, frames, pixel, sent_first, change, cores, chroma="444"):
     options = f"frames.yuv --size {width}x{height} --bits 8 --luma 16-235 --rgb 16-235"
     files = f"--chroma {chroma} --shots shots.txt --out /dev/stdout --warnings warnings.txt"
     with subprocess.Popen(
-        [os.environ["PROGRAM"], *options.split(), *files.split()],
+        [os.environ["PROGRAM"], *options.split(), *files.split(), *more.split()],
         stdout=subprocess.PIPE,
         stderr=subprocess.PIPE,
         env=os.environ | {"STET_CORES": str(cores)},
@@ -87,6 +87,11 @@ for end in (PIXELS, PIXELS * 3 // 2, PIXELS * 2):
     for pixel, corrected in ((GRAY, GRAY), (COAT, PALER_COAT)):
         outcome = run(2002, 2001, 1, pixel, 1, setting(end - 1, end, 255), 4, "422")
         expect_stop(outcome, frame_of(corrected, PIXELS, "422"))
+
+# The same for the middle frame of three, when it's the only one to go out.
+end = 2 * 3 * PIXELS
+outcome = run(2002, 2001, 3, COAT, 1, setting(end - 1, end, 255), 4, more="--frames 1-1")
+expect_stop(outcome, frame_of(PALER_COAT, PIXELS))
 
 
 # Tiny frames are read many at a time, and some are patched from one read and written from the next.

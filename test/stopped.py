@@ -16,7 +16,7 @@ BEFORE = {"legal.yuv": b"yesterday's frames", "warnings.txt": b"yesterday's warn
 PRODUCT = "product Coat\nbox 0,0 1000x1000\n"
 
 
-def start(frames, products, cores=4, warnings="outputs/warnings.txt", ignored=None, **streams):
+def start(frames, products, cores=4, warnings="outputs/warnings.txt", ignored=None, more="", **streams):
     """The frames are all zeros, which are outside the limits and take no room on the disk."""
     OUTPUTS.mkdir(exist_ok=True)
     for name, data in BEFORE.items():
@@ -30,8 +30,9 @@ def start(frames, products, cores=4, warnings="outputs/warnings.txt", ignored=No
             signal.signal(kind, signal.SIG_IGN if kind == ignored else signal.SIG_DFL)
 
     options = "frames.yuv --size 1000x1000 --bits 8 --luma 16-235 --rgb 16-235 --shots shots.txt"
+    files = f"--out outputs/legal.yuv --warnings {warnings}"
     return subprocess.Popen(
-        [os.environ["PROGRAM"], *f"{options} --out outputs/legal.yuv --warnings {warnings}".split()],
+        [os.environ["PROGRAM"], *options.split(), *files.split(), *more.split()],
         env=os.environ | {"STET_CORES": str(cores)},
         preexec_fn=set_signals,
         **streams,
@@ -71,6 +72,13 @@ for kind, cores, (frames, products, written) in product(
     command.send_signal(kind)
     expect_end(command, -kind)
     assert outputs() == BEFORE
+
+# A range stops too, while the rest of its shot is being measured.
+command = start(100_000, PRODUCT, more="--frames 7-7")
+wait_for_new_file(command, 0)
+command.send_signal(SIGINT)
+expect_end(command, -SIGINT)
+assert outputs() == BEFORE
 
 # Whoever was to read the warnings has gone.
 expect_end(start(1, PRODUCT, warnings="/dev/stdout", stdout=closed_pipe()), 3)
