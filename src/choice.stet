@@ -68,6 +68,14 @@ pub fn Trial.by(self, method: Method) -> Effect {
   }
 }
 
+pub spec fn Trial.warns_only_of(self, sent: Excerpt) -> Bool {
+  every method: Method {
+    if @by(method).notice is some(notice) {
+      sent.start <= notice.frames.first and notice.frames.last < sent.end
+    }
+  }
+}
+
 pub fn Trial.add_frame(edit self, number: Size, pixels: Int, found: Comparison, sent: Excerpt) {
   require pixels > 0
 

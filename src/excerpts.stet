@@ -59,6 +59,7 @@ pub spec fn Excerpt.spans(self, shots: [Shot]) -> Bool {
 pub fn Excerpt.shots_in(self, shots: [Shot]) -> [Shot] {
   proved require covers(shots, end_of(shots)) and @end <= end_of(shots)
   claim @spans(result)
+  claim every shot in result { shots.has(shot) }
 
   if @start == @end { return shots[..0] }
   shots[shot_of(@start, shots)..shot_of(@end - 1, shots) + 1]

@@ -94,6 +94,15 @@ pub type Schedule {
       and every shot in 0..@plans.size { @plans[shot].frames == (old @plans)[shot].frames }
   }
 
+  // Whichever method a shot gets, its warnings are about frames that go out.
+  claim every plan in @plans {
+    every trial in plan.trials { trial.warns_only_of(@sent) }
+  }
+
+  // Neither pass works on a frame before the first shot.
+  claim @plans.size == 0
+    or @plans[0].frames.first * @frame_bands <= min(@measuring.first, @patching.first)
+
   // The next frame to be added up is in the first shot that has no method yet.
   claim @measuring.first % @frame_bands == 0
   claim @methods.size == @plans.size
@@ -136,6 +145,10 @@ pub fn Schedule.new(
   claim result.plans.size == shots.size
     and every i, shot in shots { result.plans[i].frames == shot.frames }
 
+  // Patching begins with the first frame that goes out, and measuring with the first of its shot.
+  claim result.sent == sent and result.patching.first == sent.start * frame_bands
+  claim shots.size == 0 or result.measuring.first == shots[0].frames.first * frame_bands
+
   plans = shots.map(shot => Plan {
     frames: shot.frames,
     trials: shot.products.map(product => Trial { product: product.name }),
@@ -165,7 +178,10 @@ fn Schedule.number_of(self, band: Band) -> Size { band.frame * @frame_bands + ba
 
 // Past the last frame, this returns the number of shots.
 fn Schedule.shot_of(self, frame: Size) -> Size {
-  claim result <= @plans.size and (result == @plans.size or @plans[result].frames.has(frame))
+  claim result <= @plans.size
+  claim if result < @plans.size and frame >= @plans[0].frames.first {
+    @plans[result].frames.has(frame)
+  }
 
   @plans.partition_point(plan => plan.frames.last < frame)
 }
@@ -242,6 +258,10 @@ fn add_frame(
       and (i == shot or plans[i].trials == (old plans)[i].trials)
   }
 
+  claim if every trial in (old plans)[shot].trials { trial.warns_only_of(sent) } {
+    every trial in plans[shot].trials { trial.warns_only_of(sent) }
+  }
+
   // The shot gets its method once its last frame is in, and no sooner.
   claim if frame == plans[shot].frames.last {
     methods.size == shot + 1
@@ -281,6 +301,10 @@ pub data Verdict { trials: List<Trial>, method: Method }
 pub fn Schedule.verdict(self, shot: Size) -> Outcome<Verdict>? {
   claim if result is some(:ok(verdict)) {
     @methods.get(shot) == verdict.method and is_gentlest(verdict.method, verdict.trials)
+  }
+
+  claim if result is some(:ok(verdict)) {
+    every trial in verdict.trials { trial.warns_only_of(@sent) }
   }
 
   if @methods.get(shot) is some(method) {
