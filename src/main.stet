@@ -22,10 +22,9 @@ data Options {
   luma: Range,               // the levels allowed for luma, such as 64-940
   rgb: Range,                // the levels allowed for each of R', G' and B', such as 20-984
   shots: cli.File,           // the list of shots, with boxes around their products
-  // send just these frames, counted from 0 with both ends included (all by default)
-  frames: Request?,
-  out: cli.File,       // where to write the corrected frames
-  warnings: cli.File,  // where to write the warnings for presenters
+  frames: Request?,          // send just these frames, counted from 0 (all by default)
+  out: cli.File,             // where to write the corrected frames
+  warnings: cli.File,        // where to write the warnings for presenters
 }
 
 type Bits = Int where it == 8 or it == 10, "has to be 8 or 10"
