@@ -21,7 +21,7 @@ Each shot's method goes to standard error, with the mean change that each method
 
 - **Frames** are BT.709 Y'CbCr, as three planes each with no header: `yuv444p10le`, or `yuv444p` with `--bits 8`. With `--chroma 422` they're `yuv422p10le` or `yuv422p`, and the width has to be even. They're read more than once, so they have to be in a file. Either output may be a pipe, such as /dev/stdout or `>(command)`. If both are, read them at the same time, since the warnings are sent before the frames' pipe closes.
 - **Limits** are whole levels at the frames' depth, and both ends are allowed. Black and white are 64 and 940, or 16 and 235 at 8 bits. `--rgb` applies to each of R', G' and B', rounded to a whole level. `--luma 20-984 --rgb 20-984` is EBU R 103's preferred range.
-- **The exit code** is 1 if the frames or the shot list don't make sense, 2 for a wrong command line, and 3 if a file can't be read or written.
+- **The exit code** is 1 if the frames or the shot list don't make sense or `--frames` goes past the last frame, 2 for a wrong command line, and 3 if a file can't be read or written.
 
 The shot list is UTF-8 text, and has to put every frame in one shot, in order. Frames and pixels are counted from 0, from the top left. A product can have several boxes, and a box can be for just some frames, to follow a product that moves.
 
@@ -31,6 +31,23 @@ The shot list is UTF-8 text, and has to put every frame in one shot, in order. F
         box 200,140 600x800 0-119
         box 260,140 600x800 120-199
     shot 200-249 Presenter
+
+## Sending some frames again
+
+`--frames FIRST-LAST` corrects just those frames. They're counted from 0, and both ends are included. Give it the whole recording and its whole shot list, as usual. Here the coat is in three frames, and the last two are sent again:
+
+    for frame in 0 1 2; do printf '\144\175\142\200\346\200'; done > tmp/frames.yuv
+    printf 'shot 0-2 Close-up\nproduct Red coat\nbox 0,0 1x1\n' > tmp/shots.txt
+    tmp/legalize tmp/frames.yuv --size 2x1 --bits 8 --luma 16-235 --rgb 16-235 --frames 1-2 \
+      --shots tmp/shots.txt --out tmp/again.yuv --warnings tmp/warnings.txt
+    cat tmp/warnings.txt
+
+They come out just as they did the first time, since a shot's method is still chosen from all its frames. So the summary is the whole shot's, while the warning is about the frames that go out:
+
+    Close-up, frames 0-2: toward gray (5.15 ΔE toward gray, 5.41 ΔE brightness)
+    Close-up, frames 1-2: Red coat looks darker on air than it really is (up to 100% of its box, by 5.15 ΔE).
+
+Shots with no frame in the range are passed over, and get no summary.
 
 ## 4:2:2
 
@@ -74,6 +91,8 @@ The worst case is random noise, all of it in a box, which took up to 24 MB at 10
 | Down a pipe to `cat` | 3.3 s | 2.2 s |
 | Memory | 10 MB | 10 MB |
 
+There, `--frames 500-574` takes 0.3 s in 4:4:4 when it's thrown away, which includes measuring all 200 frames of its shot.
+
     stet build bench/studio.stet -o tmp/studio
     tmp/studio > tmp/studio.yuv && tmp/studio shots > tmp/studio.txt
     time tmp/legalize tmp/studio.yuv --size 1920x1080 --luma 64-940 --rgb 64-940 \
@@ -106,9 +125,10 @@ For every 4:2:2 pair and all limits, it:
 - A shot gets one method, once its last frame has been added up, and it's the one with the smaller measured change.
 - Each band of a frame is given out to be patched by its own shot's method, and its patch covers every piece of it. Every pixel of the frame is in one of those pieces.
 - The schedule hands over the frames' patches in order, each with its own frame and band.
-- The writer takes each frame once and in order, and a run that succeeds has taken them all.
+- The writer takes each frame of the range once and in order, and no other, and a run that succeeds has taken them all. Without `--frames`, the range is every frame.
+- The shots that are worked on run from the one with the range's first frame to the one with its last. Measuring begins at the first one's own first frame, wherever the range does.
 
-A frame counts toward a product's warning just when at least 1% of its pixels were measured as visibly changing. No other frame is added to the warning's figures.
+A frame counts toward a product's warning just when it's in the range and at least 1% of the product's pixels were measured as visibly changing. No other frame is added to the warning's figures, or is its first or last.
 
 ### Checked on every run
 - **That the input is still what was corrected.** Each piece of a plane is compared with a fingerprint before it goes out, and the run stops if it differs. It's proved that no piece of a band is corrected without passing that check. The fingerprint has a new random key in each run, so a changed piece has at most 1 chance in 2^64 of passing. That figure follows the published analysis of the NH hash, of which this is a slight variant, and isn't proved here.
@@ -119,6 +139,7 @@ A frame counts toward a product's warning just when at least 1% of its pixels we
 - **Measuring:** which pixels are in a product's boxes, how much they change, and adding that up. This is compared with the plain version for generated limits and, in slow/, for every 8-bit color under three sets of limits and every 10-bit chroma at every 11th luma. Both versions share the formula for how different two colors look, which is tested against Oklab's published values.
 - **Measuring pairs:** that pixels are measured as they would go out, and that a box that splits a pair counts only its own pixel. This is compared with the plain version for generated pairs and boxes and, in slow/, for every 8-bit color with one partner each. A sample over 1023 is tried in each place in and around such a pair.
 - **Warnings and summaries,** which are compared word for word with a model's on those whole runs. Each word for a pixel's change is also checked against its two colors.
+- **Ranges:** reading FIRST-LAST, that the frames are the ones that a whole run gives, and which summaries are printed. Generated ranges are compared with the plain version, at both depths and in both forms. A sample over 1023 is tried in and around a range, and three frames are sent from a recording of 300 GB.
 - **That valid frames are accepted,** and that the cores never wait for each other for good.
 - **Failures.** After a kill, a power loss or a failing disk at any file operation, each output is whole, new frames aren't beside old warnings, and the inputs are as they were. Ctrl-C and the like leave no unfinished file.
 - **That nothing else gets into the frames' file or pipe,** however the outputs are named.
