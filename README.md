@@ -100,48 +100,47 @@ There, `--frames 500-574` takes 0.3 s in 4:4:4 when it's thrown away, which incl
 
 ## What's proved, and what's tested
 
-The proofs are about calls that return. They don't rule out a panic, which stops the run.
+The proofs cover correcting pixels, and which frames and methods are used. Reading the inputs, measuring, and writing the outputs are only tested. The proofs don't rule out a panic, which stops the run.
 
 ### Proved
-src/plain.stet is a slow, exact version of the pixel work. For every 4:4:4 pixel and all limits, **the plain version**:
-- gives a pixel that meets the limits after rounding, and leaves one that already met them exactly as it was
-- keeps the signal's hue, to within half a level of chroma, and gives up no more chroma than its method has to
-- holds the luma when it moves toward gray, if a gray of that luma is within the limits
+**The command corrects each pixel exactly as the plain version does,** at either depth and for all limits. The plain version, src/plain.stet, is slow and exact. So these rules hold for both.
 
-For every 4:2:2 pair and all limits, it:
-- gives two pixels that both meet the limits, and leaves the luma and the chroma of one that already met them exactly as they were, whatever its partner needs
-- keeps the pair's hue, to within half a level of chroma
-- gives a pair with neither pixel within the limits the grayer of the chromas that they'd get alone
-- moves each luma no further than it has to with the pair's chroma
-- gives a pair with equal lumas just what its pixels get in 4:4:4
+In 4:4:4, a pixel:
+- meets the limits after rounding, and is left exactly as it was if it already met them
+- keeps its hue, to within half a level of chroma, and gives up no more chroma than its method has to
+- keeps its luma when it moves toward gray, if a gray of that luma is within the limits
 
-**The code that the command runs corrects each pixel and each pair exactly as the plain version does,** so all of that is true of it too. For any samples that it accepts, at either depth:
-- The quick test misses no pixel that's outside the limits, and never takes one without its partner.
-- The search by either method ends, and at the plain version's answer. That includes the slack in its floats.
-- A patch that's applied to the samples it was made from puts each corrected pixel in its own place, and each pair's chroma in its own, and changes no other.
+In 4:2:2:
+- Both pixels of a pair meet the limits. One that already met them keeps its luma and its chroma, whatever its partner needs.
+- A pair keeps its hue, to within half a level of chroma.
+- If neither pixel was within the limits, the pair gets the grayer of the chromas that they'd get alone.
+- Each luma moves no further than it has to with the pair's chroma.
+- A pair with equal lumas gets just what its pixels would in 4:4:4.
 
-**Each frame gets its own shot's method and its own patches:**
+Hue here is the signal's, the angle of Cb and Cr. The hue that a monitor shows can still turn, if R', G' or B' was below black. A pixel can also lose all its color, as one that's brighter than the limits may when it moves toward gray.
+
+**Frames and shots:**
 - An accepted shot list has every frame in exactly one shot.
-- A shot gets one method, once its last frame has been added up, and it's the one with the smaller measured change.
-- Each band of a frame is given out to be patched by its own shot's method, and its patch covers every piece of it. Every pixel of the frame is in one of those pieces.
-- The schedule hands over the frames' patches in order, each with its own frame and band.
-- The writer takes each frame of the range once and in order, and no other, and a run that succeeds has taken them all. Without `--frames`, the range is every frame.
-- The shots that are worked on run from the one with the range's first frame to the one with its last. Measuring begins at the first one's own first frame, wherever the range does.
+- A shot gets one method, the one with the smaller measured change. It's chosen only once all the shot's frames have been measured, even if `--frames` sends just some of them.
+- A frame's corrections cover all its pixels, and are by its own shot's method. Applying them puts each corrected pixel in its own place, and changes no other.
+- A run that succeeds passes on each frame of the range to be written, once and in order, and no other. Without `--frames`, the range is every frame.
+- Only the shots with a frame in the range are worked on.
 
-A frame counts toward a product's warning just when it's in the range and at least 1% of the product's pixels were measured as visibly changing. No other frame is added to the warning's figures, or is its first or last.
+**Warnings are proved only in part.** A warning's first and last frames are in the range. The rule for a single frame is proved too: it counts just when it's in the range and at least 1% of the product was measured as visibly changing. That this rule is applied to every frame of every product, and that the warning is then written with the right figures, is only tested.
 
 ### Checked on every run
-- **That the input is still what was corrected.** Each piece of a plane is compared with a fingerprint before it goes out, and the run stops if it differs. It's proved that no piece of a band is corrected without passing that check. The fingerprint has a new random key in each run, so a changed piece has at most 1 chance in 2^64 of passing. That figure follows the published analysis of the NH hash, of which this is a slight variant, and isn't proved here.
-- **That a patch is the right one when it comes from another core.** The schedule and the writer each check its frame, band and method.
+- **That the pixels haven't changed between being corrected and going out.** They're compared with a fingerprint, and the run stops if it differs. A change has at most 1 chance in 2^64 of passing. That figure follows the published analysis of the NH hash, of which this is a slight variant, and isn't proved here. The fingerprint doesn't cover measuring, so a change that doesn't show in the file's size or time can leave a shot's method and warnings out of date.
+- **That the corrections from another core are the right ones,** for that part of that frame, and by its method.
 
 ### Only tested
-- **Reading and writing:** where a piece is in a 4:4:4 or a 4:2:2 file, and that the corrected bytes are the ones sent. Whole runs on generated shots of both kinds are compared with the plain version, with four cores taking turns in many orders. Another checks 1080p output against BT.709's formulas, and against the rules for pairs.
+- **The options and the shot list:** that the limits, sizes, frame numbers and boxes that are used are the ones that were given.
+- **Reading and writing:** how many frames a file has, where each pixel is in it, and that the checked and corrected bytes are the ones sent. Whole runs on generated 4:4:4 and 4:2:2 shots are compared with the plain version, with four cores taking turns in many orders. Another checks 1080p output against BT.709's formulas, and against the rules for pairs.
 - **Measuring:** which pixels are in a product's boxes, how much they change, and adding that up. This is compared with the plain version for generated limits and, in slow/, for every 8-bit color under three sets of limits and every 10-bit chroma at every 11th luma. Both versions share the formula for how different two colors look, which is tested against Oklab's published values.
 - **Measuring pairs:** that pixels are measured as they would go out, and that a box that splits a pair counts only its own pixel. This is compared with the plain version for generated pairs and boxes and, in slow/, for every 8-bit color with one partner each. A sample over 1023 is tried in each place in and around such a pair.
 - **Warnings and summaries,** which are compared word for word with a model's on those whole runs. Each word for a pixel's change is also checked against its two colors.
-- **Ranges:** reading FIRST-LAST, that the frames are the ones that a whole run gives, and which summaries are printed. Generated ranges are compared with the plain version, at both depths and in both forms. A sample over 1023 is tried in and around a range, and three frames are sent from a recording of 300 GB.
+- **Ranges:** that the frames are the ones that a whole run gives, and which summaries are printed. Generated ranges are compared with the plain version, at both depths and in both forms. A sample over 1023 is tried in and around a range, and three frames are sent from a recording of 300 GB.
 - **That valid frames are accepted,** and that the cores never wait for each other for good.
-- **Failures.** After a kill, a power loss or a failing disk at any file operation, each output is whole, new frames aren't beside old warnings, and the inputs are as they were. Ctrl-C and the like leave no unfinished file.
+- **Failures.** After a kill, a power loss or a failing disk at any file operation, each output is whole, new frames aren't beside old warnings, and the inputs are as they were. Ctrl-C and the like leave no unfinished file. All that is for outputs that are named as files. What has gone to a pipe or to standard output stays there, and may end partway through a frame.
 - **That nothing else gets into the frames' file or pipe,** however the outputs are named.
 - **A changing input,** by ordinary writes and through a memory map, while the frames go down a pipe.
 - **Other processors.** The built command gives the same answers on Valgrind's processor, which has AVX2 and no AVX-512. That test is skipped where there's no Valgrind. The versions for processors without AVX2, and for ARM, come from the same proved source, but no test runs them.
