@@ -867,3 +867,39 @@ test "whatever fails, a range's frames are the old ones or all the new ones" wit
     check_all_or_nothing("{command} --frames 2-3", ignored_files: ["warnings"])
   })
 }
+
+const two_shots = "shot 0-1 Wide\nshot 2-2 Presenter\n"
+
+const three_frames: List<u8> = concat([
+  ten_bit([329, 304, 341, 574, 566, 373]),
+  ten_bit([381, 306, 326, 569, 881, 605]),
+  ten_bit([296, 328, 636, 827, 327, 584]),
+])
+
+test "limits that are meant for 8 bits are refused at 10, by the option's name" with scenarios {
+  (limits, named) = each(
+    ("--luma 16-235 --rgb 16-235", "--luma and --rgb"),
+    ("--luma 64-940 --rgb 64-255 --bits 10", "--rgb"),
+    ("--luma 0-255 --rgb 64-940", "--luma"),
+    ("--luma 0-63 --rgb 64-940", "--luma"),
+  )
+
+  with_recording(three_frames, two_shots, () => {
+    expect_refusal(
+      "{files.replace("--out out", each("--out out", "--out /dev/stdout"))} --size 2x1 {limits}",
+      2,
+      "legalize: {named} must go above 255 for 10-bit frames. "
+        + "Give 10-bit levels, such as 64-940, or --bits 8",
+    )
+  })
+}
+
+test "an upper limit of 256 is accepted at 10 bits, with any lower limit" with scenarios {
+  with_recording(three_frames[..12], "shot 0-0 Close-up\nproduct Coat\nbox 0,0 1x1 0-0", () => {
+    expect run_command("{files} --size 2x1 --luma 0-256 --rgb 16-256").exit_code == 0
+    expect run_command("{files} --size 2x1 --luma 64-256 --rgb 64-256").exit_code == 0
+    expect read_file("warnings")
+      == "Close-up, frame 0: Coat looks darker and less vivid on air than it really is "
+        + "(up to 100% of its box, by 13.69 ΔE).\n"
+  })
+}
