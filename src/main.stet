@@ -39,7 +39,26 @@ Options is cli.Cli {
   out as "-o --out"
 }
 
+// The depth that a range was written for.
+spec fn bits_for(range: Range) -> Int {
+  if range.high < 1 << 8 { 8 } else { 10 }
+}
+
 fn limits_of(options: Options) -> Limits {
+  // Limits are accepted just when both were written for the frames' depth, and allow a gray.
+  claim succeeds
+    == (bits_for(options.luma) == options.bits
+      and bits_for(options.rgb) == options.bits
+      and max(options.luma.low, options.rgb.low) <= min(options.luma.high, options.rgb.high))
+
+  // They're used as they were given, and never hold a picture to the darkest quarter of 10 bits.
+  claim if succeeds {
+    result.luma == options.luma
+      and result.rgb == options.rgb
+      and result.depth.max_level + 1 == 1 << options.bits
+      and (result.depth is :eight or 4 * min(result.luma.high, result.rgb.high) > 1023)
+  }
+
   depth: Depth = if options.bits == 8 { :eight } else { :ten }
   (luma, rgb) = (options.luma, options.rgb)
   if max(luma.high, rgb.high) > depth.max_level {
