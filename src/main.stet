@@ -65,6 +65,22 @@ fn limits_of(options: Options) -> Limits {
     fail cli.invalid("legalize", "{options.bits}-bit levels only go up to {depth.max_level}")
   }
 
+  top = Depth.eight.max_level
+  if depth is :ten and min(luma.high, rgb.high) <= top {
+    names: LogLine = if rgb.high > top {
+      "--luma"
+    } else if luma.high > top {
+      "--rgb"
+    } else {
+      "--luma and --rgb"
+    }
+
+    fail cli.invalid(
+      "legalize",
+      "{names} must go above {top} for 10-bit frames. Give 10-bit levels, such as 64-940, or --bits 8",
+    )
+  }
+
   if luma.low > rgb.high or rgb.low > luma.high {
     fail cli.invalid("legalize", "no pixel can meet both --luma and --rgb")
   }

@@ -96,7 +96,7 @@ test "a wrong command line exits with 2" with scenarios {
     expect_refusal(command.replace("2x1", "2x0"), 2, "a size such as 1920x1080")
     expect_refusal(command.replace("luma 64-940", "luma 940-64"), 2, "a range of levels")
     expect_refusal(command.replace("rgb 64-940", "rgb 64-1024"), 2, "a range of levels")
-    expect_refusal(command.replace("luma 64-940", "luma 0-63"), 2, "no pixel can meet both")
+    expect_refusal(command.replace("luma 64-940", "luma 941-1023"), 2, "no pixel can meet both")
     expect_refusal("{command} --bits 12", 2, "has to be 8 or 10")
     expect_refusal("{command} --bits 8", 2, "8-bit levels only go up to 255")
     expect_refusal(command.replace("--out out", "--out in"), 2, "would overwrite an input")
@@ -302,6 +302,17 @@ fn any_picture(size: Size, sampling: Sampling, limits: Limits) -> List<Pixel> {
   }
 }
 
+// At 10 bits, the command refuses an upper limit below 256.
+fn any_accepted_limits(depth: Depth) -> Limits {
+  drawn = any_limits(depth)
+  if depth is :eight { return drawn }
+  Limits {
+    depth,
+    luma: Range { ..drawn.luma, high: max(drawn.luma.high, 256) },
+    rgb: Range { ..drawn.rgb, high: max(drawn.rgb.high, 256) },
+  }
+}
+
 // With pieces this small, a frame of a few hundred pixels has several bands.
 fn main_on_four_cores() -> u8 { legalize(piece_pixels: 32, core_count: 4) }
 
@@ -312,7 +323,7 @@ fn expect_plain_run(
   sampling: Sampling = :full,
   has_range: Bool = false,
 ) {
-  limits = any_limits(depth)
+  limits = any_accepted_limits(depth)
   list = any_shots(extent)
   pictures = List.filled_by(
     list[list.size - 1].frames.last + 1,
