@@ -914,3 +914,38 @@ test "an upper limit of 256 is accepted at 10 bits, with any lower limit" with s
         + "(up to 100% of its box, by 13.69 ΔE).\n"
   })
 }
+
+// A run with `--out legal.yuv` leaves this if it's killed.
+const leftover = ".legal.yuv.f09a953aec1bcee8.saving~"
+
+test "an input that saving an output would remove is refused" with scenarios {
+  (input, list) = each((leftover, "shots"), ("in", leftover))
+  outputs = each("--out legal.yuv --warnings warnings", "--out out --warnings legal.yuv")
+  with_recording(three_frames, two_shots, () => {
+    write_file(input, three_frames)
+    write_file(list, two_shots)
+    expect_refusal(
+      "{input} --shots {list} --size 2x1 {strict_options} --frames 0-0 {outputs}",
+      2,
+      leftover,
+    )
+
+    expect (read_file_bytes(input), read_file(list)) == (three_frames, two_shots)
+    expect read_file("legal.yuv") is none
+  })
+}
+
+test "with other outputs, a killed run's file is read like any other" with scenarios {
+  with_recording([], two_shots, () => {
+    write_file(leftover, three_frames)
+    result = run_command(
+      command.replace("in --shots shots --out out", "{leftover} --shots shots --out /dev/stdout")
+    )
+    expect (result.exit_code, read_file_bytes(leftover)) == (0, three_frames)
+    expect result.stdout.bytes == concat([
+      ten_bit([329, 304, 366, 574, 558, 373]),
+      ten_bit([381, 306, 337, 569, 860, 605]),
+      ten_bit([296, 328, 613, 827, 361, 584]),
+    ])
+  })
+}
