@@ -21,6 +21,7 @@ Each shot's method goes to standard error, with the mean change that each method
 
 - **Frames** are BT.709 Y'CbCr, as three planes each with no header: `yuv444p10le`, or `yuv444p` with `--bits 8`. With `--chroma 422` they're `yuv422p10le` or `yuv422p`, and the width has to be even. They're read more than once, so they have to be in a file. Either output may be a pipe, such as /dev/stdout or `>(command)`. If both are, read them at the same time, since the warnings are sent before the frames' pipe closes.
 - **Limits** are whole levels at the frames' depth, and both ends are allowed. Black and white are 64 and 940, or 16 and 235 at 8 bits. `--rgb` applies to each of R', G' and B', rounded to a whole level. `--luma 20-984 --rgb 20-984` is EBU R 103's preferred range. At 10 bits, an upper limit of 255 or less is taken for an 8-bit level, and refused.
+- **A killed run** leaves its frames in a hidden file, such as `.legal.yuv.f09a953aec1bcee8.saving~`, which the next save to legal.yuv removes. So a run is refused if saving either output would remove its frames or its shot list. To rescue frames from that file, rename it or choose other outputs.
 - **The exit code** is 1 if the frames or the shot list don't make sense or `--frames` goes past the last frame, 2 for a wrong command line, and 3 if a file can't be read or written.
 
 The shot list is UTF-8 text, and has to put every frame in one shot, in order. Frames and pixels are counted from 0, from the top left. A product can have several boxes, and a box can be for just some frames, to follow a product that moves.
@@ -141,6 +142,7 @@ Hue here is the signal's, the angle of Cb and Cr. The hue that a monitor shows c
 - **Ranges:** that the frames are the ones that a whole run gives, and which summaries are printed. Generated ranges are compared with the plain version, at both depths and in both forms. A sample over 1023 is tried in and around a range, and three frames are sent from a recording of 300 GB.
 - **That valid frames are accepted,** and that the cores never wait for each other for good.
 - **Failures.** After a kill, a power loss or a failing disk at any file operation, each output is whole, new frames aren't beside old warnings, and the inputs are as they were. Ctrl-C and the like leave no unfinished file. All that is for outputs that are named as files. What has gone to a pipe or to standard output stays there, and may end partway through a frame.
+- **That a save never removes an input.** The hidden files of real killed runs are given back as inputs, by paths, links and descriptors.
 - **That nothing else gets into the frames' file or pipe,** however the outputs are named.
 - **A changing input,** by ordinary writes and through a memory map, while the frames go down a pipe.
 - **Other processors.** The built command gives the same answers on Valgrind's processor, which has AVX2 and no AVX-512. That test is skipped where there's no Valgrind. The versions for processors without AVX2, and for ARM, come from the same proved source, but no test runs them.

@@ -6,6 +6,7 @@ import io
 import sockets
 import system
 import ./clips { BadClip, Clip, PieceSize }
+import ./drafts
 import ./excerpts { Excerpt, PastEnd, Request }
 import ./frames { Extent, Sampling }
 import ./pipeline
@@ -115,6 +116,18 @@ fn check_outputs(options: Options) {
   // The summaries go there.
   if collide(out, "/dev/stderr") {
     fail cli.invalid("legalize", "--out and standard error are the same file")
+  }
+
+  for output in [out, warnings] {
+    if is_stream(output) { continue }
+    for input in [options.input.path(), options.shots.path()] {
+      if drafts.would_remove(output, input) {
+        fail cli.invalid(
+          "legalize",
+          "saving {output} would remove {input}, so rename that file first",
+        )
+      }
+    }
   }
 }
 

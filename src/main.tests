@@ -935,6 +935,16 @@ test "an input that saving an output would remove is refused" with scenarios {
   })
 }
 
+test "it's refused in another case of letters too, on a disk that ignores case" with scenarios {
+  with_recording(three_frames, two_shots, () => {
+    main_host().edit_disk(disk => { disk.ignores_case = true })
+    write_file(leftover, two_shots)
+    outputs = "--out LEGAL.YUV --warnings warnings"
+    expect_refusal("in --shots {leftover} --size 2x1 {strict_options} {outputs}", 2, leftover)
+    expect read_file(leftover) == two_shots
+  })
+}
+
 test "with other outputs, a killed run's file is read like any other" with scenarios {
   with_recording([], two_shots, () => {
     write_file(leftover, three_frames)
