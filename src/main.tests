@@ -887,6 +887,12 @@ const three_frames: List<u8> = concat([
   ten_bit([296, 328, 636, 827, 327, 584]),
 ])
 
+const three_corrected: List<u8> = concat([
+  ten_bit([329, 304, 366, 574, 558, 373]),
+  ten_bit([381, 306, 337, 569, 860, 605]),
+  ten_bit([296, 328, 613, 827, 361, 584]),
+])
+
 test "limits that are meant for 8 bits are refused at 10, by the option's name" with scenarios {
   (limits, named) = each(
     ("--luma 16-235 --rgb 16-235", "--luma and --rgb"),
@@ -952,10 +958,14 @@ test "with other outputs, a killed run's file is read like any other" with scena
       command.replace("in --shots shots --out out", "{leftover} --shots shots --out /dev/stdout")
     )
     expect (result.exit_code, read_file_bytes(leftover)) == (0, three_frames)
-    expect result.stdout.bytes == concat([
-      ten_bit([329, 304, 366, 574, 558, 373]),
-      ten_bit([381, 306, 337, 569, 860, 605]),
-      ten_bit([296, 328, 613, 827, 361, 584]),
-    ])
+    expect result.stdout.bytes == three_corrected
+  })
+}
+
+test "the frames before a bad sample go to standard output whole" with scenarios {
+  with_recording(concat([three_frames[..34], "AA"]), two_shots, () => {
+    result = run_command(command.replace("--out out", "--out /dev/stdout"))
+    expect (result.exit_code, result.stdout.bytes) == (1, three_corrected[..24])
+    expect result.stderr.contains("frame 2 has a sample")
   })
 }

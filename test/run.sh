@@ -72,6 +72,16 @@ test ! -e today.txt
 # This is how a shell names the pipe for `>(command)`.
 legalize frames.yuv --out /dev/fd/3 --warnings warnings.txt 3>&1 2> err | cmp expected.yuv -
 
+# A sample over 1023 in the third 720p frame stops the run, after the two before it have gone out.
+{ head -c 7372800 /dev/zero; printf '\377\377'; head -c 3686398 /dev/zero; } > bad.yuv
+printf 'shot 0-1 Wide\nshot 2-2 Presenter\n' > bad.txt
+mkfifo pipe
+wc -c < pipe > count &
+expect_exit 1 "$PROGRAM" bad.yuv --size 1280x720 --chroma 422 --luma 64-940 --rgb 64-940 \
+  --shots bad.txt --out pipe --warnings warnings.txt
+wait $!
+expect_text count 7372800
+
 # A run that's told to stop leaves none of its frames behind. These 6 GB take no room on the disk.
 dd of=long.yuv bs=1 seek=6000000000 count=0 2> /dev/null
 echo 'shot 0-1999 Wall' > long.txt
