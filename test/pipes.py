@@ -1,0 +1,94 @@
+#!/usr/bin/env python3
+"""Makes runs of the built program, $PROGRAM, fail while their frames go down each kind of pipe.
+
+Every pipe has to get the whole frames before the failure, just as a run that succeeds saves them.
+"""
+import os
+import random
+import socket
+import subprocess
+from pathlib import Path
+
+
+def unblocked_pipe():
+    reader, writer = os.pipe()
+    os.set_blocking(writer, False)
+    return reader, writer
+
+
+def named_pipe():
+    reader = os.open("pipe", os.O_RDONLY | os.O_NONBLOCK)
+    os.set_blocking(reader, True)
+    return reader, os.open("pipe", os.O_WRONLY)
+
+
+def socket_pair():
+    return [end.detach() for end in socket.socketpair()]
+
+
+# How each pipe is made and named. {fd} is its descriptor, as for >(command).
+PIPES = [(os.pipe, "/dev/fd/{fd}"), (named_pipe, "pipe"), (named_pipe, "link_to_pipe")] + [
+    (make, name)
+    for make in (os.pipe, unblocked_pipe, socket_pair)
+    for name in ("/dev/stdout", "link_to_stdout")
+]
+
+
+def send(options, make, name):
+    """Returns the exit code, and what came out of the pipe."""
+    reader, writer = make()
+    with subprocess.Popen(
+        [os.environ["PROGRAM"], *options.split(), "--out", name.format(fd=writer)],
+        stdout=writer if "stdout" in name else None,
+        stderr=subprocess.DEVNULL,
+        pass_fds=[writer],
+        env=os.environ | {"STET_CORES": random.choice("14")},
+    ) as command:
+        os.close(writer)
+        with open(reader, "rb") as pipe:
+            sent = pipe.read()
+    return command.returncode, sent
+
+
+def expect_everywhere(options, code, frames):
+    for make, name in PIPES:
+        got, sent = send(options, make, name)
+        assert (got, sent) == (code, frames), (
+            f"{options} to {name} ({make.__name__}): exit {got}, {len(sent)} bytes of {len(frames)}"
+        )
+
+
+os.mkfifo("pipe")
+os.symlink("pipe", "link_to_pipe")
+os.symlink("/dev/stdout", "link_to_stdout")
+random.seed(1)
+for _ in range(40):
+    width, height = 2 * random.randint(1, random.choice([2, 40, 400])), random.choice([1, 9, 200])
+    chroma, count = random.choice(["444", "422"]), random.randint(2, 6)
+    frame_bytes = width * height * {"444": 6, "422": 4}[chroma]
+    samples = bytearray(random.randbytes(count * frame_bytes))
+    samples[1::2] = samples[1::2].translate(bytes(range(4)) * 64)
+    Path("frames").write_bytes(samples)
+
+    # The second shot's box is either the whole frame, or not there.
+    cut, has_box, first = random.randrange(1, count), random.random() < 0.5, random.choice([0, 0, 1])
+    box = f"product C\nbox 0,0 {width}x{height}\n" if has_box else ""
+    Path("shots").write_text(f"shot 0-{cut - 1} A\nshot {cut}-{count - 1} B\n{box}")
+    options = f"frames --size {width}x{height} --chroma {chroma} --luma 64-940 --rgb 64-940"
+    options += f" --shots shots --frames {first}-{count - 1}"
+    subprocess.run(
+        [os.environ["PROGRAM"], *options.split(), "--out", "saved", "--warnings", "warnings"],
+        stderr=subprocess.DEVNULL,
+        check=True,
+    )
+    corrected = Path("saved").read_bytes()
+
+    # This fails after the last frame.
+    if Path("warnings").read_bytes() and os.path.exists("/dev/full"):
+        expect_everywhere(f"{options} --warnings /dev/full", 3, corrected)
+
+    bad = random.randrange(first * frame_bytes + 1, len(samples), 2)
+    samples[bad] = random.randrange(4, 256)
+    Path("frames").write_bytes(samples)
+    end = min(bad // frame_bytes, cut if has_box else count)
+    expect_everywhere(f"{options} --warnings warnings", 1, corrected[: (end - first) * frame_bytes])
