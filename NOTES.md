@@ -15,6 +15,7 @@ The ticket for `--frames` doesn't say these, about a shot that's only partly in 
 6. Presenters are warned of each product that visibly changes in the frames that go out, and about no other frame.
 7. A run that fails leaves no half-corrected file. No run removes or changes its input.
 8. Exactly the frames that are asked for go out, each once and in order, and each just as it would without `--frames`.
+9. When a bad sample stops a run, a pipe has had only whole frames, and the same ones whatever kind of pipe it is.
 
 ## Other rules
 - The limits are a range for luma and a range for each of R', G' and B', as in EBU R 103. There is no limit on an analog composite signal.

@@ -9,6 +9,7 @@ import ./clips { BadClip, Clip, PieceSize }
 import ./drafts
 import ./excerpts { Excerpt, PastEnd, Request }
 import ./frames { Extent, Sampling }
+import ./outputs { is_stream }
 import ./pipeline
 import ./shots { BadList }
 import ./signal { Depth, Limits, Range }
@@ -129,11 +130,6 @@ fn check_outputs(options: Options) {
       }
     }
   }
-}
-
-// Whether an output is a pipe or a device, which is written as it goes and not saved as a file.
-fn is_stream(output: Path) -> Bool {
-  io.stat(output)?.kind is some(:pipe | :socket | :char_device)
 }
 
 data Abandoned {}

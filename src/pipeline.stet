@@ -5,6 +5,7 @@ import io
 import tasks
 import ./clips { BadClip, Clip, Scratch }
 import ./excerpts { Excerpt }
+import ./outputs
 import ./reports
 import ./schedule { Job, Outcome, Schedule, Verdict }
 import ./shots { Shot, covers }
@@ -161,7 +162,7 @@ fn write_frames(clip: Clip, shots: [Shot], sent: Excerpt, write: fn([u8]) fails 
 fn write_all(clip: Clip, shots: [Shot], sent: Excerpt, out: Path, warnings_path: Path) {
   proved require sent.spans(shots)
 
-  io.save_or_print(out, write => {
+  outputs.send_frames(out, write => {
     warnings = write_frames(clip, shots, sent, write)
     clip.fail_if_changed()
 
