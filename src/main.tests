@@ -969,3 +969,19 @@ test "the frames before a bad sample go to standard output whole" with scenarios
     expect result.stderr.contains("frame 2 has a sample")
   })
 }
+
+test "a second --frames exits with 2, even if it's the same" with scenarios {
+  with_recording(three_frames, two_shots, () => {
+    to = each("--out out", "--out /dev/stdout")
+    ranges = "--frames 0-0 --frames {each("2-2", "0-0")}"
+    expect_refusal(command.replace("--out out", "{ranges} {to}"), 2, "--frames")
+  })
+}
+
+test "any other option may be repeated, and its last value is used" with scenarios {
+  earlier = "--size 4x1 --bits 8 --chroma 422 --luma 1-2 --rgb 1-2 --shots a --out b --warnings c"
+  with_recording(three_frames, two_shots, () => {
+    expect run_command("{earlier} {command} --bits 10 --chroma 444 --frames 0-2").exit_code == 0
+    expect read_file_bytes("out") == three_corrected
+  })
+}
