@@ -985,3 +985,30 @@ test "any other option may be repeated, and its last value is used" with scenari
     expect read_file_bytes("out") == three_corrected
   })
 }
+
+test "a run that succeeds has sent just the frames that its command line names" (count: RangeCount)
+    with scenarios {
+  var words = command, named = [false; 3]
+  for _ in 0..count {
+    first = Sim.below(3)
+    last = first + Sim.below(3 - first)
+    option = "--frames{sim.one_of([" ", "="])}{first}-{last}"
+    words = sim.one_of(["{option} {words}", "{words} {option}"])
+    named[first..last + 1].fill(true)
+  }
+
+  expected = List
+    .filled_by(3, frame => frame)
+    .filter(frame => named[frame])
+    .flat_map(frame => copy three_corrected[12 * frame..12 * frame + 12])
+  with_recording(three_frames, two_shots, () => {
+    if run_command(words).exit_code == 0 {
+      expect read_file_bytes("out") == expected
+    } else {
+      expect count > 1
+      expect_refusal(words, 2, "--frames")
+    }
+  })
+}
+
+type RangeCount = Int where 1 <= it <= 4
