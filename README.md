@@ -50,6 +50,8 @@ They come out just as they did the first time, since a shot's method is still ch
 
 Shots with no frame in the range are passed over, and get no summary.
 
+A second `--frames` is refused, even if it's the same, so send each stretch by its own run. Any other option may be repeated, and its last value is used.
+
 ## 4:2:2
 
 Correct the frames in the form that goes on air, since converting them afterward can put pixels outside the limits again. With `--chroma 422`, columns 0 and 1 are a pair that shares its chroma, then 2 and 3, and so on. This frame has a pair for the coat, whose second pixel is too bright, and a pair for the wall:

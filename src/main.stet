@@ -90,6 +90,20 @@ fn limits_of(options: Options) -> Limits {
   Limits { depth, luma, rgb }
 }
 
+// `cli.read` keeps only an option's last value. As a List, its help would say that it can be
+// repeated.
+fn check_one_range() {
+  var ranges = 0
+  for word in Env.args() {
+    if word == "--" { break }
+    if word == "--frames" or word.starts_with("--frames=") { ranges += 1 }
+  }
+
+  if ranges > 1 {
+    fail cli.invalid("legalize", "--frames can only be given once")
+  }
+}
+
 // Whether what's written to one would be mixed with, or replace, what's written to the other.
 fn collide(first: Path, second: Path) -> Bool {
   io.is_same_file(first, second) and not io.is_same_file(first, "/dev/null")
@@ -141,6 +155,7 @@ fn check_can_save(output: Path) {
 }
 
 fn run(options: Options, piece_pixels: PieceSize, core_count: Int) {
+  check_one_range()
   limits = limits_of(options)
   if options.chroma.splits(options.size.width) {
     fail cli.invalid("legalize", "with --chroma 422, the width has to be even")

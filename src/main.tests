@@ -978,6 +978,15 @@ test "a second --frames exits with 2, even if it's the same" with scenarios {
   })
 }
 
+test "a file called --frames isn't taken for a second range" with scenarios {
+  with_recording(three_frames, two_shots, () => {
+    write_file("--frames", three_frames)
+    options = command.replace("in --shots", "--frames 0-2 --shots")
+    expect run_command("{options} -- --frames").exit_code == 0
+    expect run_command("{command} --frames 0-2 --out=--frames").exit_code == 0
+  })
+}
+
 test "any other option may be repeated, and its last value is used" with scenarios {
   earlier = "--size 4x1 --bits 8 --chroma 422 --luma 1-2 --rgb 1-2 --shots a --out b --warnings c"
   with_recording(three_frames, two_shots, () => {
