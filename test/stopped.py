@@ -90,3 +90,19 @@ command = start(50, PRODUCT, cores=1, ignored=SIGHUP)
 wait_for_new_file(command, 0)
 command.send_signal(SIGHUP)
 expect_end(command, 0)
+
+# The summaries of 2,000 shots are more than a pipe holds, and nobody reads them.
+for name, data in BEFORE.items():
+    (OUTPUTS / name).write_bytes(data)
+os.truncate("frames.yuv", 172_800_000)
+Path("shots.txt").write_text("".join(f"shot {n}-{n} Close-up\n" for n in range(2000)))
+options = "frames.yuv --size 160x90 --luma 64-940 --rgb 64-940 --shots shots.txt"
+files = "--out outputs/legal.yuv --warnings outputs/warnings.txt"
+command = subprocess.Popen(
+    [os.environ["PROGRAM"], *options.split(), *files.split()], stderr=subprocess.PIPE
+)
+wait_for_new_file(command, 0)
+time.sleep(2)
+command.terminate()
+expect_end(command, -SIGTERM)
+assert outputs() == BEFORE
