@@ -143,7 +143,7 @@ Hue here is the signal's, the angle of Cb and Cr. The hue that a monitor shows c
 - **Warnings and summaries,** which are compared word for word with a model's on those whole runs. Each word for a pixel's change is also checked against its two colors.
 - **Ranges:** that the frames are the ones that a whole run gives, and which summaries are printed. Generated ranges are compared with the plain version, at both depths and in both forms. A sample over 1023 is tried in and around a range, and three frames are sent from a recording of 300 GB.
 - **That valid frames are accepted,** and that the cores never wait for each other for good.
-- **Failures.** After a kill, a power loss or a failing disk at any file operation, each output is whole, new frames aren't beside old warnings, and the inputs are as they were. Ctrl-C and the like leave no unfinished file. All that is for outputs that are named as files. What has gone to a pipe or a descriptor stays there, and may end partway through a frame.
+- **Failures.** After a kill, a power loss or a failing disk at any file operation, each output is whole, new frames aren't beside old warnings, and the inputs are as they were. Ctrl-C, SIGTERM and SIGHUP leave no unfinished file, even while the summaries or the warnings wait on a full pipe or a paused terminal. All that is for outputs that are named as files. What has gone to a pipe or a descriptor stays there, and may end partway through a frame.
 - **That a pipe gets just the whole frames before a bad sample,** or before its shot if it's in a box. This is tried on generated runs, with named pipes, standard output and `>(command)`.
 - **That a save never removes an input.** The hidden files of real killed runs are given back as inputs, by paths, links and descriptors.
 - **That nothing else gets into the frames' file or pipe,** however the outputs are named.

@@ -194,7 +194,7 @@ fn legalize(piece_pixels: PieceSize, core_count: Int) -> u8 {
       BadClip(e) => report_invalid(options.input, "{e}")
       PastEnd(e) => report_invalid(options.input, "{e}")
       cli.Error(e) => cli.report(e)
-      pipeline.Stopped(_) => 3  // The signal ends the program in place of this.
+      outputs.Stopped(_) => 3  // The signal ends the program in place of this.
       io.Error(e) => io.report(3, "legalize: {e}")
     }
   }

@@ -5,7 +5,7 @@ import io
 import tasks
 import ./clips { BadClip, Clip, Scratch }
 import ./excerpts { Excerpt }
-import ./outputs
+import ./outputs { Messages, Stopped }
 import ./reports
 import ./schedule { Job, Outcome, Schedule, Verdict }
 import ./shots { Shot, covers }
@@ -91,9 +91,6 @@ fn help(clip: Clip, shots: [Shot]) {
   }
 }
 
-// The run was canceled, as by Ctrl-C.
-pub data Stopped {}
-
 type Step<T> = ready(Outcome<T>) | job(Job)
 
 // Does jobs until `ask` has an answer.
@@ -123,7 +120,13 @@ fn verdict_of(clip: Clip, shots: [Shot], edit scratch: Scratch, shot: Size) -> V
 }
 
 // Writes the corrected frames, and returns the warnings.
-fn write_frames(clip: Clip, shots: [Shot], sent: Excerpt, write: fn([u8]) fails io.Error) -> Text {
+fn write_frames(
+  clip: Clip,
+  shots: [Shot],
+  sent: Excerpt,
+  messages: Messages,
+  write: fn([u8]) fails io.Error,
+) -> Text {
   proved require sent.spans(shots)
 
   // Each frame of the excerpt is written once and in order, by the method that its own shot was
@@ -153,7 +156,7 @@ fn write_frames(clip: Clip, shots: [Shot], sent: Excerpt, write: fn([u8]) fails 
     }
 
     warnings.add(reports.warnings(shot, verdict.trials, verdict.method))
-    io.print_error(reports.summary(shot, verdict.trials, verdict.method))
+    messages.print(reports.summary(shot, verdict.trials, verdict.method))
   }
 
   warnings
@@ -162,12 +165,13 @@ fn write_frames(clip: Clip, shots: [Shot], sent: Excerpt, write: fn([u8]) fails 
 fn write_all(clip: Clip, shots: [Shot], sent: Excerpt, out: Path, warnings_path: Path) {
   proved require sent.spans(shots)
 
+  messages = Messages.open(frames: out)
   outputs.send_frames(out, write => {
-    warnings = write_frames(clip, shots, sent, write)
+    warnings = write_frames(clip, shots, sent, messages, write)
     clip.fail_if_changed()
 
     // These are saved before the frames get their name, so new frames never have old warnings.
-    io.save_or_print(warnings_path, add => add(warnings))
+    outputs.send_warnings(warnings_path, warnings, frames: out)
   })
 }
 

@@ -113,7 +113,8 @@ for kind in SIGINT, SIGTERM, SIGHUP:
     signal.signal(kind, signal.SIG_DFL)
 
 # A stream that isn't stalled at once takes the summaries, and then fills up with warnings.
-USES = [("warnings.txt", "stderr", True), ("/dev/stderr", "stderr", False), ("/dev/stdout", "stdout", True)]
+USES = [("warnings.txt", "stderr", True), ("/dev/stderr", "stderr", False)]
+USES += [(name, "stdout", True) for name in ("/dev/stdout", "/dev/fd/1")]
 cases = list(product((os.pipe, socket_pair, terminal), USES, (SIGINT, SIGTERM, SIGHUP, None)))
 with ThreadPoolExecutor(6) as pool:
     wrong = [message for message in pool.map(try_case, range(len(cases)), cases) if message]
