@@ -1,10 +1,7 @@
 # Notes
 
 ## Open questions
-The ticket for `--frames` doesn't say these, about a shot that's only partly in the range:
-- **Which frames choose its method?** All of the shot's do, by rule 4, or the frames that are sent again could differ from those on either side of them on air. So the time for a range includes measuring its shots to both their ends.
-- **What does its summary cover?** The whole shot, as without `--frames`, since it gives the reason for the method.
-- **Does a sample over 1023 in one of its other frames stop the run?** Only if it's in a box, where the method depends on it.
+None.
 
 ## Rules that must always hold
 1. Every pixel that goes out meets the station's limits, after rounding to whole levels, whatever happens to the input during the run. In 4:2:2 that's both pixels of every pair, each with its own luma and the pair's chroma.
@@ -25,6 +22,7 @@ The ticket for `--frames` doesn't say these, about a shot that's only partly in 
 - In 4:2:2, both methods are measured on pixels as they would go out in their pairs. A box may split a pair, and then only the pixel in the box counts toward the product.
 - A change is measured as distance in Oklab, in ΔE of 100 from black to white, on a monitor with a gamma of 2.4 that shows nothing below black but goes on above white.
 - A shot's change is the sum over all its products' pixels in all its frames, so a larger product counts for more. A pixel in two boxes of one product counts once, and one in two products' boxes counts for each.
+- A range that cuts a shot waits for it to be measured to both its ends.
 - If the methods tie, as in a shot with no products, the shot moves toward gray.
 - Brightness dims the whole color toward the darkest gray that the limits allow, as less light would, or lifts it toward the lightest. It doesn't move the luma alone, which would make a fabric's highlights darker than its folds.
 - A pixel changes visibly at 2 ΔE. A product gets a warning if 1% of its pixels do so in any one frame that goes out. The warning is about those frames alone. It gives the first and the last, the largest share in one frame, rounded down, and the mean change of the pixels that change visibly.

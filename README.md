@@ -19,12 +19,12 @@ Each shot's method goes to standard error, with the mean change that each method
     Close-up, frame 0: toward gray (5.15 ΔE toward gray, 5.41 ΔE brightness)
     Close-up, frame 0: Red coat looks darker on air than it really is (up to 100% of its box, by 5.15 ΔE).
 
-- **Frames** are BT.709 Y'CbCr, as three planes each with no header: `yuv444p10le`, or `yuv444p` with `--bits 8`. With `--chroma 422` they're `yuv422p10le` or `yuv422p`, and the width has to be even. They're read more than once, so they have to be in a file. Either output may be a pipe, such as /dev/stdout or `>(command)`. If both are, read them at the same time, since the warnings are sent before the frames' pipe closes.
+- **Frames** are BT.709 Y'CbCr, as three planes each with no header: `yuv444p10le`, or `yuv444p` with `--bits 8`. With `--chroma 422` they're `yuv422p10le` or `yuv422p`, and the width has to be even. They're read more than once, so they have to be in a file. Either output may be a pipe, such as /dev/stdout or `>(command)`. If both are, read them at the same time, since the warnings are sent before the frames' pipe closes. A run that fails sends no warnings, even for frames that went down a pipe, unless it fails in finishing the frames' output.
 - **Limits** are whole levels at the frames' depth, and both ends are allowed. Black and white are 64 and 940, or 16 and 235 at 8 bits. `--rgb` applies to each of R', G' and B', rounded to a whole level. `--luma 20-984 --rgb 20-984` is EBU R 103's preferred range. At 10 bits, an upper limit of 255 or less is taken for an 8-bit level, and refused.
 - **A killed run** leaves its frames in a hidden file, such as `.legal.yuv.f09a953aec1bcee8.saving~`, which the next save to legal.yuv removes. So a run is refused if saving either output would remove its frames or its shot list. To rescue frames from that file, rename it or choose other outputs.
 - **The exit code** is 1 if the frames or the shot list don't make sense or `--frames` goes past the last frame, 2 for a wrong command line, and 3 if a file can't be read or written.
 
-The shot list is UTF-8 text, and has to put every frame in one shot, in order. Frames and pixels are counted from 0, from the top left. A product can have several boxes, and a box can be for just some frames, to follow a product that moves.
+The shot list is UTF-8 text, and has to put every frame in one shot, in order. Frames and pixels are counted from 0, from the top left. A product can have several boxes, and a box can be for just some frames, to follow a product that moves. A `#` after a name is part of the name, so give a comment its own line.
 
     # shot FIRST-LAST NAME, product NAME, box LEFT,TOP WIDTHxHEIGHT [FIRST-LAST]
     shot 0-199 Coat on the rail
@@ -48,7 +48,7 @@ They come out just as they did the first time, since a shot's method is still ch
     Close-up, frames 0-2: toward gray (5.15 ΔE toward gray, 5.41 ΔE brightness)
     Close-up, frames 1-2: Red coat looks darker on air than it really is (up to 100% of its box, by 5.15 ΔE).
 
-Shots with no frame in the range are passed over, and get no summary.
+Shots with no frame in the range are passed over, and get no summary. A range's warnings replace any list of the same name, so give them another to keep the whole recording's.
 
 A second `--frames` is refused, even if it's the same, so send each stretch by its own run. Any other option may be repeated, and its last value is used.
 
@@ -68,6 +68,8 @@ The first pixel is within the limits, so the pair keeps its chroma under either 
     Close-up, frame 0: Red coat looks darker on air than it really is (up to 50% of its box, by 5.95 ΔE).
 
 If neither pixel is within the limits, the pair gets the grayer of the chromas that the shot's method would give each alone. A luma that's then outside moves to the nearest level that's within. A box may split a pair, and only the pixel in the box counts toward its product.
+
+A pair's color can jump between frames when one pixel sits at a limit and its partner is far outside. One level of noise then decides whether the pair keeps its chroma.
 
 **What meets the limits is each pixel's luma with its own pair's chroma.** Equipment that interpolates chroma between pairs can find pixels outside the limits, so a station that checks that way should leave a margin.
 
@@ -103,7 +105,7 @@ There, `--frames 500-574` takes 0.3 s in 4:4:4 when it's thrown away, which incl
 
 ## What's proved, and what's tested
 
-The proofs cover correcting pixels, and which frames and methods are used. Reading the inputs, measuring, and writing the outputs are only tested. The proofs don't rule out a panic, which stops the run.
+The proofs cover correcting pixels, which limits are accepted, and which frames and methods are used. Reading the inputs, measuring, and writing the outputs are only tested. The proofs don't rule out a panic, which stops the run.
 
 ### Proved
 **The command corrects each pixel exactly as the plain version does,** at either depth and for all limits. The plain version, src/plain.stet, is slow and exact. So these rules hold for both.
@@ -122,6 +124,8 @@ In 4:2:2:
 
 Hue here is the signal's, the angle of Cb and Cr. The hue that a monitor shows can still turn, if R', G' or B' was below black. A pixel can also lose all its color, as one that's brighter than the limits may when it moves toward gray.
 
+**Limits,** once they've been read, are accepted just if they allow a gray and both upper limits suit the depth: up to 255 at 8 bits, and from 256 at 10.
+
 **Frames and shots:**
 - An accepted shot list has every frame in exactly one shot.
 - A shot gets one method, the one with the smaller measured change. It's chosen only once all the shot's frames have been measured, even if `--frames` sends just some of them.
@@ -136,7 +140,7 @@ Hue here is the signal's, the angle of Cb and Cr. The hue that a monitor shows c
 - **That the corrections from another core are the right ones,** for that part of that frame, and by its method.
 
 ### Only tested
-- **The options and the shot list:** that the limits, sizes, frame numbers and boxes that are used are the ones that were given.
+- **The options and the shot list:** that the limits, sizes, frame numbers and boxes that are used are the ones that were given, and that a second `--frames` is refused.
 - **Reading and writing:** how many frames a file has, where each pixel is in it, and that the checked and corrected bytes are the ones sent. Whole runs on generated 4:4:4 and 4:2:2 shots are compared with the plain version, with four cores taking turns in many orders. Another checks 1080p output against BT.709's formulas, and against the rules for pairs.
 - **Measuring:** which pixels are in a product's boxes, how much they change, and adding that up. This is compared with the plain version for generated limits and, in slow/, for every 8-bit color under three sets of limits and every 10-bit chroma at every 11th luma. Both versions share the formula for how different two colors look, which is tested against Oklab's published values.
 - **Measuring pairs:** that pixels are measured as they would go out, and that a box that splits a pair counts only its own pixel. This is compared with the plain version for generated pairs and boxes and, in slow/, for every 8-bit color with one partner each. A sample over 1023 is tried in each place in and around such a pair.
