@@ -30,7 +30,7 @@ None.
 - With nothing to warn of, the warning list is an empty file.
 - The warning list is saved just before the corrected frames get their name. So a failure at the very end can leave new warnings beside old frames, but never new frames beside old warnings. What has gone down a pipe can't be taken back.
 - Ctrl-C, SIGTERM or SIGHUP removes the unfinished frames, even if the run is waiting for a reader of its summaries or its warnings. What hasn't been read may then be lost. After SIGKILL or a power loss they stay in a hidden file beside the output, until the next run that saves to that name.
-- A hidden file that's given as an input is refused under any name, except a hard link with an ordinary name, which outlives it. Runs that save to one name at once number their hidden files from -2. Such a file is refused only while all those before it are there, since a save doesn't get to it otherwise.
+- An input that's the hidden file of one of the run's outputs is refused under any name, except a hard link with an ordinary name, which outlives it. Runs that save to one name at once number their hidden files from -2. Such a file is refused only while all those before it are there, since a save doesn't get to it otherwise.
 - These are refused: limits that no pixel can meet, an upper limit of 255 or less at 10 bits, a `--chroma` other than 444 or 422, an odd width in 4:2:2, a `--frames` that isn't FIRST-LAST in order, goes past the last frame or is given twice, a 10-bit sample over 1023 in a frame that goes out or in a box of its shot, a file that ends partway through a frame or changes during the run, an output that's also an input or the other output, an input that saving an output would remove, frames that would go where standard error does, a product with no box or named twice in a shot, and a box outside its frame or its shot. Anything may share /dev/null.
 - A change to the frames during a run stops it if it shows in the file's size or modification time, or if it's to pixels that have been corrected and haven't gone out yet. Any other change, as through a memory map to a frame that's still to come, is corrected like the rest. That shot's method and warnings may then be for the pixels as they were.
 - A fingerprint is enough for rule 1, though a changed piece of the input has up to 1 chance in 2^64 of passing it.
