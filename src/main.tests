@@ -5,9 +5,10 @@ import server/scenarios {
   run_command, write_file,
 }
 import ./plain
+import ./runs/job_model { Model }
+import ./runs/recordings { ten_bit, to_bytes, to_paired_bytes }
 import ./samples { any_boxes, any_limits, any_pair, any_pixel, red_coat, strict }
 import ./shots { FrameRange, Product, Shot }
-import ./tallies { Tally }
 import ./signal { Method, Pair, Pixel }
 
 const files = "in --shots shots --out out --warnings warnings"
@@ -15,23 +16,6 @@ const command = "{files} --size 2x1 --luma 64-940 --rgb 64-940"
 
 // Its G' is about 110% of white.
 const green_scarf = Pixel { luma: 828, blue: -276, red: -326 }
-
-fn to_bytes(frames: [List<Pixel>], depth: Depth) -> List<u8> {
-  var bytes = List<u8>()
-  for pixels in frames {
-    frame = plain.to_frame(pixels, depth)
-    bytes.extend(concat([frame.luma, frame.blue, frame.red]))
-  }
-
-  bytes
-}
-
-fn to_paired_bytes(frames: [List<Pair>], depth: Depth) -> List<u8> {
-  frames.flat_map(pairs => {
-    frame = plain.to_paired_frame(pairs, depth)
-    concat([frame.luma, frame.blue, frame.red])
-  })
-}
 
 // The coat and the scarf are in every frame, but each shot sells just one.
 const shot_list = """
@@ -175,119 +159,6 @@ fn list_text(list: [Shot]) -> Text {
   text
 }
 
-// The whole job, done by the plain version.
-data Model { pictures: List<List<Pixel>>, extent: Extent, sampling: Sampling, limits: Limits }
-
-fn pairs_in(picture: [Pixel]) -> List<Pair> {
-  List.filled_by(picture.size / 2, i => Pair.of(picture[2 * i], picture[2 * i + 1]))
-}
-
-fn Model.corrected(self, picture: [Pixel], method: Method) -> List<Pixel> {
-  match @sampling {
-    :full => picture.map(pixel => plain.fit(pixel, @limits, method))
-    :paired => plain.pixels_in(pairs_in(picture).map(pair => plain.fit_pair(pair, @limits, method)))
-  }
-}
-
-fn Model.file_of(self, pictures: [List<Pixel>]) -> List<u8> {
-  match @sampling {
-    :full => to_bytes(pictures, @limits.depth)
-    :paired => to_paired_bytes(pictures.map(picture => pairs_in(picture)), @limits.depth)
-  }
-}
-
-// Returns how many pixels the product has in that frame, and what the method does to them.
-fn Model.tally(self, product: Product, number: Int, method: Method) -> (Int, Tally) {
-  (picture, positions) = (@pictures[number], plain.pixels_of(product, number, @extent))
-  tally = match @sampling {
-    :full => plain.tally(positions.map(at => picture[at]), @limits, method)
-    :paired => plain.tally_in_pairs(pairs_in(picture), positions, @limits, method)
-  }
-
-  (positions.size, tally)
-}
-
-fn Model.change(self, shot: Shot, method: Method) -> Int {
-  var total = 0
-  for number in shot.frames.first..=shot.frames.last {
-    for product in shot.products { total += @tally(product, number, method).1.change }
-  }
-
-  total
-}
-
-fn frames_text(first: Int, last: Int) -> Text {
-  if first == last { "frame {first}" } else { "frames {first}-{last}" }
-}
-
-fn mean_text(hundredths: Int, pixels: Int) -> Text {
-  (F64(hundredths) / F64(pixels) / 100.0).to_fixed(2)
-}
-
-// Each column says whether at least a third of the visibly changed pixels are like that.
-table lightness_words(are_darker: Bool, are_lighter: Bool) -> Str {
-  true  | false => "darker"
-  false | true  => "lighter"
-  true  | true  => "partly darker, partly lighter"
-  false | false => ""
-}
-
-table color_words(are_paler: Bool, are_shifted: Bool) -> Str {
-  true  | false => "less vivid"
-  false | true  => "a different shade"
-  true  | true  => "less vivid and a different shade"
-  false | false => ""
-}
-
-fn words_for(tallies: [Tally]) -> Text {
-  visible = tallies.sum(tally => tally.visible)
-  lightness = lightness_words(
-    3 * tallies.sum(tally => tally.darker) >= visible,
-    3 * tallies.sum(tally => tally.lighter) >= visible,
-  )
-
-  color = color_words(
-    3 * tallies.sum(tally => tally.paler) >= visible,
-    3 * tallies.sum(tally => tally.shifted) >= visible,
-  )
-
-  match (lightness, color) {
-    ("", "") => "different"
-    ("", _) | (_, "") => "{lightness}{color}"
-    else => "{lightness} and {color}"
-  }
-}
-
-// Returns the product's warning for those frames of its shot, if it should have one.
-fn Model.warning(self, shot: Shot, sent: [Int], product: Product, method: Method) -> Text? {
-  var noticed = List<Int>(), tallies = List<Tally>(), share = 0
-  for number in sent {
-    (pixels, tally) = @tally(product, number, method)
-    if pixels == 0 or 100 * tally.visible < pixels { continue }
-    noticed.push(number)
-    share = max(share, 100 * tally.visible / pixels)
-    tallies.push(tally)
-  }
-
-  when = frames_text(try noticed.first(), try noticed.last())
-  visible = tallies.sum(tally => tally.visible)
-  size = mean_text(tallies.sum(tally => tally.visible_change), visible)
-  "{shot.name}, {when}: {product.name} looks {words_for(tallies)} on air than it really is "
-    + "(up to {share}% of its box, by {size} ΔE).\n"
-}
-
-fn Model.summary(self, shot: Shot, method: Method) -> Text {
-  var pixels = 0
-  for number in shot.frames.first..=shot.frames.last {
-    for product in shot.products { pixels += plain.pixels_of(product, number, @extent).size }
-  }
-
-  start = "{shot.name}, {frames_text(shot.frames.first, shot.frames.last)}: {method.title}"
-  if pixels == 0 { return "{start} (no products)\n" }
-  "{start} ({mean_text(@change(shot, :toward_gray), pixels)} ΔE toward gray, "
-    + "{mean_text(@change(shot, :brightness), pixels)} ΔE brightness)\n"
-}
-
 // Some pictures are all noise. Others are mostly a gray that's within the limits, so that a
 // product's share of changed pixels can be anything down to none.
 fn any_picture(size: Size, sampling: Sampling, limits: Limits) -> List<Pixel> {
@@ -334,23 +205,7 @@ fn expect_plain_run(
   last = pictures.size - 1 - if has_range { Sim.below(pictures.size - first) } else { 0 }
 
   model = Model { pictures, extent, sampling, limits }
-  var corrected = List<List<Pixel>>(), warnings = "", summaries = ""
-  for shot in list {
-    sent = List
-      .filled_by(pictures.size, number => number)
-      .filter(number => first <= number <= last and shot.frames.first <= number <= shot.frames.last)
-    if sent.is_empty() { continue }
-
-    is_gentler = model.change(shot, :brightness) < model.change(shot, :toward_gray)
-    method: Method = if is_gentler { :brightness } else { :toward_gray }
-    for number in sent { corrected.push(model.corrected(pictures[number], method)) }
-    for product in shot.products {
-      warnings.add(model.warning(shot, sent, product, method) else "")
-    }
-
-    summaries.add(model.summary(shot, method))
-  }
-
+  answer = model.answer(list, first, last)
   scenarios.run(program, autostart: false, () => {
     write_file("in", model.file_of(pictures))
     write_file("shots", list_text(list))
@@ -358,9 +213,9 @@ fn expect_plain_run(
     options = "--size {extent} --bits {bits} --luma {limits.luma} --rgb {limits.rgb}"
     range = if has_range { " --frames {first}-{last}" } else { "" }
     result = simulate(only: [], () => run_command("{files} {options} --chroma {sampling}{range}"))
-    expect result == CommandResult { stderr: summaries }
-    expect read_file_bytes("out") == model.file_of(corrected)
-    expect read_file("warnings") == warnings
+    expect result == CommandResult { stderr: answer.summaries }
+    expect read_file_bytes("out") == answer.frames
+    expect read_file("warnings") == answer.warnings
   })
 }
 
@@ -564,8 +419,6 @@ fn run_422(options: Str, input: [u8], list: Str) -> CommandResult {
 }
 
 const strict_options = "--luma 64-940 --rgb 64-940"
-
-fn ten_bit(samples: [u16]) -> List<u8> { samples.flat_map(sample => copy sample.le_bytes()[..]) }
 
 test "8-bit 4:2:2 frames are corrected in pairs" with scenarios {
   (options, list, input, output) = each(
