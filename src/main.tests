@@ -5,30 +5,62 @@ import server/scenarios {
   run_command, write_file,
 }
 import ./plain
-import ./runs/job_model { Model }
-import ./runs/recordings { ten_bit, to_bytes, to_paired_bytes }
-import ./samples { any_boxes, any_limits, any_pair, any_pixel, red_coat, strict }
-import ./shots { FrameRange, Product, Shot }
+import ./runs/recordings {
+  green_scarf, studio_frames, studio_shots, ten_bit, to_bytes, to_paired_bytes,
+}
+import ./samples { red_coat, strict }
 import ./signal { Method, Pair, Pixel }
+
+// A command line. A test names just the options that it's about.
+pub data Command {
+  input: Text = "in",
+  size: Text = "2x1",
+  bits: Text? = none,
+  chroma: Text? = none,
+  luma: Text = "64-940",
+  rgb: Text = "64-940",
+  shots: Text = "shots",
+  frames: Text? = none,
+  out: Text = "out",
+  warnings: Text = "warnings",
+  before: Text = "",  // Words to put before all of those.
+  after: Text = "",
+}
+
+pub fn Command.line(self) -> Text {
+  var line = "{@before} --size {@size} --luma {@luma} --rgb {@rgb}"
+  if @bits is some(bits) { line.add(" --bits {bits}") }
+  if @chroma is some(chroma) { line.add(" --chroma {chroma}") }
+  if @frames is some(range) { line.add(" --frames {range}") }
+  "{line} --shots {@shots} --out {@out} --warnings {@warnings} {@input} {@after}"
+}
+
+pub fn Command.run(self) -> CommandResult { run_command(@line()) }
+
+pub type Program = as_built | four_cores
+
+// With pieces this small, a frame of a few hundred pixels has several bands.
+fn main_on_four_cores() -> u8 { legalize(piece_pixels: 32, core_count: 4) }
+
+// Runs the scene on a machine that has those frames in the file "in", and that list in "shots".
+pub fn with_inputs(
+  input: [u8] = studio_frames,
+  list: [u8] = studio_shots,
+  program: Program = :as_built,
+  scene: fn(),
+) {
+  inputs = [("in", input), ("shots", list)]
+  match program {
+    :as_built => scenarios.run(main, autostart: false, files: inputs, scene)
+    :four_cores => scenarios.run(main_on_four_cores, autostart: false, files: inputs, scene)
+  }
+}
 
 const files = "in --shots shots --out out --warnings warnings"
 const command = "{files} --size 2x1 --luma 64-940 --rgb 64-940"
 
-// Its G' is about 110% of white.
-const green_scarf = Pixel { luma: 828, blue: -276, red: -326 }
-
-// The coat and the scarf are in every frame, but each shot sells just one.
-const shot_list = """
-  shot 0-1 Coat
-    product Red coat
-      box 0,0 1x1
-  shot 2-2 Scarf
-    product Green scarf
-      box 1,0 1x1
-  """
-
 fn with_studio(scene: fn()) {
-  scenarios.run(main, autostart: false, files: [("shots", shot_list)], () => {
+  scenarios.run(main, autostart: false, files: [("shots", studio_shots)], () => {
     write_file("in", to_bytes(List.filled(3, [red_coat, green_scarf]), :ten))
     scene()
   })
@@ -132,104 +164,6 @@ test "a file with no frames gives empty outputs, whatever size they're said to b
   })
 }
 
-fn any_shots(extent: Extent) -> List<Shot> {
-  var list = List<Shot>(), first: Size = 0
-  for number in 0..1 + Sim.below(3) {
-    range = FrameRange { first, last: first + Sim.below(3) }
-    products = List.filled_by(Sim.below(3), i => Product("P{i}", any_boxes(extent, range)))
-    list.push(Shot { name: "S{number}", frames: range, products })
-    first = range.last + 1
-  }
-
-  list
-}
-
-fn list_text(list: [Shot]) -> Text {
-  var text = ""
-  for shot in list {
-    text.add("shot {shot.frames.first}-{shot.frames.last} {shot.name}\n")
-    for product in shot.products {
-      text.add("product {product.name}\n")
-      for box in product.boxes {
-        text.add("box {box.left},{box.top} {box.extent} {box.frames.first}-{box.frames.last}\n")
-      }
-    }
-  }
-
-  text
-}
-
-// Some pictures are all noise. Others are mostly a gray that's within the limits, so that a
-// product's share of changed pixels can be anything down to none.
-fn any_picture(size: Size, sampling: Sampling, limits: Limits) -> List<Pixel> {
-  gray = Pixel { luma: max(limits.luma.low, limits.rgb.low), blue: 0, red: 0 }
-  one_in = sim.one_of([1, 1, 1, 3, 100])
-  match sampling {
-    :full =>
-      List.filled_by(size, _ => if Sim.below(one_in) == 0 { any_pixel(limits.depth) } else { gray })
-    :paired => plain.pixels_in(List.filled_by(size / 2, _ => {
-      if Sim.below(one_in) == 0 { any_pair(limits.depth) } else { Pair.of(gray, gray) }
-    }))
-  }
-}
-
-// At 10 bits, the command refuses an upper limit below 256.
-fn any_accepted_limits(depth: Depth) -> Limits {
-  drawn = any_limits(depth)
-  if depth is :eight { return drawn }
-  Limits {
-    depth,
-    luma: Range { ..drawn.luma, high: max(drawn.luma.high, 256) },
-    rgb: Range { ..drawn.rgb, high: max(drawn.rgb.high, 256) },
-  }
-}
-
-// With pieces this small, a frame of a few hundred pixels has several bands.
-fn main_on_four_cores() -> u8 { legalize(piece_pixels: 32, core_count: 4) }
-
-fn expect_plain_run(
-  program: concurrent fn() -> u8,
-  extent: Extent,
-  depth: Depth,
-  sampling: Sampling = :full,
-  has_range: Bool = false,
-) {
-  limits = any_accepted_limits(depth)
-  list = any_shots(extent)
-  pictures = List.filled_by(
-    list[list.size - 1].frames.last + 1,
-    _ => any_picture(extent.width * extent.height, sampling, limits),
-  )
-
-  first = if has_range { Sim.below(pictures.size) } else { 0 }
-  last = pictures.size - 1 - if has_range { Sim.below(pictures.size - first) } else { 0 }
-
-  model = Model { pictures, extent, sampling, limits }
-  answer = model.answer(list, first, last)
-  scenarios.run(program, autostart: false, () => {
-    write_file("in", model.file_of(pictures))
-    write_file("shots", list_text(list))
-    bits = if depth is :eight { 8 } else { 10 }
-    options = "--size {extent} --bits {bits} --luma {limits.luma} --rgb {limits.rgb}"
-    range = if has_range { " --frames {first}-{last}" } else { "" }
-    result = simulate(only: [], () => run_command("{files} {options} --chroma {sampling}{range}"))
-    expect result == CommandResult { stderr: answer.summaries }
-    expect read_file_bytes("out") == answer.frames
-    expect read_file("warnings") == answer.warnings
-  })
-}
-
-test "the command's frames and warnings are the plain version's" (depth: Depth) with scenarios {
-  expect_plain_run(main, Extent { width: 1 + Sim.below(20), height: 1 + Sim.below(4) }, depth)
-}
-
-test "they're the plain version's in whatever order four cores do the bands" (depth: Depth)
-    with scenarios {
-  set_time_limit(120s)
-  extent = Extent { width: 20 + Sim.below(30), height: 1 + Sim.below(8) }
-  expect_plain_run(main_on_four_cores, extent, depth)
-}
-
 // A box has to be this large for a pixel that visibly changes to be under 1% of it.
 test "a product is warned of from the frame where 1% of it changes, and not below" with scenarios {
   wall = Pixel { luma: 500, blue: 0, red: 0 }
@@ -277,11 +211,6 @@ test "a color that mainly shifts isn't called less vivid" with scenarios {
   })
 }
 
-// With pieces this small, only a few tiny frames are read at a time.
-test "they're the plain version's when tiny frames are read ahead" (depth: Depth) with scenarios {
-  expect_plain_run(main_on_four_cores, Extent { width: 1 + Sim.below(3), height: 1 }, depth)
-}
-
 // The cores measure frame 3, and patch frame 1, while the frames before are still being written.
 test "a bad sample stops a run at the same place, whichever core finds one first" with scenarios {
   picture = List.filled(160, red_coat)
@@ -308,7 +237,7 @@ test "whatever fails on four cores, the corrected frames are the old ones or all
     with scenarios {
   set_time_limit(120s)
   frames = to_bytes(List.filled(3, [red_coat, green_scarf, red_coat, red_coat]), :ten)
-  start = [("in", frames[..]), ("shots", shot_list.bytes), ("out", "yesterday's frames".bytes)]
+  start = [("in", frames[..]), ("shots", studio_shots.bytes), ("out", "yesterday's frames".bytes)]
   scenarios.run(main_on_four_cores, autostart: false, files: start, () => {
     check_all_or_nothing(command.replace("2x1", "4x1"), ignored_files: ["warnings"])
   })
@@ -364,7 +293,7 @@ test "whatever fails, new frames are never left beside old warnings" with scenar
       expect (read_file_bytes("out"), read_file("warnings")) == (new_frames, new_warnings)
     }
 
-    expect (read_file_bytes("in"), read_file("shots")) == (input, shot_list)
+    expect (read_file_bytes("in"), read_file("shots")) == (input, studio_shots)
   })
 }
 
@@ -521,23 +450,6 @@ test "a sample over 1023 stops its whole shot if either pixel of its pair is in 
   })
 }
 
-test "4:2:2 frames and their warnings are the plain version's" (depth: Depth) with scenarios {
-  extent = Extent { width: 2 + 2 * Sim.below(10), height: 1 + Sim.below(4) }
-  expect_plain_run(main, extent, depth, :paired)
-}
-
-test "they're the plain version's in whatever order four cores do the bands of pairs" (depth: Depth)
-    with scenarios {
-  set_time_limit(120s)
-  extent = Extent { width: 20 + 2 * Sim.below(15), height: 1 + Sim.below(8) }
-  expect_plain_run(main_on_four_cores, extent, depth, :paired)
-}
-
-test "they're the plain version's when frames of one pair are read ahead" (depth: Depth)
-    with scenarios {
-  expect_plain_run(main_on_four_cores, Extent { width: 2, height: 1 }, depth, :paired)
-}
-
 test "whatever fails, corrected 4:2:2 frames are the old ones or all the new ones" with scenarios {
   set_time_limit(120s)
   pairs = [Pair.of(red_coat, red_coat), Pair.of(green_scarf, red_coat)]
@@ -659,23 +571,6 @@ test "the shot list is checked beyond the range" with scenarios {
     write_file("shots", three_shots.replace("0,0 1x1 0-0", "2,0 1x1 0-0"))
     expect_refusal("{command} --frames 1-2", 1, "shots: line 3: the box goes outside the frame")
   })
-}
-
-test "a range's frames and warnings are the plain version's, in whatever order four cores do them" (
-  depth: Depth,
-  sampling: Sampling,
-) with scenarios {
-  set_time_limit(120s)
-  extent = Extent { width: 20 + 2 * Sim.below(15), height: 1 + Sim.below(8) }
-  expect_plain_run(main_on_four_cores, extent, depth, sampling, has_range: true)
-}
-
-test "they're the plain version's when a range of tiny frames is read ahead" (
-  depth: Depth,
-  sampling: Sampling,
-) with scenarios {
-  extent = Extent { width: 2, height: 1 }
-  expect_plain_run(main_on_four_cores, extent, depth, sampling, has_range: true)
 }
 
 // The coat's frames would go toward gray alone, but the scarf in the other one outweighs them.

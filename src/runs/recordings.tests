@@ -1,5 +1,6 @@
 // Frames and shot lists for the whole runs to work on.
 import ../plain
+import ../samples { red_coat }
 import ../signal { Depth, Pair, Pixel }
 
 pub fn to_bytes(frames: [List<Pixel>], depth: Depth) -> List<u8> {
@@ -22,3 +23,17 @@ pub fn to_paired_bytes(frames: [List<Pair>], depth: Depth) -> List<u8> {
 pub fn ten_bit(samples: [u16]) -> List<u8> {
   samples.flat_map(sample => copy sample.le_bytes()[..])
 }
+
+// Its G' is about 110% of white.
+pub const green_scarf = Pixel { luma: 828, blue: -276, red: -326 }
+
+// The coat and the scarf are in every frame, but each shot sells just one.
+pub const studio_frames = to_bytes(List.filled(3, [red_coat, green_scarf]), :ten)
+pub const studio_shots = """
+  shot 0-1 Coat
+    product Red coat
+      box 0,0 1x1
+  shot 2-2 Scarf
+    product Green scarf
+      box 1,0 1x1
+  """
