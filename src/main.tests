@@ -6,7 +6,8 @@ import server/scenarios {
 }
 import ./plain
 import ./runs/recordings {
-  green_scarf, studio_frames, studio_shots, ten_bit, to_bytes, to_paired_bytes,
+  three_corrected, three_frames, two_shots, green_scarf, studio_frames, studio_shots, ten_bit,
+  to_bytes, to_paired_bytes,
 }
 import ./samples { red_coat, strict }
 import ./signal { Method, Pair, Pixel }
@@ -28,14 +29,26 @@ pub data Command {
 }
 
 pub fn Command.line(self) -> Text {
-  var line = "{@before} --size {@size} --luma {@luma} --rgb {@rgb}"
+  var line = "{@before} {@input} --size {@size} --luma {@luma} --rgb {@rgb}"
   if @bits is some(bits) { line.add(" --bits {bits}") }
   if @chroma is some(chroma) { line.add(" --chroma {chroma}") }
   if @frames is some(range) { line.add(" --frames {range}") }
-  "{line} --shots {@shots} --out {@out} --warnings {@warnings} {@input} {@after}"
+  "{line} --shots {@shots} --out {@out} --warnings {@warnings} {@after}"
 }
 
 pub fn Command.run(self) -> CommandResult { run_command(@line()) }
+
+pub const eight_bit = Command { bits: "8", luma: "16-235", rgb: "16-235" }
+
+// Expects the run to fail with that in its message, and to print, save and change nothing else.
+pub fn Command.expect_refusal(self, exit_code: Int, message: Str) {
+  before = (read_file_bytes("in"), read_file_bytes("shots"))
+  result = @run()
+  expect (result.exit_code, result.stdout) == (exit_code, "")
+  expect result.stderr.contains(message)
+  expect (read_file("out"), read_file("warnings")) == (none, none)
+  expect (read_file_bytes("in"), read_file_bytes("shots")) == before
+}
 
 pub type Program = as_built | four_cores
 
@@ -107,63 +120,6 @@ fn expect_refusal(arguments: Str, exit_code: Int, message: Str) {
   expect read_file_bytes("in") == before
 }
 
-test "a wrong command line exits with 2" with scenarios {
-  with_studio(() => {
-    expect_refusal(command.replace("2x1", "2x0"), 2, "a size such as 1920x1080")
-    expect_refusal(command.replace("luma 64-940", "luma 940-64"), 2, "a range of levels")
-    expect_refusal(command.replace("rgb 64-940", "rgb 64-1024"), 2, "a range of levels")
-    expect_refusal(command.replace("luma 64-940", "luma 941-1023"), 2, "no pixel can meet both")
-    expect_refusal("{command} --bits 12", 2, "has to be 8 or 10")
-    expect_refusal("{command} --bits 8", 2, "8-bit levels only go up to 255")
-    expect_refusal(command.replace("--out out", "--out in"), 2, "would overwrite an input")
-    expect_refusal(command.replace("gs warnings", "gs shots"), 2, "would overwrite an input")
-    expect_refusal(command.replace("gs warnings", "gs ./out"), 2, "are the same file")
-  })
-}
-
-test "frames or a shot list that don't make sense exit with 1" with scenarios {
-  with_studio(() => {
-    expect_refusal(
-      command.replace("2x1", "5x1"),
-      1,
-      "legalize: in: its 36 bytes aren't a whole number of 30-byte frames\n",
-    )
-    expect_refusal(
-      command.replace("2x1", "1x2"),
-      1,
-      "legalize: shots: line 6: the box goes outside the frame\n",
-    )
-
-    // The first of these is in a box, so the first pass finds it.
-    var bytes = to_bytes(List.filled(3, [red_coat, green_scarf]), :ten)
-    bytes.store_le16(each(34, 24), 1024)
-    write_file("in", bytes)
-    expect_refusal(command, 1, "legalize: in: frame 2 has a sample of more than 10 bits\n")
-  })
-}
-
-test "a shot list that isn't UTF-8 can be read, and so exits with 1" with scenarios {
-  with_studio(() => {
-    write_file("shots", concat(["shot 0-2 Cr", [0xe8], "me"]))
-    expect_refusal(command, 1, "legalize: shots: it isn't UTF-8 text\n")
-  })
-}
-
-test "a file that can't be read or written exits with 3" with scenarios {
-  with_studio(() => {
-    expect_refusal(command.replace("in --shots", "gone --shots"), 3, "no such file or folder")
-    expect_refusal(command.replace("--out out", "--out gone/out"), 3, "no such file or folder")
-    expect_refusal(command.replace("gs warnings", "gs gone/list"), 3, "no such file or folder")
-  })
-}
-
-test "a file with no frames gives empty outputs, whatever size they're said to be" with scenarios {
-  scenarios.run(main, autostart: false, files: [("in", ""), ("shots", "")], () => {
-    expect run_command(command.replace("2x1", "16777216x16777216")) == CommandResult {}
-    expect (read_file("out"), read_file("warnings")) == ("", "")
-  })
-}
-
 // A box has to be this large for a pixel that visibly changes to be under 1% of it.
 test "a product is warned of from the frame where 1% of it changes, and not below" with scenarios {
   wall = Pixel { luma: 500, blue: 0, red: 0 }
@@ -209,28 +165,6 @@ test "a color that mainly shifts isn't called less vivid" with scenarios {
         + "A, frame 0: Blue looks a different shade on air than it really is "
         + "(up to 100% of its box, by 5.08 ΔE).\n"
   })
-}
-
-// The cores measure frame 3, and patch frame 1, while the frames before are still being written.
-test "a bad sample stops a run at the same place, whichever core finds one first" with scenarios {
-  picture = List.filled(160, red_coat)
-  var bytes = to_bytes(List.filled(4, picture), :ten)
-  bytes.store_le16(3 * 960, 1024)
-  (other_frame, blamed) = each((1, 1), (2, 3))
-  bytes.store_le16(other_frame * 960 + 300, 1024)
-  list = "shot 0-1 A\nshot 2-3 B\nproduct C\nbox 0,0 1x1"
-  scenarios.run(
-    main_on_four_cores,
-    autostart: false,
-    files: [("in", bytes), ("shots", list)],
-    () => {
-      result = simulate(only: [], () => run_command(command.replace("2x1", "160x1")))
-      summaries = if blamed == 3 { "A, frames 0-1: toward gray (no products)\n" } else { "" }
-      expect (result.exit_code, read_file("out")) == (1, none)
-      expect result.stderr
-        == "{summaries}legalize: in: frame {blamed} has a sample of more than 10 bits\n"
-    },
-  )
 }
 
 test "whatever fails on four cores, the corrected frames are the old ones or all the new ones"
@@ -326,21 +260,6 @@ test "an output that can't be saved is found before any shot is corrected" with 
   })
 }
 
-// The first pass reads frame 0's bad sample without looking at it, and it's just past frame 1's
-// box.
-test "a bad sample is blamed on its own frame" with scenarios {
-  with_studio(() => {
-    var bytes = to_bytes(List.filled(2, List.filled(80, red_coat)), :ten)
-    bytes.store_le16(2 * 25, 1024)
-    write_file("in", bytes)
-    write_file(
-      "shots",
-      "shot 0-1 A\nproduct B\nbox 0,0 1x1 0-0\nbox 79,0 1x1 0-0\nbox 20,0 1x1 1-1",
-    )
-    expect_refusal(command.replace("2x1", "80x1"), 1, "frame 0 has a sample")
-  })
-}
-
 fn run_422(options: Str, input: [u8], list: Str) -> CommandResult {
   write_file("in", input)
   write_file("shots", list)
@@ -406,47 +325,6 @@ test "a box that splits a pair is warned of for its own pixel alone" with scenar
         + "(up to 100% of its box, by 11.50 ΔE).\n"
         + "Rail, frame 0: Scarf looks darker and less vivid on air than it really is "
         + "(up to 100% of its box, by 11.09 ΔE).\n"
-  })
-}
-
-test "--chroma 444 is the default" with scenarios {
-  with_studio(() => {
-    usual = (run_command(command), read_file_bytes("out"), read_file("warnings"))
-    expect (run_command("{command} --chroma 444"), read_file_bytes("out"), read_file("warnings"))
-      == usual
-  })
-}
-
-test "another --chroma, an odd width and a part of a 4:2:2 frame are refused" with scenarios {
-  eight_bit = "{files} --bits 8 --luma 16-235 --rgb 16-235"
-  with_studio(() => {
-    write_file("shots", "shot 0-0 Studio")
-    write_file("in", "xxxxxxxxxxxx")
-    expect_refusal("{eight_bit} --size 3x2 --chroma 422", 2, "the width has to be even")
-
-    write_file("in", "xxxxxx")
-    expect_refusal("{eight_bit} --size 2x1 --chroma 422", 1, "a whole number of 4-byte frames")
-    for other in ["420", "4:2:2", "0422", "paired"] {
-      expect_refusal("{eight_bit} --size 2x2 --chroma {other}", 2, "--chroma")
-    }
-  })
-}
-
-// Frame 0 of the shot goes out unless the first pass finds the sample in frame 1.
-test "a sample over 1023 stops its whole shot if either pixel of its pair is in a box"
-    with scenarios {
-  wall = Pixel { luma: 300, blue: 0, red: 0 }
-  (sample, left) = (each(0..12), each(2, 3))
-  var bytes = to_paired_bytes(List.filled(2, List.filled(3, Pair.of(wall, wall))), :ten)
-  bytes.store_le16(24 + 2 * sample, 1024)
-  with_studio(() => {
-    write_file("in", bytes)
-    write_file("shots", "shot 0-1 A\nproduct B\nbox {left},0 1x1")
-    result = run_command(
-      "in --shots shots --out /dev/stdout --warnings warnings --chroma 422 --size 6x1 {strict_options}"
-    )
-    expect result.stderr == "legalize: in: frame 1 has a sample of more than 10 bits\n"
-    expect (result.exit_code, result.stdout.is_empty()) == (1, sample is 2 | 3 | 7 | 10)
   })
 }
 
@@ -627,48 +505,6 @@ test "whatever fails, a range's frames are the old ones or all the new ones" wit
   })
 }
 
-const two_shots = "shot 0-1 Wide\nshot 2-2 Presenter\n"
-
-const three_frames: List<u8> = concat([
-  ten_bit([329, 304, 341, 574, 566, 373]),
-  ten_bit([381, 306, 326, 569, 881, 605]),
-  ten_bit([296, 328, 636, 827, 327, 584]),
-])
-
-const three_corrected: List<u8> = concat([
-  ten_bit([329, 304, 366, 574, 558, 373]),
-  ten_bit([381, 306, 337, 569, 860, 605]),
-  ten_bit([296, 328, 613, 827, 361, 584]),
-])
-
-test "limits that are meant for 8 bits are refused at 10, by the option's name" with scenarios {
-  (limits, named) = each(
-    ("--luma 16-235 --rgb 16-235", "--luma and --rgb"),
-    ("--luma 64-940 --rgb 64-255 --bits 10", "--rgb"),
-    ("--luma 0-255 --rgb 64-940", "--luma"),
-    ("--luma 0-63 --rgb 64-940", "--luma"),
-  )
-
-  with_recording(three_frames, two_shots, () => {
-    expect_refusal(
-      "{files.replace("--out out", each("--out out", "--out /dev/stdout"))} --size 2x1 {limits}",
-      2,
-      "legalize: {named} must go above 255 for 10-bit frames. "
-        + "Give 10-bit levels, such as 64-940, or --bits 8",
-    )
-  })
-}
-
-test "an upper limit of 256 is accepted at 10 bits, with any lower limit" with scenarios {
-  with_recording(three_frames[..12], "shot 0-0 Close-up\nproduct Coat\nbox 0,0 1x1 0-0", () => {
-    expect run_command("{files} --size 2x1 --luma 0-256 --rgb 16-256").exit_code == 0
-    expect run_command("{files} --size 2x1 --luma 64-256 --rgb 64-256").exit_code == 0
-    expect read_file("warnings")
-      == "Close-up, frame 0: Coat looks darker and less vivid on air than it really is "
-        + "(up to 100% of its box, by 13.69 ΔE).\n"
-  })
-}
-
 // A run with `--out legal.yuv` leaves this if it's killed.
 const leftover = ".legal.yuv.f09a953aec1bcee8.saving~"
 
@@ -710,14 +546,6 @@ test "with other outputs, a killed run's file is read like any other" with scena
   })
 }
 
-test "the frames before a bad sample go to standard output whole" with scenarios {
-  with_recording(concat([three_frames[..34], "AA"]), two_shots, () => {
-    result = run_command(command.replace("--out out", "--out /dev/stdout"))
-    expect (result.exit_code, result.stdout.bytes) == (1, three_corrected[..24])
-    expect result.stderr.contains("frame 2 has a sample")
-  })
-}
-
 test "a second --frames exits with 2, even if it's the same" with scenarios {
   with_recording(three_frames, two_shots, () => {
     to = each("--out out", "--out /dev/stdout")
@@ -732,14 +560,6 @@ test "a file called --frames isn't taken for a second range" with scenarios {
     options = command.replace("in --shots", "--frames 0-2 --shots")
     expect run_command("{options} -- --frames").exit_code == 0
     expect run_command("{command} --frames 0-2 --out=--frames").exit_code == 0
-  })
-}
-
-test "any other option may be repeated, and its last value is used" with scenarios {
-  earlier = "--size 4x1 --bits 8 --chroma 422 --luma 1-2 --rgb 1-2 --shots a --out b --warnings c"
-  with_recording(three_frames, two_shots, () => {
-    expect run_command("{earlier} {command} --bits 10 --chroma 444 --frames 0-2").exit_code == 0
-    expect read_file_bytes("out") == three_corrected
   })
 }
 

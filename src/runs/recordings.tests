@@ -37,3 +37,17 @@ pub const studio_shots = """
     product Green scarf
       box 1,0 1x1
   """
+
+pub const two_shots = "shot 0-1 Wide\nshot 2-2 Presenter\n"
+
+pub const three_frames: List<u8> = concat([
+  ten_bit([329, 304, 341, 574, 566, 373]),
+  ten_bit([381, 306, 326, 569, 881, 605]),
+  ten_bit([296, 328, 636, 827, 327, 584]),
+])
+
+pub const three_corrected: List<u8> = concat([
+  ten_bit([329, 304, 366, 574, 558, 373]),
+  ten_bit([381, 306, 337, 569, 860, 605]),
+  ten_bit([296, 328, 613, 827, 361, 584]),
+])
