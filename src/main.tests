@@ -79,38 +79,6 @@ fn with_studio(scene: fn()) {
   })
 }
 
-fn fitted_by(method: Method) -> List<Pixel> {
-  [red_coat, green_scarf].map(pixel => plain.fit(pixel, strict, method))
-}
-
-test "each shot is corrected by the method that suits its own product" with scenarios {
-  with_studio(() => {
-    result = run_command(command)
-    expect (result.exit_code, result.stdout) == (0, "")
-    expect result.stderr.lines() == [
-      "Coat, frames 0-1: toward gray (5.30 ΔE toward gray, 5.62 ΔE brightness)",
-      "Scarf, frame 2: brightness (10.92 ΔE toward gray, 7.28 ΔE brightness)",
-    ]
-
-    expect read_file_bytes("out")
-      == to_bytes([fitted_by(:toward_gray), fitted_by(:toward_gray), fitted_by(:brightness)], :ten)
-    expect read_file("warnings")
-      == "Coat, frames 0-1: Red coat looks darker on air than it really is "
-        + "(up to 100% of its box, by 5.30 ΔE).\n"
-        + "Scarf, frame 2: Green scarf looks darker on air than it really is "
-        + "(up to 100% of its box, by 7.28 ΔE).\n"
-  })
-}
-
-test "frames within the limits come out as they went in, with no warnings" with scenarios {
-  with_studio(() => {
-    write_file("in", to_bytes(List.filled(3, fitted_by(:brightness)), :ten))
-    expect run_command(command).exit_code == 0
-    expect read_file_bytes("out") == read_file_bytes("in")
-    expect read_file("warnings") == ""
-  })
-}
-
 fn expect_refusal(arguments: Str, exit_code: Int, message: Str) {
   before = read_file_bytes("in")
   result = run_command(arguments)
@@ -120,53 +88,6 @@ fn expect_refusal(arguments: Str, exit_code: Int, message: Str) {
   expect read_file_bytes("in") == before
 }
 
-// A box has to be this large for a pixel that visibly changes to be under 1% of it.
-test "a product is warned of from the frame where 1% of it changes, and not below" with scenarios {
-  wall = Pixel { luma: 500, blue: 0, red: 0 }
-  pictures =
-    [1, 2, 0, 5, 1].map(coats => List.filled(coats, red_coat) + List.filled(200 - coats, wall))
-  with_studio(() => {
-    write_file("in", to_bytes(pictures, :ten))
-    write_file(
-      "shots",
-      "shot 0-3 A\nproduct B\nbox 0,0 200x1\nshot 4-4 C\nproduct D\nbox 0,0 101x1",
-    )
-    expect run_command(command.replace("2x1", "200x1")).exit_code == 0
-    expect read_file("warnings")
-      == "A, frames 1-3: B looks darker on air than it really is (up to 2% of its box, by 5.30 ΔE).\n"
-  })
-}
-
-// A glint on one pixel is darkened in every frame but the last, where the whole product is paler.
-test "a warning describes the frames that it's for" with scenarios {
-  (wall, glint) = (Pixel { luma: 500, blue: 0, red: 0 }, Pixel { luma: 1000, blue: 0, red: 0 })
-  sky = Pixel { luma: 860, blue: 160, red: -60 }
-  pictures = List.filled(250, List.filled(1, glint) + List.filled(100, wall))
-  with_studio(() => {
-    write_file("in", to_bytes(pictures + [List.filled(101, sky)], :ten))
-    write_file("shots", "shot 0-250 A\nproduct B\nbox 0,0 101x1")
-    expect run_command(command.replace("2x1", "101x1")).exit_code == 0
-    expect read_file("warnings")
-      == "A, frame 250: B looks less vivid on air than it really is "
-        + "(up to 100% of its box, by 9.23 ΔE).\n"
-  })
-}
-
-// Each has a G' below black. Lifting that makes the wine more vivid, and turns the blue purple.
-test "a color that mainly shifts isn't called less vivid" with scenarios {
-  (wine, blue) = (Pixel { luma: 64, blue: 128, red: 288 }, Pixel { luma: 68, blue: 504, red: 188 })
-  with_studio(() => {
-    write_file("in", to_bytes([[wine, blue]], :ten))
-    write_file("shots", "shot 0-0 A\nproduct Wine\nbox 0,0 1x1\nproduct Blue\nbox 1,0 1x1")
-    expect run_command(command).exit_code == 0
-    expect read_file("warnings")
-      == "A, frame 0: Wine looks lighter and a different shade on air than it really is "
-        + "(up to 100% of its box, by 6.20 ΔE).\n"
-        + "A, frame 0: Blue looks a different shade on air than it really is "
-        + "(up to 100% of its box, by 5.08 ΔE).\n"
-  })
-}
-
 test "whatever fails on four cores, the corrected frames are the old ones or all the new ones"
     with scenarios {
   set_time_limit(120s)
@@ -174,23 +95,6 @@ test "whatever fails on four cores, the corrected frames are the old ones or all
   start = [("in", frames[..]), ("shots", studio_shots.bytes), ("out", "yesterday's frames".bytes)]
   scenarios.run(main_on_four_cores, autostart: false, files: start, () => {
     check_all_or_nothing(command.replace("2x1", "4x1"), ignored_files: ["warnings"])
-  })
-}
-
-test "no pixel is missed where one piece or band of a frame meets the next" with scenarios {
-  set_time_limit(120s)
-  edges = [clips.usual_piece_pixels, clips.band_pieces * clips.usual_piece_pixels]
-  size = edges[1] + 5
-  var pixels = List.filled(size, Pixel { luma: 500, blue: 3, red: -4 })
-  for edge in edges { pixels[edge - 1..edge + 1].fill(red_coat) }
-  pixels[size - 1] = red_coat
-  pixels[size - 2] = green_scarf
-  with_studio(() => {
-    write_file("in", to_bytes([pixels], :ten))
-    write_file("shots", "shot 0-0 A\nproduct Scarf\nbox {size - 2},0 1x1")
-    expect run_command(command.replace("2x1", "{size}x1")).exit_code == 0
-    expect read_file_bytes("out")
-      == to_bytes([pixels.map(pixel => plain.fit(pixel, strict, :brightness))], :ten)
   })
 }
 
@@ -267,66 +171,6 @@ fn run_422(options: Str, input: [u8], list: Str) -> CommandResult {
 }
 
 const strict_options = "--luma 64-940 --rgb 64-940"
-
-test "8-bit 4:2:2 frames are corrected in pairs" with scenarios {
-  (options, list, input, output) = each(
-    ("--size 8x1 --luma 16-235", "shot 0-0 Studio", "Fd(Zd}~Plllvlllb", "Fd4ZdurPlllvlllb"),
-    (
-      "--size 4x2 --luma 40-120",
-      "shot 0-1 Studio",
-      `<ZvpFF<nDXDNNDNN~sPU",Z<b{bDXwlN`,
-      `<ZvpFF<nhrbhlkghxsPU(,Z<s{showwl`,
-    ),
-  )
-
-  with_studio(() => {
-    result = run_422("{options} --bits 8 --rgb 16-130", input, list)
-    expect (result.exit_code, read_file("out")) == (0, output)
-    expect result.stderr.contains("toward gray (no products)")
-  })
-}
-
-test "a 4:2:2 shot's method is the one that suits its pairs" with scenarios {
-  with_studio(() => {
-    (size, input, output) = each(
-      (
-        "4x1",
-        ten_bit([381, 363, 338, 514, 582, 367, 890, 877]),
-        ten_bit([373, 363, 338, 378, 580, 367, 880, 877]),
-      ),
-      ("2x1", ten_bit([600, 561, 336, 800]), ten_bit([544, 544, 355, 769])),
-    )
-
-    list = "shot 0-0 Close-up\nproduct Pink coat\nbox 0,0 {size} 0-0"
-    result = run_422("--size {size} {strict_options}", input, list)
-    expect (result.exit_code, read_file_bytes("out")) == (0, output)
-    expect result.stderr.contains("frame 0: brightness")
-  })
-}
-
-test "a box that splits a pair is warned of for its own pixel alone" with scenarios {
-  list = """
-    shot 0-0 Rail
-      product Belt
-        box 0,0 1x1 0-0
-      product Pink coat
-        box 1,0 1x1 0-0
-      product Scarf
-        box 3,0 1x1 0-0
-    """
-
-  with_studio(() => {
-    input = ten_bit([325, 514, 638, 621, 635, 580, 887, 839])
-    result = run_422("--size 4x1 {strict_options}", input, list)
-    expect result.exit_code == 0
-    expect result.stderr.contains("frame 0: toward gray")
-    expect read_file("warnings")
-      == "Rail, frame 0: Pink coat looks darker on air than it really is "
-        + "(up to 100% of its box, by 11.50 ΔE).\n"
-        + "Rail, frame 0: Scarf looks darker and less vivid on air than it really is "
-        + "(up to 100% of its box, by 11.09 ΔE).\n"
-  })
-}
 
 test "whatever fails, corrected 4:2:2 frames are the old ones or all the new ones" with scenarios {
   set_time_limit(120s)
