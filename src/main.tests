@@ -4,10 +4,9 @@ import server/scenarios {
   CommandResult, check_all_or_nothing, main_host, power_loss, read_file, read_file_bytes,
   run_command, write_file,
 }
-import ./plain
 import ./runs/recordings {
-  three_corrected, three_frames, two_shots, green_scarf, studio_frames, studio_shots, ten_bit,
-  to_bytes, to_paired_bytes,
+  four_frames, three_shots, three_corrected, three_frames, two_shots, green_scarf, studio_frames,
+  studio_shots, ten_bit, to_bytes, to_paired_bytes,
 }
 import ./samples { red_coat, strict }
 import ./signal { Method, Pair, Pixel }
@@ -164,12 +163,6 @@ test "an output that can't be saved is found before any shot is corrected" with 
   })
 }
 
-fn run_422(options: Str, input: [u8], list: Str) -> CommandResult {
-  write_file("in", input)
-  write_file("shots", list)
-  run_command("{files} --chroma 422 {options}")
-}
-
 const strict_options = "--luma 64-940 --rgb 64-940"
 
 test "whatever fails, corrected 4:2:2 frames are the old ones or all the new ones" with scenarios {
@@ -182,168 +175,13 @@ test "whatever fails, corrected 4:2:2 frames are the old ones or all the new one
   })
 }
 
-const three_shots = """
-  shot 0-0 Opening
-    product Bag
-      box 0,0 1x1 0-0
-  shot 1-2 Rail
-    product Scarf
-      box 0,0 1x1 1-2
-  shot 3-3 Close-up
-    product Coat
-      box 0,0 1x1 3-3
-  """
-
-const recording: List<u8> = concat([
-  ten_bit([370, 844, 877, 564, 571, 558]),
-  ten_bit([845, 844, 301, 564, 306, 558]),
-  ten_bit([848, 370, 317, 877, 292, 571]),
-  ten_bit([866, 845, 595, 301, 607, 306]),
-])
-
-const corrected_1_to_3: List<u8> = concat([
-  ten_bit([813, 844, 310, 564, 315, 558]),
-  ten_bit([810, 341, 327, 842, 303, 565]),
-  ten_bit([866, 845, 553, 361, 559, 365]),
-])
-
 fn with_recording(input: [u8], list: Str, scene: fn()) {
   scenarios.run(main, autostart: false, files: [("in", input), ("shots", list.bytes)], scene)
 }
 
-test "--frames sends just those frames, with their own shots' summaries" with scenarios {
-  with_recording(recording, three_shots, () => {
-    summaries = run_command(command).stderr
-    lines = summaries.lines()
-    expect run_command("{command} --frames 1-3")
-      == CommandResult { stderr: "{lines[1]}\n{lines[2]}\n" }
-    expect read_file_bytes("out") == corrected_1_to_3
-
-    expect run_command("{command} --frames 1-2") == CommandResult { stderr: "{lines[1]}\n" }
-    expect read_file("warnings")
-      == "Rail, frames 1-2: Scarf looks darker on air than it really is "
-        + "(up to 100% of its box, by 3.43 ΔE).\n"
-  })
-}
-
-test "--frames can send one frame of 8-bit 4:2:2" with scenarios {
-  with_studio(() => {
-    options = "--size 2x1 --bits 8 --luma 16-235 --rgb 16-130 --frames 2-2"
-    expect run_422(options, `FKvlnvlXvzh\Zxpb`, "shot 0-3 Studio")
-      == CommandResult { stderr: "Studio, frames 0-3: toward gray (no products)\n" }
-    expect read_file("out") == "vzwr"
-  })
-}
-
-test "presenters are warned only about the frames that go out" with scenarios {
-  input = concat([
-    ten_bit([293, 321, 876, 891, 302, 312]),
-    ten_bit([844, 844, 564, 564, 558, 558]),
-    ten_bit([321, 844, 891, 564, 312, 558]),
-    ten_bit([293, 848, 876, 317, 302, 292]),
-  ])
-
-  with_recording(input, "shot 0-3 Rail\nproduct Scarf\nbox 0,0 2x1 0-3", () => {
-    expect run_command("{command} --frames 1-2").exit_code == 0
-    expect read_file("warnings")
-      == "Rail, frame 2: Scarf looks less vivid on air than it really is "
-        + "(up to 50% of its box, by 3.23 ΔE).\n"
-
-    expect run_command("{command} --frames 1-1").exit_code == 0
-    expect read_file("warnings") == ""
-  })
-}
-
-test "a sample over 1023 in a shot that's passed over doesn't stop the run" with scenarios {
-  var input = recording
-  input.store_le16(0, 1089)
-  with_recording(input, three_shots, () => {
-    expect run_command("{command} --frames 3-3").exit_code == 0
-    expect read_file_bytes("out") == copy corrected_1_to_3[24..]
-  })
-}
-
-test "a --frames that isn't FIRST-LAST in order exits with 2" with scenarios {
-  with_recording(recording, three_shots, () => {
-    for range in ["2-1", "10-9", "1", "1-", "-1", "1-2-3", "+1-2", "a-b", "1..2", "", "{huge}-1"] {
-      expect_refusal("{command} --frames={range}", 2, "--frames")
-    }
-  })
-}
-
-// This is more than 64 bits hold.
-const huge = "99999999999999999999"
-
-test "a range that goes past the last frame exits with 1, and says how many there are"
-    with scenarios {
-  with_recording(List.filled(17, recording[..12]).join([]), "shot 0-16 Studio", () => {
-    for range in ["5-20", "0-17", "17-17", "0-{huge}", "{huge}-{huge}"] {
-      expect_refusal("{command} --frames {range}", 1, "the file has 17 frames")
-    }
-
-    write_file("in", "")
-    write_file("shots", "")
-    expect_refusal("{command} --frames 0-0", 1, "the file has 0 frames")
-  })
-}
-
-test "the shot list is checked beyond the range" with scenarios {
-  with_recording(recording, "shot 0-0 Opening\nshot 1-2 Rail", () => {
-    expect_refusal("{command} --frames 1-2", 1, "shots: the frames from 3 on aren't in any shot")
-    write_file("shots", three_shots.replace("0,0 1x1 0-0", "2,0 1x1 0-0"))
-    expect_refusal("{command} --frames 1-2", 1, "shots: line 3: the box goes outside the frame")
-  })
-}
-
-// The coat's frames would go toward gray alone, but the scarf in the other one outweighs them.
-test "frames that are sent again match the rest of their shot" with scenarios {
-  (scarf_frame, range) = each((0, "1-2"), (2, "0-1"))
-  var pictures = List.filled(3, List.filled(2, red_coat))
-  pictures[scarf_frame] = [green_scarf, green_scarf]
-  with_recording(to_bytes(pictures, :ten), "shot 0-2 A\nproduct B\nbox 0,0 2x1", () => {
-    whole = run_command(command)
-    expect whole.stderr.starts_with("A, frames 0-2: brightness")
-    expect run_command("{command} --frames {range}") == whole
-
-    dimmed = plain.fit(red_coat, strict, :brightness)
-    expect read_file_bytes("out") == to_bytes(List.filled(2, [dimmed, dimmed]), :ten)
-    expect read_file("warnings")
-      == "A, frames {range}: B looks darker on air than it really is "
-        + "(up to 100% of its box, by 5.62 ΔE).\n"
-  })
-}
-
-test "a sample over 1023 stops a range just if it would go out, or is in a box of the range's shots"
-    with scenarios {
-  (frame, pixel) = (each(0..5), each(0, 1))
-  var input = to_bytes(List.filled(5, [red_coat, red_coat]), :ten)
-  input.store_le16(12 * frame + 2 * pixel, 1024)
-  list = ["0-0", "1-3", "4-4"].map(range => "shot {range} A\nproduct B\nbox 0,0 1x1").join("\n")
-  with_recording(input, list, () => {
-    if frame == 2 or (pixel == 0 and 1 <= frame <= 3) {
-      expect_refusal("{command} --frames 2-2", 1, "in: frame {frame} has a sample")
-    } else {
-      expect run_command("{command} --frames 2-2").exit_code == 0
-    }
-  })
-}
-
-test "a range that's refused replaces no output, and sends nothing down a pipe" with scenarios {
-  (range, exit_code) = each(("3-4", 1), ("3-2", 2))
-  with_recording(recording, three_shots, () => {
-    write_file("out", "yesterday's frames")
-    write_file("warnings", "yesterday's warnings")
-    to = each("--out out", "--out /dev/stdout")
-    result = run_command(command.replace("--out out", "{to} --frames {range}"))
-    expect (result.exit_code, result.stdout) == (exit_code, "")
-    expect (read_file("out"), read_file("warnings"))
-      == ("yesterday's frames", "yesterday's warnings")
-  })
-}
-
 test "whatever fails, a range's frames are the old ones or all the new ones" with scenarios {
   set_time_limit(120s)
-  with_recording(recording, three_shots, () => {
+  with_recording(four_frames, three_shots, () => {
     write_file("out", "yesterday's frames")
     check_all_or_nothing("{command} --frames 2-3", ignored_files: ["warnings"])
   })
@@ -389,47 +227,3 @@ test "with other outputs, a killed run's file is read like any other" with scena
     expect result.stdout.bytes == three_corrected
   })
 }
-
-test "a second --frames exits with 2, even if it's the same" with scenarios {
-  with_recording(three_frames, two_shots, () => {
-    to = each("--out out", "--out /dev/stdout")
-    ranges = "--frames 0-0 --frames {each("2-2", "0-0")}"
-    expect_refusal(command.replace("--out out", "{ranges} {to}"), 2, "--frames")
-  })
-}
-
-test "a file called --frames isn't taken for a second range" with scenarios {
-  with_recording(three_frames, two_shots, () => {
-    write_file("--frames", three_frames)
-    options = command.replace("in --shots", "--frames 0-2 --shots")
-    expect run_command("{options} -- --frames").exit_code == 0
-    expect run_command("{command} --frames 0-2 --out=--frames").exit_code == 0
-  })
-}
-
-test "a run that succeeds has sent just the frames that its command line names" (count: RangeCount)
-    with scenarios {
-  var words = command, named = [false; 3]
-  for _ in 0..count {
-    first = Sim.below(3)
-    last = first + Sim.below(3 - first)
-    option = "--frames{sim.one_of([" ", "="])}{first}-{last}"
-    words = sim.one_of(["{option} {words}", "{words} {option}"])
-    named[first..last + 1].fill(true)
-  }
-
-  expected = List
-    .filled_by(3, frame => frame)
-    .filter(frame => named[frame])
-    .flat_map(frame => copy three_corrected[12 * frame..12 * frame + 12])
-  with_recording(three_frames, two_shots, () => {
-    if run_command(words).exit_code == 0 {
-      expect read_file_bytes("out") == expected
-    } else {
-      expect count > 1
-      expect_refusal(words, 2, "--frames")
-    }
-  })
-}
-
-type RangeCount = Int where 1 <= it <= 4

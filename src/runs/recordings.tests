@@ -51,3 +51,28 @@ pub const three_corrected: List<u8> = concat([
   ten_bit([381, 306, 337, 569, 860, 605]),
   ten_bit([296, 328, 613, 827, 361, 584]),
 ])
+
+pub const three_shots = """
+  shot 0-0 Opening
+    product Bag
+      box 0,0 1x1 0-0
+  shot 1-2 Rail
+    product Scarf
+      box 0,0 1x1 1-2
+  shot 3-3 Close-up
+    product Coat
+      box 0,0 1x1 3-3
+  """
+
+pub const four_frames: List<u8> = concat([
+  ten_bit([370, 844, 877, 564, 571, 558]),
+  ten_bit([845, 844, 301, 564, 306, 558]),
+  ten_bit([848, 370, 317, 877, 292, 571]),
+  ten_bit([866, 845, 595, 301, 607, 306]),
+])
+
+pub const corrected_1_to_3: List<u8> = concat([
+  ten_bit([813, 844, 310, 564, 315, 558]),
+  ten_bit([810, 341, 327, 842, 303, 565]),
+  ten_bit([866, 845, 553, 361, 559, 365]),
+])
