@@ -14,11 +14,9 @@ test "a file with no frames gives empty outputs, whatever size they're said to b
   })
 }
 
-test "a file that can't be read or written exits with 3" with scenarios {
+test "an input that can't be read exits with 3" with scenarios {
   with_inputs(() => {
     Command { input: "gone" }.expect_refusal(3, "no such file or folder")
-    Command { out: "gone/out" }.expect_refusal(3, "no such file or folder")
-    Command { warnings: "gone/list" }.expect_refusal(3, "no such file or folder")
   })
 }
 

@@ -1,4 +1,4 @@
-// Which command lines are accepted. Those with --frames are in ranges.tests.
+// Which command lines are accepted. ranges.tests has --frames, and outputs.tests the outputs.
 import server/scenarios { read_file, read_file_bytes }
 import ../main { Command, eight_bit, with_inputs }
 import ./recordings { three_corrected, three_frames, two_shots }
@@ -11,9 +11,6 @@ test "a wrong command line exits with 2" with scenarios {
     Command { luma: "941-1023" }.expect_refusal(2, "no pixel can meet both")
     Command { bits: "12" }.expect_refusal(2, "has to be 8 or 10")
     Command { bits: "8" }.expect_refusal(2, "8-bit levels only go up to 255")
-    Command { out: "in" }.expect_refusal(2, "would overwrite an input")
-    Command { warnings: "shots" }.expect_refusal(2, "would overwrite an input")
-    Command { warnings: "./out" }.expect_refusal(2, "are the same file")
   })
 }
 
