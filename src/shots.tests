@@ -61,6 +61,11 @@ test "a mistake is reported with its line" {
   }
 }
 
+test "a frame's number that's too long to read is a mistake in its line" {
+  expect_problem("shot 0-99999999999999999999 A", :bad_shot)
+  expect_problem("shot 0-9 A; product Coat; box 0,0 1x1 0-99999999999999999999", :bad_box)
+}
+
 test "every frame has to be in exactly one shot" {
   expect_problem("shot 1-9 A", :shot_out_of_order)
   expect_problem("shot 0-4 A; shot 4-9 B", :shot_out_of_order)

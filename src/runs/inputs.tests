@@ -14,6 +14,13 @@ test "a file with no frames gives empty outputs, whatever size they're said to b
   })
 }
 
+test "a file with no frames sends nothing down a pipe, and gets an empty list" with scenarios {
+  with_inputs("", "", () => {
+    expect Command { size: "1920x1080", out: "/dev/stdout" }.run() == CommandResult {}
+    expect read_file("warnings") == ""
+  })
+}
+
 test "an input that can't be read exits with 3" with scenarios {
   with_inputs(() => {
     Command { input: "gone" }.expect_refusal(3, "no such file or folder")

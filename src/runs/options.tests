@@ -68,3 +68,21 @@ test "any option but --frames may be repeated, and its last value is used" with 
     expect read_file_bytes("out") == three_corrected
   })
 }
+
+test "limits that are replaced by later ones aren't checked against the depth" with scenarios {
+  list = """
+    shot 0-0 Coat
+      product Green coat
+        box 0,0 1x1 0-0
+    shot 1-1 Scarf
+      product Green scarf
+        box 1,0 1x1 1-1
+    """
+
+  before = "--bits 10 --luma 100-101"
+  with_inputs(`L>rO@VnG{L>rO@VnG{`, list, () => {
+    result = Command { ..eight_bit, before, size: "3x1", rgb: "16-130", out: "/dev/stdout" }.run()
+    expect (result.exit_code, result.stdout) == (0, `L>r_gVtj{WWrYYVr]{`)
+    expect result.stderr.contains("Scarf, frame 1: brightness")
+  })
+}

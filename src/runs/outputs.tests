@@ -1,7 +1,7 @@
 // The outputs that are refused, because they can't be written or would cost the run an input.
 import server/scenarios { main_host, read_file, read_file_bytes, write_file }
 import ../main { Command, with_inputs }
-import ./recordings { three_corrected, three_frames, two_shots }
+import ./recordings { ten_bit, three_corrected, three_frames, two_shots }
 
 test "an output that's also an input or the other output exits with 2" with scenarios {
   with_inputs(() => {
@@ -23,6 +23,20 @@ test "if the warnings can't be saved, the old frames stay" with scenarios {
     write_file("out", "yesterday's frames")
     expect Command { warnings: "gone/list" }.run().exit_code == 3
     expect read_file("out") == "yesterday's frames"
+  })
+}
+
+test "a run that's refused sends no frame down a pipe, and writes or changes no file"
+    with scenarios {
+  (command, exit_code, message) = each(
+    (Command { frames: "0-99999999999999999999" }, 1, "2 frames"),
+    (Command { warnings: "./shots" }, 2, "overwrite"),
+    (Command { warnings: "gone/list" }, 3, "gone"),
+  )
+
+  frame = ten_bit([370, 593, 893, 578, 845, 380])
+  with_inputs(frame + frame, "shot 0-1 Wide\n", () => {
+    Command { ..command, out: "/dev/stdout" }.expect_refusal(exit_code, message)
   })
 }
 
@@ -66,6 +80,14 @@ test "an input that a save would remove is refused in other letters, on a disk t
     write_file(leftover, two_shots)
     Command { shots: leftover, out: "LEGAL.YUV" }.expect_refusal(2, leftover)
     expect read_file(leftover) == two_shots
+  })
+}
+
+test "outputs that break two rules are refused for the plainer one" with scenarios {
+  (warnings, message) = each(("shots", "would overwrite"), ("legal.yuv", "are the same file"))
+  with_inputs(() => {
+    write_file(leftover, three_frames)
+    Command { input: leftover, out: "legal.yuv", warnings }.expect_refusal(2, message)
   })
 }
 

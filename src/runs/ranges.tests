@@ -125,6 +125,13 @@ test "a range that goes past the last frame exits with 1, and says how many ther
   })
 }
 
+test "numbers that are too long to read still have to be in order" with scenarios {
+  with_inputs(() => {
+    Command { frames: "1{huge}-{huge}" }.expect_refusal(2, "FIRST no later than LAST")
+    Command { frames: "00{huge}-1{huge}" }.expect_refusal(1, "the file has 3 frames")
+  })
+}
+
 test "any range goes past the end of a file with no frames" with scenarios {
   with_inputs("", "", () => Command { frames: "0-0" }.expect_refusal(1, "the file has 0 frames"))
 }

@@ -68,3 +68,73 @@ test "a box that splits a pair is warned of for its own pixel alone" with scenar
         + "(up to 100% of its box, by 11.09 ΔE).\n"
   })
 }
+
+// These are outside the limits and within them.
+const coat = Pixel { luma: 370, blue: 381, red: 333 }
+const backdrop = Pixel { luma: 593, blue: 66, red: -132 }
+
+// Runs the command with its warnings on standard output, and returns them.
+fn printed_warnings(command: Command) -> Text {
+  result = Command { ..command, warnings: "/dev/stdout" }.run()
+  expect result.exit_code == 0
+  result.stdout
+}
+
+test "a warning follows a product's boxes as they move, and keeps a # in a name" with scenarios {
+  pictures = [
+    List.filled(4, backdrop),
+    List.filled(2, coat) + List.filled(2, backdrop),
+    List.filled(3, backdrop) + [coat],
+    List.filled(1, coat) + List.filled(3, backdrop),
+  ]
+
+  list = """
+    # The evening show
+
+    shot 0-3 Rail #2
+      # shot 9-9 Not a shot
+      product Red coat # lot 7
+        box 0,0 2x1 0-1
+        box 1,0 2x1 0-1
+        box 2,0 2x1 2-3
+
+    """
+
+  with_inputs(to_bytes(pictures, :ten), list.replace("\n", "\r\n"), () => {
+    expect printed_warnings(Command { size: "4x1" })
+      == "Rail #2, frames 1-2: Red coat # lot 7 looks darker on air than it really is "
+        + "(up to 66% of its box, by 7.22 ΔE).\n"
+  })
+}
+
+test "one changed pixel gets a warning in a box of 100, and none in a box of 101" with scenarios {
+  picture = List.filled(1, coat) + List.filled(100, backdrop)
+  list = "shot 0-0 Wide\nproduct Rug\nbox 0,0 101x1 0-0\nproduct Throw\nbox 0,0 100x1 0-0\n"
+  with_inputs(to_bytes([picture], :ten), list, () => {
+    expect printed_warnings(Command { size: "101x1" })
+      == "Wide, frame 0: Throw looks darker on air than it really is "
+        + "(up to 1% of its box, by 7.22 ΔE).\n"
+  })
+}
+
+test "products that share a pixel are each described by their own pixels" with scenarios {
+  list = """
+    shot 0-0 Shelf
+      product Bag
+        box 0,0 1x1 0-0
+      product Quilt
+        box 0,0 2x1 0-0
+      product Vase
+        box 2,0 1x1 0-0
+    """
+
+  with_inputs(ten_bit([301, 370, 297, 598, 885, 892, 617, 854, 623]), list, () => {
+    expect printed_warnings(Command { size: "3x1", luma: "330-940", rgb: "200-940" })
+      == "Shelf, frame 0: Bag looks lighter on air than it really is "
+        + "(up to 100% of its box, by 2.69 ΔE).\n"
+        + "Shelf, frame 0: Quilt looks partly darker, partly lighter on air than it really is "
+        + "(up to 100% of its box, by 4.49 ΔE).\n"
+        + "Shelf, frame 0: Vase looks less vivid on air than it really is "
+        + "(up to 100% of its box, by 2.43 ΔE).\n"
+  })
+}
