@@ -7,12 +7,20 @@ import io
 import system
 import unix { FileInfo }
 
-const most_stem_bytes = 222
+// A file's name can have 255 bytes. A draft's dots, hash and ending take 26 of them, and the
+// library keeps 7 more spare, which is room for its number. The output's name is cut to fit in the
+// rest.
+const most_stem_bytes = 255 - 26 - 7
+
+// The cut moves back so as not to split a character, which has up to 3 bytes after its first. In a
+// name that isn't UTF-8, it goes no further back than that.
+const most_continuation_bytes = 3
 
 // The library doesn't give these names out, so test/kept_inputs.py checks them against real saves.
 fn draft_name(output: [u8], number: Int) -> List<u8> {
   var end = min(output.size, most_stem_bytes)
-  while most_stem_bytes - 3 < end < output.size and is_inside_character(output[end]) { end -= 1 }
+  shortest = most_stem_bytes - most_continuation_bytes
+  while shortest < end < output.size and is_inside_character(output[end]) { end -= 1 }
   suffix = if number == 1 { "" } else { "-{number}" }
   concat([".", output[..end], ".{fnv.hash_64(output.lower_ascii()).hex(16)}{suffix}.saving~"])
 }

@@ -1,15 +1,13 @@
 // The command: its options, its files and its exit codes.
 import cli
 import cores
-import file_details
 import io
 import sockets
 import system
 import ./clips { BadClip, Clip, PieceSize }
-import ./drafts
 import ./excerpts { Excerpt, PastEnd, Request }
 import ./frames { Extent, Sampling }
-import ./outputs { is_stream }
+import ./outputs { Outputs, is_stream }
 import ./pipeline
 import ./shots { BadList }
 import ./signal { Depth, Limits, Range }
@@ -104,56 +102,6 @@ fn check_one_range() {
   }
 }
 
-// Whether what's written to one would be mixed with, or replace, what's written to the other.
-fn collide(first: Path, second: Path) -> Bool {
-  io.is_same_file(first, second) and not io.is_same_file(first, "/dev/null")
-}
-
-// Whether neither file is there yet, and saving either would create the same one.
-fn will_collide(first: Path, second: Path) -> Bool {
-  if io.stat(first) is not none or io.stat(second) is not none { return false }
-  (a, b) = (file_details.resolve_link(first), file_details.resolve_link(second))
-  io.is_within(a, b) and io.is_within(b, a)
-}
-
-fn check_outputs(options: Options) {
-  (out, warnings) = (options.out.path(), options.warnings.path())
-  for input in [options.input.path(), options.shots.path()] {
-    if io.is_same_file(out, input) or io.is_same_file(warnings, input) {
-      fail cli.invalid("legalize", "an output would overwrite an input")
-    }
-  }
-
-  if collide(out, warnings) or will_collide(out, warnings) {
-    fail cli.invalid("legalize", "--out and --warnings are the same file")
-  }
-
-  // The summaries go there.
-  if collide(out, "/dev/stderr") {
-    fail cli.invalid("legalize", "--out and standard error are the same file")
-  }
-
-  for output in [out, warnings] {
-    if is_stream(output) { continue }
-    for input in [options.input.path(), options.shots.path()] {
-      if drafts.would_remove(output, input) {
-        fail cli.invalid(
-          "legalize",
-          "saving {output} would remove {input}, so rename that file first",
-        )
-      }
-    }
-  }
-}
-
-data Abandoned {}
-
-// Begins a save and abandons it. A stream isn't tried, since its reader would take that as its end.
-fn check_can_save(output: Path) {
-  if is_stream(output) { return }
-  io.save_or_print(output, _ => fail Abandoned {}) catch Abandoned(_) {}
-}
-
 fn run(options: Options, piece_pixels: PieceSize, core_count: Int) {
   check_one_range()
   limits = limits_of(options)
@@ -161,13 +109,17 @@ fn run(options: Options, piece_pixels: PieceSize, core_count: Int) {
     fail cli.invalid("legalize", "with --chroma 422, the width has to be even")
   }
 
-  check_outputs(options)
+  to = Outputs { frames: options.out.path(), warnings: options.warnings.path() }
+  if to.refusal([options.input.path(), options.shots.path()]) is some(reason) {
+    fail cli.invalid("legalize", reason)
+  }
+
   clip = Clip.open(options.input.path(), options.size, options.chroma, limits, piece_pixels)
   text = io.read(options.shots.path()).into_text() else fail BadList.not_utf8
   list = shots.parse(text, options.size, clip.frame_count)
   sent = Excerpt.of(options.frames, clip.frame_count)
   (out, warnings) = (options.out.path(), options.warnings.path())
-  check_can_save(warnings)  // They aren't saved until the last frame has gone out.
+  to.try_saving_warnings()
 
   // A stream leaves nothing to remove, and a write that's waiting for its reader misses a signal.
   if is_stream(out) {

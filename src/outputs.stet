@@ -1,10 +1,12 @@
 // Writes to the places that the operator names, which may be files or streams.
 import cores
 import exec { Exec }
+import file_details
 import io
 import net { Net }
 import tasks
 import unix { Stderr }
+import ./drafts
 
 // The run was canceled, as by Ctrl-C.
 pub data Stopped {}
@@ -12,6 +14,53 @@ pub data Stopped {}
 // Whether an output is a pipe or a device, which is written as it goes and not saved as a file.
 pub fn is_stream(output: Path) -> Bool {
   io.stat(output)?.kind is some(:pipe | :socket | :char_device)
+}
+
+pub data Outputs { frames: Path, warnings: Path }
+
+// Returns why these outputs can't be used with those inputs, if they can't. Each rule is tried on
+// all the names before the next is, so that the plainest mistake is the one that's reported.
+pub fn Outputs.refusal(self, inputs: [Path]) -> LogLine? {
+  if inputs.any(input => @would_overwrite(input)) { return "an output would overwrite an input" }
+  if collide(@frames, @warnings) or will_collide(@frames, @warnings) {
+    return "--out and --warnings are the same file"
+  }
+
+  // The summaries go there.
+  if collide(@frames, "/dev/stderr") { return "--out and standard error are the same file" }
+
+  loss_by_saving(@frames, inputs) else loss_by_saving(@warnings, inputs)
+}
+
+fn Outputs.would_overwrite(self, input: Path) -> Bool {
+  io.is_same_file(@frames, input) or io.is_same_file(@warnings, input)
+}
+
+// Whether what's written to one would be mixed with, or replace, what's written to the other.
+fn collide(first: Path, second: Path) -> Bool {
+  io.is_same_file(first, second) and not io.is_same_file(first, "/dev/null")
+}
+
+// Whether neither file is there yet, and saving either would create the same one.
+fn will_collide(first: Path, second: Path) -> Bool {
+  if io.stat(first) is not none or io.stat(second) is not none { return false }
+  (a, b) = (file_details.resolve_link(first), file_details.resolve_link(second))
+  io.is_within(a, b) and io.is_within(b, a)
+}
+
+fn loss_by_saving(output: Path, inputs: [Path]) -> LogLine? {
+  if is_stream(output) { return none }
+  lost = try inputs.first_where(input => drafts.would_remove(output, input))
+  "saving {output} would remove {lost}, so rename that file first"
+}
+
+data Abandoned {}
+
+// The warnings aren't saved until the last frame has gone out, so this begins a save and abandons
+// it, to fail early. A stream isn't tried, since its reader would take that as its end.
+pub fn Outputs.try_saving_warnings(self) {
+  if is_stream(@warnings) { return }
+  io.save_or_print(@warnings, _ => fail Abandoned {}) catch Abandoned(_) {}
 }
 
 // A file is saved whole or not at all. A stream gets all that `fill` wrote, even if it then fails.
