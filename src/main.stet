@@ -2,12 +2,11 @@
 import cli
 import cores
 import io
-import sockets
 import system
 import ./clips { BadClip, Clip, PieceSize }
 import ./excerpts { Excerpt, PastEnd, Request }
 import ./frames { Extent, Sampling }
-import ./outputs { Outputs, is_stream }
+import ./outputs { Outputs }
 import ./pipeline
 import ./shots { BadList }
 import ./signal { Depth, Limits, Range }
@@ -118,20 +117,8 @@ fn run(options: Options, piece_pixels: PieceSize, core_count: Int) {
   text = io.read(options.shots.path()).into_text() else fail BadList.not_utf8
   list = shots.parse(text, options.size, clip.frame_count)
   sent = Excerpt.of(options.frames, clip.frame_count)
-  (out, warnings) = (options.out.path(), options.warnings.path())
   to.try_saving_warnings()
-
-  // A stream leaves nothing to remove, and a write that's waiting for its reader misses a signal.
-  if is_stream(out) {
-    return pipeline.run(clip, list, sent, out, warnings, core_count)
-  }
-
-  // A signal makes the run fail, which removes its unfinished file.
-  _ = sockets.until_signal(
-    [:int, :term, :hup],
-    5s,
-    () => pipeline.run(clip, list, sent, out, warnings, core_count),
-  )
+  to.deliver(delivery => pipeline.run(clip, list, sent, delivery, core_count))
 }
 
 fn report_invalid(file: cli.File, message: Str) -> u8 {

@@ -1,22 +1,29 @@
-// Writes to the places that the operator names, which may be files or streams.
+// The two outputs: which names are refused, how they're written, and what a signal does to them.
+//
+// If the frames go to a stream, such as a pipe, what has gone can't be taken back, and there's
+// nothing to clean up. So Ctrl-C, SIGTERM and SIGHUP end the program at once, as they usually do.
+//
+// If the frames go to a file, they're in a draft until the run succeeds, and a signal mustn't leave
+// that on the disk. So the signal is caught, and cancels the run. The writer notices at its next
+// wait and fails, which removes the draft, and then the program ends by that signal. An ordinary
+// print would miss it while nobody reads, so the summaries and warnings are written in ways that
+// can be canceled.
 import cores
 import exec { Exec }
 import file_details
 import io
 import net { Net }
+import sockets
 import tasks
 import unix { Stderr }
 import ./drafts
 
-// The run was canceled, as by Ctrl-C.
-pub data Stopped {}
+pub data Outputs { frames: Path, warnings: Path }
 
 // Whether an output is a pipe or a device, which is written as it goes and not saved as a file.
-pub fn is_stream(output: Path) -> Bool {
+fn is_stream(output: Path) -> Bool {
   io.stat(output)?.kind is some(:pipe | :socket | :char_device)
 }
-
-pub data Outputs { frames: Path, warnings: Path }
 
 // Returns why these outputs can't be used with those inputs, if they can't. Each rule is tried on
 // all the names before the next is, so that the plainest mistake is the one that's reported.
@@ -63,10 +70,42 @@ pub fn Outputs.try_saving_warnings(self) {
   io.save_or_print(@warnings, _ => fail Abandoned {}) catch Abandoned(_) {}
 }
 
-// A file is saved whole or not at all. A stream gets all that `fill` wrote, even if it then fails.
-pub fn send_frames<E>(output: Path, fill: fn(fn([u8]) fails io.Error) fails E) {
-  if not is_stream(output) { return io.save_or_print(output, fill) }
+// The outputs, once it's known which way the frames go.
+pub type Delivery { to: Outputs, way: Way }
 
+type Way = streamed | saved
+
+// A signal canceled the run.
+pub data Stopped {}
+
+// A run that hasn't ended this long after a signal is killed.
+const grace = 5s
+
+// Calls `run`, which sends the outputs by the Delivery that it's given.
+pub fn Outputs.deliver<E>(self, run: fn(Delivery) fails E) {
+  if is_stream(@frames) { return run(Delivery { to: self, way: :streamed }) }
+  _ = sockets.until_signal([:int, :term, :hup], grace, () => run(Delivery {
+    to: self,
+    way: :saved,
+  }))
+}
+
+// `correct` prints the summaries, writes the frames and returns the warnings. Those are sent before
+// the frames are finished, so that new frames never have old warnings.
+pub fn Delivery.send<E>(self, correct: fn(Messages, fn([u8]) fails io.Error) -> Text fails E) {
+  match @way {
+    :streamed => stream_all(@to.frames, write => {
+      send_text(@to.warnings, correct(Messages.ordinary(), write))
+    })
+    :saved => {
+      messages = Messages.cancelable()
+      io.save_or_print(@to.frames, write => send_cancelably(@to.warnings, correct(messages, write)))
+    }
+  }
+}
+
+// The stream gets all that `fill` wrote, even if it then fails.
+fn stream_all<E>(output: Path, fill: fn(fn([u8]) fails io.Error) fails E) {
   // `save_or_print` would drop what's in its buffer, so the failure waits until that has gone out.
   var failure: E? = none
   io.save_or_print(output, write => fill(write) catch e { failure = some(e) }) catch e {
@@ -76,13 +115,24 @@ pub fn send_frames<E>(output: Path, fill: fn(fn([u8]) fails io.Error) fails E) {
   if take failure is some(e) { fail e }
 }
 
-// Standard error, written so that a signal can end a wait for its reader. An ordinary print would
-// hold the run until it's killed, with its unfinished frames still on the disk.
+fn send_text(output: Path, text: Str) { io.save_or_print(output, add => add(text)) }
+
+fn send_cancelably(output: Path, text: Str) {
+  if not is_stream(output) { return send_text(output, text) }
+
+  // `save_or_print` prints to these, and `without_blocking` only covers calls on files.
+  if output.display() is "/dev/stdout" | "/dev/fd/1" { return io.write_stdout(text) }
+  cores.without_blocking(() => send_text(output, text)) catch cores.Interrupted(_) {
+    fail Stopped {}
+  }
+}
+
+// Standard error. With a `stream`, a wait for its reader can be canceled.
 pub type Messages { stream: net.ConnId? }
 
-// Frames that go to a stream leave nothing to remove, so ordinary prints will do.
-pub fn Messages.open(frames: Path) -> Messages {
-  if is_stream(frames) { return Messages { stream: none } }
+fn Messages.ordinary() -> Messages { Messages { stream: none } }
+
+fn Messages.cancelable() -> Messages {
   Messages { stream: if Exec.standard_stream(:error) is :ok(stream) { stream } else { none } }
 }
 
@@ -107,19 +157,4 @@ pub fn Messages.print(self, line: Str) {
   // A TCP socket's reader would otherwise be given up on after 30 s.
   outcome = tasks.idle_write_timeout(forever, () => Net.write(stream, printed.bytes[size..]))
   if outcome is :canceled { fail Stopped {} }
-}
-
-// While the frames are an unfinished file, a signal can end a wait for the warnings' reader too.
-pub fn send_warnings(output: Path, text: Str, frames: Path) {
-  if is_stream(frames) or not is_stream(output) {
-    return io.save_or_print(output, add => add(text))
-  }
-
-  // `save_or_print` prints to these, and `without_blocking` only covers calls on files.
-  if output.display() is "/dev/stdout" | "/dev/fd/1" { return io.write_stdout(text) }
-  cores.without_blocking(
-    () => io.save_or_print(output, add => add(text))
-  ) catch cores.Interrupted(_) {
-    fail Stopped {}
-  }
 }

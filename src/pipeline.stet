@@ -5,7 +5,7 @@ import io
 import tasks
 import ./clips { BadClip, Clip, Scratch }
 import ./excerpts { Excerpt }
-import ./outputs { Messages, Stopped }
+import ./outputs { Delivery, Messages, Stopped }
 import ./reports
 import ./schedule { Job, Outcome, Schedule, Verdict }
 import ./shots { Shot, covers }
@@ -162,21 +162,8 @@ fn write_frames(
   warnings
 }
 
-fn write_all(clip: Clip, shots: [Shot], sent: Excerpt, out: Path, warnings_path: Path) {
-  proved require sent.spans(shots)
-
-  messages = Messages.open(frames: out)
-  outputs.send_frames(out, write => {
-    warnings = write_frames(clip, shots, sent, messages, write)
-    clip.fail_if_changed()
-
-    // These are saved before the frames get their name, so new frames never have old warnings.
-    outputs.send_warnings(warnings_path, warnings, frames: out)
-  })
-}
-
-// Corrects an excerpt of the clip, and saves its frames and its warnings.
-pub fn run(clip: Clip, list: [Shot], sent: Excerpt, out: Path, warnings: Path, core_count: Int) {
+// Corrects an excerpt of the clip, and sends its frames and its warnings.
+pub fn run(clip: Clip, list: [Shot], sent: Excerpt, delivery: Delivery, core_count: Int) {
   proved require covers(list, clip.frame_count) and sent.end <= clip.frame_count
 
   shots = sent.shots_in(list)
@@ -188,7 +175,11 @@ pub fn run(clip: Clip, list: [Shot], sent: Excerpt, out: Path, warnings: Path, c
       () => {
         // If the system has no thread to spare, the writer does that share itself.
         for number in 0..helpers { _ = Helpers.start(number) }
-        write_all(clip, shots, sent, out, warnings)
+        delivery.send((messages, write) => {
+          warnings = write_frames(clip, shots, sent, messages, write)
+          clip.fail_if_changed()
+          warnings
+        })
       },
       _ => help(clip, shots),
     )
