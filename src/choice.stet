@@ -1,6 +1,6 @@
 // Follows each product through a shot, and then picks the shot's method.
 import ./excerpts { Excerpt }
-import ./shots { FrameRange }
+import ./ranges { FrameRange }
 import ./signal { Method }
 import ./tallies { Comparison, Tally }
 

@@ -1,24 +1,11 @@
 // The frames of a recording that go out, and the shots that they're in.
-import ./shots { Shot, covers, end_of, parse_frames }
+import ./ranges { WrittenRange }
+import ./shots { Shot, covers, end_of }
 
 // `end` isn't included, so that all of a recording with no frames is an excerpt too.
 pub data Excerpt { start: Size, end: Size } where start <= end
 
 pub fn Excerpt.has(self, frame: Int) -> Bool { @start <= frame < @end }
-
-// It's kept as text, since a number that's too long to read is still just past the last frame.
-pub type Request = Text
-  where is_range(it), "has to be FIRST-LAST, such as 250-374, with FIRST no later than LAST"
-
-fn is_range(text: Str) -> Bool {
-  (first, some(last)) = text.cut('-') else return false
-  width = max(first.size, last.size)
-  is_number(first) and is_number(last) and first.pad_start(width, '0') <= last.pad_start(width, '0')
-}
-
-fn is_number(text: Str) -> Bool {
-  not text.is_empty() and text.bytes.all(byte => byte.is_digit())
-}
 
 pub data PastEnd { frame_count: Size }
 
@@ -30,18 +17,18 @@ PastEnd is Shown {
 }
 
 // Returns the frames that were asked for, or every frame if none were.
-pub fn Excerpt.of(request: Request?, frame_count: Size) -> Excerpt fails PastEnd {
+pub fn Excerpt.of(request: WrittenRange?, frame_count: Size) -> Excerpt fails PastEnd {
   claim match request {
     none => succeeds and result.start == 0 and result.end == frame_count
-    some(text) => if parse_frames(text) is some(range) and range.last < frame_count {
+    some(written) => if written is :frames(range) and range.last < frame_count {
       succeeds and result.start == range.first and result.end == range.last + 1
     } else {
       fails
     }
   }
 
-  text = request else return Excerpt { start: 0, end: frame_count }
-  range = parse_frames(text) else fail PastEnd { frame_count }
+  written = request else return Excerpt { start: 0, end: frame_count }
+  :frames(range) = written else fail PastEnd { frame_count }
   if range.last >= frame_count { fail PastEnd { frame_count } }
   Excerpt { start: range.first, end: range.last + 1 }
 }

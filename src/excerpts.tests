@@ -1,4 +1,4 @@
-import ./shots { FrameRange }
+import ./ranges { FrameRange }
 
 test "an excerpt's shots are just those with a frame in it" {
   ranges: List<(Size, Size)> = [(0, 0), (1, 3), (4, 4), (5, 6)]
@@ -20,8 +20,8 @@ expect Excerpt { start: 0, end: 0 }.shots_in([]).is_empty()
 test "a request is two numbers in order, and is refused if it goes past the last frame" {
   (first, last, zeros) = (each(0..12), each(0..12), each("", "000"))
   text = each("{zeros}{first}-{last}", "{first}-{zeros}{last}")
-  expect is_range(text) == (first <= last)
-  request = Request.of(text) else return
+  expect (WrittenRange.read(text) is not none) == (first <= last)
+  request = WrittenRange.read(text) else return
   if last < 11 {
     expect Excerpt.of(request, 11) == Excerpt { start: first, end: last + 1 }
   } else {

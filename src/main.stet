@@ -4,10 +4,11 @@ import cores
 import io
 import system
 import ./clips { BadClip, Clip, PieceSize }
-import ./excerpts { Excerpt, PastEnd, Request }
+import ./excerpts { Excerpt, PastEnd }
 import ./frames { Extent, Sampling }
 import ./outputs { Outputs }
 import ./pipeline
+import ./ranges { WrittenRange }
 import ./shots { BadList }
 import ./signal { Depth, Limits, Range }
 
@@ -21,12 +22,16 @@ data Options {
   luma: Range,               // the levels allowed for luma, such as 64-940
   rgb: Range,                // the levels allowed for each of R', G' and B', such as 20-984
   shots: cli.File,           // the list of shots, with boxes around their products
-  frames: Request?,          // send just these frames, counted from 0 (all by default)
+  frames: RangeText?,        // send just these frames, counted from 0 (all by default)
   out: cli.File,             // where to write the corrected frames
   warnings: cli.File,        // where to write the warnings for presenters
 }
 
 type Bits = Int where it == 8 or it == 10, "has to be 8 or 10"
+
+type RangeText = Text
+  where WrittenRange.read(it) is not none,
+    "has to be FIRST-LAST, such as 250-374, with FIRST no later than LAST"
 
 Options is cli.Cli {
   input as "FRAMES",
@@ -116,7 +121,9 @@ fn run(options: Options, piece_pixels: PieceSize, core_count: Int) {
   clip = Clip.open(options.input.path(), options.size, options.chroma, limits, piece_pixels)
   text = io.read(options.shots.path()).into_text() else fail BadList.not_utf8
   list = shots.parse(text, options.size, clip.frame_count)
-  sent = Excerpt.of(options.frames, clip.frame_count)
+  request =
+    options.frames.map(range => WrittenRange.read(range) else panic("its type says it reads"))
+  sent = Excerpt.of(request, clip.frame_count)
   to.try_saving_warnings()
   to.deliver(delivery => pipeline.run(clip, list, sent, delivery, core_count))
 }

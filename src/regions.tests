@@ -2,7 +2,8 @@ import sim
 import ./frames { Extent }
 import ./plain
 import ./samples { any_boxes }
-import ./shots { Area, FrameRange, Product }
+import ./ranges { FrameRange }
+import ./shots { Area, Product }
 
 fn row_box(left: Size, width: frames.Side) -> Area {
   Area {

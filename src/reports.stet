@@ -1,7 +1,8 @@
 // The text that people read: warnings for presenters, and each shot's method for the operator.
 import ./appearance { hundredths }
 import ./choice { Trial, total_change }
-import ./shots { FrameRange, Shot }
+import ./ranges { FrameRange }
+import ./shots { Shot }
 import ./signal { Method }
 import ./tallies { Tally }
 

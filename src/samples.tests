@@ -1,7 +1,8 @@
 // Limits and pixels that several modules' tests use.
 import sim
 import ./frames { Extent }
-import ./shots { Area, FrameRange }
+import ./ranges { FrameRange }
+import ./shots { Area }
 import ./signal { Depth, Level, Limits, Pair, Pixel, Range }
 
 // Nothing may go below black or above white.

@@ -9,7 +9,8 @@ import io
 import ./choice { Trial, is_gentlest }
 import ./clips { BadClip, Band, BandPatch, Finding }
 import ./excerpts { Excerpt }
-import ./shots { FrameRange, Shot }
+import ./ranges { FrameRange }
+import ./shots { Shot }
 import ./signal { Method }
 
 pub type Job = measure(Band, shot: Size) | patch(Band, Method, spent: BandPatch?)

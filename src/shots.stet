@@ -6,11 +6,7 @@
 //       box 1300,400 200x100 120-249
 import ./frames { Extent }
 import ./numbers { parse_pair }
-
-// Frames are counted from 0, and both ends are included.
-pub data FrameRange { first: Size, last: Size } where first <= last
-
-pub spec fn FrameRange.has(self, frame: Int) -> Bool { @first <= frame <= @last }
+import ./ranges { FrameRange, WrittenRange }
 
 pub data Area { left: Size, top: Size, extent: Extent, frames: FrameRange }
 pub data Shot { name: Text, frames: FrameRange, products: List<Product> = [] }
@@ -189,7 +185,7 @@ fn parse_box(words: [Str], shot_frames: FrameRange) -> Area? {
   Area { left, top, extent: try Extent.read(words[1]), frames }
 }
 
-pub fn parse_frames(text: Str) -> FrameRange? {
-  (first, last) = try parse_pair(text, '-')
-  if first <= last { FrameRange { first, last } } else { none }
+fn parse_frames(text: Str) -> FrameRange? {
+  :frames(range) = try WrittenRange.read(text) else return none
+  range
 }

@@ -5,7 +5,8 @@ import ../frames { Extent, Sampling }
 import ../main { Command, Program, with_inputs }
 import ../plain
 import ../samples { any_boxes, any_limits, any_pair, any_pixel }
-import ../shots { FrameRange, Product, Shot }
+import ../ranges { FrameRange }
+import ../shots { Product, Shot }
 import ../signal { Depth, Limits, Pair, Pixel, Range }
 import ./job_model { Model }
 

@@ -127,7 +127,7 @@ test "a range that goes past the last frame exits with 1, and says how many ther
 
 test "numbers that are too long to read still have to be in order" with scenarios {
   with_inputs(() => {
-    Command { frames: "1{huge}-{huge}" }.expect_refusal(2, "FIRST no later than LAST")
+    Command { frames: "1{huge}-{huge}" }.expect_refusal(2, "--frames: has to be FIRST-LAST")
     Command { frames: "00{huge}-1{huge}" }.expect_refusal(1, "the file has 3 frames")
   })
 }
