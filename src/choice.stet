@@ -1,5 +1,4 @@
 // Follows each product through a shot, and then picks the shot's method.
-import ./excerpts { Excerpt }
 import ./ranges { FrameRange }
 import ./signal { Method }
 import ./tallies { Comparison, Tally }
@@ -19,7 +18,7 @@ pub data Effect { change: Int = 0, notice: Notice? = none }
 const noticed_percent = 1
 
 // Frames are added in order.
-fn Effect.add_frame(edit self, number: Size, pixels: Int, tally: Tally, sent: Excerpt) {
+fn Effect.add_frame(edit self, number: Size, pixels: Int, tally: Tally, sent: FrameRange) {
   require pixels > 0
 
   // Every frame has a say in the method.
@@ -27,7 +26,7 @@ fn Effect.add_frame(edit self, number: Size, pixels: Int, tally: Tally, sent: Ex
 
   // A frame is noticed just when it goes out and 1% of the product visibly changes in it, and is
   // never forgotten. No other frame has a say in the warning.
-  claim if sent.start <= number < sent.end and 100 * tally.visible >= pixels {
+  claim if sent.first <= number <= sent.last and 100 * tally.visible >= pixels {
     @notice is some(notice)
       and notice.frames.last == number
       and notice.frames.first == ((old @notice)?.frames.first else number)
@@ -37,7 +36,7 @@ fn Effect.add_frame(edit self, number: Size, pixels: Int, tally: Tally, sent: Ex
 
   @change += tally.change
   percent = 100 * tally.visible / pixels
-  if percent < noticed_percent or not sent.has(number) { return }
+  if percent < noticed_percent or number < sent.first or number > sent.last { return }
 
   @notice = match @notice {
     none => Notice {
@@ -68,15 +67,15 @@ pub fn Trial.by(self, method: Method) -> Effect {
   }
 }
 
-pub spec fn Trial.warns_only_of(self, sent: Excerpt) -> Bool {
+pub spec fn Trial.warns_only_of(self, sent: FrameRange) -> Bool {
   every method: Method {
     if @by(method).notice is some(notice) {
-      sent.start <= notice.frames.first and notice.frames.last < sent.end
+      sent.first <= notice.frames.first and notice.frames.last <= sent.last
     }
   }
 }
 
-pub fn Trial.add_frame(edit self, number: Size, pixels: Int, found: Comparison, sent: Excerpt) {
+pub fn Trial.add_frame(edit self, number: Size, pixels: Int, found: Comparison, sent: FrameRange) {
   require pixels > 0
 
   @pixels += pixels

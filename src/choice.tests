@@ -1,4 +1,4 @@
-const all_frames = Excerpt { start: 0, end: 8 }
+const all_frames = FrameRange { first: 0, last: 7 }
 
 fn trial_of(toward_gray: Int, brightness: Int) -> Trial {
   var trial = Trial { product: "Coat" }
@@ -43,7 +43,7 @@ test "a change is noticed in the frames where 1% of the product visibly changes"
 test "a frame that doesn't go out counts toward the method, but isn't noticed" {
   var effect = Effect {}
   for number, visible in [9, 2, 3, 8] {
-    effect.add_frame(number, 10, Tally { change: 100, visible }, Excerpt { start: 1, end: 3 })
+    effect.add_frame(number, 10, Tally { change: 100, visible }, FrameRange { first: 1, last: 2 })
   }
 
   expect effect == Effect {

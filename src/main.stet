@@ -4,11 +4,10 @@ import cores
 import io
 import system
 import ./clips { BadClip, Clip, PieceSize }
-import ./excerpts { Excerpt, PastEnd }
 import ./frames { Extent, Sampling }
 import ./outputs { Outputs }
 import ./pipeline
-import ./ranges { WrittenRange }
+import ./ranges { PastEnd, WrittenRange }
 import ./shots { BadList }
 import ./signal { Depth, Limits, Range }
 
@@ -123,7 +122,7 @@ fn run(options: Options, piece_pixels: PieceSize, core_count: Int) {
   list = shots.parse(text, options.size, clip.frame_count)
   request =
     options.frames.map(range => WrittenRange.read(range) else panic("its type says it reads"))
-  sent = Excerpt.of(request, clip.frame_count)
+  sent = ranges.to_send(request, clip.frame_count)
   to.try_saving_warnings()
   to.deliver(delivery => pipeline.run(clip, list, sent, delivery, core_count))
 }

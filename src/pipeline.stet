@@ -4,11 +4,11 @@ import cores
 import io
 import tasks
 import ./clips { BadClip, Clip, Scratch }
-import ./excerpts { Excerpt }
 import ./outputs { Delivery, Messages, Stopped }
+import ./ranges { FrameRange }
 import ./reports
 import ./schedule { Job, Outcome, Schedule, Verdict }
-import ./shots { Shot, covers }
+import ./shots { Shot, covers, spans, with_frames_in }
 
 // allow(slow-guard): `add_patch` finds its band's shot by a binary search, once for each band.
 locked port Jobs = Schedule {
@@ -123,32 +123,33 @@ fn verdict_of(clip: Clip, shots: [Shot], edit scratch: Scratch, shot: Size) -> V
 fn write_frames(
   clip: Clip,
   shots: [Shot],
-  sent: Excerpt,
+  sent: FrameRange,
   messages: Messages,
   write: fn([u8]) fails io.Error,
 ) -> Text {
-  proved require sent.spans(shots)
+  proved require spans(shots, sent)
 
-  // Each frame of the excerpt is written once and in order, by the method that its own shot was
+  // Each frame of the range is written once and in order, by the method that its own shot was
   // given, and no other frame is.
   claim before Clip.write_frame(_, frame, method, _, _, _, _) {
-    frame == sent.start + Clip.write_frame.calls.size
-      and frame < sent.end
+    frame == sent.first + Clip.write_frame.calls.size
+      and frame <= sent.last
       and last verdict_of(_, _, _, number) returned verdict
       and number < shots.size
       and shots[number].frames.has(frame)
       and method == verdict.method
   } except [write]
 
-  claim if succeeds { Clip.write_frame.calls.size == sent.end - sent.start } except [write]
+  claim if succeeds { Clip.write_frame.calls.size == sent.last - sent.first + 1 } except [write]
 
   var scratch = clip.new_scratch(), buffer = clip.new_write_buffer(), warnings = ""
   for number, shot in shots {
-    invariant sent.start + Clip.write_frame.calls.size
-      == if number == 0 { sent.start } else { min(shots[number - 1].frames.last + 1, sent.end) }
+    invariant sent.first + Clip.write_frame.calls.size
+      == if number == 0 { sent.first } else { min(shots[number - 1].frames.end(), sent.end()) }
 
     verdict = verdict_of(clip, shots, edit scratch, number)
-    for frame in max(shot.frames.first, sent.start)..min(shot.frames.last + 1, sent.end) {
+    own = shot.frames.overlap(sent)
+    for frame in own.first..own.end() {
       patches = work_until(clip, shots, edit scratch, () => Jobs.take_frame())
       job_added.wake_all()
       clip.write_frame(frame, verdict.method, patches, edit buffer, edit scratch, write)
@@ -162,11 +163,17 @@ fn write_frames(
   warnings
 }
 
-// Corrects an excerpt of the clip, and sends its frames and its warnings.
-pub fn run(clip: Clip, list: [Shot], sent: Excerpt, delivery: Delivery, core_count: Int) {
-  proved require covers(list, clip.frame_count) and sent.end <= clip.frame_count
+// Corrects a range of the clip, and sends its frames and its warnings. An empty clip has no range.
+pub fn run(clip: Clip, list: [Shot], range: FrameRange?, delivery: Delivery, core_count: Int) {
+  proved require covers(list, clip.frame_count)
+  proved require if range is some(asked) { asked.last < clip.frame_count } else { list.size == 0 }
 
-  shots = sent.shots_in(list)
+  sent = range else return delivery.send((_, _) => {
+    clip.fail_if_changed()
+    ""
+  })
+
+  shots = with_frames_in(list, sent)
   helpers = if clip.has_tiny_frames() { 0 } else { min(core_count - 1, most_helpers) }
   plan = Schedule(shots, sent, clip.frame_bands(), lead_frames: lead_bytes / clip.frame_bytes())
   with Jobs = take plan, Helpers = cores.Crew<Int>.new() {

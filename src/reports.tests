@@ -1,9 +1,8 @@
 import sim
-import ./excerpts { Excerpt }
 import ./tallies { Comparison }
 
 const shot = Shot { name: "Close-up", frames: FrameRange { first: 10, last: 19 } }
-const all_frames = Excerpt { start: 0, end: 20 }
+const all_frames = FrameRange { first: 0, last: 19 }
 
 // The coat has 200 pixels. Brightness darkens half of them in frames 12 and 13, and toward gray
 // makes just one paler.

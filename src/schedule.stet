@@ -8,9 +8,8 @@
 import io
 import ./choice { Trial, is_gentlest }
 import ./clips { BadClip, Band, BandPatch, Finding }
-import ./excerpts { Excerpt }
 import ./ranges { FrameRange }
-import ./shots { Shot }
+import ./shots { Shot, spans }
 import ./signal { Method }
 
 pub type Job = measure(Band, shot: Size) | patch(Band, Method, spent: BandPatch?)
@@ -74,7 +73,7 @@ data Plan { frames: FrameRange, trials: List<Trial> }
 
 pub type Schedule {
   plans: List<Plan>,
-  sent: Excerpt,
+  sent: FrameRange,
   frame_bands: Size,
   lead_frames: Size,
   measuring: Line<List<Finding>>,
@@ -137,18 +136,18 @@ spec fn is_method_of(frame: Int, method: Method, plans: [Plan], methods: [Method
 // written.
 pub fn Schedule.new(
   shots: [Shot],
-  sent: Excerpt,
+  sent: FrameRange,
   frame_bands: Size,
   lead_frames: Size,
 ) -> Schedule {
   require frame_bands > 0
-  proved require sent.spans(shots)
+  proved require spans(shots, sent)
   claim result.plans.size == shots.size
     and every i, shot in shots { result.plans[i].frames == shot.frames }
 
   // Patching begins with the first frame that goes out, and measuring with the first of its shot.
-  claim result.sent == sent and result.patching.first == sent.start * frame_bands
-  claim shots.size == 0 or result.measuring.first == shots[0].frames.first * frame_bands
+  claim result.sent == sent and result.patching.first == sent.first * frame_bands
+  claim result.measuring.first == shots[0].frames.first * frame_bands
 
   plans = shots.map(shot => Plan {
     frames: shot.frames,
@@ -160,8 +159,8 @@ pub fn Schedule.new(
     sent,
     frame_bands,
     lead_frames,
-    measuring: Line { first: (shots.first()?.frames.first else sent.start) * frame_bands },
-    patching: Line { first: sent.start * frame_bands },
+    measuring: Line { first: shots[0].frames.first * frame_bands },
+    patching: Line { first: sent.first * frame_bands },
   }
 }
 
@@ -195,7 +194,7 @@ fn Schedule.may_measure(self, shot: Size) -> Bool {
   if shot == @plans.size or @failure is not none { return false }
   if @is_held_up() { return false }
   writing = @plans[@shot_of(@band_at(@patching.first).frame)]
-  @plans[shot].frames.first <= writing.frames.last + 1 + @lead_frames
+  @plans[shot].frames.first <= writing.frames.end() + @lead_frames
 }
 
 // Returns none if there's nothing to do for now. Patches come first, as the writer needs them
@@ -211,7 +210,7 @@ pub fn Schedule.next_job(edit self) -> Job? {
   }
 
   to_patch = @band_at(@patching.next_number())
-  if to_patch.frame < @sent.end
+  if to_patch.frame < @sent.end()
       and @patching.outcomes.size < max(@frame_bands, least_patch_lead)
       and @methods.get(@shot_of(to_patch.frame)) is some(method) {
     @patching.outcomes.push_back(none)
@@ -249,7 +248,7 @@ fn add_frame(
   edit methods: List<Method>,
   frame: Size,
   bands: [List<Finding>],
-  sent: Excerpt,
+  sent: FrameRange,
 ) {
   // What's found in a frame counts toward its own shot.
   proved require methods.size >= plans.size or plans[methods.size].frames.has(frame)
@@ -283,7 +282,9 @@ fn add_frame(
 }
 
 // Whether there will never be another job.
-pub fn Schedule.is_given_out(self) -> Bool { @band_at(@patching.next_number()).frame == @sent.end }
+pub fn Schedule.is_given_out(self) -> Bool {
+  @band_at(@patching.next_number()).frame == @sent.end()
+}
 
 // Returns whether the writer's next frame is ready.
 pub fn Schedule.add_patch(edit self, band: Band, take outcome: Outcome<BandPatch>) -> Bool {

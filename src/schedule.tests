@@ -19,7 +19,7 @@ fn Schedule.give_out(edit self) -> (List<Band>, List<Band>) {
 
 test "the work stays near the writer" {
   shots = shots_of([(0, 2), (3, 4), (5, 9), (10, 10)])
-  var schedule = Schedule(shots, Excerpt { start: 0, end: 11 }, frame_bands: 10, lead_frames: 2)
+  var schedule = Schedule(shots, FrameRange { first: 0, last: 10 }, frame_bands: 10, lead_frames: 2)
   (to_measure, too_soon) = schedule.give_out()
   expect (to_measure.size, too_soon) == (100, [])
   for band in reverse to_measure { _ = schedule.add_findings(band, :ok([])) }
@@ -36,7 +36,7 @@ test "the work stays near the writer" {
 }
 
 test "cores that stopped for a slow one are told when they can go on" {
-  sent = Excerpt { start: 0, end: 1000 }
+  sent = FrameRange { first: 0, last: 999 }
   var schedule = Schedule(shots_of([(0, 999)]), sent, frame_bands: 1, lead_frames: 0)
   bands = schedule.give_out().0
   expect bands.size == 1 + most_measure_lead
@@ -46,7 +46,7 @@ test "cores that stopped for a slow one are told when they can go on" {
 }
 
 test "a core can still hand in a later frame's patches after the writer has met a failure" {
-  sent = Excerpt { start: 0, end: 4 }
+  sent = FrameRange { first: 0, last: 3 }
   var schedule = Schedule(shots_of([(0, 3)]), sent, frame_bands: 2, lead_frames: 0)
   for band in schedule.give_out().0 { _ = schedule.add_findings(band, :ok([])) }
   bands = schedule.give_out().1
@@ -62,8 +62,8 @@ test "a core can still hand in a later frame's patches after the writer has met 
   expect schedule.take_frame() is some(:failed(_))
 }
 
-test "an excerpt's shots are measured whole, and just its own frames are patched" {
-  sent = Excerpt { start: 12, end: 14 }
+test "a range's shots are measured whole, and just its own frames are patched" {
+  sent = FrameRange { first: 12, last: 13 }
   var schedule = Schedule(shots_of([(10, 12), (13, 15)]), sent, frame_bands: 2, lead_frames: 0)
   bands = List.filled_by(12, i => Band { frame: 10 + i / 2, index: i % 2 })
   expect schedule.give_out() == (bands, [])

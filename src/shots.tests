@@ -88,3 +88,18 @@ test "a damaged list is read or refused, and never panics" (position: u16, inser
   at = Int(position) % example.size
   _ = parse("{example[..at]}{inserted}{example[at + 1..]}", extent, 10) catch _ { return }
 }
+
+test "a range's shots are just those with a frame in it" {
+  ends: List<(Size, Size)> = [(0, 0), (1, 3), (4, 4), (5, 6)]
+  list = ends.map(((first, last)) => Shot { name: "A", frames: FrameRange { first, last } })
+  start = each(0..7)
+  range = FrameRange { first: start, last: each(start..7) }
+
+  var expected = List<Shot>()
+  for frame in range.first..=range.last {
+    expected.append(list.filter(shot => shot.frames.first <= frame <= shot.frames.last))
+  }
+
+  expected.dedup()
+  expect with_frames_in(list, range) == expected
+}
