@@ -163,17 +163,19 @@ fn write_frames(
   warnings
 }
 
-// Corrects a range of the clip, and sends its frames and its warnings. An empty clip has no range.
-pub fn run(clip: Clip, list: [Shot], range: FrameRange?, delivery: Delivery, core_count: Int) {
-  proved require covers(list, clip.frame_count)
-  proved require if range is some(asked) { asked.last < clip.frame_count } else { list.size == 0 }
+fn write_all(clip: Clip, shots: [Shot], sent: FrameRange, delivery: Delivery) {
+  proved require spans(shots, sent)
 
-  sent = range else return delivery.send((_, _) => {
+  delivery.send((messages, write) => {
+    warnings = write_frames(clip, shots, sent, messages, write)
     clip.fail_if_changed()
-    ""
+    warnings
   })
+}
 
-  shots = with_frames_in(list, sent)
+fn work_on_cores(clip: Clip, shots: [Shot], sent: FrameRange, delivery: Delivery, core_count: Int) {
+  proved require spans(shots, sent)
+
   helpers = if clip.has_tiny_frames() { 0 } else { min(core_count - 1, most_helpers) }
   plan = Schedule(shots, sent, clip.frame_bands(), lead_frames: lead_bytes / clip.frame_bytes())
   with Jobs = take plan, Helpers = cores.Crew<Int>.new() {
@@ -182,13 +184,23 @@ pub fn run(clip: Clip, list: [Shot], range: FrameRange?, delivery: Delivery, cor
       () => {
         // If the system has no thread to spare, the writer does that share itself.
         for number in 0..helpers { _ = Helpers.start(number) }
-        delivery.send((messages, write) => {
-          warnings = write_frames(clip, shots, sent, messages, write)
-          clip.fail_if_changed()
-          warnings
-        })
+        write_all(clip, shots, sent, delivery)
       },
       _ => help(clip, shots),
     )
+  }
+}
+
+// Corrects a range of the clip, and sends its frames and its warnings. An empty clip has no range.
+pub fn run(clip: Clip, list: [Shot], range: FrameRange?, delivery: Delivery, core_count: Int) {
+  proved require covers(list, clip.frame_count)
+  proved require if range is some(sent) { sent.last < clip.frame_count } else { list.size == 0 }
+
+  match range {
+    some(sent) => work_on_cores(clip, with_frames_in(list, sent), sent, delivery, core_count)
+    none => delivery.send((_, _) => {
+      clip.fail_if_changed()
+      ""
+    })
   }
 }

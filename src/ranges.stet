@@ -14,6 +14,21 @@ pub fn FrameRange.overlap(self, other: FrameRange) -> FrameRange {
   FrameRange { first: max(@first, other.first), last: min(@last, other.last) }
 }
 
+// Whether there's no gap or overlap between one shot's frames and the next's.
+pub spec fn follow_one_another(shots: [FrameRange]) -> Bool {
+  every i in 1..shots.size { shots[i].first == shots[i - 1].last + 1 }
+}
+
+// Returns the position of the shot that the frame is in, or the number of shots if it's past them.
+pub fn shot_of(shots: [FrameRange], frame: Size) -> Size {
+  claim result <= shots.size
+  claim if follow_one_another(shots) and result < shots.size and frame >= shots[0].first {
+    shots[result].has(frame)
+  }
+
+  shots.partition_point(shot => shot.last < frame)
+}
+
 // What FIRST-LAST was read as. A number that's too long to read is past the end of any recording.
 pub type WrittenRange = frames(FrameRange) | too_far
 

@@ -8,7 +8,7 @@
 import io
 import ./choice { Trial, is_gentlest }
 import ./clips { BadClip, Band, BandPatch, Finding }
-import ./ranges { FrameRange }
+import ./ranges { FrameRange, follow_one_another, shot_of }
 import ./shots { Shot, spans }
 import ./signal { Method }
 
@@ -68,11 +68,9 @@ fn Line.take_first(edit self, count: Size) -> Outcome<List<T>>? {
   :ok(results)
 }
 
-// `trials` cover the frames that have been measured so far.
-data Plan { frames: FrameRange, trials: List<Trial> }
-
 pub type Schedule {
-  plans: List<Plan>,
+  shots: List<FrameRange>,
+  trials: List<List<Trial>>,  // Each shot's, over the frames that have been measured so far.
   sent: FrameRange,
   frame_bands: Size,
   lead_frames: Size,
@@ -82,31 +80,29 @@ pub type Schedule {
   methods: List<Method> = [],  // There's one for each shot that has been measured.
   failure: Failure? = none,    // This is why the shot after those can't be.
 }
-  claim @frame_bands > 0 and @methods.size <= @plans.size and are_in_order(@plans)
+  claim @frame_bands > 0 and @methods.size <= @shots.size and @trials.size == @shots.size
+  claim follow_one_another(@shots)
 
   // A shot's method is the gentlest by its trials, and never changes once it has one.
-  claim every shot, method in @methods { is_gentlest(method, @plans[shot].trials) }
+  claim every shot, method in @methods { is_gentlest(method, @trials[shot]) }
   claim every method {
     (old @methods).is_prefix_of(@methods)
       and @sent == old @sent
       and @frame_bands == old @frame_bands
-      and @plans.size == (old @plans).size
-      and every shot in 0..@plans.size { @plans[shot].frames == (old @plans)[shot].frames }
+      and @shots == old @shots
   }
 
   // Whichever method a shot gets, its warnings are about frames that go out.
-  claim every plan in @plans {
-    every trial in plan.trials { trial.warns_only_of(@sent) }
+  claim every trials in @trials {
+    every trial in trials { trial.warns_only_of(@sent) }
   }
 
   // Neither pass works on a frame before the first shot.
-  claim @plans.size == 0
-    or @plans[0].frames.first * @frame_bands <= min(@measuring.first, @patching.first)
+  claim @shots.size == 0 or @shots[0].first * @frame_bands <= min(@measuring.first, @patching.first)
 
   // The next frame to be added up is in the first shot that has no method yet.
   claim @measuring.first % @frame_bands == 0
-  claim @methods.size == @plans.size
-    or @plans[@methods.size].frames.has(@measuring.first / @frame_bands)
+  claim @methods.size == @shots.size or @shots[@methods.size].has(@measuring.first / @frame_bands)
 
   // Each patch that's waiting is in its own band's place in the line, and is by its shot's method.
   claim @patching.first % @frame_bands == 0
@@ -114,21 +110,14 @@ pub type Schedule {
     if outcome is some(:ok(patch)) {
       patch.band.frame * @frame_bands + patch.band.index == @patching.first + i
         and patch.band.index < @frame_bands
-        and is_method_of(patch.band.frame, patch.method, @plans, @methods)
+        and is_method_of(patch.band.frame, patch.method, @shots, @methods)
     }
   }
 
-spec fn are_in_order(plans: [Plan]) -> Bool {
-  (every i in 1..plans.size { plans[i].frames.first == plans[i - 1].frames.last + 1 })
-    and every later in 0..plans.size {
-      every i in 0..later { plans[i].frames.last < plans[later].frames.first }
-    }
-}
-
 // Whether that's the method of the shot that the frame is in.
-spec fn is_method_of(frame: Int, method: Method, plans: [Plan], methods: [Method]) -> Bool {
-  any shot in 0..min(plans.size, methods.size) {
-    plans[shot].frames.has(frame) and methods[shot] == method
+spec fn is_method_of(frame: Int, method: Method, shots: [FrameRange], methods: [Method]) -> Bool {
+  any shot in 0..min(shots.size, methods.size) {
+    shots[shot].has(frame) and methods[shot] == method
   }
 }
 
@@ -142,20 +131,16 @@ pub fn Schedule.new(
 ) -> Schedule {
   require frame_bands > 0
   proved require spans(shots, sent)
-  claim result.plans.size == shots.size
-    and every i, shot in shots { result.plans[i].frames == shot.frames }
+  claim result.shots.size == shots.size
+    and every i, shot in shots { result.shots[i] == shot.frames }
 
   // Patching begins with the first frame that goes out, and measuring with the first of its shot.
   claim result.sent == sent and result.patching.first == sent.first * frame_bands
   claim result.measuring.first == shots[0].frames.first * frame_bands
 
-  plans = shots.map(shot => Plan {
-    frames: shot.frames,
-    trials: shot.products.map(product => Trial { product: product.name }),
-  })
-
   Schedule {
-    plans,
+    shots: shots.map(shot => shot.frames),
+    trials: shots.map(shot => shot.products.map(product => Trial { product: product.name })),
     sent,
     frame_bands,
     lead_frames,
@@ -176,25 +161,15 @@ fn Schedule.band_at(self, number: Size) -> Band {
 
 fn Schedule.number_of(self, band: Band) -> Size { band.frame * @frame_bands + band.index }
 
-// Past the last frame, this returns the number of shots.
-fn Schedule.shot_of(self, frame: Size) -> Size {
-  claim result <= @plans.size
-  claim if result < @plans.size and frame >= @plans[0].frames.first {
-    @plans[result].frames.has(frame)
-  }
-
-  @plans.partition_point(plan => plan.frames.last < frame)
-}
-
 fn Schedule.is_held_up(self) -> Bool {
   @measuring.outcomes.size >= @frame_bands + most_measure_lead
 }
 
 fn Schedule.may_measure(self, shot: Size) -> Bool {
-  if shot == @plans.size or @failure is not none { return false }
+  if shot == @shots.size or @failure is not none { return false }
   if @is_held_up() { return false }
-  writing = @plans[@shot_of(@band_at(@patching.first).frame)]
-  @plans[shot].frames.first <= writing.frames.end() + @lead_frames
+  writing = @shots[shot_of(@shots, @band_at(@patching.first).frame)]
+  @shots[shot].first <= writing.end() + @lead_frames
 }
 
 // Returns none if there's nothing to do for now. Patches come first, as the writer needs them
@@ -202,23 +177,23 @@ fn Schedule.may_measure(self, shot: Size) -> Bool {
 pub fn Schedule.next_job(edit self) -> Job? {
   // A band is patched by its own shot's method, and measured for its own shot's products.
   claim if result is some(:patch(band, method, _)) {
-    is_method_of(band.frame, method, @plans, @methods)
+    is_method_of(band.frame, method, @shots, @methods)
   }
 
   claim if result is some(:measure(band, shot)) {
-    shot < @plans.size and @plans[shot].frames.has(band.frame)
+    shot < @shots.size and @shots[shot].has(band.frame)
   }
 
   to_patch = @band_at(@patching.next_number())
   if to_patch.frame < @sent.end()
       and @patching.outcomes.size < max(@frame_bands, least_patch_lead)
-      and @methods.get(@shot_of(to_patch.frame)) is some(method) {
+      and @methods.get(shot_of(@shots, to_patch.frame)) is some(method) {
     @patching.outcomes.push_back(none)
     return :patch(to_patch, method, @spent.pop_front())
   }
 
   to_measure = @band_at(@measuring.next_number())
-  shot = @shot_of(to_measure.frame)
+  shot = shot_of(@shots, to_measure.frame)
   if not @may_measure(shot) { return none }
   @measuring.outcomes.push_back(none)
   :measure(to_measure, shot)
@@ -234,7 +209,7 @@ pub fn Schedule.add_findings(edit self, band: Band, take outcome: Outcome<List<F
     frame = @band_at(@measuring.first).frame
     match @measuring.take_first(@frame_bands) {
       none => return (@methods.size, @is_held_up()) != before
-      some(:ok(bands)) => add_frame(edit @plans, edit @methods, frame, bands, @sent)
+      some(:ok(bands)) => add_frame(@shots, edit @trials, edit @methods, frame, bands, @sent)
       some(:failed(failure)) => {
         @failure = failure
         return true
@@ -244,41 +219,40 @@ pub fn Schedule.add_findings(edit self, band: Band, take outcome: Outcome<List<F
 }
 
 fn add_frame(
-  edit plans: [Plan],
+  shots: [FrameRange],
+  edit trials: [List<Trial>],
   edit methods: List<Method>,
   frame: Size,
   bands: [List<Finding>],
   sent: FrameRange,
 ) {
   // What's found in a frame counts toward its own shot.
-  proved require methods.size >= plans.size or plans[methods.size].frames.has(frame)
+  proved require methods.size >= shots.size or shots[methods.size].has(frame)
   spec shot = (old methods).size
-  claim shot < plans.size and every i in 0..plans.size {
-    plans[i].frames == (old plans)[i].frames
-      and (i == shot or plans[i].trials == (old plans)[i].trials)
-  }
+  claim shot < shots.size
+    and every i in 0..trials.size { i == shot or trials[i] == (old trials)[i] }
 
-  claim if every trial in (old plans)[shot].trials { trial.warns_only_of(sent) } {
-    every trial in plans[shot].trials { trial.warns_only_of(sent) }
+  claim if every trial in (old trials)[shot] { trial.warns_only_of(sent) } {
+    every trial in trials[shot] { trial.warns_only_of(sent) }
   }
 
   // The shot gets its method once its last frame is in, and no sooner.
-  claim if frame == plans[shot].frames.last {
+  claim if frame == shots[shot].last {
     methods.size == shot + 1
       and methods[..shot] == old methods
-      and is_gentlest(methods[shot], plans[shot].trials)
+      and is_gentlest(methods[shot], trials[shot])
   } else {
     methods == old methods
   }
 
-  edit plan = plans[methods.size]
-  for i, edit trial in plan.trials {
+  edit own = trials[methods.size]
+  for i, edit trial in own {
     var total = Finding {}
     for findings in bands { total.add(findings[i].pixels, findings[i].comparison) }
     if total.pixels > 0 { trial.add_frame(frame, total.pixels, total.comparison, sent) }
   }
 
-  if frame == plan.frames.last { methods.push(choice.choose(plan.trials)) }
+  if frame == shots[methods.size].last { methods.push(choice.choose(own)) }
 }
 
 // Whether there will never be another job.
@@ -290,7 +264,7 @@ pub fn Schedule.is_given_out(self) -> Bool {
 pub fn Schedule.add_patch(edit self, band: Band, take outcome: Outcome<BandPatch>) -> Bool {
   require band.index < @frame_bands
   require if outcome is :ok(patch) {
-    patch.band == band and @methods.get(@shot_of(band.frame)) == patch.method
+    patch.band == band and @methods.get(shot_of(@shots, band.frame)) == patch.method
   }
 
   @patching.outcomes[@number_of(band) - @patching.first] = outcome
@@ -309,9 +283,7 @@ pub fn Schedule.verdict(self, shot: Size) -> Outcome<Verdict>? {
     every trial in verdict.trials { trial.warns_only_of(@sent) }
   }
 
-  if @methods.get(shot) is some(method) {
-    return :ok(Verdict { trials: @plans[shot].trials, method })
-  }
+  if @methods.get(shot) is some(method) { return :ok(Verdict { trials: @trials[shot], method }) }
 
   :failed(try @failure)
 }
@@ -326,7 +298,7 @@ pub fn Schedule.take_frame(edit self) -> Outcome<List<BandPatch>>? {
       and every index, patch in patches {
         patch.band.frame == frame
           and patch.band.index == index
-          and is_method_of(frame, patch.method, @plans, @methods)
+          and is_method_of(frame, patch.method, @shots, @methods)
       }
   } else {
     @patching.first == old @patching.first

@@ -6,7 +6,7 @@
 //       box 1300,400 200x100 120-249
 import ./frames { Extent }
 import ./numbers { parse_pair }
-import ./ranges { FrameRange, WrittenRange }
+import ./ranges { FrameRange, WrittenRange, follow_one_another, shot_of }
 
 pub data Area { left: Size, top: Size, extent: Extent, frames: FrameRange }
 pub data Shot { name: Text, frames: FrameRange, products: List<Product> = [] }
@@ -80,17 +80,14 @@ BadList is Shown {
   }
 }
 
-// Whether there's no gap or overlap between one shot and the next.
-pub spec fn follow_one_another(shots: [Shot]) -> Bool {
-  every i in 1..shots.size { shots[i].frames.first == shots[i - 1].frames.last + 1 }
-}
+spec fn frames_of(shots: [Shot]) -> [FrameRange] { shots.map(shot => shot.frames) }
 
 // Whether the shots follow one another from frame 0 up to `end`.
 pub spec fn covers(shots: [Shot], end: Int) -> Bool {
   if shots.size == 0 { return end == 0 }
   shots[0].frames.first == 0
     and shots[shots.size - 1].frames.last + 1 == end
-    and follow_one_another(shots)
+    and follow_one_another(frames_of(shots))
 }
 
 // Whether they do so from the shot with the range's first frame to the one with its last.
@@ -98,21 +95,10 @@ pub spec fn spans(shots: [Shot], range: FrameRange) -> Bool {
   shots.size > 0
     and shots[0].frames.has(range.first)
     and shots[shots.size - 1].frames.has(range.last)
-    and follow_one_another(shots)
+    and follow_one_another(frames_of(shots))
 }
 
 pub fn end_of(shots: [Shot]) -> Int { shots.last()?.frames.end() else 0 }
-
-// Returns the position of the shot that the frame is in, or the number of shots if it's past them.
-pub fn shot_of(shots: [Shot], frame: Size) -> Size {
-  proved require follow_one_another(shots)
-  claim result <= shots.size
-  claim if result < shots.size and frame >= shots[0].frames.first {
-    shots[result].frames.has(frame)
-  }
-
-  shots.partition_point(shot => shot.frames.last < frame)
-}
 
 // Returns the recording's shots that have a frame in the range. They're left whole.
 pub fn with_frames_in(shots: [Shot], range: FrameRange) -> [Shot] {
@@ -120,7 +106,8 @@ pub fn with_frames_in(shots: [Shot], range: FrameRange) -> [Shot] {
   claim spans(result, range)
   claim every shot in result { shots.has(shot) }
 
-  shots[shot_of(shots, range.first)..shot_of(shots, range.last) + 1]
+  all = shots.map(shot => shot.frames)
+  shots[shot_of(all, range.first)..shot_of(all, range.last) + 1]
 }
 
 // Reads the list for a file of `frame_count` frames of that extent.
