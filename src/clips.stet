@@ -1,13 +1,13 @@
 // A file of raw frames, and the three passes that are made over it.
 import io
 import ./fingerprints { Key }
-import ./frames { Extent, Plane, Planes, Sampling }
-import ./groups { group_pixels }
+import ./frames { Plane, Planes }
+import ./layout { Band, Layout }
 import ./measure
 import ./pieces { PiecePatch }
 import ./regions { Span, spans_of }
 import ./shots { Product }
-import ./signal { Depth, Limits, Method }
+import ./signal { Limits, Method }
 import ./suspects { Suspects }
 import ./tallies { Comparison }
 
@@ -23,35 +23,17 @@ BadClip is Shown {
   }
 }
 
-// A piece is as many of a frame's pixels as are read and worked on at a time, which is few enough
-// to stay in a core's cache. Tests use smaller ones.
-pub type PieceSize = Int where 0 < it <= 1 << 18, it % group_pixels == 0
-pub const usual_piece_pixels = 32 * 1024
-
-// A band is as many pieces as one core takes on, and as are written at a time.
-pub const band_pieces = 4
-
-pub data Band { frame: Size, index: Size }
-
 pub type Clip {
   file: io.File,
   opened_as: io.Stat,
-  extent: Extent,
-  sampling: Sampling,
+  pub readonly layout: Layout,
   pub readonly limits: Limits,
-  piece_pixels: PieceSize,
   key: Key,
   pub readonly frame_count: Size,
-}
+} where layout.depth == limits.depth
 
-pub fn Clip.open(
-  path: Path,
-  extent: Extent,
-  sampling: Sampling,
-  limits: Limits,
-  piece_pixels: PieceSize,
-) -> Clip {
-  require not sampling.splits(extent.width)
+pub fn Clip.open(path: Path, layout: Layout, limits: Limits) -> Clip {
+  require not layout.sampling.splits(layout.extent.width), layout.depth == limits.depth
 
   file = io.open(path)
   opened_as = file.stat()
@@ -59,71 +41,15 @@ pub fn Clip.open(
     fail file.error(if opened_as.kind is :folder { :is_folder } else { :not_file })
   }
 
-  frame_bytes = frame_bytes_of(extent, sampling, limits.depth)
+  frame_bytes = layout.frame_bytes()
   if opened_as.size % frame_bytes != 0 { fail BadClip.partial_frame(opened_as.size, frame_bytes) }
-  key = Key.random(min(piece_pixels, extent.width * extent.height) * limits.depth.sample_bytes)
+  key = Key.random(layout.bytes_for(:luma, min(layout.piece_pixels, layout.frame_pixels())))
   frame_count = opened_as.size / frame_bytes
-  Clip { file, opened_as, extent, sampling, limits, piece_pixels, key, frame_count }
+  Clip { file, opened_as, layout, limits, key, frame_count }
 }
-
-fn frame_bytes_of(extent: Extent, sampling: Sampling, depth: Depth) -> Size {
-  pixels = extent.width * extent.height
-  sampling.bytes_for(:luma, pixels, depth) + 2 * sampling.bytes_for(:blue, pixels, depth)
-}
-
-pub fn Clip.frame_pixels(self) -> Size { @extent.width * @extent.height }
-
-pub fn Clip.frame_bytes(self) -> Size { frame_bytes_of(@extent, @sampling, @limits.depth) }
-
-// How many bytes of that plane a number of pixels take.
-fn Clip.bytes_for(self, plane: Plane, pixels: Int) -> Int {
-  @sampling.bytes_for(plane, pixels, @limits.depth)
-}
-
-// Where a plane begins in a frame's bytes.
-fn Clip.start_of(self, plane: Plane) -> Int {
-  match plane {
-    :luma => 0
-    :blue => @bytes_for(:luma, @frame_pixels())
-    :red => @bytes_for(:luma, @frame_pixels()) + @bytes_for(:blue, @frame_pixels())
-  }
-}
-
-pub fn Clip.frame_bands(self) -> Size { @frame_pixels().ceil_div(@band_pixels()) }
-
-fn Clip.band_pixels(self) -> Size { band_pieces * @piece_pixels }
 
 // Tiny frames are read many at a time, and done sooner than they could be handed to another core.
-pub fn Clip.has_tiny_frames(self) -> Bool { 8 * @frame_pixels() < @piece_pixels }
-
-fn Clip.span_of(self, band: Band) -> Span {
-  start = band.index * @band_pixels()
-  Span { start, end: min(start + @band_pixels(), @frame_pixels()) }
-}
-
-fn Clip.piece_count(self, band: Band) -> Size { @span_of(band).size().ceil_div(@piece_pixels) }
-
-fn Clip.piece_of(self, band: Band, index: Size) -> Span {
-  whole = @span_of(band)
-  start = whole.start + index * @piece_pixels
-  Span { start, end: min(start + @piece_pixels, whole.end) }
-}
-
-// Every pixel of a frame is in a piece of one of its bands, so patching them all misses none.
-claim every clip: Clip, frame: Size, pixel: Size {
-  if pixel < clip.frame_pixels() {
-    band = Band { frame, index: pixel / clip.band_pixels() }
-    index = pixel % clip.band_pixels() / clip.piece_pixels
-    band.index < clip.frame_bands()
-      and index < clip.piece_count(band)
-      and clip.piece_of(band, index).start <= pixel < clip.piece_of(band, index).end
-  }
-}
-
-// Returns the size of a buffer for one plane of up to that many of a frame's pixels.
-fn Clip.buffer_bytes(self, pixels: Size) -> Size {
-  min(pixels, @frame_pixels()).round_up(group_pixels) * @limits.depth.sample_bytes
-}
+pub fn Clip.has_tiny_frames(self) -> Bool { 8 * @layout.frame_pixels() < @layout.piece_pixels }
 
 // The bytes of the file from `start` on.
 data ReadAhead { start: Int = 0, bytes: List<u8> = [] }
@@ -133,7 +59,7 @@ pub type Scratch { planes: Planes, suspects: Suspects, ahead: ReadAhead }
 
 pub fn Clip.new_scratch(self) -> Scratch {
   Scratch {
-    planes: Planes(@buffer_bytes(@piece_pixels), @sampling),
+    planes: Planes(@layout.buffer_bytes(@layout.piece_pixels), @layout.sampling),
     suspects: Suspects(),
     ahead: ReadAhead {},
   }
@@ -145,14 +71,14 @@ fn Clip.read_fully(self, at: Int, edit into: [u8]) {
 
 // Fills `into` with the samples of one plane, from that pixel on.
 fn Clip.read(self, frame: Size, plane: Plane, pixel: Int, edit into: [u8], edit ahead: ReadAhead) {
-  at = frame * @frame_bytes() + @start_of(plane) + @bytes_for(plane, pixel)
+  at = @layout.position_of(frame, plane, pixel)
   if not @has_tiny_frames() { return @read_fully(at, edit into) }
 
   if at < ahead.start or at + into.size > ahead.start + ahead.bytes.size {
     // It's taken out first, so that a read that fails leaves nothing behind.
     var bytes = replace(edit ahead.bytes, [])
-    start = frame * @frame_bytes()
-    size = min(@opened_as.size - start, 2 * @piece_pixels)
+    start = frame * @layout.frame_bytes()
+    size = min(@opened_as.size - start, 2 * @layout.piece_pixels)
     bytes.truncate(size)
     bytes.grow_to(size, 0)
     @read_fully(start, edit bytes)
@@ -189,12 +115,12 @@ pub fn Clip.try_methods(
 ) -> List<Finding> {
   boxes = products.map(product => product.boxes_in(band.frame))
   var findings = products.map(_ => Finding {})
-  for index in 0..@piece_count(band) {
-    piece = @piece_of(band, index)
-    regions = boxes.map(own => spans_of(own, @extent.width, piece))
+  for index in 0..@layout.piece_count(band) {
+    piece = @layout.piece_of(band, index)
+    regions = boxes.map(own => spans_of(own, @layout.extent.width, piece))
     start = regions.filter_map(spans => spans.first()?.start).min() else continue
     end = regions.filter_map(spans => spans.last()?.end).max() else continue
-    @load(band.frame, piece, Span { start, end }.with_partners(@sampling), edit scratch)
+    @load(band.frame, piece, Span { start, end }.with_partners(@layout.sampling), edit scratch)
 
     for i, spans in regions {
       if spans.is_empty() { continue }
@@ -227,7 +153,7 @@ pub fn Clip.make_patch(
   take spent: BandPatch?,
   edit scratch: Scratch,
 ) -> BandPatch {
-  require scratch.planes.sampling == @sampling
+  require scratch.planes.sampling == @layout.sampling
 
   claim if succeeds {
     result.band == band and result.method == method and result.limits == @limits
@@ -236,24 +162,24 @@ pub fn Clip.make_patch(
   // Every piece of the band is patched, from its own place in its own frame.
   claim before Clip.load(_, frame, piece, wanted, _) {
     frame == band.frame
-      and piece == @piece_of(band, Clip.load.calls.size)
+      and piece == @layout.piece_of(band, Clip.load.calls.size)
       and wanted == Span { start: 0, end: piece.end - piece.start }
   }
 
   claim if succeeds { @is_covered_by(result) }
 
   var pieces: List<PiecePatch> = if take spent is some(patch) { take patch.pieces } else { [] }
-  count = @piece_count(band)
+  count = @layout.piece_count(band)
   pieces.truncate(count)
   pieces.grow_to(count, PiecePatch())
   for i in 0..count {
     invariant pieces.size == count and Clip.load.calls.size == i
-    invariant scratch.planes.sampling == @sampling
+    invariant scratch.planes.sampling == @layout.sampling
     invariant every done in 0..i {
       pieces[done].patch.fits(@limits, method) and @is_all_of(pieces[done], band, done)
     }
 
-    piece = @piece_of(band, i)
+    piece = @layout.piece_of(band, i)
     @load(band.frame, piece, Span { start: 0, end: piece.size() }, edit scratch)
     pieces[i].remake(
       scratch.planes,
@@ -272,15 +198,17 @@ pub fn Clip.make_patch(
 
 // Whether a patch has all the pixels of its band.
 fn Clip.is_covered_by(self, patch: BandPatch) -> Bool {
-  patch.pieces.size == @piece_count(patch.band)
+  patch.pieces.size == @layout.piece_count(patch.band)
     and every i, piece in patch.pieces { @is_all_of(piece, patch.band, i) }
 }
 
 fn Clip.is_all_of(self, piece: PiecePatch, band: Band, index: Size) -> Bool {
-  piece.size == @piece_of(band, index).size() and piece.patch.sampling == @sampling
+  piece.size == @layout.piece_of(band, index).size() and piece.patch.sampling == @layout.sampling
 }
 
-pub fn Clip.new_write_buffer(self) -> List<u8> { List.filled(@buffer_bytes(@band_pixels()), u8(0)) }
+pub fn Clip.new_write_buffer(self) -> List<u8> {
+  List.filled(@layout.buffer_bytes(@layout.band_pixels()), u8(0))
+}
 
 // The third pass writes a frame, given each band's patch.
 pub fn Clip.write_frame(
@@ -292,7 +220,7 @@ pub fn Clip.write_frame(
   edit scratch: Scratch,
   write: fn([u8]) fails io.Error,
 ) {
-  require patches.size == @frame_bands()
+  require patches.size == @layout.frame_bands()
   require every index, patch in patches {
     patch.band == Band { frame, index }
       and patch.method == method
@@ -302,8 +230,8 @@ pub fn Clip.write_frame(
 
   for plane in Plane.all {
     for patch in patches {
-      span = @span_of(patch.band)
-      end = @bytes_for(plane, span.size())
+      span = @layout.span_of(patch.band)
+      end = @layout.bytes_for(plane, span.size())
       @read(frame, plane, span.start, edit buffer[..end], edit scratch.ahead)
 
       // Reading ahead checks this too.
@@ -314,12 +242,6 @@ pub fn Clip.write_frame(
   }
 }
 
-// Where a piece is in a buffer for one plane of a band.
-fn Clip.slot_of(self, piece: Size, plane: Plane, buffer_bytes: Size) -> Span {
-  piece_bytes = @bytes_for(plane, @piece_pixels)
-  Span { start: piece * piece_bytes, end: min((piece + 1) * piece_bytes, buffer_bytes) }
-}
-
 fn Clip.correct(self, patch: BandPatch, plane: Plane, edit buffer: [u8]) {
   // Each piece's samples are checked and corrected by its own patch.
   claim if succeeds {
@@ -328,11 +250,11 @@ fn Clip.correct(self, patch: BandPatch, plane: Plane, edit buffer: [u8]) {
 
   for i, piece in patch.pieces {
     invariant every done in 0..i { @has_corrected(patch, done, plane, buffer, old buffer) }
-    invariant every at in i * @bytes_for(plane, @piece_pixels)..buffer.size {
+    invariant every at in i * @layout.bytes_for(plane, @layout.piece_pixels)..buffer.size {
       buffer[at] == (old buffer)[at]
     }
 
-    slot = @slot_of(i, plane, buffer.size)
+    slot = @layout.slot_of(i, plane, buffer.size)
     piece.apply(plane, @limits.depth, @key, edit buffer[slot.start..slot.end])
   }
 }
@@ -345,7 +267,7 @@ spec fn Clip.has_corrected(
   now: [u8],
   was: [u8],
 ) -> Bool {
-  piece_bytes = @sampling.size_of(plane, @piece_pixels, @limits.depth)
+  piece_bytes = @layout.sampling.size_of(plane, @layout.piece_pixels, @limits.depth)
   (start, end) = (i * piece_bytes, min((i + 1) * piece_bytes, now.size))
   0 <= i < patch.pieces.size
     and 0 <= start <= end

@@ -3,8 +3,9 @@ import cli
 import cores
 import io
 import system
-import ./clips { BadClip, Clip, PieceSize }
+import ./clips { BadClip, Clip }
 import ./frames { Extent, Sampling }
+import ./layout { Layout, PieceSize, usual_piece_pixels }
 import ./outputs { Outputs }
 import ./pipeline
 import ./ranges { PastEnd, WrittenRange }
@@ -117,7 +118,14 @@ fn run(options: Options, piece_pixels: PieceSize, core_count: Int) {
     fail cli.invalid("legalize", reason)
   }
 
-  clip = Clip.open(options.input.path(), options.size, options.chroma, limits, piece_pixels)
+  layout = Layout {
+    extent: options.size,
+    sampling: options.chroma,
+    depth: limits.depth,
+    piece_pixels,
+  }
+
+  clip = Clip.open(options.input.path(), layout, limits)
   text = io.read(options.shots.path()).into_text() else fail BadList.not_utf8
   list = shots.parse(text, options.size, clip.frame_count)
   request =
@@ -147,4 +155,4 @@ fn legalize(piece_pixels: PieceSize, core_count: Int) -> u8 {
   0
 }
 
-fn main() -> u8 { legalize(clips.usual_piece_pixels, cores.count()) }
+fn main() -> u8 { legalize(usual_piece_pixels, cores.count()) }

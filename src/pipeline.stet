@@ -177,7 +177,12 @@ fn work_on_cores(clip: Clip, shots: [Shot], sent: FrameRange, delivery: Delivery
   proved require spans(shots, sent)
 
   helpers = if clip.has_tiny_frames() { 0 } else { min(core_count - 1, most_helpers) }
-  plan = Schedule(shots, sent, clip.frame_bands(), lead_frames: lead_bytes / clip.frame_bytes())
+  plan = Schedule(
+    shots,
+    sent,
+    clip.layout.frame_bands(),
+    lead_frames: lead_bytes / clip.layout.frame_bytes(),
+  )
   with Jobs = take plan, Helpers = cores.Crew<Int>.new() {
     cores.with_threads(
       Helpers,

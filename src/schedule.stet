@@ -7,7 +7,8 @@
 // gets the method that it has when all of it goes out.
 import io
 import ./choice { Trial, is_gentlest }
-import ./clips { BadClip, Band, BandPatch, Finding }
+import ./clips { BadClip, BandPatch, Finding }
+import ./layout { Band }
 import ./ranges { FrameRange, follow_one_another, shot_of }
 import ./shots { Shot, spans }
 import ./signal { Method }

@@ -1,6 +1,6 @@
 // The method that each shot gets, and the frames that come out.
 import server/scenarios { read_file, read_file_bytes }
-import ../clips
+import ../layout
 import ../main { Command, eight_bit, with_inputs }
 import ../plain
 import ../samples { red_coat, strict }
@@ -40,7 +40,7 @@ test "frames within the limits come out as they went in, with no warnings" with 
 
 test "no pixel is missed where one piece or band of a frame meets the next" with scenarios {
   set_time_limit(120s)
-  edges = [clips.usual_piece_pixels, clips.band_pieces * clips.usual_piece_pixels]
+  edges = [layout.usual_piece_pixels, layout.band_pieces * layout.usual_piece_pixels]
   size = edges[1] + 5
   var pixels = List.filled(size, Pixel { luma: 500, blue: 3, red: -4 })
   for edge in edges { pixels[edge - 1..edge + 1].fill(red_coat) }
