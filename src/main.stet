@@ -7,6 +7,7 @@ import ./clips { BadClip, Clip }
 import ./frames { Extent, Sampling }
 import ./layout { Layout, PieceSize, usual_piece_pixels }
 import ./outputs { Outputs }
+import ./passes { Passes }
 import ./pipeline
 import ./ranges { PastEnd, WrittenRange }
 import ./shots { BadList }
@@ -125,14 +126,15 @@ fn run(options: Options, piece_pixels: PieceSize, core_count: Int) {
     piece_pixels,
   }
 
-  clip = Clip.open(options.input.path(), layout, limits)
+  clip = Clip.open(options.input.path(), layout)
   text = io.read(options.shots.path()).into_text() else fail BadList.not_utf8
   list = shots.parse(text, options.size, clip.frame_count)
   request =
     options.frames.map(range => WrittenRange.read(range) else panic("its type says it reads"))
   sent = ranges.to_send(request, clip.frame_count)
   to.try_saving_warnings()
-  to.deliver(delivery => pipeline.run(clip, list, sent, delivery, core_count))
+  passes = Passes(clip, limits)
+  to.deliver(delivery => pipeline.run(passes, list, sent, delivery, core_count))
 }
 
 fn report_invalid(file: cli.File, message: Str) -> u8 {

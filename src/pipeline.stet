@@ -3,8 +3,9 @@
 import cores
 import io
 import tasks
-import ./clips { BadClip, Clip, Scratch }
+import ./clips { BadClip }
 import ./outputs { Delivery, Messages, Stopped }
+import ./passes { Passes, Scratch }
 import ./ranges { FrameRange }
 import ./reports
 import ./schedule { Job, Outcome, Schedule, Verdict }
@@ -45,9 +46,9 @@ fn attempt<T>(pass: fn() -> T fails BadClip | io.Error) -> Outcome<T> {
   :ok(result)
 }
 
-fn do_job(take job: Job, clip: Clip, shots: [Shot], edit scratch: Scratch) {
+fn do_job(take job: Job, passes: Passes, shots: [Shot], edit scratch: Scratch) {
   // What's handed in is what the job asked for.
-  claim before Clip.try_methods(_, tried, products, _) {
+  claim before Passes.try_methods(_, tried, products, _) {
     old job is :measure(asked, number)
       and tried == asked
       and number < shots.size
@@ -63,7 +64,7 @@ fn do_job(take job: Job, clip: Clip, shots: [Shot], edit scratch: Scratch) {
 
   match take job {
     :measure(band, shot) => {
-      findings = attempt(() => clip.try_methods(band, shots[shot].products, edit scratch))
+      findings = attempt(() => passes.try_methods(band, shots[shot].products, edit scratch))
       if Jobs.add_findings(band, findings) {
         writer_can_go_on.wake_all()
         job_added.wake_all()
@@ -71,15 +72,15 @@ fn do_job(take job: Job, clip: Clip, shots: [Shot], edit scratch: Scratch) {
     }
     :patch(band, method, spent) => {
       var reused = spent
-      patch = attempt(() => clip.make_patch(band, method, reused.take(), edit scratch))
+      patch = attempt(() => passes.make_patch(band, method, reused.take(), edit scratch))
       if Jobs.add_patch(band, patch) { writer_can_go_on.wake_all() }
     }
   }
 }
 
 // It also stops if the writer fails, which cancels it.
-fn help(clip: Clip, shots: [Shot]) {
-  var scratch = clip.new_scratch()
+fn help(passes: Passes, shots: [Shot]) {
+  var scratch = passes.new_scratch()
   loop {
     next = job_added.wait_for_item<Job?>(() => {
       if take Jobs.next_job() is some(job) { return some(some(job)) }
@@ -87,7 +88,7 @@ fn help(clip: Clip, shots: [Shot]) {
     })
 
     :ok(some(job)) = take next else return
-    do_job(job, clip, shots, edit scratch)
+    do_job(job, passes, shots, edit scratch)
   }
 }
 
@@ -95,7 +96,7 @@ type Step<T> = ready(Outcome<T>) | job(Job)
 
 // Does jobs until `ask` has an answer.
 fn work_until<T: Owned>(
-  clip: Clip,
+  passes: Passes,
   shots: [Shot],
   edit scratch: Scratch,
   ask: nonblocking fn() -> Outcome<T>?,
@@ -106,7 +107,7 @@ fn work_until<T: Owned>(
     })
 
     match take step {
-      :ok(:job(job)) => do_job(job, clip, shots, edit scratch)
+      :ok(:job(job)) => do_job(job, passes, shots, edit scratch)
       :ok(:ready(:ok(answer))) => return answer
       :ok(:ready(:failed(:bad_clip(e)))) => fail e
       :ok(:ready(:failed(:unreadable(e)))) => fail e
@@ -115,13 +116,13 @@ fn work_until<T: Owned>(
   }
 }
 
-fn verdict_of(clip: Clip, shots: [Shot], edit scratch: Scratch, shot: Size) -> Verdict {
-  work_until(clip, shots, edit scratch, () => Jobs.verdict(shot))
+fn verdict_of(passes: Passes, shots: [Shot], edit scratch: Scratch, shot: Size) -> Verdict {
+  work_until(passes, shots, edit scratch, () => Jobs.verdict(shot))
 }
 
 // Writes the corrected frames, and returns the warnings.
 fn write_frames(
-  clip: Clip,
+  passes: Passes,
   shots: [Shot],
   sent: FrameRange,
   messages: Messages,
@@ -131,8 +132,8 @@ fn write_frames(
 
   // Each frame of the range is written once and in order, by the method that its own shot was
   // given, and no other frame is.
-  claim before Clip.write_frame(_, frame, method, _, _, _, _) {
-    frame == sent.first + Clip.write_frame.calls.size
+  claim before Passes.write_frame(_, frame, method, _, _, _, _) {
+    frame == sent.first + Passes.write_frame.calls.size
       and frame <= sent.last
       and last verdict_of(_, _, _, number) returned verdict
       and number < shots.size
@@ -140,19 +141,19 @@ fn write_frames(
       and method == verdict.method
   } except [write]
 
-  claim if succeeds { Clip.write_frame.calls.size == sent.last - sent.first + 1 } except [write]
+  claim if succeeds { Passes.write_frame.calls.size == sent.last - sent.first + 1 } except [write]
 
-  var scratch = clip.new_scratch(), buffer = clip.new_write_buffer(), warnings = ""
+  var scratch = passes.new_scratch(), buffer = passes.new_write_buffer(), warnings = ""
   for number, shot in shots {
-    invariant sent.first + Clip.write_frame.calls.size
+    invariant sent.first + Passes.write_frame.calls.size
       == if number == 0 { sent.first } else { min(shots[number - 1].frames.end(), sent.end()) }
 
-    verdict = verdict_of(clip, shots, edit scratch, number)
+    verdict = verdict_of(passes, shots, edit scratch, number)
     own = shot.frames.overlap(sent)
     for frame in own.first..own.end() {
-      patches = work_until(clip, shots, edit scratch, () => Jobs.take_frame())
+      patches = work_until(passes, shots, edit scratch, () => Jobs.take_frame())
       job_added.wake_all()
-      clip.write_frame(frame, verdict.method, patches, edit buffer, edit scratch, write)
+      passes.write_frame(frame, verdict.method, patches, edit buffer, edit scratch, write)
       Jobs.give_back(patches)
     }
 
@@ -163,48 +164,54 @@ fn write_frames(
   warnings
 }
 
-fn write_all(clip: Clip, shots: [Shot], sent: FrameRange, delivery: Delivery) {
+fn write_all(passes: Passes, shots: [Shot], sent: FrameRange, delivery: Delivery) {
   proved require spans(shots, sent)
 
   delivery.send((messages, write) => {
-    warnings = write_frames(clip, shots, sent, messages, write)
-    clip.fail_if_changed()
+    warnings = write_frames(passes, shots, sent, messages, write)
+    passes.clip.fail_if_changed()
     warnings
   })
 }
 
-fn work_on_cores(clip: Clip, shots: [Shot], sent: FrameRange, delivery: Delivery, core_count: Int) {
+fn work_on_cores(
+  passes: Passes,
+  shots: [Shot],
+  sent: FrameRange,
+  delivery: Delivery,
+  core_count: Int,
+) {
   proved require spans(shots, sent)
 
-  helpers = if clip.has_tiny_frames() { 0 } else { min(core_count - 1, most_helpers) }
-  plan = Schedule(
-    shots,
-    sent,
-    clip.layout.frame_bands(),
-    lead_frames: lead_bytes / clip.layout.frame_bytes(),
-  )
+  helpers = min(passes.clip.useful_cores(core_count) - 1, most_helpers)
+  layout = passes.clip.layout
+  plan = Schedule(shots, sent, layout.frame_bands(), lead_frames: lead_bytes / layout.frame_bytes())
   with Jobs = take plan, Helpers = cores.Crew<Int>.new() {
     cores.with_threads(
       Helpers,
       () => {
         // If the system has no thread to spare, the writer does that share itself.
         for number in 0..helpers { _ = Helpers.start(number) }
-        write_all(clip, shots, sent, delivery)
+        write_all(passes, shots, sent, delivery)
       },
-      _ => help(clip, shots),
+      _ => help(passes, shots),
     )
   }
 }
 
 // Corrects a range of the clip, and sends its frames and its warnings. An empty clip has no range.
-pub fn run(clip: Clip, list: [Shot], range: FrameRange?, delivery: Delivery, core_count: Int) {
-  proved require covers(list, clip.frame_count)
-  proved require if range is some(sent) { sent.last < clip.frame_count } else { list.size == 0 }
+pub fn run(passes: Passes, list: [Shot], range: FrameRange?, delivery: Delivery, core_count: Int) {
+  proved require covers(list, passes.clip.frame_count)
+  proved require if range is some(sent) {
+    sent.last < passes.clip.frame_count
+  } else {
+    list.size == 0
+  }
 
   match range {
-    some(sent) => work_on_cores(clip, with_frames_in(list, sent), sent, delivery, core_count)
+    some(sent) => work_on_cores(passes, with_frames_in(list, sent), sent, delivery, core_count)
     none => delivery.send((_, _) => {
-      clip.fail_if_changed()
+      passes.clip.fail_if_changed()
       ""
     })
   }

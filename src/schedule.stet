@@ -7,8 +7,9 @@
 // gets the method that it has when all of it goes out.
 import io
 import ./choice { Trial, is_gentlest }
-import ./clips { BadClip, BandPatch, Finding }
+import ./clips { BadClip }
 import ./layout { Band }
+import ./passes { BandPatch, Finding }
 import ./ranges { FrameRange, follow_one_another, shot_of }
 import ./shots { Shot, spans }
 import ./signal { Method }

@@ -1,4 +1,4 @@
-import ./clips { patch_for }
+import ./passes { patch_for }
 
 fn shots_of(ranges: [(Size, Size)]) -> List<Shot> {
   ranges.map(((first, last)) => Shot { name: "A", frames: FrameRange { first, last } })
