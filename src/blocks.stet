@@ -4,6 +4,7 @@ part proofs/blocks
 
 import masks { Lane32 }
 import ./bounds { Steps, first_step, grays_of, steps_of }
+import ./frames { Sampling }
 import ./model {
   blue_at, darkest_gray, gray_fits, high_at, is_pixel_at, lightest_gray, low_at, none_fits_after,
   red_at, scaled_is_between, step_count,
@@ -218,9 +219,9 @@ inline fn right_of(k: Lane32) -> Lane32 { k / 2 * 2 + 1 }
 
 pub spec fn Block.pair(self, k: Lane32) -> Pair { Pair.of(@pixel(left_of(k)), @pixel(right_of(k))) }
 
-// A pair takes its chroma from the pixel with the lower rank. One that was within the limits comes
-// first, and is known by being left as it was. Then comes the one that's nearer gray.
-inline fn rank_of(pixel: Pixel, alone: Pixel) -> i32 {
+// A pair takes its chroma from the pixel that comes first by this. One that was within the limits
+// does, and is known by being left as it was. Then comes the one that's nearer gray.
+inline fn precedence_of(pixel: Pixel, alone: Pixel) -> i32 {
   is_within = (alone.luma == pixel.luma) & (alone.blue == pixel.blue) & (alone.red == pixel.red)
   if is_within { -1 } else { alone.blue * alone.blue + alone.red * alone.red }
 }
@@ -243,11 +244,11 @@ pub inline fn Block.fitted_in_pairs(self, limits: Limits, method: Method) -> Blo
   }
 
   alone = @fitted(limits, method)
-  var ranks = [i32(0); lanes]
-  for k in 0..lanes { ranks[k] = rank_of(@pixel(k), alone.pixel(k)) }
+  var precedences = [i32(0); lanes]
+  for k in 0..lanes { precedences[k] = precedence_of(@pixel(k), alone.pixel(k)) }
   shared = Block.of(k => {
     (left, right) = (left_of(k), right_of(k))
-    is_right = ranks[right] < ranks[left]
+    is_right = precedences[right] < precedences[left]
     Pixel {
       luma: @luma[k],
       blue: if is_right { alone.blue[right] } else { alone.blue[left] },
@@ -260,11 +261,19 @@ pub inline fn Block.fitted_in_pairs(self, limits: Limits, method: Method) -> Blo
       settled(shared.pixel(k), limits) == plain.fit_in_pair(@pair(k), k, limits, method)
     }
   } by {
-    prove ranks[left_of(k)] == rank_of(@pixel(left_of(k)), alone.pixel(left_of(k)))
-    prove ranks[right_of(k)] == rank_of(@pixel(right_of(k)), alone.pixel(right_of(k)))
-    prove shared.pixel(k) == Pixel { ..lower_ranked(@pair(k), limits, method), luma: @luma[k] }
+    prove precedences[left_of(k)] == precedence_of(@pixel(left_of(k)), alone.pixel(left_of(k)))
+    prove precedences[right_of(k)] == precedence_of(@pixel(right_of(k)), alone.pixel(right_of(k)))
+    prove shared.pixel(k) == Pixel { ..chroma_giver(@pair(k), limits, method), luma: @luma[k] }
     pair_is_plain(@pair(k), k, limits, method)
   }
 
   Block.of(k => settled(shared.pixel(k), limits))
+}
+
+// Callers give the sampling as a constant, so that each form gets its own copy of their loop.
+pub inline fn Block.fitted_as(self, sampling: Sampling, limits: Limits, method: Method) -> Block {
+  match sampling {
+    :full => @fitted(limits, method)
+    :paired => @fitted_in_pairs(limits, method)
+  }
 }

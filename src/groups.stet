@@ -230,7 +230,8 @@ inline fn spread_part(eight: [Packed; 8], bits: u8, plane: Plane, depth: Depth, 
   store_samples(edit out, depth, row)
 }
 
-// The same for a plane that has a sample for each pair, which is taken from its left pixel.
+// The same for a plane that has a sample for each pair, which is taken from its left pixel. It's a
+// copy for speed, since its rows are half as wide, and a vector's width has to be a constant.
 inline fn spread_pairs(eight: [Packed; 8], bits: u8, plane: Plane, depth: Depth, edit out: [u8]) {
   require out.size == 4 * depth.sample_bytes
   claim every k in 0..4 {

@@ -82,13 +82,6 @@ inline fn tally(before: Looks, after: Looks, left_out: u32) -> Tally {
   }
 }
 
-inline fn fitted(block: Block, sampling: Sampling, limits: Limits, method: Method) -> Block {
-  match sampling {
-    :full => block.fitted(limits, method)
-    :paired => block.fitted_in_pairs(limits, method)
-  }
-}
-
 // The suspects that don't count, as a mask for each block up to the last that has any.
 data LeftOut { masks: List<u32> = [] }
 
@@ -124,8 +117,8 @@ inline fn compare_as(
   for index in 0..pixels.size / lanes {
     mask = left_out.get(index) else 0
     block = Block.unpacked(pixels.chunk(index, lanes))
-    paler = fitted(block, sampling, limits, :toward_gray)
-    dimmer = fitted(block, sampling, limits, :brightness)
+    paler = block.fitted_as(sampling, limits, :toward_gray)
+    dimmer = block.fitted_as(sampling, limits, :brightness)
     before = looks_of(block, depth)
     total = total.plus(Comparison {
       toward_gray: tally(before, looks_of(paler, depth), mask),

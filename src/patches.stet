@@ -131,11 +131,7 @@ pub fn Patch.remake(
     is_plane_of(planes.samples(plane), before, plane, limits.depth, planes.sampling)
   }
 
-  match planes.sampling {
-    :full => fit_blocks(edit suspects.in_blocks(limits), limits, method)
-    :paired => fit_blocks_in_pairs(edit suspects.in_blocks(limits), limits, method)
-  }
-
+  fit_blocks(edit suspects.in_blocks(limits), planes.sampling, limits, method)
   fill_sheets(
     edit @sheets,
     suspects.groups,
@@ -180,53 +176,53 @@ fn fill_sheets(
   sheets.truncate(sheets_done)
 }
 
-simd fn fit_blocks(edit pixels: [Packed], limits: Limits, method: Method) {
+simd fn fit_blocks(edit pixels: [Packed], sampling: Sampling, limits: Limits, method: Method) {
   claim every i in 0..pixels.size / lanes * lanes {
-    unpack(pixels[i]) == plain.fit(unpack((old pixels)[i]), limits, method)
+    is_fitted(pixels, old pixels, i, sampling, limits, method)
   }
 
   simd512.enable()
 
+  // Each arm gets its own copy of the code.
+  match sampling {
+    :full => fit_blocks_as(edit pixels, :full, limits, method)
+    :paired => fit_blocks_as(edit pixels, :paired, limits, method)
+  }
+}
+
+inline fn fit_blocks_as(edit pixels: [Packed], sampling: Sampling, limits: Limits, method: Method) {
+  claim every i in 0..pixels.size / lanes * lanes {
+    is_fitted(pixels, old pixels, i, sampling, limits, method)
+  }
+
   for index in 0..pixels.size / lanes {
     invariant every i in 0..index * lanes {
-      unpack(pixels[i]) == plain.fit(unpack((old pixels)[i]), limits, method)
+      is_fitted(pixels, old pixels, i, sampling, limits, method)
     }
 
     invariant every i in index * lanes..pixels.size { pixels[i] == (old pixels)[i] }
 
     edit own = pixels.chunk(index, lanes)
-    own.copy_from(Block.unpacked(own).fitted(limits, method).packed())
+    own.copy_from(Block.unpacked(own).fitted_as(sampling, limits, method).packed())
   }
 }
 
-simd fn fit_blocks_in_pairs(edit pixels: [Packed], limits: Limits, method: Method) {
-  claim every i in 0..pixels.size / lanes * lanes {
-    is_fitted_in_pair(pixels, old pixels, i, limits, method)
-  }
-
-  simd512.enable()
-
-  for index in 0..pixels.size / lanes {
-    invariant every i in 0..index * lanes {
-      is_fitted_in_pair(pixels, old pixels, i, limits, method)
-    }
-
-    invariant every i in index * lanes..pixels.size { pixels[i] == (old pixels)[i] }
-
-    edit own = pixels.chunk(index, lanes)
-    own.copy_from(Block.unpacked(own).fitted_in_pairs(limits, method).packed())
-  }
-}
-
-// Whether the pixel at `i` is what the plain version makes of it, given that it was in a pair.
-spec fn is_fitted_in_pair(
+// Whether the pixel at `i` is what the plain version makes of it. In 4:2:2, that's given that it
+// was in a pair.
+spec fn is_fitted(
   now: [Packed],
   was: [Packed],
   i: Int,
+  sampling: Sampling,
   limits: Limits,
   method: Method,
 ) -> Bool {
-  if not 0 <= i < now.size or i / 2 * 2 + 1 >= was.size { return false }
+  if not 0 <= i < min(now.size, was.size) { return false }
+  if sampling is :full {
+    return unpack(now[i]) == plain.fit(unpack(was[i]), limits, method)
+  }
+
+  if i / 2 * 2 + 1 >= was.size { return false }
   (left, right) = (unpack(was[i / 2 * 2]), unpack(was[i / 2 * 2 + 1]))
   pair = Pair.of(left, right)
   right != pair.right() or unpack(now[i]) == plain.fit_in_pair(pair, i, limits, method)

@@ -78,17 +78,17 @@ proof fn nearest_is_settled(now: Pixel, luma: Level, limits: Limits) {
 }
 
 // The pixel of a pair whose chroma it takes, as that would be alone.
-spec fn lower_ranked(pair: Pair, limits: Limits, method: Method) -> Pixel {
+spec fn chroma_giver(pair: Pair, limits: Limits, method: Method) -> Pixel {
   (left, right) = (plain.fit(pair.left(), limits, method), plain.fit(pair.right(), limits, method))
-  if rank_of(pair.right(), right) < rank_of(pair.left(), left) { right } else { left }
+  if precedence_of(pair.right(), right) < precedence_of(pair.left(), left) { right } else { left }
 }
 
 proof fn pair_is_plain(pair: Pair, k: Lane32, limits: Limits, method: Method) {
   spec luma = if k % 2 == 0 { pair.left_luma } else { pair.right_luma }
-  claim settled(Pixel { ..lower_ranked(pair, limits, method), luma }, limits)
+  claim settled(Pixel { ..chroma_giver(pair, limits, method), luma }, limits)
     == plain.fit_in_pair(pair, k, limits, method)
 
-  spec (fitted, color) = (plain.fit_pair(pair, limits, method), lower_ranked(pair, limits, method))
+  spec (fitted, color) = (plain.fit_pair(pair, limits, method), chroma_giver(pair, limits, method))
   prove fitted.blue == color.blue and fitted.red == color.red
   nearest_is_settled(fitted.left(), pair.left_luma, limits)
   nearest_is_settled(fitted.right(), pair.right_luma, limits)
