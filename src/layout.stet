@@ -33,7 +33,9 @@ pub fn Layout.bytes_for(self, plane: Plane, pixels: Int) -> Int {
   @sampling.bytes_for(plane, pixels, @depth)
 }
 
-pub fn Layout.frame_bytes(self) -> Size { @start_of(:red) + @bytes_for(:red, @frame_pixels()) }
+pub fn Layout.frame_bytes(self) -> Size {
+  @bytes_for(:luma, @frame_pixels()) + 2 * @bytes_for(:blue, @frame_pixels())
+}
 
 // Where a plane begins in a frame's bytes.
 fn Layout.start_of(self, plane: Plane) -> Int {

@@ -35,9 +35,10 @@ pub type WrittenRange = frames(FrameRange) | too_far
 // Returns none unless the text is two numbers in order.
 pub fn WrittenRange.read(text: Str) -> WrittenRange? {
   (first, some(last)) = text.cut('-') else return none
-  if try sort_key(first) > try sort_key(last) { return none }
-  (some(low), some(high)) = (parse_size(first), parse_size(last)) else return :too_far
-  :frames(FrameRange { first: low, last: high })
+  match (parse_size(first), parse_size(last)) {
+    (some(a), some(b)) => if a <= b { :frames(FrameRange { first: a, last: b }) } else { none }
+    else => if try sort_key(first) <= try sort_key(last) { :too_far } else { none }
+  }
 }
 
 // Puts numbers of any length in order. Returns none for anything but a number.
