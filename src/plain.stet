@@ -267,6 +267,26 @@ pub spec fn fit_at(
   }
 }
 
+// Corrects each of a picture's pixels, or each of its pairs.
+pub fn fit_picture(
+  picture: [Pixel],
+  sampling: Sampling,
+  limits: Limits,
+  method: Method,
+) -> List<Pixel> {
+  match sampling {
+    :full => picture.map(pixel => fit(pixel, limits, method))
+    :paired => pixels_in(pairs_in(picture).map(pair => fit_pair(pair, limits, method)))
+  }
+}
+
+pub fn to_planes(picture: [Pixel], sampling: Sampling, depth: Depth) -> Planes {
+  match sampling {
+    :full => to_frame(picture, depth)
+    :paired => to_paired_frame(pairs_in(picture), depth)
+  }
+}
+
 pub fn to_frame(pixels: [Pixel], depth: Depth) -> Planes {
   Planes {
     luma: to_plane(pixels.map(pixel => pixel.luma), depth),
@@ -278,6 +298,10 @@ pub fn to_frame(pixels: [Pixel], depth: Depth) -> Planes {
 
 pub fn pixels_in(pairs: [Pair]) -> List<Pixel> {
   pairs.flat_map(pair => [pair.left(), pair.right()])
+}
+
+fn pairs_in(picture: [Pixel]) -> List<Pair> {
+  List.filled_by(picture.size / 2, i => Pair.of(picture[2 * i], picture[2 * i + 1]))
 }
 
 pub fn to_paired_frame(pairs: [Pair], depth: Depth) -> Planes {
@@ -328,6 +352,20 @@ pub fn tally_in_pairs(pairs: [Pair], positions: [Int], limits: Limits, method: M
   pixels = pixels_in(pairs)
   changes = positions.map(at => (pixels[at], fit_in_pair(pairs[at / 2], at, limits, method)))
   tally_changes(changes, limits.depth)
+}
+
+// Tallies the picture's pixels at those positions.
+pub fn tally_at(
+  picture: [Pixel],
+  positions: [Int],
+  sampling: Sampling,
+  limits: Limits,
+  method: Method,
+) -> Tally {
+  match sampling {
+    :full => tally(positions.map(at => picture[at]), limits, method)
+    :paired => tally_in_pairs(pairs_in(picture), positions, limits, method)
+  }
 }
 
 fn tally_changes(changes: [(Pixel, Pixel)], depth: Depth) -> Tally {

@@ -1,11 +1,10 @@
 // These try a kill, a power loss and a failing disk at each of a run's file operations.
 import server/scenarios { check_all_or_nothing, power_loss, read_file, read_file_bytes, write_file }
 import ../main { Command, with_inputs }
+import ../plain
 import ../samples { red_coat }
 import ../signal { Pair }
-import ./recordings {
-  four_frames, green_scarf, studio_shots, three_shots, to_bytes, to_paired_bytes,
-}
+import ./recordings { four_frames, green_scarf, studio_shots, three_shots, to_bytes }
 
 fn expect_old_or_new_frames(command: Command) {
   write_file("out", "yesterday's frames")
@@ -27,7 +26,7 @@ test "whatever fails on four cores, the corrected frames are the old ones or all
 test "whatever fails, corrected 4:2:2 frames are the old ones or all the new ones" with scenarios {
   set_time_limit(120s)
   pairs = [Pair.of(red_coat, red_coat), Pair.of(green_scarf, red_coat)]
-  input = to_paired_bytes(List.filled(3, pairs), :ten)
+  input = to_bytes(List.filled(3, plain.pixels_in(pairs)), :ten, :paired)
   with_inputs(input, () => expect_old_or_new_frames(Command { size: "4x1", chroma: "422" }))
 }
 

@@ -9,6 +9,7 @@ import ../ranges { FrameRange }
 import ../shots { Product, Shot }
 import ../signal { Depth, Limits, Pair, Pixel, Range }
 import ./job_model { Model }
+import ./recordings { to_bytes }
 
 fn any_shots(extent: Extent) -> List<Shot> {
   var list = List<Shot>(), first: Size = 0
@@ -89,7 +90,7 @@ fn expect_plain_run(
 
   model = Model { pictures, extent, sampling, limits }
   answer = model.answer(list, first, last)
-  with_inputs(model.file_of(pictures), list_text(list), program, () => {
+  with_inputs(to_bytes(pictures, depth, sampling), list_text(list), program, () => {
     expect simulate(only: [], () => command.run()) == CommandResult { stderr: answer.summaries }
     expect read_file_bytes("out") == answer.frames
     expect read_file("warnings") == answer.warnings

@@ -2,10 +2,8 @@
 import server/scenarios { CommandResult, read_file }
 import ../main { Command, eight_bit, with_inputs }
 import ../samples { red_coat }
-import ../signal { Pair, Pixel }
-import ./recordings {
-  studio_frames, three_corrected, three_frames, to_bytes, to_paired_bytes, two_shots,
-}
+import ../signal { Pixel }
+import ./recordings { studio_frames, three_corrected, three_frames, to_bytes, two_shots }
 
 test "a file with no frames gives empty outputs, whatever size they're said to be" with scenarios {
   with_inputs("", "", () => {
@@ -87,7 +85,7 @@ test "a sample over 1023 stops its whole shot if either pixel of its pair is in 
     with scenarios {
   wall = Pixel { luma: 300, blue: 0, red: 0 }
   (sample, left) = (each(0..12), each(2, 3))
-  var bytes = to_paired_bytes(List.filled(2, List.filled(3, Pair.of(wall, wall))), :ten)
+  var bytes = to_bytes(List.filled(2, List.filled(6, wall)), :ten, :paired)
   bytes.store_le16(24 + 2 * sample, 1024)
   with_inputs(bytes, "shot 0-1 A\nproduct B\nbox {left},0 1x1", () => {
     result = Command { size: "6x1", chroma: "422", out: "/dev/stdout" }.run()

@@ -3,39 +3,16 @@
 import ../frames { Extent, Sampling }
 import ../plain
 import ../shots { Product, Shot }
-import ../signal { Limits, Method, Pair, Pixel }
+import ../signal { Limits, Method, Pixel }
 import ../tallies { Tally }
-import ./recordings { to_bytes, to_paired_bytes }
+import ./recordings { to_bytes }
 
 pub data Model { pictures: List<List<Pixel>>, extent: Extent, sampling: Sampling, limits: Limits }
 
-fn pairs_in(picture: [Pixel]) -> List<Pair> {
-  List.filled_by(picture.size / 2, i => Pair.of(picture[2 * i], picture[2 * i + 1]))
-}
-
-fn Model.corrected(self, picture: [Pixel], method: Method) -> List<Pixel> {
-  match @sampling {
-    :full => picture.map(pixel => plain.fit(pixel, @limits, method))
-    :paired => plain.pixels_in(pairs_in(picture).map(pair => plain.fit_pair(pair, @limits, method)))
-  }
-}
-
-pub fn Model.file_of(self, pictures: [List<Pixel>]) -> List<u8> {
-  match @sampling {
-    :full => to_bytes(pictures, @limits.depth)
-    :paired => to_paired_bytes(pictures.map(picture => pairs_in(picture)), @limits.depth)
-  }
-}
-
 // Returns how many pixels the product has in that frame, and what the method does to them.
 fn Model.tally(self, product: Product, number: Int, method: Method) -> (Int, Tally) {
-  (picture, positions) = (@pictures[number], plain.pixels_of(product, number, @extent))
-  tally = match @sampling {
-    :full => plain.tally(positions.map(at => picture[at]), @limits, method)
-    :paired => plain.tally_in_pairs(pairs_in(picture), positions, @limits, method)
-  }
-
-  (positions.size, tally)
+  positions = plain.pixels_of(product, number, @extent)
+  (positions.size, plain.tally_at(@pictures[number], positions, @sampling, @limits, method))
 }
 
 fn Model.change(self, shot: Shot, method: Method) -> Int {
@@ -132,10 +109,13 @@ pub fn Model.answer(self, list: [Shot], first: Int, last: Int) -> Answer {
 
     is_gentler = @change(shot, :brightness) < @change(shot, :toward_gray)
     method: Method = if is_gentler { :brightness } else { :toward_gray }
-    for number in sent { corrected.push(@corrected(@pictures[number], method)) }
+    for number in sent {
+      corrected.push(plain.fit_picture(@pictures[number], @sampling, @limits, method))
+    }
+
     for product in shot.products { warnings.add(@warning(shot, sent, product, method) else "") }
     summaries.add(@summary(shot, method))
   }
 
-  Answer { frames: @file_of(corrected), warnings, summaries }
+  Answer { frames: to_bytes(corrected, @limits.depth, @sampling), warnings, summaries }
 }

@@ -1,21 +1,12 @@
 // Frames and shot lists for the whole runs to work on.
+import ../frames { Sampling }
 import ../plain
 import ../samples { red_coat }
-import ../signal { Depth, Pair, Pixel }
+import ../signal { Depth, Pixel }
 
-pub fn to_bytes(frames: [List<Pixel>], depth: Depth) -> List<u8> {
-  var bytes = List<u8>()
-  for pixels in frames {
-    frame = plain.to_frame(pixels, depth)
-    bytes.extend(concat([frame.luma, frame.blue, frame.red]))
-  }
-
-  bytes
-}
-
-pub fn to_paired_bytes(frames: [List<Pair>], depth: Depth) -> List<u8> {
-  frames.flat_map(pairs => {
-    frame = plain.to_paired_frame(pairs, depth)
+pub fn to_bytes(pictures: [List<Pixel>], depth: Depth, sampling: Sampling = :full) -> List<u8> {
+  pictures.flat_map(picture => {
+    frame = plain.to_planes(picture, sampling, depth)
     concat([frame.luma, frame.blue, frame.red])
   })
 }
