@@ -1,6 +1,6 @@
 import sim
 import ./samples { any_limits, any_pair, any_pixel, red_coat, strict }
-import ./signal { Level, Pair, Range }
+import ./signal { Level, Range }
 
 fn suspects_under(low: Int, high: Int, pixel: Pixel) -> Bool {
   limits = Limits {
@@ -40,18 +40,34 @@ fn positions_of(suspects: Suspects) -> List<Int> {
   positions
 }
 
-test "the suspects include every pixel of a span that's outside the limits, in order" (
+// How many pixels are taken together.
+table step_of(sampling: Sampling) -> Size {
+  :full   => 1
+  :paired => 2
+}
+
+test "the suspects include a span's pixels that are outside the limits, and any partners, in order" (
   size: u8,
   depth: Depth,
 ) {
+  sampling = each(Sampling.all)
   limits = any_limits(depth)
-  pixels = List.filled_by(size, _ => any_pixel(depth))
-  cuts = List.filled_by(2, _ => Sim.below(pixels.size + 1)).sorted()
+  pixels = match sampling {
+    :full => List.filled_by(size, _ => any_pixel(depth))
+    :paired => plain.pixels_in(List.filled_by(size, _ => any_pair(depth)))
+  }
+
+  cuts = List.filled_by(2, _ => step_of(sampling) * Sim.below(Int(size) + 1)).sorted()
   var suspects = Suspects()
-  suspects.add(plain.to_frame(pixels, depth), Span { start: cuts[0], end: cuts[1] }, limits)
+  suspects.add(
+    plain.to_planes(pixels, sampling, depth),
+    Span { start: cuts[0], end: cuts[1] },
+    limits,
+  )
 
   positions = positions_of(suspects)
   expect positions.all(at => cuts[0] <= at < cuts[1])
+  if sampling is :paired { expect positions.all(at => positions.has(at ^ 1)) }
   for at in cuts[0]..cuts[1] {
     expect positions.has(at) or plain.is_within(pixels[at], limits)
   }
@@ -59,75 +75,37 @@ test "the suspects include every pixel of a span that's outside the limits, in o
   expect suspects.room[..suspects.count] == positions.map(at => pack(pixels[at]))
 }
 
-test "one pixel outside the limits is noticed in any lane" {
-  var pixels = List.filled(group_pixels, Pixel { luma: 500, blue: 0, red: 0 })
-  lane = each(0..group_pixels)
-  pixels[lane] = each(
+test "one pixel outside the limits is noticed in any lane, and brings just its partner" {
+  (sampling, at) = (each(Sampling.all), each(0..40))
+  outside = each(
     red_coat,
     Pixel { luma: 63, blue: 0, red: 0 },
     Pixel { luma: 941, blue: 0, red: 0 },
     Pixel { luma: 100, blue: -21, red: 0 },
   )
 
-  var suspects = Suspects()
-  suspects.add(plain.to_frame(pixels, :ten), Span { start: 0, end: group_pixels }, strict)
-  expect suspects.groups == [Group { start: 0, mask: u32(1) << lane }]
-}
-
-test "a sample over 1023 is refused only if it's in the span" {
-  var frame = plain.to_frame(List.filled(70, red_coat), :ten), suspects = Suspects()
-  frame.blue.store_le16(2 * 40, each(1024, 65_535))
-  suspects.add(frame, Span { start: 1, end: 40 }, strict)
-  suspects.add(frame, Span { start: 41, end: 70 }, strict)
-  expect suspects.count == 68
-  expect suspects.add(
-    frame,
-    Span { start: each(0, 9, 40), end: 41 },
-    strict,
-  ) fails SampleTooLarge {}
-}
-
-test "the suspects include both pixels of each pair that has one outside the limits" (
-  size: u8,
-  depth: Depth,
-) {
-  limits = any_limits(depth)
-  pairs = List.filled_by(size, _ => any_pair(depth))
-  pixels = plain.pixels_in(pairs)
-  cuts = List.filled_by(2, _ => 2 * Sim.below(pairs.size + 1)).sorted()
-  var suspects = Suspects()
-  suspects.add(plain.to_paired_frame(pairs, depth), Span { start: cuts[0], end: cuts[1] }, limits)
-
-  positions = positions_of(suspects)
-  expect positions.all(at => cuts[0] <= at < cuts[1] and positions.has(at ^ 1))
-  for at in cuts[0]..cuts[1] {
-    expect positions.has(at) or plain.is_within(pixels[at], limits)
+  var pixels = List.filled(40, Pixel { luma: 500, blue: 0, red: 0 })
+  var mask = u32(1) << (at % group_pixels)
+  pixels[at] = outside
+  if sampling is :paired {
+    pixels[at ^ 1] = Pixel { ..outside, luma: 500 }
+    mask |= u32(1) << ((at ^ 1) % group_pixels)
   }
 
-  expect suspects.room[..suspects.count] == positions.map(at => pack(pixels[at]))
+  var suspects = Suspects()
+  suspects.add(plain.to_planes(pixels, sampling, :ten), Span { start: 0, end: 40 }, strict)
+  expect suspects.groups == [Group { start: u32(at - at % group_pixels), mask }]
 }
 
-test "one pixel outside the limits brings its partner, and no other" {
-  var frame = plain.to_paired_frame(
-    List.filled(20, Pair { left_luma: 500, right_luma: 500, blue: 0, red: 0 }),
-    :ten,
-  )
-  at = each(0..40)
-  frame.luma.store_le16(2 * at, 941)
-  var suspects = Suspects()
-  suspects.add(frame, Span { start: 0, end: 40 }, strict)
-  expect positions_of(suspects) == [at, at ^ 1].sorted()
-}
+test "a sample over 1023 is refused only if its pixel or its pair is in the span" {
+  (sampling, size) = (each(Sampling.all), each(70, 80))
+  step = step_of(sampling)
+  var frame = plain.to_planes(List.filled(size, red_coat), sampling, :ten), suspects = Suspects()
+  frame.bytes_of(each(Plane.all), 40, 40 + step, :ten).store_le16(0, each(1024, 65_535))
+  suspects.add(frame, Span { start: step, end: 40 }, strict)
+  suspects.add(frame, Span { start: 40 + step, end: size }, strict)
+  expect suspects.count == size - 2 * step
 
-test "a pair's sample over 1023 is refused only if the pair is in the span" {
-  var frame = plain.to_paired_frame(List.filled(40, Pair.of(red_coat, red_coat)), :ten)
-  frame.bytes_of(each(Plane.all), 40, 42, :ten).store_le16(0, 1024)
-  var suspects = Suspects()
-  suspects.add(frame, Span { start: 2, end: 40 }, strict)
-  suspects.add(frame, Span { start: 42, end: 80 }, strict)
-  expect suspects.add(
-    frame,
-    Span { start: each(0, 10, 40), end: 42 },
-    strict,
-  ) fails SampleTooLarge {}
+  span = Span { start: each(0, 8 + step, 40), end: 40 + step }
+  expect suspects.add(frame, span, strict) fails SampleTooLarge {}
 }
