@@ -9,6 +9,8 @@ import os
 import subprocess
 import time
 
+from harness import command, on_cores
+
 GRAY = (128, 128, 128)
 COAT, PALER_COAT = (100, 98, 230), (100, 102, 216)
 
@@ -18,33 +20,31 @@ def frame_of(pixel, pixels, chroma="444"):
     return b"".join(bytes([sample]) * n for sample, n in zip(pixel, (pixels, shared, shared)))
 
 
-def run(width, height, frames, pixel, sent_first, change, cores, chroma="444", more=""):
+def run(width, height, frames, pixel, sent_first, change, cores, chroma="444", only=None):
     """Calls `change` on the file once `sent_first` bytes have gone out. Returns all that did."""
-    with open("shots.txt", "w") as file:
+    with open("shots", "w") as file:
         file.write(f"shot 0-{frames - 1} Wall\n")
     frame = frame_of(pixel, width * height, chroma)
-    with open("frames.yuv", "w+b") as file:
+    with open("frames", "w+b") as file:
         file.truncate(len(frame) * frames)
         mapped = mmap.mmap(file.fileno(), 0)
 
     # Only the first write to each page of a map sets the file's time.
     mapped[:] = frame * frames
-    options = f"frames.yuv --size {width}x{height} --bits 8 --luma 16-235 --rgb 16-235"
-    files = f"--chroma {chroma} --shots shots.txt --out /dev/stdout --warnings warnings.txt"
     with subprocess.Popen(
-        [os.environ["PROGRAM"], *options.split(), *files.split(), *more.split()],
+        command(f"{width}x{height}", chroma=chroma, frames=only, out="/dev/stdout"),
         stdout=subprocess.PIPE,
         stderr=subprocess.PIPE,
-        env=os.environ | {"STET_CORES": str(cores)},
-    ) as command:
-        sent = command.stdout.read(sent_first)
+        env=on_cores(cores),
+    ) as process:
+        sent = process.stdout.read(sent_first)
         time.sleep(0.3)  # The pipe holds the writer back, and the other cores get ahead of it.
         change(mapped)
-        sent += command.stdout.read()
-        errors = command.stderr.read()
+        sent += process.stdout.read()
+        errors = process.stderr.read()
 
     mapped.close()
-    return command.returncode, errors, sent
+    return process.returncode, errors, sent
 
 
 def setting(start, end, sample):
@@ -58,7 +58,7 @@ def expect_stop(outcome, correct):
     code, errors, sent = outcome
     assert correct.startswith(sent), "a changed pixel went out"
     assert code == 3 and b"changed" in errors, (code, errors)
-    assert not os.path.exists("warnings.txt")
+    assert not os.path.exists("warnings")
 
 
 # The last frame's luma goes to 255 while the second is going out. If that frame was patched before
@@ -68,7 +68,7 @@ for cores in (4, 1):
     outcome = run(1000, 1000, 3, GRAY, 4_000_000, setting(6_000_000, 7_000_000, 255), cores)
     if outcome[0] == 0:
         assert outcome[2] == gray * 2 + frame_of((235, 128, 128), 1_000_000), "a pixel is outside"
-        os.remove("warnings.txt")
+        os.remove("warnings")
     else:
         expect_stop(outcome, gray * 2)
 
@@ -90,7 +90,7 @@ for end in (PIXELS, PIXELS * 3 // 2, PIXELS * 2):
 
 # The same for the middle frame of three, when it's the only one to go out.
 end = 2 * 3 * PIXELS
-outcome = run(2002, 2001, 3, COAT, 1, setting(end - 1, end, 255), 4, more="--frames 1-1")
+outcome = run(2002, 2001, 3, COAT, 1, setting(end - 1, end, 255), 4, only="1-1")
 expect_stop(outcome, frame_of(PALER_COAT, PIXELS))
 
 

@@ -3,12 +3,13 @@
 
 The 4:2:2 result is then worked out by the rules for pairs, from what each pixel gets alone.
 """
-import os
 import subprocess
 import sys
 from array import array
 from functools import cache
 from math import dist, floor, sin
+
+from harness import command, on_cores
 
 WIDTH, HEIGHT = 1920, 1080
 PIXELS = WIDTH * HEIGHT
@@ -68,24 +69,22 @@ def to_pixels(frame):
     return zip(samples[:PIXELS], samples[PIXELS : 2 * PIXELS], samples[2 * PIXELS :])
 
 
-def legalize(chroma="444", **environment):
-    options = f"--size {WIDTH}x{HEIGHT} --luma {LUMA[0]}-{LUMA[1]} --rgb {RGB[0]}-{RGB[1]}"
-    files = f"studio.yuv --chroma {chroma} --shots shots.txt --out legal.yuv --warnings warnings.txt"
-    command = [os.environ["PROGRAM"], *options.split(), *files.split()]
-    subprocess.run(command, check=True, env=os.environ | environment)
-    with open("legal.yuv", "rb") as frames, open("warnings.txt", encoding="utf-8") as warnings:
+def legalize(chroma="444", env=None):
+    limits = {"bits": None, "luma": f"{LUMA[0]}-{LUMA[1]}", "rgb": f"{RGB[0]}-{RGB[1]}"}
+    subprocess.run(command(f"{WIDTH}x{HEIGHT}", chroma=chroma, **limits), check=True, env=env)
+    with open("out", "rb") as frames, open("warnings", encoding="utf-8") as warnings:
         size = {"444": 6, "422": 4}[chroma] * PIXELS
         return list(iter(lambda: frames.read(size), b"")), warnings.read().splitlines()
 
 
 picture = [studio(x, y) for y in range(HEIGHT) for x in range(WIDTH)]
-with open("studio.yuv", "wb") as file:
+with open("frames", "wb") as file:
     file.write(to_frame(picture) * 5)
-with open("shots.txt", "w") as file:
+with open("shots", "w") as file:
     file.write(SHOTS)
 
 frames, warnings = legalize()
-assert (frames, warnings) == legalize(STET_CORES="1")
+assert (frames, warnings) == legalize(env=on_cores(1))
 assert len(frames) == 5 and frames[0] == frames[1] == frames[2] != frames[3] == frames[4]
 assert [line.split(" on air")[0] for line in warnings] == [
     "Coat, frames 0-2: Red coat looks darker and less vivid",
@@ -113,13 +112,13 @@ def fit_pair(left, right, left_alone, right_alone):
 
 # Each right pixel takes its left one's chroma. The same picture is then sent in both forms.
 picture[1::2] = [(right[0], *left[1:]) for left, right in zip(picture[::2], picture[1::2])]
-with open("studio.yuv", "wb") as file:
+with open("frames", "wb") as file:
     file.write(to_frame(picture) * 5)
 alone, _ = legalize()
-with open("studio.yuv", "wb") as file:
+with open("frames", "wb") as file:
     file.write(to_frame(picture, shared_by=2) * 5)
 frames, paired_warnings = legalize("422")
-assert (frames, paired_warnings) == legalize("422", STET_CORES="1")
+assert (frames, paired_warnings) == legalize("422", env=on_cores(1))
 assert len(frames) == 5 and frames[0] == frames[1] == frames[2] != frames[3] == frames[4]
 assert [line.split(" looks")[0] for line in paired_warnings] == [
     "Coat, frames 0-2: Red coat",

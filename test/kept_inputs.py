@@ -12,7 +12,8 @@ import tempfile
 import time
 from pathlib import Path
 
-OPTIONS = "--size 1000x1000 --bits 8 --luma 16-235 --rgb 16-235".split()
+from harness import command
+
 CONTENTS = {"frames": b"\x80" * 3_000_000, "shots": b"shot 0-0 Wall\n"}
 
 # A long name is cut short in its hidden file's. \udc80 stands for a byte that isn't UTF-8.
@@ -20,14 +21,14 @@ NAMES = ["legal.yuv", "Legal.YUV", "legal", ".legal", "Été 1", "a" * 222, "a" 
 NAMES += ["a" + "é" * 125, "a" * 219 + "😀" * 3, "\udc80" * 250]
 
 
-def command(frames, shots, out, warnings):
-    return [os.environ["PROGRAM"], frames, *OPTIONS, "--shots", shots, "-o", out, "--warnings", warnings]
+def command_for(frames, shots, out, warnings):
+    return command("1000x1000", frames, shots=shots, out=out, warnings=warnings)
 
 
 def begin_save(out):
     """Returns a run that's paused while it saves, and its hidden file."""
     before = set(Path("saved").iterdir())
-    run = subprocess.Popen(command(f"{TOP}/long", f"{TOP}/long_shots", out, "/dev/null"))
+    run = subprocess.Popen(command_for(f"{TOP}/long", f"{TOP}/long_shots", out, "/dev/null"))
     while not (new := [f for f in set(Path("saved").iterdir()) - before if f.stat().st_size]):
         assert run.poll() is None, "it ended too soon"
         time.sleep(0.002)
@@ -69,7 +70,8 @@ def try_case(role, leftover, output):
 
     before = everything()
     with open(leftover, "rb") as stdin:
-        ended = subprocess.run(command(*inputs.values(), *outputs), stdin=stdin, capture_output=True)
+        words = command_for(*inputs.values(), *outputs)
+        ended = subprocess.run(words, stdin=stdin, capture_output=True)
     assert kept.exists() and kept.read_bytes() == CONTENTS[role], f"the input was lost: {case}"
     if ended.returncode != 2:
         assert ended.returncode == 0, (case, ended.stderr)
@@ -78,7 +80,7 @@ def try_case(role, leftover, output):
 
     assert everything() == before, f"a refusal changed something: {case}"
     assert not given.isascii() or given.encode() in ended.stderr, (case, ended.stderr)
-    subprocess.run(command("frames", "shots", *outputs), capture_output=True, check=True)
+    subprocess.run(command_for("frames", "shots", *outputs), capture_output=True, check=True)
     assert not kept.exists(), f"the input was in no danger: {case}"
     return True
 

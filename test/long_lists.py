@@ -7,6 +7,8 @@ import os
 import subprocess
 from pathlib import Path
 
+from harness import command
+
 FRAMES = 400_000
 ONE_SHOT = [f"shot 0-{FRAMES - 1} A", "product B"]
 
@@ -23,14 +25,12 @@ LISTS = {
     "a shot for each frame": [f"shot {n}-{n} A\nproduct B\n{box(n, n)}" for n in range(FRAMES)],
 }
 
-Path("frames.yuv").write_bytes(bytes([100, 98, 230]) * FRAMES)
-options = "frames.yuv --size 1x1 --bits 8 --luma 16-235 --rgb 16-235 --shots shots.txt"
-command = [os.environ["PROGRAM"], *f"{options} --out legal.yuv --warnings warnings.txt".split()]
+Path("frames").write_bytes(bytes([100, 98, 230]) * FRAMES)
 for name, lines in LISTS.items():
-    Path("shots.txt").write_text("\n".join(lines))
+    Path("shots").write_text("\n".join(lines))
     before = os.times().children_user
-    subprocess.run(command, check=True, stderr=subprocess.DEVNULL)
+    subprocess.run(command("1x1"), check=True, stderr=subprocess.DEVNULL)
     seconds = os.times().children_user - before
     assert seconds < 20, f"{name} took {seconds:.0f} s"
-    assert Path("legal.yuv").read_bytes() == bytes([100, 102, 216]) * FRAMES, name
-    assert f"{FRAMES - 1}: B looks darker" in Path("warnings.txt").read_text("utf-8"), name
+    assert Path("out").read_bytes() == bytes([100, 102, 216]) * FRAMES, name
+    assert f"{FRAMES - 1}: B looks darker" in Path("warnings").read_text("utf-8"), name

@@ -10,6 +10,8 @@ import tempfile
 from itertools import product
 from pathlib import Path
 
+from harness import command
+
 FRAMES, CORRECTED = bytes([100, 125, 98, 128, 230, 128]), bytes([100, 125, 102, 128, 216, 128])
 SUMMARY = "A, frame 0: toward gray (5.15 ΔE toward gray, 5.41 ΔE brightness)\n".encode()
 WARNING = (
@@ -42,10 +44,8 @@ def run(out, warnings, stderr):
 
     reader = os.open("pipe", os.O_RDONLY | os.O_NONBLOCK)
     fd = os.open("pipe", os.O_WRONLY)
-    options = "frames --size 2x1 --bits 8 --luma 16-235 --rgb 16-235 --shots shots"
-    outputs = f"--out {out} --warnings {warnings}".format(fd=fd)
     ended = subprocess.run(
-        [os.environ["PROGRAM"], *options.split(), *outputs.split()],
+        command("2x1", out=out.format(fd=fd), warnings=warnings.format(fd=fd)),
         stdout=subprocess.PIPE,
         stderr=STREAMS[stderr],
         pass_fds=[fd],

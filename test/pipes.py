@@ -5,9 +5,10 @@ Every pipe has to get the whole frames before the failure, just as a run that su
 """
 import os
 import random
-import socket
 import subprocess
 from pathlib import Path
+
+from harness import TEN_BIT, command, on_cores, socket_pair
 
 
 def unblocked_pipe():
@@ -22,10 +23,6 @@ def named_pipe():
     return reader, os.open("pipe", os.O_WRONLY)
 
 
-def socket_pair():
-    return [end.detach() for end in socket.socketpair()]
-
-
 # How each pipe is made and named. {fd} is its descriptor, as for >(command).
 PIPES = [(os.pipe, "/dev/fd/{fd}"), (named_pipe, "pipe"), (named_pipe, "link_to_pipe")] + [
     (make, name)
@@ -38,16 +35,16 @@ def send(options, make, name):
     """Returns the exit code, and what came out of the pipe."""
     reader, writer = make()
     with subprocess.Popen(
-        [os.environ["PROGRAM"], *options.split(), "--out", name.format(fd=writer)],
+        command(**options, out=name.format(fd=writer)),
         stdout=writer if "stdout" in name else None,
         stderr=subprocess.DEVNULL,
         pass_fds=[writer],
-        env=os.environ | {"STET_CORES": random.choice("14")},
-    ) as command:
+        env=on_cores(random.choice([1, 4])),
+    ) as run:
         os.close(writer)
         with open(reader, "rb") as pipe:
             sent = pipe.read()
-    return command.returncode, sent
+    return run.returncode, sent
 
 
 def expect_everywhere(options, code, frames):
@@ -74,21 +71,16 @@ for _ in range(40):
     cut, has_box, first = random.randrange(1, count), random.random() < 0.5, random.choice([0, 0, 1])
     box = f"product C\nbox 0,0 {width}x{height}\n" if has_box else ""
     Path("shots").write_text(f"shot 0-{cut - 1} A\nshot {cut}-{count - 1} B\n{box}")
-    options = f"frames --size {width}x{height} --chroma {chroma} --luma 64-940 --rgb 64-940"
-    options += f" --shots shots --frames {first}-{count - 1}"
-    subprocess.run(
-        [os.environ["PROGRAM"], *options.split(), "--out", "saved", "--warnings", "warnings"],
-        stderr=subprocess.DEVNULL,
-        check=True,
-    )
+    options = TEN_BIT | {"size": f"{width}x{height}", "chroma": chroma, "frames": f"{first}-{count - 1}"}
+    subprocess.run(command(**options, out="saved"), stderr=subprocess.DEVNULL, check=True)
     corrected = Path("saved").read_bytes()
 
     # This fails after the last frame.
     if Path("warnings").read_bytes() and os.path.exists("/dev/full"):
-        expect_everywhere(f"{options} --warnings /dev/full", 3, corrected)
+        expect_everywhere(options | {"warnings": "/dev/full"}, 3, corrected)
 
     bad = random.randrange(first * frame_bytes + 1, len(samples), 2)
     samples[bad] = random.randrange(4, 256)
     Path("frames").write_bytes(samples)
     end = min(bad // frame_bytes, cut if has_box else count)
-    expect_everywhere(f"{options} --warnings warnings", 1, corrected[: (end - first) * frame_bytes])
+    expect_everywhere(options, 1, corrected[: (end - first) * frame_bytes])

@@ -6,7 +6,6 @@ get just what a file would have.
 """
 import os
 import signal
-import socket
 import subprocess
 import termios
 import time
@@ -16,6 +15,8 @@ from contextlib import suppress
 from itertools import product
 from pathlib import Path
 from signal import SIGHUP, SIGINT, SIGTERM
+
+from harness import command, socket_pair
 
 BEFORE = {"legal.yuv": b"yesterday's frames", "warnings.txt": b"yesterday's warnings"}
 
@@ -30,10 +31,6 @@ def terminal():
     reader, writer = os.openpty()
     tty.setraw(writer)
     return reader, writer
-
-
-def socket_pair():
-    return [end.detach() for end in socket.socketpair()]
 
 
 def stall(writer):
@@ -59,29 +56,28 @@ def start(folder, warnings, stream, to):
     folder.mkdir()
     for name, data in BEFORE.items():
         (folder / name).write_bytes(data)
-    options = "../frames --size 1x1 --bits 8 --luma 16-235 --rgb 16-235 --shots ../shots"
     return subprocess.Popen(
-        [os.environ["PROGRAM"], *options.split(), "-o", "legal.yuv", "--warnings", warnings],
+        command("1x1", "../frames", shots="../shots", out="legal.yuv", warnings=warnings),
         cwd=folder,
         **{"stderr": subprocess.DEVNULL, stream: to},
     )
 
 
-def wait_for_stall(command, folder):
+def wait_for_stall(run, folder):
     while len(os.listdir(folder)) == len(BEFORE):
-        assert command.poll() is None, "it ended too soon"
+        assert run.poll() is None, "it ended too soon"
         time.sleep(0.005)
     time.sleep(0.3)
 
 
-def stop(command, folder, kind):
+def stop(run, folder, kind):
     """Returns what went wrong, if anything."""
     try:
-        wait_for_stall(command, folder)
-        command.send_signal(kind)
-        code = command.wait(60)
+        wait_for_stall(run, folder)
+        run.send_signal(kind)
+        code = run.wait(60)
     finally:
-        command.kill()
+        run.kill()
     left = {path.name: path.read_bytes() for path in folder.iterdir()}
     if (code, left) != (-kind, BEFORE):
         return f"exit {code}, and left {sorted(left)}"
@@ -92,15 +88,15 @@ def try_case(number, case):
     folder, (reader, writer) = Path(str(number)), make()
     if is_stalled_at_once:
         stall(writer)
-    command = start(folder, warnings, stream, writer)
+    run = start(folder, warnings, stream, writer)
     if kind:
-        wrong = stop(command, folder, kind)
+        wrong = stop(run, folder, kind)
     else:
-        wait_for_stall(command, folder)
+        wait_for_stall(run, folder)
         if os.isatty(writer):
             termios.tcflow(writer, termios.TCOON)
         os.close(writer)
-        got = read_all(reader), command.wait(60)
+        got = read_all(reader), run.wait(60)
         with open(f"{number}.txt", "wb") as file:
             start(Path(f"{number}_again"), warnings, stream, file).wait(60)
         is_right = got == (Path(file.name).read_bytes(), 0)

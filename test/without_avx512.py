@@ -11,6 +11,8 @@ import shutil
 import subprocess
 import sys
 
+from harness import command
+
 if platform.machine() != "x86_64" or not shutil.which("valgrind"):
     with open(os.environ["SKIP_FILE"], "w") as file:
         file.write("it needs Valgrind on x86-64")
@@ -46,15 +48,13 @@ def noise(bits, chroma):
 
 
 def legalize(processor, options):
-    files = "noise.yuv --shots shots.txt --out legal.yuv --warnings warnings.txt"
-    command = [os.environ["PROGRAM"], *f"{options} {files}".split()]
-    run = subprocess.run(processor + command, capture_output=True, encoding="utf-8")
+    run = subprocess.run(processor + command(**options), capture_output=True, encoding="utf-8")
     assert run.returncode == 0, (run.returncode, run.stderr)
-    with open("legal.yuv", "rb") as frames, open("warnings.txt", "rb") as warnings:
+    with open("out", "rb") as frames, open("warnings", "rb") as warnings:
         return run.stderr, warnings.read(), frames.read()
 
 
-with open("shots.txt", "w") as file:
+with open("shots", "w") as file:
     file.write(SHOTS)
 
 for bits, chroma, all_limits in (
@@ -63,13 +63,13 @@ for bits, chroma, all_limits in (
     (10, "422", [("64-940", "64-940")]),
     (8, "422", [("16-235", "16-235")]),
 ):
-    with open("noise.yuv", "wb") as file:
+    with open("frames", "wb") as file:
         file.writelines(noise(bits, chroma))
 
     methods = ""
     for luma, rgb in all_limits:
         size = f"{WIDTHS[chroma]}x{HEIGHT}"
-        options = f"--size {size} --bits {bits} --chroma {chroma} --luma {luma} --rgb {rgb}"
+        options = {"size": size, "bits": bits, "chroma": chroma, "luma": luma, "rgb": rgb}
         usual = legalize([], options)
         is_same = legalize(["valgrind", "--tool=none", "--log-file=valgrind.log"], options) == usual
         assert is_same, f"the answers differ with {options}"
