@@ -1,8 +1,8 @@
 #!/usr/bin/env python3
-"""Changes the frames through a memory map while the built program, $PROGRAM, sends them down a pipe.
+"""Changes the frames while the built program, $PROGRAM, sends them down a pipe.
 
-That changes neither the file's size nor its time. The run may stop, but every pixel that does go out
-has to be within the limits.
+Most of the changes are through a memory map, which alters neither the file's size nor its time. The
+run may stop, but every pixel that does go out has to be within the limits.
 """
 import mmap
 import os
@@ -61,9 +61,18 @@ def expect_stop(outcome, correct):
     assert not os.path.exists("warnings")
 
 
+def write_one_luma(_mapped):
+    with open("frames", "r+b") as file:
+        file.seek(6_900_000)
+        file.write(b"\xff")
+
+
+# An ordinary write always stops the run, whether its frame has been patched or is yet to be read.
+gray = frame_of(GRAY, 1_000_000)
+expect_stop(run(1000, 1000, 3, GRAY, 4_000_000, write_one_luma, 4), gray * 3)
+
 # The last frame's luma goes to 255 while the second is going out. If that frame was patched before
 # the change then the run stops, and if not then it's corrected as it now is.
-gray = frame_of(GRAY, 1_000_000)
 for cores in (4, 1):
     outcome = run(1000, 1000, 3, GRAY, 4_000_000, setting(6_000_000, 7_000_000, 255), cores)
     if outcome[0] == 0:

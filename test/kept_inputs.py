@@ -9,10 +9,9 @@ import random
 import signal
 import subprocess
 import tempfile
-import time
 from pathlib import Path
 
-from harness import command
+from harness import command, wait_for_draft
 
 CONTENTS = {"frames": b"\x80" * 3_000_000, "shots": b"shot 0-0 Wall\n"}
 
@@ -27,13 +26,11 @@ def command_for(frames, shots, out, warnings):
 
 def begin_save(out):
     """Returns a run that's paused while it saves, and its hidden file."""
-    before = set(Path("saved").iterdir())
+    known = os.listdir("saved")
     run = subprocess.Popen(command_for(f"{TOP}/long", f"{TOP}/long_shots", out, "/dev/null"))
-    while not (new := [f for f in set(Path("saved").iterdir()) - before if f.stat().st_size]):
-        assert run.poll() is None, "it ended too soon"
-        time.sleep(0.002)
+    draft = wait_for_draft(run, Path("saved"), known, least_bytes=1)
     run.send_signal(signal.SIGSTOP)
-    return run, new[0]
+    return run, draft
 
 
 def kill(run):

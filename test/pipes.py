@@ -58,6 +58,16 @@ def expect_everywhere(options, code, frames):
 os.mkfifo("pipe")
 os.symlink("pipe", "link_to_pipe")
 os.symlink("/dev/stdout", "link_to_stdout")
+
+# A sample over 1023 in the third 720p frame stops the run, after the two before it have gone out.
+FRAME = 1280 * 720 * 4
+Path("frames").write_bytes(bytes(2 * FRAME) + b"\xff\xff" + bytes(FRAME - 2))
+Path("shots").write_text("shot 0-1 Wide\nshot 2-2 Presenter\n")
+words = command("1280x720", **TEN_BIT, chroma="422", out="pipe")
+with subprocess.Popen(words, stderr=subprocess.DEVNULL) as run:
+    sent = Path("pipe").read_bytes()
+assert (run.returncode, len(sent)) == (1, 2 * FRAME), (run.returncode, len(sent))
+
 random.seed(1)
 for _ in range(40):
     width, height = 2 * random.randint(1, random.choice([2, 40, 400])), random.choice([1, 9, 200])
@@ -71,7 +81,8 @@ for _ in range(40):
     cut, has_box, first = random.randrange(1, count), random.random() < 0.5, random.choice([0, 0, 1])
     box = f"product C\nbox 0,0 {width}x{height}\n" if has_box else ""
     Path("shots").write_text(f"shot 0-{cut - 1} A\nshot {cut}-{count - 1} B\n{box}")
-    options = TEN_BIT | {"size": f"{width}x{height}", "chroma": chroma, "frames": f"{first}-{count - 1}"}
+    size, sent_frames = f"{width}x{height}", f"{first}-{count - 1}"
+    options = TEN_BIT | {"size": size, "chroma": chroma, "frames": sent_frames}
     subprocess.run(command(**options, out="saved"), stderr=subprocess.DEVNULL, check=True)
     corrected = Path("saved").read_bytes()
 

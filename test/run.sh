@@ -38,23 +38,6 @@ legalize frames.yuv --out /dev/null --warnings /dev/stdout 2> err | cmp warnings
 cat frames.yuv | expect_exit 3 legalize /dev/stdin -o piped.yuv --warnings warnings.txt
 test ! -e piped.yuv
 
-# A change to the frames stops the run before any pixel goes out unchecked. The pipe holds the run
-# back meanwhile, so the last frame has already been patched or else is yet to be read.
-head -c 9000000 /dev/zero | tr '\0' '\200' > gray.yuv
-echo 'shot 0-2 Wall' > gray.txt
-{
-  "$PROGRAM" gray.yuv --size 1000x1000 --bits 8 --luma 16-235 --rgb 16-235 --shots gray.txt \
-    --out /dev/stdout --warnings warnings.txt 2> err || echo $? > code
-} | {
-  head -c 4000000 > /dev/null
-  sleep 0.3
-  printf '\377' | dd of=gray.yuv bs=1 seek=6900000 conv=notrunc 2> /dev/null
-  tr -d '\200' > not_gray
-}
-expect_text code 3
-expect_text err changed
-test ! -s not_gray
-
 ln -s frames.yuv link.yuv
 expect_exit 2 legalize frames.yuv -o link.yuv --warnings warnings.txt
 expect_text err 'an output would overwrite an input'
@@ -71,27 +54,6 @@ test ! -e today.txt
 
 # This is how a shell names the pipe for `>(command)`.
 legalize frames.yuv --out /dev/fd/3 --warnings warnings.txt 3>&1 2> err | cmp expected.yuv -
-
-# A sample over 1023 in the third 720p frame stops the run, after the two before it have gone out.
-{ head -c 7372800 /dev/zero; printf '\377\377'; head -c 3686398 /dev/zero; } > bad.yuv
-printf 'shot 0-1 Wide\nshot 2-2 Presenter\n' > bad.txt
-mkfifo pipe
-wc -c < pipe > count &
-expect_exit 1 "$PROGRAM" bad.yuv --size 1280x720 --chroma 422 --luma 64-940 --rgb 64-940 \
-  --shots bad.txt --out pipe --warnings warnings.txt
-wait $!
-expect_text count 7372800
-
-# A run that's told to stop leaves none of its frames behind. These 6 GB take no room on the disk.
-dd of=long.yuv bs=1 seek=6000000000 count=0 2> /dev/null
-echo 'shot 0-1999 Wall' > long.txt
-mkdir stopped
-"$PROGRAM" long.yuv --size 1000x1000 --bits 8 --luma 16-235 --rgb 16-235 --shots long.txt \
-  --out stopped/legal.yuv --warnings stopped/warnings.txt &
-while kill -0 $! && [ -z "$(ls -A stopped)" ]; do sleep 0.05; done
-kill $!
-expect_exit 143 wait $!
-rmdir stopped
 
 expect_exit 0 "$PROGRAM" --help
 expect_text out usage

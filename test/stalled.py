@@ -16,9 +16,7 @@ from itertools import product
 from pathlib import Path
 from signal import SIGHUP, SIGINT, SIGTERM
 
-from harness import command, socket_pair
-
-BEFORE = {"legal.yuv": b"yesterday's frames", "warnings.txt": b"yesterday's warnings"}
+from harness import OLD_OUTPUTS, command, files_in, fill, socket_pair, wait_for_draft
 
 # Every product gets a warning, and they're more than any of the streams holds. What's printed of
 # the shot's name has to be safe for a terminal.
@@ -53,9 +51,7 @@ def read_all(reader):
 
 
 def start(folder, warnings, stream, to):
-    folder.mkdir()
-    for name, data in BEFORE.items():
-        (folder / name).write_bytes(data)
+    fill(folder, OLD_OUTPUTS)
     return subprocess.Popen(
         command("1x1", "../frames", shots="../shots", out="legal.yuv", warnings=warnings),
         cwd=folder,
@@ -64,9 +60,7 @@ def start(folder, warnings, stream, to):
 
 
 def wait_for_stall(run, folder):
-    while len(os.listdir(folder)) == len(BEFORE):
-        assert run.poll() is None, "it ended too soon"
-        time.sleep(0.005)
+    wait_for_draft(run, folder, OLD_OUTPUTS)
     time.sleep(0.3)
 
 
@@ -78,8 +72,8 @@ def stop(run, folder, kind):
         code = run.wait(60)
     finally:
         run.kill()
-    left = {path.name: path.read_bytes() for path in folder.iterdir()}
-    if (code, left) != (-kind, BEFORE):
+    left = files_in(folder)
+    if (code, left) != (-kind, OLD_OUTPUTS):
         return f"exit {code}, and left {sorted(left)}"
 
 

@@ -11,10 +11,9 @@ from itertools import product
 from pathlib import Path
 from signal import SIGHUP, SIGINT, SIGTERM
 
-from harness import command, on_cores
+from harness import OLD_OUTPUTS, command, files_in, fill, on_cores, wait_for_draft
 
 OUTPUTS = Path("outputs")
-BEFORE = {"legal.yuv": b"yesterday's frames", "warnings.txt": b"yesterday's warnings"}
 PRODUCT = "product Coat\nbox 0,0 1000x1000\n"
 
 
@@ -22,11 +21,9 @@ def one_shot(count, products=PRODUCT):
     return f"shot 0-{count - 1} Wall\n{products}"
 
 
-def start(count, shots, side=1000, cores=4, ignored=None, stdout=None, stderr=None, **options):
+def start(count, shots, side=1000, old=OLD_OUTPUTS, cores=4, ignored=None, streams={}, **options):
     """The frames are all zeros, which are outside the limits and take no room on the disk."""
-    OUTPUTS.mkdir(exist_ok=True)
-    for name, data in BEFORE.items():
-        (OUTPUTS / name).write_bytes(data)
+    fill(OUTPUTS, old)
     with open("frames", "wb") as file:
         file.truncate(3 * side * side * count)
     Path("shots").write_text(shots)
@@ -36,28 +33,25 @@ def start(count, shots, side=1000, cores=4, ignored=None, stdout=None, stderr=No
             signal.signal(kind, signal.SIG_IGN if kind == ignored else signal.SIG_DFL)
 
     files = {"out": OUTPUTS / "legal.yuv", "warnings": OUTPUTS / "warnings.txt"}
-    words = command(f"{side}x{side}", **files | options)
-    return subprocess.Popen(
-        words, env=on_cores(cores), preexec_fn=set_signals, stdout=stdout, stderr=stderr
-    )
+    words = command(f"{side}x{side}", **(files | options))
+    return subprocess.Popen(words, env=on_cores(cores), preexec_fn=set_signals, **streams)
 
 
-def wait_for_new_file(run, size):
-    while not any(f.name not in BEFORE and f.stat().st_size >= size for f in OUTPUTS.iterdir()):
-        assert run.poll() is None, "it ended too soon"
-        time.sleep(0.005)
-
-
-def expect_end(run, code):
+def expect_end(run, code, old=OLD_OUTPUTS):
     try:
         assert run.wait(60) == code, (run.returncode, code)
     finally:
         run.kill()
-    assert sorted(os.listdir(OUTPUTS)) == sorted(BEFORE), os.listdir(OUTPUTS)
+    assert sorted(os.listdir(OUTPUTS)) == sorted(old), os.listdir(OUTPUTS)
+    assert code == 0 or files_in(OUTPUTS) == old
 
 
-def outputs():
-    return {name: (OUTPUTS / name).read_bytes() for name in BEFORE}
+def expect_stop(run, kind, written=0, pause=0, old=OLD_OUTPUTS):
+    """Sends the signal `pause` seconds after the run has saved that many bytes."""
+    wait_for_draft(run, OUTPUTS, old, written)
+    time.sleep(pause)
+    run.send_signal(kind)
+    expect_end(run, -kind, old)
 
 
 def closed_pipe():
@@ -70,35 +64,24 @@ def closed_pipe():
 for kind, cores, (count, products, written) in product(
     (SIGINT, SIGTERM, SIGHUP), (1, 4), ((100_000, PRODUCT, 0), (2000, "", 1))
 ):
-    run = start(count, one_shot(count, products), cores=cores)
-    wait_for_new_file(run, written)
-    run.send_signal(kind)
-    expect_end(run, -kind)
-    assert outputs() == BEFORE
+    expect_stop(start(count, one_shot(count, products), cores=cores), kind, written)
+
+# A folder that was empty is left empty.
+expect_stop(start(2000, one_shot(2000, ""), old={}), SIGTERM, old={})
 
 # A range stops too, while the rest of its shot is being measured.
-run = start(100_000, one_shot(100_000), frames="7-7")
-wait_for_new_file(run, 0)
-run.send_signal(SIGINT)
-expect_end(run, -SIGINT)
-assert outputs() == BEFORE
+expect_stop(start(100_000, one_shot(100_000), frames="7-7"), SIGINT)
 
 # The summaries of 2,000 shots are more than a pipe holds, and nobody reads them.
 shots = "".join(f"shot {n}-{n} Close-up\n" for n in range(2000))
-run = start(2000, shots, side=170, stderr=subprocess.PIPE)
-wait_for_new_file(run, 0)
-time.sleep(2)
-run.send_signal(SIGTERM)
-expect_end(run, -SIGTERM)
-assert outputs() == BEFORE
+expect_stop(start(2000, shots, side=170, streams={"stderr": subprocess.PIPE}), SIGTERM, pause=2)
 
 # Whoever was to read the warnings has gone.
-expect_end(start(1, one_shot(1), warnings="/dev/stdout", stdout=closed_pipe()), 3)
-assert outputs() == BEFORE
+expect_end(start(1, one_shot(1), warnings="/dev/stdout", streams={"stdout": closed_pipe()}), 3)
 
 # These aren't reasons to stop: nobody reads the summaries, or it's under nohup.
-expect_end(start(1, one_shot(1), stderr=closed_pipe()), 0)
+expect_end(start(1, one_shot(1), streams={"stderr": closed_pipe()}), 0)
 run = start(50, one_shot(50), cores=1, ignored=SIGHUP)
-wait_for_new_file(run, 0)
+wait_for_draft(run, OUTPUTS, OLD_OUTPUTS)
 run.send_signal(SIGHUP)
 expect_end(run, 0)
