@@ -9,7 +9,7 @@
 6. The result is identical to the plain version's, on any processor and any number of cores.
 7. Presenters are warned of each product that visibly changes in the frames that go out, and about no other frame.
 8. A run that fails leaves no half-corrected file. No run removes or changes its input.
-9. When a bad sample stops a run, a pipe has had only whole frames, and the same ones on any kind of pipe and any number of cores.
+9. When a bad sample stops a run, a pipe has had only whole frames, and the same ones whatever kind of pipe it is.
 
 ## Other rules
 
@@ -30,5 +30,5 @@
 - A shot list is refused if a product has no box or is named twice in a shot, or if a box goes outside its frame or its shot.
 - An output that's also an input or the other output is refused, and so are frames that would go where standard error does. Anything may share /dev/null.
 - An output's hidden file is refused as an input under any name, except a hard link with an ordinary name, which outlives it. Runs that save to one name at once number their hidden files from -2. Such a file is refused only while all those before it are there, since a save doesn't get to it otherwise.
-- A 10-bit sample over 1023 stops the run if its frame goes out, or if it's in a box of a shot that has a frame that does. In 4:2:2, all four of a pair's samples are in a box if either pixel is.
+- A 10-bit sample over 1023 stops the run if its frame goes out, or if it's in a box of a shot that has a frame that does. The run stops at the same place on any number of cores. In 4:2:2, all four of a pair's samples are in a box if either pixel is.
 - A change to the frames stops the run if it shows in the file's size or modification time. One that doesn't, as through a memory map, is corrected like the rest if its frame hasn't been corrected yet.
