@@ -65,7 +65,8 @@ fn patched(take frame: Planes, limits: Limits, method: Method) -> Planes {
 fn is_corrected_plainly(frame: Planes, rows: [List<Pixel>], limits: Limits) -> Bool {
   Method.all.all(method => {
     fitted = parallel.map(rows, row => plain.fit_picture(row, frame.sampling, limits, method))
-    patched(frame, limits, method) == plain.to_planes(fitted.join([]), frame.sampling, limits.depth)
+    patched(copy frame, limits, method)
+      == plain.to_planes(fitted.join([]), frame.sampling, limits.depth)
   })
 }
 
