@@ -83,7 +83,7 @@ Either output may be a pipe, such as /dev/stdout or `>(command)`. If both are, r
 
 An output that's named as a file is saved whole or not at all. What has gone to a pipe or a descriptor stays there, and may end partway through a frame. A run that fails sends no warnings, even for frames that went down a pipe, unless it fails in finishing the frames' output. So a failure at the very end can leave new warnings beside old frames, but never new frames beside old warnings.
 
-Until they're finished, the frames are in a hidden file beside their output, such as `.legal.yuv.f09a953aec1bcee8.saving~`. Ctrl-C, SIGTERM and SIGHUP remove it, even while the summaries or the warnings wait on a full pipe or a paused terminal. What hasn't been read of those may then be lost. A signal at the very start of a run can leave an empty hidden file beside the warnings.
+Until they're finished, the frames are in a hidden file beside their output, such as `.legal.yuv.f09a953aec1bcee8.saving~`. Ctrl-C, SIGTERM and SIGHUP remove it, even while the summaries or the warnings wait on a full pipe or a paused terminal. What hasn't been read of those may then be lost. If the frames go to a pipe, a signal can leave a hidden file beside the warnings.
 
 SIGKILL or a power loss leaves the hidden file, and the next save to the same output removes it. So a run is refused if saving either output would remove its frames or its shot list. To rescue frames from that file, rename it or choose other outputs.
 

@@ -132,7 +132,6 @@ fn run(options: Options, piece_pixels: PieceSize, core_count: Int) {
   request =
     options.frames.map(range => WrittenRange.read(range) else panic("its type says it reads"))
   sent = ranges.to_send(request, clip.frame_count)
-  to.try_saving_warnings()
   passes = Passes(clip, limits)
   to.deliver(delivery => pipeline.run(passes, list, sent, delivery, core_count))
 }

@@ -64,8 +64,9 @@ fn loss_by_saving(output: Path, inputs: [Path]) -> LogLine? {
 data Abandoned {}
 
 // The warnings aren't saved until the last frame has gone out, so this begins a save and abandons
-// it, to fail early. A stream isn't tried, since its reader would take that as its end.
-pub fn Outputs.try_saving_warnings(self) {
+// it, to fail early. That makes a draft, like any save. A stream isn't tried, since its reader
+// would take that as its end.
+fn Outputs.try_saving_warnings(self) {
   if is_stream(@warnings) { return }
   io.save_or_print(@warnings, _ => fail Abandoned {}) catch Abandoned(_) {}
 }
@@ -83,11 +84,15 @@ const grace = 5s
 
 // Calls `run`, which sends the outputs by the Delivery that it's given.
 pub fn Outputs.deliver<E>(self, run: fn(Delivery) fails E) {
-  if is_stream(@frames) { return run(Delivery { to: self, way: :streamed }) }
-  _ = sockets.until_signal([:int, :term, :hup], grace, () => run(Delivery {
-    to: self,
-    way: :saved,
-  }))
+  if is_stream(@frames) {
+    @try_saving_warnings()
+    return run(Delivery { to: self, way: :streamed })
+  }
+
+  _ = sockets.until_signal([:int, :term, :hup], grace, () => {
+    @try_saving_warnings()
+    run(Delivery { to: self, way: :saved })
+  })
 }
 
 // `correct` prints the summaries, writes the frames and returns the warnings. Those are sent before

@@ -3,6 +3,7 @@
 
 It has to end by that signal, or exit with 3, and leave the outputs' folder just as it was.
 """
+import fcntl
 import os
 import signal
 import subprocess
@@ -21,7 +22,17 @@ def one_shot(count, products=PRODUCT):
     return f"shot 0-{count - 1} Wall\n{products}"
 
 
-def start(count, shots, side=1000, old=OLD_OUTPUTS, cores=4, ignored=None, streams={}, **options):
+def signal_on_change(kind, change):
+    """Has Linux send this process the signal at the first such change in the outputs' folder."""
+    folder = os.open(OUTPUTS, os.O_RDONLY)
+    os.set_inheritable(folder, True)
+    fcntl.fcntl(folder, fcntl.F_SETSIG, kind)
+    fcntl.fcntl(folder, fcntl.F_NOTIFY, change)
+
+
+def start(
+    count, shots, side=1000, old=OLD_OUTPUTS, cores=4, ignored=None, trap=(), streams={}, **options
+):
     """The frames are all zeros, which are outside the limits and take no room on the disk."""
     fill(OUTPUTS, old)
     with open("frames", "wb") as file:
@@ -31,10 +42,14 @@ def start(count, shots, side=1000, old=OLD_OUTPUTS, cores=4, ignored=None, strea
     def set_signals():
         for kind in SIGINT, SIGTERM, SIGHUP:
             signal.signal(kind, signal.SIG_IGN if kind == ignored else signal.SIG_DFL)
+        if trap:
+            signal_on_change(*trap)
 
     files = {"out": OUTPUTS / "legal.yuv", "warnings": OUTPUTS / "warnings.txt"}
     words = command(f"{side}x{side}", **(files | options))
-    return subprocess.Popen(words, env=on_cores(cores), preexec_fn=set_signals, **streams)
+    return subprocess.Popen(
+        words, env=on_cores(cores), preexec_fn=set_signals, close_fds=False, **streams
+    )
 
 
 def expect_end(run, code, old=OLD_OUTPUTS):
@@ -65,6 +80,13 @@ for kind, cores, (count, products, written) in product(
     (SIGINT, SIGTERM, SIGHUP), (1, 4), ((100_000, PRODUCT, 0), (2000, "", 1))
 ):
     expect_stop(start(count, one_shot(count, products), cores=cores), kind, written)
+
+# The first file to be created is the draft of the warnings' trial save. That's often gone before a
+# signal can take effect, so each case is run many times.
+QUIET = {"stderr": subprocess.DEVNULL}
+for kind, cores, _ in product((SIGINT, SIGTERM, SIGHUP), (1, 4), range(30)):
+    trap = kind, fcntl.DN_CREATE
+    expect_end(start(100_000, one_shot(100_000), cores=cores, trap=trap, streams=QUIET), -kind)
 
 # A folder that was empty is left empty.
 expect_stop(start(2000, one_shot(2000, ""), old={}), SIGTERM, old={})
